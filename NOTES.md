@@ -1,0 +1,55 @@
+# Notes
+
+## Open questions about the spec
+
+1. **Does a stronger step that nobody proposed anything for block an adoption?** The brief's first
+   line says that stronger remedies must be ruled out, but its rule speaks only of proposals. We
+   follow the rule, so an empty step doesn't block. The officer is warned of it before adopting, and
+   the decision says "Nothing was proposed" for that step.
+2. **A majority of whom?** We take more than half of all the site's crew leaders at that moment, and
+   not of those who have voted. So a tie neither approves nor rejects, and blocks the weaker steps
+   until a leader changes their vote.
+3. **Who chooses the crew leaders?** The brief doesn't say. An officer who could choose them could
+   get round any vote, so that job is a site manager's, who can't vote or adopt. A manager can still
+   tip a vote by changing the leaders, so every such change is on record for the whole crew.
+4. **May an author take back or reword their proposal?** The brief only says that the officer can't
+   delete one. We let nobody do so, since an author could be leaned on. The leaders reject a mistake.
+
+## Rules that must always hold
+
+Each account has one role.
+
+| Who | May |
+|-|-|
+| A visitor, or someone who has joined and is waiting to be let in | See nothing of the site |
+| Everyone on the crew | See every hazard, proposal, vote and decision, and propose remedies |
+| A crew leader | Also vote |
+| A safety officer | Also post hazards and adopt remedies |
+| A site manager | Also let people in, invite and disable them, give roles, and see email addresses |
+
+- A remedy is adopted only if more than half of the crew leaders find it workable.
+- A remedy is adopted only if more than half of the crew leaders have rejected each proposal on a
+  stronger step, even one that was saved a moment earlier.
+- Nobody can delete or change a proposal. A hazard that has one can't be withdrawn or reworded.
+- Every no has a reason.
+- Only crew leaders vote, each in their own name, and each counts once. No vote is ever erased.
+- Only a safety officer posts a hazard or adopts a remedy.
+- A decision is final. Its hazard, proposals, votes and list of leaders never change afterward.
+- Only a site manager changes who the crew leaders are, and each change is on record.
+
+## Other rules
+
+- One server is one building site.
+- Votes aren't secret. A leader may vote on their own proposal, and may change a vote until a remedy
+  is adopted. Their latest vote counts, and the earlier ones stay in the hazard's history.
+- On an open hazard, only the votes of today's leaders count. A leader counts from the moment that
+  they're invited or given the role, and not while they're disabled. With no leaders, nothing can be
+  approved or rejected.
+- The strongest remedy still standing is one that isn't rejected, on the strongest step that has
+  any. Among several there, a workable one comes first, and then the earliest. The officer may adopt
+  any workable one on that step.
+- A reason, a title or a remedy needs at least one letter or digit.
+- The same words can't be proposed twice on one step of a hazard.
+- Hazards are numbered from 1, and a withdrawn one keeps its number.
+- To revisit a decision, the officer posts a new hazard. Nothing stops them from posting one twice,
+  but the first then stays open, with its proposals, for all to see.
