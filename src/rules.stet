@@ -1,0 +1,21 @@
+// The rules that every change has to keep, whichever mutation made it. One that breaks a rule saves
+// nothing. Each `proved require` has `stet prove` show that no mutation even tries.
+part of state
+
+pub State is saved_state.Stored {
+  keeps_members = true
+  keeps_jobs = true
+  staff_role = Role.manager.rank  // The lowest rank for an export that takes `Staff`.
+
+  fn rules(before: State, after: State, edit tx: Tx) {
+    State { names, hazards } = after
+    is_manager = tx.role >= Role.manager.rank
+
+    only_own_name = names.all_changes(before.names, (id, _, _) => id == tx.user_id)
+    tx.guard_rule("only a manager can set someone else's name", only_own_name or is_manager)
+
+    by_officer = hazards.all_changes(before.hazards, (_, _, _) => tx.role == Role.officer.rank)
+    kept_by_officer = tx.keeps_rule("only an officer can post or change a hazard", by_officer)
+    proved require kept_by_officer
+  }
+}
