@@ -1,4 +1,5 @@
 // The rows that the server saves. A form shows the message that follows each `where`.
+import ../share/ladder { Step }
 import ../share/risk { Risk }
 import ../share/wording { is_wording }
 
@@ -13,3 +14,24 @@ pub type Description = Text where it.char_count() <= 2_000, "Keep this to 2,000 
 pub data Details { title: Title, place: Place, risk: Risk, description: Description }
 
 pub data Hazard { details: Details, officer_id: Text, posted_at: Moment }
+
+pub type RemedyText = Text
+  where is_wording(it, 500), "Describe the remedy, in up to 500 characters."
+
+pub type Reason = Text where is_wording(it, 500), "Say why it won't work, in up to 500 characters."
+
+// There's no way to write a no without its reason.
+pub type Verdict = workable | unworkable(Reason)
+
+pub data Vote { leader_id: Text, verdict: Verdict, cast_at: Moment }
+
+// A hazard's proposals are numbered from 1. `votes` has every vote that was cast, oldest first, so
+// it has several from a leader who changed their mind.
+pub data Proposal {
+  number: Int,
+  step: Step,
+  text: RemedyText,
+  author_id: Text,
+  proposed_at: Moment,
+  votes: List<Vote> = [],
+}

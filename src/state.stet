@@ -9,6 +9,7 @@ import server/saved_state { Tx }
 import server/store
 import ../share/roles { Role }
 import ./records { Details, Hazard, UserName }
+import ./voting
 
 pub type State {
   names: store.Table<Text, UserName> = store.Table(),  // by account id

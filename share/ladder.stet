@@ -1,0 +1,15 @@
+// The five steps that a remedy can be on. Rung 1 is the strongest.
+pub table Step | rung: Int | title: Str             | hint: Str {
+  remove       | 1         | "Remove it"            | "Get rid of the hazard altogether"
+  substitute   | 2         | "Substitute"           | "Use a safer material, tool or method"
+  guard        | 3         | "Guard it"             | "Put a barrier between people and the hazard"
+  procedure    | 4         | "Change the procedure" | "Change how, when or by whom the work is done"
+  protection   | 5         | "Wear protection"      | "Rely on what each person wears"
+}
+
+pub fn Step.is_stronger_than(self, other: Step) -> Bool { @rung < other.rung }
+
+// The ladder is in the brief's order.
+claim Step.remove.is_stronger_than(:substitute) and Step.substitute.is_stronger_than(:guard)
+claim Step.guard.is_stronger_than(:procedure) and Step.procedure.is_stronger_than(:protection)
+claim every step: Step { not step.is_stronger_than(step) }

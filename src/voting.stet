@@ -1,0 +1,96 @@
+// How votes are counted, and when a remedy can be adopted. `leaders` is always the ids of everyone
+// who has a vote, and `proposals` is all of one hazard's.
+import ./records { Proposal, Verdict }
+
+// A remedy is `tied` when everyone has voted and neither side has a majority.
+pub type Status = voting | tied | workable | rejected
+
+pub fn majority_of(leader_count: Size) -> Int { leader_count / 2 + 1 }
+
+// A leader's latest vote is the one that counts.
+pub fn verdict_of(proposal: Proposal, leader_id: Str) -> Verdict? {
+  spec votes = proposal.votes
+  claim (result is none) == (every vote in votes { vote.leader_id != leader_id })
+  claim every i in 0..votes.size {
+    if votes[i].leader_id == leader_id
+        and (every j in i + 1..votes.size { votes[j].leader_id != leader_id }) {
+      result == some(votes[i].verdict)
+    }
+  }
+
+  proposal.votes.last_where(vote => vote.leader_id == leader_id)?.verdict
+}
+
+pub fn status_of(proposal: Proposal, leaders: [Text]) -> Status {
+  claim (result is :workable) == most_approve(proposal, leaders)
+  claim (result is :rejected) == most_reject(proposal, leaders)
+
+  yes = leaders.count(id => verdict_of(proposal, id) is some(:workable))
+  no = leaders.count(id => verdict_of(proposal, id) is some(:unworkable(_)))
+  if yes >= majority_of(leaders.size) { return :workable }
+  if no >= majority_of(leaders.size) { return :rejected }
+  if yes > 0 and yes + no == leaders.size { :tied } else { :voting }
+}
+
+// Whether `other` has to be rejected before `chosen` can be adopted, and hasn't been.
+pub fn blocks(other: Proposal, chosen: Proposal, leaders: [Text]) -> Bool {
+  other.step.is_stronger_than(chosen.step) and status_of(other, leaders) is not :rejected
+}
+
+pub fn is_adoptable(chosen: Proposal, proposals: [Proposal], leaders: [Text]) -> Bool {
+  claim result == brief_allows(chosen, proposals, leaders)
+
+  status_of(chosen, leaders) is :workable and not proposals.any(it => blocks(it, chosen, leaders))
+}
+
+// The strongest remedy that's still standing. On one step, a workable remedy goes ahead of the
+// others, and then an earlier one.
+pub fn front_runner(proposals: [Proposal], leaders: [Text]) -> Proposal? {
+  claim (result is none) == (every proposal in proposals { most_reject(proposal, leaders) })
+  claim if result is some(best) {
+    proposals.has(best) and not most_reject(best, leaders) and every other in proposals {
+      if other.step.is_stronger_than(best.step) { most_reject(other, leaders) }
+    }
+  }
+
+  standing = proposals.filter(it => status_of(it, leaders) is not :rejected)
+  standing.min_by(it => (it.step.rung, status_of(it, leaders) is not :workable))
+}
+
+// ## The brief's rule, in its own words
+// The claims compare the code with these, so they mustn't share its counting.
+
+pub spec fn most_approve(proposal: Proposal, leaders: [Text]) -> Bool {
+  2 * leaders.count(id => verdict_of(proposal, id) is some(:workable)) > leaders.size
+}
+
+pub spec fn most_reject(proposal: Proposal, leaders: [Text]) -> Bool {
+  2 * leaders.count(id => verdict_of(proposal, id) is some(:unworkable(_))) > leaders.size
+}
+
+pub spec fn brief_allows(chosen: Proposal, proposals: [Proposal], leaders: [Text]) -> Bool {
+  most_approve(chosen, leaders) and every other in proposals {
+    if other.step.is_stronger_than(chosen.step) { most_reject(other, leaders) }
+  }
+}
+
+// ## What must never happen to the crew
+
+// A safer idea is never passed over before any leader has said a word against it.
+pub proof fn no_idea_goes_unheard(
+  idea: Proposal,
+  chosen: Proposal,
+  proposals: [Proposal],
+  leaders: [Text],
+) {
+  require proposals.has(idea) and idea.step.is_stronger_than(chosen.step)
+  require every id in leaders { verdict_of(idea, id) is not some(:unworkable(_)) }
+  claim not is_adoptable(chosen, proposals, leaders)
+}
+
+// The officer is never given the choice between a stronger remedy and a weaker one.
+pub proof fn no_weaker_choice(a: Proposal, b: Proposal, proposals: [Proposal], leaders: [Text]) {
+  require proposals.has(a) and proposals.has(b)
+  require is_adoptable(a, proposals, leaders) and is_adoptable(b, proposals, leaders)
+  claim a.step == b.step
+}

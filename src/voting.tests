@@ -1,0 +1,76 @@
+import ../share/ladder { Step }
+import ./records { Vote }
+
+const three: List<Text> = ["a", "b", "c"]
+const four: List<Text> = ["a", "b", "c", "d"]
+
+// Reads votes such as "a+ b-", in which leader a says yes and then b says no.
+pub fn voted(step: Step, votes: Str, number: Int = 1) -> Proposal {
+  var proposal = Proposal {
+    number,
+    step,
+    text: "An idea",
+    author_id: "wes",
+    proposed_at: Moment.epoch(),
+  }
+
+  for word in votes.words() {
+    verdict: Verdict = if word.ends_with("+") { :workable } else { :unworkable("No room") }
+    proposal.votes.push(Vote { leader_id: word[..word.size - 1], verdict, cast_at: Moment.epoch() })
+  }
+
+  proposal
+}
+
+test "a majority is of all the leaders, and not of those who have voted" {
+  expect status_of(voted(:guard, each("", "a+", "a-", "a+ b-")), three) is :voting
+  expect status_of(voted(:guard, each("a+ b+", "a+ b- c+")), three) is :workable
+  expect status_of(voted(:guard, each("a- b-", "a- b+ c-")), three) is :rejected
+}
+
+test "half isn't a majority" {
+  expect status_of(voted(:guard, each("a+ b+", "a- b-", "a+ b+ c-")), four) is :voting
+  tie = voted(:guard, "a+ b+ c- d-")
+  weaker = voted(:protection, "a+ b+ c+ d+")
+  expect status_of(tie, four) is :tied
+  expect not is_adoptable(each(tie, weaker), [tie, weaker], four)
+}
+
+test "a leader counts once, by their latest vote, and nobody else counts" {
+  expect status_of(voted(:guard, each("a+ a+", "a+ b+ a-", "a+ x+ y+")), three) is :voting
+  expect status_of(voted(:guard, "a- b- a+ c+"), three) is :workable
+}
+
+test "with no leaders, nothing is decided" {
+  expect status_of(voted(:guard, each("", "a+", "a-")), []) is :voting
+}
+
+test "only a stronger proposal that isn't rejected blocks a remedy" {
+  chosen = voted(:guard, "a+ b+")
+  for (step, votes, is_free) in [
+    (Step.remove, "", false),
+    (Step.substitute, "a-", false),
+    (Step.substitute, "a+ b+", false),
+    (Step.remove, "a- b-", true),
+    (Step.guard, "", true),
+    (Step.procedure, "a+ b+ c+", true),
+  ] {
+    expect is_adoptable(chosen, [chosen, voted(step, votes)], three) == is_free
+  }
+}
+
+test "the front-runner is the strongest, then a workable one, then the earliest" {
+  var proposals: List<Proposal> = []
+  expect front_runner(proposals, three) is none
+  for (step, votes, leading) in [
+    (Step.protection, "a+ b+", 1),
+    (Step.guard, "", 2),
+    (Step.remove, "a- b-", 2),
+    (Step.guard, "a+", 2),
+    (Step.guard, "a+ c+", 5),
+    (Step.substitute, "a-", 6),
+  ] {
+    proposals.push(voted(step, votes, number: proposals.size + 1))
+    expect front_runner(proposals, three)?.number == leading
+  }
+}
