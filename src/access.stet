@@ -36,3 +36,12 @@ pub fn State.own_name(self, user: User) -> Text { @names.get(user.id) else "" }
 pub fn State.name_of(self, _viewer: Viewer, id: Str) -> Text { @names.get(id) else "" }
 
 pub fn State.all_hazards(self, _viewer: Viewer) -> List<(Int, Hazard)> { @hazards.all().to_list() }
+
+pub fn State.current_leaders(self, _viewer: Viewer) -> List<(Text, Moment)> {
+  @leaders.all().to_list()
+}
+
+// The oldest comes first.
+pub fn State.all_leader_changes(self, _viewer: Viewer) -> List<LeaderChange> {
+  @leader_changes.all().values()
+}

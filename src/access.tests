@@ -41,7 +41,7 @@ test "someone who hasn't been let in learns nothing about a hazard" with scenari
 
 // Each role is refused everything but what's listed, so a route that's added later is refused too.
 const for_anyone = "/_calls/account/* /_calls/reset/* /_calls/session /_calls/sign_out"
-const for_crew = "{for_anyone} /_calls/board/*"
+const for_crew = "{for_anyone} /_calls/board/* /_calls/leaders/*"
 
 // This is called twice, on one server.
 fn set_up_users(name: Str) -> Customer {

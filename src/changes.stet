@@ -4,6 +4,18 @@ part of state
 
 pub fn State.set_name(edit self, id: Str, name: UserName) { @names.put(id, name) }
 
+// Gives someone a vote or takes it away, to match their account. Call this after each change to
+// one.
+pub fn State.update_leader(edit self, tx: Tx, id: Str) {
+  is_leader =
+    tx.members.get(id) is some(member) and member.role == Role.leader.rank and not member.disabled
+  if is_leader == @leaders.has(id) { return }
+
+  if is_leader { @leaders.insert(id, tx.now) } else { @leaders.remove(id) }
+  change = LeaderChange { person_id: id, is_leader, manager_id: tx.user_id, made_at: tx.now }
+  @leader_changes.insert(@leader_changes.size() + 1, change)
+}
+
 // Returns the hazard's number.
 pub fn State.post_hazard(edit self, tx: Tx, details: Details) -> Int {
   permit(tx.role, :post)

@@ -5,17 +5,18 @@ import ./main { play }
 import ./people
 import ./reset
 
-// Returns someone whom the manager has invited, and their account's id.
+// Returns someone whom the manager has invited, and their account's id. Their address is made from
+// their first name.
 pub fn invited(name: Str, role: Role = :worker) -> (TestClient, Text) {
-  (admin, since) = (signed_in("admin"), checkpoint())
-  admin.send(Server.people.invite(name, "{name}@example.com", role))
-  anonymous().send(Server.reset.set_password(mailed_code(name, since), "a-password"))
-  (signed_in(name), id_of(admin, name))
+  (manager, since, login) = (signed_in("admin"), checkpoint(), name.cut(' ').0.lower_ascii())
+  manager.send(Server.people.invite(name, "{login}@example.com", role))
+  anonymous().send(Server.reset.set_password(mailed_code(login, since), "a-password"))
+  (signed_in(login), id_of(manager, login))
 }
 
-fn id_of(staff: TestClient, name: Str) -> Text {
-  everyone = staff.send(Server.people.list())
-  copy (everyone.first_where(it => it.email == "{name}@example.com") else panic("not listed")).id
+pub fn id_of(manager: TestClient, login: Str) -> Text {
+  everyone = manager.send(Server.people.list())
+  copy (everyone.first_where(it => it.email == "{login}@example.com") else panic("not listed")).id
 }
 
 test "a manager invites an officer, makes them a worker, and disables them"

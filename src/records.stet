@@ -35,3 +35,6 @@ pub data Proposal {
   proposed_at: Moment,
   votes: List<Vote> = [],
 }
+
+// The record that someone became a crew leader, or stopped being one.
+pub data LeaderChange { person_id: Text, is_leader: Bool, manager_id: Text, made_at: Moment }

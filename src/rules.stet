@@ -8,7 +8,7 @@ pub State is saved_state.Stored {
   staff_role = Role.manager.rank  // The lowest rank for an export that takes `Staff`.
 
   fn rules(before: State, after: State, edit tx: Tx) {
-    State { names, hazards } = after
+    State { names, hazards, leaders, leader_changes: _ } = after
     is_manager = tx.role >= Role.manager.rank
 
     only_own_name = names.all_changes(before.names, (id, _, _) => id == tx.user_id)
@@ -17,5 +17,26 @@ pub State is saved_state.Stored {
     by_officer = hazards.all_changes(before.hazards, (_, _, _) => tx.role == Role.officer.rank)
     kept_by_officer = tx.keeps_rule("only an officer can post or change a hazard", by_officer)
     proved require kept_by_officer
+
+    by_manager = leaders.all_changes(before.leaders, (_, _, _) => is_manager)
+    kept_by_manager = tx.keeps_rule("only a manager can change the leaders", by_manager)
+    proved require kept_by_manager
+
+    kept_on_record = tx.keeps_rule(
+      "each change of leader is on record",
+      records_leader_changes(before, after, tx.user_id),
+    )
+    proved require kept_on_record
   }
+}
+
+fn records_leader_changes(before: State, after: State, user_id: Str) -> Bool {
+  newest = after.leader_changes.get(before.leader_changes.size() + 1)
+  after.leader_changes.all_old_rows(before.leader_changes, _ => false)
+    and after.leaders.all_changes(before.leaders, (id, _, since) => {
+      newest is some(change)
+        and change.person_id == id
+        and change.is_leader == (since is not none)
+        and change.manager_id == user_id
+    })
 }

@@ -8,12 +8,16 @@ import server/members
 import server/saved_state { Tx }
 import server/store
 import ../share/roles { Role }
-import ./records { Details, Hazard, UserName }
+import ./records { Details, Hazard, LeaderChange, UserName }
 import ./voting
 
 pub type State {
   names: store.Table<Text, UserName> = store.Table(),  // by account id
   hazards: store.Table<Int, Hazard> = store.Table(),   // by number, from 1
+
+  // Who has a vote, by account id, and since when. It follows the accounts' roles.
+  leaders: store.Table<Text, Moment> = store.Table(),
+  leader_changes: store.Table<Int, LeaderChange> = store.Table(),  // by number, from 1
 }
 
 pub State is store.Tables

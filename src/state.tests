@@ -2,9 +2,10 @@
 // would notice if a rule were weakened or removed.
 import ./hazards { hazard }
 
-// Olga has posted hazard 1.
+// The leaders are a, b and c, and Olga has posted hazard 1.
 fn sample_site() -> State {
   var site = State {}
+  for id in ["a", "b", "c"] { appoint(edit site, id, "max") }
   site.hazards.put(1, dust())
   site
 }
@@ -35,4 +36,26 @@ test "only an officer can post or change a hazard" {
   role = each(Role.waiting, :worker, :leader, :manager)
   expect broken_by(site, "olga", role, it => it.hazards.put(2, dust()))
     == "only an officer can post or change a hazard"
+}
+
+fn appoint(edit site: State, id: Str, manager_id: Str) {
+  site.leaders.put(id, Moment.epoch())
+  change = LeaderChange { person_id: id, is_leader: true, manager_id, made_at: Moment.epoch() }
+  site.leader_changes.put(site.leader_changes.size() + 1, change)
+}
+
+test "only a manager can change the leaders" {
+  site = sample_site()
+  expect broken_by(site, "max", :manager, it => appoint(edit it, "di", "max")) == ""
+  rule = "only a manager can change the leaders"
+  expect broken_by(site, "olga", :officer, it => appoint(edit it, "di", "olga")) == rule
+  expect broken_by(site, "olga", :officer, it => it.leaders.remove("a")) == rule
+}
+
+test "each change of leader is on record" {
+  (site, rule) = (sample_site(), "each change of leader is on record")
+  expect broken_by(site, "max", :manager, it => it.leaders.remove("a")) == rule
+  expect broken_by(site, "max", :manager, it => it.leaders.put("di", Moment.epoch())) == rule
+  expect broken_by(site, "max", :manager, it => appoint(edit it, "di", "olga")) == rule
+  expect broken_by(site, "max", :manager, it => it.leader_changes.remove(1)) == rule
 }

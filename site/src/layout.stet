@@ -35,11 +35,14 @@ pub view Shell(children: view()) in Layout {
     <header>
       <a class="brand" href="/"><Icon name={icons.hard_hat}/>"Strongest Safeguard First"</a>
       <nav>
-        <a href="/" aria-current={current_if("", "hazards")}>
+        <a href="/" aria-current={current_if(["", "hazards"])}>
           <Icon name={icons.triangle_alert}/>"Hazards"
         </a>
+        <a href="/leaders" aria-current={current_if(["leaders"])}>
+          <Icon name={icons.users}/>"Leaders"
+        </a>
         if @me.role is :manager {
-          <a href="/people" aria-current={current_if("people", "people")}>
+          <a href="/people" aria-current={current_if(["people"])}>
             <Icon name={icons.user_cog}/>"People"
           </a>
         }
@@ -50,9 +53,8 @@ pub view Shell(children: view()) in Layout {
   </div>
 }
 
-fn current_if(first: Str, second: Str) -> Literal? {
-  section = router.segments().first() else ""
-  if section == first or section == second { "page" } else { none }
+fn current_if(sections: [Str]) -> Literal? {
+  if sections.has(router.segments().first() else "") { "page" } else { none }
 }
 
 view AccountMenu(me: Me) {

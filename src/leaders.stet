@@ -1,0 +1,28 @@
+// Who has a vote, and how that has changed.
+import server/backend { User }
+import ./state { State, viewer_for }
+import ./voting
+
+pub data Leader { key id: Text, name: Text, since: Moment }
+pub data Appointment { name: Text, is_leader: Bool, manager: Text, made_at: Moment }
+
+// The leaders are in the order of their names, and the newest change comes first.
+pub data Roster { leaders: List<Leader>, majority: Int, changes: List<Appointment> }
+
+export query roster(user: User, db: State) -> Roster {
+  viewer = viewer_for(user)
+  leaders = db.current_leaders(viewer)
+    .map(((id, since)) => Leader { id, name: db.name_of(viewer, id), since })
+  changes = db.all_leader_changes(viewer).map(change => Appointment {
+    name: db.name_of(viewer, change.person_id),
+    is_leader: change.is_leader,
+    manager: db.name_of(viewer, change.manager_id),
+    made_at: change.made_at,
+  })
+
+  Roster {
+    leaders: leaders.sorted_by(leader => leader.name.lower_ascii()),
+    majority: voting.majority_of(leaders.size),
+    changes: changes.reversed(),
+  }
+}

@@ -1,0 +1,56 @@
+import test_tabs { css }
+import server/scenarios { TestClient }
+import ./account { signed_in }
+import ./main { play }
+import ./people { invited }
+
+fn leader_names(client: TestClient) -> List<Text> {
+  client.send(Server.leaders.roster()).leaders.map(leader => leader.name)
+}
+
+test "someone has a vote just while their account is an enabled leader's" with scenarios {
+  play(() => {
+    (manager, (_, id)) = (signed_in("admin"), invited("ann", :leader))
+    for (change, has_vote) in [
+      (Server.people.set_disabled(id, true), false),
+      (Server.people.set_role(id, :worker), false),
+      (Server.people.set_role(id, :leader), false),
+      (Server.people.set_disabled(id, false), true),
+      (Server.people.set_role(id, :officer), false),
+      (Server.people.set_role(id, :leader), true),
+    ] {
+      manager.send(change)
+      expect leader_names(manager).has("ann") == has_vote
+    }
+  })
+}
+
+test "an invited leader counts until the invitation is changed or withdrawn" with scenarios {
+  play(() => {
+    manager = signed_in("admin")
+    for name in ["bo", "ann"] {
+      manager.send(Server.people.invite(name, "{name}@example.com", :leader))
+    }
+
+    expect leader_names(manager) == ["ann", "bo"]
+    manager.send(Server.people.invite("bo", "bo@example.com", :worker))
+    manager.send(Server.people.withdraw(manager.send(Server.leaders.roster()).leaders[0].id))
+    expect leader_names(manager).is_empty()
+    expect manager.send(Server.leaders.roster()).changes[0].name == "ann"
+  })
+}
+
+test "a worker sees the leaders, the majority and each change" with scenarios, test_tabs {
+  play(() => {
+    tab = invited("wes").0.open_tab("/leaders")
+    expect tab.is_visible("Nothing can be decided until a site manager names the crew leaders.")
+    ids = ["di", "Cy", "bo", "Ed", "ann"].map(name => invited(name, :leader).1)
+    signed_in("admin").send(Server.people.set_role(ids[3], :worker))
+    tab.reload()
+    expect tab.texts(css(".leaders b")) == ["ann", "bo", "Cy", "di"]
+    expect tab.is_visible("It takes 3 of 4 to find a remedy workable, or to reject it.")
+    changes = tab.texts(css(".changes span"))
+    expect changes.size == 6
+    expect changes[..2] == ["Ed stopped being a crew leader", "ann became a crew leader"]
+  })
+}
