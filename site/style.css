@@ -24,3 +24,16 @@
 .sign-in-again > .row { order: -1 }
 .sign-in-again::backdrop { background: var(--background) }
 fieldset[name=code] { display: contents }
+
+/* Each step has a color, which runs from green for the strongest to red for the weakest. */
+.step-remove { --step: light-dark(#0b7549, #52d39a) }
+.step-substitute { --step: light-dark(#0a6f8f, #5cc6e8) }
+.step-guard { --step: light-dark(#4a55c4, #a3adff) }
+.step-procedure { --step: light-dark(#a3560a, #f5ad5c) }
+.step-protection { --step: light-dark(#b8322a, #ff948a) }
+
+/* What people have typed keeps its line breaks, and a long word can't widen the page. */
+.typed { white-space: pre-line; overflow-wrap: anywhere }
+
+.facts { --gap: 0.25rem 0.75rem; color: var(--muted-foreground); font-size: 0.875rem }
+.facts > span { display: inline-flex; gap: 0.25rem; align-items: center; overflow-wrap: anywhere }

@@ -1,15 +1,15 @@
 // Who may see and do what. Queries and mutations don't test the caller themselves.
 part of state
 
-pub type Action = see | post
+pub type Action = see | propose | post
 
 // Says why someone in this role may not do something, or gives none if they may. The first row that
 // matches wins.
 table refusal(role: Role, action: Action) -> Str? {
-  :waiting | _     => "You've joined. A site manager now has to let you in."
-  _        | :see  => none
-  :officer | :post => none
-  _        | :post => "Only a safety officer can post or change a hazard."
+  :waiting | _                => "You've joined. A site manager now has to let you in."
+  _        | :see or :propose => none
+  :officer | :post            => none
+  _        | :post            => "Only a safety officer can post or change a hazard."
 }
 
 fn permit(rank: Int, action: Action) {
@@ -34,6 +34,14 @@ pub fn Viewer.may(self, action: Action) -> Bool { refusal(@role, action) is none
 pub fn State.own_name(self, user: User) -> Text { @names.get(user.id) else "" }
 
 pub fn State.name_of(self, _viewer: Viewer, id: Str) -> Text { @names.get(id) else "" }
+
+// A hazard with all that its decision rests on. `leaders` has the ids of those whose votes count.
+pub data Case { number: Int, hazard: Hazard, proposals: List<Proposal>, leaders: List<Text> }
+
+pub fn State.case(self, _viewer: Viewer, number: Int) -> Case {
+  hazard = @hazard(number)
+  Case { number, hazard, proposals: @proposals_for(number), leaders: @leaders.all().keys() }
+}
 
 pub fn State.all_hazards(self, _viewer: Viewer) -> List<(Int, Hazard)> { @hazards.all().to_list() }
 

@@ -3,6 +3,7 @@ import server/scenarios { anonymous }
 import server/two_worlds
 import ./account { joined, signed_in }
 import ./hazards { hazard }
+import ./helpers { add_remedy }
 import ./main { play }
 import ./people { invited }
 
@@ -41,7 +42,8 @@ test "someone who hasn't been let in learns nothing about a hazard" with scenari
 
 // Each role is refused everything but what's listed, so a route that's added later is refused too.
 const for_anyone = "/_calls/account/* /_calls/reset/* /_calls/session /_calls/sign_out"
-const for_crew = "{for_anyone} /_calls/board/* /_calls/leaders/*"
+const for_readers = "{for_anyone} /_calls/board/* /_calls/leaders/* /_calls/report/*"
+const for_crew = "{for_readers} /_calls/remedies/propose"
 
 // This is called twice, on one server.
 fn set_up_users(name: Str) -> Customer {
@@ -50,7 +52,8 @@ fn set_up_users(name: Str) -> Customer {
   (officer, _) = invited("officer-{name}", :officer)
   (leader, _) = invited("leader-{name}", :leader)
   (worker, _) = invited("worker-{name}", :worker)
-  _ = officer.send(Server.hazards.post(hazard("Dust by {name}")))
+  number = officer.send(Server.hazards.post(hazard("Dust by {name}")))
+  _ = add_remedy(worker, number, :guard, "Screens by {name}")
   Customer {
     people: [copy officer, copy leader, copy worker],
     staff: [copy manager],

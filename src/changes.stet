@@ -23,3 +23,18 @@ pub fn State.post_hazard(edit self, tx: Tx, details: Details) -> Int {
   @hazards.insert(number, Hazard { details, officer_id: tx.user_id, posted_at: tx.now })
   number
 }
+
+// Returns the proposal's number.
+pub fn State.propose(edit self, tx: Tx, hazard_number: Int, step: Step, text: RemedyText) -> Int {
+  permit(tx.role, :propose)
+  _ = @hazard(hazard_number)
+  earlier = @proposals_for(hazard_number)
+  if earlier.any(it => it.step == step and unicode.equals_no_case(it.text.trim(), text.trim())) {
+    fail calls.invalid("That has already been proposed on this step.", field: "text")
+  }
+
+  number = earlier.size + 1
+  proposal = Proposal { number, step, text, author_id: tx.user_id, proposed_at: tx.now }
+  @proposals.insert((hazard_number, number), proposal)
+  number
+}

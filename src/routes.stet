@@ -7,6 +7,8 @@ import ./board
 import ./hazards
 import ./leaders
 import ./people
+import ./remedies
+import ./report
 import ./reset
 import ./state { database }
 
@@ -24,6 +26,8 @@ pub fn add(edit router: backend.Router) {
   hazards.add_routes(edit router)
   leaders.add_routes(edit router)
   people.add_routes(edit router)
+  remedies.add_routes(edit router)
+  report.add_routes(edit router)
   reset.add_routes(edit router)
   backend.add_sign_out(edit router, database)
   router.background(() => account_mail.send_codes(database))

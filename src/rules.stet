@@ -8,7 +8,7 @@ pub State is saved_state.Stored {
   staff_role = Role.manager.rank  // The lowest rank for an export that takes `Staff`.
 
   fn rules(before: State, after: State, edit tx: Tx) {
-    State { names, hazards, leaders, leader_changes: _ } = after
+    State { names, hazards, proposals, leaders, leader_changes: _ } = after
     is_manager = tx.role >= Role.manager.rank
 
     only_own_name = names.all_changes(before.names, (id, _, _) => id == tx.user_id)
@@ -17,6 +17,27 @@ pub State is saved_state.Stored {
     by_officer = hazards.all_changes(before.hazards, (_, _, _) => tx.role == Role.officer.rank)
     kept_by_officer = tx.keeps_rule("only an officer can post or change a hazard", by_officer)
     proved require kept_by_officer
+
+    well_proposed = proposals.all_changes(before.proposals, (key, old_row, new_row) => {
+      old_row is not none
+        or (new_row is some(proposal)
+          and proposal.author_id == tx.user_id
+          and proposal.number == key.1
+          and proposal.votes.is_empty()
+          and roles.with_rank(tx.role) != :waiting)
+    })
+
+    kept_well_proposed =
+      tx.keeps_rule("only the crew proposes, each in their own name", well_proposed)
+    proved require kept_well_proposed
+
+    proposals_stay = proposals.all_changes(before.proposals, (_, old_row, new_row) => {
+      previous = old_row else return true
+      new_row is some(proposal) and proposal == Proposal { ..previous, votes: proposal.votes }
+    })
+
+    kept_proposals = tx.keeps_rule("nobody can delete or change a proposal", proposals_stay)
+    proved require kept_proposals
 
     by_manager = leaders.all_changes(before.leaders, (_, _, _) => is_manager)
     kept_by_manager = tx.keeps_rule("only a manager can change the leaders", by_manager)

@@ -3,17 +3,20 @@
 part access, changes, rules
 
 import calls
+import unicode
 import server/backend { User }
 import server/members
 import server/saved_state { Tx }
 import server/store
+import ../share/ladder { Step }
 import ../share/roles { Role }
-import ./records { Details, Hazard, LeaderChange, UserName }
+import ./records { Details, Hazard, LeaderChange, Proposal, RemedyText, UserName }
 import ./voting
 
 pub type State {
-  names: store.Table<Text, UserName> = store.Table(),  // by account id
-  hazards: store.Table<Int, Hazard> = store.Table(),   // by number, from 1
+  names: store.Table<Text, UserName> = store.Table(),            // by account id
+  hazards: store.Table<Int, Hazard> = store.Table(),             // by number, from 1
+  proposals: store.Table<(Int, Int), Proposal> = store.Table(),  // by hazard, and its own number
 
   // Who has a vote, by account id, and since when. It follows the accounts' roles.
   leaders: store.Table<Text, Moment> = store.Table(),
@@ -31,4 +34,12 @@ pub const store_options: saved_state.Options = saved_state.Options {
     names: :confirmed_emails,
     top_role: Role.manager.rank,  // so that a manager who leaves can be removed by another
   },
+}
+
+fn State.hazard(self, number: Int) -> Hazard {
+  @hazards.get(number) else fail calls.not_found("There's no hazard with that number.")
+}
+
+fn State.proposals_for(self, hazard_number: Int) -> List<Proposal> {
+  @proposals.all().under(hazard_number).values()
 }

@@ -1,12 +1,14 @@
 // These tests break each rule in rules.stet on purpose. The mutations never do, so nothing else
 // would notice if a rule were weakened or removed.
 import ./hazards { hazard }
+import ./voting { voted }
 
-// The leaders are a, b and c, and Olga has posted hazard 1.
+// The leaders are a, b and c, and Olga has posted hazard 1. It has a proposal to guard it.
 fn sample_site() -> State {
   var site = State {}
   for id in ["a", "b", "c"] { appoint(edit site, id, "max") }
   site.hazards.put(1, dust())
+  site.proposals.put((1, 1), voted(:guard, ""))
   site
 }
 
@@ -58,4 +60,22 @@ test "each change of leader is on record" {
   expect broken_by(site, "max", :manager, it => it.leaders.put("di", Moment.epoch())) == rule
   expect broken_by(site, "max", :manager, it => appoint(edit it, "di", "olga")) == rule
   expect broken_by(site, "max", :manager, it => it.leader_changes.remove(1)) == rule
+}
+
+test "only the crew proposes, each in their own name" {
+  (site, rule) = (sample_site(), "only the crew proposes, each in their own name")
+  by_wes = voted(:remove, "", number: 2)
+  expect broken_by(site, "wes", :worker, it => it.proposals.put((1, 2), by_wes)) == ""
+  expect broken_by(site, "wes", :waiting, it => it.proposals.put((1, 2), by_wes)) == rule
+  expect broken_by(site, "olga", :officer, it => it.proposals.put((1, 2), by_wes)) == rule
+  with_votes = voted(:remove, "a+ b+", number: 2)
+  expect broken_by(site, "wes", :worker, it => it.proposals.put((1, 2), with_votes)) == rule
+}
+
+test "nobody can delete or change a proposal" {
+  (site, rule) = (sample_site(), "nobody can delete or change a proposal")
+  (id, role) = each(("olga", Role.officer), ("wes", Role.worker), ("max", Role.manager))
+  expect broken_by(site, id, role, it => it.proposals.remove((1, 1))) == rule
+  changed = each(voted(:protection, ""), Proposal { ..voted(:guard, ""), text: "Another idea" })
+  expect broken_by(site, id, role, it => it.proposals.put((1, 1), changed)) == rule
 }

@@ -5,6 +5,7 @@ import site
 import ./layout { Layout, Notice }
 import ./account_screen
 import ./board_screen
+import ./hazard_screen
 import ./leaders_screen
 import ./new_hazard_screen
 import ./people_screen

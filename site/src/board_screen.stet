@@ -23,7 +23,7 @@ view BoardScreen() at "/" in Shell {
 
 view HazardCard(hazard: OpenHazard) {
   <li>
-    <h3>{hazard.details.title}</h3>
+    <h3><a href="/hazards/{hazard.number}">{hazard.details.title}</a></h3>
     <span class="badge {hazard.details.risk.tone}">{hazard.details.risk.label}</span>
   </li>
 }

@@ -20,8 +20,8 @@ view NewHazardScreen() at "/hazards/new" in Shell {
       edits={edit @draft}
       key={0}
       on.submit={
-        _ = await Server.hazards.post(form)
-        router.replace("/")
+        number = await Server.hazards.post(form)
+        router.replace("/hazards/{number}")
       }
     >
       <HazardFields details={edit @draft}/>

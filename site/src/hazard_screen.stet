@@ -1,0 +1,33 @@
+// One hazard, with its ladder of remedies.
+import icons { Icon }
+import locale
+import ../../src/report { Report }
+import ./ladder { Ladder }
+import ./layout { Shell }
+
+view HazardScreen(number: Int) at "/hazards/{number}" in Shell {
+  live report = await Server.report.of_hazard(number)
+
+  <title>{@report.details.title}</title>
+  <main class="flow">
+    <Heading report={@report}/>
+    <Ladder report={@report}/>
+  </main>
+}
+
+view Heading(report: Report) {
+  live details = report.details
+
+  <div class="heading">
+    <p class="row facts">
+      <span class="badge {@details.risk.tone}">{@details.risk.label}</span>
+      <span>"Hazard {report.number}"</span>
+      <span><Icon name={icons.map_pin}/>{@details.place}</span>
+    </p>
+    <h1 class="typed">{@details.title}</h1>
+    if not @details.description.is_blank() {
+      <p class="typed description">{@details.description}</p>
+    }
+    <small class="muted">"Posted by {report.officer} · {locale.date_time(report.posted_at)}"</small>
+  </div>
+}

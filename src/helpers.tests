@@ -1,0 +1,36 @@
+// What the scenes share.
+import calls { ExportCall, Seen }
+import server/scenarios { TestClient }
+import ../share/ladder { Step }
+import ./hazards { hazard }
+import ./people { invited }
+import ./records { RemedyText }
+import ./remedies { Subject }
+import ./report
+
+// Olga is the officer, Ann, Bo and Cy are the leaders, and Wes is a worker.
+pub data Crew { olga: TestClient, ann: TestClient, bo: TestClient, cy: TestClient, wes: TestClient }
+
+// Signs the crew in, and has Olga post hazard 1.
+pub fn crew_with_hazard() -> Crew {
+  crew = Crew {
+    olga: invited("Olga", :officer).0,
+    ann: invited("Ann", :leader).0,
+    bo: invited("Bo", :leader).0,
+    cy: invited("Cy", :leader).0,
+    wes: invited("Wes", :worker).0,
+  }
+
+  _ = crew.olga.send(Server.hazards.post(hazard("Dust")))
+  crew
+}
+
+// The call that the reader's page would make now.
+pub fn proposing(reader: TestClient, number: Int, step: Step, text: RemedyText) -> ExportCall<Int> {
+  details = reader.send(Server.report.of_hazard(number)).details
+  Server.remedies.propose(Seen.of(Subject { number, details }), step, text)
+}
+
+pub fn add_remedy(author: TestClient, number: Int, step: Step, text: RemedyText) -> Int {
+  author.send(proposing(author, number, step, text))
+}
