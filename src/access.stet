@@ -30,6 +30,13 @@ pub fn viewer_for(user: User) -> Viewer {
 // The page asks this, so that it offers only what the server would allow.
 pub fn Viewer.may(self, action: Action) -> Bool { refusal(@role, action) is none }
 
+// The right to vote comes from the same list that a majority is counted in.
+fn State.permit_vote(self, id: Str) {
+  if not @leaders.has(id) { fail calls.forbidden("Only crew leaders can vote.") }
+}
+
+pub fn State.may_vote(self, viewer: Viewer) -> Bool { @leaders.has(viewer.id) }
+
 // This is all that someone may see while they wait to be let in.
 pub fn State.own_name(self, user: User) -> Text { @names.get(user.id) else "" }
 
@@ -41,6 +48,10 @@ pub data Case { number: Int, hazard: Hazard, proposals: List<Proposal>, leaders:
 pub fn State.case(self, _viewer: Viewer, number: Int) -> Case {
   hazard = @hazard(number)
   Case { number, hazard, proposals: @proposals_for(number), leaders: @leaders.all().keys() }
+}
+
+pub fn State.own_verdict(self, viewer: Viewer, hazard_number: Int, number: Int) -> Verdict? {
+  voting.verdict_of(@proposal(hazard_number, number), viewer.id)
 }
 
 pub fn State.all_hazards(self, _viewer: Viewer) -> List<(Int, Hazard)> { @hazards.all().to_list() }

@@ -3,7 +3,7 @@ import server/scenarios { anonymous }
 import server/two_worlds
 import ./account { joined, signed_in }
 import ./hazards { hazard }
-import ./helpers { add_remedy }
+import ./helpers { add_remedy, cast }
 import ./main { play }
 import ./people { invited }
 
@@ -53,7 +53,9 @@ fn set_up_users(name: Str) -> Customer {
   (leader, _) = invited("leader-{name}", :leader)
   (worker, _) = invited("worker-{name}", :worker)
   number = officer.send(Server.hazards.post(hazard("Dust by {name}")))
-  _ = add_remedy(worker, number, :guard, "Screens by {name}")
+  screens = add_remedy(worker, number, :guard, "Screens by {name}")
+  cast(leader, number, screens, :unworkable("No room for {name}"))
+  cast(leader, number, screens, :workable)
   Customer {
     people: [copy officer, copy leader, copy worker],
     staff: [copy manager],
@@ -62,7 +64,7 @@ fn set_up_users(name: Str) -> Customer {
       (signed_out, "/_calls/account/me /_calls/board/*"),
       (waiting, "/_calls/* except {for_anyone}"),
       (worker, "/_calls/* except {for_crew}"),
-      (leader, "/_calls/* except {for_crew}"),
+      (leader, "/_calls/* except {for_crew} /_calls/remedies/vote"),
       (officer, "/_calls/* except {for_crew} /_calls/hazards/*"),
       (manager, "/_calls/* except {for_crew} /_calls/people/*"),
     ],

@@ -38,3 +38,12 @@ pub fn State.propose(edit self, tx: Tx, hazard_number: Int, step: Step, text: Re
   @proposals.insert((hazard_number, number), proposal)
   number
 }
+
+pub fn State.cast_vote(edit self, tx: Tx, hazard_number: Int, number: Int, verdict: Verdict) {
+  @permit_vote(tx.user_id)
+  var proposal = @proposal(hazard_number, number)
+  if voting.verdict_of(proposal, tx.user_id) == verdict { return }
+
+  proposal.votes.push(Vote { leader_id: tx.user_id, verdict, cast_at: tx.now })
+  @proposals.put((hazard_number, number), proposal)
+}

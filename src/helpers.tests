@@ -4,8 +4,8 @@ import server/scenarios { TestClient }
 import ../share/ladder { Step }
 import ./hazards { hazard }
 import ./people { invited }
-import ./records { RemedyText }
-import ./remedies { Subject }
+import ./records { RemedyText, Verdict }
+import ./remedies { Stance, Subject }
 import ./report
 
 // Olga is the officer, Ann, Bo and Cy are the leaders, and Wes is a worker.
@@ -33,4 +33,25 @@ pub fn proposing(reader: TestClient, number: Int, step: Step, text: RemedyText) 
 
 pub fn add_remedy(author: TestClient, number: Int, step: Step, text: RemedyText) -> Int {
   author.send(proposing(author, number, step, text))
+}
+
+pub fn casting(leader: TestClient, number: Int, remedy: Int, verdict: Verdict) -> ExportCall<()> {
+  ballots = leader.send(Server.report.of_hazard(number)).remedies[remedy - 1].ballots
+  seen = Stance { hazard: number, remedy, verdict: ballots.first_where(it => it.is_mine)?.verdict }
+  Server.remedies.vote(Seen.of(seen), verdict)
+}
+
+pub fn cast(leader: TestClient, number: Int, remedy: Int, verdict: Verdict) {
+  leader.send(casting(leader, number, remedy, verdict))
+}
+
+// Ann and Bo are a majority. These two have them decide on one of hazard 1's remedies.
+pub fn Crew.approve(self, remedy: Int) {
+  cast(@ann, 1, remedy, :workable)
+  cast(@bo, 1, remedy, :workable)
+}
+
+pub fn Crew.reject(self, remedy: Int) {
+  cast(@ann, 1, remedy, :unworkable("No room"))
+  cast(@bo, 1, remedy, :unworkable("Too heavy"))
 }

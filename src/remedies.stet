@@ -2,7 +2,7 @@
 import calls { Seen }
 import server/backend { Tx, User }
 import ../share/ladder { Step }
-import ./records { Details, RemedyText }
+import ./records { Details, RemedyText, Verdict }
 import ./state { State, viewer_for }
 
 // A hazard as someone read it.
@@ -24,4 +24,26 @@ export mutation propose(
   })
 
   db.propose(tx, number, step, text)
+}
+
+// A leader's vote on a remedy as they last saw it, so that an old screen can't undo a newer vote.
+pub data Stance { hazard: Int, remedy: Int, verdict: Verdict? }
+
+export mutation vote(
+  user: User,
+  edit db: State,
+  edit tx: Tx,
+  seen: Seen<Stance>,
+  verdict: Verdict,
+) {
+  Stance { hazard, remedy, .. } = seen.value
+  saved = db.own_verdict(viewer_for(user), hazard, remedy)
+  if saved != verdict {
+    seen.check_unchanged(
+      Stance { hazard, remedy, verdict: saved },
+      message: "You've voted on this from another screen. Check your vote, and try again.",
+    )
+  }
+
+  db.cast_vote(tx, hazard, remedy, verdict)
 }

@@ -1,7 +1,9 @@
+import calls { ExportCall }
+import tasks
 import test_tabs { css }
 import server/scenarios { wait }
-import ./account { joined }
-import ./helpers { add_remedy, crew_with_hazard, proposing }
+import ./account { joined, signed_in }
+import ./helpers { add_remedy, cast, casting, crew_with_hazard, proposing }
 import ./main { play }
 import ./report
 
@@ -61,5 +63,71 @@ test "a stranger can't read a hazard or propose, and isn't told which exist" wit
     expect stranger.send(proposing(crew.wes, 1, :remove, "Stop")) fails e and e.kind is :forbidden
     expect stranger.send(Server.report.of_hazard(each(1, 2))) fails e and e.kind is :forbidden
     expect crew.wes.send(Server.report.of_hazard(2)) fails e and e.kind is :not_found
+  })
+}
+
+// ## Voting
+
+test "a leader has to give a reason for a no, and can change their vote" with scenarios, test_tabs {
+  play(() => {
+    crew = crew_with_hazard()
+    cast(crew.bo, 1, add_remedy(crew.wes, 1, :guard, "Screens"), :workable)
+    tab = crew.ann.open_tab("/hazards/1")
+    tab.click("Not workable: Screens")
+    tab.type("Why won't it work?", " - ")
+    tab.click("Vote no")
+    expect tab.is_visible("Say why it won't work, in up to 500 characters.")
+    tab.type("Why won't it work?", "No room")
+    tab.click("Vote no")
+    expect tab.texts(css(".remedy .votes li")) == ["Yes from Bo", "Ann: No room", "No vote from Cy"]
+    expect tab.attribute("Not workable: Screens", "aria-pressed") == "true"
+
+    tab.click("Workable: Screens")
+    expect tab.texts(css(".remedy .votes li")) == ["Yes from Ann and Bo", "No vote from Cy"]
+    expect tab.texts(css(".remedy .badge")) == ["Workable"]
+  })
+}
+
+test "the server refuses a no without a reason" with scenarios {
+  play(() => {
+    crew = crew_with_hazard()
+    _ = add_remedy(crew.wes, 1, :guard, "Screens")
+    honest = casting(crew.ann, 1, 1, :unworkable("No room"))
+    forged = ExportCall { ..honest, body: honest.body.replace("No room", each("", " ", "...")) }
+    expect crew.ann.send(forged) fails e and e.kind is :invalid
+    expect crew.ann.send(Server.report.of_hazard(1)).remedies[0].ballots[0].verdict is none
+  })
+}
+
+test "nobody but a leader can vote" with scenarios, test_tabs {
+  play(() => {
+    crew = crew_with_hazard()
+    _ = add_remedy(crew.wes, 1, :guard, "Screens")
+    for other in [crew.olga, crew.wes, signed_in("admin")] {
+      expect not other.open_tab("/hazards/1").is_visible("Workable: Screens")
+      expect cast(other, 1, 1, :workable) fails e and e.message == "Only crew leaders can vote."
+    }
+  })
+}
+
+test "a vote from an old screen doesn't undo a newer one" with scenarios {
+  play(() => {
+    crew = crew_with_hazard()
+    late_yes = casting(crew.ann, 1, add_remedy(crew.wes, 1, :guard, "Screens"), :workable)
+    cast(crew.ann, 1, 1, :unworkable("No room"))
+    expect crew.ann.send(late_yes) fails e and e.message.contains("from another screen")
+  })
+}
+
+test "leaders who vote at once are all counted" with scenarios {
+  play(() => {
+    simulate(only: [], () => {
+      crew = crew_with_hazard()
+      yes = casting(crew.ann, 1, add_remedy(crew.wes, 1, :guard, "Screens"), :workable)
+      leaders = [crew.ann, crew.bo, crew.cy]
+      _ = tasks.map_index(3, i => leaders[i].post_call(yes))
+      ballots = crew.wes.send(Server.report.of_hazard(1)).remedies[0].ballots
+      expect ballots.count(ballot => ballot.verdict is some(:workable)) == 3
+    })
   })
 }

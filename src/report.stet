@@ -1,10 +1,24 @@
 // All that the page shows about one hazard.
 import server/backend { User }
 import ../share/ladder { Step }
-import ./records { Details, Proposal }
-import ./state { State, Viewer, viewer_for }
+import ./records { Details, Proposal, Verdict }
+import ./state { Case, State, Viewer, viewer_for }
+import ./voting { Status }
 
-pub data Remedy { key number: Int, step: Step, text: Text, author: Text, proposed_at: Moment }
+// Where one leader stands on a remedy. `verdict` is none until they've voted.
+pub data Ballot { key leader_id: Text, name: Text, verdict: Verdict?, is_mine: Bool }
+
+// There's a ballot for each leader whose vote counts, in the order of their names.
+pub data Remedy {
+  key number: Int,
+  step: Step,
+  text: Text,
+  author: Text,
+  proposed_at: Moment,
+  status: Status,
+  ballots: List<Ballot>,
+  majority: Int,
+}
 
 // The remedies are in the order that they were proposed.
 pub data Report {
@@ -13,6 +27,7 @@ pub data Report {
   officer: Text,
   posted_at: Moment,
   remedies: List<Remedy>,
+  may_vote: Bool,
 }
 
 export query of_hazard(user: User, db: State, number: Int) -> Report {
@@ -23,16 +38,27 @@ export query of_hazard(user: User, db: State, number: Int) -> Report {
     details: case.hazard.details,
     officer: db.name_of(viewer, case.hazard.officer_id),
     posted_at: case.hazard.posted_at,
-    remedies: case.proposals.map(proposal => remedy_for(db, viewer, proposal)),
+    remedies: case.proposals.map(proposal => remedy_for(db, viewer, case, proposal)),
+    may_vote: db.may_vote(viewer),
   }
 }
 
-fn remedy_for(db: State, viewer: Viewer, proposal: Proposal) -> Remedy {
+fn remedy_for(db: State, viewer: Viewer, case: Case, proposal: Proposal) -> Remedy {
+  ballots = case.leaders.map(id => Ballot {
+    leader_id: id,
+    name: db.name_of(viewer, id),
+    verdict: voting.verdict_of(proposal, id),
+    is_mine: id == viewer.id,
+  })
+
   Remedy {
     number: proposal.number,
     step: proposal.step,
     text: proposal.text,
     author: db.name_of(viewer, proposal.author_id),
     proposed_at: proposal.proposed_at,
+    status: voting.status_of(proposal, case.leaders),
+    ballots: ballots.sorted_by(ballot => ballot.name.lower_ascii()),
+    majority: voting.majority_of(case.leaders.size),
   }
 }

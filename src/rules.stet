@@ -39,6 +39,12 @@ pub State is saved_state.Stored {
     kept_proposals = tx.keeps_rule("nobody can delete or change a proposal", proposals_stay)
     proved require kept_proposals
 
+    kept_votes = tx.keeps_rule(
+      "only a leader votes, in their own name, and no vote is erased",
+      only_adds_own_votes(before, after, tx.user_id),
+    )
+    proved require kept_votes
+
     by_manager = leaders.all_changes(before.leaders, (_, _, _) => is_manager)
     kept_by_manager = tx.keeps_rule("only a manager can change the leaders", by_manager)
     proved require kept_by_manager
@@ -49,6 +55,18 @@ pub State is saved_state.Stored {
     )
     proved require kept_on_record
   }
+}
+
+fn only_adds_own_votes(before: State, after: State, user_id: Str) -> Bool {
+  after.proposals.all_changes(before.proposals, (_, old_row, new_row) => {
+    (some(previous), some(proposal)) = (old_row, new_row) else return true
+    kept = previous.votes.size
+    proposal.votes.size >= kept
+      and proposal.votes[..kept] == previous.votes
+      and proposal.votes[kept..].all(
+        vote => vote.leader_id == user_id and before.leaders.has(user_id)
+      )
+  })
 }
 
 fn records_leader_changes(before: State, after: State, user_id: Str) -> Bool {

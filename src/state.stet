@@ -10,7 +10,7 @@ import server/saved_state { Tx }
 import server/store
 import ../share/ladder { Step }
 import ../share/roles { Role }
-import ./records { Details, Hazard, LeaderChange, Proposal, RemedyText, UserName }
+import ./records { Details, Hazard, LeaderChange, Proposal, RemedyText, UserName, Verdict, Vote }
 import ./voting
 
 pub type State {
@@ -42,4 +42,8 @@ fn State.hazard(self, number: Int) -> Hazard {
 
 fn State.proposals_for(self, hazard_number: Int) -> List<Proposal> {
   @proposals.all().under(hazard_number).values()
+}
+
+fn State.proposal(self, hazard_number: Int, number: Int) -> Proposal {
+  @proposals.get((hazard_number, number)) else fail calls.not_found("There's no such remedy.")
 }

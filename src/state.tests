@@ -79,3 +79,25 @@ test "nobody can delete or change a proposal" {
   changed = each(voted(:protection, ""), Proposal { ..voted(:guard, ""), text: "Another idea" })
   expect broken_by(site, id, role, it => it.proposals.put((1, 1), changed)) == rule
 }
+
+test "only a leader votes, in their own name, and no vote is erased" {
+  var site = sample_site()
+  site.proposals.put((1, 1), voted(:guard, "a-"))
+  for (id, votes, is_allowed) in [
+    ("b", "a- b+", true),
+    ("a", "a- a+", true),
+    ("b", "a- c+", false),
+    ("b", "a- c+ b+", false),
+    ("wes", "a- wes+", false),
+    ("a", "a+", false),
+    ("a", "", false),
+  ] {
+    rule = broken_by(site, id, :leader, it => it.proposals.put((1, 1), voted(:guard, votes)))
+    expect rule
+      == if is_allowed {
+        ""
+      } else {
+        "only a leader votes, in their own name, and no vote is erased"
+      }
+  }
+}

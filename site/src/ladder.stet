@@ -32,7 +32,7 @@ view Rung(step: Step, report: Report, on.propose) {
         <Icon name={icons.plus}/>"Propose"
       </button>
     </div>
-    for remedy in @remedies { <RemedyCard remedy={remedy}/> }
+    for remedy in @remedies { <RemedyCard remedy={remedy} report={report}/> }
   </li>
 }
 

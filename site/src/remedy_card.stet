@@ -1,12 +1,72 @@
-// One proposed remedy.
+// One proposed remedy, with its votes and a leader's buttons.
+import calls
+import icons { Icon }
 import widgets/relative_time { RelativeTime }
-import ../../src/report { Remedy }
+import ../../src/records { Reason }
+import ../../src/remedies { Stance }
+import ../../src/report { Remedy, Report }
+import ./tally { StatusBadge, Tally, VoteList }
 
-pub view RemedyCard(remedy: Remedy) {
-  <article class="card remedy" id="remedy-{remedy.number}">
-    <hgroup>
-      <h3 class="typed">{remedy.text}</h3>
-      <p>"Proposed by {remedy.author} · " <RelativeTime at={remedy.proposed_at} is_past={true}/></p>
-    </hgroup>
+pub view RemedyCard(remedy: Remedy, report: Report) {
+  <article class="card remedy is-{remedy.status.name}" id="remedy-{remedy.number}">
+    <div class="top">
+      <hgroup>
+        <h3 class="typed">{remedy.text}</h3>
+        <p>
+          "Proposed by {remedy.author} · " <RelativeTime at={remedy.proposed_at} is_past={true}/>
+        </p>
+      </hgroup>
+      <StatusBadge status={remedy.status}/>
+    </div>
+    <Tally remedy={remedy}/>
+    <VoteList remedy={remedy}/>
+    if report.may_vote { <VoteButtons hazard={report.number} remedy={remedy}/> }
   </article>
+}
+
+view VoteButtons(hazard: Int, remedy: Remedy) {
+  live verdict = remedy.ballots.first_where(ballot => ballot.is_mine)?.verdict
+  live stance = calls.deciding_on(Stance { hazard, remedy: remedy.number, verdict: @verdict })
+  var is_objecting = false
+
+  action vote_no(reason: Reason) {
+    skip if running
+
+    await Server.remedies.vote(@stance.seen, :unworkable(reason))
+    @is_objecting = false
+  }
+
+  <div class="actions" tabindex="-1">
+    if @is_objecting {
+      <form key={remedy.number} on.submit={vote_no(form)}>
+        <div>
+          <label>
+            "Why won't it work?" <textarea name="reason" rows="2" required autofocus></textarea>
+          </label>
+        </div>
+        <footer>
+          <button class="danger">"Vote no"</button>
+          <button type="button" on.click={@is_objecting = false}>"Cancel"</button>
+          <small class="muted">"The whole crew will see your reason."</small>
+        </footer>
+      </form>
+    } else {
+      <button
+        class="yes"
+        aria-label="Workable: {remedy.text}"
+        aria-pressed={@verdict is some(:workable)}
+        on.click={await Server.remedies.vote(@stance.seen, :workable)}
+      >
+        <Icon name={icons.check}/>"Workable"
+      </button>
+      <button
+        class="no"
+        aria-label="Not workable: {remedy.text}"
+        aria-pressed={@verdict is some(:unworkable(_))}
+        on.click={@is_objecting = true}
+      >
+        <Icon name={icons.x}/>"Not workable"
+      </button>
+    }
+  </div>
 }
