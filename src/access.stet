@@ -1,7 +1,7 @@
 // Who may see and do what. Queries and mutations don't test the caller themselves.
 part of state
 
-pub type Action = see | propose | post
+pub type Action = see | propose | post | adopt
 
 // Says why someone in this role may not do something, or gives none if they may. The first row that
 // matches wins.
@@ -10,6 +10,8 @@ table refusal(role: Role, action: Action) -> Str? {
   _        | :see or :propose => none
   :officer | :post            => none
   _        | :post            => "Only a safety officer can post or change a hazard."
+  :officer | :adopt           => none
+  _        | :adopt           => "Only a safety officer can adopt a remedy."
 }
 
 fn permit(rank: Int, action: Action) {
@@ -47,7 +49,8 @@ pub data Case { number: Int, hazard: Hazard, proposals: List<Proposal>, leaders:
 
 pub fn State.case(self, _viewer: Viewer, number: Int) -> Case {
   hazard = @hazard(number)
-  Case { number, hazard, proposals: @proposals_for(number), leaders: @leaders.all().keys() }
+  leaders = if hazard.outcome is :adopted(decision) { copy decision.leaders } else { @leader_ids() }
+  Case { number, hazard, proposals: @proposals_for(number), leaders }
 }
 
 pub fn State.own_verdict(self, viewer: Viewer, hazard_number: Int, number: Int) -> Verdict? {

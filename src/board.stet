@@ -9,7 +9,7 @@ pub data Board { hazards: List<OpenHazard>, may_post: Bool }
 // The worst risks come first, and among those the ones that have waited longest.
 export query open_hazards(user: User, db: State) -> Board {
   viewer = viewer_for(user)
-  hazards = db.all_hazards(viewer).map(((number, hazard)) => {
+  hazards = db.all_hazards(viewer).filter(row => row.1.outcome is :open).map(((number, hazard)) => {
     OpenHazard { number, details: hazard.details, posted_at: hazard.posted_at }
   })
 

@@ -27,7 +27,7 @@ pub fn State.post_hazard(edit self, tx: Tx, details: Details) -> Int {
 // Returns the proposal's number.
 pub fn State.propose(edit self, tx: Tx, hazard_number: Int, step: Step, text: RemedyText) -> Int {
   permit(tx.role, :propose)
-  _ = @hazard(hazard_number)
+  _ = @open_hazard(hazard_number)
   earlier = @proposals_for(hazard_number)
   if earlier.any(it => it.step == step and unicode.equals_no_case(it.text.trim(), text.trim())) {
     fail calls.invalid("That has already been proposed on this step.", field: "text")
@@ -41,9 +41,63 @@ pub fn State.propose(edit self, tx: Tx, hazard_number: Int, step: Step, text: Re
 
 pub fn State.cast_vote(edit self, tx: Tx, hazard_number: Int, number: Int, verdict: Verdict) {
   @permit_vote(tx.user_id)
+  _ = @open_hazard(hazard_number)
   var proposal = @proposal(hazard_number, number)
   if voting.verdict_of(proposal, tx.user_id) == verdict { return }
 
   proposal.votes.push(Vote { leader_id: tx.user_id, verdict, cast_at: tx.now })
   @proposals.put((hazard_number, number), proposal)
+}
+
+pub fn State.adopt(edit self, tx: Tx, hazard_number: Int, number: Int, instructions: Description) {
+  // The rules would all hold if every adoption were refused, so this says exactly when one is made.
+  claim succeeds
+    == (tx.role == Role.officer.rank
+      and (old self).is_open(hazard_number)
+      and (old @proposals).row((hazard_number, number)) is some(wanted)
+      and voting.brief_allows(
+        wanted,
+        (old self).proposals_for(hazard_number),
+        (old self).leader_ids(),
+      ))
+  claim if succeeds {
+    @hazards.row(hazard_number)?.outcome is some(:adopted(made)) and made.remedy == number
+  }
+
+  permit(tx.role, :adopt)
+  var hazard = @open_hazard(hazard_number)
+  leaders = @leader_ids()
+  check_adoptable(@proposal(hazard_number, number), @proposals_for(hazard_number), leaders)
+  decision = Decision {
+    remedy: number,
+    leaders,
+    instructions,
+    officer_id: tx.user_id,
+    made_at: tx.now,
+  }
+
+  hazard.outcome = :adopted(decision)
+  @hazards.put(hazard_number, hazard)
+}
+
+fn check_adoptable(chosen: Proposal, proposals: [Proposal], leaders: [Text]) {
+  claim succeeds == voting.is_adoptable(chosen, proposals, leaders)
+
+  if proposals.first_where(it => voting.blocks(it, chosen, leaders)) is some(stronger) {
+    fail calls.invalid(
+      "A stronger remedy is still standing: “{stronger.text}”. A majority of the crew leaders has to reject it first."
+    )
+  }
+
+  if voting.status_of(chosen, leaders) is not :workable {
+    fail calls.invalid("A majority of the crew leaders has to find this remedy workable first.")
+  }
+}
+
+fn State.open_hazard(self, number: Int) -> Hazard {
+  hazard = @hazard(number)
+  match hazard.outcome {
+    :open => hazard
+    :adopted(_) => fail calls.invalid("A remedy has been adopted, so this hazard is closed.")
+  }
 }

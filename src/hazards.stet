@@ -1,9 +1,29 @@
 // What a safety officer does to a hazard.
-import server/backend { Tx }
-import ./records { Details }
-import ./state { State }
+import calls { Seen }
+import server/backend { Tx, User }
+import ./records { Description, Details }
+import ./report { Choice }
+import ./state { State, viewer_for }
 
 // Returns the hazard's number.
 export mutation post(edit db: State, edit tx: Tx, details: Details) -> Int {
   db.post_hazard(tx, details)
+}
+
+export mutation adopt(
+  user: User,
+  edit db: State,
+  edit tx: Tx,
+  seen: Seen<Choice>,
+  instructions: Description,
+) {
+  Choice { hazard, remedy, .. } = seen.value
+  db.adopt(tx, hazard, remedy, instructions)
+
+  // This comes second so that a blocked officer is told which remedy is in the way. If it fails,
+  // the adoption isn't saved.
+  seen.check_unchanged(
+    report.choice_of(db.case(viewer_for(user), hazard), remedy),
+    message: "Another remedy has been proposed since you looked. Read it, and then decide.",
+  )
 }

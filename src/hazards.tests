@@ -1,9 +1,14 @@
+import tasks
 import test_tabs
 import server/scenarios { anonymous, kill, start }
 import ../share/risk { Risk }
 import ../share/roles { Role }
+import ./account { signed_in }
+import ./helpers {
+  add_remedy, adopting, cast, crew_ready_to_adopt, crew_with_hazard, is_open, proposing,
+}
 import ./main { play }
-import ./people { invited }
+import ./people { id_of, invited }
 import ./records { Title }
 
 pub fn hazard(title: Title, risk: Risk = :high) -> Details {
@@ -45,5 +50,98 @@ test "a hazard is posted once, even if it's sent again after the server is kille
     start([])
     expect same_call.send(Server.hazards.post(hazard("Dust"))) == 1
     expect olga.send(Server.hazards.post(hazard("Noise"))) == 2
+  })
+}
+
+// ## Adopting
+
+test "a remedy is adopted only with a majority, once each stronger one is rejected" with scenarios {
+  play(() => {
+    crew = crew_with_hazard()
+    masks = add_remedy(crew.wes, 1, :protection, "Masks")
+    cast(crew.cy, 1, masks, :workable)
+    expect crew.adopt(masks) fails e and e.message.contains("find this remedy workable first")
+
+    crew.approve(masks)
+    precut = add_remedy(crew.wes, 1, :remove, "Precut")
+    screens = add_remedy(crew.wes, 1, :guard, "Screens")
+    crew.reject(precut)
+    cast(crew.cy, 1, screens, :unworkable("No room"))
+    expect crew.adopt(masks) fails e and e.message.contains("still standing: “Screens”")
+
+    crew.reject(screens)
+    for other in [crew.ann, crew.wes, signed_in("admin")] {
+      expect other.send(adopting(other, 1, masks)) fails e and e.kind is :forbidden
+    }
+
+    crew.adopt(masks)
+    expect not is_open(crew.wes, 1)
+  })
+}
+
+test "a stronger proposal that's saved just beforehand blocks the adoption" with scenarios {
+  play(() => {
+    crew = crew_ready_to_adopt()
+    adoption = adopting(crew.olga, 1, 1)
+    screens = add_remedy(crew.wes, 1, :guard, "Screens")
+    kill()
+    start([])
+    expect crew.olga.send(adoption) fails e and e.message.contains("still standing: “Screens”")
+
+    // Even once it's rejected, the officer has to have seen it.
+    crew.reject(screens)
+    expect crew.olga.send(adoption) fails e
+      and e.message.contains("Another remedy has been proposed")
+    expect is_open(crew.wes, 1)
+    crew.adopt(1)
+  })
+}
+
+test "of an adoption and a stronger proposal that race, exactly one is saved" with scenarios {
+  play(() => {
+    simulate(only: [], () => {
+      crew = crew_ready_to_adopt()
+      (adoption, proposal) = (adopting(crew.olga, 1, 1), proposing(crew.wes, 1, :guard, "Screens"))
+      replies = tasks.map_index(2, i => if i == 0 {
+        crew.olga.post_call(adoption)
+      } else {
+        crew.wes.post_call(proposal)
+      })
+
+      (is_adopted, is_proposed) = (replies[0].status() == 200, replies[1].status() == 200)
+      expect is_adopted != is_proposed and is_open(crew.wes, 1) == is_proposed
+      expect crew.wes.send(Server.report.of_hazard(1)).remedies.size
+        == if is_proposed { 2 } else { 1 }
+    })
+  })
+}
+
+test "an adoption is refused if its majority has just been lost" with scenarios {
+  play(() => {
+    (crew, manager) = (crew_ready_to_adopt(), signed_in("admin"))
+    adoption = adopting(crew.olga, 1, 1)
+    match each(1, 2, 3) {
+      1 => cast(crew.bo, 1, 1, :unworkable("They fog up"))
+      2 => manager.send(Server.people.set_disabled(id_of(manager, "bo"), true))
+      else => _ = invited("Di", :leader)
+    }
+
+    expect crew.olga.send(adoption) fails e
+      and e.message.contains("find this remedy workable first")
+  })
+}
+
+test "a decision is final, even if the server crashes as it's made" with scenarios {
+  play(() => {
+    crew = crew_ready_to_adopt()
+    (same_call, adoption) =
+      (crew.olga.with_header("idempotency-key", "k1"), adopting(crew.olga, 1, 1))
+    _ = simulate(() => same_call.post_call(adoption))
+    same_call.send(adoption)
+
+    closed = "A remedy has been adopted, so this hazard is closed."
+    expect add_remedy(crew.wes, 1, :remove, "Precut") fails e and e.message == closed
+    expect cast(crew.bo, 1, 1, :unworkable("They fog up")) fails e and e.message == closed
+    expect crew.adopt(1) fails e and e.message == closed
   })
 }

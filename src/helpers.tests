@@ -2,6 +2,7 @@
 import calls { ExportCall, Seen }
 import server/scenarios { TestClient }
 import ../share/ladder { Step }
+import ./board
 import ./hazards { hazard }
 import ./people { invited }
 import ./records { RemedyText, Verdict }
@@ -54,4 +55,22 @@ pub fn Crew.approve(self, remedy: Int) {
 pub fn Crew.reject(self, remedy: Int) {
   cast(@ann, 1, remedy, :unworkable("No room"))
   cast(@bo, 1, remedy, :unworkable("Too heavy"))
+}
+
+// Hazard 1 has one remedy, Masks, which Ann and Bo have found workable.
+pub fn crew_ready_to_adopt() -> Crew {
+  crew = crew_with_hazard()
+  crew.approve(add_remedy(crew.wes, 1, :protection, "Masks"))
+  crew
+}
+
+pub fn adopting(reader: TestClient, number: Int, remedy: Int) -> ExportCall<()> {
+  choice = reader.send(Server.report.of_hazard(number)).remedies[remedy - 1].choice
+  Server.hazards.adopt(Seen.of(choice), "")
+}
+
+pub fn Crew.adopt(self, remedy: Int) { @olga.send(adopting(@olga, 1, remedy)) }
+
+pub fn is_open(reader: TestClient, number: Int) -> Bool {
+  reader.send(Server.board.open_hazards()).hazards.any(it => it.number == number)
 }

@@ -13,7 +13,19 @@ pub type Description = Text where it.char_count() <= 2_000, "Keep this to 2,000 
 // What the officer writes about a hazard.
 pub data Details { title: Title, place: Place, risk: Risk, description: Description }
 
-pub data Hazard { details: Details, officer_id: Text, posted_at: Moment }
+// `leaders` has the ids of those who had a vote at the time, so later changes don't alter the
+// count.
+pub data Decision {
+  remedy: Int,
+  leaders: List<Text>,
+  instructions: Description,
+  officer_id: Text,
+  made_at: Moment,
+}
+
+pub type Outcome = open | adopted(Decision)
+
+pub data Hazard { details: Details, officer_id: Text, posted_at: Moment, outcome: Outcome = :open }
 
 pub type RemedyText = Text
   where is_wording(it, 500), "Describe the remedy, in up to 500 characters."

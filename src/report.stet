@@ -8,6 +8,10 @@ import ./voting { Status }
 // Where one leader stands on a remedy. `verdict` is none until they've voted.
 pub data Ballot { key leader_id: Text, name: Text, verdict: Verdict?, is_mine: Bool }
 
+// What an officer sees when they adopt a remedy. `contenders` counts the proposals on its step or a
+// stronger one. None is ever removed, so the count changes just when there's a new one to read.
+pub data Choice { hazard: Int, remedy: Int, contenders: Int }
+
 // There's a ballot for each leader whose vote counts, in the order of their names.
 pub data Remedy {
   key number: Int,
@@ -18,6 +22,7 @@ pub data Remedy {
   status: Status,
   ballots: List<Ballot>,
   majority: Int,
+  choice: Choice,
 }
 
 // The remedies are in the order that they were proposed.
@@ -60,5 +65,13 @@ fn remedy_for(db: State, viewer: Viewer, case: Case, proposal: Proposal) -> Reme
     status: voting.status_of(proposal, case.leaders),
     ballots: ballots.sorted_by(ballot => ballot.name.lower_ascii()),
     majority: voting.majority_of(case.leaders.size),
+    choice: choice_of(case, proposal.number),
   }
+}
+
+pub fn choice_of(case: Case, remedy: Int) -> Choice {
+  chosen =
+    case.proposals.first_where(it => it.number == remedy) else panic("the remedy is this case's")
+  contenders = case.proposals.count(other => not chosen.step.is_stronger_than(other.step))
+  Choice { hazard: case.number, remedy, contenders }
 }

@@ -8,7 +8,7 @@ pub State is saved_state.Stored {
   staff_role = Role.manager.rank  // The lowest rank for an export that takes `Staff`.
 
   fn rules(before: State, after: State, edit tx: Tx) {
-    State { names, hazards, proposals, leaders, leader_changes: _ } = after
+    State { names, hazards, proposals: _, leaders, leader_changes: _ } = after
     is_manager = tx.role >= Role.manager.rank
 
     only_own_name = names.all_changes(before.names, (id, _, _) => id == tx.user_id)
@@ -18,25 +18,14 @@ pub State is saved_state.Stored {
     kept_by_officer = tx.keeps_rule("only an officer can post or change a hazard", by_officer)
     proved require kept_by_officer
 
-    well_proposed = proposals.all_changes(before.proposals, (key, old_row, new_row) => {
-      old_row is not none
-        or (new_row is some(proposal)
-          and proposal.author_id == tx.user_id
-          and proposal.number == key.1
-          and proposal.votes.is_empty()
-          and roles.with_rank(tx.role) != :waiting)
-    })
+    kept_authors = tx.keeps_rule(
+      "only the crew proposes, each in their own name",
+      only_adds_own_proposals(before, after, tx),
+    )
+    proved require kept_authors
 
-    kept_well_proposed =
-      tx.keeps_rule("only the crew proposes, each in their own name", well_proposed)
-    proved require kept_well_proposed
-
-    proposals_stay = proposals.all_changes(before.proposals, (_, old_row, new_row) => {
-      previous = old_row else return true
-      new_row is some(proposal) and proposal == Proposal { ..previous, votes: proposal.votes }
-    })
-
-    kept_proposals = tx.keeps_rule("nobody can delete or change a proposal", proposals_stay)
+    kept_proposals =
+      tx.keeps_rule("nobody can delete or change a proposal", keeps_proposals(before, after))
     proved require kept_proposals
 
     kept_votes = tx.keeps_rule(
@@ -44,6 +33,16 @@ pub State is saved_state.Stored {
       only_adds_own_votes(before, after, tx.user_id),
     )
     proved require kept_votes
+
+    kept_ladder = tx.keeps_rule(
+      "an adoption needs a majority, and every stronger proposal rejected",
+      adopts_by_the_ladder(before, after),
+    )
+    proved require kept_ladder
+
+    kept_final =
+      tx.keeps_rule("a closed hazard never changes", leaves_closed_hazards(before, after))
+    proved require kept_final
 
     by_manager = leaders.all_changes(before.leaders, (_, _, _) => is_manager)
     kept_by_manager = tx.keeps_rule("only a manager can change the leaders", by_manager)
@@ -57,6 +56,23 @@ pub State is saved_state.Stored {
   }
 }
 
+fn only_adds_own_proposals(before: State, after: State, tx: Tx) -> Bool {
+  after.proposals.all_changes(before.proposals, (key, old_row, new_row) => {
+    (none, some(proposal)) = (old_row, new_row) else return true
+    roles.with_rank(tx.role) != :waiting
+      and proposal.author_id == tx.user_id
+      and proposal.number == key.1
+      and proposal.votes.is_empty()
+  })
+}
+
+fn keeps_proposals(before: State, after: State) -> Bool {
+  after.proposals.all_changes(before.proposals, (_, old_row, new_row) => {
+    previous = old_row else return true
+    new_row is some(proposal) and proposal == Proposal { ..previous, votes: proposal.votes }
+  })
+}
+
 fn only_adds_own_votes(before: State, after: State, user_id: Str) -> Bool {
   after.proposals.all_changes(before.proposals, (_, old_row, new_row) => {
     (some(previous), some(proposal)) = (old_row, new_row) else return true
@@ -67,6 +83,22 @@ fn only_adds_own_votes(before: State, after: State, user_id: Str) -> Bool {
         vote => vote.leader_id == user_id and before.leaders.has(user_id)
       )
   })
+}
+
+// This judges by the rows as they are when the adoption is saved, so it sees every earlier
+// proposal.
+fn adopts_by_the_ladder(before: State, after: State) -> Bool {
+  after.hazards.all_changes(before.hazards, (number, _, hazard) => {
+    if hazard?.outcome is not some(:adopted(decision)) { return true }
+    decision.leaders == after.leader_ids()
+      and after.proposals.get((number, decision.remedy)) is some(chosen)
+      and voting.is_adoptable(chosen, after.proposals_for(number), decision.leaders)
+  })
+}
+
+fn leaves_closed_hazards(before: State, after: State) -> Bool {
+  after.hazards.all_old_rows(before.hazards, hazard => hazard.outcome is :open)
+    and after.proposals.all_changes(before.proposals, (key, _, _) => after.is_open(key.0))
 }
 
 fn records_leader_changes(before: State, after: State, user_id: Str) -> Bool {

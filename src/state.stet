@@ -10,7 +10,10 @@ import server/saved_state { Tx }
 import server/store
 import ../share/ladder { Step }
 import ../share/roles { Role }
-import ./records { Details, Hazard, LeaderChange, Proposal, RemedyText, UserName, Verdict, Vote }
+import ./records {
+  Decision, Description, Details, Hazard, LeaderChange, Proposal, RemedyText, UserName, Verdict,
+  Vote,
+}
 import ./voting
 
 pub type State {
@@ -41,9 +44,22 @@ fn State.hazard(self, number: Int) -> Hazard {
 }
 
 fn State.proposals_for(self, hazard_number: Int) -> List<Proposal> {
+  // The adoption and its rule both use this, so only this claim would notice if it missed a row.
+  claim every number: Int {
+    if @proposals.row((hazard_number, number)) is some(proposal) { result.has(proposal) }
+  }
+
   @proposals.all().under(hazard_number).values()
 }
 
 fn State.proposal(self, hazard_number: Int, number: Int) -> Proposal {
   @proposals.get((hazard_number, number)) else fail calls.not_found("There's no such remedy.")
+}
+
+fn State.is_open(self, number: Int) -> Bool { @hazards.get(number)?.outcome is some(:open) }
+
+fn State.leader_ids(self) -> List<Text> {
+  claim every id: Text { result.has(id) == (@leaders.row(id) is not none) }
+
+  @leaders.all().keys()
 }

@@ -101,3 +101,48 @@ test "only a leader votes, in their own name, and no vote is erased" {
       }
   }
 }
+
+// The proposal to guard hazard 1 has the first votes, and a stronger one has the second.
+fn site_with_votes(guard: Str, remove: Str) -> State {
+  var site = sample_site()
+  site.proposals.put((1, 1), voted(:guard, guard))
+  site.proposals.put((1, 2), voted(:remove, remove, number: 2))
+  site
+}
+
+fn force_adoption(edit site: State, remedy: Int, leaders: List<Text> = ["a", "b", "c"]) {
+  decision = Decision {
+    remedy,
+    leaders,
+    instructions: "",
+    officer_id: "olga",
+    made_at: Moment.epoch(),
+  }
+
+  site.hazards.put(1, Hazard { ..dust(), outcome: :adopted(decision) })
+}
+
+test "an adoption needs a majority, and every stronger proposal rejected" {
+  rule = "an adoption needs a majority, and every stronger proposal rejected"
+  ready = site_with_votes("a+ b+", "a- c-")
+  expect broken_by(ready, "olga", :officer, it => force_adoption(edit it, 1)) == ""
+  expect broken_by(ready, "olga", :officer, it => force_adoption(edit it, each(2, 3))) == rule
+
+  for (guard, remove) in [("a+", "a- c-"), ("a+ b+", "a-"), ("a+ b+", "")] {
+    site = site_with_votes(guard, remove)
+    expect broken_by(site, "olga", :officer, it => force_adoption(edit it, 1)) == rule
+    expect broken_by(site, "olga", :officer, it => force_adoption(edit it, 1, leaders: ["a"]))
+      == rule
+  }
+}
+
+test "a closed hazard never changes" {
+  var site = site_with_votes("a+ b+", "a- c-")
+  force_adoption(edit site, 1)
+  rule = "a closed hazard never changes"
+  expect broken_by(site, "olga", :officer, it => it.hazards.put(1, dust())) == rule
+  expect broken_by(site, "c", :leader, it => it.proposals.put((1, 1), voted(:guard, "a+ b+ c-")))
+    == rule
+  late = voted(:remove, "", number: 3)
+  expect broken_by(site, "wes", :worker, it => it.proposals.put((1, 3), late)) == rule
+}
