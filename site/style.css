@@ -37,3 +37,6 @@ fieldset[name=code] { display: contents }
 
 .facts { --gap: 0.25rem 0.75rem; color: var(--muted-foreground); font-size: 0.875rem }
 .facts > span { display: inline-flex; gap: 0.25rem; align-items: center; overflow-wrap: anywhere }
+
+.step-name { color: var(--step); font-size: 0.875rem; font-weight: 700 }
+.eyebrow { font-size: 0.8125rem; font-weight: 700; letter-spacing: 0.06em; text-transform: uppercase }

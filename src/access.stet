@@ -47,6 +47,10 @@ pub fn State.name_of(self, _viewer: Viewer, id: Str) -> Text { @names.get(id) el
 // A hazard with all that its decision rests on. `leaders` has the ids of those whose votes count.
 pub data Case { number: Int, hazard: Hazard, proposals: List<Proposal>, leaders: List<Text> }
 
+pub fn Case.proposal(self, number: Int) -> Proposal {
+  @proposals.first_where(it => it.number == number) else panic("proposals are never removed")
+}
+
 pub fn State.case(self, _viewer: Viewer, number: Int) -> Case {
   hazard = @hazard(number)
   leaders = if hazard.outcome is :adopted(decision) { copy decision.leaders } else { @leader_ids() }

@@ -22,8 +22,12 @@ pub data Remedy {
   status: Status,
   ballots: List<Ballot>,
   majority: Int,
+  blockers: Int,  // how many stronger remedies are still standing
   choice: Choice,
 }
+
+pub data Adoption { remedy: Remedy, instructions: Text, officer: Text, made_at: Moment }
+pub type Stage = open | adopted(Adoption)
 
 // The remedies are in the order that they were proposed.
 pub data Report {
@@ -32,19 +36,42 @@ pub data Report {
   officer: Text,
   posted_at: Moment,
   remedies: List<Remedy>,
+  front_runner: Remedy?,
+  stage: Stage,
   may_vote: Bool,
+  may_adopt: Bool,
 }
 
 export query of_hazard(user: User, db: State, number: Int) -> Report {
   viewer = viewer_for(user)
   case = db.case(viewer, number)
+  is_open = case.hazard.outcome is :open
   Report {
     number,
     details: case.hazard.details,
     officer: db.name_of(viewer, case.hazard.officer_id),
     posted_at: case.hazard.posted_at,
     remedies: case.proposals.map(proposal => remedy_for(db, viewer, case, proposal)),
-    may_vote: db.may_vote(viewer),
+    front_runner: front_runner(db, viewer, case),
+    stage: stage_of(db, viewer, case),
+    may_vote: is_open and db.may_vote(viewer),
+    may_adopt: is_open and viewer.may(:adopt),
+  }
+}
+
+pub fn front_runner(db: State, viewer: Viewer, case: Case) -> Remedy? {
+  remedy_for(db, viewer, case, try voting.front_runner(case.proposals, case.leaders))
+}
+
+fn stage_of(db: State, viewer: Viewer, case: Case) -> Stage {
+  match case.hazard.outcome {
+    :open => :open
+    :adopted(decision) => :adopted(Adoption {
+      remedy: remedy_for(db, viewer, case, case.proposal(decision.remedy)),
+      instructions: decision.instructions,
+      officer: db.name_of(viewer, decision.officer_id),
+      made_at: decision.made_at,
+    })
   }
 }
 
@@ -65,13 +92,13 @@ fn remedy_for(db: State, viewer: Viewer, case: Case, proposal: Proposal) -> Reme
     status: voting.status_of(proposal, case.leaders),
     ballots: ballots.sorted_by(ballot => ballot.name.lower_ascii()),
     majority: voting.majority_of(case.leaders.size),
+    blockers: case.proposals.count(other => voting.blocks(other, proposal, case.leaders)),
     choice: choice_of(case, proposal.number),
   }
 }
 
 pub fn choice_of(case: Case, remedy: Int) -> Choice {
-  chosen =
-    case.proposals.first_where(it => it.number == remedy) else panic("the remedy is this case's")
+  chosen = case.proposal(remedy)
   contenders = case.proposals.count(other => not chosen.step.is_stronger_than(other.step))
   Choice { hazard: case.number, remedy, contenders }
 }

@@ -2,8 +2,10 @@
 import icons { Icon }
 import locale
 import ../../src/report { Report }
+import ./decision { DecisionRecord }
 import ./ladder { Ladder }
 import ./layout { Shell }
+import ./standing { Standing }
 
 view HazardScreen(number: Int) at "/hazards/{number}" in Shell {
   live report = await Server.report.of_hazard(number)
@@ -11,6 +13,10 @@ view HazardScreen(number: Int) at "/hazards/{number}" in Shell {
   <title>{@report.details.title}</title>
   <main class="flow">
     <Heading report={@report}/>
+    match @report.stage {
+      :open => <Standing report={@report}/>
+      :adopted(adoption) => <DecisionRecord adoption={adoption} remedies={@report.remedies}/>
+    }
     <Ladder report={@report}/>
   </main>
 }

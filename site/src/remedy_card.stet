@@ -5,6 +5,7 @@ import widgets/relative_time { RelativeTime }
 import ../../src/records { Reason }
 import ../../src/remedies { Stance }
 import ../../src/report { Remedy, Report }
+import ./decision { AdoptButton }
 import ./tally { StatusBadge, Tally, VoteList }
 
 pub view RemedyCard(remedy: Remedy, report: Report) {
@@ -16,10 +17,23 @@ pub view RemedyCard(remedy: Remedy, report: Report) {
           "Proposed by {remedy.author} · " <RelativeTime at={remedy.proposed_at} is_past={true}/>
         </p>
       </hgroup>
-      <StatusBadge status={remedy.status}/>
+      if report.stage is :adopted(adoption) and adoption.remedy.number == remedy.number {
+        <span class="badge success"><Icon name={icons.shield_check}/>"Adopted"</span>
+      } else {
+        <StatusBadge status={remedy.status}/>
+      }
     </div>
     <Tally remedy={remedy}/>
     <VoteList remedy={remedy}/>
+    if report.stage is :open and remedy.status is :workable and remedy.blockers > 0 {
+      <p class="blocked warning">
+        <Icon name={icons.lock}/>
+        "Can't be adopted while {remedy.blockers.with_noun("stronger remedy is", "stronger remedies are")} still standing."
+      </p>
+    }
+    if report.may_adopt {
+      <AdoptButton remedy={remedy} remedies={report.remedies}/>
+    }
     if report.may_vote { <VoteButtons hazard={report.number} remedy={remedy}/> }
   </article>
 }

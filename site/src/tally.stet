@@ -52,6 +52,8 @@ pub view VoteList(remedy: Remedy) {
   </ul>
 }
 
+pub view ObjectionList(remedy: Remedy) { <ul class="votes"><Objections remedy={remedy}/></ul> }
+
 view Objections(remedy: Remedy) {
   for ballot in remedy.ballots {
     if ballot.verdict is some(:unworkable(reason)) {

@@ -1,0 +1,124 @@
+// Adopting a remedy, and the record of why the stronger ones were passed over.
+import calls { Seen }
+import icons { Icon }
+import locale
+import widgets/dialog
+import ../../share/ladder { Step }
+import ../../src/hazards
+import ../../src/report { Adoption, Choice, Remedy }
+import ./tally { ObjectionList }
+
+// The dialog stays open if the remedy is blocked meanwhile, so that the officer sees what by.
+pub view AdoptButton(remedy: Remedy, remedies: [Remedy]) {
+  live choice = calls.deciding_on(remedy.choice)
+  var is_adopting = false
+
+  if is_adoptable(remedy) {
+    <button class="primary adopt" aria-label="Adopt: {remedy.text}" on.click={@is_adopting = true}>
+      <Icon name={icons.shield_check}/>"Adopt this remedy"
+    </button>
+  }
+  if @is_adopting {
+    <AdoptDialog
+      remedy={remedy}
+      remedies={remedies}
+      choice={@choice.seen}
+      on.close={@is_adopting = false}
+    />
+  }
+}
+
+fn is_adoptable(remedy: Remedy) -> Bool { remedy.status is :workable and remedy.blockers == 0 }
+
+view AdoptDialog(remedy: Remedy, remedies: [Remedy], choice: Seen<Choice>, on.close) {
+  <dialog.Dialog class="review" aria-label="Adopt this remedy?" on.close={on.close()}>
+    <form key={remedy.number} on.submit={await Server.hazards.adopt(choice, form)}>
+      <hgroup><h2>"Adopt this remedy?"</h2><p class="typed">{remedy.text}</p></hgroup>
+      <PassedOver
+        step={remedy.step}
+        remedies={remedies}
+        heading="The stronger steps that you're passing over"
+      />
+      <div>
+        <label>
+          "Instructions for the crew (optional)" <textarea name="instructions" rows="2"></textarea>
+        </label>
+      </div>
+      if is_adoptable(remedy) {
+        <p class="muted">"This is final. It closes the hazard to new remedies and votes."</p>
+      } else if remedy.blockers > 0 {
+        <p class="alert danger" role="alert">
+          "A stronger remedy is now standing. The crew leaders have to reject it first."
+        </p>
+      } else {
+        <p class="alert danger" role="alert">"This remedy has just lost its majority."</p>
+      }
+      <footer>
+        <button class="primary" disabled={not is_adoptable(remedy)}>"Adopt"</button>
+        <button type="button" on.click={on.close()}>"Cancel"</button>
+      </footer>
+    </form>
+  </dialog.Dialog>
+}
+
+pub view DecisionRecord(adoption: Adoption, remedies: [Remedy]) {
+  live remedy = adoption.remedy
+  live in_favor = @remedy.ballots.count(ballot => ballot.verdict is some(:workable))
+
+  <div class="card decision" role="region" aria-label="Decision">
+    <div class="adopted step-{@remedy.step.name}">
+      <p class="eyebrow success"><Icon name={icons.shield_check}/>"Adopted remedy"</p>
+      <h2 class="typed">{@remedy.text}</h2>
+      <p class="row facts">
+        <span class="step-name">"Step {@remedy.step.rung} · {@remedy.step.title}"</span>
+        <span>
+          "Backed by {@in_favor} of {@remedy.ballots.size.with_noun("crew leader", "crew leaders")}"
+        </span>
+        <span>"Adopted by {adoption.officer} · {locale.date_time(adoption.made_at)}"</span>
+      </p>
+      if not adoption.instructions.is_blank() {
+        <p class="typed instructions">{adoption.instructions}</p>
+      }
+    </div>
+    <PassedOver
+      step={@remedy.step}
+      remedies={remedies}
+      heading="Why the stronger steps were passed over"
+    />
+  </div>
+}
+
+view PassedOver(step: Step, remedies: [Remedy], heading: Str) {
+  live stronger_steps = Step.all.filter(it => it.is_stronger_than(step))
+
+  <div class="passed-over">
+    if @stronger_steps.is_empty() {
+      <p>"This is the top of the ladder, so nothing stronger is passed over."</p>
+    } else {
+      <h3>{heading}</h3>
+      for stronger in @stronger_steps {
+        <PassedStep step={stronger} remedies={remedies.filter(it => it.step == stronger)}/>
+      }
+    }
+  </div>
+}
+
+view PassedStep(step: Step, remedies: [Remedy]) {
+  <div class="passed step-{step.name}">
+    <h4 class="step-name">"{step.rung}. {step.title}"</h4>
+    <div class="reasons">
+      if remedies.is_empty() { <p class="warning">"Nothing was proposed."</p> }
+      for remedy in remedies {
+        <div>
+          <p class="typed proposal">
+            {remedy.text}
+            if remedy.status is not :rejected {
+              " " <span class="badge danger">"Still standing"</span>
+            }
+          </p>
+          <ObjectionList remedy={remedy}/>
+        </div>
+      }
+    </div>
+  </div>
+}
