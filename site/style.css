@@ -11,6 +11,7 @@
   --tape: repeating-linear-gradient(-45deg, var(--hi-vis) 0 14px, var(--tar) 14px 28px);
 }
 
+.brand > svg { background: var(--hi-vis); color: var(--tar) }
 .account { height: auto; text-align: start; line-height: 1.2 }
 .account small { display: block; color: var(--muted-foreground); font-weight: 400 }
 

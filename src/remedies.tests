@@ -79,11 +79,11 @@ test "a leader has to give a reason for a no, and can change their vote" with sc
     expect tab.is_visible("Say why it won't work, in up to 500 characters.")
     tab.type("Why won't it work?", "No room")
     tab.click("Vote no")
-    expect tab.texts(css(".remedy .votes li")) == ["Yes from Bo", "Ann: No room", "No vote from Cy"]
+    expect tab.texts(css(".remedy .votes li")) == ["Yes from Bo", "Ann: No room", "Not voted: Cy"]
     expect tab.attribute("Not workable: Screens", "aria-pressed") == "true"
 
     tab.click("Workable: Screens")
-    expect tab.texts(css(".remedy .votes li")) == ["Yes from Ann and Bo", "No vote from Cy"]
+    expect tab.texts(css(".remedy .votes li")) == ["Yes from Ann and Bo", "Not voted: Cy"]
     expect tab.texts(css(".remedy .badge")) == ["Workable"]
   })
 }

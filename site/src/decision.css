@@ -1,3 +1,4 @@
+h2, h3, h4, p { margin: 0 }
 .adopt { justify-self: start; min-height: 2.75rem }
 .review { width: 42rem }
 
@@ -15,4 +16,5 @@
 .reasons { display: grid; flex: 1 1 18rem; gap: 0.75rem; min-width: 0 }
 .proposal { margin-block-end: 0.25rem; font-weight: 600 }
 
-@media print { .adopt { display: none } }
+@media print { h2, h3, h4, p { margin: 0 }
+.adopt { display: none } }

@@ -54,8 +54,8 @@ view AdoptDialog(remedy: Remedy, remedies: [Remedy], choice: Seen<Choice>, on.cl
         <p class="alert danger" role="alert">"This remedy has just lost its majority."</p>
       }
       <footer>
-        <button class="primary" disabled={not is_adoptable(remedy)}>"Adopt"</button>
         <button type="button" on.click={on.close()}>"Cancel"</button>
+        <button class="primary" disabled={not is_adoptable(remedy)}>"Adopt"</button>
       </footer>
     </form>
   </dialog.Dialog>

@@ -62,8 +62,8 @@ view ProposalDialog(step: Step, subject: Seen<Subject>, on.close) {
       </div>
       <p class="muted">"Once it's posted, nobody can change or delete it, not even you."</p>
       <footer>
-        <button class="primary">"Post remedy"</button>
         <button type="button" on.click={on.close()}>"Cancel"</button>
+        <button class="primary">"Post remedy"</button>
       </footer>
     </form>
   </dialog.Dialog>

@@ -26,8 +26,8 @@ view NewHazardScreen() at "/hazards/new" in Shell {
     >
       <HazardFields details={edit @draft}/>
       <footer>
-        <button class="primary">"Post hazard"</button>
         <button type="button" on.click={router.push("/")}>"Cancel"</button>
+        <button class="primary">"Post hazard"</button>
       </footer>
     </form>
   </main>

@@ -1,4 +1,5 @@
 .remedy { display: grid; gap: 0.75rem; grid-template-columns: minmax(0, 1fr); padding: 1rem; scroll-margin-top: 6rem; break-inside: avoid }
+.remedy > :global(*) { margin: 0 }
 .top { display: flex; flex-wrap: wrap; gap: 0.375rem 0.75rem; align-items: start }
 .top hgroup { flex: 1 1 16rem; min-width: 0 }
 .top h3 { font-size: 1rem; line-height: 1.35; text-wrap: pretty }
@@ -12,7 +13,7 @@
 .actions { display: flex; flex-wrap: wrap; gap: 0.5rem; align-items: center; padding-block-start: 0.75rem; border-block-start: 1px solid var(--border); outline: none }
 .actions > button { flex: 1 1 auto; max-width: 14rem; min-height: 2.75rem }
 .actions > form { flex: 1 }
-.yes[aria-pressed=true] { border-color: var(--success); background: var(--success-soft); color: var(--success) }
-.no[aria-pressed=true] { border-color: var(--destructive); background: var(--destructive-soft); color: var(--destructive) }
+.yes[aria-pressed=true] { background: var(--success); color: var(--background) }
+.no[aria-pressed=true] { background: var(--destructive); color: var(--background) }
 
 @media print { .actions { display: none } }

@@ -12,6 +12,7 @@
 
 .standing > div { display: grid; flex: 2 1 20rem; gap: 0.375rem; align-content: center; min-width: 0 }
 .standing > .next { flex: 1 1 17rem; padding: 0.875rem 1rem; border-radius: var(--radius); background: #ffffff12 }
+h2, p { margin: 0 }
 .eyebrow { color: var(--hi-vis) }
 h2 { font-size: 1.375rem; line-height: 1.25 }
 h2 a { color: inherit; text-decoration: none }

@@ -46,7 +46,7 @@ pub view VoteList(remedy: Remedy) {
     if not @silent.is_empty() {
       <li class="muted">
         <Icon name={icons.clock}/>
-        <span>"No vote from {locale.list(@silent, list_type: :disjunction)}"</span>
+        <span>"Not voted: {locale.list(@silent)}"</span>
       </li>
     }
   </ul>
