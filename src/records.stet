@@ -27,6 +27,13 @@ pub type Outcome = open | adopted(Decision)
 
 pub data Hazard { details: Details, officer_id: Text, posted_at: Moment, outcome: Outcome = :open }
 
+pub fn Hazard.closed_at(self) -> Moment? {
+  match @outcome {
+    :open => none
+    :adopted(decision) => decision.made_at
+  }
+}
+
 pub type RemedyText = Text
   where is_wording(it, 500), "Describe the remedy, in up to 500 characters."
 

@@ -5,6 +5,7 @@ import ./account
 import ./account_mail
 import ./board
 import ./hazards
+import ./history
 import ./leaders
 import ./people
 import ./remedies
@@ -24,6 +25,7 @@ pub fn add(edit router: backend.Router) {
   account.add_routes(edit router)
   board.add_routes(edit router)
   hazards.add_routes(edit router)
+  history.add_routes(edit router)
   leaders.add_routes(edit router)
   people.add_routes(edit router)
   remedies.add_routes(edit router)

@@ -3,12 +3,15 @@ import icons { Icon }
 import locale
 import ../../src/report { Report }
 import ./decision { DecisionRecord }
+import ./history_panel { HistoryPanel }
 import ./ladder { Ladder }
 import ./layout { Shell }
 import ./standing { Standing }
+import ../../src/history
 
 view HazardScreen(number: Int) at "/hazards/{number}" in Shell {
   live report = await Server.report.of_hazard(number)
+  live history = await Server.history.of_hazard(number)
 
   <title>{@report.details.title}</title>
   <main class="flow">
@@ -17,7 +20,10 @@ view HazardScreen(number: Int) at "/hazards/{number}" in Shell {
       :open => <Standing report={@report}/>
       :adopted(adoption) => <DecisionRecord adoption={adoption} remedies={@report.remedies}/>
     }
-    <Ladder report={@report}/>
+    <div class="body">
+      <div><Ladder report={@report}/></div>
+      <HistoryPanel entries={@history}/>
+    </div>
   </main>
 }
 

@@ -1,4 +1,4 @@
-.ladder { margin: 0.75rem 0 0; padding: 0; list-style: none }
+.ladder { margin: 0; padding: 0; list-style: none }
 
 .rung {
   --marker: 2.5rem;

@@ -1,0 +1,60 @@
+// What has happened to a hazard, newest first.
+import locale
+import ../../src/history { Deed, Entry }
+
+const shown_at_first = 8
+
+pub view HistoryPanel(entries: [Entry]) {
+  var shows_all = false
+  live first_shown = if @shows_all { 0 } else { max(0, entries.size - shown_at_first) }
+
+  <aside class="history" aria-label="History" tabindex="-1">
+    <h2>"History"</h2>
+    <ol>
+      for i, entry in reverse entries if i >= @first_shown key i { <EntryRow entry={entry}/> }
+    </ol>
+    if @first_shown > 0 {
+      <button class="small" on.click={@shows_all = true}>"Show {@first_shown} earlier"</button>
+    }
+  </aside>
+}
+
+view EntryRow(entry: Entry) {
+  <li class={tone(entry.deed)}>
+    <p class="typed"><b>{entry.person}</b> " {describe(entry.deed)}"</p>
+    if entry.deed is :voted(_, :unworkable(reason)) { <p class="typed reason">{reason}</p> }
+    <small>{locale.date_time(entry.done_at)}</small>
+  </li>
+}
+
+fn describe(deed: Deed) -> Text {
+  match deed {
+    :posted => "posted the hazard"
+    :proposed(remedy) => "proposed {quoted(remedy)}"
+    :voted(remedy, :workable) => "voted yes on {quoted(remedy)}"
+    :voted(remedy, :unworkable(_)) => "voted no on {quoted(remedy)}"
+    :changed_leader(name, true) => "added {name} to the crew leaders"
+    :changed_leader(name, false) => "took {name} off the crew leaders"
+    :adopted(remedy) => "adopted {quoted(remedy)}"
+  }
+}
+
+fn tone(deed: Deed) -> Literal {
+  match deed {
+    :voted(_, :workable) | :adopted(_) => "yes"
+    :voted(_, :unworkable(_)) => "no"
+    :changed_leader(_, _) => "caution"
+    else => "neutral"
+  }
+}
+
+// A remedy is named many times here, so a long one is cut short.
+fn quoted(remedy: Str) -> Text {
+  start = remedy.first_bytes(48)
+  if start.size == remedy.size { "“{remedy}”" } else { "“{start.cut_last(' ').0}…”" }
+}
+
+expect quoted("Masks") == "“Masks”"
+
+expect quoted("Fit a water feed and an extractor to the saw, and cut in a tent")
+  == "“Fit a water feed and an extractor to the saw,…”"

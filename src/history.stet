@@ -1,0 +1,68 @@
+// Everything that has happened to a hazard, including the votes that no longer count.
+import server/backend { User }
+import ./records { Proposal, Verdict }
+import ./state { Case, State, Viewer, viewer_for }
+
+pub type Deed =
+  | posted
+  | proposed(remedy: Text)
+  | voted(remedy: Text, verdict: Verdict)
+  | changed_leader(name: Text, is_leader: Bool)
+  | adopted(remedy: Text)
+
+pub data Entry { person: Text, deed: Deed, done_at: Moment }
+
+// The oldest comes first.
+export query of_hazard(user: User, db: State, number: Int) -> List<Entry> {
+  viewer = viewer_for(user)
+  case = db.case(viewer, number)
+  hazard = case.hazard
+  var entries = List<Entry>()
+  entries.push(Entry {
+    person: db.name_of(viewer, hazard.officer_id),
+    deed: :posted,
+    done_at: hazard.posted_at,
+  })
+
+  entries.append(leader_changes(db, viewer, case))
+  for proposal in case.proposals { entries.append(proposal_and_votes(db, viewer, proposal)) }
+  if hazard.outcome is :adopted(decision) {
+    deed = Deed.adopted(case.proposal(decision.remedy).text)
+    entries.push(Entry {
+      person: db.name_of(viewer, decision.officer_id),
+      deed,
+      done_at: decision.made_at,
+    })
+  }
+
+  entries.sorted_by(entry => entry.done_at)
+}
+
+fn proposal_and_votes(db: State, viewer: Viewer, proposal: Proposal) -> List<Entry> {
+  var entries = List<Entry>()
+  author = db.name_of(viewer, proposal.author_id)
+  entries.push(Entry {
+    person: author,
+    deed: :proposed(proposal.text),
+    done_at: proposal.proposed_at,
+  })
+
+  for vote in proposal.votes {
+    deed = Deed.voted(proposal.text, vote.verdict)
+    entries.push(Entry { person: db.name_of(viewer, vote.leader_id), deed, done_at: vote.cast_at })
+  }
+
+  entries
+}
+
+// These are the changes that were made while the hazard was open, and so could have tipped a vote.
+fn leader_changes(db: State, viewer: Viewer, case: Case) -> List<Entry> {
+  (opened, closed) = (case.hazard.posted_at, case.hazard.closed_at())
+  changes =
+    db.all_leader_changes(viewer).filter(it => opened <= it.made_at <= (closed else it.made_at))
+  changes.map(change => Entry {
+    person: db.name_of(viewer, change.manager_id),
+    deed: :changed_leader(db.name_of(viewer, change.person_id), change.is_leader),
+    done_at: change.made_at,
+  })
+}
