@@ -50,6 +50,7 @@ Each account has one role.
   any workable one on that step.
 - A reason, a title or a remedy needs at least one letter or digit.
 - The same words can't be proposed twice on one step of a hazard.
-- Hazards are numbered from 1, and a withdrawn one keeps its number.
+- Hazards are numbered from 1. Until one has a proposal, an officer may reword it, or withdraw it
+  with a reason. A withdrawn one stays on record.
 - To revisit a decision, the officer posts a new hazard. Nothing stops them from posting one twice,
   but the first then stays open, with its proposals, for all to see.

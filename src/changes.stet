@@ -24,6 +24,17 @@ pub fn State.post_hazard(edit self, tx: Tx, details: Details) -> Int {
   number
 }
 
+pub fn State.reword_hazard(edit self, tx: Tx, number: Int, details: Details) {
+  permit(tx.role, :post)
+  @hazards.put(number, Hazard { ..@hazard_to_change(number), details })
+}
+
+pub fn State.withdraw_hazard(edit self, tx: Tx, number: Int, explanation: Explanation) {
+  permit(tx.role, :post)
+  withdrawal = Withdrawal { explanation, officer_id: tx.user_id, made_at: tx.now }
+  @hazards.put(number, Hazard { ..@hazard_to_change(number), outcome: :withdrawn(withdrawal) })
+}
+
 // Returns the proposal's number.
 pub fn State.propose(edit self, tx: Tx, hazard_number: Int, step: Step, text: RemedyText) -> Int {
   permit(tx.role, :propose)
@@ -99,5 +110,16 @@ fn State.open_hazard(self, number: Int) -> Hazard {
   match hazard.outcome {
     :open => hazard
     :adopted(_) => fail calls.invalid("A remedy has been adopted, so this hazard is closed.")
+    :withdrawn(_) => fail calls.invalid("This hazard has been withdrawn.")
   }
+}
+
+// An officer could otherwise be rid of a stronger proposal by changing what it's a remedy for.
+fn State.hazard_to_change(self, number: Int) -> Hazard {
+  hazard = @open_hazard(number)
+  if @proposals.count_under(number) > 0 {
+    fail calls.invalid("A remedy has been proposed, so this hazard can't be reworded or withdrawn.")
+  }
+
+  hazard
 }

@@ -1,13 +1,38 @@
 // What a safety officer does to a hazard.
-import calls { Seen }
+import calls { Edit, Seen }
 import server/backend { Tx, User }
-import ./records { Description, Details }
+import ./records { Description, Details, Explanation }
+import ./remedies { Subject }
 import ./report { Choice }
 import ./state { State, viewer_for }
 
 // Returns the hazard's number.
 export mutation post(edit db: State, edit tx: Tx, details: Details) -> Int {
   db.post_hazard(tx, details)
+}
+
+export mutation reword(
+  user: User,
+  edit db: State,
+  edit tx: Tx,
+  number: Int,
+  change: Edit<Details>,
+) -> Details {
+  details = change.over(db.case(viewer_for(user), number).hazard.details)
+  db.reword_hazard(tx, number, details)
+  details
+}
+
+export mutation withdraw(
+  user: User,
+  edit db: State,
+  edit tx: Tx,
+  seen: Seen<Subject>,
+  explanation: Explanation,
+) {
+  number = seen.value.number
+  seen.check_unchanged(remedies.subject_of(db, user, number))
+  db.withdraw_hazard(tx, number, explanation)
 }
 
 export mutation adopt(

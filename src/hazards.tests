@@ -1,5 +1,5 @@
 import tasks
-import test_tabs
+import test_tabs { css }
 import server/scenarios { anonymous, kill, start }
 import ../share/risk { Risk }
 import ../share/roles { Role }
@@ -50,6 +50,48 @@ test "a hazard is posted once, even if it's sent again after the server is kille
     start([])
     expect same_call.send(Server.hazards.post(hazard("Dust"))) == 1
     expect olga.send(Server.hazards.post(hazard("Noise"))) == 2
+  })
+}
+
+// ## Rewording and withdrawing
+
+test "an officer rewords a hazard, and then withdraws it" with scenarios, test_tabs {
+  play(() => {
+    crew = crew_with_hazard()
+    unread = proposing(crew.wes, 1, :guard, "Screens")
+    tab = crew.olga.open_tab("/hazards/1")
+    tab.click("Reword")
+    tab.type("What's the hazard?", "Noise")
+    tab.click("Save")
+    expect tab.texts(css("h1")) == ["Noise"]
+    expect crew.wes.send(unread) fails e and e.code == "changed_elsewhere"
+
+    tab.click("Withdraw")
+    tab.type("Why is it being withdrawn?", "Posted twice")
+    tab.click("Withdraw hazard")
+    expect tab.is_visible("Olga withdrew this hazard: Posted twice") and not is_open(crew.wes, 1)
+    expect tab.texts(css(".history p")) == ["Olga withdrew the hazard", "Olga posted the hazard"]
+    expect add_remedy(crew.wes, 1, :guard, "Screens") fails e
+      and e.message == "This hazard has been withdrawn."
+  })
+}
+
+test "only an officer changes a hazard, and never to be rid of a proposal"
+    with scenarios, test_tabs {
+  play(() => {
+    crew = crew_with_hazard()
+    rewording = Server.hazards.reword(1, Edit.of(hazard("Dust"), hazard("Noise")))
+    withdrawing =
+      Server.hazards.withdraw(Seen.of(Subject { number: 1, details: hazard("Dust") }), "Gone")
+    expect not crew.ann.open_tab("/hazards/1").is_visible("Withdraw")
+    expect crew.ann.send(rewording) fails e and e.kind is :forbidden
+    expect crew.ann.send(withdrawing) fails e and e.kind is :forbidden
+
+    _ = add_remedy(crew.wes, 1, :remove, "Precut")
+    expect not crew.olga.open_tab("/hazards/1").is_visible("Withdraw")
+    too_late = "A remedy has been proposed, so this hazard can't be reworded or withdrawn."
+    expect crew.olga.send(rewording) fails e and e.message == too_late
+    expect crew.olga.send(withdrawing) fails e and e.message == too_late
   })
 }
 

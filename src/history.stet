@@ -9,6 +9,7 @@ pub type Deed =
   | voted(remedy: Text, verdict: Verdict)
   | changed_leader(name: Text, is_leader: Bool)
   | adopted(remedy: Text)
+  | withdrew
 
 pub data Entry { person: Text, deed: Deed, done_at: Moment }
 
@@ -26,16 +27,18 @@ export query of_hazard(user: User, db: State, number: Int) -> List<Entry> {
 
   entries.append(leader_changes(db, viewer, case))
   for proposal in case.proposals { entries.append(proposal_and_votes(db, viewer, proposal)) }
-  if hazard.outcome is :adopted(decision) {
-    deed = Deed.adopted(case.proposal(decision.remedy).text)
-    entries.push(Entry {
-      person: db.name_of(viewer, decision.officer_id),
-      deed,
-      done_at: decision.made_at,
-    })
+  if closing(db, viewer, case) is some(entry) { entries.push(entry) }
+  entries.sorted_by(entry => entry.done_at)
+}
+
+fn closing(db: State, viewer: Viewer, case: Case) -> Entry? {
+  (officer_id, deed) = match case.hazard.outcome {
+    :open => return none
+    :adopted(decision) => (decision.officer_id, Deed.adopted(case.proposal(decision.remedy).text))
+    :withdrawn(withdrawal) => (withdrawal.officer_id, Deed.withdrew)
   }
 
-  entries.sorted_by(entry => entry.done_at)
+  Entry { person: db.name_of(viewer, officer_id), deed, done_at: try case.hazard.closed_at() }
 }
 
 fn proposal_and_votes(db: State, viewer: Viewer, proposal: Proposal) -> List<Entry> {

@@ -23,7 +23,10 @@ pub data Decision {
   made_at: Moment,
 }
 
-pub type Outcome = open | adopted(Decision)
+pub type Explanation = Text where is_wording(it, 500), "Say why, in up to 500 characters."
+pub data Withdrawal { explanation: Explanation, officer_id: Text, made_at: Moment }
+
+pub type Outcome = open | adopted(Decision) | withdrawn(Withdrawal)
 
 pub data Hazard { details: Details, officer_id: Text, posted_at: Moment, outcome: Outcome = :open }
 
@@ -31,6 +34,7 @@ pub fn Hazard.closed_at(self) -> Moment? {
   match @outcome {
     :open => none
     :adopted(decision) => decision.made_at
+    :withdrawn(withdrawal) => withdrawal.made_at
   }
 }
 

@@ -8,6 +8,10 @@ import ./state { State, viewer_for }
 // A hazard as someone read it.
 pub data Subject { number: Int, details: Details }
 
+pub fn subject_of(db: State, user: User, number: Int) -> Subject {
+  Subject { number, details: db.case(viewer_for(user), number).hazard.details }
+}
+
 // Returns the proposal's number.
 export mutation propose(
   user: User,
@@ -18,11 +22,7 @@ export mutation propose(
   text: RemedyText,
 ) -> Int {
   number = seen.value.number
-  seen.check_unchanged(Subject {
-    number,
-    details: db.case(viewer_for(user), number).hazard.details,
-  })
-
+  seen.check_unchanged(subject_of(db, user, number))
   db.propose(tx, number, step, text)
 }
 

@@ -27,7 +27,7 @@ pub data Remedy {
 }
 
 pub data Adoption { remedy: Remedy, instructions: Text, officer: Text, made_at: Moment }
-pub type Stage = open | adopted(Adoption)
+pub type Stage = open | adopted(Adoption) | withdrawn(explanation: Text, officer: Text)
 
 // The remedies are in the order that they were proposed.
 pub data Report {
@@ -40,6 +40,7 @@ pub data Report {
   stage: Stage,
   may_vote: Bool,
   may_adopt: Bool,
+  may_change: Bool,
 }
 
 export query of_hazard(user: User, db: State, number: Int) -> Report {
@@ -56,6 +57,7 @@ export query of_hazard(user: User, db: State, number: Int) -> Report {
     stage: stage_of(db, viewer, case),
     may_vote: is_open and db.may_vote(viewer),
     may_adopt: is_open and viewer.may(:adopt),
+    may_change: is_open and viewer.may(:post) and case.proposals.is_empty(),
   }
 }
 
@@ -72,6 +74,8 @@ fn stage_of(db: State, viewer: Viewer, case: Case) -> Stage {
       officer: db.name_of(viewer, decision.officer_id),
       made_at: decision.made_at,
     })
+    :withdrawn(withdrawal) =>
+      :withdrawn(withdrawal.explanation, db.name_of(viewer, withdrawal.officer_id))
   }
 }
 

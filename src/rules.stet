@@ -28,6 +28,12 @@ pub State is saved_state.Stored {
       tx.keeps_rule("nobody can delete or change a proposal", keeps_proposals(before, after))
     proved require kept_proposals
 
+    kept_hazards = tx.keeps_rule(
+      "a hazard that has a proposal isn't withdrawn or reworded",
+      keeps_hazards(before, after),
+    )
+    proved require kept_hazards
+
     kept_votes = tx.keeps_rule(
       "only a leader votes, in their own name, and no vote is erased",
       only_adds_own_votes(before, after, tx.user_id),
@@ -70,6 +76,15 @@ fn keeps_proposals(before: State, after: State) -> Bool {
   after.proposals.all_changes(before.proposals, (_, old_row, new_row) => {
     previous = old_row else return true
     new_row is some(proposal) and proposal == Proposal { ..previous, votes: proposal.votes }
+  })
+}
+
+fn keeps_hazards(before: State, after: State) -> Bool {
+  after.hazards.all_changes(before.hazards, (number, old_row, new_row) => {
+    previous = old_row else return true
+    hazard = new_row else return false
+    after.proposals.count_under(number) == 0
+      or (hazard.details == previous.details and hazard.outcome is not :withdrawn(_))
   })
 }
 

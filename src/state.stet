@@ -11,8 +11,8 @@ import server/store
 import ../share/ladder { Step }
 import ../share/roles { Role }
 import ./records {
-  Decision, Description, Details, Hazard, LeaderChange, Proposal, RemedyText, UserName, Verdict,
-  Vote,
+  Decision, Description, Details, Explanation, Hazard, LeaderChange, Proposal, RemedyText, UserName,
+  Verdict, Vote, Withdrawal,
 }
 import ./voting
 

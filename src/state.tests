@@ -146,3 +146,17 @@ test "a closed hazard never changes" {
   late = voted(:remove, "", number: 3)
   expect broken_by(site, "wes", :worker, it => it.proposals.put((1, 3), late)) == rule
 }
+
+test "a hazard that has a proposal isn't withdrawn or reworded" {
+  var site = sample_site()
+  site.hazards.put(2, dust())
+  rule = "a hazard that has a proposal isn't withdrawn or reworded"
+  withdrawal = Withdrawal { explanation: "Gone", officer_id: "olga", made_at: Moment.epoch() }
+  changed = each(
+    Hazard { ..dust(), details: hazard("Noise") },
+    Hazard { ..dust(), outcome: :withdrawn(withdrawal) },
+  )
+  expect broken_by(site, "olga", :officer, it => it.hazards.put(2, changed)) == ""
+  expect broken_by(site, "olga", :officer, it => it.hazards.put(1, changed)) == rule
+  expect broken_by(site, "olga", :officer, it => it.hazards.remove(1)) == rule
+}

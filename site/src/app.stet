@@ -5,9 +5,9 @@ import site
 import ./layout { Layout, Notice }
 import ./account_screen
 import ./board_screen
+import ./hazard_forms
 import ./hazard_screen
 import ./leaders_screen
-import ./new_hazard_screen
 import ./people_screen
 import ./reset_screens
 import ./sign_in { Welcome }

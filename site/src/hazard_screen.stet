@@ -3,6 +3,7 @@ import icons { Icon }
 import locale
 import ../../src/report { Report }
 import ./decision { DecisionRecord }
+import ./hazard_forms { HazardButtons }
 import ./history_panel { HistoryPanel }
 import ./ladder { Ladder }
 import ./layout { Shell }
@@ -19,9 +20,12 @@ view HazardScreen(number: Int) at "/hazards/{number}" in Shell {
     match @report.stage {
       :open => <Standing report={@report}/>
       :adopted(adoption) => <DecisionRecord adoption={adoption} remedies={@report.remedies}/>
+      :withdrawn(explanation, officer) => <p class="alert typed">
+        "{officer} withdrew this hazard: {explanation}"
+      </p>
     }
     <div class="body">
-      <div><Ladder report={@report}/></div>
+      if @report.stage is not :withdrawn(_, _) { <div><Ladder report={@report}/></div> }
       <HistoryPanel entries={@history}/>
     </div>
   </main>
@@ -40,6 +44,11 @@ view Heading(report: Report) {
     if not @details.description.is_blank() {
       <p class="typed description">{@details.description}</p>
     }
-    <small class="muted">"Posted by {report.officer} · {locale.date_time(report.posted_at)}"</small>
+    <div class="row byline">
+      <small class="muted">
+        "Posted by {report.officer} · {locale.date_time(report.posted_at)}"
+      </small>
+      <HazardButtons report={report}/>
+    </div>
   </div>
 }

@@ -36,6 +36,7 @@ fn describe(deed: Deed) -> Text {
     :changed_leader(name, true) => "added {name} to the crew leaders"
     :changed_leader(name, false) => "took {name} off the crew leaders"
     :adopted(remedy) => "adopted {quoted(remedy)}"
+    :withdrew => "withdrew the hazard"
   }
 }
 
