@@ -54,3 +54,5 @@ Each account has one role.
   with a reason. A withdrawn one stays on record.
 - To revisit a decision, the officer posts a new hazard. Nothing stops them from posting one twice,
   but the first then stays open, with its proposals, for all to see.
+- Open hazards are listed worst risk first, and then oldest first. A leader is asked to vote on each
+  undecided remedy that they haven't voted on, unless a stronger one is already workable.

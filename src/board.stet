@@ -1,20 +1,78 @@
-// The list of the site's hazards.
+// The hazards that still need a remedy.
 import server/backend { User }
-import ./records { Details }
-import ./state { State, viewer_for }
+import ../share/ladder { Step }
+import ./records { Details, Proposal }
+import ./report { Remedy }
+import ./state { Case, State, Viewer, viewer_for }
+import ./voting
 
-pub data OpenHazard { key number: Int, details: Details, posted_at: Moment }
+// Whether a step has no proposals, only rejected ones, or one that's still standing.
+pub type StepState = empty | rejected | standing
+
+// What a hazard needs from the person who is looking.
+pub type Errand = vote(remedies: Int) | adopt
+
+pub data OpenHazard {
+  key number: Int,
+  details: Details,
+  posted_at: Moment,
+  steps: List<(Step, StepState)>,
+  front_runner: Remedy?,
+  errand: Errand?,
+}
+
 pub data Board { hazards: List<OpenHazard>, may_post: Bool }
 
 // The worst risks come first, and among those the ones that have waited longest.
 export query open_hazards(user: User, db: State) -> Board {
   viewer = viewer_for(user)
-  hazards = db.all_hazards(viewer).filter(row => row.1.outcome is :open).map(((number, hazard)) => {
-    OpenHazard { number, details: hazard.details, posted_at: hazard.posted_at }
-  })
-
+  open = db.all_hazards(viewer).filter(((_, hazard)) => hazard.outcome is :open)
+  hazards = open.map(((number, _)) => summarize(db, viewer, db.case(viewer, number)))
   Board {
     hazards: hazards.sorted_by(hazard => Int(hazard.details.risk)),
     may_post: viewer.may(:post),
+  }
+}
+
+fn summarize(db: State, viewer: Viewer, case: Case) -> OpenHazard {
+  front_runner = report.front_runner(db, viewer, case)
+  votes_owed = case.proposals.count(proposal => needs_vote_from(viewer.id, proposal, case))
+  errand: Errand? = if viewer.may(:adopt) and front_runner?.status is some(:workable) {
+    :adopt
+  } else if db.may_vote(viewer) and votes_owed > 0 {
+    :vote(votes_owed)
+  } else {
+    none
+  }
+
+  OpenHazard {
+    number: case.number,
+    details: case.hazard.details,
+    posted_at: case.hazard.posted_at,
+    steps: Step.all.map(step => (step, state_of(step, case))),
+    front_runner,
+    errand,
+  }
+}
+
+// A leader isn't chased about a remedy that's decided, or that a workable one has outranked.
+fn needs_vote_from(leader_id: Str, proposal: Proposal, case: Case) -> Bool {
+  is_outranked = case.proposals.any(other => {
+    other.step.is_stronger_than(proposal.step)
+      and voting.status_of(other, case.leaders) is :workable
+  })
+
+  voting.verdict_of(proposal, leader_id) is none
+    and voting.status_of(proposal, case.leaders) is :voting
+    and not is_outranked
+}
+
+fn state_of(step: Step, case: Case) -> StepState {
+  on_step = case.proposals.filter(proposal => proposal.step == step)
+  if on_step.is_empty() { return :empty }
+  if on_step.all(it => voting.status_of(it, case.leaders) is :rejected) {
+    :rejected
+  } else {
+    :standing
   }
 }

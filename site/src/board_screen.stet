@@ -1,29 +1,98 @@
 // The first screen, which lists the hazards that still need a remedy.
 import icons { Icon }
-import ../../src/board { OpenHazard }
+import widgets/relative_time { RelativeTime }
+import ../../share/ladder { Step }
+import ../../src/board { OpenHazard, StepState }
 import ./layout { Shell }
+import ./standing { awaited }
+import ./tally { Tally }
 
 view BoardScreen() at "/" in Shell {
   live board = await Server.board.open_hazards()
+  live mine = @board.hazards.filter(hazard => hazard.errand is not none)
+  live others = @board.hazards.filter(hazard => hazard.errand is none)
 
   <title>"Open hazards"</title>
   <main class="flow">
     <header>
-      <h1>"Open hazards"</h1>
+      <hgroup>
+        <h1>"Open hazards"</h1>
+        <p>"Rule out the stronger remedies before settling for a weaker one."</p>
+      </hgroup>
       if @board.may_post {
         <a class="button primary" href="/hazards/new"><Icon name={icons.plus}/>"Post a hazard"</a>
       }
     </header>
-    if @board.hazards.is_empty() { <p class="empty">"No hazard is waiting for a remedy."</p> }
-    <ul class="list">
-      for hazard in @board.hazards { <HazardCard hazard={hazard}/> }
+    if @board.hazards.is_empty() {
+      <div class="empty">
+        <Icon name={icons.shield_check}/><p>"No hazard is waiting for a remedy."</p>
+      </div>
+    }
+    if not @mine.is_empty() {
+      <h2>"Waiting for you"</h2>
+      <ul class="hazards mine">
+        for hazard in @mine { <HazardCard hazard={hazard}/> }
+      </ul>
+      if not @others.is_empty() { <h2>"Also open"</h2> }
+    }
+    <ul class="hazards others">
+      for hazard in @others { <HazardCard hazard={hazard}/> }
     </ul>
   </main>
 }
 
 view HazardCard(hazard: OpenHazard) {
-  <li>
-    <h3><a href="/hazards/{hazard.number}">{hazard.details.title}</a></h3>
-    <span class="badge {hazard.details.risk.tone}">{hazard.details.risk.label}</span>
+  live details = hazard.details
+
+  <li class="card">
+    <div class="subject">
+      <h3 class="typed"><a href="/hazards/{hazard.number}">{@details.title}</a></h3>
+      <p class="row facts">
+        <span class="badge {@details.risk.tone}">{@details.risk.label}</span>
+        <span><Icon name={icons.map_pin}/>{@details.place}</span>
+        <span>"Hazard {hazard.number} ·" <RelativeTime at={hazard.posted_at} is_past={true}/></span>
+      </p>
+      match hazard.errand {
+        some(:vote(count)) => <p class="errand">
+          "Vote on {count.with_noun("remedy", "remedies")}" <Icon name={icons.arrow_right}/>
+        </p>
+        some(:adopt) => <p class="errand">"Review and adopt" <Icon name={icons.arrow_right}/></p>
+        none => {}
+      }
+    </div>
+    <div class="progress">
+      <SmallLadder steps={hazard.steps} front={hazard.front_runner?.step}/>
+      <Progress hazard={hazard}/>
+    </div>
   </li>
+}
+
+view Progress(hazard: OpenHazard) {
+  <div class="front">
+    if hazard.front_runner is some(remedy) {
+      <p class="step-name step-{remedy.step.name}">"Strongest standing · {remedy.step.title}"</p>
+      <p class="typed words">{remedy.text}</p>
+      <Tally remedy={remedy}/>
+      <p class="muted">{awaited(remedy)}</p>
+    } else if hazard.steps.all(((_, state)) => state is :empty) {
+      <p class="muted">"No remedies yet. Propose the first."</p>
+    } else {
+      <p class="muted">"Every remedy so far has been rejected. Propose another."</p>
+    }
+  </div>
+}
+
+view SmallLadder(steps: [(Step, StepState)], front: Step?) {
+  <div class="small-ladder">
+    for (step, state) in steps key step {
+      <span
+        class="step-{step.name} is-{state.name}"
+        class.is-front={front == step}
+        role="img"
+        aria-label="{step.title}: {state.name}"
+      >
+        if state is :rejected { <Icon name={icons.x}/> } else { {step.rung} }
+      </span>
+    }
+  </div>
 }
