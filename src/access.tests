@@ -43,9 +43,10 @@ test "someone who hasn't been let in learns nothing about a hazard" with scenari
 // Each role is refused everything but what's listed, so a route that's added later is refused too.
 const for_anyone = "/_calls/account/* /_calls/reset/* /_calls/session /_calls/sign_out"
 
-const for_readers =
-  "{for_anyone} /_calls/board/* /_calls/history/* /_calls/leaders/* /_calls/report/*"
-
+const for_readers = """
+  {for_anyone} /_calls/board/* /_calls/history/* /_calls/leaders/* /_calls/register/*
+  /_calls/report/*
+  """
 const for_crew = "{for_readers} /_calls/remedies/propose"
 
 // This is called twice, on one server.

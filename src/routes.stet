@@ -8,6 +8,7 @@ import ./hazards
 import ./history
 import ./leaders
 import ./people
+import ./register
 import ./remedies
 import ./report
 import ./reset
@@ -28,6 +29,7 @@ pub fn add(edit router: backend.Router) {
   history.add_routes(edit router)
   leaders.add_routes(edit router)
   people.add_routes(edit router)
+  register.add_routes(edit router)
   remedies.add_routes(edit router)
   report.add_routes(edit router)
   reset.add_routes(edit router)

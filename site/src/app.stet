@@ -9,6 +9,7 @@ import ./hazard_forms
 import ./hazard_screen
 import ./leaders_screen
 import ./people_screen
+import ./register_screen
 import ./reset_screens
 import ./sign_in { Welcome }
 

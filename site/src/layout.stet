@@ -38,6 +38,9 @@ pub view Shell(children: view()) in Layout {
         <a href="/" aria-current={current_if(["", "hazards"])}>
           <Icon name={icons.triangle_alert}/>"Hazards"
         </a>
+        <a href="/decisions" aria-current={current_if(["decisions"])}>
+          <Icon name={icons.shield_check}/>"Decisions"
+        </a>
         <a href="/leaders" aria-current={current_if(["leaders"])}>
           <Icon name={icons.users}/>"Leaders"
         </a>

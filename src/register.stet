@@ -1,0 +1,44 @@
+// The hazards that have been closed.
+import fields
+import server/backend { User }
+import ../share/ladder { Step }
+import ./records { Hazard }
+import ./state { State, Viewer, viewer_for }
+
+// A withdrawn hazard has no step, and its `outcome` is the officer's explanation.
+pub data ClosedHazard {
+  number: Int,
+  title: Text,
+  place: Text,
+  step: Step?,
+  outcome: Text,
+  closed_at: Moment,
+}
+
+pub ClosedHazard is fields.Fields
+
+export query closed_hazards(user: User, db: State) -> List<ClosedHazard> {
+  viewer = viewer_for(user)
+  db.all_hazards(viewer).filter_map(((number, hazard)) => summarize(db, viewer, number, hazard))
+}
+
+fn summarize(db: State, viewer: Viewer, number: Int, hazard: Hazard) -> ClosedHazard? {
+  (step, outcome): (Step?, Text) = match hazard.outcome {
+    :open => return none
+    :adopted(decision) => {
+      remedy = db.case(viewer, number).proposal(decision.remedy)
+      (remedy.step, remedy.text)
+    }
+    :withdrawn(withdrawal) => (none, withdrawal.explanation)
+  }
+
+  details = hazard.details
+  ClosedHazard {
+    number,
+    title: details.title,
+    place: details.place,
+    step,
+    outcome,
+    closed_at: try hazard.closed_at(),
+  }
+}

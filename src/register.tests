@@ -1,0 +1,40 @@
+import calls { Seen }
+import test_tabs { css }
+import server/scenarios { wait }
+import ./hazards { hazard }
+import ./helpers { add_remedy, crew_ready_to_adopt }
+import ./main { play }
+import ./remedies { Subject }
+
+test "the register has the closed hazards, newest first, and counts adoptions by step"
+    with scenarios, test_tabs {
+  play(() => {
+    crew = crew_ready_to_adopt()
+    tab = crew.wes.open_tab("/decisions")
+    expect tab.is_visible("No remedy has been adopted yet.")
+
+    for details in [hazard("Noise"), hazard("Edge")] {
+      _ = crew.olga.send(Server.hazards.post(details))
+    }
+
+    screens = add_remedy(crew.wes, 1, :guard, "Screens")
+    crew.approve(screens)
+    crew.adopt(screens)
+    wait(24h)
+    crew.olga.send(
+      Server.hazards.withdraw(Seen.of(Subject { number: 2, details: hazard("Noise") }), "Gone")
+    )
+    tab.reload()
+    expect tab.texts(css(".by-step dd")) == ["0", "0", "1", "0", "0"]
+    expect tab.texts(css("tbody td, tbody th")) == [
+      "Noise Hazard 2 · Level 2", "Gone", "Withdrawn", "Mar 2, 2027",
+      "Dust Hazard 1 · Level 2", "Screens", "3. Guard it", "Mar 1, 2027",
+    ]
+
+    tab.type("Search", "screens")
+    wait(1s)
+    expect tab.texts(css(".row-link")) == ["Dust"]
+    tab.click("Dust")
+    expect tab.is_visible("Why the stronger steps were passed over")
+  })
+}
