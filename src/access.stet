@@ -32,6 +32,8 @@ pub fn viewer_for(user: User) -> Viewer {
 // The page asks this, so that it offers only what the server would allow.
 pub fn Viewer.may(self, action: Action) -> Bool { refusal(@role, action) is none }
 
+pub fn Viewer.is_manager(self) -> Bool { @role is :manager }
+
 // The right to vote comes from the same list that a majority is counted in.
 fn State.permit_vote(self, id: Str) {
   if not @leaders.has(id) { fail calls.forbidden("Only crew leaders can vote.") }

@@ -21,7 +21,7 @@ pub data OpenHazard {
   errand: Errand?,
 }
 
-pub data Board { hazards: List<OpenHazard>, may_post: Bool }
+pub data Board { hazards: List<OpenHazard>, may_post: Bool, may_manage: Bool }
 
 // The worst risks come first, and among those the ones that have waited longest.
 export query open_hazards(user: User, db: State) -> Board {
@@ -31,6 +31,7 @@ export query open_hazards(user: User, db: State) -> Board {
   Board {
     hazards: hazards.sorted_by(hazard => Int(hazard.details.risk)),
     may_post: viewer.may(:post),
+    may_manage: viewer.is_manager(),
   }
 }
 

@@ -3,6 +3,8 @@
 //
 // Nothing here sets a password or an address, since whoever can do that can sign in as anyone, and
 // read what's private to them. People choose their own passwords, by a link that's mailed to them.
+import calls
+import fields
 import server/backend { After, Staff, Tx, User }
 import server/members
 import server/password_reset
@@ -32,6 +34,8 @@ pub data Person {
   is_disabled: Bool,
   may_change: Bool,
 }
+
+pub Person is fields.Fields
 
 export query list(staff: Staff) -> List<Person> {
   viewer = viewer_for(User.of_staff(staff))
@@ -70,6 +74,14 @@ Invitation is backend.Change {
 export mutation withdraw(staff: Staff, edit db: State, edit tx: Tx, id: Text) {
   members.withdraw_invitation(edit tx, id, members.as_staff(staff), database)
   db.update_leader(tx, id)
+}
+
+// This does nothing if another manager has given them a role meanwhile.
+export mutation let_in(staff: Staff, edit _db: State, edit tx: Tx, id: Text) {
+  member = tx.members.get(id) else fail calls.not_found("That account is gone.")
+  if member.role == Role.waiting.rank {
+    members.set_role(edit tx, id, Role.worker.rank, members.as_staff(staff), database)
+  }
 }
 
 export mutation set_role(staff: Staff, edit db: State, edit tx: Tx, id: Text, role: Role) {

@@ -1,6 +1,7 @@
-import test_tabs { open_tab }
-import server/scenarios { TestClient, anonymous, checkpoint }
-import ./account { mailed_code, signed_in }
+import test_tabs { css }
+import server/scenarios { TestClient, anonymous, becomes_true, checkpoint }
+import ./account { joined, mailed_code, signed_in }
+import ./leaders
 import ./main { play }
 import ./people
 import ./reset
@@ -23,6 +24,7 @@ test "a manager invites an officer, makes them a worker, and disables them"
     with scenarios, test_tabs {
   play(() => {
     (office, since) = (signed_in("admin").open_tab("/people"), checkpoint())
+    office.click("Invite someone")
     office.type("Their name", "ann")
     office.type("Their email", "ann@example.com")
     office.type("Their role", "officer")
@@ -31,10 +33,50 @@ test "a manager invites an officer, makes them a worker, and disables them"
 
     ann = signed_in("ann")
     expect ann.send(Server.account.me()).role is :officer
-    office.click("Make ann@example.com worker")
+    office.click("Change ann@example.com")
+    office.click("Worker")
     expect ann.send(Server.account.me()).role is :worker
-    office.click("Disable ann@example.com")
+    office.click("Change ann@example.com")
+    office.click("Disable")
     expect ann.send(Server.account.me()) fails e and e.kind is :signed_out
+  })
+}
+
+test "a newcomer waits, and sees the hazards once a manager lets them in"
+    with scenarios, test_tabs {
+  play(() => {
+    tab = joined("ann").open_tab("/")
+    expect tab.is_visible("You've joined. A site manager now has to let you in.")
+    _ = invited("olga", :officer)
+    office = signed_in("admin").open_tab("/")
+    expect office.texts(css(".alert span"))
+      == ["The site needs crew leaders, to vote on remedies.", "1 person is waiting to be let in."]
+    office.click("People")
+    office.click("Let in ann@example.com")
+    expect not office.is_visible("Let in ann@example.com")
+    expect becomes_true(30s, () => tab.is_visible("No hazard is waiting for a remedy."))
+  })
+}
+
+test "letting someone in from an old screen doesn't take away their role" with scenarios {
+  play(() => {
+    (ann, id) = invited("ann", :leader)
+    signed_in("admin").send(Server.people.let_in(id))
+    expect ann.send(Server.account.me()).role is :leader
+  })
+}
+
+test "a manager is asked before they change the leaders" with scenarios, test_tabs {
+  play(() => {
+    _ = invited("ann", :leader)
+    office = signed_in("admin").open_tab("/people")
+    change = each("Worker", "Disable")
+    for (answer, leaders_left) in [("Cancel", 1), ("Change the leaders", 0)] {
+      office.click("Change ann@example.com")
+      office.click(change)
+      office.click(answer)
+      expect signed_in("admin").send(Server.leaders.roster()).leaders.size == leaders_left
+    }
   })
 }
 
@@ -46,6 +88,7 @@ test "only a manager can invite, give a role or disable anyone" with scenarios {
     inviting = Server.people.invite("cy", "cy@example.com", :worker)
     expect ann.send(inviting) fails e and e.kind is :forbidden
     for id in [ann_id, bo_id] {
+      expect ann.send(Server.people.let_in(id)) fails e and e.kind is :forbidden
       expect ann.send(Server.people.set_role(id, :leader)) fails e and e.kind is :forbidden
       expect ann.send(Server.people.set_disabled(id, true)) fails e and e.kind is :forbidden
     }

@@ -4,6 +4,7 @@ import widgets/relative_time { RelativeTime }
 import ../../share/ladder { Step }
 import ../../src/board { OpenHazard, StepState }
 import ./layout { Shell }
+import ./people_screen { ManagerReminders }
 import ./standing { awaited }
 import ./tally { Tally }
 
@@ -23,6 +24,7 @@ view BoardScreen() at "/" in Shell {
         <a class="button primary" href="/hazards/new"><Icon name={icons.plus}/>"Post a hazard"</a>
       }
     </header>
+    if @board.may_manage { <ManagerReminders/> }
     if @board.hazards.is_empty() {
       <div class="empty">
         <Icon name={icons.shield_check}/><p>"No hazard is waiting for a remedy."</p>
