@@ -11,7 +11,7 @@ import ./leaders_screen
 import ./people_screen
 import ./register_screen
 import ./reset_screens
-import ./sign_in { Welcome }
+import ./welcome { Welcome }
 
 // The page's settings, which an ordinary app leaves as they are.
 const config = site.Config {}

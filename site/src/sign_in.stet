@@ -5,13 +5,13 @@ import ../../src/account
 import ../../src/records { UserName }
 import ./layout { Field }
 
-pub view Welcome() { <main class="flow narrow"><SignInForm/></main> }
-
-view SignInForm() {
+pub view SignInForm() {
   var is_joining = false
 
   <div class="card stack sign-in">
-    <h1>"Welcome"</h1>
+    <h2>
+      if @is_joining { "Join the crew" } else { "Welcome" }
+    </h2>
     if @is_joining {
       <JoinForm/>
     } else {
