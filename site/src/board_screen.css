@@ -1,9 +1,9 @@
-main > h2 { margin-block: 0.75rem 0; font-size: 1.0625rem }
+main > h2 { margin-block: 1.75rem 0.625rem; font-size: 1.0625rem }
 .hazards { display: grid; gap: 0.75rem; margin: 0; padding: 0; list-style: none }
 .hazards li, .hazards h3, .hazards p { margin: 0 }
 .card { position: relative; display: flex; flex-wrap: wrap; gap: 1rem 2rem; padding: 1.125rem 1.25rem }
 .card:hover { border-color: var(--input) }
-.mine .card { border-inline-start: 0.375rem solid var(--hi-vis) }
+.mine .card { border-color: var(--hi-vis); outline: 1px solid var(--hi-vis) }
 
 .subject { display: grid; flex: 2 1 17rem; gap: 0.5rem; align-content: start; justify-items: start; min-width: 0 }
 h3 { font-size: 1.125rem; line-height: 1.3 }
@@ -19,8 +19,8 @@ h3 a::after { content: ""; position: absolute; inset: 0 }
 .front .muted { font-size: 0.875rem }
 .words { display: -webkit-box; overflow: hidden; -webkit-box-orient: vertical; -webkit-line-clamp: 2; font-weight: 600 }
 
-.small-ladder { display: grid; flex: none; gap: 2px; align-content: start; width: 2.25rem; padding: 2px; border-inline: 2px solid var(--input) }
-.small-ladder span { display: grid; place-items: center; height: 1.25rem; border-radius: 2px; background: var(--muted); color: var(--muted-foreground); font-size: 0.75rem; line-height: 1 }
+.small-ladder { display: grid; flex: none; gap: 2px; width: 2.25rem; padding: 2px; border-inline: 2px solid var(--input) }
+.small-ladder span { display: grid; place-items: center; min-height: 1.25rem; border-radius: 2px; background: var(--muted); color: var(--muted-foreground); font-size: 0.75rem; line-height: 1 }
 .small-ladder .is-standing { box-shadow: inset 0 0 0 1.5px var(--step); color: var(--step); font-weight: 700 }
 .small-ladder .is-front { background: var(--step); color: var(--background) }
 .small-ladder .is-rejected { background: var(--destructive-soft); color: var(--destructive) }

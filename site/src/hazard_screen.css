@@ -6,3 +6,4 @@ h1, p { margin: 0 }
 .body { display: grid; gap: 1rem 2.5rem; grid-template-columns: minmax(0, 1fr); align-items: start; padding-block-start: 0.75rem }
 
 @media (min-width: 60rem) { .body { grid-template-columns: minmax(0, 1fr) 18rem } }
+@media print { button { display: none } }

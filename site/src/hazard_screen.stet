@@ -49,6 +49,9 @@ view Heading(report: Report) {
         "Posted by {report.officer} · {locale.date_time(report.posted_at)}"
       </small>
       <HazardButtons report={report}/>
+      if report.stage is :adopted(_) {
+        <button class="small" on.click={Window.print()}><Icon name={icons.printer}/>"Print"</button>
+      }
     </div>
   </div>
 }

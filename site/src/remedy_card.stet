@@ -65,6 +65,7 @@ view VoteButtons(hazard: Int, remedy: Remedy) {
         </footer>
       </form>
     } else {
+      <small class="muted prompt">"Your vote"</small>
       <button
         class="yes"
         aria-label="Workable: {remedy.text}"
