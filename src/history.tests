@@ -23,7 +23,7 @@ test "the history keeps changed votes, and changes of leader while it was open"
     tab.click("Show 3 earlier")
     expect tab.texts(css(".history p")) == [
       "Olga adopted “Masks”",
-      "Site manager took Cy off the crew leaders",
+      "Max took Cy off the crew leaders",
       "Bo voted no on “Screens”",
       "Too heavy",
       "Ann voted no on “Screens”",

@@ -5,6 +5,7 @@
 // read what's private to them. People choose their own passwords, by a link that's mailed to them.
 import calls
 import fields
+import settings
 import server/backend { After, Staff, Tx, User }
 import server/members
 import server/password_reset
@@ -16,12 +17,15 @@ import ./state { database, State, viewer_for }
 // If the role went to whoever joined first, a stranger could take over a new server. If no manager
 // can sign in, a new ADMIN_EMAIL adds another, who can then disable the old ones.
 pub fn add_first_manager() {
+  name = UserName.of("{settings.text("ADMIN_NAME") else "Site manager"}")
+    else fail settings.invalid("ADMIN_NAME", "set it to a name of up to 100 characters")
+
   members.add_admin_from_env_with(
     "ADMIN_EMAIL",
     "ADMIN_PASSWORD",
     database,
     Role.manager.rank,
-    (draft, manager) => { draft.state.set_name(manager.id, "Site manager") },
+    (draft, manager) => { draft.state.set_name(manager.id, name) },
   )
 }
 
