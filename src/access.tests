@@ -1,11 +1,14 @@
+import calls { Seen }
 import server/access_test { Customer }
-import server/scenarios { anonymous }
+import server/request_search
+import server/scenarios { TestClient, anonymous }
 import server/two_worlds
 import ./account { joined, signed_in }
 import ./hazards { hazard }
 import ./helpers { add_remedy, cast }
 import ./main { play }
-import ./people { invited }
+import ./people { id_of, invited }
+import ./remedies { Subject }
 
 // The whole crew works on the same rows, so this tests the roles. It finds each export by itself.
 test "each route refuses those who may not use it" with scenarios {
@@ -40,6 +43,11 @@ test "someone who hasn't been let in learns nothing about a hazard" with scenari
   })
 }
 
+test "no request panics or breaks a rule" (seed: request_search.Seed) with scenarios {
+  set_time_limit(10m)
+  request_search.run(play, seed, set_up_users)
+}
+
 // Each role is refused everything but what's listed, so a route that's added later is refused too.
 const for_anyone = "/_calls/account/* /_calls/reset/* /_calls/session /_calls/sign_out"
 
@@ -56,10 +64,11 @@ fn set_up_users(name: Str) -> Customer {
   (officer, _) = invited("officer-{name}", :officer)
   (leader, _) = invited("leader-{name}", :leader)
   (worker, _) = invited("worker-{name}", :worker)
-  number = officer.send(Server.hazards.post(hazard("Dust by {name}")))
-  screens = add_remedy(worker, number, :guard, "Screens by {name}")
-  cast(leader, number, screens, :unworkable("No room for {name}"))
-  cast(leader, number, screens, :workable)
+  set_up_hazards(name, officer, leader, worker)
+  manager.send(Server.people.invite("Spare", "spare-{name}@example.com", :worker))
+  spare_id = id_of(manager, "spare-{name}")
+  manager.send(Server.people.set_role(spare_id, :leader))
+  manager.send(Server.people.withdraw(spare_id))
   Customer {
     people: [copy officer, copy leader, copy worker],
     staff: [copy manager],
@@ -73,4 +82,17 @@ fn set_up_users(name: Str) -> Customer {
       (manager, "/_calls/* except {for_crew} /_calls/people/*"),
     ],
   }
+}
+
+// Leaves a hazard that has votes, one that has no proposals, and one that's withdrawn.
+fn set_up_hazards(name: Str, officer: TestClient, leader: TestClient, worker: TestClient) {
+  number = officer.send(Server.hazards.post(hazard("Dust by {name}")))
+  screens = add_remedy(worker, number, :guard, "Screens by {name}")
+  cast(leader, number, screens, :unworkable("No room for {name}"))
+  cast(leader, number, screens, :workable)
+
+  details = hazard("Noise by {name}")
+  _ = officer.send(Server.hazards.post(details))
+  duplicate = Subject { number: officer.send(Server.hazards.post(details)), details }
+  officer.send(Server.hazards.withdraw(Seen.of(duplicate), "Posted twice"))
 }

@@ -37,6 +37,12 @@ pub fn State.withdraw_hazard(edit self, tx: Tx, number: Int, explanation: Explan
 
 // Returns the proposal's number.
 pub fn State.propose(edit self, tx: Tx, hazard_number: Int, step: Step, text: RemedyText) -> Int {
+  claim if succeeds {
+    @proposals.row((hazard_number, result)) is some(saved)
+      and saved.step == step
+      and saved.text == text
+  }
+
   permit(tx.role, :propose)
   _ = @open_hazard(hazard_number)
   earlier = @proposals_for(hazard_number)
@@ -51,6 +57,11 @@ pub fn State.propose(edit self, tx: Tx, hazard_number: Int, step: Step, text: Re
 }
 
 pub fn State.cast_vote(edit self, tx: Tx, hazard_number: Int, number: Int, verdict: Verdict) {
+  claim if succeeds {
+    @proposals.row((hazard_number, number)) is some(saved)
+      and voting.verdict_of(saved, tx.user_id) == verdict
+  }
+
   @permit_vote(tx.user_id)
   _ = @open_hazard(hazard_number)
   var proposal = @proposal(hazard_number, number)

@@ -141,20 +141,16 @@ test "a stronger proposal that's saved just beforehand blocks the adoption" with
 
 test "of an adoption and a stronger proposal that race, exactly one is saved" with scenarios {
   play(() => {
-    simulate(only: [], () => {
-      crew = crew_ready_to_adopt()
-      (adoption, proposal) = (adopting(crew.olga, 1, 1), proposing(crew.wes, 1, :guard, "Screens"))
-      replies = tasks.map_index(2, i => if i == 0 {
-        crew.olga.post_call(adoption)
-      } else {
-        crew.wes.post_call(proposal)
-      })
+    crew = crew_ready_to_adopt()
+    (adoption, proposal) = (adopting(crew.olga, 1, 1), proposing(crew.wes, 1, :guard, "Screens"))
+    replies = simulate(only: [], () => tasks.map_index(2, i => {
+      if i == 0 { crew.olga.post_call(adoption) } else { crew.wes.post_call(proposal) }
+    }))
 
-      (is_adopted, is_proposed) = (replies[0].status() == 200, replies[1].status() == 200)
-      expect is_adopted != is_proposed and is_open(crew.wes, 1) == is_proposed
-      expect crew.wes.send(Server.report.of_hazard(1)).remedies.size
-        == if is_proposed { 2 } else { 1 }
-    })
+    (is_adopted, is_proposed) = (replies[0].status() == 200, replies[1].status() == 200)
+    expect is_adopted != is_proposed and is_open(crew.wes, 1) == is_proposed
+    remedies_saved = crew.wes.send(Server.report.of_hazard(1)).remedies.size
+    expect remedies_saved == if is_proposed { 2 } else { 1 }
   })
 }
 

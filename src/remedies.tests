@@ -121,13 +121,11 @@ test "a vote from an old screen doesn't undo a newer one" with scenarios {
 
 test "leaders who vote at once are all counted" with scenarios {
   play(() => {
-    simulate(only: [], () => {
-      crew = crew_with_hazard()
-      yes = casting(crew.ann, 1, add_remedy(crew.wes, 1, :guard, "Screens"), :workable)
-      leaders = [crew.ann, crew.bo, crew.cy]
-      _ = tasks.map_index(3, i => leaders[i].post_call(yes))
-      ballots = crew.wes.send(Server.report.of_hazard(1)).remedies[0].ballots
-      expect ballots.count(ballot => ballot.verdict is some(:workable)) == 3
-    })
+    crew = crew_with_hazard()
+    yes = casting(crew.ann, 1, add_remedy(crew.wes, 1, :guard, "Screens"), :workable)
+    leaders = [crew.ann, crew.bo, crew.cy]
+    _ = simulate(only: [], () => tasks.map_index(3, i => leaders[i].post_call(yes)))
+    ballots = crew.wes.send(Server.report.of_hazard(1)).remedies[0].ballots
+    expect ballots.count(ballot => ballot.verdict is some(:workable)) == 3
   })
 }

@@ -44,10 +44,12 @@ fn State.hazard(self, number: Int) -> Hazard {
 }
 
 fn State.proposals_for(self, hazard_number: Int) -> List<Proposal> {
-  // The adoption and its rule both use this, so only this claim would notice if it missed a row.
+  // The adoption and its rule both use this, so only these claims would notice a wrong row.
   claim every number: Int {
     if @proposals.row((hazard_number, number)) is some(proposal) { result.has(proposal) }
   }
+
+  claim result.size == @proposals.count_under(hazard_number)
 
   @proposals.all().under(hazard_number).values()
 }
@@ -60,6 +62,7 @@ fn State.is_open(self, number: Int) -> Bool { @hazards.get(number)?.outcome is s
 
 fn State.leader_ids(self) -> List<Text> {
   claim every id: Text { result.has(id) == (@leaders.row(id) is not none) }
+  claim result.size == @leaders.size()
 
   @leaders.all().keys()
 }
