@@ -12,6 +12,11 @@
 }
 
 .brand > svg { background: var(--hi-vis); color: var(--tar) }
+.brand > span { white-space: nowrap }
+
+/* On a tablet, the top bar has room for the links or for the name, but not for both. */
+@media (40rem < width < 62rem) { .brand > span { display: none } }
+
 .account { height: auto; text-align: start; line-height: 1.2 }
 .account small { display: block; color: var(--muted-foreground); font-weight: 400 }
 

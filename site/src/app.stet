@@ -1,6 +1,7 @@
 // The page. Each screen is a view with an address. To add one, write it in a file of its own and
 // import that file here.
 import calls { CallError }
+import router
 import site
 import ./layout { Layout, Notice }
 import ./account_screen
@@ -24,8 +25,9 @@ view ErrorPage(error: CallError) at else in Layout {
     <Welcome/>
   } else {
     <Notice title={error.message}>
-      <a class="button" href="/" rel="external">"Go to the hazards"</a>
-      <button class="ghost" on.click={Server.sign_out("/")}>"Sign out"</button>
+      <a class="button" href="/" rel="external">
+        if router.segments().is_empty() { "Try again" } else { "Go to the hazards" }
+      </a>
     </Notice>
   }
 }

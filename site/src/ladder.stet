@@ -38,8 +38,9 @@ view Rung(step: Step, report: Report, on.propose) {
   </li>
 }
 
+// A stray tap outside an AlertDialog doesn't close it, and so can't lose what was typed.
 view ProposalDialog(step: Step, subject: Seen<Subject>, on.close) {
-  <dialog.Dialog aria-label="Propose a remedy" on.close={on.close()}>
+  <dialog.AlertDialog aria-label="Propose a remedy" on.close={on.close()}>
     <form
       on.submit={
         _ = await Server.remedies.propose(subject, form)
@@ -66,5 +67,5 @@ view ProposalDialog(step: Step, subject: Seen<Subject>, on.close) {
         <button class="primary">"Post remedy"</button>
       </footer>
     </form>
-  </dialog.Dialog>
+  </dialog.AlertDialog>
 }

@@ -33,7 +33,9 @@ pub view Shell(children: view()) in Layout {
 
   <div class="shell">
     <header>
-      <a class="brand" href="/"><Icon name={icons.hard_hat}/>"Strongest Safeguard First"</a>
+      <a class="brand" href="/" aria-label="Strongest Safeguard First">
+        <Icon name={icons.hard_hat}/><span>"Strongest Safeguard First"</span>
+      </a>
       <nav>
         <a href="/" aria-current={current_if(["", "hazards"])}>
           <Icon name={icons.triangle_alert}/>"Hazards"

@@ -4,3 +4,6 @@ dt { margin: 0; color: var(--muted-foreground); font-size: 0.875rem; font-weight
 dd { margin: 0; color: var(--step); font-size: 1.5rem; font-weight: 700 }
 .row-link { font-weight: 600 }
 small { display: block; color: var(--muted-foreground); font-weight: 400 }
+
+/* When a row becomes a card, its remedy gets a whole line. */
+main :global(td:has(.outcome)) { flex: 1 0 100% }

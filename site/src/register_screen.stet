@@ -46,7 +46,9 @@ view Cell(hazard: ClosedHazard, field: Text) {
       <a class="row-link" href="/hazards/{hazard.number}">{hazard.title}</a>
       <small>"Hazard {hazard.number} · {hazard.place}"</small>
     </div>
-    "outcome" => <span class="typed" class.muted={hazard.step is none}>{hazard.outcome}</span>
+    "outcome" => <span class="typed outcome" class.muted={hazard.step is none}>
+      {hazard.outcome}
+    </span>
     "step" => if hazard.step is some(step) {
       <span class="step-name step-{step.name}">"{step.rung}. {step.title}"</span>
     } else {

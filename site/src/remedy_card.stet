@@ -55,13 +55,19 @@ view VoteButtons(hazard: Int, remedy: Remedy) {
       <form key={remedy.number} on.submit={vote_no(form)}>
         <div>
           <label>
-            "Why won't it work?" <textarea name="reason" rows="2" required autofocus></textarea>
+            "Why won't it work?"
+            <textarea
+              name="reason"
+              rows="2"
+              required
+              autofocus
+              placeholder="The whole crew will see this."
+            ></textarea>
           </label>
         </div>
         <footer>
-          <button class="danger">"Vote no"</button>
           <button type="button" on.click={@is_objecting = false}>"Cancel"</button>
-          <small class="muted">"The whole crew will see your reason."</small>
+          <button class="danger">"Vote no"</button>
         </footer>
       </form>
     } else {
