@@ -5,7 +5,7 @@ import server/scenarios { TestClient, anonymous }
 import server/two_worlds
 import ./account { joined, signed_in }
 import ./hazards { hazard }
-import ./helpers { add_remedy, cast }
+import ./helpers { add_remedy, adopting, cast }
 import ./main { play }
 import ./people { id_of, invited }
 import ./remedies { Subject }
@@ -45,7 +45,7 @@ test "someone who hasn't been let in learns nothing about a hazard" with scenari
 
 test "no request panics or breaks a rule" (seed: request_search.Seed) with scenarios {
   set_time_limit(10m)
-  request_search.run(play, seed, set_up_users)
+  request_search.run(play, seed, set_up_with_decision)
 }
 
 // Each role is refused everything but what's listed, so a route that's added later is refused too.
@@ -67,7 +67,6 @@ fn set_up_users(name: Str) -> Customer {
   set_up_hazards(name, officer, leader, worker)
   manager.send(Server.people.invite("Spare", "spare-{name}@example.com", :worker))
   spare_id = id_of(manager, "spare-{name}")
-  manager.send(Server.people.set_role(spare_id, :leader))
   manager.send(Server.people.withdraw(spare_id))
   Customer {
     people: [copy officer, copy leader, copy worker],
@@ -95,4 +94,19 @@ fn set_up_hazards(name: Str, officer: TestClient, leader: TestClient, worker: Te
   _ = officer.send(Server.hazards.post(details))
   duplicate = Subject { number: officer.send(Server.hazards.post(details)), details }
   officer.send(Server.hazards.withdraw(Seen.of(duplicate), "Posted twice"))
+}
+
+// A deputy makes up the majority, since the other set-up's leader counts too. The test of roles
+// can't use this, as it has the manager add leaders between one set-up and the next.
+fn set_up_with_decision(name: Str) -> Customer {
+  customer = set_up_users(name)
+  (officer, leader) = (signed_in("officer-{name}"), signed_in("leader-{name}"))
+  (deputy, deputy_id) = invited("deputy-{name}", :leader)
+  number = officer.send(Server.hazards.post(hazard("Edge by {name}")))
+  rails = add_remedy(leader, number, :guard, "Rails by {name}")
+  cast(leader, number, rails, :workable)
+  cast(deputy, number, rails, :workable)
+  officer.send(adopting(officer, number, rails))
+  signed_in("admin").send(Server.people.set_role(deputy_id, :worker))
+  customer
 }

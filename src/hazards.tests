@@ -1,6 +1,7 @@
 import tasks
 import test_tabs { css }
 import server/scenarios { anonymous, kill, start }
+import ../share/ladder { Step }
 import ../share/risk { Risk }
 import ../share/roles { Role }
 import ./account { signed_in }
@@ -136,6 +137,17 @@ test "a stronger proposal that's saved just beforehand blocks the adoption" with
       and e.message.contains("Another remedy has been proposed")
     expect is_open(crew.wes, 1)
     crew.adopt(1)
+  })
+}
+
+test "the officer has to have seen a new rival on the same step, but not a weaker one"
+    with scenarios {
+  play(() => {
+    crew = crew_with_hazard()
+    crew.approve(add_remedy(crew.wes, 1, :guard, "Screens"))
+    (adoption, step) = (adopting(crew.olga, 1, 1), each(Step.guard, :procedure))
+    _ = add_remedy(crew.wes, 1, step, "Tent")
+    expect (crew.olga.send(adoption) fails _) == (step is :guard)
   })
 }
 

@@ -52,5 +52,6 @@ test "a worker sees the leaders, the majority and each change" with scenarios, t
     changes = tab.texts(css(".changes span"))
     expect changes.size == 6
     expect changes[..2] == ["Ed stopped being a crew leader", "ann became a crew leader"]
+    expect tab.texts(css(".changes small"))[0] == "By Max · Mar 1, 2027, 9:00 AM"
   })
 }

@@ -58,6 +58,20 @@ test "a newcomer waits, and sees the hazards once a manager lets them in"
   })
 }
 
+test "the list shows each person's role, and a disabled newcomer isn't offered"
+    with scenarios, test_tabs {
+  play(() => {
+    (manager, _, _) = (signed_in("admin"), joined("mal"), invited("Olga", :officer))
+    manager.send(Server.people.set_disabled(id_of(manager, "mal"), true))
+    manager.send(Server.people.invite("Ann", "ann@example.com", :leader))
+    office = manager.open_tab("/people")
+    expect office.texts(css("tbody tr > :nth-child(3)"))
+      == ["Crew leader Invited", "Waiting to be let in Disabled", "Site manager", "Safety officer"]
+    expect not office.is_visible("Let in mal@example.com")
+      and not office.is_visible("Change admin@example.com")
+  })
+}
+
 test "letting someone in from an old screen doesn't take away their role" with scenarios {
   play(() => {
     (ann, id) = invited("ann", :leader)

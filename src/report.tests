@@ -45,6 +45,9 @@ test "a tie is shown as one, and a former leader's vote isn't counted" with scen
     (crew, (di, di_id)) = (crew_ready_to_adopt(), invited("Di", :leader))
     for leader in [crew.cy, di] { cast(leader, 1, 1, :unworkable("They fog up")) }
     _ = add_remedy(crew.wes, 1, :protection, "Hoods")
+    scarves = add_remedy(crew.wes, 1, :protection, "Scarves")
+    crew.reject(scarves)
+    cast(crew.cy, 1, scarves, :unworkable("They stop nothing"))
     tab = crew.wes.open_tab("/hazards/1")
     expect standing(tab)
       == ["Masks", "Tied, until a leader changes their vote", "2 yes, 2 no · 3 of 4 decides"]
@@ -61,7 +64,9 @@ test "the officer adopts a remedy, and everyone sees why stronger ones were pass
   play(() => {
     crew = crew_ready_to_adopt()
     crew.reject(add_remedy(crew.wes, 1, :remove, "Precut"))
-    crew.approve(add_remedy(crew.wes, 1, :guard, "Screens"))
+    screens = add_remedy(crew.wes, 1, :guard, "Screens")
+    crew.approve(screens)
+    cast(crew.cy, 1, screens, :unworkable("They block the light"))
     office = crew.olga.open_tab("/hazards/1")
     expect not office.is_visible(each("Adopt: Masks", "Adopt: Precut"))
     office.click("Adopt: Screens")
