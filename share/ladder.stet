@@ -9,7 +9,9 @@ pub table Step | rung: Int | title: Str             | hint: Str {
 
 pub fn Step.is_stronger_than(self, other: Step) -> Bool { @rung < other.rung }
 
-// The ladder is in the brief's order.
-claim Step.remove.is_stronger_than(:substitute) and Step.substitute.is_stronger_than(:guard)
-claim Step.guard.is_stronger_than(:procedure) and Step.procedure.is_stronger_than(:protection)
-claim every step: Step { not step.is_stronger_than(step) }
+// The ladder is in the brief's order, and a step is stronger than just those that follow it.
+claim Step.all == [:remove, :substitute, :guard, :procedure, :protection]
+
+claim every a: Step {
+  every b: Step { a.is_stronger_than(b) == (Int(a) < Int(b)) }
+}
