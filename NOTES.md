@@ -14,6 +14,9 @@
    tip a vote by changing the leaders, so every such change is on record for the whole crew.
 4. **May an author take back or reword their proposal?** The brief only says that the officer can't
    delete one. We let nobody do so, since an author could be leaned on. The leaders reject a mistake.
+5. **What if the officer posts the same hazard again, to escape a stronger proposal?** The app can't
+   tell that two hazards are the same. The first stays open, with its proposals, for all to see, and
+   the second still needs the leaders' votes.
 
 ## Rules that must always hold
 
@@ -52,7 +55,8 @@ Each account has one role.
 - The same words can't be proposed twice on one step of a hazard.
 - Hazards are numbered from 1. Until one has a proposal, an officer may reword it, or withdraw it
   with a reason. A withdrawn one stays on record.
-- To revisit a decision, the officer posts a new hazard. Nothing stops them from posting one twice,
-  but the first then stays open, with its proposals, for all to see.
+- An adoption is refused once if a remedy has been proposed on its step or a stronger one since the
+  officer looked, even one that doesn't block it.
+- To revisit a decision, the officer posts a new hazard.
 - Open hazards are listed worst risk first, and then oldest first. A leader is asked to vote on each
   undecided remedy that they haven't voted on, unless a stronger one is already workable.
