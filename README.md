@@ -11,8 +11,8 @@ adopt a remedy only once the stronger ones are ruled out, and everyone can then 
 
 That needs Node 22.15 or later. Open http://127.0.0.1:8081, and sign in as that site manager. Under
 People, invite a safety officer and the crew leaders. Workers can be invited too, or join and wait to
-be let in. `stet run` prints the mail that it would send. With no settings the server still starts,
-but has no manager to let anyone in.
+be let in. `stet run` prints the mail that it would send, and so does a built server with SMTP=log.
+With no settings the server still starts, but has no manager to let anyone in.
 
 NOTES.md says who may do what, and lists the rules.
 
