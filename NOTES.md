@@ -38,6 +38,7 @@ Each account has one role.
 - Only crew leaders vote, each in their own name, and each counts once. No vote is ever erased.
 - Only a safety officer posts a hazard or adopts a remedy.
 - A decision is final. Its hazard, proposals, votes and list of leaders never change afterward.
+- The crew leaders are just the accounts that have that role and aren't disabled.
 - Only a site manager changes who the crew leaders are, and each change is on record.
 
 ## Other rules

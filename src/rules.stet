@@ -59,6 +59,16 @@ pub State is saved_state.Stored {
       records_leader_changes(before, after, tx.user_id),
     )
     proved require kept_on_record
+
+    // A proof can't follow the library's edits to an account, so these two are only checked.
+    may_give_roles = is_manager or tx.members.new_roles().is_empty()
+    tx.guard_rule("only a manager gives a role", may_give_roles)
+
+    // Anyone can add an account, so only a manager's change pays to read them all. Nobody else can
+    // make a leader, by a role or by enabling one.
+    follows_accounts = lists_only_leaders(after, tx.members)
+      and (not is_manager or lists_every_leader(after, tx.members))
+    tx.guard_rule("the leaders are just the enabled accounts with that role", follows_accounts)
   }
 }
 
@@ -125,4 +135,17 @@ fn records_leader_changes(before: State, after: State, user_id: Str) -> Bool {
         and change.is_leader == (since is not none)
         and change.manager_id == user_id
     })
+}
+
+fn lists_only_leaders(state: State, accounts: Members) -> Bool {
+  state.leader_ids().all(id => accounts.get(id) is some(account) and has_a_vote(account))
+}
+
+fn lists_every_leader(state: State, accounts: Members) -> Bool {
+  accounts.list().items.all(account => not has_a_vote(account) or state.leaders.has(account.id))
+}
+
+// changes.stet has its own test of this, so that one slip can't change both.
+fn has_a_vote(account: Member) -> Bool {
+  roles.with_rank(account.role) is :leader and not account.disabled
 }

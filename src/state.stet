@@ -5,7 +5,7 @@ part access, changes, rules
 import calls
 import unicode
 import server/backend { User }
-import server/members
+import server/members { Member, Members }
 import server/saved_state { Tx }
 import server/store
 import ../share/ladder { Step }

@@ -16,10 +16,16 @@ fn dust() -> Hazard {
   Hazard { details: hazard("Dust"), officer_id: "olga", posted_at: Moment.epoch() }
 }
 
-// Returns the name of the rule that refuses this edit, or "" if none does.
+// Returns the name of the first rule that refuses this edit, or "" if none does. A test can't
+// choose an account's id, so a, b and c have no accounts, and this leaves out the last rule.
 fn broken_by(before: State, user_id: Str, role: Role, make_edit: fn(edit State)) -> Text {
   var after = copy before, tx = saved_state.fake_tx(user_id, Moment.epoch(), role.rank)
   make_edit(edit after)
+  rule = first_broken(before, after, edit tx)
+  if rule == accounts_rule { "" } else { rule }
+}
+
+fn first_broken(before: State, after: State, edit tx: Tx) -> Text {
   saved_state.run_rules(before, after, edit tx)
   if tx.broken_rule is some(rule) { "{rule.text()}" } else { "" }
 }
@@ -159,4 +165,63 @@ test "a hazard that has a proposal isn't withdrawn or reworded" {
   expect broken_by(site, "olga", :officer, it => it.hazards.put(2, changed)) == ""
   expect broken_by(site, "olga", :officer, it => it.hazards.put(1, changed)) == rule
   expect broken_by(site, "olga", :officer, it => it.hazards.remove(1)) == rule
+}
+
+// ## Accounts
+
+const accounts_rule = "the leaders are just the enabled accounts with that role"
+
+type AccountEdit = give(Role) | disable | enable | remove
+
+fn edit_account(edit tx: Tx, id: Str, change: AccountEdit) {
+  permission = members.allowed_by_app()
+  match change {
+    :give(role) => members.set_role(edit tx, id, role.rank, permission, database)
+    :disable => members.disable(edit tx, id, permission, database)
+    :enable => members.enable(edit tx, id, permission, database)
+    :remove => members.remove_account(edit tx, id, permission, database)
+  }
+}
+
+// Returns the account's id.
+fn add_account(edit tx: Tx, name: Str) -> Text {
+  copy members.add_account(edit tx, name, members.no_password(), database).id
+}
+
+test "the leaders are just the enabled accounts with that role" {
+  (edits, is_leader) = each<(List<AccountEdit>, Bool)>(
+    ([], false),
+    ([:give(:leader)], true),
+    ([:give(:leader), :give(:officer)], false),
+    ([:give(:leader), :give(:manager)], false),
+    ([:give(:leader), :give(:worker)], false),
+    ([:give(:leader), :disable], false),
+    ([:give(:leader), :disable, :enable], true),
+    ([:give(:leader), :remove], false),
+  )
+
+  var site = State {}, tx = saved_state.fake_tx("max", Moment.epoch(), Role.manager.rank)
+  id = add_account(edit tx, "ann")
+  for change in edits { edit_account(edit tx, id, change) }
+  is_listed = each(true, false)
+  if is_listed { appoint(edit site, id, "max") }
+  expect first_broken(site, site, edit tx)
+    == if is_listed == is_leader { "" } else { accounts_rule }
+}
+
+test "the accounts on the list are checked in everyone's changes, and not just a manager's" {
+  var site = State {}, tx = saved_state.fake_tx("olga", Moment.epoch(), Role.officer.rank)
+  newcomer = add_account(edit tx, "ann")
+  expect first_broken(site, site, edit tx) == ""
+  appoint(edit site, each(newcomer, "gone"), "max")
+  expect first_broken(site, site, edit tx) == accounts_rule
+}
+
+test "only a manager gives a role" {
+  role = each(Role.waiting, :worker, :leader, :officer, :manager)
+  var tx = saved_state.fake_tx("bo", Moment.epoch(), role.rank)
+  id = add_account(edit tx, "ann")
+  edit_account(edit tx, id, :give(:officer))
+  expect first_broken(State {}, State {}, edit tx)
+    == if role is :manager { "" } else { "only a manager gives a role" }
 }
