@@ -4,9 +4,29 @@ part of state
 
 pub fn State.set_name(edit self, id: Str, name: UserName) { @names.put(id, name) }
 
-// Gives someone a vote or takes it away, to match their account. Call this after each change to
-// one.
-pub fn State.update_leader(edit self, tx: Tx, id: Str) {
+pub type AccountChange = give_role(Role) | disable | enable | withdraw_invitation
+
+// Changes an account, and gives its owner a vote or takes it away to match. A claim in main.stet
+// rules out any other way to make these changes.
+pub fn State.change_account(edit self, edit tx: Tx, staff: Staff, id: Str, change: AccountChange) {
+  claim if succeeds {
+    @leaders.has(id) == (tx.members.get(id) is some(account) and has_a_vote(account))
+  }
+
+  claim @leaders.differs_only_at(old @leaders, id)
+
+  permission = members.as_staff(staff)
+  match change {
+    :give_role(role) => members.set_role(edit tx, id, role.rank, permission, database)
+    :disable => members.disable(edit tx, id, permission, database)
+    :enable => members.enable(edit tx, id, permission, database)
+    :withdraw_invitation => members.withdraw_invitation(edit tx, id, permission, database)
+  }
+
+  @update_leader(tx, id)
+}
+
+fn State.update_leader(edit self, tx: Tx, id: Str) {
   is_leader =
     tx.members.get(id) is some(member) and member.role == Role.leader.rank and not member.disabled
   if is_leader == @leaders.has(id) { return }

@@ -10,10 +10,20 @@ import server/compression
 import server/config
 import server/earlier_pages
 import server/http
+import server/members
 import server/saved_state
 import ./people
 import ./routes
-import ./state { database }
+import ./state { database, State }
+
+// Only `change_account` can give a role, or disable, enable or remove an account, so no mutation
+// can forget the list of leaders. The first manager's account is a new one, and has no vote.
+claim never uses members.set_role except [State.change_account]
+claim never uses members.disable except [State.change_account]
+claim never uses members.enable except [State.change_account]
+claim never uses members.withdraw_invitation except [State.change_account]
+claim never uses members.remove_account except [State.change_account]
+claim never uses members.delete_account except [State.change_account]
 
 fn main() {
   system.private_file_modes()  // so that this machine's other users can't read what it saves

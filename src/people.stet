@@ -67,30 +67,25 @@ data Invitation { name: UserName, email: Text, role: Role }
 Invitation is backend.Change {
   fn save(self, staff: Staff, edit db: State, edit tx: Tx) {
     member = password_reset.invite(edit tx, @email, members.as_staff(staff), database)
-    members.set_role(edit tx, member.id, @role.rank, members.as_staff(staff), database)
     db.set_name(member.id, @name)
-    db.update_leader(tx, member.id)
+    db.change_account(edit tx, staff, member.id, :give_role(@role))
   }
 }
 
 // Removes someone who hasn't accepted, which ends their link and frees their address. Their name
 // stays, since the record of leaders may mention them.
 export mutation withdraw(staff: Staff, edit db: State, edit tx: Tx, id: Text) {
-  members.withdraw_invitation(edit tx, id, members.as_staff(staff), database)
-  db.update_leader(tx, id)
+  db.change_account(edit tx, staff, id, :withdraw_invitation)
 }
 
 // This does nothing if another manager has given them a role meanwhile.
-export mutation let_in(staff: Staff, edit _db: State, edit tx: Tx, id: Text) {
+export mutation let_in(staff: Staff, edit db: State, edit tx: Tx, id: Text) {
   member = tx.members.get(id) else fail calls.not_found("That account is gone.")
-  if member.role == Role.waiting.rank {
-    members.set_role(edit tx, id, Role.worker.rank, members.as_staff(staff), database)
-  }
+  if member.role == Role.waiting.rank { db.change_account(edit tx, staff, id, :give_role(:worker)) }
 }
 
 export mutation set_role(staff: Staff, edit db: State, edit tx: Tx, id: Text, role: Role) {
-  members.set_role(edit tx, id, role.rank, members.as_staff(staff), database)
-  db.update_leader(tx, id)
+  db.change_account(edit tx, staff, id, :give_role(role))
 }
 
 // For someone who has left. They're signed out and can't sign in, and their rows stay.
@@ -101,11 +96,5 @@ export mutation set_disabled(
   id: Text,
   is_disabled: Bool,
 ) {
-  if is_disabled {
-    members.disable(edit tx, id, members.as_staff(staff), database)
-  } else {
-    members.enable(edit tx, id, members.as_staff(staff), database)
-  }
-
-  db.update_leader(tx, id)
+  db.change_account(edit tx, staff, id, if is_disabled { :disable } else { :enable })
 }

@@ -4,7 +4,7 @@ part access, changes, rules
 
 import calls
 import unicode
-import server/backend { User }
+import server/backend { Staff, User }
 import server/members { Member, Members }
 import server/saved_state { Tx }
 import server/store
