@@ -39,7 +39,10 @@ Each account has one role.
 - Only a safety officer posts a hazard or adopts a remedy.
 - A decision is final. Its hazard, proposals, votes and list of leaders never change afterward.
 - The crew leaders are just the accounts that have that role and aren't disabled.
-- Only a site manager changes who the crew leaders are, and each change is on record.
+- Only a site manager changes who the crew leaders are. Each change is on record once, and that
+  record has nothing else.
+- The officer who is named on a hazard, an adoption or a withdrawal is the one who made it.
+- Everything on record has the time at which it was saved.
 
 ## Other rules
 
@@ -54,8 +57,8 @@ Each account has one role.
   any workable one on that step.
 - A reason, a title or a remedy needs at least one letter or digit.
 - The same words can't be proposed twice on one step of a hazard.
-- Hazards are numbered from 1. Until one has a proposal, an officer may reword it, or withdraw it
-  with a reason. A withdrawn one stays on record.
+- Hazards are numbered from 1. Until one has a proposal, any officer may reword it, or withdraw it
+  with a reason. A reworded one stays in its poster's name, and a withdrawn one stays on record.
 - An adoption is refused once if a remedy has been proposed on its step or a stronger one since the
   officer looked, even one that doesn't block it.
 - To revisit a decision, the officer posts a new hazard.

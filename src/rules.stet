@@ -12,7 +12,9 @@ pub State is saved_state.Stored {
     is_manager = tx.role >= Role.manager.rank
 
     only_own_name = names.all_changes(before.names, (id, _, _) => id == tx.user_id)
-    tx.guard_rule("only a manager can set someone else's name", only_own_name or is_manager)
+    kept_names =
+      tx.keeps_rule("only a manager can set someone else's name", only_own_name or is_manager)
+    proved require kept_names
 
     by_officer = hazards.all_changes(before.hazards, (_, _, _) => tx.role == Role.officer.rank)
     kept_by_officer = tx.keeps_rule("only an officer can post or change a hazard", by_officer)
@@ -59,6 +61,22 @@ pub State is saved_state.Stored {
       records_leader_changes(before, after, tx.user_id),
     )
     proved require kept_on_record
+
+    kept_real = tx.keeps_rule(
+      "the record of leaders has only real changes",
+      records_only_real_changes(before, after),
+    )
+    proved require kept_real
+
+    kept_officers = tx.keeps_rule(
+      "the officer who is named is the one who acted",
+      names_the_officer(before, after, tx.user_id),
+    )
+    proved require kept_officers
+
+    kept_times =
+      tx.keeps_rule("everything is dated as it's saved", dates_truly(before, after, tx.now))
+    proved require kept_times
 
     // A proof can't follow the library's edits to an account, so these two are only checked.
     may_give_roles = is_manager or tx.members.new_roles().is_empty()
@@ -135,6 +153,58 @@ fn records_leader_changes(before: State, after: State, user_id: Str) -> Bool {
         and change.is_leader == (since is not none)
         and change.manager_id == user_id
     })
+}
+
+// A change adds one entry at most, at the end, and only for someone who has gained or lost a vote.
+fn records_only_real_changes(before: State, after: State) -> Bool {
+  after.leader_changes.all_changes(before.leader_changes, (number, _, entry) => {
+    change = entry else return true
+    number == before.leader_changes.size() + 1
+      and before.leaders.has(change.person_id) != change.is_leader
+      and after.leaders.has(change.person_id) == change.is_leader
+  })
+}
+
+fn names_the_officer(before: State, after: State, user_id: Str) -> Bool {
+  after.hazards.all_changes(before.hazards, (_, old_row, new_row) => {
+    hazard = new_row else return true
+    names_the_poster = if old_row is some(previous) {
+      hazard.officer_id == previous.officer_id
+    } else {
+      hazard.officer_id == user_id
+    }
+
+    names_the_poster and match hazard.outcome {
+      :open => true
+      :adopted(decision) => decision.officer_id == user_id
+      :withdrawn(withdrawal) => withdrawal.officer_id == user_id
+    }
+  })
+}
+
+// A hazard's history goes by these times. A false one could put a change of leaders outside it, or
+// make a stronger proposal look as if it came too late.
+fn dates_truly(before: State, after: State, now: Moment) -> Bool {
+  hazards = after.hazards.all_changes(before.hazards, (_, old_row, new_row) => {
+    hazard = new_row else return true
+    hazard.posted_at == (old_row?.posted_at else now) and (hazard.closed_at() else now) == now
+  })
+
+  proposals = after.proposals.all_changes(before.proposals, (_, old_row, new_row) => {
+    proposal = new_row else return true
+    previous = old_row else return proposal.proposed_at == now
+    kept = previous.votes.size
+    proposal.votes.size <= kept or proposal.votes[kept..].all(vote => vote.cast_at == now)
+  })
+
+  hazards
+    and proposals
+    and after.leaders.all_new_values(before.leaders, since => since, since => since == now)
+    and after.leader_changes.all_new_values(
+      before.leader_changes,
+      it => it.made_at,
+      at => at == now,
+    )
 }
 
 fn lists_only_leaders(state: State, accounts: Members) -> Bool {

@@ -48,7 +48,11 @@ test "only an officer can post or change a hazard" {
 
 fn appoint(edit site: State, id: Str, manager_id: Str) {
   site.leaders.put(id, Moment.epoch())
-  change = LeaderChange { person_id: id, is_leader: true, manager_id, made_at: Moment.epoch() }
+  record(edit site, id, true, manager_id)
+}
+
+fn record(edit site: State, id: Str, is_leader: Bool, manager_id: Str = "max") {
+  change = LeaderChange { person_id: id, is_leader, manager_id, made_at: Moment.epoch() }
   site.leader_changes.put(site.leader_changes.size() + 1, change)
 }
 
@@ -66,6 +70,29 @@ test "each change of leader is on record" {
   expect broken_by(site, "max", :manager, it => it.leaders.put("di", Moment.epoch())) == rule
   expect broken_by(site, "max", :manager, it => appoint(edit it, "di", "olga")) == rule
   expect broken_by(site, "max", :manager, it => it.leader_changes.remove(1)) == rule
+}
+
+test "the record of leaders has only real changes" {
+  (site, rule) = (sample_site(), "the record of leaders has only real changes")
+  expect broken_by(site, "max", :manager, it => dismiss(edit it, "a")) == ""
+
+  (id, role) = each(("max", Role.manager), ("olga", Role.officer), ("wes", Role.worker))
+  (person, is_leader) = (each("a", "di"), each(true, false))
+  expect broken_by(site, id, role, it => record(edit it, person, is_leader, id)) == rule
+}
+
+fn dismiss(edit site: State, id: Str) {
+  site.leaders.remove(id)
+  record(edit site, id, false)
+}
+
+test "a real change of leader is recorded just once" {
+  rule = broken_by(sample_site(), "max", :manager, it => {
+    dismiss(edit it, "a")
+    record(edit it, "a", false)
+  })
+
+  expect rule == "the record of leaders has only real changes"
 }
 
 test "only the crew proposes, each in their own name" {
@@ -165,6 +192,68 @@ test "a hazard that has a proposal isn't withdrawn or reworded" {
   expect broken_by(site, "olga", :officer, it => it.hazards.put(2, changed)) == ""
   expect broken_by(site, "olga", :officer, it => it.hazards.put(1, changed)) == rule
   expect broken_by(site, "olga", :officer, it => it.hazards.remove(1)) == rule
+}
+
+// ## Who and when
+
+test "the officer who is named is the one who acted" {
+  var site = site_with_votes("a+ b+", "a- c-")
+  site.hazards.put(2, dust())
+  withdrawal = Withdrawal { explanation: "Gone", officer_id: "olga", made_at: Moment.epoch() }
+  withdrawn = Hazard { ..dust(), outcome: :withdrawn(withdrawal) }
+  rule = "the officer who is named is the one who acted"
+  (id, broken) = each(("olga", ""), ("omar", rule))
+  expect broken_by(site, id, :officer, it => it.hazards.put(3, dust())) == broken
+  expect broken_by(site, id, :officer, it => force_adoption(edit it, 1)) == broken
+  expect broken_by(site, id, :officer, it => it.hazards.put(2, withdrawn)) == broken
+
+  // Another officer may reword a hazard, but it stays in its poster's name.
+  reworded = Hazard { ..dust(), details: hazard("Noise") }
+  taken_over = Hazard { ..reworded, officer_id: "omar" }
+  expect broken_by(site, id, :officer, it => it.hazards.put(2, reworded)) == ""
+  expect broken_by(site, id, :officer, it => it.hazards.put(2, taken_over)) == rule
+}
+
+test "everything is dated as it's saved" {
+  var site = site_with_votes("a+ b+", "a- c-")
+  site.hazards.put(2, dust())
+  rule = "everything is dated as it's saved"
+  (at, broken) =
+    each((Moment.epoch(), ""), (Moment.epoch() - 1ms, rule), (Moment.epoch() + 1h, rule))
+
+  decision = Decision {
+    remedy: 1,
+    leaders: ["a", "b", "c"],
+    instructions: "",
+    officer_id: "olga",
+    made_at: at,
+  }
+
+  withdrawal = Withdrawal { explanation: "Gone", officer_id: "olga", made_at: at }
+  for (number, row) in [
+    (3, Hazard { ..dust(), posted_at: at }),
+    (2, Hazard { ..dust(), posted_at: at }),
+    (2, Hazard { ..dust(), outcome: :withdrawn(withdrawal) }),
+    (1, Hazard { ..dust(), outcome: :adopted(decision) }),
+  ] {
+    expect broken_by(site, "olga", :officer, it => it.hazards.put(number, row)) == broken
+  }
+
+  proposal = Proposal { ..voted(:remove, "", number: 3), proposed_at: at }
+  expect broken_by(site, "wes", :worker, it => it.proposals.put((1, 3), proposal)) == broken
+
+  var with_vote = voted(:guard, "a+ b+ c+")
+  with_vote.votes[2].cast_at = at
+  expect broken_by(site, "c", :leader, it => it.proposals.put((1, 1), with_vote)) == broken
+
+  (since, made_at) = each((at, Moment.epoch()), (Moment.epoch(), at))
+  change = LeaderChange { person_id: "di", is_leader: true, manager_id: "max", made_at }
+  appointing = broken_by(site, "max", :manager, it => {
+    it.leaders.put("di", since)
+    it.leader_changes.put(4, change)
+  })
+
+  expect appointing == broken
 }
 
 // ## Accounts
