@@ -57,6 +57,11 @@ pub fn State.withdraw_hazard(edit self, tx: Tx, number: Int, explanation: Explan
 
 // Returns the proposal's number.
 pub fn State.propose(edit self, tx: Tx, hazard_number: Int, step: Step, text: RemedyText) -> Int {
+  // Turning a stronger proposal away would let a weaker remedy through, and break no rule.
+  claim succeeds
+    == (roles.with_rank(tx.role) != :waiting
+      and (old self).has_open_hazard(hazard_number)
+      and not (old self).has_idea(hazard_number, step, text))
   claim if succeeds {
     @proposals.row((hazard_number, result)) is some(saved)
       and saved.step == step
@@ -77,6 +82,11 @@ pub fn State.propose(edit self, tx: Tx, hazard_number: Int, step: Step, text: Re
 }
 
 pub fn State.cast_vote(edit self, tx: Tx, hazard_number: Int, number: Int, verdict: Verdict) {
+  claim never panics
+  claim succeeds
+    == ((old self).has_leader(tx.user_id)
+      and (old self).has_open_hazard(hazard_number)
+      and (old self).saved_proposal(hazard_number, number) is not none)
   claim if succeeds {
     @proposals.row((hazard_number, number)) is some(saved)
       and voting.verdict_of(saved, tx.user_id) == verdict

@@ -3,7 +3,8 @@ import calls { Seen }
 import server/backend { Tx, User }
 import ../share/ladder { Step }
 import ./records { Details, RemedyText, Verdict }
-import ./state { State, viewer_for }
+import ./state { State, is_on_crew, viewer_for }
+import ./voting
 
 // A hazard as someone read it.
 pub data Subject { number: Int, details: Details }
@@ -21,6 +22,21 @@ export mutation propose(
   step: Step,
   text: RemedyText,
 ) -> Int {
+  // Anyone on the crew can propose a new idea, on any step of an open hazard as it's now worded.
+  spec subject = seen.value
+  claim if is_on_crew(user, tx) {
+    succeeds
+      == ((old db).has_open_hazard(subject.number)
+        and (old db).saved_hazard(subject.number)?.details == subject.details
+        and not (old db).has_idea(subject.number, step, text))
+  }
+
+  claim if succeeds {
+    db.saved_proposal(subject.number, result) is some(saved)
+      and saved.step == step
+      and saved.text == text
+  }
+
   number = seen.value.number
   seen.check_unchanged(subject_of(db, user, number))
   db.propose(tx, number, step, text)
@@ -36,6 +52,24 @@ export mutation vote(
   seen: Seen<Stance>,
   verdict: Verdict,
 ) {
+  // A leader can vote either way on any remedy for an open hazard, unless their screen is behind
+  // their own last vote.
+  spec stance = seen.value
+  claim never panics
+  claim if is_on_crew(user, tx) {
+    succeeds
+      == ((old db).has_leader(user.id)
+        and (old db).has_open_hazard(stance.hazard)
+        and (old db).saved_proposal(stance.hazard, stance.remedy) is some(proposal)
+        and (voting.verdict_of(proposal, user.id) == stance.verdict
+          or voting.verdict_of(proposal, user.id) == verdict))
+  }
+
+  claim if succeeds {
+    db.saved_proposal(stance.hazard, stance.remedy) is some(proposal)
+      and voting.verdict_of(proposal, tx.user_id) == verdict
+  }
+
   Stance { hazard, remedy, .. } = seen.value
   saved = db.own_verdict(viewer_for(user), hazard, remedy)
   if saved != verdict {

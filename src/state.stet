@@ -1,6 +1,6 @@
 // What the server saves. The tables are private to this module, so the rest of the server reads
 // them through access.stet and edits them through changes.stet. rules.stet checks every change.
-part access, changes, rules
+part access, changes, facts, rules
 
 import calls
 import unicode
@@ -47,6 +47,10 @@ fn State.proposals_for(self, hazard_number: Int) -> List<Proposal> {
   // The adoption and its rule both use this, so only these claims would notice a wrong row.
   claim every number: Int {
     if @proposals.row((hazard_number, number)) is some(proposal) { result.has(proposal) }
+  }
+
+  claim every proposal in result {
+    any key: (Int, Int) { key.0 == hazard_number and @proposals.row(key) == proposal }
   }
 
   claim result.size == @proposals.count_under(hazard_number)
