@@ -77,6 +77,9 @@ pub fn State.propose(edit self, tx: Tx, hazard_number: Int, step: Step, text: Re
 
   number = earlier.size + 1
   proposal = Proposal { number, step, text, author_id: tx.user_id, proposed_at: tx.now }
+
+  // `insert` panics if the number is taken, which would turn the proposal away with no refusal.
+  prove if @is_valid() { @proposals.row((hazard_number, number)) is none }
   @proposals.insert((hazard_number, number), proposal)
   number
 }

@@ -26,3 +26,34 @@ pub spec fn State.has_idea(self, hazard_number: Int, step: Step, text: Str) -> B
 pub spec fn is_on_crew(user: User, tx: Tx) -> Bool {
   user.id == tx.user_id and user.role == tx.role and roles.with_rank(user.role) != :waiting
 }
+
+// Whether these leaders' votes allow this remedy to be adopted.
+pub spec fn State.votes_allow(self, hazard_number: Int, number: Int, leaders: [Text]) -> Bool {
+  chosen = @proposals.row((hazard_number, number)) else return false
+  voting.most_approve(chosen, leaders) and every other_number: Int {
+    if @proposals.row((hazard_number, other_number)) is some(other)
+        and other.step.is_stronger_than(chosen.step) {
+      voting.most_reject(other, leaders)
+    }
+  }
+}
+
+spec fn State.is_justified(self, number: Int) -> Bool {
+  if @hazards.row(number)?.outcome is not some(:adopted(decision)) { return true }
+  @votes_allow(number, decision.remedy, decision.leaders)
+}
+
+spec fn State.is_numbered(self) -> Bool {
+  every key: (Int, Int) {
+    if @proposals.row(key) is some(proposal) {
+      proposal.number == key.1 and 1 <= key.1 <= @proposals.count_in(:under(key.0))
+    }
+  }
+}
+
+// This is true of a new server, and `invariants` shows that it stays true.
+pub spec fn State.is_valid(self) -> Bool {
+  @is_numbered() and every number: Int { @is_justified(number) }
+}
+
+pub proof fn new_state_is_valid() { claim State {}.is_valid() }

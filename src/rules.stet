@@ -88,6 +88,16 @@ pub State is saved_state.Stored {
       and (not is_manager or lists_every_leader(after, tx.members))
     tx.guard_rule("the leaders are just the enabled accounts with that role", follows_accounts)
   }
+
+  // The claims about reports rest on `is_valid`. Each change is proved to keep it, and a new
+  // release tests it on the rows that it finds saved, with an empty `before`.
+  fn invariants(before: State, after: State, edit checks: saved_state.Checks) {
+    starts_valid = before.hazards.size() > 0 or has_valid_rows(after)
+    checks.guard_rule("proposals are numbered, and decisions have their votes", starts_valid)
+    proved require if before.is_valid() and checks.have_passed() and starts_valid {
+      after.is_valid()
+    }
+  }
 }
 
 fn only_adds_own_proposals(before: State, after: State, tx: Tx) -> Bool {
@@ -218,4 +228,23 @@ fn lists_every_leader(state: State, accounts: Members) -> Bool {
 // changes.stet has its own test of this, so that one slip can't change both.
 fn has_a_vote(account: Member) -> Bool {
   roles.with_rank(account.role) is :leader and not account.disabled
+}
+
+fn has_valid_rows(state: State) -> Bool {
+  claim if result { state.is_valid() }
+
+  state.proposals.all().keys().all(key => is_in_sequence(state, key))
+    and state.hazards.all().keys().all(number => has_the_votes(state, number))
+}
+
+fn is_in_sequence(state: State, key: (Int, Int)) -> Bool {
+  state.proposals.get(key)?.number == key.1 and 1 <= key.1 <= state.proposals.count_under(key.0)
+}
+
+fn has_the_votes(state: State, number: Int) -> Bool {
+  claim result == state.is_justified(number)
+
+  if state.hazards.get(number)?.outcome is not some(:adopted(decision)) { return true }
+  state.proposals.get((number, decision.remedy)) is some(chosen)
+    and voting.is_adoptable(chosen, state.proposals_for(number), decision.leaders)
 }

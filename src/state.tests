@@ -256,6 +256,32 @@ test "everything is dated as it's saved" {
   expect appointing == broken
 }
 
+// ## Rows that were saved by another release
+
+test "saved rows aren't valid if a proposal is missing or a decision lacks its votes" {
+  var decided = site_with_votes("a+ b+", "a- c-")
+  force_adoption(edit decided, 1)
+  expect has_valid_rows(State {}) and has_valid_rows(decided)
+
+  var site = copy decided
+  match each(0..5) {
+    0 => site.proposals.put((1, 4), voted(:protection, "", number: 4))
+    1 => site.proposals.put((1, 3), voted(:protection, "", number: 2))
+    2 => site.proposals.put((1, 3), voted(:remove, "", number: 3))
+    3 => site.proposals.put((1, 1), voted(:guard, "a+"))
+    else => force_adoption(edit site, 3)
+  }
+
+  expect not has_valid_rows(site)
+}
+
+test "the rows are all checked when there were no hazards before, as at a start" {
+  var site = State {}
+  site.proposals.put((1, 2), voted(:guard, "", number: 2))
+  expect broken_by(site, "", :waiting, _ => {})
+    == "proposals are numbered, and decisions have their votes"
+}
+
 // ## Accounts
 
 const accounts_rule = "the leaders are just the enabled accounts with that role"
