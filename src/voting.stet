@@ -1,11 +1,16 @@
 // How votes are counted, and when a remedy can be adopted. `leaders` is always the ids of everyone
 // who has a vote, and `proposals` is all of one hazard's.
+import unicode
 import ./records { Proposal, Verdict }
 
 // A remedy is `tied` when everyone has voted and neither side has a majority.
 pub type Status = voting | tied | workable | rejected
 
-pub fn majority_of(leader_count: Size) -> Int { leader_count / 2 + 1 }
+pub fn majority_of(leader_count: Size) -> Int {
+  claim 2 * result > leader_count and 2 * (result - 1) <= leader_count
+
+  leader_count / 2 + 1
+}
 
 // A leader's latest vote is the one that counts.
 pub fn verdict_of(proposal: Proposal, leader_id: Str) -> Verdict? {
@@ -24,6 +29,13 @@ pub fn verdict_of(proposal: Proposal, leader_id: Str) -> Verdict? {
 pub fn status_of(proposal: Proposal, leaders: [Text]) -> Status {
   claim (result is :workable) == most_approve(proposal, leaders)
   claim (result is :rejected) == most_reject(proposal, leaders)
+
+  // An undecided remedy is either waiting for someone in particular, or else it's tied.
+  spec is_undecided = not most_approve(proposal, leaders) and not most_reject(proposal, leaders)
+  claim (result is :tied)
+    == (is_undecided
+      and leaders.size > 0
+      and every id in leaders { verdict_of(proposal, id) is not none })
 
   yes = leaders.count(id => verdict_of(proposal, id) is some(:workable))
   no = leaders.count(id => verdict_of(proposal, id) is some(:unworkable(_)))
@@ -50,6 +62,23 @@ pub fn front_runner(proposals: [Proposal], leaders: [Text]) -> Proposal? {
   claim if result is some(best) {
     proposals.has(best) and not most_reject(best, leaders) and every other in proposals {
       if other.step.is_stronger_than(best.step) { most_reject(other, leaders) }
+    }
+  }
+
+  // Nothing on its step is workable unless it is, and nothing earlier there is as well placed.
+  claim if result is some(best) {
+    every other in proposals {
+      if other.step == best.step and most_approve(other, leaders) { most_approve(best, leaders) }
+    }
+  }
+
+  claim if result is some(best) {
+    any i in 0..proposals.size {
+      proposals[i] == best and every other in proposals[..i] {
+        if other.step == best.step and not most_reject(other, leaders) {
+          most_approve(best, leaders) and not most_approve(other, leaders)
+        }
+      }
     }
   }
 
@@ -93,4 +122,20 @@ pub proof fn no_weaker_choice(a: Proposal, b: Proposal, proposals: [Proposal], l
   require proposals.has(a) and proposals.has(b)
   require is_adoptable(a, proposals, leaders) and is_adoptable(b, proposals, leaders)
   claim a.step == b.step
+}
+
+// The crew is told that a remedy is ready to adopt whenever one is, and never about one that isn't.
+pub proof fn ready_means_adoptable(proposals: [Proposal], leaders: [Text]) {
+  spec best = front_runner(proposals, leaders)
+  claim if best is some(it) and most_approve(it, leaders) { brief_allows(it, proposals, leaders) }
+  claim every chosen in proposals {
+    if brief_allows(chosen, proposals, leaders) { best is some(it) and most_approve(it, leaders) }
+  }
+}
+
+// Nobody's idea is turned down without a word.
+pub proof fn every_no_says_something(verdict: Verdict) {
+  claim if verdict is :unworkable(reason) {
+    reason.chars.any(c => unicode.is_letter(c) or unicode.is_digit(c))
+  }
 }
