@@ -54,6 +54,14 @@ pub fn Case.proposal(self, number: Int) -> Proposal {
 }
 
 pub fn State.case(self, _viewer: Viewer, number: Int) -> Case {
+  claim succeeds == (@saved_hazard(number) is not none)
+  claim if succeeds {
+    result.number == number
+      and result.hazard == @saved_hazard(number)
+      and result.leaders == @voters_on(number)
+      and @has_just(number, result.proposals)
+  }
+
   hazard = @hazard(number)
   leaders = if hazard.outcome is :adopted(decision) { copy decision.leaders } else { @leader_ids() }
   Case { number, hazard, proposals: @proposals_for(number), leaders }

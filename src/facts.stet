@@ -7,6 +7,34 @@ pub spec fn State.saved_proposal(self, hazard_number: Int, number: Int) -> Propo
   @proposals.row((hazard_number, number))
 }
 
+pub spec fn State.saved_name(self, id: Str) -> Str { @names.row(id) else "" }
+
+pub spec fn State.saved_leaders(self) -> [Text] { @leaders.entries().map(entry => entry.0) }
+
+// Whose votes count on a hazard. Once a remedy is adopted, that's the leaders of that day.
+pub spec fn State.voters_on(self, number: Int) -> [Text] {
+  if @hazards.row(number)?.outcome is some(:adopted(decision)) {
+    decision.leaders
+  } else {
+    @saved_leaders()
+  }
+}
+
+pub spec fn State.proposal_count(self, hazard_number: Int) -> Int {
+  @proposals.count_in(:under(hazard_number))
+}
+
+// Whether these are all of a hazard's proposals, and no others.
+pub spec fn State.has_just(self, hazard_number: Int, proposals: [Proposal]) -> Bool {
+  proposals.size == @proposal_count(hazard_number)
+    and (every number: Int {
+      if @proposals.row((hazard_number, number)) is some(saved) { proposals.has(saved) }
+    })
+    and every proposal in proposals {
+      any key: (Int, Int) { key.0 == hazard_number and @proposals.row(key) == proposal }
+    }
+}
+
 pub spec fn State.has_leader(self, id: Str) -> Bool { @leaders.row(id) is not none }
 
 pub spec fn State.has_open_hazard(self, number: Int) -> Bool {

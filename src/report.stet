@@ -1,6 +1,7 @@
 // All that the page shows about one hazard.
 import server/backend { User }
 import ../share/ladder { Step }
+import ../share/roles
 import ./records { Details, Proposal, Verdict }
 import ./state { Case, State, Viewer, viewer_for }
 import ./voting { Status }
@@ -44,6 +45,54 @@ pub data Report {
 }
 
 export query of_hazard(user: User, db: State, number: Int) -> Report {
+  claim succeeds == (roles.with_rank(user.role) != :waiting and db.saved_hazard(number) is not none)
+  claim if succeeds and db.saved_hazard(number) is some(hazard) {
+    result.details == hazard.details and result.officer == db.saved_name(hazard.officer_id)
+  }
+
+  // It has every saved proposal, with every reason that counts, and nothing else.
+  claim if succeeds {
+    result.remedies.size == db.proposal_count(number) and every key: Int {
+      if db.saved_proposal(number, key) is some(proposal) {
+        any remedy in result.remedies { shows(remedy, proposal, db, db.voters_on(number)) }
+      }
+    }
+  }
+
+  claim if succeeds and db.is_valid() {
+    every remedy in result.remedies {
+      db.saved_proposal(number, remedy.number) is some(proposal)
+        and shows(remedy, proposal, db, db.voters_on(number))
+    }
+  }
+
+  // A remedy is shown as free to adopt just when the votes allow that.
+  claim if succeeds and db.is_valid() {
+    every remedy in result.remedies {
+      (remedy.status is :workable and remedy.blockers == 0)
+        == db.votes_allow(number, remedy.number, db.voters_on(number))
+    }
+  }
+
+  claim if succeeds { leads(result.front_runner, result.remedies) }
+
+  // A decision names its remedy and its officer, and all that it passed over is shown as rejected.
+  claim if succeeds and db.is_valid() {
+    match db.saved_hazard(number)?.outcome {
+      some(:adopted(decision)) => result.stage is :adopted(adoption)
+        and adoption.remedy.number == decision.remedy
+        and result.remedies.has(adoption.remedy)
+        and adoption.officer == db.saved_name(decision.officer_id)
+        and adoption.remedy.status is :workable
+        and every other in result.remedies {
+          if other.step.is_stronger_than(adoption.remedy.step) { other.status is :rejected }
+        }
+      some(:withdrawn(withdrawal)) =>
+        result.stage == :withdrawn(withdrawal.explanation, db.saved_name(withdrawal.officer_id))
+      else => result.stage is :open
+    }
+  }
+
   viewer = viewer_for(user)
   case = db.case(viewer, number)
   is_open = case.hazard.outcome is :open
@@ -80,6 +129,8 @@ fn stage_of(db: State, viewer: Viewer, case: Case) -> Stage {
 }
 
 fn remedy_for(db: State, viewer: Viewer, case: Case, proposal: Proposal) -> Remedy {
+  claim shows(result, proposal, db, case.leaders)
+
   ballots = case.leaders.map(id => Ballot {
     leader_id: id,
     name: db.name_of(viewer, id),
@@ -105,4 +156,30 @@ pub fn choice_of(case: Case, remedy: Int) -> Choice {
   chosen = case.proposal(remedy)
   contenders = case.proposals.count(other => not chosen.step.is_stronger_than(other.step))
   Choice { hazard: case.number, remedy, contenders }
+}
+
+// ## What a true report says
+
+// Whether `remedy` is this proposal, with a ballot for each of these leaders and nobody else.
+pub spec fn shows(remedy: Remedy, proposal: Proposal, db: State, leaders: [Text]) -> Bool {
+  remedy.number == proposal.number
+    and remedy.step == proposal.step
+    and remedy.text == proposal.text
+    and remedy.author == db.saved_name(proposal.author_id)
+    and remedy.status == voting.status_of(proposal, leaders)
+    and remedy.majority == voting.majority_of(leaders.size)
+    and is_permutation(remedy.ballots.map(ballot => ballot.leader_id), leaders)
+    and every ballot in remedy.ballots {
+      ballot.name == db.saved_name(ballot.leader_id)
+        and ballot.verdict == voting.verdict_of(proposal, ballot.leader_id)
+    }
+}
+
+// Whether `best` is the strongest of these that's standing, and is workable if any on its step is.
+spec fn leads(best: Remedy?, remedies: [Remedy]) -> Bool {
+  front = best else return every remedy in remedies { remedy.status is :rejected }
+  remedies.has(front) and front.status is not :rejected and every other in remedies {
+    (if other.step.is_stronger_than(front.step) { other.status is :rejected })
+      and (if other.step == front.step and other.status is :workable { front.status is :workable })
+  }
 }

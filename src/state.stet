@@ -67,6 +67,7 @@ fn State.is_open(self, number: Int) -> Bool { @hazards.get(number)?.outcome is s
 fn State.leader_ids(self) -> List<Text> {
   claim every id: Text { result.has(id) == (@leaders.row(id) is not none) }
   claim result.size == @leaders.size()
+  claim result == @saved_leaders()
 
   @leaders.all().keys()
 }

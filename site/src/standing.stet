@@ -46,6 +46,9 @@ view FrontRunner(remedy: Remedy, remedies: [Remedy]) {
 
 // Says what has to happen next to a hazard's front-runner.
 pub fn awaited(remedy: Remedy) -> Text {
+  claim (result == "Ready for the safety officer to adopt")
+    == (remedy.status is :workable and remedy.ballots.size > 0)
+
   if remedy.ballots.is_empty() { return "Waiting for a site manager to name the crew leaders" }
   if remedy.status is :workable { return "Ready for the safety officer to adopt" }
   if remedy.status is :tied { return "Tied, until a leader changes their vote" }
