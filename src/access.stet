@@ -71,7 +71,14 @@ pub fn State.own_verdict(self, viewer: Viewer, hazard_number: Int, number: Int) 
   voting.verdict_of(@proposal(hazard_number, number), viewer.id)
 }
 
-pub fn State.all_hazards(self, _viewer: Viewer) -> List<(Int, Hazard)> { @hazards.all().to_list() }
+pub fn State.all_hazards(self, _viewer: Viewer) -> List<(Int, Hazard)> {
+  claim every (number, hazard) in result { @saved_hazard(number) == hazard }
+  claim every number: Int {
+    if @saved_hazard(number) is some(hazard) { result.has((number, hazard)) }
+  }
+
+  @hazards.all().to_list()
+}
 
 pub fn State.current_leaders(self, _viewer: Viewer) -> List<(Text, Moment)> {
   @leaders.all().to_list()

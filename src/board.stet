@@ -1,6 +1,7 @@
 // The hazards that still need a remedy.
 import server/backend { User }
 import ../share/ladder { Step }
+import ../share/roles
 import ./records { Details, Proposal }
 import ./report { Remedy }
 import ./state { Case, State, Viewer, viewer_for }
@@ -25,9 +26,22 @@ pub data Board { hazards: List<OpenHazard>, may_post: Bool, may_manage: Bool }
 
 // The worst risks come first, and among those the ones that have waited longest.
 export query open_hazards(user: User, db: State) -> Board {
+  // No open hazard is left off, and no closed one is listed.
+  claim if succeeds {
+    every number: Int {
+      db.has_open_hazard(number) == result.hazards.any(it => it.number == number)
+    }
+  }
+
+  claim if succeeds and db.is_valid() {
+    every card in result.hazards {
+      is_true_card(card, db, roles.with_rank(user.role) is :officer)
+    }
+  }
+
   viewer = viewer_for(user)
   open = db.all_hazards(viewer).filter(((_, hazard)) => hazard.outcome is :open)
-  hazards = open.map(((number, _)) => summarize(db, viewer, db.case(viewer, number)))
+  hazards = open.map(((number, _)) => summarize(db, viewer, number))
   Board {
     hazards: hazards.sorted_by(hazard => Int(hazard.details.risk)),
     may_post: viewer.may(:post),
@@ -35,7 +49,13 @@ export query open_hazards(user: User, db: State) -> Board {
   }
 }
 
-fn summarize(db: State, viewer: Viewer, case: Case) -> OpenHazard {
+fn summarize(db: State, viewer: Viewer, number: Int) -> OpenHazard {
+  claim if succeeds { result.number == number }
+  claim if succeeds and db.is_valid() and db.has_open_hazard(number) {
+    is_true_card(result, db, viewer.may(:adopt))
+  }
+
+  case = db.case(viewer, number)
   front_runner = report.front_runner(db, viewer, case)
   votes_owed = case.proposals.count(proposal => needs_vote_from(viewer.id, proposal, case))
   errand: Errand? = if viewer.may(:adopt) and front_runner?.status is some(:workable) {
@@ -47,7 +67,7 @@ fn summarize(db: State, viewer: Viewer, case: Case) -> OpenHazard {
   }
 
   OpenHazard {
-    number: case.number,
+    number,
     details: case.hazard.details,
     posted_at: case.hazard.posted_at,
     steps: Step.all.map(step => (step, state_of(step, case))),
@@ -76,4 +96,30 @@ fn state_of(step: Step, case: Case) -> StepState {
   } else {
     :standing
   }
+}
+
+// An officer is asked to adopt just when the votes allow some remedy. The front-runner is a saved
+// proposal with its true votes, and every stronger one has been rejected.
+spec fn is_true_card(card: OpenHazard, db: State, is_officer: Bool) -> Bool {
+  leaders = db.voters_on(card.number)
+  is_ready = any number: Int { db.votes_allow(card.number, number, leaders) }
+  has_true_front = if card.front_runner is some(remedy) {
+    db.saved_proposal(card.number, remedy.number) is some(proposal)
+      and report.shows(remedy, proposal, db, leaders)
+      and remedy.status is not :rejected
+      and (remedy.status is :workable) == db.votes_allow(card.number, remedy.number, leaders)
+  } else {
+    true
+  }
+
+  skips_only_rejected = every number: Int {
+    if db.saved_proposal(card.number, number) is some(other) {
+      voting.most_reject(other, leaders)
+        or (card.front_runner is some(remedy) and not other.step.is_stronger_than(remedy.step))
+    }
+  }
+
+  (card.errand is some(:adopt)) == (is_officer and is_ready)
+    and has_true_front
+    and skips_only_rejected
 }

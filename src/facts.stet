@@ -66,6 +66,12 @@ pub spec fn State.votes_allow(self, hazard_number: Int, number: Int, leaders: [T
   }
 }
 
+// How many proposals are on this one's step, or a stronger one.
+pub spec fn State.contenders(self, hazard_number: Int, number: Int) -> Int {
+  chosen = @proposals.row((hazard_number, number)) else return 0
+  @proposals_for(hazard_number).count(other => Int(other.step) <= Int(chosen.step))
+}
+
 spec fn State.is_justified(self, number: Int) -> Bool {
   if @hazards.row(number)?.outcome is not some(:adopted(decision)) { return true }
   @votes_allow(number, decision.remedy, decision.leaders)

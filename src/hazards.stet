@@ -1,10 +1,11 @@
 // What a safety officer does to a hazard.
 import calls { Edit, Seen }
 import server/backend { Tx, User }
+import ../share/roles
 import ./records { Description, Details, Explanation }
 import ./remedies { Subject }
 import ./report { Choice }
-import ./state { State, viewer_for }
+import ./state { State, is_on_crew, viewer_for }
 
 // Returns the hazard's number.
 export mutation post(edit db: State, edit tx: Tx, details: Details) -> Int {
@@ -42,6 +43,22 @@ export mutation adopt(
   seen: Seen<Choice>,
   instructions: Description,
 ) {
+  // An officer can adopt just when the votes allow it, and they've seen all that it's chosen over.
+  spec choice = seen.value
+  claim if is_on_crew(user, tx) and (old db).is_valid() {
+    succeeds
+      == (roles.with_rank(user.role) is :officer
+        and (old db).has_open_hazard(choice.hazard)
+        and (old db).votes_allow(choice.hazard, choice.remedy, (old db).saved_leaders())
+        and choice.contenders == (old db).contenders(choice.hazard, choice.remedy))
+  }
+
+  claim if succeeds {
+    db.saved_hazard(choice.hazard)?.outcome is some(:adopted(made))
+      and made.remedy == choice.remedy
+      and made.instructions == instructions
+  }
+
   Choice { hazard, remedy, .. } = seen.value
   db.adopt(tx, hazard, remedy, instructions)
 

@@ -111,6 +111,12 @@ export query of_hazard(user: User, db: State, number: Int) -> Report {
 }
 
 pub fn front_runner(db: State, viewer: Viewer, case: Case) -> Remedy? {
+  claim if voting.front_runner(case.proposals, case.leaders) is some(best) {
+    result is some(remedy) and shows(remedy, best, db, case.leaders)
+  } else {
+    result is none
+  }
+
   remedy_for(db, viewer, case, try voting.front_runner(case.proposals, case.leaders))
 }
 
