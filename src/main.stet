@@ -13,6 +13,7 @@ import server/http
 import server/members
 import server/saved_state
 import ./people
+import ./privacy  // so that its claim is proved
 import ./routes
 import ./state { database, State }
 

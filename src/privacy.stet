@@ -1,0 +1,75 @@
+// Proves that someone who is waiting to be let in learns nothing of the site, even from a refusal.
+// Nothing calls this code.
+import calls { CallError, Edit, Seen }
+import error
+import server/backend { Tx, User }
+import ../share/ladder { Step }
+import ../share/roles
+import ./board
+import ./hazards
+import ./history
+import ./leaders
+import ./records { Description, Details, Explanation, RemedyText, Verdict }
+import ./register
+import ./remedies { Stance, Subject }
+import ./report { Choice }
+import ./state { State }
+
+// Every export that reads or changes the site's rows, with its arguments. Add a case for a new one.
+pub type Request =
+  | board
+  | report(number: Int)
+  | history(number: Int)
+  | roster
+  | register
+  | post(Details)
+  | reword(number: Int, change: Edit<Details>)
+  | withdraw(Seen<Subject>, Explanation)
+  | adopt(Seen<Choice>, Description)
+  | propose(Seen<Subject>, Step, RemedyText)
+  | vote(Seen<Stance>, Verdict)
+
+// Whatever is saved on two sites, a newcomer is refused on both, in the same words.
+pub fn newcomer_learns_nothing(
+  user: User,
+  edit tx: Tx,
+  request: Request,
+  edit site: State,
+  edit other_site: State,
+) -> ProofOnly<Bool> fails nothing {
+  claim result
+
+  if user.role != tx.role or roles.with_rank(user.role) != :waiting { return proof_only(true) }
+  here = refusal_of(user, edit site, edit tx, request)
+  there = refusal_of(user, edit other_site, edit tx, request)
+  proof_only(here is not none and identical(here, there))
+}
+
+type Refusal = by_app(CallError) | by_server(error.Error)
+
+fn refusal_of(user: User, edit db: State, edit tx: Tx, request: Request) -> Refusal? {
+  send(user, edit db, edit tx, request) catch refusal {
+    return match refusal {
+      CallError(e) => Refusal.by_app(e)
+      error.Error(e) => Refusal.by_server(e)
+    }
+  }
+
+  none
+}
+
+fn send(user: User, edit db: State, edit tx: Tx, request: Request) {
+  match request {
+    :board => _ = board.open_hazards(user, db)
+    :report(number) => _ = report.of_hazard(user, db, number)
+    :history(number) => _ = history.of_hazard(user, db, number)
+    :roster => _ = leaders.roster(user, db)
+    :register => _ = register.closed_hazards(user, db)
+    :post(details) => _ = hazards.post(edit db, edit tx, details)
+    :reword(number, change) => _ = hazards.reword(user, edit db, edit tx, number, change)
+    :withdraw(seen, why) => hazards.withdraw(user, edit db, edit tx, seen, why)
+    :adopt(seen, instructions) => hazards.adopt(user, edit db, edit tx, seen, instructions)
+    :propose(seen, step, text) => _ = remedies.propose(user, edit db, edit tx, seen, step, text)
+    :vote(seen, verdict) => remedies.vote(user, edit db, edit tx, seen, verdict)
+  }
+}
