@@ -1,3 +1,4 @@
+import sim
 import tasks
 import test_tabs { css }
 import server/scenarios { anonymous, kill, start }
@@ -151,7 +152,8 @@ test "the officer has to have seen a new rival on the same step, but not a weake
   })
 }
 
-test "of an adoption and a stronger proposal that race, exactly one is saved" with scenarios {
+test "of an adoption and a stronger proposal that race, exactly one is saved" (_: sim.Seed)
+    with scenarios {
   play(() => {
     crew = crew_ready_to_adopt()
     (adoption, proposal) = (adopting(crew.olga, 1, 1), proposing(crew.wes, 1, :guard, "Screens"))

@@ -1,4 +1,5 @@
 import calls { ExportCall }
+import sim
 import tasks
 import test_tabs { css }
 import server/scenarios { wait }
@@ -119,7 +120,7 @@ test "a vote from an old screen doesn't undo a newer one" with scenarios {
   })
 }
 
-test "leaders who vote at once are all counted" with scenarios {
+test "leaders who vote at once are all counted" (_: sim.Seed) with scenarios {
   play(() => {
     crew = crew_with_hazard()
     yes = casting(crew.ann, 1, add_remedy(crew.wes, 1, :guard, "Screens"), :workable)
