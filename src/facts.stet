@@ -11,6 +11,10 @@ pub spec fn State.saved_name(self, id: Str) -> Str { @names.row(id) else "" }
 
 pub spec fn State.saved_leaders(self) -> [Text] { @leaders.entries().map(entry => entry.0) }
 
+pub spec fn State.saved_leader_change(self, number: Int) -> LeaderChange? {
+  @leader_changes.row(number)
+}
+
 // Whose votes count on a hazard. Once a remedy is adopted, that's the leaders of that day.
 pub spec fn State.voters_on(self, number: Int) -> [Text] {
   if @hazards.row(number)?.outcome is some(:adopted(decision)) {

@@ -15,6 +15,13 @@ pub data Entry { person: Text, deed: Deed, done_at: Moment }
 
 // The oldest comes first.
 export query of_hazard(user: User, db: State, number: Int) -> List<Entry> {
+  // No vote is left out, even one that was changed later, or whose leader has gone.
+  claim if succeeds {
+    every key: Int {
+      if db.saved_proposal(number, key) is some(proposal) { has_every_vote(result, db, proposal) }
+    }
+  }
+
   viewer = viewer_for(user)
   case = db.case(viewer, number)
   hazard = case.hazard
@@ -26,7 +33,12 @@ export query of_hazard(user: User, db: State, number: Int) -> List<Entry> {
   })
 
   entries.append(leader_changes(db, viewer, case))
-  for proposal in case.proposals { entries.append(proposal_and_votes(db, viewer, proposal)) }
+  for done, proposal in case.proposals {
+    invariant every earlier in case.proposals[..done] { has_every_vote(entries, db, earlier) }
+
+    entries.append(proposal_and_votes(db, viewer, proposal))
+  }
+
   if closing(db, viewer, case) is some(entry) { entries.push(entry) }
   entries.sorted_by(entry => entry.done_at)
 }
@@ -42,6 +54,8 @@ fn closing(db: State, viewer: Viewer, case: Case) -> Entry? {
 }
 
 fn proposal_and_votes(db: State, viewer: Viewer, proposal: Proposal) -> List<Entry> {
+  claim has_every_vote(result, db, proposal)
+
   var entries = List<Entry>()
   author = db.name_of(viewer, proposal.author_id)
   entries.push(Entry {
@@ -68,4 +82,16 @@ fn leader_changes(db: State, viewer: Viewer, case: Case) -> List<Entry> {
     deed: :changed_leader(db.name_of(viewer, change.person_id), change.is_leader),
     done_at: change.made_at,
   })
+}
+
+spec fn has_every_vote(entries: [Entry], db: State, proposal: Proposal) -> Bool {
+  every vote in proposal.votes {
+    any entry in entries {
+      entry.person == db.saved_name(vote.leader_id)
+        and entry.done_at == vote.cast_at
+        and entry.deed is :voted(remedy, verdict)
+        and remedy == proposal.text
+        and verdict == vote.verdict
+    }
+  }
 }

@@ -10,6 +10,24 @@ pub data Appointment { name: Text, is_leader: Bool, manager: Text, made_at: Mome
 pub data Roster { leaders: List<Leader>, majority: Int, changes: List<Appointment> }
 
 export query roster(user: User, db: State) -> Roster {
+  // The crew is shown the same list that a majority is counted in, and all of its changes.
+  claim if succeeds {
+    every id: Text { db.has_leader(id) == result.leaders.any(it => it.id == id) }
+  }
+
+  claim if succeeds {
+    every number: Int {
+      if db.saved_leader_change(number) is some(change) {
+        any shown in result.changes {
+          shown.name == db.saved_name(change.person_id)
+            and shown.is_leader == change.is_leader
+            and shown.manager == db.saved_name(change.manager_id)
+            and shown.made_at == change.made_at
+        }
+      }
+    }
+  }
+
   viewer = viewer_for(user)
   leaders = db.current_leaders(viewer)
     .map(((id, since)) => Leader { id, name: db.name_of(viewer, id), since })

@@ -76,6 +76,13 @@ export query of_hazard(user: User, db: State, number: Int) -> Report {
 
   claim if succeeds { leads(result.front_runner, result.remedies) }
 
+  // A leader who wasn't offered the buttons would be turned away as surely as by a refusal.
+  claim if succeeds {
+    result.may_vote == (db.has_open_hazard(number) and db.has_leader(user.id))
+      and result.may_adopt
+        == (db.has_open_hazard(number) and roles.with_rank(user.role) is :officer)
+  }
+
   // A decision names its remedy and its officer, and all that it passed over is shown as rejected.
   claim if succeeds and db.is_valid() {
     match db.saved_hazard(number)?.outcome {
