@@ -34,6 +34,10 @@ Each account has one role.
 - A remedy is adopted only if more than half of the crew leaders have rejected each proposal on a
   stronger step, even one that was saved a moment earlier.
 - Nobody can delete or change a proposal. A hazard that has one can't be withdrawn or reworded.
+- On an open hazard, a new proposal from the crew or a leader's vote is always accepted, unless it
+  was made from a screen that's out of date.
+- The crew sees every proposal, and the latest vote and reason of each leader who counts. A decided
+  hazard is counted by the leaders of its day.
 - Every no has a reason.
 - Only crew leaders vote, each in their own name, and each counts once. No vote is ever erased.
 - Only a safety officer posts a hazard or adopts a remedy.

@@ -21,38 +21,81 @@ NOTES.md says who may do what, and lists the rules.
 `stet prove` shows these of every change that the server can make. They're also checked as it's saved.
 
 - A remedy is adopted only if more than half of the crew leaders find it workable, and more than half
-  have rejected each proposal on a stronger step that has been saved by then.
+  have rejected each proposal on a stronger step that has been saved by then. Each leader counts
+  once, by their latest vote, and nobody else counts.
 - Nobody deletes or changes a proposal, or withdraws or rewords a hazard that has one.
 - Only the crew proposes and only leaders vote, each in their own name. No vote is erased.
-- Only a safety officer posts, changes or closes a hazard.
+- Only a safety officer posts, changes or closes a hazard. The officer who is named as having posted,
+  adopted or withdrawn is the one who did.
 - A closed hazard, its proposals and its votes never change.
-- Only a site manager changes the list of leaders, and each change is put on record.
+- Only a site manager changes the list of leaders. Each change goes on record once, in their name,
+  and nothing else does.
+- Everything on record has the time at which it was saved, by the server's clock.
 
-It also shows these of the functions that count and decide.
+It shows that nobody is wrongly turned away, and that what's accepted is saved as it was sent.
 
-- Each leader counts once, by their latest vote, and nobody else counts.
-- An officer's adoption on an open hazard is accepted whenever the first rule allows it. A separate
-  check, that they've seen every remedy on that step or a stronger one, is only tested.
-- The remedy that's picked as the strongest still standing isn't rejected, and all on stronger steps
-  are. Which is picked among several on one step is only tested.
+- Anyone on the crew can propose a remedy on any step of an open hazard. It's refused only if those
+  words are on that step already, or the hazard has been reworded since they read it.
+- A leader can vote either way on any remedy for an open hazard. That's refused only if they've
+  since cast a different vote from another screen. Every no has a reason with a letter or a digit.
+- An officer can adopt a remedy just when the first rule above allows it, and their screen had every
+  proposal on its step or a stronger one.
+
+It shows these of what the server sends to the page.
+
+- A hazard's report has every proposal and no other, each with the latest vote and reason of every
+  leader who counts, or a gap if they haven't voted. Once a remedy is adopted, those are the leaders
+  of that day, and each stronger proposal is shown as rejected for good.
+- The strongest remedy standing isn't rejected, and all on stronger steps are. It's workable, and so
+  "Ready for the safety officer to adopt", just when some remedy can be adopted, and then it can be.
+- The board has just the open hazards, and asks an officer to adopt just when the votes allow it.
+- A hazard's history has every vote. The roster has just the listed leaders, and every change.
+- Someone who is waiting to be let in is refused each request about the site, in words that don't
+  depend on what's saved. That covers the requests that are listed in src/privacy.stet.
+
+### Where the proofs stop
+
+- **Accounts.** In the rules above, a leader is someone on the saved list. Only one function can give
+  a role, or disable, enable or remove an account, and it's proved to leave that person's place on
+  the list matching their account. The prover can't see inside Stet's accounts, so it isn't proved
+  that the whole list matches them all. That's checked at run time.
+- **Before and after a call.** The proofs trust Stet's store, and its sign-in to say who is calling.
+  They stop at the reply, apart from the page's choice of the words "Ready for the safety officer to
+  adopt". A request can still fail on a full disk. Only voting is proved never to panic. For a
+  proposal, it's proved that its number is free.
+- **Older rows.** Some claims rest on proposals being numbered in turn, and on each decision having
+  its votes. Every change is proved to keep that, and it's checked of the saved rows when a new
+  release starts. The other rules say nothing of what another release saved.
+
+## What's checked at run time
+
+- The list of leaders is just the enabled accounts that have that role, and only a manager gives a
+  role. A change that would break either saves nothing.
+- A request's text fits its limits, so a no without a reason is refused.
 
 ## What's only tested
 
-- A no without a reason is refused. That's checked on every call.
-- The list of leaders follows the accounts' roles.
-- Visitors and newcomers learn nothing of the site, and only managers see email addresses.
-- Everything on the page, including the votes that a remedy is waiting for, the history and the
-  reasons in a decision.
-- Screens that are out of date, people acting at once, lost replies and crashes.
+- Visitors learn nothing of the site, and only managers see email addresses. The compiler also stops
+  a query outside src/people.stet from reading the accounts.
+- An officer can post, reword and withdraw, and a manager's changes to an account take effect.
+- The order of each list. Among equal remedies the first in the list is proved to lead, but it's
+  only tested that that's the earliest.
+- The register, the rest of the history, and the board's small ladder and requests for votes.
+- How the page draws all of this, including whom a remedy is waiting for and the reasons in a
+  decision.
+- Screens that are out of date, lost replies and crashes.
+- People acting at once. An adoption is raced against a stronger proposal, a changed vote and a
+  change of leaders, each with 128 seeds in a thorough run. src/model.tests has the plain model that
+  judges most of those races, and generated runs of proposals, votes and changes of leader.
 
 Run the tests with `stet test`. With `--scripts`, it also opens the built server's page in Chromium.
 
 ## Reading the code
 
 Start at src/voting.stet, which counts the votes. src/state.stet has the tables, which are private to
-it and its parts: access.stet for reading, changes.stet for editing, and rules.stet. The other files
-in src/ export what the screens in site/src/ call, and share/ has what both sides use. After changing
-a saved type, run `stet accept`.
+it and its parts: access.stet for reading, changes.stet for editing, rules.stet, and facts.stet for
+claims. Most other files in src/ export what the screens in site/src/ call, and share/ has what both
+sides use. After changing a saved type, run `stet accept`. Commit what `stet prove` saves in proofs/.
 
 The page uses Stet's look, data table, dialogs, menus, toasts, icons, avatars and relative times. It
 leaves out the tabs, since each list has an address and the five steps have to be seen together. It

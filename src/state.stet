@@ -1,5 +1,6 @@
 // What the server saves. The tables are private to this module, so the rest of the server reads
-// them through access.stet and edits them through changes.stet. rules.stet checks every change.
+// them through access.stet and edits them through changes.stet. rules.stet checks every change,
+// and claims read the tables through facts.stet.
 part access, changes, facts, rules
 
 import calls
