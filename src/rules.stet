@@ -231,7 +231,7 @@ fn has_a_vote(account: Member) -> Bool {
 }
 
 fn has_valid_rows(state: State) -> Bool {
-  claim if result { state.is_valid() }
+  claim result == state.is_valid()
 
   state.proposals.all().keys().all(key => is_in_sequence(state, key))
     and state.hazards.all().keys().all(number => has_the_votes(state, number))
