@@ -9,3 +9,14 @@ pub fn is_wording(text: Str, max_chars: Int) -> Bool {
 expect is_wording("No room", 7) and is_wording("太重", 2) and is_wording("3", 1)
 expect not is_wording("No room!", 7)
 expect not is_wording(each("", "  \n", "-", "\u{a0}", "\u{200b}"), 10)
+
+// Whether some text has a letter or a digit that shows. A few letters are drawn as nothing, and
+// `is_wording` has to go on allowing those, or the rows that have them couldn't be read.
+pub fn is_legible(text: Str) -> Bool {
+  text.chars.any(c => {
+    (unicode.is_letter(c) or unicode.is_digit(c)) and not unicode.is_default_ignorable(c)
+  })
+}
+
+expect is_legible(each("No room", "太重", "3", "\u{3164}좁다"))
+expect not is_legible(each("", "-", "\u{200e}", "\u{115f}\u{1160}", "\u{3164}", "\u{ffa0} ."))

@@ -78,6 +78,10 @@ pub State is saved_state.Stored {
       tx.keeps_rule("everything is dated as it's saved", dates_truly(before, after, tx.now))
     proved require kept_times
 
+    kept_legible =
+      tx.keeps_rule("every name, title and reason can be seen", adds_legible_words(before, after))
+    proved require kept_legible
+
     // A proof can't follow the library's edits to an account, so these two are only checked.
     may_give_roles = is_manager or tx.members.new_roles().is_empty()
     tx.guard_rule("only a manager gives a role", may_give_roles)
@@ -215,6 +219,28 @@ fn dates_truly(before: State, after: State, now: Moment) -> Bool {
       it => it.made_at,
       at => at == now,
     )
+}
+
+fn adds_legible_words(before: State, after: State) -> Bool {
+  hazards = after.hazards.all_changes(before.hazards, (_, old_row, new_row) => {
+    hazard = new_row else return true
+    details = hazard.details
+    (old_row?.details == details or (is_legible(details.title) and is_legible(details.place)))
+      and (hazard.outcome is not :withdrawn(withdrawal) or is_legible(withdrawal.explanation))
+  })
+
+  proposals = after.proposals.all_changes(before.proposals, (_, old_row, new_row) => {
+    proposal = new_row else return true
+    previous = old_row else return is_legible(proposal.text)
+    kept = previous.votes.size
+    proposal.votes.size <= kept or proposal.votes[kept..].all(vote => {
+      vote.verdict is not :unworkable(reason) or is_legible(reason)
+    })
+  })
+
+  hazards
+    and proposals
+    and after.names.all_new_values(before.names, it => copy it, it => is_legible(it))
 }
 
 fn lists_only_leaders(state: State, accounts: Members) -> Bool {

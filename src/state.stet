@@ -11,6 +11,7 @@ import server/saved_state { Tx }
 import server/store
 import ../share/ladder { Step }
 import ../share/roles { Role }
+import ../share/wording { is_legible }
 import ./records {
   Decision, Description, Details, Explanation, Hazard, LeaderChange, Proposal, RemedyText, UserName,
   Verdict, Vote, Withdrawal,
