@@ -59,7 +59,7 @@ Each account has one role.
 - The strongest remedy still standing is one that isn't rejected, on the strongest step that has
   any. Among several there, a workable one comes first, and then the earliest. The officer may adopt
   any workable one on that step.
-- A reason, a title or a remedy needs at least one letter or digit.
+- A name, a title, a place, a remedy or a reason needs at least one letter or digit that can be seen.
 - The same words can't be proposed twice on one step of a hazard.
 - Hazards are numbered from 1. Until one has a proposal, any officer may reword it, or withdraw it
   with a reason. A reworded one stays in its poster's name, and a withdrawn one stays on record.

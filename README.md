@@ -30,14 +30,17 @@ NOTES.md says who may do what, and lists the rules.
 - A closed hazard, its proposals and its votes never change.
 - Only a site manager changes the list of leaders. Each change goes on record once, in their name,
   and nothing else does.
+- Every no has a reason with a letter or a digit that can be seen, and so has each name, title, place,
+  remedy and withdrawal.
 - Everything on record has the time at which it was saved, by the server's clock.
 
 It shows that nobody is wrongly turned away, and that what's accepted is saved as it was sent.
 
-- Anyone on the crew can propose a remedy on any step of an open hazard. It's refused only if those
-  words are on that step already, or the hazard has been reworded since they read it.
-- A leader can vote either way on any remedy for an open hazard. That's refused only if they've
-  since cast a different vote from another screen. Every no has a reason with a letter or a digit.
+- Anyone on the crew can propose a remedy on any step of an open hazard. It's refused only if it has
+  no letter or digit that can be seen, those words are on that step already, or the hazard has been
+  reworded since they read it.
+- A leader can vote either way on any remedy for an open hazard. That's refused only if a no's
+  reason can't be seen, or they've since cast a different vote from another screen.
 - An officer can adopt a remedy just when the first rule above allows it, and their screen had every
   proposal on its step or a stronger one.
 

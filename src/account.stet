@@ -4,7 +4,7 @@ import server/backend { Password, Session, User }
 import ../share/joining { anyone_may_join }
 import ../share/roles { Role }
 import ./account_mail
-import ./records { UserName }
+import ./records { NewName }
 import ./state { database, State }
 
 pub data Me { name: Text, role: Role }
@@ -19,7 +19,7 @@ export query me(user: User, db: State) -> Me {
 // save rows.
 export mutation join(
   edit session: Session,
-  name: UserName,
+  name: NewName,
   email: Text,
   password: Password,
   code: Text?,

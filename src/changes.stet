@@ -2,7 +2,7 @@
 // rule in rules.stet.
 part of state
 
-pub fn State.set_name(edit self, id: Str, name: UserName) { @names.put(id, name) }
+pub fn State.set_name(edit self, id: Str, name: NewName) { @names.put(id, name) }
 
 pub type AccountChange = give_role(Role) | disable | enable | withdraw_invitation
 
@@ -39,6 +39,7 @@ fn State.update_leader(edit self, tx: Tx, id: Str) {
 // Returns the hazard's number.
 pub fn State.post_hazard(edit self, tx: Tx, details: Details) -> Int {
   permit(tx.role, :post)
+  check_details(details)
   number = @hazards.size() + 1
   @hazards.insert(number, Hazard { details, officer_id: tx.user_id, posted_at: tx.now })
   number
@@ -46,11 +47,13 @@ pub fn State.post_hazard(edit self, tx: Tx, details: Details) -> Int {
 
 pub fn State.reword_hazard(edit self, tx: Tx, number: Int, details: Details) {
   permit(tx.role, :post)
+  check_details(details)
   @hazards.put(number, Hazard { ..@hazard_to_change(number), details })
 }
 
 pub fn State.withdraw_hazard(edit self, tx: Tx, number: Int, explanation: Explanation) {
   permit(tx.role, :post)
+  check_legible(explanation, "explanation")
   withdrawal = Withdrawal { explanation, officer_id: tx.user_id, made_at: tx.now }
   @hazards.put(number, Hazard { ..@hazard_to_change(number), outcome: :withdrawn(withdrawal) })
 }
@@ -61,6 +64,7 @@ pub fn State.propose(edit self, tx: Tx, hazard_number: Int, step: Step, text: Re
   claim succeeds
     == (roles.with_rank(tx.role) != :waiting
       and (old self).has_open_hazard(hazard_number)
+      and is_legible(text)
       and not (old self).has_idea(hazard_number, step, text))
   claim if succeeds {
     @proposals.row((hazard_number, result)) is some(saved)
@@ -70,6 +74,7 @@ pub fn State.propose(edit self, tx: Tx, hazard_number: Int, step: Step, text: Re
 
   permit(tx.role, :propose)
   _ = @open_hazard(hazard_number)
+  check_legible(text, "text")
   earlier = @proposals_for(hazard_number)
   if earlier.any(it => it.step == step and unicode.equals_no_case(it.text.trim(), text.trim())) {
     fail calls.invalid("That has already been proposed on this step.", field: "text")
@@ -89,7 +94,8 @@ pub fn State.cast_vote(edit self, tx: Tx, hazard_number: Int, number: Int, verdi
   claim succeeds
     == ((old self).has_leader(tx.user_id)
       and (old self).has_open_hazard(hazard_number)
-      and (old self).saved_proposal(hazard_number, number) is not none)
+      and (old self).saved_proposal(hazard_number, number) is not none
+      and is_explained(verdict))
   claim if succeeds {
     @proposals.row((hazard_number, number)) is some(saved)
       and voting.verdict_of(saved, tx.user_id) == verdict
@@ -98,6 +104,7 @@ pub fn State.cast_vote(edit self, tx: Tx, hazard_number: Int, number: Int, verdi
   @permit_vote(tx.user_id)
   _ = @open_hazard(hazard_number)
   var proposal = @proposal(hazard_number, number)
+  if verdict is :unworkable(reason) { check_legible(reason, "reason") }
   if voting.verdict_of(proposal, tx.user_id) == verdict { return }
 
   proposal.votes.push(Vote { leader_id: tx.user_id, verdict, cast_at: tx.now })
@@ -146,6 +153,17 @@ fn check_adoptable(chosen: Proposal, proposals: [Proposal], leaders: [Text]) {
 
   if voting.status_of(chosen, leaders) is not :workable {
     fail calls.invalid("A majority of the crew leaders has to find this remedy workable first.")
+  }
+}
+
+fn check_details(details: Details) {
+  check_legible(details.title, "title")
+  check_legible(details.place, "place")
+}
+
+fn check_legible(text: Str, field: Str) {
+  if not is_legible(text) {
+    fail calls.invalid("Use at least one letter or digit that can be seen.", field: field)
   }
 }
 

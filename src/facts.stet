@@ -54,6 +54,10 @@ pub spec fn State.has_idea(self, hazard_number: Int, step: Step, text: Str) -> B
   }
 }
 
+pub spec fn is_explained(verdict: Verdict) -> Bool {
+  verdict is not :unworkable(reason) or is_legible(reason)
+}
+
 // A mutation's `user` and `tx` are always the same person's, but a proof doesn't know that.
 pub spec fn is_on_crew(user: User, tx: Tx) -> Bool {
   user.id == tx.user_id and user.role == tx.role and roles.with_rank(user.role) != :waiting

@@ -11,13 +11,13 @@ import server/members
 import server/password_reset
 import ../share/roles { Role }
 import ./account_mail
-import ./records { UserName }
+import ./records { NewName }
 import ./state { database, State, viewer_for }
 
 // If the role went to whoever joined first, a stranger could take over a new server. If no manager
 // can sign in, a new ADMIN_EMAIL adds another, who can then disable the old ones.
 pub fn add_first_manager() {
-  name = UserName.of("{settings.text("ADMIN_NAME") else "Site manager"}")
+  name = NewName.of("{settings.text("ADMIN_NAME") else "Site manager"}")
     else fail settings.invalid("ADMIN_NAME", "set it to a name of up to 100 characters")
 
   members.add_admin_from_env_with(
@@ -57,12 +57,12 @@ export query list(staff: Staff) -> List<Person> {
 // Adds a member, and mails them a link. Until they've used it, inviting them again sends a new one.
 // Checking the mail settings needs a port, which a transaction can't use. So this returns `After`,
 // and Invitation's `save` is the transaction.
-export mutation invite(_: Staff, name: UserName, email: Text, role: Role) -> After<Invitation, ()> {
+export mutation invite(_: Staff, name: NewName, email: Text, role: Role) -> After<Invitation, ()> {
   account_mail.check_can_send()
   After(Invitation { name, email, role })
 }
 
-data Invitation { name: UserName, email: Text, role: Role }
+data Invitation { name: NewName, email: Text, role: Role }
 
 Invitation is backend.Change {
   fn save(self, staff: Staff, edit db: State, edit tx: Tx) {

@@ -1,10 +1,12 @@
 // The rows that the server saves. A form shows the message that follows each `where`.
 import ../share/ladder { Step }
 import ../share/risk { Risk }
-import ../share/wording { is_wording }
+import ../share/wording { is_legible, is_wording }
 
 pub type UserName = Text
   where not it.is_blank() and it.char_count() <= 100, "Enter a name of up to 100 characters."
+
+pub type NewName = UserName where is_legible(it), "Enter a name with a letter or a digit."
 
 pub type Title = Text where is_wording(it, 120), "Name the hazard, in up to 120 characters."
 pub type Place = Text where is_wording(it, 80), "Say where it is, in up to 80 characters."

@@ -2,8 +2,9 @@
 import calls { Seen }
 import server/backend { Tx, User }
 import ../share/ladder { Step }
+import ../share/wording { is_legible }
 import ./records { Details, RemedyText, Verdict }
-import ./state { State, is_on_crew, viewer_for }
+import ./state { State, is_explained, is_on_crew, viewer_for }
 import ./voting
 
 // A hazard as someone read it.
@@ -28,6 +29,7 @@ export mutation propose(
     succeeds
       == ((old db).has_open_hazard(subject.number)
         and (old db).saved_hazard(subject.number)?.details == subject.details
+        and is_legible(text)
         and not (old db).has_idea(subject.number, step, text))
   }
 
@@ -60,6 +62,7 @@ export mutation vote(
     succeeds
       == ((old db).has_leader(user.id)
         and (old db).has_open_hazard(stance.hazard)
+        and is_explained(verdict)
         and (old db).saved_proposal(stance.hazard, stance.remedy) is some(proposal)
         and (voting.verdict_of(proposal, user.id) == stance.verdict
           or voting.verdict_of(proposal, user.id) == verdict))

@@ -13,8 +13,8 @@ import ../share/ladder { Step }
 import ../share/roles { Role }
 import ../share/wording { is_legible }
 import ./records {
-  Decision, Description, Details, Explanation, Hazard, LeaderChange, Proposal, RemedyText, UserName,
-  Verdict, Vote, Withdrawal,
+  Decision, Description, Details, Explanation, Hazard, LeaderChange, NewName, Proposal, RemedyText,
+  UserName, Verdict, Vote, Withdrawal,
 }
 import ./voting
 

@@ -41,8 +41,9 @@ test "so is a hazard, a withdrawal, a remedy or a name that nobody could see" wi
     expect crew.olga.send(withdrawing) fails e and e.field == "explanation"
     expect add_remedy(crew.wes, 1, :remove, filler) fails e and e.field == "text"
     for name in [filler, "\u{200e}"] {
-      expect signed_in("admin").send(Server.people.invite(name, "di@example.com", :leader)) fails e
-        and e.field == "name"
+      honest = Server.people.invite("Di", "di@example.com", :leader)
+      forged = calls.ExportCall { ..honest, body: honest.body.replace("Di", name) }
+      expect signed_in("admin").send(forged) fails e and e.field == "name"
     }
   })
 }
