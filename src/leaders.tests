@@ -1,8 +1,10 @@
 import test_tabs { css }
 import server/scenarios { TestClient }
 import ./account { signed_in }
+import ./helpers { cast, crew_ready_to_adopt }
 import ./main { play }
-import ./people { invited }
+import ./people { id_of, invited }
+import ./report
 
 fn leader_names(client: TestClient) -> List<Text> {
   client.send(Server.leaders.roster()).leaders.map(leader => leader.name)
@@ -37,6 +39,27 @@ test "an invited leader counts until the invitation is changed or withdrawn" wit
     manager.send(Server.people.withdraw(manager.send(Server.leaders.roster()).leaders[0].id))
     expect leader_names(manager).is_empty()
     expect manager.send(Server.leaders.roster()).changes[0].name == "ann"
+  })
+}
+
+test "inviting someone again doesn't change who a decision or the roster names" with scenarios {
+  play(() => {
+    (crew, manager) = (crew_ready_to_adopt(), signed_in("admin"))
+    manager.send(Server.people.invite("Di", "di@example.com", :leader))
+    cast(crew.cy, 1, 1, :workable)
+    crew.adopt(1)
+
+    renaming = manager.post_call(Server.people.invite("Wes", "di@example.com", :leader))
+    ballots = crew.wes.send(Server.report.of_hazard(1)).remedies[0].ballots
+    expect ballots.map(ballot => ballot.name) == ["Ann", "Bo", "Cy", "Di"]
+    expect crew.wes.send(Server.leaders.roster()).changes[0].name == "Di"
+    expect renaming.contains("That address was invited as Di.")
+
+    // They can still be sent a new link, and a misspelt name can be put right.
+    manager.send(Server.people.invite("Di", "di@example.com", :leader))
+    manager.send(Server.people.withdraw(id_of(manager, "di")))
+    manager.send(Server.people.invite("Dee", "di@example.com", :leader))
+    expect leader_names(manager) == ["Ann", "Bo", "Cy", "Dee"]
   })
 }
 
