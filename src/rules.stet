@@ -16,6 +16,11 @@ pub State is saved_state.Stored {
       tx.keeps_rule("only a manager can set someone else's name", only_own_name or is_manager)
     proved require kept_names
 
+    // The record has people's ids, so a new name would change whom it's shown to be about.
+    kept_same_names =
+      tx.keeps_rule("a name never changes", names.all_old_rows(before.names, _ => false))
+    proved require kept_same_names
+
     by_officer = hazards.all_changes(before.hazards, (_, _, _) => tx.role == Role.officer.rank)
     kept_by_officer = tx.keeps_rule("only an officer can post or change a hazard", by_officer)
     proved require kept_by_officer

@@ -38,6 +38,14 @@ test "only a manager can set someone else's name" {
     == "only a manager can set someone else's name"
 }
 
+test "a name never changes" {
+  var site = sample_site()
+  site.names.put("ann", "Ann")
+  (id, role) = each(("ann", Role.leader), ("max", Role.manager))
+  expect broken_by(site, id, role, it => it.names.put("ann", "Amy")) == "a name never changes"
+  expect broken_by(site, id, role, it => it.names.remove("ann")) == "a name never changes"
+}
+
 test "only an officer can post or change a hazard" {
   site = sample_site()
   expect broken_by(site, "olga", :officer, it => it.hazards.put(2, dust())) == ""
