@@ -46,6 +46,7 @@ Each account has one role.
 - Only a site manager changes who the crew leaders are. Each change is on record once, and that
   record has nothing else.
 - The officer who is named on a hazard, an adoption or a withdrawal is the one who made it.
+- A person's name never changes, so neither does whom the record names.
 - Everything on record has the time at which it was saved.
 
 ## Other rules

@@ -27,7 +27,7 @@ NOTES.md says who may do what, and lists the rules.
 - Only the crew proposes and only leaders vote, each in their own name. No vote is erased.
 - Only a safety officer posts, changes or closes a hazard. The officer who is named as having posted,
   adopted or withdrawn is the one who did.
-- A closed hazard, its proposals and its votes never change.
+- A closed hazard, its proposals and its votes never change, and nor does anyone's name.
 - Only a site manager changes the list of leaders. Each change goes on record once, in their name,
   and nothing else does.
 - Every no has a reason with a letter or a digit that can be seen, and so has each name, title, place,

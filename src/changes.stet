@@ -2,7 +2,19 @@
 // rule in rules.stet.
 part of state
 
-pub fn State.set_name(edit self, id: Str, name: NewName) { @names.put(id, name) }
+// For an account that has just been added.
+pub fn State.add_name(edit self, id: Str, name: NewName) { @names.insert(id, name) }
+
+// Saves the name of someone who has just been invited, which may not be for the first time.
+pub fn State.name_invitee(edit self, id: Str, name: NewName) {
+  earlier = @names.get(id) else return @add_name(id, name)
+  if earlier != name {
+    fail calls.invalid(
+      "That address was invited as {earlier}. To change the name, withdraw that invitation first.",
+      field: "name",
+    )
+  }
+}
 
 pub type AccountChange = give_role(Role) | disable | enable | withdraw_invitation
 

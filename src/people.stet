@@ -25,7 +25,7 @@ pub fn add_first_manager() {
     "ADMIN_PASSWORD",
     database,
     Role.manager.rank,
-    (draft, manager) => { draft.state.set_name(manager.id, name) },
+    (draft, manager) => { draft.state.add_name(manager.id, name) },
   )
 }
 
@@ -67,7 +67,7 @@ data Invitation { name: NewName, email: Text, role: Role }
 Invitation is backend.Change {
   fn save(self, staff: Staff, edit db: State, edit tx: Tx) {
     member = password_reset.invite(edit tx, @email, members.as_staff(staff), database)
-    db.set_name(member.id, @name)
+    db.name_invitee(member.id, @name)
     db.change_account(edit tx, staff, member.id, :give_role(@role))
   }
 }
