@@ -1,5 +1,5 @@
 import test_tabs { css }
-import server/scenarios { TestClient, anonymous, becomes_true, checkpoint }
+import server/scenarios { TestClient, anonymous, becomes_true, checkpoint, wait }
 import ./account { joined, mailed_code, signed_in }
 import ./leaders
 import ./main { play }
@@ -91,6 +91,39 @@ test "a manager is asked before they change the leaders" with scenarios, test_ta
       office.click(answer)
       expect signed_in("admin").send(Server.leaders.roster()).leaders.size == leaders_left
     }
+  })
+}
+
+test "a late change of role doesn't take away a vote that was given meanwhile"
+    with scenarios, test_tabs {
+  play(() => {
+    (_, id) = invited("ann", :worker)
+    manager = signed_in("admin")
+    office = manager.open_tab("/people")
+    office.click("Change ann@example.com")
+    office.set_network(:late_request(5s))
+    office.click("Safety officer")
+    manager.send(Server.people.set_role(id, :leader))
+    wait(30s)
+    expect manager.send(Server.leaders.roster()).leaders.size == 1
+  })
+}
+
+test "sending a leader a new link doesn't take away their vote" with scenarios, test_tabs {
+  play(() => {
+    manager = signed_in("admin")
+    manager.send(Server.people.invite("Di", "di@example.com", :leader))
+    office = manager.open_tab("/people")
+    office.click("Invite someone")
+    office.type("Their name", "Di")
+    office.type("Their email", "di@example.com")
+    office.click("Invite")  // The form starts with the role of a worker.
+    expect manager.send(Server.leaders.roster()).leaders.size == 1
+    expect office.has_text(css("dialog"), "That address was invited with the role Crew leader.")
+
+    office.type("Their role", "leader")
+    office.click("Invite")
+    expect office.is_visible("The invitation is on its way.")
   })
 }
 
