@@ -109,6 +109,33 @@ test "a late change of role doesn't take away a vote that was given meanwhile"
   })
 }
 
+// Di is invited, so that the menu offers to withdraw that too.
+test "what a manager picks from the menu only changes the account as they saw it"
+    with scenarios, test_tabs {
+  play(() => {
+    (manager, shown) = (signed_in("admin"), each(Role.worker, :leader))
+    manager.send(Server.people.invite("Di", "di@example.com", shown))
+    (id, office) = (id_of(manager, "di"), manager.open_tab("/people"))
+    office.click("Change di@example.com")
+    office.set_network(:late_request(5s))
+    office.click(each("Safety officer", "Disable", "Withdraw invitation"))
+    if shown is :leader { office.click("Change the leaders") }
+
+    match each(0..3) {
+      0 => manager.send(
+        Server.people.set_role(id, if shown is :leader { :worker } else { :leader })
+      )
+      1 => manager.send(Server.people.set_role(id, :manager))
+      else => manager.send(Server.people.set_disabled(id, true))
+    }
+
+    meanwhile = manager.send(Server.people.list())
+    wait(30s)
+    expect manager.send(Server.people.list()) == meanwhile
+    expect office.screen().contains("That account has changed since you looked.")
+  })
+}
+
 test "sending a leader a new link doesn't take away their vote" with scenarios, test_tabs {
   play(() => {
     manager = signed_in("admin")
