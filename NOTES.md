@@ -57,6 +57,8 @@ Each account has one role.
 - On an open hazard, only the votes of today's leaders count. A leader counts from the moment that
   they're invited or given the role, and not while they're disabled. With no leaders, nothing can be
   approved or rejected.
+- A manager's change to an account is refused once if its role, or whether it's disabled, has changed
+  since they looked. Inviting someone again only sends a new link, so it needs the same name and role.
 - The strongest remedy still standing is one that isn't rejected, on the strongest step that has
   any. Among several there, a workable one comes first, and then the earliest. The officer may adopt
   any workable one on that step.

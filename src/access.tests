@@ -7,7 +7,7 @@ import ./account { joined, signed_in }
 import ./hazards { hazard }
 import ./helpers { add_remedy, adopting, cast }
 import ./main { play }
-import ./people { id_of, invited }
+import ./people { invited, seen_account }
 import ./remedies { Subject }
 
 // The whole crew works on the same rows, so this tests the roles. It finds each export by itself.
@@ -66,8 +66,7 @@ fn set_up_users(name: Str) -> Customer {
   (worker, _) = invited("worker-{name}", :worker)
   set_up_hazards(name, officer, leader, worker)
   manager.send(Server.people.invite("Spare", "spare-{name}@example.com", :worker))
-  spare_id = id_of(manager, "spare-{name}")
-  manager.send(Server.people.withdraw(spare_id))
+  manager.send(Server.people.withdraw(seen_account(manager, "spare-{name}")))
   Customer {
     people: [copy officer, copy leader, copy worker],
     staff: [copy manager],
@@ -101,12 +100,13 @@ fn set_up_hazards(name: Str, officer: TestClient, leader: TestClient, worker: Te
 fn set_up_with_decision(name: Str) -> Customer {
   customer = set_up_users(name)
   (officer, leader) = (signed_in("officer-{name}"), signed_in("leader-{name}"))
-  (deputy, deputy_id) = invited("deputy-{name}", :leader)
+  (deputy, _) = invited("deputy-{name}", :leader)
   number = officer.send(Server.hazards.post(hazard("Edge by {name}")))
   rails = add_remedy(leader, number, :guard, "Rails by {name}")
   cast(leader, number, rails, :workable)
   cast(deputy, number, rails, :workable)
   officer.send(adopting(officer, number, rails))
-  signed_in("admin").send(Server.people.set_role(deputy_id, :worker))
+  manager = signed_in("admin")
+  manager.send(Server.people.set_role(seen_account(manager, "deputy-{name}"), :worker))
   customer
 }

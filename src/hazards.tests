@@ -10,7 +10,7 @@ import ./helpers {
   add_remedy, adopting, cast, crew_ready_to_adopt, crew_with_hazard, is_open, proposing,
 }
 import ./main { play }
-import ./people { id_of, invited }
+import ./people { invited, seen_account }
 import ./records { Title }
 
 pub fn hazard(title: Title, risk: Risk = :high) -> Details {
@@ -174,7 +174,7 @@ test "an adoption is refused if its majority has just been lost" with scenarios 
     adoption = adopting(crew.olga, 1, 1)
     match each(1, 2, 3) {
       1 => cast(crew.bo, 1, 1, :unworkable("They fog up"))
-      2 => manager.send(Server.people.set_disabled(id_of(manager, "bo"), true))
+      2 => manager.send(Server.people.set_disabled(seen_account(manager, "bo"), true))
       else => _ = invited("Di", :leader)
     }
 

@@ -3,7 +3,7 @@ import server/scenarios { wait }
 import ./account { signed_in }
 import ./helpers { add_remedy, cast, crew_ready_to_adopt }
 import ./main { play }
-import ./people { id_of, invited }
+import ./people { invited, seen_account }
 
 test "the history keeps changed votes, and changes of leader while it was open"
     with scenarios, test_tabs {
@@ -14,7 +14,7 @@ test "the history keeps changed votes, and changes of leader while it was open"
     cast(crew.cy, 1, 1, :workable)
     cast(crew.cy, 1, 1, :workable)  // Saying it again adds nothing.
     crew.reject(screens)
-    manager.send(Server.people.set_role(id_of(manager, "cy"), :worker))
+    manager.send(Server.people.set_role(seen_account(manager, "cy"), :worker))
     crew.adopt(1)
     wait(1m)
     _ = invited("Di", :leader)

@@ -1,27 +1,35 @@
 import test_tabs { css }
 import server/scenarios { TestClient }
+import ../share/roles { Role }
 import ./account { signed_in }
 import ./helpers { cast, crew_ready_to_adopt }
 import ./main { play }
-import ./people { id_of, invited }
+import ./people { invited, seen_account }
 import ./report
 
 fn leader_names(client: TestClient) -> List<Text> {
   client.send(Server.leaders.roster()).leaders.map(leader => leader.name)
 }
 
+type Change = set_role(Role) | set_disabled(Bool)
+
 test "someone has a vote just while their account is an enabled leader's" with scenarios {
   play(() => {
-    (manager, (_, id)) = (signed_in("admin"), invited("ann", :leader))
+    (manager, _) = (signed_in("admin"), invited("ann", :leader))
     for (change, has_vote) in [
-      (Server.people.set_disabled(id, true), false),
-      (Server.people.set_role(id, :worker), false),
-      (Server.people.set_role(id, :leader), false),
-      (Server.people.set_disabled(id, false), true),
-      (Server.people.set_role(id, :officer), false),
-      (Server.people.set_role(id, :leader), true),
+      (Change.set_disabled(true), false),
+      (Change.set_role(:worker), false),
+      (Change.set_role(:leader), false),
+      (Change.set_disabled(false), true),
+      (Change.set_role(:officer), false),
+      (Change.set_role(:leader), true),
     ] {
-      manager.send(change)
+      ann = seen_account(manager, "ann")
+      match change {
+        :set_role(role) => manager.send(Server.people.set_role(ann, role))
+        :set_disabled(is_disabled) => manager.send(Server.people.set_disabled(ann, is_disabled))
+      }
+
       expect leader_names(manager).has("ann") == has_vote
     }
   })
@@ -35,8 +43,8 @@ test "an invited leader counts until the invitation is changed or withdrawn" wit
     }
 
     expect leader_names(manager) == ["ann", "bo"]
-    manager.send(Server.people.invite("bo", "bo@example.com", :worker))
-    manager.send(Server.people.withdraw(manager.send(Server.leaders.roster()).leaders[0].id))
+    manager.send(Server.people.set_role(seen_account(manager, "bo"), :worker))
+    manager.send(Server.people.withdraw(seen_account(manager, "ann")))
     expect leader_names(manager).is_empty()
     expect manager.send(Server.leaders.roster()).changes[0].name == "ann"
   })
@@ -57,7 +65,7 @@ test "inviting someone again doesn't change who a decision or the roster names" 
 
     // They can still be sent a new link, and a misspelt name can be put right.
     manager.send(Server.people.invite("Di", "di@example.com", :leader))
-    manager.send(Server.people.withdraw(id_of(manager, "di")))
+    manager.send(Server.people.withdraw(seen_account(manager, "di")))
     manager.send(Server.people.invite("Dee", "di@example.com", :leader))
     expect leader_names(manager) == ["Ann", "Bo", "Cy", "Dee"]
   })
@@ -67,8 +75,9 @@ test "a worker sees the leaders, the majority and each change" with scenarios, t
   play(() => {
     tab = invited("wes").0.open_tab("/leaders")
     expect tab.is_visible("Nothing can be decided until a site manager names the crew leaders.")
-    ids = ["di", "Cy", "bo", "Ed", "ann"].map(name => invited(name, :leader).1)
-    signed_in("admin").send(Server.people.set_role(ids[3], :worker))
+    for name in ["di", "Cy", "bo", "Ed", "ann"] { _ = invited(name, :leader) }
+    manager = signed_in("admin")
+    manager.send(Server.people.set_role(seen_account(manager, "ed"), :worker))
     tab.reload()
     expect tab.texts(css(".leaders b")) == ["ann", "bo", "Cy", "di"]
     expect tab.is_visible("It takes 3 of 4 to find a remedy workable, or to reject it.")

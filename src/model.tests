@@ -7,7 +7,7 @@ import ../share/roles { Role }
 import ./account { signed_in }
 import ./helpers { Crew, crew_ready_to_adopt, proposing }
 import ./main { play }
-import ./people { id_of }
+import ./people { seen_account }
 import ./records { RemedyText, Verdict }
 import ./remedies { Stance }
 import ./report { Choice, Remedy }
@@ -141,11 +141,11 @@ pub fn request_for(crew: Crew, model: Model, deed: Deed) -> Request {
     }
     :give(member, role) => {
       manager = signed_in("admin")
-      :plain(manager, Server.people.set_role(id_of(manager, member.name), role))
+      :plain(manager, Server.people.set_role(seen_account(manager, member.name), role))
     }
     :set_disabled(member, is_disabled) => {
       manager = signed_in("admin")
-      :plain(manager, Server.people.set_disabled(id_of(manager, member.name), is_disabled))
+      :plain(manager, Server.people.set_disabled(seen_account(manager, member.name), is_disabled))
     }
   }
 }

@@ -3,7 +3,7 @@
 //
 // Nothing here sets a password or an address, since whoever can do that can sign in as anyone, and
 // read what's private to them. People choose their own passwords, by a link that's mailed to them.
-import calls
+import calls { Seen }
 import fields
 import settings
 import server/backend { After, Staff, Tx, User }
@@ -54,7 +54,7 @@ export query list(staff: Staff) -> List<Person> {
   })
 }
 
-// Adds a member, and mails them a link. Until they've used it, inviting them again sends a new one.
+// Adds a member, and mails them a link. Until they've used it, the same invitation sends a new one.
 // Checking the mail settings needs a port, which a transaction can't use. So this returns `After`,
 // and Invitation's `save` is the transaction.
 export mutation invite(_: Staff, name: NewName, email: Text, role: Role) -> After<Invitation, ()> {
@@ -68,23 +68,60 @@ Invitation is backend.Change {
   fn save(self, staff: Staff, edit db: State, edit tx: Tx) {
     member = password_reset.invite(edit tx, @email, members.as_staff(staff), database)
     db.name_invitee(member.id, @name)
+
+    // The form doesn't ask before it changes the leaders, so it mustn't replace a role.
+    role = roles.with_rank(member.role)
+    if role is not :waiting and role != @role {
+      fail calls.invalid(
+        "That address was invited with the role {role.label}. Choose that, or change it in the list first.",
+        field: "role",
+      )
+    }
+
     db.change_account(edit tx, staff, member.id, :give_role(@role))
   }
 }
 
+// This does nothing if another manager has given them a role meanwhile.
+export mutation let_in(staff: Staff, edit db: State, edit tx: Tx, id: Text) {
+  if account_of(tx, id).role is :waiting {
+    db.change_account(edit tx, staff, id, :give_role(:worker))
+  }
+}
+
+// An account as a manager saw it. The page goes by this in asking before a change of leaders.
+pub data Account { id: Text, role: Role, is_disabled: Bool }
+
+fn account_of(tx: Tx, id: Str) -> Account {
+  member = tx.members.get(id) else fail calls.not_found("That account is gone.")
+  Account { id, role: roles.with_rank(member.role), is_disabled: member.disabled }
+}
+
+fn unchanged_id(tx: Tx, seen: Seen<Account>) -> Text {
+  account = account_of(tx, seen.value.id)
+  seen.check_unchanged(
+    account,
+    message: "That account has changed since you looked. Check it, and try again.",
+  )
+
+  account.id
+}
+
 // Removes someone who hasn't accepted, which ends their link and frees their address. Their name
 // stays, since the record of leaders may mention them.
-export mutation withdraw(staff: Staff, edit db: State, edit tx: Tx, id: Text) {
+export mutation withdraw(staff: Staff, edit db: State, edit tx: Tx, seen: Seen<Account>) {
+  id = unchanged_id(tx, seen)
   db.change_account(edit tx, staff, id, :withdraw_invitation)
 }
 
-// This does nothing if another manager has given them a role meanwhile.
-export mutation let_in(staff: Staff, edit db: State, edit tx: Tx, id: Text) {
-  member = tx.members.get(id) else fail calls.not_found("That account is gone.")
-  if member.role == Role.waiting.rank { db.change_account(edit tx, staff, id, :give_role(:worker)) }
-}
-
-export mutation set_role(staff: Staff, edit db: State, edit tx: Tx, id: Text, role: Role) {
+export mutation set_role(
+  staff: Staff,
+  edit db: State,
+  edit tx: Tx,
+  seen: Seen<Account>,
+  role: Role,
+) {
+  id = unchanged_id(tx, seen)
   db.change_account(edit tx, staff, id, :give_role(role))
 }
 
@@ -93,8 +130,9 @@ export mutation set_disabled(
   staff: Staff,
   edit db: State,
   edit tx: Tx,
-  id: Text,
+  seen: Seen<Account>,
   is_disabled: Bool,
 ) {
+  id = unchanged_id(tx, seen)
   db.change_account(edit tx, staff, id, if is_disabled { :disable } else { :enable })
 }

@@ -1,3 +1,4 @@
+import calls { Seen }
 import test_tabs { css }
 import server/scenarios { TestClient, anonymous, becomes_true, checkpoint, wait }
 import ./account { joined, mailed_code, signed_in }
@@ -12,12 +13,14 @@ pub fn invited(name: Str, role: Role = :worker) -> (TestClient, Text) {
   (manager, since, login) = (signed_in("admin"), checkpoint(), name.cut(' ').0.lower_ascii())
   manager.send(Server.people.invite(name, "{login}@example.com", role))
   anonymous().send(Server.reset.set_password(mailed_code(login, since), "a-password"))
-  (signed_in(login), id_of(manager, login))
+  (signed_in(login), seen_account(manager, login).value.id)
 }
 
-pub fn id_of(manager: TestClient, login: Str) -> Text {
+// Someone's account, as the manager's page would send it now.
+pub fn seen_account(manager: TestClient, login: Str) -> Seen<Account> {
   everyone = manager.send(Server.people.list())
-  copy (everyone.first_where(it => it.email == "{login}@example.com") else panic("not listed")).id
+  person = everyone.first_where(it => it.email == "{login}@example.com") else panic("not listed")
+  Seen.of(Account { id: person.id, role: person.role, is_disabled: person.is_disabled })
 }
 
 test "a manager invites an officer, makes them a worker, and disables them"
@@ -62,7 +65,7 @@ test "the list shows each person's role, and a disabled newcomer isn't offered"
     with scenarios, test_tabs {
   play(() => {
     (manager, _, _) = (signed_in("admin"), joined("mal"), invited("Olga", :officer))
-    manager.send(Server.people.set_disabled(id_of(manager, "mal"), true))
+    manager.send(Server.people.set_disabled(seen_account(manager, "mal"), true))
     manager.send(Server.people.invite("Ann", "ann@example.com", :leader))
     office = manager.open_tab("/people")
     expect office.texts(css("tbody tr > :nth-child(3)"))
@@ -97,13 +100,12 @@ test "a manager is asked before they change the leaders" with scenarios, test_ta
 test "a late change of role doesn't take away a vote that was given meanwhile"
     with scenarios, test_tabs {
   play(() => {
-    (_, id) = invited("ann", :worker)
-    manager = signed_in("admin")
+    (manager, _) = (signed_in("admin"), invited("ann", :worker))
     office = manager.open_tab("/people")
     office.click("Change ann@example.com")
     office.set_network(:late_request(5s))
     office.click("Safety officer")
-    manager.send(Server.people.set_role(id, :leader))
+    manager.send(Server.people.set_role(seen_account(manager, "ann"), :leader))
     wait(30s)
     expect manager.send(Server.leaders.roster()).leaders.size == 1
   })
@@ -115,7 +117,7 @@ test "what a manager picks from the menu only changes the account as they saw it
   play(() => {
     (manager, shown) = (signed_in("admin"), each(Role.worker, :leader))
     manager.send(Server.people.invite("Di", "di@example.com", shown))
-    (id, office) = (id_of(manager, "di"), manager.open_tab("/people"))
+    (di, office) = (seen_account(manager, "di"), manager.open_tab("/people"))
     office.click("Change di@example.com")
     office.set_network(:late_request(5s))
     office.click(each("Safety officer", "Disable", "Withdraw invitation"))
@@ -123,10 +125,10 @@ test "what a manager picks from the menu only changes the account as they saw it
 
     match each(0..3) {
       0 => manager.send(
-        Server.people.set_role(id, if shown is :leader { :worker } else { :leader })
+        Server.people.set_role(di, if shown is :leader { :worker } else { :leader })
       )
-      1 => manager.send(Server.people.set_role(id, :manager))
-      else => manager.send(Server.people.set_disabled(id, true))
+      1 => manager.send(Server.people.set_role(di, :manager))
+      else => manager.send(Server.people.set_disabled(di, true))
     }
 
     meanwhile = manager.send(Server.people.list())
@@ -156,24 +158,26 @@ test "sending a leader a new link doesn't take away their vote" with scenarios, 
 
 test "only a manager can invite, give a role or disable anyone" with scenarios {
   play(() => {
-    (ann, ann_id) = invited("ann", each(Role.waiting, :worker, :leader, :officer))
-    (_, bo_id) = invited("bo")
+    (ann, _) = invited("ann", each(Role.waiting, :worker, :leader, :officer))
+    _ = invited("bo")
     expect ann.send(Server.people.list()) fails e and e.kind is :forbidden
     inviting = Server.people.invite("cy", "cy@example.com", :worker)
     expect ann.send(inviting) fails e and e.kind is :forbidden
-    for id in [ann_id, bo_id] {
-      expect ann.send(Server.people.let_in(id)) fails e and e.kind is :forbidden
-      expect ann.send(Server.people.set_role(id, :leader)) fails e and e.kind is :forbidden
-      expect ann.send(Server.people.set_disabled(id, true)) fails e and e.kind is :forbidden
+    for login in ["ann", "bo"] {
+      seen = seen_account(signed_in("admin"), login)
+      expect ann.send(Server.people.let_in(seen.value.id)) fails e and e.kind is :forbidden
+      expect ann.send(Server.people.set_role(seen, :leader)) fails e and e.kind is :forbidden
+      expect ann.send(Server.people.set_disabled(seen, true)) fails e and e.kind is :forbidden
     }
   })
 }
 
 test "a manager can disable another, even the first, but not themselves" with scenarios {
   play(() => {
-    ((ann, ann_id), first) = (invited("ann", :manager), signed_in("admin"))
-    ann.send(Server.people.set_disabled(id_of(ann, "admin"), true))
+    ((ann, _), first) = (invited("ann", :manager), signed_in("admin"))
+    ann.send(Server.people.set_disabled(seen_account(ann, "admin"), true))
     expect first.send(Server.people.list()) fails e and e.kind is :signed_out
-    expect ann.send(Server.people.set_disabled(ann_id, true)) fails e and e.kind is :forbidden
+    expect ann.send(Server.people.set_disabled(seen_account(ann, "ann"), true)) fails e
+      and e.kind is :forbidden
   })
 }

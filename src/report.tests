@@ -4,7 +4,7 @@ import server/scenarios { wait }
 import ./account { signed_in }
 import ./helpers { add_remedy, cast, crew_ready_to_adopt, crew_with_hazard, is_open }
 import ./main { play }
-import ./people { id_of, invited }
+import ./people { invited, seen_account }
 
 // The front-runner's words, what it's waiting for, and its count, once the page has caught up.
 fn standing(tab: BrowserTab) -> List<Text> {
@@ -42,7 +42,7 @@ test "the screen follows the strongest remedy, and the votes that it needs"
 
 test "a tie is shown as one, and a former leader's vote isn't counted" with scenarios, test_tabs {
   play(() => {
-    (crew, (di, di_id)) = (crew_ready_to_adopt(), invited("Di", :leader))
+    (crew, (di, _)) = (crew_ready_to_adopt(), invited("Di", :leader))
     for leader in [crew.cy, di] { cast(leader, 1, 1, :unworkable("They fog up")) }
     _ = add_remedy(crew.wes, 1, :protection, "Hoods")
     scarves = add_remedy(crew.wes, 1, :protection, "Scarves")
@@ -53,7 +53,8 @@ test "a tie is shown as one, and a former leader's vote isn't counted" with scen
       == ["Masks", "Tied, until a leader changes their vote", "2 yes, 2 no · 3 of 4 decides"]
     expect tab.is_visible("1 other standing on this step")
 
-    signed_in("admin").send(Server.people.set_role(di_id, :worker))
+    manager = signed_in("admin")
+    manager.send(Server.people.set_role(seen_account(manager, "di"), :worker))
     expect standing(tab)[2] == "2 yes, 1 no · 2 of 3 decides"
     expect ["i", ".yes", ".no"].map(piece => tab.count(css(".standing .bar {piece}"))) == [3, 2, 1]
   })
@@ -77,7 +78,7 @@ test "the officer adopts a remedy, and everyone sees why stronger ones were pass
 
     // The record keeps the leaders of the day.
     manager = signed_in("admin")
-    manager.send(Server.people.set_role(id_of(manager, "bo"), :worker))
+    manager.send(Server.people.set_role(seen_account(manager, "bo"), :worker))
     tab = crew.ann.open_tab("/hazards/1")
     expect tab.texts(css(".decision h2, .instructions")) == ["Screens", "Up by Monday"]
     expect tab.is_visible("Backed by 2 of 3 crew leaders")

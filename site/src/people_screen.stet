@@ -1,13 +1,14 @@
 // The manager's list of accounts. For anyone else the query is refused, and they get the error
 // page.
 import avatar { Avatar }
+import calls
 import icons { Icon }
 import extra/data_table { DataTable, FilterOption }
 import widgets/dialog
 import widgets/menus
 import widgets/toasts
 import ../../share/roles { Role }
-import ../../src/people { Person }
+import ../../src/people { Account, Person }
 import ./layout { Field, Shell }
 
 const crew_roles: List<Role> = [:worker, :leader, :officer, :manager]
@@ -72,22 +73,25 @@ view Cell(person: Person, field: Text) {
 }
 
 view PersonMenu(person: Person) {
+  live account =
+    calls.deciding_on(Account { id: person.id, role: person.role, is_disabled: person.is_disabled })
+
   fn set_role(role: Role) {
     if role == person.role { return }
     if await is_agreed(person, touches_leaders: role is :leader or person.role is :leader) {
-      await Server.people.set_role(person.id, role)
+      await Server.people.set_role(@account.seen, role)
     }
   }
 
   fn set_disabled(is_disabled: Bool) {
     if await is_agreed(person, touches_leaders: person.role is :leader) {
-      await Server.people.set_disabled(person.id, is_disabled)
+      await Server.people.set_disabled(@account.seen, is_disabled)
     }
   }
 
   fn withdraw() {
     if await is_agreed(person, touches_leaders: person.role is :leader) {
-      await Server.people.withdraw(person.id)
+      await Server.people.withdraw(@account.seen)
     }
   }
 
