@@ -1,7 +1,7 @@
 import sim
 import tasks
 import test_tabs { css }
-import server/scenarios { anonymous, kill, start }
+import server/scenarios { anonymous, kill, start, wait }
 import ../share/ladder { Step }
 import ../share/risk { Risk }
 import ../share/roles { Role }
@@ -75,6 +75,30 @@ test "an officer rewords a hazard, and then withdraws it" with scenarios, test_t
     expect tab.texts(css(".history p")) == ["Olga withdrew the hazard", "Olga posted the hazard"]
     expect add_remedy(crew.wes, 1, :guard, "Screens") fails e
       and e.message == "This hazard has been withdrawn."
+  })
+}
+
+test "the crew sees who reworded a hazard, and what it said before" with scenarios, test_tabs {
+  play(() => {
+    (crew, (omar, _)) = (crew_with_hazard(), invited("Omar", :officer))
+    dust = Details { ..hazard("Dust"), description: "It may be asbestos." }
+    _ = crew.olga.send(Server.hazards.reword(1, Edit.of(hazard("Dust"), dust)))
+    wait(1h)
+    shelf = hazard("Untidy shelf", :low)
+    _ = omar.send(Server.hazards.reword(1, Edit.of(dust, shelf)))
+    _ = crew.olga.send(Server.hazards.reword(1, Edit.of(shelf, shelf)))  // This changes nothing.
+
+    tab = crew.wes.open_tab("/hazards/1")
+    expect tab.texts(css(".byline small"))
+      == ["Posted by Olga · Mar 1, 2027, 9:00 AM · Reworded by Omar · Mar 1, 2027, 10:00 AM"]
+    expect tab.texts(css(".history p")) == [
+      "Omar reworded the hazard",
+      "It said: Dust · Level 2 · High risk",
+      "It may be asbestos.",
+      "Olga reworded the hazard",
+      "It said: Dust · Level 2 · High risk",
+      "Olga posted the hazard",
+    ]
   })
 }
 
