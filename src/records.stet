@@ -40,6 +40,9 @@ pub fn Hazard.closed_at(self) -> Moment? {
   }
 }
 
+// The record that an officer changed a hazard's details, and what they were until then.
+pub data Rewording { earlier: Details, officer_id: Text, made_at: Moment }
+
 pub type RemedyText = Text
   where is_wording(it, 500), "Describe the remedy, in up to 500 characters."
 

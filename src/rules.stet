@@ -8,7 +8,7 @@ pub State is saved_state.Stored {
   staff_role = Role.manager.rank  // The lowest rank for an export that takes `Staff`.
 
   fn rules(before: State, after: State, edit tx: Tx) {
-    State { names, hazards, proposals: _, leaders, leader_changes: _ } = after
+    State { names, hazards, proposals: _, rewordings: _, leaders, leader_changes: _ } = after
     is_manager = tx.role >= Role.manager.rank
 
     only_own_name = names.all_changes(before.names, (id, _, _) => id == tx.user_id)
@@ -78,6 +78,12 @@ pub State is saved_state.Stored {
       names_the_officer(before, after, tx.user_id),
     )
     proved require kept_officers
+
+    kept_wordings = tx.keeps_rule(
+      "each rewording is on record, and nothing else is",
+      records_rewordings(before, after, tx),
+    )
+    proved require kept_wordings
 
     kept_times =
       tx.keeps_rule("everything is dated as it's saved", dates_truly(before, after, tx.now))
@@ -198,6 +204,24 @@ fn names_the_officer(before: State, after: State, user_id: Str) -> Bool {
       :adopted(decision) => decision.officer_id == user_id
       :withdrawn(withdrawal) => withdrawal.officer_id == user_id
     }
+  })
+}
+
+fn records_rewordings(before: State, after: State, tx: Tx) -> Bool {
+  has_each = after.hazards.all_changes(before.hazards, (number, old_row, new_row) => {
+    (some(previous), some(hazard)) = (old_row, new_row) else return true
+    next = (number, before.rewordings.count_under(number) + 1)
+    hazard.details == previous.details
+      or (after.rewordings.has(next) and not before.rewordings.has(next))
+  })
+
+  has_each and after.rewordings.all_changes(before.rewordings, (key, old_row, new_row) => {
+    (none, some(entry)) = (old_row, new_row) else return false
+    key.1 == before.rewordings.count_under(key.0) + 1
+      and before.hazards.get(key.0)?.details == entry.earlier
+      and after.hazards.get(key.0)?.details != entry.earlier
+      and entry.officer_id == tx.user_id
+      and entry.made_at == tx.now
   })
 }
 

@@ -14,14 +14,15 @@ import ../share/roles { Role }
 import ../share/wording { is_legible }
 import ./records {
   Decision, Description, Details, Explanation, Hazard, LeaderChange, NewName, Proposal, RemedyText,
-  UserName, Verdict, Vote, Withdrawal,
+  Rewording, UserName, Verdict, Vote, Withdrawal,
 }
 import ./voting
 
 pub type State {
-  names: store.Table<Text, UserName> = store.Table(),            // by account id
-  hazards: store.Table<Int, Hazard> = store.Table(),             // by number, from 1
-  proposals: store.Table<(Int, Int), Proposal> = store.Table(),  // by hazard, and its own number
+  names: store.Table<Text, UserName> = store.Table(),              // by account id
+  hazards: store.Table<Int, Hazard> = store.Table(),               // by number, from 1
+  proposals: store.Table<(Int, Int), Proposal> = store.Table(),    // by hazard, and its own number
+  rewordings: store.Table<(Int, Int), Rewording> = store.Table(),  // likewise
 
   // Who has a vote, by account id, and since when. It follows the accounts' roles.
   leaders: store.Table<Text, Moment> = store.Table(),

@@ -188,17 +188,46 @@ test "a closed hazard never changes" {
   expect broken_by(site, "wes", :worker, it => it.proposals.put((1, 3), late)) == rule
 }
 
+fn reword(edit site: State, number: Int, officer_id: Str) {
+  site.hazards.put(number, Hazard { ..dust(), details: hazard("Noise") })
+  site.rewordings.put((number, 1), rewording_by(officer_id))
+}
+
+fn rewording_by(officer_id: Str) -> Rewording {
+  Rewording { earlier: hazard("Dust"), officer_id, made_at: Moment.epoch() }
+}
+
+test "each rewording is on record, and nothing else is" {
+  var site = sample_site()
+  site.hazards.put(2, dust())
+  (rule, entry) = ("each rewording is on record, and nothing else is", rewording_by("omar"))
+  expect broken_by(site, "omar", :officer, it => reword(edit it, 2, "omar")) == ""
+  expect broken_by(site, "omar", :officer, it => it.rewordings.put((2, 1), entry)) == rule
+
+  var reworded = copy site
+  reword(edit reworded, 2, "omar")
+  expect broken_by(reworded, "omar", :officer, it => it.rewordings.remove((2, 1))) == rule
+
+  match each(0..5) {
+    0 => reworded.rewordings.remove((2, 1))
+    1 => reworded.rewordings.put((2, 2), entry)
+    2 => reworded.rewordings.put((2, 1), rewording_by("olga"))
+    3 => reworded.rewordings.put((2, 1), Rewording { ..entry, earlier: hazard("Edge") })
+    else => reworded.rewordings.put((2, 1), Rewording { ..entry, made_at: Moment.epoch() + 1h })
+  }
+
+  expect broken_by(site, "omar", :officer, it => { it = copy reworded }) == rule
+}
+
 test "a hazard that has a proposal isn't withdrawn or reworded" {
   var site = sample_site()
   site.hazards.put(2, dust())
   rule = "a hazard that has a proposal isn't withdrawn or reworded"
   withdrawal = Withdrawal { explanation: "Gone", officer_id: "olga", made_at: Moment.epoch() }
-  changed = each(
-    Hazard { ..dust(), details: hazard("Noise") },
-    Hazard { ..dust(), outcome: :withdrawn(withdrawal) },
-  )
-  expect broken_by(site, "olga", :officer, it => it.hazards.put(2, changed)) == ""
-  expect broken_by(site, "olga", :officer, it => it.hazards.put(1, changed)) == rule
+  withdrawn = Hazard { ..dust(), outcome: :withdrawn(withdrawal) }
+  (number, broken) = each((2, ""), (1, rule))
+  expect broken_by(site, "olga", :officer, it => reword(edit it, number, "olga")) == broken
+  expect broken_by(site, "olga", :officer, it => it.hazards.put(number, withdrawn)) == broken
   expect broken_by(site, "olga", :officer, it => it.hazards.remove(1)) == rule
 }
 
@@ -244,9 +273,8 @@ test "the officer who is named is the one who acted" {
   expect broken_by(site, id, :officer, it => it.hazards.put(2, withdrawn)) == broken
 
   // Another officer may reword a hazard, but it stays in its poster's name.
-  reworded = Hazard { ..dust(), details: hazard("Noise") }
-  taken_over = Hazard { ..reworded, officer_id: "omar" }
-  expect broken_by(site, id, :officer, it => it.hazards.put(2, reworded)) == ""
+  taken_over = Hazard { ..dust(), details: hazard("Noise"), officer_id: "omar" }
+  expect broken_by(site, id, :officer, it => reword(edit it, 2, id)) == ""
   expect broken_by(site, id, :officer, it => it.hazards.put(2, taken_over)) == rule
 }
 
