@@ -46,6 +46,7 @@ Each account has one role.
 - Only a site manager changes who the crew leaders are. Each change is on record once, and that
   record has nothing else.
 - The officer who is named on a hazard, an adoption or a withdrawal is the one who made it.
+- Each rewording of a hazard is on record, with who made it and what the hazard said before.
 - A person's name never changes, so neither does whom the record names.
 - Everything on record has the time at which it was saved.
 
@@ -65,7 +66,8 @@ Each account has one role.
 - A name, a title, a place, a remedy or a reason needs at least one letter or digit that can be seen.
 - The same words can't be proposed twice on one step of a hazard.
 - Hazards are numbered from 1. Until one has a proposal, any officer may reword it, or withdraw it
-  with a reason. A reworded one stays in its poster's name, and a withdrawn one stays on record.
+  with a reason. A reworded one names both its poster and who last reworded it, and a withdrawn one
+  stays on record.
 - An adoption is refused once if a remedy has been proposed on its step or a stronger one since the
   officer looked, even one that doesn't block it.
 - To revisit a decision, the officer posts a new hazard.

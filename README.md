@@ -26,7 +26,8 @@ NOTES.md says who may do what, and lists the rules.
 - Nobody deletes or changes a proposal, or withdraws or rewords a hazard that has one.
 - Only the crew proposes and only leaders vote, each in their own name. No vote is erased.
 - Only a safety officer posts, changes or closes a hazard. The officer who is named as having posted,
-  adopted or withdrawn is the one who did.
+  adopted or withdrawn is the one who did. Each rewording goes on record, with who made it and what
+  the hazard said before.
 - A closed hazard, its proposals and its votes never change, and nor does anyone's name.
 - Only a site manager changes the list of leaders. Each change goes on record once, in their name,
   and nothing else does.
@@ -52,7 +53,8 @@ It shows these of what the server sends to the page.
 - The strongest remedy standing isn't rejected, and all on stronger steps are. It's workable, and so
   "Ready for the safety officer to adopt", just when some remedy can be adopted, and then it can be.
 - The board has just the open hazards, and asks an officer to adopt just when the votes allow it.
-- A hazard's history has every vote. The roster has just the listed leaders, and every change.
+- A hazard's history has every vote and rewording. The roster has just the listed leaders, and every
+  change.
 - Someone who is waiting to be let in is refused each request about the site, in words that don't
   depend on what's saved. That covers the requests that are listed in src/privacy.stet.
 

@@ -67,6 +67,11 @@ pub fn State.case(self, _viewer: Viewer, number: Int) -> Case {
   Case { number, hazard, proposals: @proposals_for(number), leaders }
 }
 
+// The oldest comes first.
+pub fn State.rewordings_of(self, _viewer: Viewer, hazard_number: Int) -> List<Rewording> {
+  @rewordings.all().under(hazard_number).values()
+}
+
 pub fn State.own_verdict(self, viewer: Viewer, hazard_number: Int, number: Int) -> Verdict? {
   voting.verdict_of(@proposal(hazard_number, number), viewer.id)
 }

@@ -1,4 +1,4 @@
-import calls { Seen }
+import calls { Edit, Seen }
 import server/access_test { Customer }
 import server/request_search
 import server/scenarios { TestClient, anonymous }
@@ -82,7 +82,7 @@ fn set_up_users(name: Str) -> Customer {
   }
 }
 
-// Leaves a hazard that has votes, one that has no proposals, and one that's withdrawn.
+// Leaves a hazard that has votes, one that's reworded, and one that's withdrawn.
 fn set_up_hazards(name: Str, officer: TestClient, leader: TestClient, worker: TestClient) {
   number = officer.send(Server.hazards.post(hazard("Dust by {name}")))
   screens = add_remedy(worker, number, :guard, "Screens by {name}")
@@ -90,7 +90,9 @@ fn set_up_hazards(name: Str, officer: TestClient, leader: TestClient, worker: Te
   cast(leader, number, screens, :workable)
 
   details = hazard("Noise by {name}")
-  _ = officer.send(Server.hazards.post(details))
+  draft = hazard("Hum by {name}")
+  reworded = officer.send(Server.hazards.post(draft))
+  _ = officer.send(Server.hazards.reword(reworded, Edit.of(draft, details)))
   duplicate = Subject { number: officer.send(Server.hazards.post(details)), details }
   officer.send(Server.hazards.withdraw(Seen.of(duplicate), "Posted twice"))
 }

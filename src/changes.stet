@@ -60,7 +60,12 @@ pub fn State.post_hazard(edit self, tx: Tx, details: Details) -> Int {
 pub fn State.reword_hazard(edit self, tx: Tx, number: Int, details: Details) {
   permit(tx.role, :post)
   check_details(details)
-  @hazards.put(number, Hazard { ..@hazard_to_change(number), details })
+  hazard = @hazard_to_change(number)
+  if details == hazard.details { return }
+
+  rewording = Rewording { earlier: hazard.details, officer_id: tx.user_id, made_at: tx.now }
+  @rewordings.insert((number, @rewordings.count_under(number) + 1), rewording)
+  @hazards.put(number, Hazard { ..hazard, details })
 }
 
 pub fn State.withdraw_hazard(edit self, tx: Tx, number: Int, explanation: Explanation) {

@@ -7,6 +7,10 @@ pub spec fn State.saved_proposal(self, hazard_number: Int, number: Int) -> Propo
   @proposals.row((hazard_number, number))
 }
 
+pub spec fn State.saved_rewording(self, hazard_number: Int, number: Int) -> Rewording? {
+  @rewordings.row((hazard_number, number))
+}
+
 pub spec fn State.saved_name(self, id: Str) -> Str { @names.row(id) else "" }
 
 pub spec fn State.saved_leaders(self) -> [Text] { @leaders.entries().map(entry => entry.0) }

@@ -72,7 +72,12 @@ test "an officer rewords a hazard, and then withdraws it" with scenarios, test_t
     tab.type("Why is it being withdrawn?", "Posted twice")
     tab.click("Withdraw hazard")
     expect tab.is_visible("Olga withdrew this hazard: Posted twice") and not is_open(crew.wes, 1)
-    expect tab.texts(css(".history p")) == ["Olga withdrew the hazard", "Olga posted the hazard"]
+    expect tab.texts(css(".history p")) == [
+      "Olga withdrew the hazard",
+      "Olga reworded the hazard",
+      "It said: Dust · Level 2 · High risk",
+      "Olga posted the hazard",
+    ]
     expect add_remedy(crew.wes, 1, :guard, "Screens") fails e
       and e.message == "This hazard has been withdrawn."
   })

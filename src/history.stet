@@ -1,10 +1,11 @@
 // Everything that has happened to a hazard, including the votes that no longer count.
 import server/backend { User }
-import ./records { Proposal, Verdict }
+import ./records { Details, Proposal, Verdict }
 import ./state { Case, State, Viewer, viewer_for }
 
 pub type Deed =
   | posted
+  | reworded(earlier: Details)
   | proposed(remedy: Text)
   | voted(remedy: Text, verdict: Verdict)
   | changed_leader(name: Text, is_leader: Bool)
@@ -22,6 +23,9 @@ export query of_hazard(user: User, db: State, number: Int) -> List<Entry> {
     }
   }
 
+  // Nor is anything that the hazard once said.
+  claim if succeeds { has_every_rewording(result, db, number) }
+
   viewer = viewer_for(user)
   case = db.case(viewer, number)
   hazard = case.hazard
@@ -32,9 +36,11 @@ export query of_hazard(user: User, db: State, number: Int) -> List<Entry> {
     done_at: hazard.posted_at,
   })
 
+  entries.append(rewordings(db, viewer, number))
   entries.append(leader_changes(db, viewer, case))
   for done, proposal in case.proposals {
     invariant every earlier in case.proposals[..done] { has_every_vote(entries, db, earlier) }
+    invariant has_every_rewording(entries, db, number)
 
     entries.append(proposal_and_votes(db, viewer, proposal))
   }
@@ -51,6 +57,16 @@ fn closing(db: State, viewer: Viewer, case: Case) -> Entry? {
   }
 
   Entry { person: db.name_of(viewer, officer_id), deed, done_at: try case.hazard.closed_at() }
+}
+
+fn rewordings(db: State, viewer: Viewer, number: Int) -> List<Entry> {
+  claim has_every_rewording(result, db, number)
+
+  db.rewordings_of(viewer, number).map(rewording => Entry {
+    person: db.name_of(viewer, rewording.officer_id),
+    deed: :reworded(rewording.earlier),
+    done_at: rewording.made_at,
+  })
 }
 
 fn proposal_and_votes(db: State, viewer: Viewer, proposal: Proposal) -> List<Entry> {
@@ -92,6 +108,19 @@ spec fn has_every_vote(entries: [Entry], db: State, proposal: Proposal) -> Bool 
         and entry.deed is :voted(remedy, verdict)
         and remedy == proposal.text
         and verdict == vote.verdict
+    }
+  }
+}
+
+spec fn has_every_rewording(entries: [Entry], db: State, number: Int) -> Bool {
+  every key: Int {
+    if db.saved_rewording(number, key) is some(rewording) {
+      any entry in entries {
+        entry.person == db.saved_name(rewording.officer_id)
+          and entry.done_at == rewording.made_at
+          and entry.deed is :reworded(earlier)
+          and earlier == rewording.earlier
+      }
     }
   }
 }

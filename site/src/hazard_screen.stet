@@ -1,6 +1,7 @@
 // One hazard, with its ladder of remedies.
 import icons { Icon }
 import locale
+import ../../src/history { Entry }
 import ../../src/report { Report }
 import ./decision { DecisionRecord }
 import ./hazard_forms { HazardButtons }
@@ -8,7 +9,6 @@ import ./history_panel { HistoryPanel }
 import ./ladder { Ladder }
 import ./layout { Shell }
 import ./standing { Standing }
-import ../../src/history
 
 view HazardScreen(number: Int) at "/hazards/{number}" in Shell {
   live report = await Server.report.of_hazard(number)
@@ -16,7 +16,7 @@ view HazardScreen(number: Int) at "/hazards/{number}" in Shell {
 
   <title>{@report.details.title}</title>
   <main class="flow">
-    <Heading report={@report}/>
+    <Heading report={@report} entries={@history}/>
     match @report.stage {
       :open => <Standing report={@report}/>
       :adopted(adoption) => <DecisionRecord adoption={adoption} remedies={@report.remedies}/>
@@ -31,8 +31,9 @@ view HazardScreen(number: Int) at "/hazards/{number}" in Shell {
   </main>
 }
 
-view Heading(report: Report) {
+view Heading(report: Report, entries: [Entry]) {
   live details = report.details
+  live rewording = entries.last_where(entry => entry.deed is :reworded(_))
 
   <div class="heading">
     <p class="row facts">
@@ -47,6 +48,9 @@ view Heading(report: Report) {
     <div class="row byline">
       <small class="muted">
         "Posted by {report.officer} · {locale.date_time(report.posted_at)}"
+        if @rewording is some(latest) {
+          " · Reworded by {latest.person} · {locale.date_time(latest.done_at)}"
+        }
       </small>
       <HazardButtons report={report}/>
       if report.stage is :adopted(_) {

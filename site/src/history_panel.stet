@@ -23,6 +23,12 @@ view EntryRow(entry: Entry) {
   <li class={tone(entry.deed)}>
     <p class="typed"><b>{entry.person}</b> " {describe(entry.deed)}"</p>
     if entry.deed is :voted(_, :unworkable(reason)) { <p class="typed reason">{reason}</p> }
+    if entry.deed is :reworded(earlier) {
+      <p class="typed reason">
+        "It said: {earlier.title} · {earlier.place} · {earlier.risk.label}"
+      </p>
+      if not earlier.description.is_blank() { <p class="typed reason">{earlier.description}</p> }
+    }
     <small>{locale.date_time(entry.done_at)}</small>
   </li>
 }
@@ -30,6 +36,7 @@ view EntryRow(entry: Entry) {
 fn describe(deed: Deed) -> Text {
   match deed {
     :posted => "posted the hazard"
+    :reworded(_) => "reworded the hazard"
     :proposed(remedy) => "proposed {quoted(remedy)}"
     :voted(remedy, :workable) => "voted yes on {quoted(remedy)}"
     :voted(remedy, :unworkable(_)) => "voted no on {quoted(remedy)}"
@@ -44,7 +51,7 @@ fn tone(deed: Deed) -> Literal {
   match deed {
     :voted(_, :workable) | :adopted(_) => "yes"
     :voted(_, :unworkable(_)) => "no"
-    :changed_leader(_, _) => "caution"
+    :reworded(_) | :changed_leader(_, _) => "caution"
     else => "neutral"
   }
 }
