@@ -120,6 +120,17 @@ test "a vote from an old screen doesn't undo a newer one" with scenarios {
   })
 }
 
+test "nor does it if the newer vote is the one that the old screen showed" with scenarios {
+  play(() => {
+    crew = crew_with_hazard()
+    cast(crew.ann, 1, add_remedy(crew.wes, 1, :guard, "Screens"), :workable)
+    late_no = casting(crew.ann, 1, 1, :unworkable("No room"))
+    cast(crew.ann, 1, 1, :unworkable("No room"))
+    cast(crew.ann, 1, 1, :workable)
+    expect crew.ann.send(late_no) fails e and e.message.contains("from another screen")
+  })
+}
+
 test "leaders who vote at once are all counted" (_: sim.Seed) with scenarios {
   play(() => {
     crew = crew_with_hazard()
