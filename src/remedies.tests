@@ -131,6 +131,36 @@ test "nor does it if the newer vote is the one that the old screen showed" with 
   })
 }
 
+type Opinion = yes | no_room | too_heavy
+type Opinions = List<Opinion> where it.size <= 4
+
+table verdict_for(opinion: Opinion) -> Verdict {
+  :yes       => :workable
+  :no_room   => :unworkable("No room")
+  :too_heavy => :unworkable("Too heavy")
+}
+
+test "a leader's vote is the last one that they chose, however late an earlier one arrives" (
+  before: Opinions,
+  delayed: Opinion,
+  after: Opinions,
+) with scenarios {
+  play(() => {
+    crew = crew_with_hazard()
+    _ = add_remedy(crew.wes, 1, :guard, "Screens")
+    for opinion in before { cast(crew.ann, 1, 1, verdict_for(opinion)) }
+    late = casting(crew.ann, 1, 1, verdict_for(delayed))
+    for opinion in after { cast(crew.ann, 1, 1, verdict_for(opinion)) }
+    _ = crew.ann.post_call(late)
+
+    // Repeating a vote saves nothing, so it doesn't count as choosing again.
+    has_chosen_again = after.any(opinion => opinion != before.last())
+    last_choice = if has_chosen_again { after[after.size - 1] } else { delayed }
+    ballot = crew.wes.send(Server.report.of_hazard(1)).remedies[0].ballots[0]
+    expect ballot.verdict == verdict_for(last_choice)
+  })
+}
+
 test "leaders who vote at once are all counted" (_: sim.Seed) with scenarios {
   play(() => {
     crew = crew_with_hazard()
