@@ -41,7 +41,7 @@ It shows that nobody is wrongly turned away, and that what's accepted is saved a
   no letter or digit that can be seen, those words are on that step already, or the hazard has been
   reworded since they read it.
 - A leader can vote either way on any remedy for an open hazard. That's refused only if a no's
-  reason can't be seen, or they've since cast a different vote from another screen.
+  reason can't be seen, or it would change a vote that they've since cast from another screen.
 - An officer can adopt a remedy just when the first rule above allows it, and their screen had every
   proposal on its step or a stronger one.
 

@@ -72,8 +72,10 @@ pub fn State.rewordings_of(self, _viewer: Viewer, hazard_number: Int) -> List<Re
   @rewordings.all().under(hazard_number).values()
 }
 
-pub fn State.own_verdict(self, viewer: Viewer, hazard_number: Int, number: Int) -> Verdict? {
-  voting.verdict_of(@proposal(hazard_number, number), viewer.id)
+// Returns their latest verdict on a remedy, and how many votes they've cast on it.
+pub fn State.own_votes(self, viewer: Viewer, hazard_number: Int, number: Int) -> (Verdict?, Int) {
+  proposal = @proposal(hazard_number, number)
+  (voting.verdict_of(proposal, viewer.id), voting.votes_cast(proposal, viewer.id))
 }
 
 pub fn State.all_hazards(self, _viewer: Viewer) -> List<(Int, Hazard)> {

@@ -38,8 +38,8 @@ pub fn add_remedy(author: TestClient, number: Int, step: Step, text: RemedyText)
 
 pub fn casting(leader: TestClient, number: Int, remedy: Int, verdict: Verdict) -> ExportCall<()> {
   ballots = leader.send(Server.report.of_hazard(number)).remedies[remedy - 1].ballots
-  seen = Stance { hazard: number, remedy, verdict: ballots.first_where(it => it.is_mine)?.verdict }
-  Server.remedies.vote(Seen.of(seen), verdict)
+  votes_cast = ballots.first_where(it => it.is_mine)?.votes_cast else 0
+  Server.remedies.vote(Seen.of(Stance { hazard: number, remedy, votes_cast }), verdict)
 }
 
 pub fn cast(leader: TestClient, number: Int, remedy: Int, verdict: Verdict) {

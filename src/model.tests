@@ -126,8 +126,9 @@ pub fn request_for(crew: Crew, model: Model, deed: Deed) -> Request {
       :proposal(crew.olga, proposing(crew.olga, 1, step, text))
     }
     :vote(member, remedy, is_yes) => {
-      last = model.ideas.get(remedy - 1)?.votes[Int(member)]
-      stance = Stance { hazard: 1, remedy, verdict: last.map(verdict_for) }
+      shown = crew.olga.send(Server.report.of_hazard(1)).remedies.get(remedy - 1)
+      ballot = shown?.ballots.first_where(it => it.name.lower_ascii() == member.name)
+      stance = Stance { hazard: 1, remedy, votes_cast: ballot?.votes_cast else 0 }
 
       // Someone who is disabled can only try the session that they had.
       old_session = [crew.ann, crew.bo, crew.cy, crew.wes][Int(member)]

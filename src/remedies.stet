@@ -44,8 +44,9 @@ export mutation propose(
   db.propose(tx, number, step, text)
 }
 
-// A leader's vote on a remedy as they last saw it, so that an old screen can't undo a newer vote.
-pub data Stance { hazard: Int, remedy: Int, verdict: Verdict? }
+// How often a leader had voted on a remedy when they looked, so that an old screen can't undo a
+// newer vote.
+pub data Stance { hazard: Int, remedy: Int, votes_cast: Int }
 
 export mutation vote(
   user: User,
@@ -64,7 +65,7 @@ export mutation vote(
         and (old db).has_open_hazard(stance.hazard)
         and is_explained(verdict)
         and (old db).saved_proposal(stance.hazard, stance.remedy) is some(proposal)
-        and (voting.verdict_of(proposal, user.id) == stance.verdict
+        and (voting.votes_cast(proposal, user.id) == stance.votes_cast
           or voting.verdict_of(proposal, user.id) == verdict))
   }
 
@@ -74,10 +75,10 @@ export mutation vote(
   }
 
   Stance { hazard, remedy, .. } = seen.value
-  saved = db.own_verdict(viewer_for(user), hazard, remedy)
+  (saved, votes_cast) = db.own_votes(viewer_for(user), hazard, remedy)
   if saved != verdict {
     seen.check_unchanged(
-      Stance { hazard, remedy, verdict: saved },
+      Stance { hazard, remedy, votes_cast },
       message: "You've voted on this from another screen. Check your vote, and try again.",
     )
   }

@@ -7,7 +7,13 @@ import ./state { Case, State, Viewer, viewer_for }
 import ./voting { Status }
 
 // Where one leader stands on a remedy. `verdict` is none until they've voted.
-pub data Ballot { key leader_id: Text, name: Text, verdict: Verdict?, is_mine: Bool }
+pub data Ballot {
+  key leader_id: Text,
+  name: Text,
+  verdict: Verdict?,
+  votes_cast: Int,
+  is_mine: Bool,
+}
 
 // What an officer sees when they adopt a remedy. `contenders` counts the proposals on its step or a
 // stronger one. None is ever removed, so the count changes just when there's a new one to read.
@@ -148,6 +154,7 @@ fn remedy_for(db: State, viewer: Viewer, case: Case, proposal: Proposal) -> Reme
     leader_id: id,
     name: db.name_of(viewer, id),
     verdict: voting.verdict_of(proposal, id),
+    votes_cast: voting.votes_cast(proposal, id),
     is_mine: id == viewer.id,
   })
 
@@ -185,6 +192,7 @@ pub spec fn shows(remedy: Remedy, proposal: Proposal, db: State, leaders: [Text]
     and every ballot in remedy.ballots {
       ballot.name == db.saved_name(ballot.leader_id)
         and ballot.verdict == voting.verdict_of(proposal, ballot.leader_id)
+        and ballot.votes_cast == voting.votes_cast(proposal, ballot.leader_id)
     }
 }
 

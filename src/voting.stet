@@ -26,6 +26,11 @@ pub fn verdict_of(proposal: Proposal, leader_id: Str) -> Verdict? {
   proposal.votes.last_where(vote => vote.leader_id == leader_id)?.verdict
 }
 
+// No vote is erased, so this changes whenever the leader's vote does, even if it's changed back.
+pub fn votes_cast(proposal: Proposal, leader_id: Str) -> Int {
+  proposal.votes.count(vote => vote.leader_id == leader_id)
+}
+
 pub fn status_of(proposal: Proposal, leaders: [Text]) -> Status {
   claim (result is :workable) == most_approve(proposal, leaders)
   claim (result is :rejected) == most_reject(proposal, leaders)

@@ -39,8 +39,10 @@ pub view RemedyCard(remedy: Remedy, report: Report) {
 }
 
 view VoteButtons(hazard: Int, remedy: Remedy) {
-  live verdict = remedy.ballots.first_where(ballot => ballot.is_mine)?.verdict
-  live stance = calls.deciding_on(Stance { hazard, remedy: remedy.number, verdict: @verdict })
+  live mine = remedy.ballots.first_where(ballot => ballot.is_mine)
+  live verdict = @mine?.verdict
+  live votes_cast = @mine?.votes_cast else 0
+  live stance = calls.deciding_on(Stance { hazard, remedy: remedy.number, votes_cast: @votes_cast })
   var is_objecting = false
 
   action vote_no(reason: Reason) {
