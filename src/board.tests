@@ -3,6 +3,7 @@ import server/scenarios { TestClient }
 import ./hazards { hazard }
 import ./helpers { add_remedy, cast, crew_ready_to_adopt, crew_with_hazard }
 import ./main { play }
+import ./state { when_flooded }
 
 test "the board has the open hazards, worst first and then oldest" with scenarios, test_tabs {
   play(() => {
@@ -60,4 +61,12 @@ test "each person is asked for just what they can usefully do" with scenarios, t
 
 fn errands(people: [TestClient]) -> List<Text> {
   people.map(person => person.open_tab("/").texts(css(".mine .errand")).join(""))
+}
+
+test "a hazard that's flooded with proposals doesn't take the board down" {
+  owed = when_flooded([(Step.remove, ""), (Step.protection, "")], (db, viewer) => {
+    if summarize(db, viewer, 1).errand is some(:vote(count)) { count } else { 0 }
+  })
+
+  expect owed == 10_000
 }

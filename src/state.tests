@@ -1,5 +1,6 @@
 // These tests break each rule in rules.stet on purpose. The mutations never do, so nothing else
 // would notice if a rule were weakened or removed.
+import tasks
 import ./hazards { hazard }
 import ./voting { voted }
 
@@ -10,6 +11,22 @@ fn sample_site() -> State {
   site.hazards.put(1, dust())
   site.proposals.put((1, 1), voted(:guard, ""))
   site
+}
+
+// Anyone on the crew can propose without limit, and nothing is deleted. So this runs `query` for a
+// leader on a hazard with 10,000 proposals, which take their steps and votes from `samples` in turn.
+// It fails if the work grows faster than they do. A test counts that the same on any machine.
+pub fn when_flooded(samples: [(Step, Str)], query: concurrent fn(State, Viewer) -> Int fails calls.CallError) -> Int {
+  var site = sample_site()
+  for id in ["a", "b", "c", "max", "olga", "wes"] { site.names.put(id, "Someone") }
+  for number in 1..=10_000 {
+    (step, votes) = samples[number % samples.size]
+    site.proposals.put((1, number), voted(step, votes, number: number))
+  }
+
+  tasks.isolated(limits: tasks.Limits { cpu: :total(100ms) }, () => {
+    query(site, Viewer { id: "a", role: :leader })
+  })
 }
 
 fn dust() -> Hazard {
