@@ -3,7 +3,7 @@ import server/scenarios { TestClient }
 import ./hazards { hazard }
 import ./helpers { add_remedy, cast, crew_ready_to_adopt, crew_with_hazard }
 import ./main { play }
-import ./state { when_flooded }
+import ./state { each_sample, when_flooded }
 
 test "the board has the open hazards, worst first and then oldest" with scenarios, test_tabs {
   play(() => {
@@ -69,4 +69,12 @@ test "a hazard that's flooded with proposals doesn't take the board down" {
   })
 
   expect owed == 10_000
+}
+
+test "a card's work grows only with the proposals, whatever their steps and votes" {
+  steps = when_flooded([each_sample(), each_sample()], (db, viewer) => {
+    summarize(db, viewer, 1).steps.size
+  })
+
+  expect steps == 5
 }

@@ -114,13 +114,17 @@ export query of_hazard(user: User, db: State, number: Int) -> Report {
     details: case.hazard.details,
     officer: db.name_of(viewer, case.hazard.officer_id),
     posted_at: case.hazard.posted_at,
-    remedies: case.proposals.map(proposal => remedy_for(db, viewer, case, proposal)),
+    remedies: remedies_of(db, viewer, case),
     front_runner: front_runner(db, viewer, case),
     stage: stage_of(db, viewer, case),
     may_vote: is_open and db.may_vote(viewer),
     may_adopt: is_open and viewer.may(:adopt),
     may_change: is_open and viewer.may(:post) and case.proposals.is_empty(),
   }
+}
+
+fn remedies_of(db: State, viewer: Viewer, case: Case) -> List<Remedy> {
+  case.proposals.map(proposal => remedy_for(db, viewer, case, proposal))
 }
 
 pub fn front_runner(db: State, viewer: Viewer, case: Case) -> Remedy? {

@@ -5,6 +5,7 @@ import ./account { signed_in }
 import ./helpers { add_remedy, cast, crew_ready_to_adopt, crew_with_hazard, is_open }
 import ./main { play }
 import ./people { invited, seen_account }
+import ./state { each_sample, when_flooded }
 
 // The front-runner's words, what it's waiting for, and its count, once the page has caught up.
 fn standing(tab: BrowserTab) -> List<Text> {
@@ -134,4 +135,12 @@ test "a worker whose proposal comes too late is told, and keeps their words"
     expect tab.is_visible("A remedy has been adopted, so this hazard is closed.")
     expect tab.value("What should we do?") == "Screens"
   })
+}
+
+test "a report's work grows only with the proposals, whatever their steps and votes" {
+  shown = when_flooded([each_sample(), each_sample()], (db, viewer) => {
+    remedies_of(db, viewer, db.case(viewer, 1)).size
+  })
+
+  expect shown == 10_000
 }

@@ -13,10 +13,16 @@ fn sample_site() -> State {
   site
 }
 
+// A step, and votes that leave a remedy undecided, workable or rejected.
+pub fn each_sample() -> (Step, Str) { (each(Step.remove, :protection), each("", "b+ c+", "b- c-")) }
+
 // Anyone on the crew can propose without limit, and nothing is deleted. So this runs `query` for a
-// leader on a hazard with 10,000 proposals, which take their steps and votes from `samples` in turn.
-// It fails if the work grows faster than they do. A test counts that the same on any machine.
-pub fn when_flooded(samples: [(Step, Str)], query: concurrent fn(State, Viewer) -> Int fails calls.CallError) -> Int {
+// leader on a hazard with 10,000 proposals, which take their steps and votes from `samples` in
+// turn. It fails if the work grows faster than they do. A test counts that the same on any machine.
+pub fn when_flooded(
+  samples: [(Step, Str)],
+  query: concurrent fn(State, Viewer) -> Int fails calls.CallError,
+) -> Int {
   var site = sample_site()
   for id in ["a", "b", "c", "max", "olga", "wes"] { site.names.put(id, "Someone") }
   for number in 1..=10_000 {
