@@ -2,7 +2,7 @@
 import server/backend { User }
 import ../share/ladder { Step }
 import ../share/roles
-import ./records { Details, Proposal }
+import ./records { Details }
 import ./report { Remedy }
 import ./state { Case, State, Viewer, viewer_for }
 import ./voting
@@ -57,7 +57,7 @@ fn summarize(db: State, viewer: Viewer, number: Int) -> OpenHazard {
 
   case = db.case(viewer, number)
   front_runner = report.front_runner(db, viewer, case)
-  votes_owed = case.proposals.count(proposal => needs_vote_from(viewer.id, proposal, case))
+  votes_owed = votes_owed_by(viewer.id, case)
   errand: Errand? = if viewer.may(:adopt) and front_runner?.status is some(:workable) {
     :adopt
   } else if db.may_vote(viewer) and votes_owed > 0 {
@@ -77,15 +77,15 @@ fn summarize(db: State, viewer: Viewer, number: Int) -> OpenHazard {
 }
 
 // A leader isn't chased about a remedy that's decided, or that a workable one has outranked.
-fn needs_vote_from(leader_id: Str, proposal: Proposal, case: Case) -> Bool {
-  is_outranked = case.proposals.any(other => {
-    other.step.is_stronger_than(proposal.step)
-      and voting.status_of(other, case.leaders) is :workable
+fn votes_owed_by(leader_id: Str, case: Case) -> Int {
+  workable = case.proposals.filter(it => voting.status_of(it, case.leaders) is :workable)
+  best_step = workable.min_by(it => it.step.rung)?.step
+  case.proposals.count(proposal => {
+    is_outranked = best_step is some(step) and step.is_stronger_than(proposal.step)
+    voting.verdict_of(proposal, leader_id) is none
+      and voting.status_of(proposal, case.leaders) is :voting
+      and not is_outranked
   })
-
-  voting.verdict_of(proposal, leader_id) is none
-    and voting.status_of(proposal, case.leaders) is :voting
-    and not is_outranked
 }
 
 fn state_of(step: Step, case: Case) -> StepState {

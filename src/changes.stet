@@ -143,6 +143,8 @@ pub fn State.adopt(edit self, tx: Tx, hazard_number: Int, number: Int, instructi
     @hazards.row(hazard_number)?.outcome is some(:adopted(made)) and made.remedy == number
   }
 
+  claim identical(@proposals, old @proposals)
+
   permit(tx.role, :adopt)
   var hazard = @open_hazard(hazard_number)
   leaders = @leader_ids()
@@ -162,7 +164,7 @@ pub fn State.adopt(edit self, tx: Tx, hazard_number: Int, number: Int, instructi
 fn check_adoptable(chosen: Proposal, proposals: [Proposal], leaders: [Text]) {
   claim succeeds == voting.is_adoptable(chosen, proposals, leaders)
 
-  if proposals.first_where(it => voting.blocks(it, chosen, leaders)) is some(stronger) {
+  if proposals.first_where(it => voting.blocks(it, chosen.step, leaders)) is some(stronger) {
     fail calls.invalid(
       "A stronger remedy is still standing: “{stronger.text}”. A majority of the crew leaders has to reject it first."
     )

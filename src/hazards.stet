@@ -65,7 +65,7 @@ export mutation adopt(
   // This comes second so that a blocked officer is told which remedy is in the way. If it fails,
   // the adoption isn't saved.
   seen.check_unchanged(
-    report.choice_of(db.case(viewer_for(user), hazard), remedy),
+    report.choice_of(db, viewer_for(user), hazard, remedy),
     message: "Another remedy has been proposed since you looked. Read it, and then decide.",
   )
 }

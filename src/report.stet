@@ -123,8 +123,27 @@ export query of_hazard(user: User, db: State, number: Int) -> Report {
   }
 }
 
+// What a remedy is up against, which depends only on its step.
+data Rivals { blockers: Int, contenders: Int }
+
+fn rivals_on(step: Step, case: Case) -> Rivals {
+  Rivals {
+    blockers: case.proposals.count(other => voting.blocks(other, step, case.leaders)),
+    contenders: contenders_on(step, case),
+  }
+}
+
+fn contenders_on(step: Step, case: Case) -> Int {
+  case.proposals.count(other => not step.is_stronger_than(other.step))
+}
+
+// The rivals are counted once for each step, since a hazard may have any number of proposals.
 fn remedies_of(db: State, viewer: Viewer, case: Case) -> List<Remedy> {
-  case.proposals.map(proposal => remedy_for(db, viewer, case, proposal))
+  claim result
+    == case.proposals.map(it => remedy_for(db, viewer, case, it, rivals_on(it.step, case)))
+
+  rivals = Step.all.map(step => rivals_on(step, case))
+  case.proposals.map(proposal => remedy_for(db, viewer, case, proposal, rivals[Int(proposal.step)]))
 }
 
 pub fn front_runner(db: State, viewer: Viewer, case: Case) -> Remedy? {
@@ -134,24 +153,28 @@ pub fn front_runner(db: State, viewer: Viewer, case: Case) -> Remedy? {
     result is none
   }
 
-  remedy_for(db, viewer, case, try voting.front_runner(case.proposals, case.leaders))
+  proposal = try voting.front_runner(case.proposals, case.leaders)
+  remedy_for(db, viewer, case, proposal, rivals_on(proposal.step, case))
 }
 
 fn stage_of(db: State, viewer: Viewer, case: Case) -> Stage {
   match case.hazard.outcome {
     :open => :open
-    :adopted(decision) => :adopted(Adoption {
-      remedy: remedy_for(db, viewer, case, case.proposal(decision.remedy)),
-      instructions: decision.instructions,
-      officer: db.name_of(viewer, decision.officer_id),
-      made_at: decision.made_at,
-    })
+    :adopted(decision) => {
+      chosen = case.proposal(decision.remedy)
+      :adopted(Adoption {
+        remedy: remedy_for(db, viewer, case, chosen, rivals_on(chosen.step, case)),
+        instructions: decision.instructions,
+        officer: db.name_of(viewer, decision.officer_id),
+        made_at: decision.made_at,
+      })
+    }
     :withdrawn(withdrawal) =>
       :withdrawn(withdrawal.explanation, db.name_of(viewer, withdrawal.officer_id))
   }
 }
 
-fn remedy_for(db: State, viewer: Viewer, case: Case, proposal: Proposal) -> Remedy {
+fn remedy_for(db: State, viewer: Viewer, case: Case, proposal: Proposal, rivals: Rivals) -> Remedy {
   claim shows(result, proposal, db, case.leaders)
 
   ballots = case.leaders.map(id => Ballot {
@@ -171,15 +194,22 @@ fn remedy_for(db: State, viewer: Viewer, case: Case, proposal: Proposal) -> Reme
     status: voting.status_of(proposal, case.leaders),
     ballots: ballots.sorted_by(ballot => ballot.name.lower_ascii()),
     majority: voting.majority_of(case.leaders.size),
-    blockers: case.proposals.count(other => voting.blocks(other, proposal, case.leaders)),
-    choice: choice_of(case, proposal.number),
+    blockers: rivals.blockers,
+    choice: Choice { hazard: case.number, remedy: proposal.number, contenders: rivals.contenders },
   }
 }
 
-pub fn choice_of(case: Case, remedy: Int) -> Choice {
-  chosen = case.proposal(remedy)
-  contenders = case.proposals.count(other => not chosen.step.is_stronger_than(other.step))
-  Choice { hazard: case.number, remedy, contenders }
+pub fn choice_of(db: State, viewer: Viewer, hazard: Int, remedy: Int) -> Choice {
+  claim succeeds == (db.saved_hazard(hazard) is not none)
+  claim if succeeds and db.is_valid() {
+    result.hazard == hazard
+      and result.remedy == remedy
+      and result.contenders == db.contenders(hazard, remedy)
+  }
+
+  case = db.case(viewer, hazard)
+  contenders = contenders_on(case.proposal(remedy).step, case)
+  Choice { hazard, remedy, contenders }
 }
 
 // ## What a true report says

@@ -1,6 +1,7 @@
 // How votes are counted, and when a remedy can be adopted. `leaders` is always the ids of everyone
 // who has a vote, and `proposals` is all of one hazard's.
 import unicode
+import ../share/ladder { Step }
 import ./records { Proposal, Verdict }
 
 // A remedy is `tied` when everyone has voted and neither side has a majority.
@@ -49,15 +50,16 @@ pub fn status_of(proposal: Proposal, leaders: [Text]) -> Status {
   if yes > 0 and yes + no == leaders.size { :tied } else { :voting }
 }
 
-// Whether `other` has to be rejected before `chosen` can be adopted, and hasn't been.
-pub fn blocks(other: Proposal, chosen: Proposal, leaders: [Text]) -> Bool {
-  other.step.is_stronger_than(chosen.step) and status_of(other, leaders) is not :rejected
+// Whether `other` has to be rejected before a remedy on this step can be adopted, and hasn't been.
+pub fn blocks(other: Proposal, step: Step, leaders: [Text]) -> Bool {
+  other.step.is_stronger_than(step) and status_of(other, leaders) is not :rejected
 }
 
 pub fn is_adoptable(chosen: Proposal, proposals: [Proposal], leaders: [Text]) -> Bool {
   claim result == brief_allows(chosen, proposals, leaders)
 
-  status_of(chosen, leaders) is :workable and not proposals.any(it => blocks(it, chosen, leaders))
+  status_of(chosen, leaders) is :workable
+    and not proposals.any(it => blocks(it, chosen.step, leaders))
 }
 
 // The strongest remedy that's still standing. On one step, a workable remedy goes ahead of the
