@@ -6,6 +6,7 @@ import server/scenarios { wait }
 import ./account { joined, signed_in }
 import ./helpers { add_remedy, cast, casting, crew_with_hazard, proposing }
 import ./main { play }
+import ./records { RemedyText }
 import ./report
 
 test "a worker's remedies go on their steps, and others see them come" with scenarios, test_tabs {
@@ -43,6 +44,24 @@ test "the same remedy can't be proposed twice on a step" with scenarios, test_ta
     tab.type("Step", "substitute")
     tab.click("Post remedy")
     expect tab.count(css(".remedy")) == 2
+  })
+}
+
+test "a rejected remedy can't come back with other spaces or another spelling of an accent"
+    with scenarios {
+  play(() => {
+    crew = crew_with_hazard()
+    crew.reject(add_remedy(crew.wes, 1, :guard, "Screen the caf\u{e9}"))
+    again = each<RemedyText>(
+      "Screen the caf\u{e9}\u{a0}",
+      "Screen  the caf\u{e9}",
+      "Screen\nthe\u{a0}caf\u{e9}",
+      "SCREEN THE CAFE\u{301}",
+    )
+
+    expect add_remedy(crew.wes, 1, :guard, again) fails e
+      and e.message == "That has already been proposed on this step."
+    expect add_remedy(crew.wes, 1, :guard, each("Screen the cafe", "Screen thecaf\u{e9}")) == 2
   })
 }
 
