@@ -64,7 +64,7 @@ Each account has one role.
   any. Among several there, a workable one comes first, and then the earliest. The officer may adopt
   any workable one on that step.
 - A name, a title, a place, a remedy or a reason needs at least one letter or digit that can be seen.
-- The same words can't be proposed twice on one step of a hazard.
+- The same words can't be proposed twice on one step of a hazard, whatever their capitals or spacing.
 - Hazards are numbered from 1. Until one has a proposal, any officer may reword it, or withdraw it
   with a reason. A reworded one names both its poster and who last reworded it, and a withdrawn one
   stays on record.

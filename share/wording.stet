@@ -20,3 +20,6 @@ pub fn is_legible(text: Str) -> Bool {
 
 expect is_legible(each("No room", "太重", "3", "\u{3164}좁다"))
 expect not is_legible(each("", "-", "\u{200e}", "\u{115f}\u{1160}", "\u{3164}", "\u{ffa0} ."))
+
+// Two texts have the same key if they differ only in capitals, spacing or how an accent was typed.
+pub fn wording_key(text: Str) -> Text { unicode.name_key(unicode.words(text).join(" ")) }

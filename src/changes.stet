@@ -93,7 +93,8 @@ pub fn State.propose(edit self, tx: Tx, hazard_number: Int, step: Step, text: Re
   _ = @open_hazard(hazard_number)
   check_legible(text, "text")
   earlier = @proposals_for(hazard_number)
-  if earlier.any(it => it.step == step and unicode.equals_no_case(it.text.trim(), text.trim())) {
+  words = wording_key(text)
+  if earlier.any(it => it.step == step and wording_key(it.text) == words) {
     fail calls.invalid("That has already been proposed on this step.", field: "text")
   }
 

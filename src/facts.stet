@@ -54,7 +54,7 @@ pub spec fn State.has_idea(self, hazard_number: Int, step: Step, text: Str) -> B
   any number: Int {
     @proposals.row((hazard_number, number)) is some(saved)
       and saved.step == step
-      and unicode.equals_no_case(saved.text.trim(), text.trim())
+      and wording_key(saved.text) == wording_key(text)
   }
 }
 

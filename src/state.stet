@@ -4,14 +4,13 @@
 part access, changes, facts, rules
 
 import calls
-import unicode
 import server/backend { Staff, User }
 import server/members { Member, Members }
 import server/saved_state { Tx }
 import server/store
 import ../share/ladder { Step }
 import ../share/roles { Role }
-import ../share/wording { is_legible }
+import ../share/wording { is_legible, wording_key }
 import ./records {
   Decision, Description, Details, Explanation, Hazard, LeaderChange, NewName, Proposal, RemedyText,
   Rewording, UserName, Verdict, Vote, Withdrawal,
