@@ -31,7 +31,7 @@ pub view AdoptButton(remedy: Remedy, remedies: [Remedy]) {
 fn is_adoptable(remedy: Remedy) -> Bool { remedy.status is :workable and remedy.blockers == 0 }
 
 view AdoptDialog(remedy: Remedy, remedies: [Remedy], choice: Seen<Choice>, on.close) {
-  <dialog.Dialog class="review" aria-label="Adopt this remedy?" on.close={on.close()}>
+  <dialog.AlertDialog class="review" aria-label="Adopt this remedy?" on.close={on.close()}>
     <form key={remedy.number} on.submit={await Server.hazards.adopt(choice, form)}>
       <hgroup><h2>"Adopt this remedy?"</h2><p class="typed">{remedy.text}</p></hgroup>
       <PassedOver
@@ -58,7 +58,7 @@ view AdoptDialog(remedy: Remedy, remedies: [Remedy], choice: Seen<Choice>, on.cl
         <button class="primary" disabled={not is_adoptable(remedy)}>"Adopt"</button>
       </footer>
     </form>
-  </dialog.Dialog>
+  </dialog.AlertDialog>
 }
 
 pub view DecisionRecord(adoption: Adoption, remedies: [Remedy]) {

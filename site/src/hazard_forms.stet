@@ -64,7 +64,7 @@ pub view HazardButtons(report: Report) {
 view RewordDialog(report: Report, on.close) {
   var draft = Draft.of(report.details)
 
-  <dialog.Dialog aria-label="Reword this hazard" on.close={on.close()}>
+  <dialog.AlertDialog aria-label="Reword this hazard" on.close={on.close()}>
     <form
       edits={edit @draft}
       key={report.number}
@@ -80,11 +80,11 @@ view RewordDialog(report: Report, on.close) {
         <button class="primary">"Save"</button>
       </footer>
     </form>
-  </dialog.Dialog>
+  </dialog.AlertDialog>
 }
 
 view WithdrawDialog(subject: calls.Seen<Subject>, on.close) {
-  <dialog.Dialog aria-label="Withdraw this hazard?" on.close={on.close()}>
+  <dialog.AlertDialog aria-label="Withdraw this hazard?" on.close={on.close()}>
     <form
       on.submit={
         await Server.hazards.withdraw(subject, form)
@@ -101,7 +101,7 @@ view WithdrawDialog(subject: calls.Seen<Subject>, on.close) {
         <button class="danger">"Withdraw hazard"</button>
       </footer>
     </form>
-  </dialog.Dialog>
+  </dialog.AlertDialog>
 }
 
 view HazardFields(edit details: Draft<Details>) {

@@ -38,7 +38,6 @@ view Rung(step: Step, report: Report, on.propose) {
   </li>
 }
 
-// A stray tap outside an AlertDialog doesn't close it, and so can't lose what was typed.
 view ProposalDialog(step: Step, subject: Seen<Subject>, on.close) {
   <dialog.AlertDialog aria-label="Propose a remedy" on.close={on.close()}>
     <form

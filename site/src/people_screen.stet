@@ -123,7 +123,7 @@ fn is_agreed(person: Person, touches_leaders: Bool = false) -> Bool {
 }
 
 view InviteDialog(on.close) {
-  <dialog.Dialog aria-label="Invite someone" on.close={on.close()}>
+  <dialog.AlertDialog aria-label="Invite someone" on.close={on.close()}>
     <form
       on.submit={
         await Server.people.invite(form)
@@ -148,7 +148,7 @@ view InviteDialog(on.close) {
         <button class="primary">"Invite"</button>
       </footer>
     </form>
-  </dialog.Dialog>
+  </dialog.AlertDialog>
 }
 
 // Tells a manager what the site is waiting on them for.
