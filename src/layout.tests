@@ -1,10 +1,11 @@
 // What has to hold of every screen.
-import test_tabs { css }
+import test_tabs { browser_only, css }
 import server/scenarios
 import ./account { signed_in }
 import ./hazards { hazard }
-import ./helpers { crew_ready_to_adopt }
+import ./helpers { add_remedy, cast, crew_ready_to_adopt }
 import ./main { play }
+import ./people { invited }
 
 // A test's tab can't tap outside a dialog, so this asks for the kind that ignores such a tap.
 test "a stray tap can't close a dialog, and lose what was typed in it" with scenarios, test_tabs {
@@ -22,5 +23,24 @@ test "a stray tap can't close a dialog, and lose what was typed in it" with scen
     tab = person.open_tab(address)
     tab.click(button)
     expect tab.attribute(css("dialog"), "role") == "alertdialog"
+  })
+}
+
+test "a name with no spaces doesn't push a phone's screen sideways" with scenarios, test_tabs {
+  browser_only()
+  play(() => {
+    (crew, name) = (crew_ready_to_adopt(), "Di {"n".repeat(90)}")
+    (di, _) = invited(name, :leader)
+    _ = add_remedy(di, 1, :protection, "Hoods")
+    cast(di, 1, add_remedy(di, 1, :guard, "Screens"), :workable)
+    (omar, _) = invited("Omar {"r".repeat(90)}", :officer)
+    _ = omar.send(Server.hazards.post(hazard("Noise")))
+
+    tab = signed_in("admin").open_tab("/")
+    tab.resize(390, 800)
+    for address in ["/", "/hazards/1", "/hazards/2", "/leaders", "/people"] {
+      tab.visit(address)
+      expect (address, tab.overflows_horizontally(css("html"))) == (address, false)
+    }
   })
 }
