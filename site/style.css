@@ -38,6 +38,10 @@ fieldset[name=code] { display: contents }
 .step-procedure { --step: light-dark(#a3560a, #f5ad5c) }
 .step-protection { --step: light-dark(#b8322a, #ff948a) }
 
+/* A name may be one long word, and may be in any sentence. */
+main { overflow-wrap: anywhere }
+main :is(table, button, .button, .badge) { overflow-wrap: normal }
+
 /* What people have typed keeps its line breaks, and a long word can't widen the page. */
 .typed { white-space: pre-line; overflow-wrap: anywhere }
 
