@@ -45,16 +45,18 @@ It shows that nobody is wrongly turned away, and that what's accepted is saved a
 - An officer can adopt a remedy just when the first rule above allows it, and their screen had every
   proposal on its step or a stronger one.
 
-It shows these of what the server sends to the page.
+It shows these of what the server sends to the page. Nobody on the crew is refused any of it.
 
 - A hazard's report has every proposal and no other, each with the latest vote and reason of every
   leader who counts, or a gap if they haven't voted. Once a remedy is adopted, those are the leaders
   of that day, and each stronger proposal is shown as rejected for good.
+- Each remedy in it carries its own number for the Adopt button to send, and marks just the reader's
+  ballot as theirs. A decision has the instructions that the officer gave.
 - The strongest remedy standing isn't rejected, and all on stronger steps are. It's workable, and so
   "Ready for the safety officer to adopt", just when some remedy can be adopted, and then it can be.
 - The board has just the open hazards, and asks an officer to adopt just when the votes allow it.
-- A hazard's history has every vote and rewording. The roster has just the listed leaders, and every
-  change.
+- A hazard's history has every vote and rewording. The roster has just the listed leaders, the
+  size of their majority, and every change.
 - Someone who is waiting to be let in is refused each request about the site, in words that don't
   depend on what's saved. That covers the requests that are listed in src/privacy.stet.
 

@@ -24,6 +24,7 @@ pub check Viewer { pub readonly id: Text, role: Role }
 
 pub fn viewer_for(user: User) -> Viewer {
   claim succeeds == (roles.with_rank(user.role) != :waiting)
+  claim if succeeds { result.id == user.id }
 
   permit(user.role, :see)
   Viewer { id: user.id, role: roles.with_rank(user.role) }

@@ -26,6 +26,8 @@ pub data Board { hazards: List<OpenHazard>, may_post: Bool, may_manage: Bool }
 
 // The worst risks come first, and among those the ones that have waited longest.
 export query open_hazards(user: User, db: State) -> Board {
+  claim succeeds == (roles.with_rank(user.role) != :waiting)
+
   // No open hazard is left off, and no closed one is listed.
   claim if succeeds {
     every number: Int {

@@ -1,5 +1,6 @@
 // Everything that has happened to a hazard, including the votes that no longer count.
 import server/backend { User }
+import ../share/roles
 import ./records { Details, Proposal, Verdict }
 import ./state { Case, State, Viewer, viewer_for }
 
@@ -16,6 +17,8 @@ pub data Entry { person: Text, deed: Deed, done_at: Moment }
 
 // The oldest comes first.
 export query of_hazard(user: User, db: State, number: Int) -> List<Entry> {
+  claim succeeds == (roles.with_rank(user.role) != :waiting and db.saved_hazard(number) is not none)
+
   // No vote is left out, even one that was changed later, or whose leader has gone.
   claim if succeeds {
     every key: Int {

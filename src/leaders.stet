@@ -1,5 +1,6 @@
 // Who has a vote, and how that has changed.
 import server/backend { User }
+import ../share/roles
 import ./state { State, viewer_for }
 import ./voting
 
@@ -10,6 +11,9 @@ pub data Appointment { name: Text, is_leader: Bool, manager: Text, made_at: Mome
 pub data Roster { leaders: List<Leader>, majority: Int, changes: List<Appointment> }
 
 export query roster(user: User, db: State) -> Roster {
+  claim succeeds == (roles.with_rank(user.role) != :waiting)
+  claim if succeeds { result.majority == db.saved_leaders().size / 2 + 1 }
+
   // The crew is shown the same list that a majority is counted in, and all of its changes.
   claim if succeeds {
     every id: Text { db.has_leader(id) == result.leaders.any(it => it.id == id) }

@@ -89,6 +89,21 @@ export query of_hazard(user: User, db: State, number: Int) -> Report {
         == (db.has_open_hazard(number) and roles.with_rank(user.role) is :officer)
   }
 
+  // A remedy's buttons send what an adoption or a vote expects, and for that remedy alone.
+  claim if succeeds and db.is_valid() {
+    every remedy in result.remedies {
+      remedy.choice.hazard == number
+        and remedy.choice.remedy == remedy.number
+        and remedy.choice.contenders == db.contenders(number, remedy.number)
+    }
+  }
+
+  claim if succeeds {
+    every remedy in result.remedies {
+      every ballot in remedy.ballots { ballot.is_mine == (ballot.leader_id == user.id) }
+    }
+  }
+
   // A decision names its remedy and its officer, and all that it passed over is shown as rejected.
   claim if succeeds and db.is_valid() {
     match db.saved_hazard(number)?.outcome {
@@ -96,6 +111,7 @@ export query of_hazard(user: User, db: State, number: Int) -> Report {
         and adoption.remedy.number == decision.remedy
         and result.remedies.has(adoption.remedy)
         and adoption.officer == db.saved_name(decision.officer_id)
+        and adoption.instructions == decision.instructions
         and adoption.remedy.status is :workable
         and every other in result.remedies {
           if other.step.is_stronger_than(adoption.remedy.step) { other.status is :rejected }
@@ -109,6 +125,19 @@ export query of_hazard(user: User, db: State, number: Int) -> Report {
   viewer = viewer_for(user)
   case = db.case(viewer, number)
   is_open = case.hazard.outcome is :open
+  prove if db.is_valid() {
+    every proposal in case.proposals {
+      (voting.most_approve(proposal, case.leaders) and rivals_on(proposal.step, case).blockers == 0)
+        == db.votes_allow(number, proposal.number, case.leaders)
+    }
+  }
+
+  prove if db.is_valid() {
+    every proposal in case.proposals {
+      contenders_on(proposal.step, case) == db.contenders(number, proposal.number)
+    }
+  }
+
   Report {
     number,
     details: case.hazard.details,
@@ -148,7 +177,9 @@ fn remedies_of(db: State, viewer: Viewer, case: Case) -> List<Remedy> {
 
 pub fn front_runner(db: State, viewer: Viewer, case: Case) -> Remedy? {
   claim if voting.front_runner(case.proposals, case.leaders) is some(best) {
-    result is some(remedy) and shows(remedy, best, db, case.leaders)
+    result is some(remedy)
+      and shows(remedy, best, db, case.leaders)
+      and remedies_of(db, viewer, case).has(remedy)
   } else {
     result is none
   }
@@ -176,6 +207,7 @@ fn stage_of(db: State, viewer: Viewer, case: Case) -> Stage {
 
 fn remedy_for(db: State, viewer: Viewer, case: Case, proposal: Proposal, rivals: Rivals) -> Remedy {
   claim shows(result, proposal, db, case.leaders)
+  claim every ballot in result.ballots { ballot.is_mine == (ballot.leader_id == viewer.id) }
 
   ballots = case.leaders.map(id => Ballot {
     leader_id: id,
