@@ -59,7 +59,8 @@ fn closing(db: State, viewer: Viewer, case: Case) -> Entry? {
     :withdrawn(withdrawal) => (withdrawal.officer_id, Deed.withdrew)
   }
 
-  Entry { person: db.name_of(viewer, officer_id), deed, done_at: try case.hazard.closed_at() }
+  done_at = case.hazard.closed_at() else panic("it isn't open")
+  Entry { person: db.name_of(viewer, officer_id), deed, done_at }
 }
 
 fn rewordings(db: State, viewer: Viewer, number: Int) -> List<Entry> {

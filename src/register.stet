@@ -39,6 +39,6 @@ fn summarize(db: State, viewer: Viewer, number: Int, hazard: Hazard) -> ClosedHa
     place: details.place,
     step,
     outcome,
-    closed_at: try hazard.closed_at(),
+    closed_at: hazard.closed_at() else panic("it isn't open"),
   }
 }
