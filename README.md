@@ -31,8 +31,8 @@ NOTES.md says who may do what, and lists the rules.
 - A closed hazard, its proposals and its votes never change, and nor does anyone's name.
 - Only a site manager changes the list of leaders. Each change goes on record once, in their name,
   and nothing else does.
-- Every no has a reason with a letter or a digit that can be seen, and so has each name, title, place,
-  remedy and withdrawal.
+- Every no has a reason with a letter or a digit that can be seen, and so has each name, title,
+  place, remedy and withdrawal.
 - Everything on record has the time at which it was saved, by the server's clock.
 
 It shows that nobody is wrongly turned away, and that what's accepted is saved as it was sent.
@@ -85,6 +85,11 @@ It shows these of what the server sends to the page. Nobody on the crew is refus
 - Visitors learn nothing of the site, and only managers see email addresses. The compiler also stops
   a query outside src/people.stet from reading the accounts.
 - An officer can post, reword and withdraw, and a manager's changes to an account take effect.
+- A manager's change is only made to an account as they saw it, and a late vote never undoes a newer
+  one. The proof about votes says when one is refused, by a count that it shares with the code.
+- Which characters can be seen, and which words count as the same. The proofs use the code's own
+  tests of those, in share/wording.stet.
+- The work for a hazard's card and report grows only in step with its proposals, up to 10,000.
 - The order of each list. Among equal remedies the first in the list is proved to lead, but it's
   only tested that that's the earliest.
 - The register, the rest of the history, and the board's small ladder and requests for votes.
@@ -96,6 +101,7 @@ It shows these of what the server sends to the page. Nobody on the crew is refus
   judges most of those races, and generated runs of proposals, votes and changes of leader.
 
 Run the tests with `stet test`. With `--scripts`, it also opens the built server's page in Chromium.
+One test of the layout only runs with `stet test --browser src/layout.tests`.
 
 ## Reading the code
 
