@@ -2,37 +2,7 @@
 
 ## Open questions about the spec
 
-1. **Who checks that a remedy is on the right step?** Today nobody does. Its author picks the step,
-   and the leaders are only asked whether it's workable. So while "Screens" stands under Guard it,
-   anyone, even the officer, can propose "Masks" under Remove it. If the leaders find masks
-   workable, they can be adopted with no reason given against screens, and the decision says that
-   nothing stronger was passed over. The leaders' one defense is to vote no. A yes could also have
-   to confirm the step, or the officer could be barred from proposing, as the brief only names
-   workers.
-2. **Should one person's proposals be limited?** They aren't, since turning a stronger proposal away
-   would let a weaker remedy through. So one worker can hold up an adoption for ever, by proposing
-   faster than the leaders reject. A script can add thousands a minute, which makes that hazard's
-   screen too large to use. A manager can disable them, but their proposals stay and still block.
-   The alternative is a limit on each person's undecided proposals for a hazard.
-3. **Does a stronger step that nobody proposed anything for block an adoption?** The brief's first
-   line says that stronger remedies must be ruled out, but its rule speaks only of proposals. We
-   follow the rule, so an empty step doesn't block, and nothing makes the officer wait for the crew
-   to propose. The officer is warned of it before adopting, and the decision says "Nothing was
-   proposed" for that step.
-4. **A majority of whom?** We take more than half of all the site's crew leaders at that moment, and
-   not of those who have voted. So a tie neither approves nor rejects, and blocks the weaker steps
-   until a leader changes their vote. An invited leader counts even if they never accept.
-5. **Who chooses the crew leaders?** The brief doesn't say. An officer who could choose them could
-   get round any vote, so that job is a site manager's, whose account can't vote or adopt. A manager
-   can still decide any hazard: they can disable all the leaders but one, or invite their own other
-   addresses as leaders and as an officer. Each change of leaders is on record for the whole crew,
-   but a change of officer isn't. The alternative is to fix a hazard's leaders when it's posted.
-6. **May an author take back or reword their proposal?** The brief only says that the officer can't
-   delete one. We let nobody do so, since an author could be leaned on. The leaders reject a mistake.
-7. **What if the officer posts the same hazard again, to escape a stronger proposal?** The app can't
-   tell that two hazards are the same. The first stays open, with its proposals, for all to see, and
-   the second still needs the leaders' votes. But its decision says "Nothing was proposed" for a
-   step that has a proposal on the first.
+There are none.
 
 ## Rules that must always hold
 
@@ -49,6 +19,9 @@ Each account has one role.
 - A remedy is adopted only if more than half of the crew leaders find it workable.
 - A remedy is adopted only if more than half of the crew leaders have rejected each proposal on a
   stronger step, even one that was saved a moment earlier.
+- No remedy is adopted without reasons against every stronger step, from the leaders or else from
+  the officer. Decisions from before this rule have none from the officer.
+- After a Wrong step vote, the remedy's words are on the step that was named.
 - Nobody can delete or change a proposal. A hazard that has one can't be withdrawn or reworded.
 - On an open hazard, a new proposal from the crew or a leader's vote is always accepted, unless it
   was made from a screen that's out of date.
@@ -57,7 +30,8 @@ Each account has one role.
 - Every no has a reason.
 - Only crew leaders vote, each in their own name, and each counts once. No vote is ever erased.
 - Only a safety officer posts a hazard or adopts a remedy.
-- A decision is final. Its hazard, proposals, votes and list of leaders never change afterward.
+- A decision is final. Its hazard, proposals, votes, officer's reasons and list of leaders never
+  change afterward.
 - The crew leaders are just the accounts that have that role and aren't disabled.
 - Only a site manager changes who the crew leaders are. Each change is on record once, and that
   record has nothing else.
@@ -71,6 +45,20 @@ Each account has one role.
 - One server is one building site.
 - Votes aren't secret. A leader may vote on their own proposal, and may change a vote until a remedy
   is adopted. Their latest vote counts, and the earlier ones stay in the hazard's history.
+- A yes means both that the remedy is workable and that it belongs on its step.
+- A Wrong step vote names one of the other four steps, and counts as a no whose reason is "Belongs
+  under" that step. The proposal stays where it is. The vote also proposes the same words on the
+  named step, in the leader's name and with no votes, unless they're there already, even as a
+  rejected remedy. Both are saved, or neither. The copy stays if the vote is changed.
+- To adopt, the officer gives a reason for each stronger step that has no proposal, or where every
+  proposal has a Wrong step as the latest vote of some leader who counts. That goes by what's saved
+  at that moment. A reason has the same limits as a no's, and never stands in for the leaders'
+  rejection of a proposal. One for any other step is dropped, whatever it says.
+- The form for adopting, and the decision, list each change of leaders that was saved while the
+  hazard was open, in the order that they were saved. A change of officer isn't recorded.
+- Anyone on the crew, including an officer, may propose any number of remedies.
+- A majority is more than half of all the current leaders, and not of those who have voted. So a tie
+  neither approves nor rejects, and blocks the weaker steps.
 - On an open hazard, only the votes of today's leaders count. A leader counts from the moment that
   they're invited or given the role, and not while they're disabled. With no leaders, nothing can be
   approved or rejected.
