@@ -1,0 +1,2 @@
+
+1525374652 19075 15 3 13809

@@ -1,0 +1,36 @@
+// old_site/ is the data folder that a scene left on the release of saved/0002, so don't make it
+// again with a later one. The crew is that of helpers.tests, and these were a minute apart:
+// - Olga posted hazard 1, Wes proposed Masks, and Ann and Bo voted yes.
+// - Max made Cy a worker.
+// - Olga adopted Masks.
+// - Max made Cy a leader again.
+// - Olga posted hazard 2, Wes proposed Ear plugs, and Ann and Bo voted yes.
+import test_tabs { css }
+import server/scenarios { wait }
+import ./account { signed_in }
+import ./main { play_with_files }
+
+const journal: [u8] = embed "old_site/state.0"
+const spare_journal: [u8] = embed "old_site/state.1"
+const journal_end: [u8] = embed "old_site/state.end"
+
+fn play_on_old_site(scene: fn()) {
+  files: [(Str, [u8])] = [
+    ("data/state.0", journal),
+    ("data/state.1", spare_journal),
+    ("data/state.end", journal_end),
+  ]
+  play_with_files(files, () => {
+    wait(1h)
+    scene()
+  })
+}
+
+test "a decision that an older release saved still opens" with scenarios, test_tabs {
+  play_on_old_site(() => {
+    tab = signed_in("wes").open_tab("/hazards/1")
+    expect tab.texts(css(".decision h2")) == ["Masks"]
+    expect tab.texts(css(".passed .reasons")) == List.filled(4, Text("Nothing was proposed."))
+    expect tab.texts(css(".history .caution p")) == ["Max took Cy off the crew leaders"]
+  })
+}
