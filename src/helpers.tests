@@ -12,16 +12,19 @@ import ./report
 // Olga is the officer, Ann, Bo and Cy are the leaders, and Wes is a worker.
 pub data Crew { olga: TestClient, ann: TestClient, bo: TestClient, cy: TestClient, wes: TestClient }
 
-// Signs the crew in, and has Olga post hazard 1.
-pub fn crew_with_hazard() -> Crew {
-  crew = Crew {
+pub fn new_crew() -> Crew {
+  Crew {
     olga: invited("Olga", :officer).0,
     ann: invited("Ann", :leader).0,
     bo: invited("Bo", :leader).0,
     cy: invited("Cy", :leader).0,
     wes: invited("Wes", :worker).0,
   }
+}
 
+// Signs the crew in, and has Olga post hazard 1.
+pub fn crew_with_hazard() -> Crew {
+  crew = new_crew()
   _ = crew.olga.send(Server.hazards.post(hazard("Dust")))
   crew
 }
