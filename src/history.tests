@@ -1,10 +1,12 @@
+import calls { Seen }
 import test_tabs { BrowserTab, css }
-import server/scenarios { move_clock, wait }
+import server/scenarios { TestClient, move_clock, wait }
 import ./account { signed_in }
 import ./hazards { hazard }
-import ./helpers { add_remedy, cast, crew_ready_to_adopt, new_crew }
+import ./helpers { add_remedy, adopting, cast, crew_ready_to_adopt, new_crew }
 import ./main { play }
 import ./people { invited, seen_account }
+import ./remedies { Subject }
 
 test "the history keeps changed votes, and changes of leader while it was open"
     with scenarios, test_tabs {
@@ -72,5 +74,64 @@ test "the history has the changes of leader that decided a hazard, though the cl
     manager.send(Server.people.set_role(seen_account(manager, "bo"), :leader))
     tab.reload()
     expect changes_in_history(tab) == both
+  })
+}
+
+type Turn = post | adopt_oldest | withdraw_newest | change_leaders | set_clock_back | let_time_pass
+type Turns = List<Turn> where it.size <= 10
+
+// Invites a new leader, or else takes back the last invitation. Returns what should be on record.
+fn change_leaders(manager: TestClient, earlier_changes: Int) -> (Text, Bool) {
+  (name, is_leader) = ("di{earlier_changes / 2}", earlier_changes % 2 == 0)
+  if is_leader {
+    manager.send(Server.people.invite(name, "{name}@example.com", :leader))
+  } else {
+    manager.send(Server.people.withdraw(seen_account(manager, name)))
+  }
+
+  (name, is_leader)
+}
+
+test "a hazard has just the changes of leader that were saved while it was open" (turns: Turns)
+    with scenarios {
+  play(() => {
+    (crew, manager) = (new_crew(), signed_in("admin"))
+    var expected = Map<Int, List<(Text, Bool)>>(), open = List<Int>(), changes = 0
+    for turn in [Turn.post] + turns + [Turn.change_leaders] {
+      match turn {
+        :post => {
+          number = crew.olga.send(Server.hazards.post(hazard("Dust")))
+          expected[number] = []
+          open.push(number)
+        }
+        :adopt_oldest if not open.is_empty() => {
+          number = open.remove(0)
+          precut = add_remedy(crew.wes, number, :remove, "Precut")
+          for leader in [crew.ann, crew.bo, crew.cy] { cast(leader, number, precut, :workable) }
+          crew.olga.send(adopting(crew.olga, number, precut))
+        }
+        :withdraw_newest if open.pop() is some(number) => {
+          subject = Subject { number, details: hazard("Dust") }
+          crew.olga.send(Server.hazards.withdraw(Seen.of(subject), "Gone"))
+        }
+        :change_leaders => {
+          change = change_leaders(manager, changes)
+          changes += 1
+          for number in open { expected.get_or_insert(number, []).push(change) }
+        }
+        :set_clock_back => move_clock(-2m)
+        :let_time_pass => wait(3m)
+        else => {}
+      }
+    }
+
+    for number, saved in expected {
+      in_history = crew.wes.send(Server.history.of_hazard(number)).filter_map(entry => {
+        :changed_leader(name, is_leader) = entry.deed else return none
+        some((name, is_leader))
+      })
+
+      expect in_history.sorted() == saved.sorted()
+    }
   })
 }
