@@ -35,6 +35,8 @@ Each account has one role.
 - The crew leaders are just the accounts that have that role and aren't disabled.
 - Only a site manager changes who the crew leaders are. Each change is on record once, and that
   record has nothing else.
+- A hazard's history shows every change of leaders that was saved while it was open, and no other,
+  whatever the clock said. For older hazards, see below.
 - The officer who is named on a hazard, an adoption or a withdrawal is the one who made it.
 - Each rewording of a hazard is on record, with who made it and what the hazard said before.
 - A person's name never changes, so neither does whom the record names.
@@ -80,7 +82,7 @@ Each account has one role.
 - To revisit a decision, the officer posts a new hazard.
 - Open hazards are listed worst risk first, and then oldest first. A leader is asked to vote on each
   undecided remedy that they haven't voted on, unless a stronger one is already workable.
-- A hazard's history goes by the server's clock. If that's set back, or two things happen in the
-  same millisecond, a change of leaders can be out of place there, or missing. The Leaders screen
-  always has every change, in order.
+- A hazard's history is listed by the server's clock, so its entries can be out of order if that's
+  set back. The clock also decides which changes of leader came after a posting, or before a
+  closing, that was saved before the app counted them.
 - Two people may have the same name, and only a manager can then tell them apart.

@@ -96,3 +96,12 @@ pub fn State.current_leaders(self, _viewer: Viewer) -> List<(Text, Moment)> {
 pub fn State.all_leader_changes(self, _viewer: Viewer) -> List<LeaderChange> {
   @leader_changes.all().values()
 }
+
+// The changes that were saved while this hazard was open, and so could have tipped a vote. They're
+// in the order that they were saved.
+pub fn State.leader_changes_during(self, _viewer: Viewer, hazard: Hazard) -> List<LeaderChange> {
+  claim if is_counted(hazard) { result == @saved_changes_during(hazard) }
+
+  during = @leader_changes.all().to_list().filter(it => hazard.was_open_for(it.0, it.1))
+  during.map(it => it.1)
+}

@@ -53,7 +53,14 @@ pub fn State.post_hazard(edit self, tx: Tx, details: Details) -> Int {
   permit(tx.role, :post)
   check_details(details)
   number = @hazards.size() + 1
-  @hazards.insert(number, Hazard { details, officer_id: tx.user_id, posted_at: tx.now })
+  hazard = Hazard {
+    details,
+    officer_id: tx.user_id,
+    posted_at: tx.now,
+    changes_at_posting: @leader_changes.size(),
+  }
+
+  @hazards.insert(number, hazard)
   number
 }
 
@@ -72,7 +79,11 @@ pub fn State.withdraw_hazard(edit self, tx: Tx, number: Int, explanation: Explan
   permit(tx.role, :post)
   check_legible(explanation, "explanation")
   withdrawal = Withdrawal { explanation, officer_id: tx.user_id, made_at: tx.now }
-  @hazards.put(number, Hazard { ..@hazard_to_change(number), outcome: :withdrawn(withdrawal) })
+  @close(number, @hazard_to_change(number), :withdrawn(withdrawal))
+}
+
+fn State.close(edit self, number: Int, hazard: Hazard, outcome: Outcome) {
+  @hazards.put(number, Hazard { ..hazard, outcome, changes_at_closing: @leader_changes.size() })
 }
 
 // Returns the proposal's number.
@@ -147,7 +158,7 @@ pub fn State.adopt(edit self, tx: Tx, hazard_number: Int, number: Int, instructi
   claim identical(@proposals, old @proposals)
 
   permit(tx.role, :adopt)
-  var hazard = @open_hazard(hazard_number)
+  hazard = @open_hazard(hazard_number)
   leaders = @leader_ids()
   check_adoptable(@proposal(hazard_number, number), @proposals_for(hazard_number), leaders)
   decision = Decision {
@@ -158,8 +169,7 @@ pub fn State.adopt(edit self, tx: Tx, hazard_number: Int, number: Int, instructi
     made_at: tx.now,
   }
 
-  hazard.outcome = :adopted(decision)
-  @hazards.put(hazard_number, hazard)
+  @close(hazard_number, hazard, :adopted(decision))
 }
 
 fn check_adoptable(chosen: Proposal, proposals: [Proposal], leaders: [Text]) {

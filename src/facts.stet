@@ -19,6 +19,22 @@ pub spec fn State.saved_leader_change(self, number: Int) -> LeaderChange? {
   @leader_changes.row(number)
 }
 
+// Whether a hazard has its counts of the changes of leader, as all do but an older release's.
+pub spec fn is_counted(hazard: Hazard) -> Bool {
+  hazard.changes_at_posting is not none
+    and (hazard.outcome is :open or hazard.changes_at_closing is not none)
+}
+
+// The changes of leader that weren't on record when a hazard was posted, and were when it closed.
+pub spec fn State.saved_changes_during(self, hazard: Hazard) -> [LeaderChange] {
+  @leader_changes.entries()
+    .filter(entry => {
+      entry.0 > (hazard.changes_at_posting else 0)
+        and (hazard.outcome is :open or entry.0 <= (hazard.changes_at_closing else 0))
+    })
+    .map(entry => entry.1)
+}
+
 // Whose votes count on a hazard. Once a remedy is adopted, that's the leaders of that day.
 pub spec fn State.voters_on(self, number: Int) -> [Text] {
   if @hazards.row(number)?.outcome is some(:adopted(decision)) {

@@ -2,7 +2,7 @@
 import server/backend { User }
 import ../share/roles
 import ./records { Details, Proposal, Verdict }
-import ./state { Case, State, Viewer, viewer_for }
+import ./state { Case, State, Viewer, is_counted, viewer_for }
 
 pub type Deed =
   | posted
@@ -29,6 +29,9 @@ export query of_hazard(user: User, db: State, number: Int) -> List<Entry> {
   // Nor is anything that the hazard once said.
   claim if succeeds { has_every_rewording(result, db, number) }
 
+  // It has the changes of leader that were saved while it was open, and no others.
+  claim if succeeds { has_just_its_changes(result, db, number) }
+
   viewer = viewer_for(user)
   case = db.case(viewer, number)
   hazard = case.hazard
@@ -43,7 +46,7 @@ export query of_hazard(user: User, db: State, number: Int) -> List<Entry> {
   entries.append(leader_changes(db, viewer, case))
   for done, proposal in case.proposals {
     invariant every earlier in case.proposals[..done] { has_every_vote(entries, db, earlier) }
-    invariant has_every_rewording(entries, db, number)
+    invariant has_every_rewording(entries, db, number) and has_just_its_changes(entries, db, number)
 
     entries.append(proposal_and_votes(db, viewer, proposal))
   }
@@ -75,6 +78,7 @@ fn rewordings(db: State, viewer: Viewer, number: Int) -> List<Entry> {
 
 fn proposal_and_votes(db: State, viewer: Viewer, proposal: Proposal) -> List<Entry> {
   claim has_every_vote(result, db, proposal)
+  claim every entry in result { entry.deed is not :changed_leader(_, _) }
 
   var entries = List<Entry>()
   author = db.name_of(viewer, proposal.author_id)
@@ -92,12 +96,8 @@ fn proposal_and_votes(db: State, viewer: Viewer, proposal: Proposal) -> List<Ent
   entries
 }
 
-// These are the changes that were made while the hazard was open, and so could have tipped a vote.
 fn leader_changes(db: State, viewer: Viewer, case: Case) -> List<Entry> {
-  (opened, closed) = (case.hazard.posted_at, case.hazard.closed_at())
-  changes =
-    db.all_leader_changes(viewer).filter(it => opened <= it.made_at <= (closed else it.made_at))
-  changes.map(change => Entry {
+  db.leader_changes_during(viewer, case.hazard).map(change => Entry {
     person: db.name_of(viewer, change.manager_id),
     deed: :changed_leader(db.name_of(viewer, change.person_id), change.is_leader),
     done_at: change.made_at,
@@ -127,4 +127,21 @@ spec fn has_every_rewording(entries: [Entry], db: State, number: Int) -> Bool {
       }
     }
   }
+}
+
+spec fn has_just_its_changes(entries: [Entry], db: State, number: Int) -> Bool {
+  hazard = db.saved_hazard(number) else return false
+  if not is_counted(hazard) { return true }
+
+  changes = db.saved_changes_during(hazard)
+  entries.count(entry => entry.deed is :changed_leader(_, _)) == changes.size
+    and every change in changes {
+      any entry in entries {
+        entry.person == db.saved_name(change.manager_id)
+          and entry.done_at == change.made_at
+          and entry.deed is :changed_leader(name, is_leader)
+          and name == db.saved_name(change.person_id)
+          and is_leader == change.is_leader
+      }
+    }
 }

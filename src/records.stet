@@ -30,7 +30,16 @@ pub data Withdrawal { explanation: Explanation, officer_id: Text, made_at: Momen
 
 pub type Outcome = open | adopted(Decision) | withdrawn(Withdrawal)
 
-pub data Hazard { details: Details, officer_id: Text, posted_at: Moment, outcome: Outcome = :open }
+// The two counts say how many changes of leader were on record when it was posted and closed, since
+// a clock can be set back. Each is none if an older release did that.
+pub data Hazard {
+  details: Details,
+  officer_id: Text,
+  posted_at: Moment,
+  outcome: Outcome = :open,
+  changes_at_posting: Int? = none,
+  changes_at_closing: Int? = none,
+}
 
 pub fn Hazard.closed_at(self) -> Moment? {
   match @outcome {
@@ -38,6 +47,25 @@ pub fn Hazard.closed_at(self) -> Moment? {
     :adopted(decision) => decision.made_at
     :withdrawn(withdrawal) => withdrawal.made_at
   }
+}
+
+// Whether the change of leader that has this number was saved while the hazard was open. Its time
+// only decides where there's no count.
+pub fn Hazard.was_open_for(self, number: Int, change: LeaderChange) -> Bool {
+  was_posted = if @changes_at_posting is some(count) {
+    count < number
+  } else {
+    @posted_at <= change.made_at
+  }
+
+  closed_at = @closed_at() else return was_posted
+  was_closed = if @changes_at_closing is some(count) {
+    count < number
+  } else {
+    closed_at < change.made_at
+  }
+
+  was_posted and not was_closed
 }
 
 // The record that an officer changed a hazard's details, and what they were until then.

@@ -89,6 +89,12 @@ pub State is saved_state.Stored {
       tx.keeps_rule("everything is dated as it's saved", dates_truly(before, after, tx.now))
     proved require kept_times
 
+    kept_counts = tx.keeps_rule(
+      "a hazard counts the changes of leader before it opens and closes",
+      counts_leader_changes(before, after),
+    )
+    proved require kept_counts
+
     kept_legible =
       tx.keeps_rule("every name, title and reason can be seen", adds_legible_words(before, after))
     proved require kept_legible
@@ -225,8 +231,19 @@ fn records_rewordings(before: State, after: State, tx: Tx) -> Bool {
   })
 }
 
-// A hazard's history goes by these times. A false one could put a change of leaders outside it, or
-// make a stronger proposal look as if it came too late.
+// The changes are numbered in turn, so these counts say which were saved while a hazard was open.
+fn counts_leader_changes(before: State, after: State) -> Bool {
+  so_far = before.leader_changes.size()
+  after.hazards.all_changes(before.hazards, (_, old_row, new_row) => {
+    hazard = new_row else return true
+    at_posting = if old_row is some(previous) { previous.changes_at_posting } else { some(so_far) }
+    hazard.changes_at_posting == at_posting
+      and (hazard.outcome is :open or hazard.changes_at_closing == so_far)
+  })
+}
+
+// A hazard's history is listed by these times. A false one could make a stronger proposal look as
+// if it came too late.
 fn dates_truly(before: State, after: State, now: Moment) -> Bool {
   hazards = after.hazards.all_changes(before.hazards, (_, old_row, new_row) => {
     hazard = new_row else return true

@@ -12,8 +12,8 @@ import ../share/ladder { Step }
 import ../share/roles { Role }
 import ../share/wording { is_legible, wording_key }
 import ./records {
-  Decision, Description, Details, Explanation, Hazard, LeaderChange, NewName, Proposal, RemedyText,
-  Rewording, UserName, Verdict, Vote, Withdrawal,
+  Decision, Description, Details, Explanation, Hazard, LeaderChange, NewName, Outcome, Proposal,
+  RemedyText, Rewording, UserName, Verdict, Vote, Withdrawal,
 }
 import ./voting
 

@@ -36,8 +36,15 @@ pub fn when_flooded(
 }
 
 fn dust() -> Hazard {
-  Hazard { details: hazard("Dust"), officer_id: "olga", posted_at: Moment.epoch() }
+  Hazard {
+    details: hazard("Dust"),
+    officer_id: "olga",
+    posted_at: Moment.epoch(),
+    changes_at_posting: 3,
+  }
 }
+
+fn closed(outcome: Outcome) -> Hazard { Hazard { ..dust(), outcome, changes_at_closing: 3 } }
 
 // Returns the name of the first rule that refuses this edit, or "" if none does. A test can't
 // choose an account's id, so a, b and c have no accounts, and this leaves out the last rule.
@@ -183,7 +190,7 @@ fn force_adoption(edit site: State, remedy: Int, leaders: List<Text> = ["a", "b"
     made_at: Moment.epoch(),
   }
 
-  site.hazards.put(1, Hazard { ..dust(), outcome: :adopted(decision) })
+  site.hazards.put(1, closed(:adopted(decision)))
 }
 
 test "an adoption needs a majority, and every stronger proposal rejected" {
@@ -247,7 +254,7 @@ test "a hazard that has a proposal isn't withdrawn or reworded" {
   site.hazards.put(2, dust())
   rule = "a hazard that has a proposal isn't withdrawn or reworded"
   withdrawal = Withdrawal { explanation: "Gone", officer_id: "olga", made_at: Moment.epoch() }
-  withdrawn = Hazard { ..dust(), outcome: :withdrawn(withdrawal) }
+  withdrawn = closed(:withdrawn(withdrawal))
   (number, broken) = each((2, ""), (1, rule))
   expect broken_by(site, "olga", :officer, it => reword(edit it, number, "olga")) == broken
   expect broken_by(site, "olga", :officer, it => it.hazards.put(number, withdrawn)) == broken
@@ -268,7 +275,7 @@ test "every name, title and reason can be seen" {
   for (number, row) in [
     (3, Hazard { ..dust(), details: hazard(words) }),
     (3, Hazard { ..dust(), details: Details { ..hazard("Dust"), place: words } }),
-    (2, Hazard { ..dust(), outcome: :withdrawn(withdrawal) }),
+    (2, closed(:withdrawn(withdrawal))),
   ] {
     expect broken_by(site, "olga", :officer, it => it.hazards.put(number, row)) == broken
   }
@@ -288,7 +295,7 @@ test "the officer who is named is the one who acted" {
   var site = site_with_votes("a+ b+", "a- c-")
   site.hazards.put(2, dust())
   withdrawal = Withdrawal { explanation: "Gone", officer_id: "olga", made_at: Moment.epoch() }
-  withdrawn = Hazard { ..dust(), outcome: :withdrawn(withdrawal) }
+  withdrawn = closed(:withdrawn(withdrawal))
   rule = "the officer who is named is the one who acted"
   (id, broken) = each(("olga", ""), ("omar", rule))
   expect broken_by(site, id, :officer, it => it.hazards.put(3, dust())) == broken
@@ -320,8 +327,8 @@ test "everything is dated as it's saved" {
   for (number, row) in [
     (3, Hazard { ..dust(), posted_at: at }),
     (2, Hazard { ..dust(), posted_at: at }),
-    (2, Hazard { ..dust(), outcome: :withdrawn(withdrawal) }),
-    (1, Hazard { ..dust(), outcome: :adopted(decision) }),
+    (2, closed(:withdrawn(withdrawal))),
+    (1, closed(:adopted(decision))),
   ] {
     expect broken_by(site, "olga", :officer, it => it.hazards.put(number, row)) == broken
   }
@@ -341,6 +348,21 @@ test "everything is dated as it's saved" {
   })
 
   expect appointing == broken
+}
+
+test "a hazard counts the changes of leader before it opens and closes" {
+  var site = sample_site()
+  site.hazards.put(2, dust())
+  rule = "a hazard counts the changes of leader before it opens and closes"
+  (count, broken) = each<(Int?, Str)>((3, ""), (2, rule), (4, rule), (none, rule))
+  withdrawal = Withdrawal { explanation: "Gone", officer_id: "olga", made_at: Moment.epoch() }
+  for (number, row) in [
+    (3, Hazard { ..dust(), changes_at_posting: count }),
+    (2, Hazard { ..dust(), changes_at_posting: count }),
+    (2, Hazard { ..closed(:withdrawn(withdrawal)), changes_at_closing: count }),
+  ] {
+    expect broken_by(site, "olga", :officer, it => it.hazards.put(number, row)) == broken
+  }
 }
 
 // ## Rows that were saved by another release
