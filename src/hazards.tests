@@ -1,7 +1,7 @@
 import sim
 import tasks
 import test_tabs { css }
-import server/scenarios { anonymous, kill, start, wait }
+import server/scenarios { anonymous, kill, move_clock, start, wait }
 import ../share/ladder { Step }
 import ../share/risk { Risk }
 import ../share/roles { Role }
@@ -104,6 +104,18 @@ test "the crew sees who reworded a hazard, and what it said before" with scenari
       "It said: Dust · Level 2 · High risk",
       "Olga posted the hazard",
     ]
+  })
+}
+
+test "a hazard names who last reworded it, whatever the clock said" with scenarios, test_tabs {
+  play(() => {
+    (crew, (omar, _)) = (crew_with_hazard(), invited("Omar", :officer))
+    wait(1h)
+    _ = crew.olga.send(Server.hazards.reword(1, Edit.of(hazard("Dust"), hazard("Silica"))))
+    move_clock(-2m)
+    _ = omar.send(Server.hazards.reword(1, Edit.of(hazard("Silica"), hazard("Untidy shelf"))))
+    expect crew.wes.open_tab("/hazards/1").texts(css(".byline small"))
+      == ["Posted by Olga · Mar 1, 2027, 9:00 AM · Reworded by Omar · Mar 1, 2027, 9:58 AM"]
   })
 }
 
