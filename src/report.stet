@@ -42,6 +42,7 @@ pub data Report {
   details: Details,
   officer: Text,
   posted_at: Moment,
+  last_rewording: (Text, Moment)?,  // by whom, and when
   remedies: List<Remedy>,
   front_runner: Remedy?,
   stage: Stage,
@@ -143,6 +144,7 @@ export query of_hazard(user: User, db: State, number: Int) -> Report {
     details: case.hazard.details,
     officer: db.name_of(viewer, case.hazard.officer_id),
     posted_at: case.hazard.posted_at,
+    last_rewording: last_rewording(db, viewer, number),
     remedies: remedies_of(db, viewer, case),
     front_runner: front_runner(db, viewer, case),
     stage: stage_of(db, viewer, case),
@@ -150,6 +152,10 @@ export query of_hazard(user: User, db: State, number: Int) -> Report {
     may_adopt: is_open and viewer.may(:adopt),
     may_change: is_open and viewer.may(:post) and case.proposals.is_empty(),
   }
+}
+
+fn last_rewording(db: State, viewer: Viewer, number: Int) -> (Text, Moment)? {
+  db.rewordings_of(viewer, number).last().map(it => (db.name_of(viewer, it.officer_id), it.made_at))
 }
 
 // What a remedy is up against, which depends only on its step.

@@ -1,7 +1,7 @@
 // One hazard, with its ladder of remedies.
 import icons { Icon }
 import locale
-import ../../src/history { Entry }
+import ../../src/history
 import ../../src/report { Report }
 import ./decision { DecisionRecord }
 import ./hazard_forms { HazardButtons }
@@ -16,7 +16,7 @@ view HazardScreen(number: Int) at "/hazards/{number}" in Shell {
 
   <title>{@report.details.title}</title>
   <main class="flow">
-    <Heading report={@report} entries={@history}/>
+    <Heading report={@report}/>
     match @report.stage {
       :open => <Standing report={@report}/>
       :adopted(adoption) => <DecisionRecord adoption={adoption} remedies={@report.remedies}/>
@@ -31,9 +31,8 @@ view HazardScreen(number: Int) at "/hazards/{number}" in Shell {
   </main>
 }
 
-view Heading(report: Report, entries: [Entry]) {
+view Heading(report: Report) {
   live details = report.details
-  live rewording = entries.last_where(entry => entry.deed is :reworded(_))
 
   <div class="heading">
     <p class="row facts">
@@ -48,8 +47,8 @@ view Heading(report: Report, entries: [Entry]) {
     <div class="row byline">
       <small class="muted">
         "Posted by {report.officer} · {locale.date_time(report.posted_at)}"
-        if @rewording is some(latest) {
-          " · Reworded by {latest.person} · {locale.date_time(latest.done_at)}"
+        if report.last_rewording is some((officer, made_at)) {
+          " · Reworded by {officer} · {locale.date_time(made_at)}"
         }
       </small>
       <HazardButtons report={report}/>
