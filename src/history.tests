@@ -3,7 +3,7 @@ import test_tabs { BrowserTab, css }
 import server/scenarios { TestClient, move_clock, wait }
 import ./account { signed_in }
 import ./hazards { hazard }
-import ./helpers { add_remedy, adopting, cast, crew_ready_to_adopt, new_crew }
+import ./helpers { add_remedy, adopting, cast, crew_ready_to_adopt, crew_with_hazard, new_crew }
 import ./main { play }
 import ./people { invited, seen_account }
 import ./remedies { Subject }
@@ -133,5 +133,27 @@ test "a hazard has just the changes of leader that were saved while it was open"
 
       expect in_history.sorted() == saved.sorted()
     }
+  })
+}
+
+// ## Telling remedies apart
+
+const long_start = "Fit a water feed and an extractor to the saw, and cut"
+
+test "two remedies that begin alike are told apart by their numbers" with scenarios, test_tabs {
+  play(() => {
+    crew = crew_with_hazard()
+    tent = add_remedy(crew.wes, 1, :guard, "{long_start} in a tent")
+    outdoors = add_remedy(crew.wes, 1, :guard, "{long_start} outdoors")
+    cast(crew.ann, 1, tent, :unworkable("No room"))
+    cast(crew.ann, 1, outdoors, :workable)
+    tab = crew.wes.open_tab("/hazards/1")
+    expect tab.texts(css(".history .no p, .history .yes p")) == [
+      "Ann voted yes on remedy 2, “Fit a water feed and an extractor to the saw,…”",
+      "Ann voted no on remedy 1, “Fit a water feed and an extractor to the saw,…”",
+      "No room",
+    ]
+    expect tab.texts(css(".remedy h3, .remedy .top b"))
+      == ["{long_start} in a tent", "Remedy 1", "{long_start} outdoors", "Remedy 2"]
   })
 }
