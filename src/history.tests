@@ -1,11 +1,13 @@
 import calls { Seen }
 import test_tabs { BrowserTab, css }
 import server/scenarios { TestClient, move_clock, wait }
+import ../share/ladder { Step }
 import ./account { signed_in }
 import ./hazards { hazard }
 import ./helpers { add_remedy, adopting, cast, crew_ready_to_adopt, crew_with_hazard, new_crew }
 import ./main { play }
 import ./people { invited, seen_account }
+import ./records { RemedyText }
 import ./remedies { Subject }
 
 test "the history keeps changed votes, and changes of leader while it was open"
@@ -43,8 +45,12 @@ test "the history keeps changed votes, and changes of leader while it was open"
   })
 }
 
-fn changes_in_history(tab: BrowserTab) -> List<Text> {
+fn show_whole_history(tab: BrowserTab) {
   if tab.is_visible(css(".history button")) { tab.click(css(".history button")) }
+}
+
+fn changes_in_history(tab: BrowserTab) -> List<Text> {
+  show_whole_history(tab)
   tab.texts(css(".history .caution p"))
 }
 
@@ -155,5 +161,39 @@ test "two remedies that begin alike are told apart by their numbers" with scenar
     ]
     expect tab.texts(css(".remedy h3, .remedy .top b"))
       == ["{long_start} in a tent", "Remedy 1", "{long_start} outdoors", "Remedy 2"]
+  })
+}
+
+table Wording | text: RemedyText {
+  short       | "Screens"
+  tent        | "{long_start} in a tent"
+  outdoors    | "{long_start} outdoors"
+}
+
+type Ideas = List<(Step, Wording)> where it.size <= 4
+
+// The same words may be on two steps, so even a remedy that's quoted in full needs its number.
+test "each entry about a remedy leads to that remedy's card, and to no other" (ideas: Ideas)
+    with scenarios, test_tabs {
+  play(() => {
+    crew = crew_with_hazard()
+    var proposed: List<(Step, Wording)> = []
+    for idea in ideas + [(Step.remove, Wording.tent)] {
+      if proposed.has(idea) { continue }
+      proposed.push(idea)
+      crew.approve(add_remedy(crew.wes, 1, idea.0, idea.1.text))
+    }
+
+    adopted = 1 + (proposed.find((Step.remove, Wording.tent)) else panic("it was proposed"))
+    crew.adopt(adopted)
+    tab = crew.wes.open_tab("/hazards/1")
+    show_whole_history(tab)
+    for i, (step, wording) in proposed {
+      card = css(".step-{step.name} .remedy", showing: "Remedy {i + 1}")
+      expect tab.has_text(card, wording.text)
+      naming = tab.texts(css(".history p")).filter(entry => entry.contains("remedy {i + 1},"))
+      people = naming.map(entry => entry.cut(' ').0).join(" ")
+      expect people == if i + 1 == adopted { "Olga Bo Ann Wes" } else { "Bo Ann Wes" }
+    }
   })
 }
