@@ -74,6 +74,8 @@ Each account has one role.
   seen.
 - The same words can't be proposed twice on one step of a hazard, whatever their capitals or
   spacing.
+- A hazard's remedies are numbered from 1, in the order that they were saved. The number is on the
+  card, and in each entry of the history that names the remedy.
 - Hazards are numbered from 1. Until one has a proposal, any officer may reword it, or withdraw it
   with a reason. A reworded one names both its poster and who last reworded it, and a withdrawn one
   stays on record.

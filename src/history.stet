@@ -4,13 +4,20 @@ import ../share/roles
 import ./records { Details, Proposal, Verdict }
 import ./state { Case, State, Viewer, is_counted, viewer_for }
 
+// Two remedies may read alike, so an entry names one by its number too.
+pub data Mention { number: Int, text: Text }
+
+fn mention_of(proposal: Proposal) -> Mention {
+  Mention { number: proposal.number, text: proposal.text }
+}
+
 pub type Deed =
   | posted
   | reworded(earlier: Details)
-  | proposed(remedy: Text)
-  | voted(remedy: Text, verdict: Verdict)
+  | proposed(remedy: Mention)
+  | voted(remedy: Mention, verdict: Verdict)
   | changed_leader(name: Text, is_leader: Bool)
-  | adopted(remedy: Text)
+  | adopted(remedy: Mention)
   | withdrew
 
 pub data Entry { person: Text, deed: Deed, done_at: Moment }
@@ -58,7 +65,8 @@ export query of_hazard(user: User, db: State, number: Int) -> List<Entry> {
 fn closing(db: State, viewer: Viewer, case: Case) -> Entry? {
   (officer_id, deed) = match case.hazard.outcome {
     :open => return none
-    :adopted(decision) => (decision.officer_id, Deed.adopted(case.proposal(decision.remedy).text))
+    :adopted(decision) =>
+      (decision.officer_id, Deed.adopted(mention_of(case.proposal(decision.remedy))))
     :withdrawn(withdrawal) => (withdrawal.officer_id, Deed.withdrew)
   }
 
@@ -84,12 +92,12 @@ fn proposal_and_votes(db: State, viewer: Viewer, proposal: Proposal) -> List<Ent
   author = db.name_of(viewer, proposal.author_id)
   entries.push(Entry {
     person: author,
-    deed: :proposed(proposal.text),
+    deed: :proposed(mention_of(proposal)),
     done_at: proposal.proposed_at,
   })
 
   for vote in proposal.votes {
-    deed = Deed.voted(proposal.text, vote.verdict)
+    deed = Deed.voted(mention_of(proposal), vote.verdict)
     entries.push(Entry { person: db.name_of(viewer, vote.leader_id), deed, done_at: vote.cast_at })
   }
 
@@ -110,7 +118,8 @@ spec fn has_every_vote(entries: [Entry], db: State, proposal: Proposal) -> Bool 
       entry.person == db.saved_name(vote.leader_id)
         and entry.done_at == vote.cast_at
         and entry.deed is :voted(remedy, verdict)
-        and remedy == proposal.text
+        and remedy.number == proposal.number
+        and remedy.text == proposal.text
         and verdict == vote.verdict
     }
   }

@@ -27,19 +27,19 @@ test "the history keeps changed votes, and changes of leader while it was open"
     tab = crew.wes.open_tab("/hazards/1")
     tab.click("Show 3 earlier")
     expect tab.texts(css(".history p")) == [
-      "Olga adopted “Masks”",
+      "Olga adopted remedy 1, “Masks”",
       "Max took Cy off the crew leaders",
-      "Bo voted no on “Screens”",
+      "Bo voted no on remedy 2, “Screens”",
       "Too heavy",
-      "Ann voted no on “Screens”",
+      "Ann voted no on remedy 2, “Screens”",
       "No room",
-      "Cy voted yes on “Masks”",
-      "Cy voted no on “Masks”",
+      "Cy voted yes on remedy 1, “Masks”",
+      "Cy voted no on remedy 1, “Masks”",
       "They fog up",
-      "Wes proposed “Screens”",
-      "Bo voted yes on “Masks”",
-      "Ann voted yes on “Masks”",
-      "Wes proposed “Masks”",
+      "Wes proposed remedy 2, “Screens”",
+      "Bo voted yes on remedy 1, “Masks”",
+      "Ann voted yes on remedy 1, “Masks”",
+      "Wes proposed remedy 1, “Masks”",
       "Olga posted the hazard",
     ]
   })

@@ -1,6 +1,6 @@
 // What has happened to a hazard, newest first.
 import locale
-import ../../src/history { Deed, Entry }
+import ../../src/history { Deed, Entry, Mention }
 
 const shown_at_first = 8
 
@@ -37,12 +37,12 @@ fn describe(deed: Deed) -> Text {
   match deed {
     :posted => "posted the hazard"
     :reworded(_) => "reworded the hazard"
-    :proposed(remedy) => "proposed {quoted(remedy)}"
-    :voted(remedy, :workable) => "voted yes on {quoted(remedy)}"
-    :voted(remedy, :unworkable(_)) => "voted no on {quoted(remedy)}"
+    :proposed(remedy) => "proposed {named(remedy)}"
+    :voted(remedy, :workable) => "voted yes on {named(remedy)}"
+    :voted(remedy, :unworkable(_)) => "voted no on {named(remedy)}"
     :changed_leader(name, true) => "added {name} to the crew leaders"
     :changed_leader(name, false) => "took {name} off the crew leaders"
-    :adopted(remedy) => "adopted {quoted(remedy)}"
+    :adopted(remedy) => "adopted {named(remedy)}"
     :withdrew => "withdrew the hazard"
   }
 }
@@ -55,6 +55,8 @@ fn tone(deed: Deed) -> Literal {
     else => "neutral"
   }
 }
+
+fn named(remedy: Mention) -> Text { "remedy {remedy.number}, {quoted(remedy.text)}" }
 
 // A remedy is named many times here, so a long one is cut short.
 fn quoted(remedy: Str) -> Text {

@@ -14,7 +14,8 @@ pub view RemedyCard(remedy: Remedy, report: Report) {
       <hgroup>
         <h3 class="typed">{remedy.text}</h3>
         <p>
-          "Proposed by {remedy.author} · " <RelativeTime at={remedy.proposed_at} is_past={true}/>
+          <b>"Remedy {remedy.number}"</b>
+          " · Proposed by {remedy.author} · " <RelativeTime at={remedy.proposed_at} is_past={true}/>
         </p>
       </hgroup>
       if report.stage is :adopted(adoption) and adoption.remedy.number == remedy.number {
