@@ -51,7 +51,8 @@ Each account has one role.
 - A Wrong step vote names one of the other four steps, and counts as a no whose reason is "Belongs
   under" that step. The proposal stays where it is. The vote also proposes the same words on the
   named step, in the leader's name and with no votes, unless they're there already, even as a
-  rejected remedy. Both are saved, or neither. The copy stays if the vote is changed.
+  rejected remedy. Both are saved, or neither. The copy stays if the vote is changed. An old
+  remedy with no words that can be seen can't be copied, so it takes an ordinary no instead.
 - To adopt, the officer gives a reason for each stronger step that has no proposal, or where every
   proposal has a Wrong step as the latest vote of some leader who counts. That goes by what's saved
   at that moment. A reason has the same limits as a no's, and never stands in for the leaders'

@@ -74,8 +74,13 @@ pub spec fn State.has_idea(self, hazard_number: Int, step: Step, text: Str) -> B
   }
 }
 
-pub spec fn is_explained(verdict: Verdict) -> Bool {
-  verdict is not :unworkable(reason) or is_legible(reason)
+// Whether a no says why. A Wrong step has to name another step, and have words to propose there.
+pub spec fn is_explained(verdict: Verdict, proposal: Proposal) -> Bool {
+  match verdict {
+    :workable => true
+    :unworkable(reason) => is_legible(reason)
+    :wrong_step(step) => step != proposal.step and is_legible(proposal.text)
+  }
 }
 
 // A mutation's `user` and `tx` are always the same person's, but a proof doesn't know that.

@@ -21,20 +21,24 @@ pub type RemedyNumber = Int where 1 <= it <= 3
 pub type Deed =
   | propose(Step)
   | vote(Member, RemedyNumber, is_yes: Bool)
+  | wrong_step(Member, RemedyNumber, Step)
   | adopt(RemedyNumber)
   | give(Member, Role)
   | set_disabled(Member, Bool)
 
 // ## The model
 
-// A remedy's step, and the latest vote of each person who has cast one.
-data Idea { step: Step, votes: [Bool?; 4] = [none; 4] }
+pub type Opinion = yes | no | belongs_under(Step)
+
+// A remedy's step, and the latest vote of each person who has cast one. Only a copy has the same
+// `words` as another.
+data Idea { step: Step, words: Int, votes: [Opinion?; 4] = [none; 4] }
 
 // This starts as `crew_ready_to_adopt` leaves the site.
 pub type Model {
   roles: [Role; 4] = [:leader, :leader, :leader, :worker],
   disabled: [Bool; 4] = [false; 4],
-  ideas: List<Idea> = [Idea { step: :protection, votes: [true, true, none, none] }],
+  ideas: List<Idea> = [Idea { step: :protection, words: 0, votes: [:yes, :yes, none, none] }],
   adopted: Int? = none,
   voters: List<Member> = [:ann, :bo, :cy],
 }
@@ -43,9 +47,20 @@ pub type Model {
 pub fn Model.apply(edit self, deed: Deed) -> Bool {
   is_open = @adopted is none
   match deed {
-    :propose(step) if is_open => @ideas.push(Idea { step })
-    :vote(member, number, is_yes) if is_open and number <= @ideas.size and @voters.has(member) =>
-      @ideas[number - 1].votes[Int(member)] = is_yes
+    :propose(step) if is_open => @ideas.push(Idea { step, words: @ideas.size })
+    :vote(member, number, is_yes)
+      if is_open and number <= @ideas.size and @voters.has(member) => @ideas[number - 1].votes[Int(
+        member
+      )] = if is_yes { :yes } else { :no }
+    :wrong_step(member, number, step)
+        if is_open and number <= @ideas.size and @voters.has(member) => {
+      idea = copy @ideas[number - 1]
+      if step == idea.step { return false }
+      @ideas[number - 1].votes[Int(member)] = :belongs_under(step)
+      if not @ideas.any(it => it.step == step and it.words == idea.words) {
+        @ideas.push(Idea { step, words: idea.words })
+      }
+    }
     :adopt(number) if is_open and number <= @ideas.size and @allows(@ideas[number - 1]) =>
       @adopted = number
     :give(member, role) => @roles[Int(member)] = role
@@ -62,7 +77,7 @@ fn Model.leaders(self) -> List<Member> {
 }
 
 fn Model.most_say(self, idea: Idea, is_yes: Bool) -> Bool {
-  agreeing = @voters.count(it => idea.votes[Int(it)] == is_yes)
+  agreeing = @voters.count(it => idea.votes[Int(it)].map(opinion => opinion is :yes) == is_yes)
   agreeing > @voters.size - agreeing
 }
 
@@ -85,7 +100,8 @@ fn Model.front_runner(self) -> Int? {
 
 pub data Sight {
   leaders: List<Text>,
-  ballots: List<List<(Text, Bool?)>>,  // for each remedy
+  steps: List<Step>,                      // for each remedy
+  ballots: List<List<(Text, Opinion?)>>,  // likewise
   front_runner: Int?,
   adopted: Int?,
 }
@@ -93,6 +109,7 @@ pub data Sight {
 pub fn Model.sight(self) -> Sight {
   Sight {
     leaders: @leaders().map(it => Text(it.name)),
+    steps: @ideas.map(idea => idea.step),
     ballots: @ideas.map(idea => @voters.map(it => (Text(it.name), idea.votes[Int(it)]))),
     front_runner: @front_runner(),
     adopted: @adopted,
@@ -103,13 +120,20 @@ pub fn sight_of(reader: TestClient) -> Sight {
   shown = reader.send(Server.report.of_hazard(1))
   Sight {
     leaders: reader.send(Server.leaders.roster()).leaders.map(it => it.name.lower_ascii()),
+    steps: shown.remedies.map(remedy => remedy.step),
     ballots: shown.remedies.map(remedy => {
-      remedy.ballots.map(
-        it => (it.name.lower_ascii(), it.verdict.map(verdict => verdict is :workable))
-      )
+      remedy.ballots.map(it => (it.name.lower_ascii(), it.verdict.map(opinion_of)))
     }),
     front_runner: shown.front_runner?.number,
     adopted: if shown.stage is :adopted(adoption) { adoption.remedy.number } else { none },
+  }
+}
+
+fn opinion_of(verdict: Verdict) -> Opinion {
+  match verdict {
+    :workable => :yes
+    :unworkable(_) => :no
+    :wrong_step(step) => :belongs_under(step)
   }
 }
 
@@ -125,16 +149,9 @@ pub fn request_for(crew: Crew, model: Model, deed: Deed) -> Request {
       text = RemedyText.of("Idea {model.ideas.size}") else panic("that's a remedy")
       :proposal(crew.olga, proposing(crew.olga, 1, step, text))
     }
-    :vote(member, remedy, is_yes) => {
-      shown = crew.olga.send(Server.report.of_hazard(1)).remedies.get(remedy - 1)
-      ballot = shown?.ballots.first_where(it => it.name.lower_ascii() == member.name)
-      stance = Stance { hazard: 1, remedy, votes_cast: ballot?.votes_cast else 0 }
-
-      // Someone who is disabled can only try the session that they had.
-      old_session = [crew.ann, crew.bo, crew.cy, crew.wes][Int(member)]
-      voter = if model.disabled[Int(member)] { old_session } else { signed_in(member.name) }
-      :plain(voter, Server.remedies.vote(Seen.of(stance), verdict_for(is_yes)))
-    }
+    :vote(member, remedy, is_yes) => vote_request(crew, model, member, remedy, verdict_for(is_yes))
+    :wrong_step(member, remedy, step) =>
+      vote_request(crew, model, member, remedy, :wrong_step(step))
     :adopt(remedy) => {
       shown = crew.olga.send(Server.report.of_hazard(1)).remedies.get(remedy - 1)
       choice = shown?.choice else Choice { hazard: 1, remedy, contenders: 0 }
@@ -149,6 +166,23 @@ pub fn request_for(crew: Crew, model: Model, deed: Deed) -> Request {
       :plain(manager, Server.people.set_disabled(seen_account(manager, member.name), is_disabled))
     }
   }
+}
+
+fn vote_request(
+  crew: Crew,
+  model: Model,
+  member: Member,
+  remedy: Int,
+  verdict: Verdict,
+) -> Request {
+  shown = crew.olga.send(Server.report.of_hazard(1)).remedies.get(remedy - 1)
+  ballot = shown?.ballots.first_where(it => it.name.lower_ascii() == member.name)
+  stance = Stance { hazard: 1, remedy, votes_cast: ballot?.votes_cast else 0 }
+
+  // Someone who is disabled can only try the session that they had.
+  old_session = [crew.ann, crew.bo, crew.cy, crew.wes][Int(member)]
+  voter = if model.disabled[Int(member)] { old_session } else { signed_in(member.name) }
+  :plain(voter, Server.remedies.vote(Seen.of(stance), verdict))
 }
 
 fn verdict_for(is_yes: Bool) -> Verdict {

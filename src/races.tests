@@ -42,7 +42,10 @@ fn race(deeds: [Deed]) -> List<Bool> {
 test "of an adoption and a changed vote that race, exactly one is saved" (_: sim.Seed)
     with scenarios {
   play(() => {
-    answers = race([:adopt(1), each(Deed.vote(:bo, 1, false), :vote(:cy, 2, true))])
+    answers = race([
+      :adopt(1),
+      each(Deed.vote(:bo, 1, false), :vote(:cy, 2, true), :wrong_step(:bo, 2, :remove)),
+    ])
     expect answers[0] != answers[1]
   })
 }

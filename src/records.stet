@@ -76,8 +76,9 @@ pub type RemedyText = Text
 
 pub type Reason = Text where is_wording(it, 500), "Say why it won't work, in up to 500 characters."
 
-// There's no way to write a no without its reason.
-pub type Verdict = workable | unworkable(Reason)
+// There's no way to write a no without its reason. `wrong_step` is a no too, and its reason is that
+// the remedy belongs on the step that it names.
+pub type Verdict = workable | unworkable(Reason) | wrong_step(Step)
 
 pub data Vote { leader_id: Text, verdict: Verdict, cast_at: Moment }
 

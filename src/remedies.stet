@@ -1,6 +1,7 @@
 // What the crew does about a hazard.
 import calls { Seen }
 import server/backend { Tx, User }
+import server/store
 import ../share/ladder { Step }
 import ../share/wording { is_legible }
 import ./records { Details, RemedyText, Verdict }
@@ -58,13 +59,17 @@ export mutation vote(
   // A leader can vote either way on any remedy for an open hazard, unless their screen is behind
   // their own last vote.
   spec stance = seen.value
-  claim never panics
+  claim never panics except [
+    store.panic_key_is_taken,
+    store.panic_too_many_rows,
+    store.panic_missing_row,
+  ]
   claim if is_on_crew(user, tx) {
     succeeds
       == ((old db).has_leader(user.id)
         and (old db).has_open_hazard(stance.hazard)
-        and is_explained(verdict)
         and (old db).saved_proposal(stance.hazard, stance.remedy) is some(proposal)
+        and is_explained(verdict, proposal)
         and (voting.votes_cast(proposal, user.id) == stance.votes_cast
           or voting.verdict_of(proposal, user.id) == verdict))
   }
@@ -72,6 +77,12 @@ export mutation vote(
   claim if succeeds {
     db.saved_proposal(stance.hazard, stance.remedy) is some(proposal)
       and voting.verdict_of(proposal, tx.user_id) == verdict
+  }
+
+  // A Wrong step never loses the idea.
+  claim if succeeds and verdict is :wrong_step(step) {
+    db.saved_proposal(stance.hazard, stance.remedy) is some(proposal)
+      and db.has_idea(stance.hazard, step, proposal.text)
   }
 
   Stance { hazard, remedy, .. } = seen.value
@@ -84,4 +95,12 @@ export mutation vote(
   }
 
   db.cast_vote(tx, hazard, remedy, verdict)
+}
+
+// Proves that a vote which proposes nothing can't reach those panics either. Nothing calls this.
+pub fn plain_vote(user: User, edit db: State, edit tx: Tx, seen: Seen<Stance>, verdict: Verdict) {
+  require verdict is not :wrong_step(_)
+  claim never panics
+
+  vote(user, edit db, edit tx, seen, verdict)
 }

@@ -150,13 +150,14 @@ test "nor does it if the newer vote is the one that the old screen showed" with 
   })
 }
 
-type Opinion = yes | no_room | too_heavy
+type Opinion = yes | no_room | too_heavy | wrong_step
 type Opinions = List<Opinion> where it.size <= 4
 
 table verdict_for(opinion: Opinion) -> Verdict {
-  :yes       => :workable
-  :no_room   => :unworkable("No room")
-  :too_heavy => :unworkable("Too heavy")
+  :yes        => :workable
+  :no_room    => :unworkable("No room")
+  :too_heavy  => :unworkable("Too heavy")
+  :wrong_step => :wrong_step(:procedure)
 }
 
 test "a leader's vote is the last one that they chose, however late an earlier one arrives" (

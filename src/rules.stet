@@ -47,6 +47,12 @@ pub State is saved_state.Stored {
     )
     proved require kept_votes
 
+    kept_ideas = tx.keeps_rule(
+      "a Wrong step names another step, which then has the remedy's words",
+      keeps_misfiled_ideas(before, after),
+    )
+    proved require kept_ideas
+
     kept_ladder = tx.keeps_rule(
       "an adoption needs a majority, and every stronger proposal rejected",
       adopts_by_the_ladder(before, after),
@@ -157,6 +163,27 @@ fn only_adds_own_votes(before: State, after: State, user_id: Str) -> Bool {
         vote => vote.leader_id == user_id and before.leaders.has(user_id)
       )
   })
+}
+
+fn keeps_misfiled_ideas(before: State, after: State) -> Bool {
+  after.proposals.all_changes(before.proposals, (key, old_row, new_row) => {
+    (some(previous), some(proposal)) = (old_row, new_row) else return true
+    kept = previous.votes.size
+    proposal.votes.size <= kept or proposal.votes[kept..].all(vote => {
+      vote.verdict is not :wrong_step(step)
+        or (step != proposal.step and has_words(after, key.0, step, proposal.text))
+    })
+  })
+}
+
+// This starts from the newest, which is usually the copy.
+fn has_words(state: State, hazard_number: Int, step: Step, text: Str) -> Bool {
+  claim result == state.has_idea(hazard_number, step, text)
+
+  words = wording_key(text)
+  state.proposals_for(hazard_number)
+      .find_last_where(it => it.step == step and wording_key(it.text) == words)
+    is not none
 }
 
 // This judges by the rows as they are when the adoption is saved, so it sees every earlier

@@ -44,7 +44,7 @@ pub fn status_of(proposal: Proposal, leaders: [Text]) -> Status {
       and every id in leaders { verdict_of(proposal, id) is not none })
 
   yes = leaders.count(id => verdict_of(proposal, id) is some(:workable))
-  no = leaders.count(id => verdict_of(proposal, id) is some(:unworkable(_)))
+  no = leaders.count(id => verdict_of(proposal, id) is some(:unworkable(_) | :wrong_step(_)))
   if yes >= majority_of(leaders.size) { return :workable }
   if no >= majority_of(leaders.size) { return :rejected }
   if yes > 0 and yes + no == leaders.size { :tied } else { :voting }
@@ -101,7 +101,8 @@ pub spec fn most_approve(proposal: Proposal, leaders: [Text]) -> Bool {
 }
 
 pub spec fn most_reject(proposal: Proposal, leaders: [Text]) -> Bool {
-  2 * leaders.count(id => verdict_of(proposal, id) is some(:unworkable(_))) > leaders.size
+  2 * leaders.count(id => verdict_of(proposal, id) is some(:unworkable(_) | :wrong_step(_)))
+    > leaders.size
 }
 
 pub spec fn brief_allows(chosen: Proposal, proposals: [Proposal], leaders: [Text]) -> Bool {
@@ -120,7 +121,7 @@ pub proof fn no_idea_goes_unheard(
   leaders: [Text],
 ) {
   require proposals.has(idea) and idea.step.is_stronger_than(chosen.step)
-  require every id in leaders { verdict_of(idea, id) is not some(:unworkable(_)) }
+  require every id in leaders { verdict_of(idea, id) is none | some(:workable) }
   claim not is_adoptable(chosen, proposals, leaders)
 }
 

@@ -4,7 +4,8 @@ import ./records { Vote }
 const three: List<Text> = ["a", "b", "c"]
 const four: List<Text> = ["a", "b", "c", "d"]
 
-// Reads votes such as "a+ b-", in which leader a says yes and then b says no.
+// Reads votes such as "a+ b- c>", in which leader a says yes, b says no, and then c says that it
+// belongs under Change the procedure.
 pub fn voted(step: Step, votes: Str, number: Int = 1) -> Proposal {
   var proposal = Proposal {
     number,
@@ -15,7 +16,12 @@ pub fn voted(step: Step, votes: Str, number: Int = 1) -> Proposal {
   }
 
   for word in votes.words() {
-    verdict: Verdict = if word.ends_with("+") { :workable } else { :unworkable("No room") }
+    verdict: Verdict = match word[word.size - 1] {
+      '+' => :workable
+      '>' => :wrong_step(:procedure)
+      else => :unworkable("No room")
+    }
+
     proposal.votes.push(Vote { leader_id: word[..word.size - 1], verdict, cast_at: Moment.epoch() })
   }
 
@@ -26,6 +32,12 @@ test "a majority is of all the leaders, and not of those who have voted" {
   expect status_of(voted(:guard, each("", "a+", "a-", "a+ b-")), three) is :voting
   expect status_of(voted(:guard, each("a+ b+", "a+ b- c+")), three) is :workable
   expect status_of(voted(:guard, each("a- b-", "a- b+ c-")), three) is :rejected
+}
+
+test "a Wrong step counts as a no" {
+  expect status_of(voted(:guard, each("a> b>", "a> b- c+", "a+ b> a>")), three) is :rejected
+  expect status_of(voted(:guard, each("a>", "a> b> a+", "a> x>")), three) is :voting
+  expect status_of(voted(:guard, "a+ b+ c- d>"), four) is :tied
 }
 
 test "half isn't a majority" {

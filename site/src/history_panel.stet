@@ -1,6 +1,7 @@
 // What has happened to a hazard, newest first.
 import locale
 import ../../src/history { Deed, Entry, Mention }
+import ./tally { reason_for }
 
 const shown_at_first = 8
 
@@ -22,7 +23,9 @@ pub view HistoryPanel(entries: [Entry]) {
 view EntryRow(entry: Entry) {
   <li class={tone(entry.deed)}>
     <p class="typed"><b>{entry.person}</b> " {describe(entry.deed)}"</p>
-    if entry.deed is :voted(_, :unworkable(reason)) { <p class="typed reason">{reason}</p> }
+    if entry.deed is :voted(_, verdict) and reason_for(verdict) is some(reason) {
+      <p class="typed reason">{reason}</p>
+    }
     if entry.deed is :reworded(earlier) {
       <p class="typed reason">
         "It said: {earlier.title} · {earlier.place} · {earlier.risk.label}"
@@ -39,7 +42,7 @@ fn describe(deed: Deed) -> Text {
     :reworded(_) => "reworded the hazard"
     :proposed(remedy) => "proposed {named(remedy)}"
     :voted(remedy, :workable) => "voted yes on {named(remedy)}"
-    :voted(remedy, :unworkable(_)) => "voted no on {named(remedy)}"
+    :voted(remedy, :unworkable(_) | :wrong_step(_)) => "voted no on {named(remedy)}"
     :changed_leader(name, true) => "added {name} to the crew leaders"
     :changed_leader(name, false) => "took {name} off the crew leaders"
     :adopted(remedy) => "adopted {named(remedy)}"
@@ -50,7 +53,7 @@ fn describe(deed: Deed) -> Text {
 fn tone(deed: Deed) -> Literal {
   match deed {
     :voted(_, :workable) | :adopted(_) => "yes"
-    :voted(_, :unworkable(_)) => "no"
+    :voted(_, :unworkable(_) | :wrong_step(_)) => "no"
     :reworded(_) | :changed_leader(_, _) => "caution"
     else => "neutral"
   }

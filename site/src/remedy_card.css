@@ -12,10 +12,9 @@
 /* The buttons are large, since they're pressed on a phone, outdoors. */
 .actions { display: flex; flex-wrap: wrap; gap: 0.5rem; align-items: center; padding-block-start: 0.75rem; border-block-start: 1px solid var(--border); outline: none }
 .actions > button { flex: 1 1 auto; max-width: 14rem; min-height: 2.75rem }
-.prompt { margin-inline-end: 0.25rem }
+.prompt { flex-basis: 100% }
 .actions > form { flex: 1 }
 .yes[aria-pressed=true] { background: var(--success); color: var(--background) }
 .no[aria-pressed=true] { background: var(--destructive); color: var(--background) }
 
-@media (max-width: 40rem) { .prompt { flex-basis: 100% } }
 @media print { .actions { display: none } }

@@ -2,6 +2,7 @@
 import calls
 import icons { Icon }
 import widgets/relative_time { RelativeTime }
+import ../../share/ladder { Step }
 import ../../src/records { Reason }
 import ../../src/remedies { Stance }
 import ../../src/report { Remedy, Report }
@@ -39,22 +40,32 @@ pub view RemedyCard(remedy: Remedy, report: Report) {
   </article>
 }
 
+// The two kinds of no, each of which has a form.
+type Objection = unworkable | wrong_step
+
 view VoteButtons(hazard: Int, remedy: Remedy) {
   live mine = remedy.ballots.first_where(ballot => ballot.is_mine)
   live verdict = @mine?.verdict
   live votes_cast = @mine?.votes_cast else 0
   live stance = calls.deciding_on(Stance { hazard, remedy: remedy.number, votes_cast: @votes_cast })
-  var is_objecting = false
+  var objection: Objection? = none
 
   action vote_no(reason: Reason) {
     skip if running
 
     await Server.remedies.vote(@stance.seen, :unworkable(reason))
-    @is_objecting = false
+    @objection = none
+  }
+
+  action vote_wrong_step(step: Step) {
+    skip if running
+
+    await Server.remedies.vote(@stance.seen, :wrong_step(step))
+    @objection = none
   }
 
   <div class="actions" tabindex="-1">
-    if @is_objecting {
+    if @objection is some(:unworkable) {
       <form key={remedy.number} on.submit={vote_no(form)}>
         <div>
           <label>
@@ -69,12 +80,36 @@ view VoteButtons(hazard: Int, remedy: Remedy) {
           </label>
         </div>
         <footer>
-          <button type="button" on.click={@is_objecting = false}>"Cancel"</button>
+          <button type="button" on.click={@objection = none}>"Cancel"</button>
           <button class="danger">"Vote no"</button>
         </footer>
       </form>
+    } else if @objection is some(:wrong_step) {
+      <form key={remedy.number} on.submit={vote_wrong_step(form)}>
+        <div>
+          <label>
+            "Which step does it belong on?"
+            <select name="step" required autofocus>
+              <option value="">"Choose a step"</option>
+              for step in Step.all if step != remedy.step {
+                <option value={step.name}>"{step.rung}. {step.title}"</option>
+              }
+            </select>
+          </label>
+        </div>
+        <p class="muted">
+          "This counts as a no. It also proposes these words on that step in your name, unless they're there already."
+        </p>
+        <footer>
+          <button type="button" on.click={@objection = none}>"Cancel"</button>
+          <button class="danger">"Vote wrong step"</button>
+        </footer>
+      </form>
     } else {
-      <small class="muted prompt">"Your vote"</small>
+      <small class="muted prompt">
+        "Your vote. A yes means both that this is workable and that it belongs under "
+        <b>{remedy.step.title}</b> "."
+      </small>
       <button
         class="yes"
         aria-label="Workable: {remedy.text}"
@@ -87,9 +122,17 @@ view VoteButtons(hazard: Int, remedy: Remedy) {
         class="no"
         aria-label="Not workable: {remedy.text}"
         aria-pressed={@verdict is some(:unworkable(_))}
-        on.click={@is_objecting = true}
+        on.click={@objection = :unworkable}
       >
         <Icon name={icons.x}/>"Not workable"
+      </button>
+      <button
+        class="no"
+        aria-label="Wrong step: {remedy.text}"
+        aria-pressed={@verdict is some(:wrong_step(_))}
+        on.click={@objection = :wrong_step}
+      >
+        <Icon name={icons.arrow_up_down}/>"Wrong step"
       </button>
     }
   </div>

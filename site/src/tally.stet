@@ -1,6 +1,7 @@
 // The ways of showing where the leaders stand on a remedy.
 import icons { Icon }
 import locale
+import ../../src/records { Verdict }
 import ../../src/report { Remedy }
 import ../../src/voting { Status }
 
@@ -17,7 +18,7 @@ pub view StatusBadge(status: Status) {
 // so whichever side passes the middle has won.
 pub view Tally(remedy: Remedy) {
   live yes = remedy.ballots.count(ballot => ballot.verdict is some(:workable))
-  live no = remedy.ballots.count(ballot => ballot.verdict is some(:unworkable(_)))
+  live no = remedy.ballots.count(ballot => ballot.verdict is some(:unworkable(_) | :wrong_step(_)))
   live total = remedy.ballots.size
 
   if @total > 0 {
@@ -56,11 +57,20 @@ pub view ObjectionList(remedy: Remedy) { <ul class="votes"><Objections remedy={r
 
 view Objections(remedy: Remedy) {
   for ballot in remedy.ballots {
-    if ballot.verdict is some(:unworkable(reason)) {
+    if ballot.verdict is some(verdict) and reason_for(verdict) is some(reason) {
       <li>
         <Icon name={icons.x} class="danger"/>
         <span class="typed"><b>"{ballot.name}: "</b>{reason}</span>
       </li>
     }
+  }
+}
+
+// Every no has a reason, and a yes has none.
+pub fn reason_for(verdict: Verdict) -> Text? {
+  match verdict {
+    :workable => none
+    :unworkable(reason) => reason
+    :wrong_step(step) => "Belongs under {step.title}"
   }
 }
