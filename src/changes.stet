@@ -186,7 +186,18 @@ fn State.copy_to_step(edit self, tx: Tx, hazard_number: Int, proposal: Proposal,
   _ = @add_if_new(tx, hazard_number, step, proposal.text)
 }
 
-pub fn State.adopt(edit self, tx: Tx, hazard_number: Int, number: Int, instructions: Description) {
+// What the officer typed about a step. It's any text, since only the saved rows can tell whether
+// the step needs a reason.
+pub data Answer { step: Step, text: Text }
+
+pub fn State.adopt(
+  edit self,
+  tx: Tx,
+  hazard_number: Int,
+  number: Int,
+  answers: [Answer],
+  instructions: Description,
+) {
   // The rules would all hold if every adoption were refused, so this says exactly when one is made.
   claim succeeds
     == (tx.role == Role.officer.rank
@@ -196,9 +207,15 @@ pub fn State.adopt(edit self, tx: Tx, hazard_number: Int, number: Int, instructi
         wanted,
         (old self).proposals_for(hazard_number),
         (old self).leader_ids(),
-      ))
+      )
+      and every step: Step {
+        if (old self).needs_reason(hazard_number, number, step) { is_answered(step, answers) }
+      })
+
   claim if succeeds {
-    @hazards.row(hazard_number)?.outcome is some(:adopted(made)) and made.remedy == number
+    @hazards.row(hazard_number)?.outcome is some(:adopted(made))
+      and made.remedy == number
+      and (old self).has_just_reasons(hazard_number, made, answers)
   }
 
   claim identical(@proposals, old @proposals)
@@ -206,13 +223,20 @@ pub fn State.adopt(edit self, tx: Tx, hazard_number: Int, number: Int, instructi
   permit(tx.role, :adopt)
   hazard = @open_hazard(hazard_number)
   leaders = @leader_ids()
-  check_adoptable(@proposal(hazard_number, number), @proposals_for(hazard_number), leaders)
+  (chosen, proposals) = (@proposal(hazard_number, number), @proposals_for(hazard_number))
+  check_adoptable(chosen, proposals, leaders)
+  steps = voting.steps_to_explain(proposals, leaders).filter(it => it.is_stronger_than(chosen.step))
+  prove every step: Step {
+    steps.has(step) == @needs_reason(hazard_number, number, step)
+  }
+
   decision = Decision {
     remedy: number,
     leaders,
     instructions,
     officer_id: tx.user_id,
     made_at: tx.now,
+    reasons: reasons_against(steps, answers),
   }
 
   @close(hazard_number, hazard, :adopted(decision))
@@ -230,6 +254,32 @@ fn check_adoptable(chosen: Proposal, proposals: [Proposal], leaders: [Text]) {
   if voting.status_of(chosen, leaders) is not :workable {
     fail calls.invalid("A majority of the crew leaders has to find this remedy workable first.")
   }
+}
+
+fn reasons_against(steps: [Step], answers: [Answer]) -> List<StepReason> {
+  claim succeeds == (every step in steps { is_answered(step, answers) })
+  claim if succeeds { result.map(it => it.step) == steps }
+  claim if succeeds {
+    (every step: Step { result.any(it => it.step == step) == steps.has(step) })
+      and every given in result { given.reason == answer_about(given.step, answers) }
+  }
+
+  steps.map(step => reason_against(step, answers))
+}
+
+fn reason_against(step: Step, answers: [Answer]) -> StepReason {
+  claim succeeds == is_answered(step, answers)
+  claim if succeeds {
+    result.step == step and result.reason == answer_about(step, answers)
+  }
+
+  message = "Give a reason for passing over “{step.title}”, in up to 500 characters."
+  row = answers.find_where(it => it.step == step) else fail calls.invalid(message)
+  if Reason.of(answers[row].text) is some(reason) and is_legible(reason) {
+    return StepReason { step, reason }
+  }
+
+  fail calls.invalid(message, field: "answers[{row}].text")
 }
 
 fn check_details(details: Details) {

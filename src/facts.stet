@@ -99,6 +99,35 @@ pub spec fn State.votes_allow(self, hazard_number: Int, number: Int, leaders: [T
   }
 }
 
+// Whether an officer who adopts this remedy now has to give a reason against this step.
+pub spec fn State.needs_reason(self, hazard_number: Int, number: Int, step: Step) -> Bool {
+  @proposals.row((hazard_number, number)) is some(chosen)
+    and step.is_stronger_than(chosen.step)
+    and voting.is_left_to_officer(step, @proposals_for(hazard_number), @saved_leaders())
+}
+
+spec fn answer_about(step: Step, answers: [Answer]) -> Str {
+  answers.first_where(it => it.step == step)?.text else ""
+}
+
+// Whether the officer's words about a step would do as the reason for a no.
+pub spec fn is_answered(step: Step, answers: [Answer]) -> Bool {
+  is_wording(answer_about(step, answers), 500) and is_legible(answer_about(step, answers))
+}
+
+// Whether a decision has the officer's words about each step that needs a reason, and no others.
+pub spec fn State.has_just_reasons(
+  self,
+  hazard_number: Int,
+  decision: Decision,
+  answers: [Answer],
+) -> Bool {
+  (every step: Step {
+    decision.reasons.any(it => it.step == step)
+      == @needs_reason(hazard_number, decision.remedy, step)
+  }) and every given in decision.reasons { given.reason == answer_about(given.step, answers) }
+}
+
 // How many proposals are on this one's step, or a stronger one.
 pub spec fn State.contenders(self, hazard_number: Int, number: Int) -> Int {
   chosen = @proposals.row((hazard_number, number)) else return 0

@@ -1,11 +1,12 @@
 // What a safety officer does to a hazard.
 import calls { Edit, Seen }
 import server/backend { Tx, User }
+import ../share/ladder { Step }
 import ../share/roles
 import ./records { Description, Details, Explanation }
 import ./remedies { Subject }
 import ./report { Choice }
-import ./state { State, is_on_crew, viewer_for }
+import ./state { Answer, State, is_answered, is_on_crew, viewer_for }
 
 // Returns the hazard's number.
 export mutation post(edit db: State, edit tx: Tx, details: Details) -> Int {
@@ -41,26 +42,34 @@ export mutation adopt(
   edit db: State,
   edit tx: Tx,
   seen: Seen<Choice>,
+  answers: List<Answer>,
   instructions: Description,
 ) {
-  // An officer can adopt just when the votes allow it, and they've seen all that it's chosen over.
+  // An officer can adopt just when the votes allow it, they've seen all that it's chosen over, and
+  // they've explained each stronger step that the leaders haven't ruled out.
   spec choice = seen.value
   claim if is_on_crew(user, tx) and (old db).is_valid() {
     succeeds
       == (roles.with_rank(user.role) is :officer
         and (old db).has_open_hazard(choice.hazard)
         and (old db).votes_allow(choice.hazard, choice.remedy, (old db).saved_leaders())
-        and choice.contenders == (old db).contenders(choice.hazard, choice.remedy))
+        and choice.contenders == (old db).contenders(choice.hazard, choice.remedy)
+        and every step: Step {
+          if (old db).needs_reason(choice.hazard, choice.remedy, step) {
+            is_answered(step, answers)
+          }
+        })
   }
 
   claim if succeeds {
     db.saved_hazard(choice.hazard)?.outcome is some(:adopted(made))
       and made.remedy == choice.remedy
       and made.instructions == instructions
+      and (old db).has_just_reasons(choice.hazard, made, answers)
   }
 
   Choice { hazard, remedy, .. } = seen.value
-  db.adopt(tx, hazard, remedy, instructions)
+  db.adopt(tx, hazard, remedy, answers, instructions)
 
   // This comes second so that a blocked officer is told which remedy is in the way. If it fails,
   // the adoption isn't saved.

@@ -8,6 +8,7 @@ import ./people { invited }
 import ./records { RemedyText, Verdict }
 import ./remedies { Stance, Subject }
 import ./report
+import ./state { Answer }
 
 // Olga is the officer, Ann, Bo and Cy are the leaders, and Wes is a worker.
 pub data Crew { olga: TestClient, ann: TestClient, bo: TestClient, cy: TestClient, wes: TestClient }
@@ -67,9 +68,20 @@ pub fn crew_ready_to_adopt() -> Crew {
   crew
 }
 
-pub fn adopting(reader: TestClient, number: Int, remedy: Int) -> ExportCall<()> {
+pub fn answers_for(steps: [Step]) -> List<Answer> {
+  steps.map(step => Answer { step, text: "Not step {step.rung}" })
+}
+
+const every_answer = answers_for(Step.all)
+
+pub fn adopting(
+  reader: TestClient,
+  number: Int,
+  remedy: Int,
+  answers: List<Answer> = every_answer,
+) -> ExportCall<()> {
   choice = reader.send(Server.report.of_hazard(number)).remedies[remedy - 1].choice
-  Server.hazards.adopt(Seen.of(choice), "")
+  Server.hazards.adopt(Seen.of(choice), answers, "")
 }
 
 pub fn Crew.adopt(self, remedy: Int) { @olga.send(adopting(@olga, 1, remedy)) }

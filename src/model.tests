@@ -5,7 +5,7 @@ import server/scenarios { TestClient, kill, start }
 import ../share/ladder { Step }
 import ../share/roles { Role }
 import ./account { signed_in }
-import ./helpers { Crew, crew_ready_to_adopt, proposing }
+import ./helpers { Crew, answers_for, crew_ready_to_adopt, proposing }
 import ./main { play }
 import ./people { seen_account }
 import ./records { RemedyText, Verdict }
@@ -22,7 +22,8 @@ pub type Deed =
   | propose(Step)
   | vote(Member, RemedyNumber, is_yes: Bool)
   | wrong_step(Member, RemedyNumber, Step)
-  | adopt(RemedyNumber)
+  | adopt(RemedyNumber)                  // with a reason against every step
+  | adopt_silent_on(RemedyNumber, Step)  // with one against every other step
   | give(Member, Role)
   | set_disabled(Member, Bool)
 
@@ -63,6 +64,10 @@ pub fn Model.apply(edit self, deed: Deed) -> Bool {
     }
     :adopt(number) if is_open and number <= @ideas.size and @allows(@ideas[number - 1]) =>
       @adopted = number
+    :adopt_silent_on(number, step) => {
+      if number <= @ideas.size and @steps_to_explain(number).has(step) { return false }
+      return @apply(:adopt(number))
+    }
     :give(member, role) => @roles[Int(member)] = role
     :set_disabled(member, is_disabled) => @disabled[Int(member)] = is_disabled
     else => return false
@@ -86,6 +91,14 @@ fn Model.allows(self, idea: Idea) -> Bool {
   @most_say(idea, true) and stronger.all(it => @most_say(it, false))
 }
 
+fn Model.steps_to_explain(self, number: Int) -> List<Step> {
+  well_filed = @ideas.filter(idea => {
+    not @voters.any(it => idea.votes[Int(it)] is some(:belongs_under(_)))
+  })
+
+  Step.all[..Int(@ideas[number - 1].step)].filter(step => not well_filed.any(it => it.step == step))
+}
+
 fn Model.front_runner(self) -> Int? {
   for step in Step.all {
     workable = @ideas.find_where(it => it.step == step and @most_say(it, true))
@@ -104,6 +117,7 @@ pub data Sight {
   ballots: List<List<(Text, Opinion?)>>,  // likewise
   front_runner: Int?,
   adopted: Int?,
+  explained: List<Step>,  // by the officer
 }
 
 pub fn Model.sight(self) -> Sight {
@@ -113,6 +127,7 @@ pub fn Model.sight(self) -> Sight {
     ballots: @ideas.map(idea => @voters.map(it => (Text(it.name), idea.votes[Int(it)]))),
     front_runner: @front_runner(),
     adopted: @adopted,
+    explained: if @adopted is some(number) { @steps_to_explain(number) } else { [] },
   }
 }
 
@@ -126,6 +141,11 @@ pub fn sight_of(reader: TestClient) -> Sight {
     }),
     front_runner: shown.front_runner?.number,
     adopted: if shown.stage is :adopted(adoption) { adoption.remedy.number } else { none },
+    explained: if shown.stage is :adopted(adoption) {
+      adoption.reasons.map(it => it.step)
+    } else {
+      []
+    },
   }
 }
 
@@ -152,11 +172,9 @@ pub fn request_for(crew: Crew, model: Model, deed: Deed) -> Request {
     :vote(member, remedy, is_yes) => vote_request(crew, model, member, remedy, verdict_for(is_yes))
     :wrong_step(member, remedy, step) =>
       vote_request(crew, model, member, remedy, :wrong_step(step))
-    :adopt(remedy) => {
-      shown = crew.olga.send(Server.report.of_hazard(1)).remedies.get(remedy - 1)
-      choice = shown?.choice else Choice { hazard: 1, remedy, contenders: 0 }
-      :plain(crew.olga, Server.hazards.adopt(Seen.of(choice), ""))
-    }
+    :adopt(remedy) => adoption_request(crew, remedy, Step.all)
+    :adopt_silent_on(remedy, step) =>
+      adoption_request(crew, remedy, Step.all.filter(it => it != step))
     :give(member, role) => {
       manager = signed_in("admin")
       :plain(manager, Server.people.set_role(seen_account(manager, member.name), role))
@@ -166,6 +184,12 @@ pub fn request_for(crew: Crew, model: Model, deed: Deed) -> Request {
       :plain(manager, Server.people.set_disabled(seen_account(manager, member.name), is_disabled))
     }
   }
+}
+
+fn adoption_request(crew: Crew, remedy: Int, explained: [Step]) -> Request {
+  shown = crew.olga.send(Server.report.of_hazard(1)).remedies.get(remedy - 1)
+  choice = shown?.choice else Choice { hazard: 1, remedy, contenders: 0 }
+  :plain(crew.olga, Server.hazards.adopt(Seen.of(choice), answers_for(explained), ""))
 }
 
 fn vote_request(

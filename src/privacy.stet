@@ -13,7 +13,7 @@ import ./records { Description, Details, Explanation, RemedyText, Verdict }
 import ./register
 import ./remedies { Stance, Subject }
 import ./report { Choice }
-import ./state { State }
+import ./state { Answer, State }
 
 // Every export that reads or changes the site's rows, with its arguments. Add a case for a new one.
 pub type Request =
@@ -25,7 +25,7 @@ pub type Request =
   | post(Details)
   | reword(number: Int, change: Edit<Details>)
   | withdraw(Seen<Subject>, Explanation)
-  | adopt(Seen<Choice>, Description)
+  | adopt(Seen<Choice>, List<Answer>, Description)
   | propose(Seen<Subject>, Step, RemedyText)
   | vote(Seen<Stance>, Verdict)
 
@@ -68,7 +68,8 @@ fn send(user: User, edit db: State, edit tx: Tx, request: Request) {
     :post(details) => _ = hazards.post(edit db, edit tx, details)
     :reword(number, change) => _ = hazards.reword(user, edit db, edit tx, number, change)
     :withdraw(seen, why) => hazards.withdraw(user, edit db, edit tx, seen, why)
-    :adopt(seen, instructions) => hazards.adopt(user, edit db, edit tx, seen, instructions)
+    :adopt(seen, answers, instructions) =>
+      hazards.adopt(user, edit db, edit tx, seen, answers, instructions)
     :propose(seen, step, text) => _ = remedies.propose(user, edit db, edit tx, seen, step, text)
     :vote(seen, verdict) => remedies.vote(user, edit db, edit tx, seen, verdict)
   }

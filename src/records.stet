@@ -15,14 +15,18 @@ pub type Description = Text where it.char_count() <= 2_000, "Keep this to 2,000 
 // What the officer writes about a hazard.
 pub data Details { title: Title, place: Place, risk: Risk, description: Description }
 
+// Why the officer passed over a stronger step that the leaders hadn't ruled out.
+pub data StepReason { step: Step, reason: Reason }
+
 // `leaders` has the ids of those who had a vote at the time, so later changes don't alter the
-// count.
+// count. An older release's decisions have no `reasons`.
 pub data Decision {
   remedy: Int,
   leaders: List<Text>,
   instructions: Description,
   officer_id: Text,
   made_at: Moment,
+  reasons: List<StepReason> = [],
 }
 
 pub type Explanation = Text where is_wording(it, 500), "Say why, in up to 500 characters."

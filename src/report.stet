@@ -2,7 +2,7 @@
 import server/backend { User }
 import ../share/ladder { Step }
 import ../share/roles
-import ./records { Details, Proposal, Verdict }
+import ./records { Details, Proposal, StepReason, Verdict }
 import ./state { Case, State, Viewer, viewer_for }
 import ./voting { Status }
 
@@ -33,7 +33,14 @@ pub data Remedy {
   choice: Choice,
 }
 
-pub data Adoption { remedy: Remedy, instructions: Text, officer: Text, made_at: Moment }
+pub data Adoption {
+  remedy: Remedy,
+  reasons: List<StepReason>,
+  instructions: Text,
+  officer: Text,
+  made_at: Moment,
+}
+
 pub type Stage = open | adopted(Adoption) | withdrawn(explanation: Text, officer: Text)
 
 // The remedies are in the order that they were proposed.
@@ -45,6 +52,7 @@ pub data Report {
   last_rewording: (Text, Moment)?,  // by whom, and when
   remedies: List<Remedy>,
   front_runner: Remedy?,
+  steps_to_explain: List<Step>,  // by an officer who adopts a weaker remedy
   stage: Stage,
   may_vote: Bool,
   may_adopt: Bool,
@@ -105,6 +113,16 @@ export query of_hazard(user: User, db: State, number: Int) -> Report {
     }
   }
 
+  // The officer is asked about just the steps that an adoption needs a reason for.
+  claim if succeeds and db.is_valid() and db.has_open_hazard(number) {
+    every remedy in result.remedies {
+      every step: Step {
+        (result.steps_to_explain.has(step) and step.is_stronger_than(remedy.step))
+          == db.needs_reason(number, remedy.number, step)
+      }
+    }
+  }
+
   // A decision names its remedy and its officer, and all that it passed over is shown as rejected.
   claim if succeeds and db.is_valid() {
     match db.saved_hazard(number)?.outcome {
@@ -112,6 +130,7 @@ export query of_hazard(user: User, db: State, number: Int) -> Report {
         and adoption.remedy.number == decision.remedy
         and result.remedies.has(adoption.remedy)
         and adoption.officer == db.saved_name(decision.officer_id)
+        and adoption.reasons == decision.reasons
         and adoption.instructions == decision.instructions
         and adoption.remedy.status is :workable
         and every other in result.remedies {
@@ -147,6 +166,7 @@ export query of_hazard(user: User, db: State, number: Int) -> Report {
     last_rewording: last_rewording(db, viewer, number),
     remedies: remedies_of(db, viewer, case),
     front_runner: front_runner(db, viewer, case),
+    steps_to_explain: voting.steps_to_explain(case.proposals, case.leaders),
     stage: stage_of(db, viewer, case),
     may_vote: is_open and db.may_vote(viewer),
     may_adopt: is_open and viewer.may(:adopt),
@@ -201,6 +221,7 @@ fn stage_of(db: State, viewer: Viewer, case: Case) -> Stage {
       chosen = case.proposal(decision.remedy)
       :adopted(Adoption {
         remedy: remedy_for(db, viewer, case, chosen, rivals_on(chosen.step, case)),
+        reasons: decision.reasons,
         instructions: decision.instructions,
         officer: db.name_of(viewer, decision.officer_id),
         made_at: decision.made_at,

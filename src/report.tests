@@ -5,6 +5,7 @@ import ./account { signed_in }
 import ./helpers { add_remedy, cast, crew_ready_to_adopt, crew_with_hazard, is_open }
 import ./main { play }
 import ./people { invited, seen_account }
+import ./reasons { type_reasons }
 import ./state { each_sample, when_flooded }
 
 // The front-runner's words, what it's waiting for, and its count, once the page has caught up.
@@ -73,6 +74,7 @@ test "the officer adopts a remedy, and everyone sees why stronger ones were pass
     expect not office.is_visible(each("Adopt: Masks", "Adopt: Precut"))
     office.click("Adopt: Screens")
     expect office.is_visible("Nothing was proposed.")
+    type_reasons(office, [:substitute])
     office.type("Instructions for the crew (optional)", "Up by Monday")
     office.click("Adopt")
     expect office.is_visible("Adopted remedy") and not office.is_visible("Adopt")
@@ -90,6 +92,7 @@ test "the officer adopts a remedy, and everyone sees why stronger ones were pass
       "Bo: Too heavy",
       "2. Substitute",
       "Nothing was proposed.",
+      "Olga, safety officer: Not step 2",
     ]
     expect tab.texts(css(".remedy .badge")) == ["Rejected", "Adopted", "Workable"]
     expect tab.count(css(".ladder button")) == 0

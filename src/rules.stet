@@ -59,6 +59,12 @@ pub State is saved_state.Stored {
     )
     proved require kept_ladder
 
+    kept_explained = tx.keeps_rule(
+      "the officer explains just the stronger steps that the leaders didn't rule out",
+      explains_stronger_steps(before, after),
+    )
+    proved require kept_explained
+
     kept_final =
       tx.keeps_rule("a closed hazard never changes", leaves_closed_hazards(before, after))
     proved require kept_final
@@ -197,6 +203,15 @@ fn adopts_by_the_ladder(before: State, after: State) -> Bool {
   })
 }
 
+fn explains_stronger_steps(before: State, after: State) -> Bool {
+  after.hazards.all_changes(before.hazards, (number, _, hazard) => {
+    if hazard?.outcome is not some(:adopted(decision)) { return true }
+    chosen = after.proposals.get((number, decision.remedy)) else return false
+    steps = voting.steps_to_explain(after.proposals_for(number), decision.leaders)
+    decision.reasons.map(it => it.step) == steps.filter(it => it.is_stronger_than(chosen.step))
+  })
+}
+
 fn leaves_closed_hazards(before: State, after: State) -> Bool {
   after.hazards.all_old_rows(before.hazards, hazard => hazard.outcome is :open)
     and after.proposals.all_changes(before.proposals, (key, _, _) => after.is_open(key.0))
@@ -300,6 +315,8 @@ fn adds_legible_words(before: State, after: State) -> Bool {
     details = hazard.details
     (old_row?.details == details or (is_legible(details.title) and is_legible(details.place)))
       and (hazard.outcome is not :withdrawn(withdrawal) or is_legible(withdrawal.explanation))
+      and (hazard.outcome is not :adopted(decision)
+        or decision.reasons.all(it => is_legible(it.reason)))
   })
 
   proposals = after.proposals.all_changes(before.proposals, (_, old_row, new_row) => {

@@ -10,10 +10,10 @@ import server/saved_state { Tx }
 import server/store
 import ../share/ladder { Step }
 import ../share/roles { Role }
-import ../share/wording { is_legible, wording_key }
+import ../share/wording { is_legible, is_wording, wording_key }
 import ./records {
   Decision, Description, Details, Explanation, Hazard, LeaderChange, NewName, Outcome, Proposal,
-  RemedyText, Rewording, UserName, Verdict, Vote, Withdrawal,
+  Reason, RemedyText, Rewording, StepReason, UserName, Verdict, Vote, Withdrawal,
 }
 import ./voting
 

@@ -198,13 +198,23 @@ fn site_with_votes(guard: Str, remove: Str) -> State {
   site
 }
 
-fn force_adoption(edit site: State, remedy: Int, leaders: List<Text> = ["a", "b", "c"]) {
+const against_substitutes: List<StepReason> = [
+  StepReason { step: :substitute, reason: "None is sold" },
+]
+
+fn force_adoption(
+  edit site: State,
+  remedy: Int,
+  leaders: List<Text> = ["a", "b", "c"],
+  reasons: List<StepReason> = against_substitutes,
+) {
   decision = Decision {
     remedy,
     leaders,
     instructions: "",
     officer_id: "olga",
     made_at: Moment.epoch(),
+    reasons,
   }
 
   site.hazards.put(1, closed(:adopted(decision)))
@@ -222,6 +232,24 @@ test "an adoption needs a majority, and every stronger proposal rejected" {
     expect broken_by(site, "olga", :officer, it => force_adoption(edit it, 1, leaders: ["a"]))
       == rule
   }
+}
+
+test "the officer explains just the stronger steps that the leaders didn't rule out" {
+  rule = "the officer explains just the stronger steps that the leaders didn't rule out"
+  (remove, steps, broken) = each<(Str, List<Step>, Str)>(
+    ("a- c-", [:substitute], ""),
+    ("a- c>", [:remove, :substitute], ""),
+    ("a- c-", [], rule),
+    ("a- c>", [:substitute], rule),
+    ("a- c-", [:remove, :substitute], rule),
+    ("a- c-", [:substitute, :substitute], rule),
+    ("a- c-", [:substitute, :procedure], rule),
+  )
+
+  reasons = steps.map(step => StepReason { step, reason: "Too dear" })
+  site = site_with_votes("a+ b+", remove)
+  expect broken_by(site, "olga", :officer, it => force_adoption(edit it, 1, reasons: reasons))
+    == broken
 }
 
 test "a closed hazard never changes" {
@@ -304,6 +332,11 @@ test "every name, title and reason can be seen" {
   with_vote.votes[0].verdict = :unworkable(words)
   expect broken_by(site, "a", :leader, it => it.proposals.put((1, 1), with_vote)) == broken
   expect broken_by(site, "ann", :waiting, it => it.names.put("ann", words)) == broken
+
+  ready = site_with_votes("a+ b+", "a- c-")
+  reasons: List<StepReason> = [StepReason { step: :substitute, reason: words }]
+  expect broken_by(ready, "olga", :officer, it => force_adoption(edit it, 1, reasons: reasons))
+    == broken
 }
 
 // ## Who and when
@@ -338,6 +371,7 @@ test "everything is dated as it's saved" {
     instructions: "",
     officer_id: "olga",
     made_at: at,
+    reasons: against_substitutes,
   }
 
   withdrawal = Withdrawal { explanation: "Gone", officer_id: "olga", made_at: at }

@@ -9,6 +9,7 @@ import test_tabs { css }
 import server/scenarios { wait }
 import ./account { signed_in }
 import ./main { play_with_files }
+import ./reasons { type_reasons }
 
 const journal: [u8] = embed "old_site/state.0"
 const spare_journal: [u8] = embed "old_site/state.1"
@@ -32,5 +33,18 @@ test "a decision that an older release saved still opens" with scenarios, test_t
     expect tab.texts(css(".decision h2")) == ["Masks"]
     expect tab.texts(css(".passed .reasons")) == List.filled(4, Text("Nothing was proposed."))
     expect tab.texts(css(".history .caution p")) == ["Max took Cy off the crew leaders"]
+  })
+}
+
+test "a hazard that an older release left open needs the officer's reasons"
+    with scenarios, test_tabs {
+  play_on_old_site(() => {
+    office = signed_in("olga").open_tab("/hazards/2")
+    office.click("Adopt: Ear plugs")
+    office.click("Adopt")
+    expect office.has_text(css("dialog"), "Give a reason for passing over “Remove it”")
+    type_reasons(office, [:remove, :substitute, :guard, :procedure])
+    office.click("Adopt")
+    expect office.count(css(".decision .officer-reason")) == 4
   })
 }

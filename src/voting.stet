@@ -62,6 +62,20 @@ pub fn is_adoptable(chosen: Proposal, proposals: [Proposal], leaders: [Text]) ->
     and not proposals.any(it => blocks(it, chosen.step, leaders))
 }
 
+// The steps that the officer has to give a reason for passing over, strongest first. Saying that a
+// remedy belongs elsewhere is no reason against its step.
+pub fn steps_to_explain(proposals: [Proposal], leaders: [Text]) -> List<Step> {
+  claim every step: Step {
+    result.has(step) == is_left_to_officer(step, proposals, leaders)
+  }
+
+  Step.all.filter(step => proposals.all(it => it.step != step or is_misfiled(it, leaders)))
+}
+
+fn is_misfiled(proposal: Proposal, leaders: [Text]) -> Bool {
+  leaders.any(id => verdict_of(proposal, id) is some(:wrong_step(_)))
+}
+
 // The strongest remedy that's still standing. On one step, a workable remedy goes ahead of the
 // others, and then an earlier one.
 pub fn front_runner(proposals: [Proposal], leaders: [Text]) -> Proposal? {
@@ -111,7 +125,31 @@ pub spec fn brief_allows(chosen: Proposal, proposals: [Proposal], leaders: [Text
   }
 }
 
+// The step has no proposal, or each has a Wrong step as some leader's latest vote.
+pub spec fn is_left_to_officer(step: Step, proposals: [Proposal], leaders: [Text]) -> Bool {
+  every proposal in proposals {
+    if proposal.step == step {
+      any id in leaders { verdict_of(proposal, id) is some(:wrong_step(_)) }
+    }
+  }
+}
+
 // ## What must never happen to the crew
+
+// No stronger step is passed over in silence. If the officer isn't asked about one, then most of
+// the leaders have said in their own words why a remedy on it won't work.
+pub proof fn no_step_goes_unexplained(
+  step: Step,
+  chosen: Proposal,
+  proposals: [Proposal],
+  leaders: [Text],
+) {
+  require is_adoptable(chosen, proposals, leaders) and step.is_stronger_than(chosen.step)
+  claim steps_to_explain(proposals, leaders).has(step) or any idea in proposals {
+    idea.step == step
+      and 2 * leaders.count(id => verdict_of(idea, id) is some(:unworkable(_))) > leaders.size
+  }
+}
 
 // A safer idea is never passed over before any leader has said a word against it.
 pub proof fn no_idea_goes_unheard(

@@ -86,3 +86,17 @@ test "the front-runner is the strongest, then a workable one, then the earliest"
     expect front_runner(proposals, three)?.number == leading
   }
 }
+
+test "the officer explains a step unless it has a remedy that no leader says is misfiled" {
+  expect steps_to_explain([], three) == Step.all
+  for (first, second, is_asked) in [
+    ("a> b>", "a- b- c>", true),
+    ("a> b>", "a- b-", false),
+    ("a> b>", "a> a- b-", false),
+    ("a> b>", "a- b- x>", false),
+    ("a> b>", "", false),
+  ] {
+    steps = steps_to_explain([voted(:guard, first), voted(:guard, second)], three)
+    expect steps.has(:guard) == is_asked and steps.has(:remove)
+  }
+}

@@ -5,11 +5,11 @@ import locale
 import widgets/dialog
 import ../../share/ladder { Step }
 import ../../src/hazards
-import ../../src/report { Adoption, Choice, Remedy }
+import ../../src/report { Adoption, Choice, Remedy, Report }
 import ./tally { ObjectionList }
 
 // The dialog stays open if the remedy is blocked meanwhile, so that the officer sees what by.
-pub view AdoptButton(remedy: Remedy, remedies: [Remedy]) {
+pub view AdoptButton(remedy: Remedy, report: Report) {
   live choice = calls.deciding_on(remedy.choice)
   var is_adopting = false
 
@@ -21,7 +21,7 @@ pub view AdoptButton(remedy: Remedy, remedies: [Remedy]) {
   if @is_adopting {
     <AdoptDialog
       remedy={remedy}
-      remedies={remedies}
+      report={report}
       choice={@choice.seen}
       on.close={@is_adopting = false}
     />
@@ -30,15 +30,19 @@ pub view AdoptButton(remedy: Remedy, remedies: [Remedy]) {
 
 fn is_adoptable(remedy: Remedy) -> Bool { remedy.status is :workable and remedy.blockers == 0 }
 
-view AdoptDialog(remedy: Remedy, remedies: [Remedy], choice: Seen<Choice>, on.close) {
+view AdoptDialog(remedy: Remedy, report: Report, choice: Seen<Choice>, on.close) {
   <dialog.AlertDialog class="review" aria-label="Adopt this remedy?" on.close={on.close()}>
     <form key={remedy.number} on.submit={await Server.hazards.adopt(choice, form)}>
       <hgroup><h2>"Adopt this remedy?"</h2><p class="typed">{remedy.text}</p></hgroup>
       <PassedOver
         step={remedy.step}
-        remedies={remedies}
+        remedies={report.remedies}
         heading="The stronger steps that you're passing over"
-      />
+      >
+        view officer(step) {
+          if report.steps_to_explain.has(step) { <ReasonField step={step}/> }
+        }
+      </PassedOver>
       <div>
         <label>
           "Instructions for the crew (optional)" <textarea name="instructions" rows="2"></textarea>
@@ -59,6 +63,17 @@ view AdoptDialog(remedy: Remedy, remedies: [Remedy], choice: Seen<Choice>, on.cl
       </footer>
     </form>
   </dialog.AlertDialog>
+}
+
+// The server checks what's typed, so that its message can name the step.
+view ReasonField(step: Step) {
+  <div>
+    <input type="hidden" name="answers[{step.rung}].step" value={step.name}/>
+    <label>
+      "Why are you passing over “{step.title}”?"
+      <textarea name="answers[{step.rung}].text" rows="2" aria-required="true"></textarea>
+    </label>
+  </div>
 }
 
 pub view DecisionRecord(adoption: Adoption, remedies: [Remedy]) {
@@ -84,11 +99,20 @@ pub view DecisionRecord(adoption: Adoption, remedies: [Remedy]) {
       step={@remedy.step}
       remedies={remedies}
       heading="Why the stronger steps were passed over"
-    />
+    >
+      view officer(step) {
+        if adoption.reasons.first_where(it => it.step == step) is some(given) {
+          <p class="typed officer-reason">
+            <b>"{adoption.officer}, safety officer: "</b>{given.reason}
+          </p>
+        }
+      }
+    </PassedOver>
   </div>
 }
 
-view PassedOver(step: Step, remedies: [Remedy], heading: Str) {
+// `officer` draws the officer's part of a step, below the leaders'.
+view PassedOver(step: Step, remedies: [Remedy], heading: Str, officer: view(Step)) {
   live stronger_steps = Step.all.filter(it => it.is_stronger_than(step))
 
   <div class="passed-over">
@@ -97,13 +121,15 @@ view PassedOver(step: Step, remedies: [Remedy], heading: Str) {
     } else {
       <h3>{heading}</h3>
       for stronger in @stronger_steps {
-        <PassedStep step={stronger} remedies={remedies.filter(it => it.step == stronger)}/>
+        <PassedStep step={stronger} remedies={remedies.filter(it => it.step == stronger)}>
+          officer(stronger)
+        </PassedStep>
       }
     }
   </div>
 }
 
-view PassedStep(step: Step, remedies: [Remedy]) {
+view PassedStep(step: Step, remedies: [Remedy], children: view()) {
   <div class="passed step-{step.name}">
     <h4 class="step-name">"{step.rung}. {step.title}"</h4>
     <div class="reasons">
@@ -119,6 +145,7 @@ view PassedStep(step: Step, remedies: [Remedy]) {
           <ObjectionList remedy={remedy}/>
         </div>
       }
+      children()
     </div>
   </div>
 }

@@ -34,7 +34,7 @@ pub view RemedyCard(remedy: Remedy, report: Report) {
       </p>
     }
     if report.may_adopt {
-      <AdoptButton remedy={remedy} remedies={report.remedies}/>
+      <AdoptButton remedy={remedy} report={report}/>
     }
     if report.may_vote { <VoteButtons hazard={report.number} remedy={remedy}/> }
   </article>
