@@ -35,8 +35,8 @@ Each account has one role.
 - The crew leaders are just the accounts that have that role and aren't disabled.
 - Only a site manager changes who the crew leaders are. Each change is on record once, and that
   record has nothing else.
-- A hazard's history shows every change of leaders that was saved while it was open, and no other,
-  whatever the clock said. For older hazards, see below.
+- A hazard's decision and history show every change of leaders that was saved while it was open, and
+  no other, whatever the clock said. For older hazards, see below.
 - The officer who is named on a hazard, an adoption or a withdrawal is the one who made it.
 - Each rewording of a hazard is on record, with who made it and what the hazard said before.
 - A person's name never changes, so neither does whom the record names.

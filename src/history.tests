@@ -7,8 +7,10 @@ import ./hazards { hazard }
 import ./helpers { add_remedy, adopting, cast, crew_ready_to_adopt, crew_with_hazard, new_crew }
 import ./main { play }
 import ./people { invited, seen_account }
+import ./reasons { type_reasons }
 import ./records { RemedyText }
 import ./remedies { Subject }
+import ./report
 
 test "the history keeps changed votes, and changes of leader while it was open"
     with scenarios, test_tabs {
@@ -54,7 +56,11 @@ fn changes_in_history(tab: BrowserTab) -> List<Text> {
   tab.texts(css(".history .caution p"))
 }
 
-test "the history has the changes of leader that decided a hazard, though the clock was set back"
+fn changes_listed(tab: BrowserTab, place: Str) -> List<Text> {
+  tab.texts(css("{place} .leader-changes :is(span, small)"))
+}
+
+test "a hazard shows the changes of leader that decided it, though the clock was set back"
     with scenarios, test_tabs {
   play(() => {
     (crew, manager) = (new_crew(), signed_in("admin"))
@@ -71,15 +77,24 @@ test "the history has the changes of leader that decided a hazard, though the cl
     }
 
     wait(5m)
-    crew.adopt(masks)
+    listed: List<Text> = [
+      "Bo stopped being a crew leader", "By Max · Mar 1, 2027, 9:03 AM",
+      "Cy stopped being a crew leader", "By Max · Mar 1, 2027, 9:03 AM",
+    ]
+
+    office = crew.olga.open_tab("/hazards/1")
+    office.click("Adopt: Masks")
+    expect changes_listed(office, "dialog") == listed
+    type_reasons(office, [:remove, :substitute, :procedure])
+    office.click("Adopt")
     both: List<Text> = ["Max took Cy off the crew leaders", "Max took Bo off the crew leaders"]
     tab = crew.wes.open_tab("/hazards/1")
-    expect changes_in_history(tab) == both
+    expect changes_in_history(tab) == both and changes_listed(tab, ".decision") == listed
 
     move_clock(-2m)
     manager.send(Server.people.set_role(seen_account(manager, "bo"), :leader))
     tab.reload()
-    expect changes_in_history(tab) == both
+    expect changes_in_history(tab) == both and changes_listed(tab, ".decision") == listed
   })
 }
 
@@ -138,6 +153,8 @@ test "a hazard has just the changes of leader that were saved while it was open"
       })
 
       expect in_history.sorted() == saved.sorted()
+      in_report = crew.wes.send(Server.report.of_hazard(number)).leader_changes
+      expect in_report.map(change => (change.name, change.is_leader)) == saved
     }
   })
 }

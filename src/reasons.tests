@@ -92,15 +92,17 @@ test "a reason never stands in for the leaders' rejection of a proposal" with sc
   })
 }
 
-test "a remedy on the top step needs no reasons" with scenarios, test_tabs {
+test "a remedy on the top step needs no reasons, and no change of leaders is mentioned"
+    with scenarios, test_tabs {
   play(() => {
     crew = crew_with_hazard()
     crew.approve(add_remedy(crew.wes, 1, :remove, "Order blocks cut to size"))
     office = crew.olga.open_tab("/hazards/1")
     office.click("Adopt: Order blocks cut to size")
-    expect asked_about(office).is_empty()
+    expect asked_about(office).is_empty() and office.count(css(".leader-changes")) == 0
     office.click("Adopt")
     expect office.is_visible("Adopted remedy") and passed_over(office).is_empty()
+    expect office.count(css(".leader-changes")) == 0
   })
 }
 

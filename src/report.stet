@@ -2,8 +2,9 @@
 import server/backend { User }
 import ../share/ladder { Step }
 import ../share/roles
-import ./records { Details, Proposal, StepReason, Verdict }
-import ./state { Case, State, Viewer, viewer_for }
+import ./leaders { Appointment, appointment_of, shows_change }
+import ./records { Details, Hazard, Proposal, StepReason, Verdict }
+import ./state { Case, State, Viewer, is_counted, viewer_for }
 import ./voting { Status }
 
 // Where one leader stands on a remedy. `verdict` is none until they've voted.
@@ -53,6 +54,7 @@ pub data Report {
   remedies: List<Remedy>,
   front_runner: Remedy?,
   steps_to_explain: List<Step>,  // by an officer who adopts a weaker remedy
+  leader_changes: List<Appointment>,  // while it was open, in the order that they were saved
   stage: Stage,
   may_vote: Bool,
   may_adopt: Bool,
@@ -63,6 +65,10 @@ export query of_hazard(user: User, db: State, number: Int) -> Report {
   claim succeeds == (roles.with_rank(user.role) != :waiting and db.saved_hazard(number) is not none)
   claim if succeeds and db.saved_hazard(number) is some(hazard) {
     result.details == hazard.details and result.officer == db.saved_name(hazard.officer_id)
+  }
+
+  claim if succeeds and db.saved_hazard(number) is some(hazard) and is_counted(hazard) {
+    lists_its_changes(result.leader_changes, hazard, db)
   }
 
   // It has every saved proposal, with every reason that counts, and nothing else.
@@ -167,6 +173,7 @@ export query of_hazard(user: User, db: State, number: Int) -> Report {
     remedies: remedies_of(db, viewer, case),
     front_runner: front_runner(db, viewer, case),
     steps_to_explain: voting.steps_to_explain(case.proposals, case.leaders),
+    leader_changes: leader_changes(db, viewer, case.hazard),
     stage: stage_of(db, viewer, case),
     may_vote: is_open and db.may_vote(viewer),
     may_adopt: is_open and viewer.may(:adopt),
@@ -176,6 +183,12 @@ export query of_hazard(user: User, db: State, number: Int) -> Report {
 
 fn last_rewording(db: State, viewer: Viewer, number: Int) -> (Text, Moment)? {
   db.rewordings_of(viewer, number).last().map(it => (db.name_of(viewer, it.officer_id), it.made_at))
+}
+
+fn leader_changes(db: State, viewer: Viewer, hazard: Hazard) -> List<Appointment> {
+  claim if is_counted(hazard) { lists_its_changes(result, hazard, db) }
+
+  db.leader_changes_during(viewer, hazard).map(change => appointment_of(db, viewer, change))
 }
 
 // What a remedy is up against, which depends only on its step.
@@ -287,6 +300,12 @@ pub spec fn shows(remedy: Remedy, proposal: Proposal, db: State, leaders: [Text]
         and ballot.verdict == voting.verdict_of(proposal, ballot.leader_id)
         and ballot.votes_cast == voting.votes_cast(proposal, ballot.leader_id)
     }
+}
+
+// Whether these are just the changes of leader that were saved while the hazard was open, in order.
+spec fn lists_its_changes(shown: [Appointment], hazard: Hazard, db: State) -> Bool {
+  changes = db.saved_changes_during(hazard)
+  shown.size == changes.size and every i in 0..shown.size { shows_change(shown[i], changes[i], db) }
 }
 
 // Whether `best` is the strongest of these that's standing, and is workable if any on its step is.

@@ -6,10 +6,13 @@
 // - Max made Cy a leader again.
 // - Olga posted hazard 2, Wes proposed Ear plugs, and Ann and Bo voted yes.
 import test_tabs { css }
-import server/scenarios { wait }
+import server/scenarios { move_clock, wait }
 import ./account { signed_in }
+import ./helpers { adopting }
 import ./main { play_with_files }
+import ./people { seen_account }
 import ./reasons { type_reasons }
+import ./report
 
 const journal: [u8] = embed "old_site/state.0"
 const spare_journal: [u8] = embed "old_site/state.1"
@@ -22,7 +25,7 @@ fn play_on_old_site(scene: fn()) {
     ("data/state.end", journal_end),
   ]
   play_with_files(files, () => {
-    wait(1h)
+    wait(48h)  // Each scene uses the same idempotency keys, and the server keeps those for a day.
     scene()
   })
 }
@@ -33,6 +36,7 @@ test "a decision that an older release saved still opens" with scenarios, test_t
     expect tab.texts(css(".decision h2")) == ["Masks"]
     expect tab.texts(css(".passed .reasons")) == List.filled(4, Text("Nothing was proposed."))
     expect tab.texts(css(".history .caution p")) == ["Max took Cy off the crew leaders"]
+    expect tab.texts(css(".leader-changes span")) == ["Cy stopped being a crew leader"]
   })
 }
 
@@ -46,5 +50,17 @@ test "a hazard that an older release left open needs the officer's reasons"
     type_reasons(office, [:remove, :substitute, :guard, :procedure])
     office.click("Adopt")
     expect office.count(css(".decision .officer-reason")) == 4
+  })
+}
+
+test "once such a hazard is decided, setting the clock back can't add to its changes of leader"
+    with scenarios {
+  play_on_old_site(() => {
+    (olga, manager) = (signed_in("olga"), signed_in("admin"))
+    manager.send(Server.people.set_role(seen_account(manager, "cy"), :worker))
+    olga.send(adopting(olga, 2, 1))
+    move_clock(-2m)
+    manager.send(Server.people.set_role(seen_account(manager, "bo"), :worker))
+    expect olga.send(Server.report.of_hazard(2)).leader_changes.map(it => it.name) == ["Cy"]
   })
 }

@@ -5,7 +5,9 @@ import locale
 import widgets/dialog
 import ../../share/ladder { Step }
 import ../../src/hazards
+import ../../src/leaders { Appointment }
 import ../../src/report { Adoption, Choice, Remedy, Report }
+import ./leaders_screen { ChangeRow }
 import ./tally { ObjectionList }
 
 // The dialog stays open if the remedy is blocked meanwhile, so that the officer sees what by.
@@ -43,6 +45,7 @@ view AdoptDialog(remedy: Remedy, report: Report, choice: Seen<Choice>, on.close)
           if report.steps_to_explain.has(step) { <ReasonField step={step}/> }
         }
       </PassedOver>
+      <LeaderChanges changes={report.leader_changes}/>
       <div>
         <label>
           "Instructions for the crew (optional)" <textarea name="instructions" rows="2"></textarea>
@@ -76,7 +79,7 @@ view ReasonField(step: Step) {
   </div>
 }
 
-pub view DecisionRecord(adoption: Adoption, remedies: [Remedy]) {
+pub view DecisionRecord(adoption: Adoption, report: Report) {
   live remedy = adoption.remedy
   live in_favor = @remedy.ballots.count(ballot => ballot.verdict is some(:workable))
 
@@ -97,7 +100,7 @@ pub view DecisionRecord(adoption: Adoption, remedies: [Remedy]) {
     </div>
     <PassedOver
       step={@remedy.step}
-      remedies={remedies}
+      remedies={report.remedies}
       heading="Why the stronger steps were passed over"
     >
       view officer(step) {
@@ -108,7 +111,19 @@ pub view DecisionRecord(adoption: Adoption, remedies: [Remedy]) {
         }
       }
     </PassedOver>
+    <LeaderChanges changes={report.leader_changes}/>
   </div>
+}
+
+view LeaderChanges(changes: [Appointment]) {
+  if not changes.is_empty() {
+    <div class="leader-changes">
+      <h3>"Changes of crew leader while this hazard was open"</h3>
+      <ul class="list">
+        for i, change in changes key i { <ChangeRow change={change}/> }
+      </ul>
+    </div>
+  }
 }
 
 // `officer` draws the officer's part of a step, below the leaders'.

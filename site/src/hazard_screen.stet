@@ -19,7 +19,7 @@ view HazardScreen(number: Int) at "/hazards/{number}" in Shell {
     <Heading report={@report}/>
     match @report.stage {
       :open => <Standing report={@report}/>
-      :adopted(adoption) => <DecisionRecord adoption={adoption} remedies={@report.remedies}/>
+      :adopted(adoption) => <DecisionRecord adoption={adoption} report={@report}/>
       :withdrawn(explanation, officer) => <p class="alert typed">
         "{officer} withdrew this hazard: {explanation}"
       </p>

@@ -45,7 +45,7 @@ view LeadersScreen() at "/leaders" in Shell {
   </main>
 }
 
-view ChangeRow(change: Appointment) {
+pub view ChangeRow(change: Appointment) {
   <li>
     <div>
       <span>
