@@ -44,3 +44,14 @@ test "a name with no spaces doesn't push a phone's screen sideways" with scenari
     }
   })
 }
+
+test "the dialog for adopting is in the middle of the screen" with scenarios, test_tabs {
+  browser_only()
+  play(() => {
+    tab = crew_ready_to_adopt().olga.open_tab("/hazards/1")
+    tab.resize(1200, 800)
+    tab.click("Adopt: Masks")
+    box = tab.bounding_box(css("dialog"))
+    expect (box.x + box.width / 2.0 - 600.0).abs() < 10.0 and box.y > 0.0
+  })
+}
