@@ -1,5 +1,5 @@
 .remedy { display: grid; gap: 0.75rem; grid-template-columns: minmax(0, 1fr); padding: 1rem; scroll-margin-top: 6rem; break-inside: avoid }
-.remedy > :global(*) { margin: 0 }
+.remedy > :global(:not(dialog)) { margin: 0 }
 .top { display: flex; flex-wrap: wrap; gap: 0.375rem 0.75rem; align-items: start }
 .top hgroup { flex: 1 1 16rem; min-width: 0 }
 .top h3 { font-size: 1rem; line-height: 1.35; text-wrap: pretty }
