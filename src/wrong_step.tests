@@ -37,6 +37,7 @@ test "a Wrong step is a no, and proposes the words once on the step that it name
     tab.click("Vote wrong step")
     expect remedies(crew.wes) == [("Masks", :remove, "Olga", 1), ("Masks", :protection, "Ann", 0)]
     expect tab.texts(css("[aria-pressed=true]")) == ["Wrong step"]
+    expect tab.name_of(css("#remedy-2 .actions")) == "Your vote on remedy 2"
 
     cast(crew.bo, 1, masks, :wrong_step(:protection))
     cast(crew.bo, 1, masks, :wrong_step(:protection))  // Saying it again adds nothing.

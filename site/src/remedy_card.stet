@@ -64,7 +64,7 @@ view VoteButtons(hazard: Int, remedy: Remedy) {
     @objection = none
   }
 
-  <div class="actions" tabindex="-1">
+  <div class="actions" role="group" aria-label="Your vote on remedy {remedy.number}" tabindex="-1">
     if @objection is some(:unworkable) {
       <form key={remedy.number} on.submit={vote_no(form)}>
         <div>
