@@ -24,7 +24,7 @@ Each account has one role.
 - After a Wrong step vote, the remedy's words are on the step that was named.
 - Nobody can delete or change a proposal. A hazard that has one can't be withdrawn or reworded.
 - On an open hazard, a new proposal from the crew or a leader's vote is always accepted, unless it
-  was made from a screen that's out of date.
+  was made from a screen that's out of date, or is a Wrong step whose copy can't be made.
 - The crew sees every proposal, and the latest vote and reason of each leader who counts. A decided
   hazard is counted by the leaders of its day.
 - Every no has a reason.

@@ -2,8 +2,12 @@
 
 A web app in which a building crew chooses how to handle a hazard. The safety officer posts it, and
 the crew proposes remedies on a ladder of five steps: remove it, substitute, guard it, change the
-procedure or wear protection. The crew leaders vote, with a reason for every no. The officer can
-adopt a remedy only once the stronger ones are ruled out, and everyone can then read why they were.
+procedure or wear protection. The crew leaders vote on whether each is workable and on its true step,
+with a reason for every no. The officer can adopt a remedy only once the stronger ones are rejected,
+and has to explain each stronger step that the leaders didn't rule out. Everyone can then read why.
+
+The app can't tell a remedy's true step, so it relies on the leaders to vote Wrong step. Nor can it
+tell that a hazard was posted twice. Each posting has its own remedies and its own decision.
 
 ## Starting it
 
@@ -22,7 +26,11 @@ NOTES.md says who may do what, and lists the rules.
 
 - A remedy is adopted only if more than half of the crew leaders find it workable, and more than half
   have rejected each proposal on a stronger step that has been saved by then. Each leader counts
-  once, by their latest vote, and nobody else counts.
+  once, by their latest vote, and nobody else counts. A Wrong step counts as a no.
+- Each stronger step then has reasons against it. Either most of the leaders have written why a
+  remedy on it won't work, or the decision has the officer's reason. It has one for just the stronger
+  steps that have no proposal, or where each has a Wrong step as some leader's latest vote.
+- A Wrong step names another step, and once it's saved, the remedy's words are on that step.
 - Nobody deletes or changes a proposal, or withdraws or rewords a hazard that has one.
 - Only the crew proposes and only leaders vote, each in their own name. No vote is erased.
 - Only a safety officer posts, changes or closes a hazard. The officer who is named as having posted,
@@ -31,8 +39,9 @@ NOTES.md says who may do what, and lists the rules.
 - A closed hazard, its proposals and its votes never change, and nor does anyone's name.
 - Only a site manager changes the list of leaders. Each change goes on record once, in their name,
   and nothing else does.
-- Every no has a reason with a letter or a digit that can be seen, and so has each name, title,
-  place, remedy and withdrawal.
+- A hazard saves how many changes of leader were on record when it was posted, and when it closed.
+- Each reason that a leader or an officer writes has a letter or a digit that can be seen, and so has
+  each name, title, place, remedy and withdrawal.
 - Everything on record has the time at which it was saved, by the server's clock.
 
 It shows that nobody is wrongly turned away, and that what's accepted is saved as it was sent.
@@ -40,10 +49,12 @@ It shows that nobody is wrongly turned away, and that what's accepted is saved a
 - Anyone on the crew can propose a remedy on any step of an open hazard. It's refused only if it has
   no letter or digit that can be seen, those words are on that step already, or the hazard has been
   reworded since they read it.
-- A leader can vote either way on any remedy for an open hazard. That's refused only if a no's
-  reason can't be seen, or it would change a vote that they've since cast from another screen.
-- An officer can adopt a remedy just when the first rule above allows it, and their screen had every
-  proposal on its step or a stronger one.
+- A leader can cast any vote on any remedy for an open hazard. That's refused only if a no's reason
+  can't be seen, a Wrong step names the remedy's own step or has no visible words to copy, or it
+  would change a vote that they've since cast from another screen.
+- An officer can adopt a remedy just when the first rule above allows it, their screen had every
+  proposal on its step or a stronger one, and they've given each reason that's needed, in up to 500
+  characters.
 
 It shows these of what the server sends to the page. Nobody on the crew is refused any of it.
 
@@ -51,12 +62,16 @@ It shows these of what the server sends to the page. Nobody on the crew is refus
   leader who counts, or a gap if they haven't voted. Once a remedy is adopted, those are the leaders
   of that day, and each stronger proposal is shown as rejected for good.
 - Each remedy in it carries its own number for the Adopt button to send, and marks just the reader's
-  ballot as theirs. A decision has the instructions that the officer gave.
+  ballot as theirs. A decision has the instructions and the reasons that the officer gave.
+- The report on an open hazard lists just the steps that an adoption would need a reason for.
 - The strongest remedy standing isn't rejected, and all on stronger steps are. It's workable, and so
-  "Ready for the safety officer to adopt", just when some remedy can be adopted, and then it can be.
+  "Ready for the safety officer to adopt", just when the votes allow some remedy, and then they
+  allow that one.
 - The board has just the open hazards, and asks an officer to adopt just when the votes allow it.
-- A hazard's history has every vote and rewording. The roster has just the listed leaders, the
-  size of their majority, and every change.
+- A hazard's history has every vote, with its remedy's number, and every rewording. The roster has
+  just the listed leaders, the size of their majority, and every change.
+- A hazard's report and history have the changes of leader that were saved while it was open, and no
+  others, whatever the clock said. That leaves out a hazard that an older release posted.
 - Someone who is waiting to be let in is refused each request about the site, in words that don't
   depend on what's saved. That covers the requests that are listed in src/privacy.stet.
 
@@ -68,7 +83,8 @@ It shows these of what the server sends to the page. Nobody on the crew is refus
   that the whole list matches them all. That's checked at run time.
 - **Before and after a call.** The proofs trust Stet's store, and its sign-in to say who is calling.
   They stop at the reply, apart from the page's choice of the words "Ready for the safety officer to
-  adopt". A request can still fail on a full disk. Only voting is proved never to panic. For a
+  adopt". A request can still fail on a full disk. Only a yes and an ordinary no are proved never to
+  panic. A Wrong step could only do so in three of the store's own checks, as it proposes. For a
   proposal, it's proved that its number is free.
 - **Older rows.** Some claims rest on proposals being numbered in turn, and on each decision having
   its votes. Every change is proved to keep that, and it's checked of the saved rows when a new
@@ -89,19 +105,25 @@ It shows these of what the server sends to the page. Nobody on the crew is refus
   one. The proof about votes says when one is refused, by a count that it shares with the code.
 - Which characters can be seen, and which words count as the same. The proofs use the code's own
   tests of those, in share/wording.stet.
+- A Wrong step makes one copy, and none if the words are there already. That's only proved of the
+  function that makes the copy.
+- A refused adoption names the step that lacks a reason, and keeps what was typed.
+- The data of the release before this one still opens (src/upgrade.tests). The clock picks its
+  hazards' changes of leader.
 - The work for a hazard's card and report grows only in step with its proposals, up to 10,000.
 - The order of each list. Among equal remedies the first in the list is proved to lead, but it's
   only tested that that's the earliest.
-- The register, the rest of the history, and the board's small ladder and requests for votes.
-- How the page draws all of this, including whom a remedy is waiting for and the reasons in a
-  decision.
+- The register, the rest of the history, who last reworded a hazard, and the board's small ladder and
+  requests for votes.
+- How the page draws all of this, including whom a remedy is waiting for, the reasons in a decision,
+  and the words "Belongs under" for a Wrong step.
 - Screens that are out of date, lost replies and crashes.
 - People acting at once. An adoption is raced against a stronger proposal, a changed vote and a
   change of leaders, each with 128 seeds in a thorough run. src/model.tests has the plain model that
   judges most of those races, and generated runs of proposals, votes and changes of leader.
 
 Run the tests with `stet test`. With `--scripts`, it also opens the built server's page in Chromium.
-One test of the layout only runs with `stet test --browser src/layout.tests`.
+Two tests of the layout only run with `stet test --browser src/layout.tests`.
 
 ## Reading the code
 
