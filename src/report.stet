@@ -53,7 +53,7 @@ pub data Report {
   last_rewording: (Text, Moment)?,  // by whom, and when
   remedies: List<Remedy>,
   front_runner: Remedy?,
-  steps_to_explain: List<Step>,  // by an officer who adopts a weaker remedy
+  steps_to_explain: List<Step>,       // by an officer who adopts a weaker remedy
   leader_changes: List<Appointment>,  // while it was open, in the order that they were saved
   stage: Stage,
   may_vote: Bool,
