@@ -88,6 +88,12 @@ fn set_up_hazards(name: Str, officer: TestClient, leader: TestClient, worker: Te
   screens = add_remedy(worker, number, :guard, "Screens by {name}")
   cast(leader, number, screens, :unworkable("No room for {name}"))
   cast(leader, number, screens, :workable)
+  cast(
+    leader,
+    number,
+    add_remedy(worker, number, :procedure, "Tent by {name}"),
+    :wrong_step(:guard),
+  )
 
   details = hazard("Noise by {name}")
   draft = hazard("Hum by {name}")
