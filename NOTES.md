@@ -11,9 +11,9 @@ Each account has one role.
 | Who | May |
 |-|-|
 | A visitor, or someone who has joined and is waiting to be let in | See nothing of the site |
-| Everyone on the crew | See every hazard, proposal, vote and decision, and propose remedies |
+| Everyone on the crew | See every hazard, proposal, vote, decision and job, propose remedies, and report on a job of their own |
 | A crew leader | Also vote |
-| A safety officer | Also post hazards and adopt remedies |
+| A safety officer | Also post hazards, adopt remedies, list who can take a job, change or check a job, and declare a remedy failed |
 | A site manager | Also let people in, invite and disable them, give roles, and see email addresses |
 
 - A remedy is adopted only if more than half of the crew leaders find it workable.
@@ -32,6 +32,12 @@ Each account has one role.
 - Only a safety officer posts a hazard or adopts a remedy.
 - A decision is final. Its hazard, proposals, votes, officer's reasons and list of leaders never
   change afterward.
+- Each adoption has a job, apart from those that were saved before there were jobs. It stays on the
+  board until it's declared failed, or until the person responsible has reported it in place and a
+  different person, an officer, has found that it works.
+- A failed decision has exactly one follow-up, which starts with all of its proposals and none of its
+  votes.
+- Nothing on a job's record is changed or erased, and each entry names whoever made it.
 - The crew leaders are just the accounts that have that role and aren't disabled.
 - Only a site manager changes who the crew leaders are. Each change is on record once, and that
   record has nothing else.
@@ -72,7 +78,7 @@ Each account has one role.
   any. Among several there, a workable one comes first, and then the earliest. The officer may adopt
   any workable one on that step.
 - A name, a title, a place, a remedy or a reason needs at least one letter or digit that can be
-  seen.
+  seen. A follow-up still copies an old title, place or remedy that has none.
 - The same words can't be proposed twice on one step of a hazard, whatever their capitals or
   spacing.
 - A hazard's remedies are numbered from 1, in the order that they were saved. The number is on the
@@ -82,7 +88,30 @@ Each account has one role.
   stays on record.
 - An adoption is refused once if a remedy has been proposed on its step or a stronger one since the
   officer looked, even one that doesn't block it.
-- To revisit a decision, the officer posts a new hazard.
+- To adopt, the officer names who's responsible and a due date, which may be past. That's anyone on
+  the crew who isn't disabled as it's saved, even a manager, or someone who has only been invited.
+- A job starts as To do. Only then can an officer change its person or its date, and they have to
+  change at least one. They may move the date alone while the job needs someone.
+- The person responsible reports a To do job in place, and it's then To check. Any officer may answer
+  Not finished, which makes it To do with the same person and date. Any but the one who reported it
+  may answer Works, which makes it Working. So a lone officer's own job needs a second officer.
+- An officer may declare a remedy failed at any other stage, and nothing can be done to its job after
+  that. A decision from before there were jobs reads "Not tracked", isn't on the board, and can only
+  be declared failed.
+- Each act on a job needs words, with the same limits as a no's reason. It's refused once if anyone
+  has acted on that job since the screen was read. A refusal keeps what was typed.
+- A failure posts the follow-up in that officer's name, with the next number and the same details,
+  and each links to the other. Its copies keep their numbers and steps, and are in the officer's name.
+  Otherwise it's an ordinary hazard, so the leaders may reject the failed remedy or back it again.
+- A copy's card says who first proposed it, however many follow-ups ago, and gives the reason for
+  each time that it has failed. The earlier votes that it shows are those that counted in the
+  decision that has just failed.
+- Jobs that are To do or To check are on the board: earliest due date first, then worst risk, then
+  lowest number. A To do job is Overdue once its date has ended, by the reader's device.
+- A To do job waits for the person responsible. While they're disabled or off the crew, it says "Needs
+  someone" and waits for the officers. A To check job waits for each officer who didn't report it,
+  whatever has become of the person who did.
+- The list of decisions shows each job's stage, and can be filtered by it. A withdrawn hazard has none.
 - Open hazards are listed worst risk first, and then oldest first. A leader is asked to vote on each
   undecided remedy that they haven't voted on, unless a stronger one is already workable.
 - A hazard's history is listed by the server's clock, so its entries can be out of order if that's
