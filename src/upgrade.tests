@@ -24,6 +24,10 @@ fn play_on_old_site(scene: fn()) {
     ("data/state.1", spare_journal),
     ("data/state.end", journal_end),
   ]
+  play_later(files, scene)
+}
+
+fn play_later(files: [(Str, [u8])], scene: fn()) {
   play_with_files(files, () => {
     wait(48h)  // Each scene uses the same idempotency keys, and the server keeps those for a day.
     scene()
@@ -62,5 +66,30 @@ test "once such a hazard is decided, setting the clock back can't add to its cha
     move_clock(-2m)
     manager.send(Server.people.set_role(seen_account(manager, "bo"), :worker))
     expect olga.send(Server.report.of_hazard(2)).leader_changes.map(it => it.name) == ["Cy"]
+  })
+}
+
+// ## Before there were jobs
+
+// The same crew left this folder on the release of saved/0003, the last that had no jobs:
+// - Hazard 1 is Dust, with Precut blocks rejected, Masks workable, and Wet saw adopted.
+// - Hazard 2 is Noise, which is open, and whose one remedy, Cut off site, is workable.
+// - Hazard 3 is Edge, which Olga withdrew.
+const untracked_journal: [u8] = embed "untracked_site/state.0"
+const untracked_spare: [u8] = embed "untracked_site/state.1"
+
+fn play_on_untracked_site(scene: fn()) {
+  play_later([("data/state.0", untracked_journal), ("data/state.1", untracked_spare)], scene)
+}
+
+test "the hazards of the last release without jobs still open" with scenarios, test_tabs {
+  play_on_untracked_site(() => {
+    tab = signed_in("wes").open_tab("/")
+    expect tab.texts(css("main h3")) == ["Noise"]
+    tab.visit("/hazards/1")
+    expect tab.texts(css(".decision h2")) == ["Wet saw"]
+    expect tab.texts(css(".remedy .badge")) == ["Rejected", "Adopted", "Workable"]
+    tab.visit("/hazards/3")
+    expect tab.is_visible("Olga withdrew this hazard: Gone")
   })
 }
