@@ -1,7 +1,7 @@
 // Who may see and do what. Queries and mutations don't test the caller themselves.
 part of state
 
-pub type Action = see | propose | post | adopt
+pub type Action = see | propose | post | adopt | oversee
 
 // Says why someone in this role may not do something, or gives none if they may. The first row that
 // matches wins.
@@ -12,6 +12,8 @@ table refusal(role: Role, action: Action) -> Str? {
   _        | :post            => "Only a safety officer can post or change a hazard."
   :officer | :adopt           => none
   _        | :adopt           => "Only a safety officer can adopt a remedy."
+  :officer | :oversee         => none
+  _        | :oversee         => "Only a safety officer can give out or check a job."
 }
 
 fn permit(rank: Int, action: Action) {
@@ -28,6 +30,16 @@ pub fn viewer_for(user: User) -> Viewer {
 
   permit(user.role, :see)
   Viewer { id: user.id, role: roles.with_rank(user.role) }
+}
+
+// For what only those who give out jobs may read.
+pub fn overseer_for(user: User) -> Viewer {
+  permit(user.role, :oversee)
+  viewer_for(user)
+}
+
+pub fn can_take_job(account: Member) -> Bool {
+  refusal(roles.with_rank(account.role), :see) is none and not account.disabled
 }
 
 // The page asks this, so that it offers only what the server would allow.

@@ -5,7 +5,7 @@ import server/scenarios { TestClient, anonymous }
 import server/two_worlds
 import ./account { joined, signed_in }
 import ./hazards { hazard }
-import ./helpers { add_remedy, adopting, cast }
+import ./helpers { add_remedy, adopting, cast, job_for }
 import ./main { play }
 import ./people { invited, seen_account }
 import ./remedies { Subject }
@@ -76,7 +76,7 @@ fn set_up_users(name: Str) -> Customer {
       (waiting, "/_calls/* except {for_anyone}"),
       (worker, "/_calls/* except {for_crew}"),
       (leader, "/_calls/* except {for_crew} /_calls/remedies/vote"),
-      (officer, "/_calls/* except {for_crew} /_calls/hazards/*"),
+      (officer, "/_calls/* except {for_crew} /_calls/hazards/* /_calls/jobs/*"),
       (manager, "/_calls/* except {for_crew} /_calls/people/*"),
     ],
   }
@@ -113,7 +113,7 @@ fn set_up_with_decision(name: Str) -> Customer {
   rails = add_remedy(leader, number, :guard, "Rails by {name}")
   cast(leader, number, rails, :workable)
   cast(deputy, number, rails, :workable)
-  officer.send(adopting(officer, number, rails))
+  officer.send(adopting(officer, number, rails, assignment: job_for("worker-{name}")))
   manager = signed_in("admin")
   manager.send(Server.people.set_role(seen_account(manager, "deputy-{name}"), :worker))
   customer

@@ -197,10 +197,12 @@ pub fn State.adopt(
   number: Int,
   answers: [Answer],
   instructions: Description,
+  assignment: Assignment,
 ) {
   // The rules would all hold if every adoption were refused, so this says exactly when one is made.
   claim succeeds
     == (tx.role == Role.officer.rank
+      and is_available(tx, assignment.person_id)
       and (old self).is_open(hazard_number)
       and (old @proposals).row((hazard_number, number)) is some(wanted)
       and voting.brief_allows(
@@ -215,6 +217,7 @@ pub fn State.adopt(
   claim if succeeds {
     @hazards.row(hazard_number)?.outcome is some(:adopted(made))
       and made.remedy == number
+      and made.assignment == assignment
       and (old self).has_just_reasons(hazard_number, made, answers)
   }
 
@@ -237,8 +240,10 @@ pub fn State.adopt(
     officer_id: tx.user_id,
     made_at: tx.now,
     reasons: reasons_against(steps, answers),
+    assignment,
   }
 
+  check_can_take_job(tx, assignment.person_id)
   @close(hazard_number, hazard, :adopted(decision))
 }
 
@@ -280,6 +285,14 @@ fn reason_against(step: Step, answers: [Answer]) -> StepReason {
   }
 
   fail calls.invalid(message, field: "answers[{row}].text")
+}
+
+fn check_can_take_job(tx: Tx, id: Str) {
+  if tx.members.get(id) is some(account) and can_take_job(account) { return }
+  fail calls.invalid(
+    "That person is disabled or off the crew. Choose someone else.",
+    field: "person_id",
+  )
 }
 
 fn check_details(details: Details) {

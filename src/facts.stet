@@ -88,6 +88,13 @@ pub spec fn is_on_crew(user: User, tx: Tx) -> Bool {
   user.id == tx.user_id and user.role == tx.role and roles.with_rank(user.role) != :waiting
 }
 
+// Whether this is someone on the crew who isn't disabled.
+pub spec fn is_available(tx: Tx, id: Str) -> Bool {
+  tx.members.get(id) is some(account)
+    and roles.with_rank(account.role) != :waiting
+    and not account.disabled
+}
+
 // Whether these leaders' votes allow this remedy to be adopted.
 pub spec fn State.votes_allow(self, hazard_number: Int, number: Int, leaders: [Text]) -> Bool {
   chosen = @proposals.row((hazard_number, number)) else return false

@@ -3,10 +3,10 @@ import calls { Edit, Seen }
 import server/backend { Tx, User }
 import ../share/ladder { Step }
 import ../share/roles
-import ./records { Description, Details, Explanation }
+import ./records { Assignment, Description, Details, Explanation }
 import ./remedies { Subject }
 import ./report { Choice }
-import ./state { Answer, State, is_answered, is_on_crew, viewer_for }
+import ./state { Answer, State, is_answered, is_available, is_on_crew, viewer_for }
 
 // Returns the hazard's number.
 export mutation post(edit db: State, edit tx: Tx, details: Details) -> Int {
@@ -44,13 +44,16 @@ export mutation adopt(
   seen: Seen<Choice>,
   answers: List<Answer>,
   instructions: Description,
+  assignment: Assignment,
 ) {
-  // An officer can adopt just when the votes allow it, they've seen all that it's chosen over, and
-  // they've explained each stronger step that the leaders haven't ruled out.
+  // An officer can adopt just when the votes allow it, they've seen all that it's chosen over,
+  // they've explained each stronger step that the leaders haven't ruled out, and the person whom
+  // they name can take the job.
   spec choice = seen.value
   claim if is_on_crew(user, tx) and (old db).is_valid() {
     succeeds
       == (roles.with_rank(user.role) is :officer
+        and is_available(tx, assignment.person_id)
         and (old db).has_open_hazard(choice.hazard)
         and (old db).votes_allow(choice.hazard, choice.remedy, (old db).saved_leaders())
         and choice.contenders == (old db).contenders(choice.hazard, choice.remedy)
@@ -65,11 +68,12 @@ export mutation adopt(
     db.saved_hazard(choice.hazard)?.outcome is some(:adopted(made))
       and made.remedy == choice.remedy
       and made.instructions == instructions
+      and made.assignment == assignment
       and (old db).has_just_reasons(choice.hazard, made, answers)
   }
 
   Choice { hazard, remedy, .. } = seen.value
-  db.adopt(tx, hazard, remedy, answers, instructions)
+  db.adopt(tx, hazard, remedy, answers, instructions, assignment)
 
   // This comes second so that a blocked officer is told which remedy is in the way. If it fails,
   // the adoption isn't saved.

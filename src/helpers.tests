@@ -1,11 +1,14 @@
 // What the scenes share.
 import calls { ExportCall, Seen }
+import test_tabs { BrowserTab }
+import time
 import server/scenarios { TestClient }
 import ../share/ladder { Step }
+import ./account { signed_in }
 import ./board
 import ./hazards { hazard }
-import ./people { invited }
-import ./records { RemedyText, Verdict }
+import ./people { invited, seen_account }
+import ./records { Assignment, RemedyText, Verdict }
 import ./remedies { Stance, Subject }
 import ./report
 import ./state { Answer }
@@ -74,14 +77,29 @@ pub fn answers_for(steps: [Step]) -> List<Answer> {
 
 const every_answer = answers_for(Step.all)
 
+pub fn march(day: Int) -> time.Date {
+  time.Date.parse("2027-03-{day.zero_pad(2)}") else panic("that's a day in March")
+}
+
+// A job for the person who has this login, which is due on that day in March.
+pub fn job_for(login: Str, day: Int = 5) -> Assignment {
+  Assignment { person_id: seen_account(signed_in("admin"), login).value.id, due: march(day) }
+}
+
+pub fn type_assignment(tab: BrowserTab) {
+  tab.type("Who's responsible?", "Wes (Worker)")
+  tab.type("Due date", "2027-03-05")
+}
+
 pub fn adopting(
   reader: TestClient,
   number: Int,
   remedy: Int,
   answers: List<Answer> = every_answer,
+  assignment: Assignment? = none,
 ) -> ExportCall<()> {
   choice = reader.send(Server.report.of_hazard(number)).remedies[remedy - 1].choice
-  Server.hazards.adopt(Seen.of(choice), answers, "")
+  Server.hazards.adopt(Seen.of(choice), answers, "", assignment else job_for("wes"))
 }
 
 pub fn Crew.adopt(self, remedy: Int) { @olga.send(adopting(@olga, 1, remedy)) }

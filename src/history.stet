@@ -1,6 +1,7 @@
 // Everything that has happened to a hazard, including the votes that no longer count.
 import server/backend { User }
 import ../share/roles
+import ./jobs { Duty, duty_of }
 import ./records { Details, Proposal, Verdict }
 import ./state { Case, State, Viewer, is_counted, viewer_for }
 
@@ -17,7 +18,7 @@ pub type Deed =
   | proposed(remedy: Mention)
   | voted(remedy: Mention, verdict: Verdict)
   | changed_leader(name: Text, is_leader: Bool)
-  | adopted(remedy: Mention)
+  | adopted(remedy: Mention, duty: Duty?)
   | withdrew
 
 pub data Entry { person: Text, deed: Deed, done_at: Moment }
@@ -65,8 +66,10 @@ export query of_hazard(user: User, db: State, number: Int) -> List<Entry> {
 fn closing(db: State, viewer: Viewer, case: Case) -> Entry? {
   (officer_id, deed) = match case.hazard.outcome {
     :open => return none
-    :adopted(decision) =>
-      (decision.officer_id, Deed.adopted(mention_of(case.proposal(decision.remedy))))
+    :adopted(decision) => {
+      duty = decision.assignment.map(it => duty_of(db, viewer, it))
+      (decision.officer_id, Deed.adopted(mention_of(case.proposal(decision.remedy)), duty))
+    }
     :withdrawn(withdrawal) => (withdrawal.officer_id, Deed.withdrew)
   }
 

@@ -4,7 +4,9 @@ import server/scenarios { TestClient, move_clock, wait }
 import ../share/ladder { Step }
 import ./account { signed_in }
 import ./hazards { hazard }
-import ./helpers { add_remedy, adopting, cast, crew_ready_to_adopt, crew_with_hazard, new_crew }
+import ./helpers {
+  add_remedy, adopting, cast, crew_ready_to_adopt, crew_with_hazard, new_crew, type_assignment,
+}
 import ./main { play }
 import ./people { invited, seen_account }
 import ./reasons { type_reasons }
@@ -30,6 +32,7 @@ test "the history keeps changed votes, and changes of leader while it was open"
     tab.click("Show 3 earlier")
     expect tab.texts(css(".history p")) == [
       "Olga adopted remedy 1, “Masks”",
+      "A job for Wes, due Mar 5, 2027",
       "Max took Cy off the crew leaders",
       "Bo voted no on remedy 2, “Screens”",
       "Too heavy",
@@ -84,6 +87,7 @@ test "a hazard shows the changes of leader that decided it, though the clock was
 
     office = crew.olga.open_tab("/hazards/1")
     office.click("Adopt: Masks")
+    type_assignment(office)
     expect changes_listed(office, "dialog") == listed
     type_reasons(office, [:remove, :substitute, :procedure])
     office.click("Adopt")

@@ -5,7 +5,7 @@ import server/scenarios { TestClient, kill, start }
 import ../share/ladder { Step }
 import ../share/roles { Role }
 import ./account { signed_in }
-import ./helpers { Crew, answers_for, crew_ready_to_adopt, proposing }
+import ./helpers { Crew, answers_for, crew_ready_to_adopt, job_for, proposing }
 import ./main { play }
 import ./people { seen_account }
 import ./records { RemedyText, Verdict }
@@ -189,7 +189,10 @@ pub fn request_for(crew: Crew, model: Model, deed: Deed) -> Request {
 fn adoption_request(crew: Crew, remedy: Int, explained: [Step]) -> Request {
   shown = crew.olga.send(Server.report.of_hazard(1)).remedies.get(remedy - 1)
   choice = shown?.choice else Choice { hazard: 1, remedy, contenders: 0 }
-  :plain(crew.olga, Server.hazards.adopt(Seen.of(choice), answers_for(explained), ""))
+  :plain(
+    crew.olga,
+    Server.hazards.adopt(Seen.of(choice), answers_for(explained), "", job_for("olga")),
+  )
 }
 
 fn vote_request(

@@ -12,7 +12,7 @@ import server/password_reset
 import ../share/roles { Role }
 import ./account_mail
 import ./records { NewName }
-import ./state { database, State, viewer_for }
+import ./state { database, State, Viewer, can_take_job, viewer_for }
 
 // If the role went to whoever joined first, a stranger could take over a new server. If no manager
 // can sign in, a new ADMIN_EMAIL adds another, who can then disable the old ones.
@@ -52,6 +52,12 @@ export query list(staff: Staff) -> List<Person> {
     is_disabled: member.disabled,
     may_change: member.id != staff.id,
   })
+}
+
+// The id and the role of each person who can take a job. The addresses stay in this file.
+pub fn available(_viewer: Viewer) -> List<(Text, Role)> {
+  accounts = database.members().list().items.filter(can_take_job)
+  accounts.map(account => (account.id, roles.with_rank(account.role)))
 }
 
 // Adds a member, and mails them a link. Until they've used it, the same invitation sends a new one.

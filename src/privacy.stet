@@ -8,8 +8,9 @@ import ../share/roles
 import ./board
 import ./hazards
 import ./history
+import ./jobs
 import ./leaders
-import ./records { Description, Details, Explanation, RemedyText, Verdict }
+import ./records { Assignment, Description, Details, Explanation, RemedyText, Verdict }
 import ./register
 import ./remedies { Stance, Subject }
 import ./report { Choice }
@@ -22,10 +23,11 @@ pub type Request =
   | history(number: Int)
   | roster
   | register
+  | candidates
   | post(Details)
   | reword(number: Int, change: Edit<Details>)
   | withdraw(Seen<Subject>, Explanation)
-  | adopt(Seen<Choice>, List<Answer>, Description)
+  | adopt(Seen<Choice>, List<Answer>, Description, Assignment)
   | propose(Seen<Subject>, Step, RemedyText)
   | vote(Seen<Stance>, Verdict)
 
@@ -65,11 +67,12 @@ fn send(user: User, edit db: State, edit tx: Tx, request: Request) {
     :history(number) => _ = history.of_hazard(user, db, number)
     :roster => _ = leaders.roster(user, db)
     :register => _ = register.closed_hazards(user, db)
+    :candidates => _ = jobs.candidates(user)
     :post(details) => _ = hazards.post(edit db, edit tx, details)
     :reword(number, change) => _ = hazards.reword(user, edit db, edit tx, number, change)
     :withdraw(seen, why) => hazards.withdraw(user, edit db, edit tx, seen, why)
-    :adopt(seen, answers, instructions) =>
-      hazards.adopt(user, edit db, edit tx, seen, answers, instructions)
+    :adopt(seen, answers, instructions, assignment) =>
+      hazards.adopt(user, edit db, edit tx, seen, answers, instructions, assignment)
     :propose(seen, step, text) => _ = remedies.propose(user, edit db, edit tx, seen, step, text)
     :vote(seen, verdict) => remedies.vote(user, edit db, edit tx, seen, verdict)
   }

@@ -6,6 +6,7 @@ import ../share/ladder { Step }
 import ./account { signed_in }
 import ./helpers {
   add_remedy, adopting, answers_for, cast, crew_ready_to_adopt, crew_with_hazard, is_open,
+  type_assignment,
 }
 import ./main { play }
 import ./people { seen_account }
@@ -32,6 +33,7 @@ test "the officer gives a reason for each empty step, and the crew reads them"
     crew = crew_ready_to_adopt()
     office = crew.olga.open_tab("/hazards/1")
     office.click("Adopt: Masks")
+    type_assignment(office)
     type_reasons(office, [:remove, :substitute, :procedure])
     office.type(question(:guard), each("-", ""))
     office.click("Adopt")
@@ -68,6 +70,7 @@ test "a reason never stands in for the leaders' rejection of a proposal" with sc
     crew = crew_ready_to_adopt()
     office = crew.olga.open_tab("/hazards/1")
     office.click("Adopt: Masks")
+    type_assignment(office)
     type_reasons(office, [:remove, :substitute, :guard, :procedure])
     office.set_network(:late_request(2s))
     office.click("Adopt")
@@ -99,6 +102,7 @@ test "a remedy on the top step needs no reasons, and no change of leaders is men
     crew.approve(add_remedy(crew.wes, 1, :remove, "Order blocks cut to size"))
     office = crew.olga.open_tab("/hazards/1")
     office.click("Adopt: Order blocks cut to size")
+    type_assignment(office)
     expect asked_about(office).is_empty() and office.count(css(".leader-changes")) == 0
     office.click("Adopt")
     expect office.is_visible("Adopted remedy") and passed_over(office).is_empty()
@@ -118,6 +122,7 @@ test "a step that has only misfiled remedies needs a reason" with scenarios, tes
 
     office = crew.olga.open_tab("/hazards/1")
     office.click("Adopt: Screens")
+    type_assignment(office)
     expect asked_about(office) == [:remove, :substitute]
     type_reasons(office, [:remove, :substitute])
     office.click("Adopt")

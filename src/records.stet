@@ -1,4 +1,5 @@
 // The rows that the server saves. A form shows the message that follows each `where`.
+import time
 import ../share/ladder { Step }
 import ../share/risk { Risk }
 import ../share/wording { is_legible, is_wording }
@@ -18,8 +19,11 @@ pub data Details { title: Title, place: Place, risk: Risk, description: Descript
 // Why the officer passed over a stronger step that the leaders hadn't ruled out.
 pub data StepReason { step: Step, reason: Reason }
 
+// Who's responsible for putting a remedy in place, and by when.
+pub data Assignment { person_id: Text, due: time.Date }
+
 // `leaders` has the ids of those who had a vote at the time, so later changes don't alter the
-// count. An older release's decisions have no `reasons`.
+// count. An older release's decisions have no `reasons`, or no `assignment`.
 pub data Decision {
   remedy: Int,
   leaders: List<Text>,
@@ -27,6 +31,7 @@ pub data Decision {
   officer_id: Text,
   made_at: Moment,
   reasons: List<StepReason> = [],
+  assignment: Assignment? = none,
 }
 
 pub type Explanation = Text where is_wording(it, 500), "Say why, in up to 500 characters."

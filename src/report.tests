@@ -2,7 +2,9 @@
 import test_tabs { BrowserTab, css }
 import server/scenarios { wait }
 import ./account { signed_in }
-import ./helpers { add_remedy, cast, crew_ready_to_adopt, crew_with_hazard, is_open }
+import ./helpers {
+  add_remedy, cast, crew_ready_to_adopt, crew_with_hazard, is_open, type_assignment,
+}
 import ./main { play }
 import ./people { invited, seen_account }
 import ./reasons { type_reasons }
@@ -73,6 +75,7 @@ test "the officer adopts a remedy, and everyone sees why stronger ones were pass
     office = crew.olga.open_tab("/hazards/1")
     expect not office.is_visible(each("Adopt: Masks", "Adopt: Precut"))
     office.click("Adopt: Screens")
+    type_assignment(office)
     expect office.is_visible("Nothing was proposed.")
     type_reasons(office, [:substitute])
     office.type("Instructions for the crew (optional)", "Up by Monday")
@@ -104,6 +107,7 @@ test "an officer who is about to adopt sees a stronger remedy arrive" with scena
     crew = crew_ready_to_adopt()
     office = crew.olga.open_tab("/hazards/1")
     office.click("Adopt: Masks")
+    type_assignment(office)
     _ = add_remedy(crew.wes, 1, :guard, "Screens")
     wait(15s)
     expect office.is_disabled("Adopt")
@@ -116,6 +120,7 @@ test "an officer whose adoption is overtaken is told by what" with scenarios, te
     crew = crew_ready_to_adopt()
     office = crew.olga.open_tab("/hazards/1")
     office.click("Adopt: Masks")
+    type_assignment(office)
     office.set_network(:late_request(2s))
     office.click("Adopt")
     _ = add_remedy(crew.wes, 1, :guard, "Screens")

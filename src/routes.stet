@@ -6,6 +6,7 @@ import ./account_mail
 import ./board
 import ./hazards
 import ./history
+import ./jobs
 import ./leaders
 import ./people
 import ./register
@@ -27,6 +28,7 @@ pub fn add(edit router: backend.Router) {
   board.add_routes(edit router)
   hazards.add_routes(edit router)
   history.add_routes(edit router)
+  jobs.add_routes(edit router)
   leaders.add_routes(edit router)
   people.add_routes(edit router)
   register.add_routes(edit router)

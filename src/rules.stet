@@ -65,6 +65,9 @@ pub State is saved_state.Stored {
     )
     proved require kept_explained
 
+    kept_tracked = tx.keeps_rule("each adoption has a job", gives_each_a_job(before, after))
+    proved require kept_tracked
+
     kept_final =
       tx.keeps_rule("a closed hazard never changes", leaves_closed_hazards(before, after))
     proved require kept_final
@@ -209,6 +212,12 @@ fn explains_stronger_steps(before: State, after: State) -> Bool {
     chosen = after.proposals.get((number, decision.remedy)) else return false
     steps = voting.steps_to_explain(after.proposals_for(number), decision.leaders)
     decision.reasons.map(it => it.step) == steps.filter(it => it.is_stronger_than(chosen.step))
+  })
+}
+
+fn gives_each_a_job(before: State, after: State) -> Bool {
+  after.hazards.all_changes(before.hazards, (_, _, hazard) => {
+    hazard?.outcome is not some(:adopted(decision)) or decision.assignment is not none
   })
 }
 

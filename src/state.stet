@@ -12,8 +12,8 @@ import ../share/ladder { Step }
 import ../share/roles { Role }
 import ../share/wording { is_legible, is_wording, wording_key }
 import ./records {
-  Decision, Description, Details, Explanation, Hazard, LeaderChange, NewName, Outcome, Proposal,
-  Reason, RemedyText, Rewording, StepReason, UserName, Verdict, Vote, Withdrawal,
+  Assignment, Decision, Description, Details, Explanation, Hazard, LeaderChange, NewName, Outcome,
+  Proposal, Reason, RemedyText, Rewording, StepReason, UserName, Verdict, Vote, Withdrawal,
 }
 import ./voting
 

@@ -2,6 +2,7 @@
 // would notice if a rule were weakened or removed.
 import tasks
 import ./hazards { hazard }
+import ./helpers { march }
 import ./voting { voted }
 
 // The leaders are a, b and c, and Olga has posted hazard 1. It has a proposal to guard it.
@@ -202,11 +203,14 @@ const against_substitutes: List<StepReason> = [
   StepReason { step: :substitute, reason: "None is sold" },
 ]
 
+const for_wes = Assignment { person_id: "wes", due: march(5) }
+
 fn force_adoption(
   edit site: State,
   remedy: Int,
   leaders: List<Text> = ["a", "b", "c"],
   reasons: List<StepReason> = against_substitutes,
+  assignment: Assignment? = for_wes,
 ) {
   decision = Decision {
     remedy,
@@ -215,6 +219,7 @@ fn force_adoption(
     officer_id: "olga",
     made_at: Moment.epoch(),
     reasons,
+    assignment,
   }
 
   site.hazards.put(1, closed(:adopted(decision)))
@@ -250,6 +255,12 @@ test "the officer explains just the stronger steps that the leaders didn't rule 
   site = site_with_votes("a+ b+", remove)
   expect broken_by(site, "olga", :officer, it => force_adoption(edit it, 1, reasons: reasons))
     == broken
+}
+
+test "each adoption has a job" {
+  site = site_with_votes("a+ b+", "a- c-")
+  expect broken_by(site, "olga", :officer, it => force_adoption(edit it, 1, assignment: none))
+    == "each adoption has a job"
 }
 
 test "a closed hazard never changes" {
@@ -372,6 +383,7 @@ test "everything is dated as it's saved" {
     officer_id: "olga",
     made_at: at,
     reasons: against_substitutes,
+    assignment: for_wes,
   }
 
   withdrawal = Withdrawal { explanation: "Gone", officer_id: "olga", made_at: at }

@@ -8,7 +8,7 @@
 import test_tabs { css }
 import server/scenarios { move_clock, wait }
 import ./account { signed_in }
-import ./helpers { adopting }
+import ./helpers { adopting, type_assignment }
 import ./main { play_with_files }
 import ./people { seen_account }
 import ./reasons { type_reasons }
@@ -49,6 +49,7 @@ test "a hazard that an older release left open needs the officer's reasons"
   play_on_old_site(() => {
     office = signed_in("olga").open_tab("/hazards/2")
     office.click("Adopt: Ear plugs")
+    type_assignment(office)
     office.click("Adopt")
     expect office.has_text(css("dialog"), "Give a reason for passing over “Remove it”")
     type_reasons(office, [:remove, :substitute, :guard, :procedure])

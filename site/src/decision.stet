@@ -7,6 +7,7 @@ import ../../share/ladder { Step }
 import ../../src/hazards
 import ../../src/leaders { Appointment }
 import ../../src/report { Adoption, Choice, Remedy, Report }
+import ./assignment { AssignmentFields }
 import ./leaders_screen { ChangeRow }
 import ./tally { ObjectionList }
 
@@ -46,6 +47,7 @@ view AdoptDialog(remedy: Remedy, report: Report, choice: Seen<Choice>, on.close)
         }
       </PassedOver>
       <LeaderChanges changes={report.leader_changes}/>
+      <AssignmentFields/>
       <div>
         <label>
           "Instructions for the crew (optional)" <textarea name="instructions" rows="2"></textarea>

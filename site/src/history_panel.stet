@@ -1,6 +1,7 @@
 // What has happened to a hazard, newest first.
 import locale
 import ../../src/history { Deed, Entry, Mention }
+import ./assignment { describe_duty }
 import ./tally { reason_for }
 
 const shown_at_first = 8
@@ -26,6 +27,9 @@ view EntryRow(entry: Entry) {
     if entry.deed is :voted(_, verdict) and reason_for(verdict) is some(reason) {
       <p class="typed reason">{reason}</p>
     }
+    if entry.deed is :adopted(_, some(duty)) {
+      <p class="typed reason">"A job for {describe_duty(duty)}"</p>
+    }
     if entry.deed is :reworded(earlier) {
       <p class="typed reason">
         "It said: {earlier.title} · {earlier.place} · {earlier.risk.label}"
@@ -45,14 +49,14 @@ fn describe(deed: Deed) -> Text {
     :voted(remedy, :unworkable(_) | :wrong_step(_)) => "voted no on {named(remedy)}"
     :changed_leader(name, true) => "added {name} to the crew leaders"
     :changed_leader(name, false) => "took {name} off the crew leaders"
-    :adopted(remedy) => "adopted {named(remedy)}"
+    :adopted(remedy, _) => "adopted {named(remedy)}"
     :withdrew => "withdrew the hazard"
   }
 }
 
 fn tone(deed: Deed) -> Literal {
   match deed {
-    :voted(_, :workable) | :adopted(_) => "yes"
+    :voted(_, :workable) | :adopted(_, _) => "yes"
     :voted(_, :unworkable(_) | :wrong_step(_)) => "no"
     :reworded(_) | :changed_leader(_, _) => "caution"
     else => "neutral"
