@@ -54,6 +54,24 @@ fn State.permit_vote(self, id: Str) {
 
 pub fn State.may_vote(self, viewer: Viewer) -> Bool { @leaders.has(viewer.id) }
 
+// Says why this person may not make a move on a job, at whatever stage, or gives none if they may.
+fn move_refusal(role: Role, id: Str, job: Job, move: Move) -> Str? {
+  if refusal(role, needed_for(move)) is some(reason) { return reason }
+  match move {
+    :report if not job.is_given_to(id) => "Only the person responsible can report this in place."
+    :works if job.was_reported_by(id) => "Another officer has to check what you've reported."
+    else => none
+  }
+}
+
+fn needed_for(move: Move) -> Action {
+  if move is :report { :see } else { :oversee }
+}
+
+pub fn Viewer.may_move(self, job: Job, move: Move) -> Bool {
+  move_refusal(@role, @id, job, move) is none and tracking.stage_refusal(job.stage(), move) is none
+}
+
 // This is all that someone may see while they wait to be let in.
 pub fn State.own_name(self, user: User) -> Text { @names.get(user.id) else "" }
 
@@ -79,6 +97,8 @@ pub fn State.case(self, _viewer: Viewer, number: Int) -> Case {
   leaders = if hazard.outcome is :adopted(decision) { copy decision.leaders } else { @leader_ids() }
   Case { number, hazard, proposals: @proposals_for(number), leaders }
 }
+
+pub fn State.job(self, _viewer: Viewer, hazard_number: Int) -> Job? { @find_job(hazard_number) }
 
 // The oldest comes first.
 pub fn State.rewordings_of(self, _viewer: Viewer, hazard_number: Int) -> List<Rewording> {

@@ -53,9 +53,9 @@ const for_anyone = "/_calls/account/* /_calls/reset/* /_calls/session /_calls/si
 
 const for_readers = """
   {for_anyone} /_calls/board/* /_calls/history/* /_calls/leaders/* /_calls/register/*
-  /_calls/report/*
+  /_calls/report/* /_calls/jobs/of_hazard
   """
-const for_crew = "{for_readers} /_calls/remedies/propose"
+const for_crew = "{for_readers} /_calls/remedies/propose /_calls/jobs/report"
 
 // This is called twice, on one server.
 fn set_up_users(name: Str) -> Customer {

@@ -287,6 +287,24 @@ fn reason_against(step: Step, answers: [Answer]) -> StepReason {
   fail calls.invalid(message, field: "answers[{row}].text")
 }
 
+pub fn State.act_on_job(edit self, tx: Tx, number: Int, act: Act, words: Remark) {
+  var job = @job_to_move(tx, number, tracking.move_of(act))
+  check_legible(words, "words")
+  job.entries.push(JobEntry { act, words, author_id: tx.user_id, made_at: tx.now })
+  @job_records.put(number, job.entries)
+}
+
+fn State.job_to_move(self, tx: Tx, number: Int, move: Move) -> Job {
+  permit(tx.role, needed_for(move))
+  job = @find_job(number) else fail calls.invalid("No remedy has been adopted for that hazard.")
+  if move_refusal(roles.with_rank(tx.role), tx.user_id, job, move) is some(reason) {
+    fail calls.forbidden(reason)
+  }
+
+  if tracking.stage_refusal(job.stage(), move) is some(reason) { fail calls.invalid(reason) }
+  job
+}
+
 fn check_can_take_job(tx: Tx, id: Str) {
   if tx.members.get(id) is some(account) and can_take_job(account) { return }
   fail calls.invalid(

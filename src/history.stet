@@ -2,7 +2,7 @@
 import server/backend { User }
 import ../share/roles
 import ./jobs { Duty, duty_of }
-import ./records { Details, Proposal, Verdict }
+import ./records { Act, Details, Proposal, Verdict }
 import ./state { Case, State, Viewer, is_counted, viewer_for }
 
 // Two remedies may read alike, so an entry names one by its number too.
@@ -20,6 +20,7 @@ pub type Deed =
   | changed_leader(name: Text, is_leader: Bool)
   | adopted(remedy: Mention, duty: Duty?)
   | withdrew
+  | acted(act: Act, words: Text)
 
 pub data Entry { person: Text, deed: Deed, done_at: Moment }
 
@@ -60,6 +61,7 @@ export query of_hazard(user: User, db: State, number: Int) -> List<Entry> {
   }
 
   if closing(db, viewer, case) is some(entry) { entries.push(entry) }
+  entries.append(job_acts(db, viewer, number))
   entries.sorted_by(entry => entry.done_at)
 }
 
@@ -75,6 +77,15 @@ fn closing(db: State, viewer: Viewer, case: Case) -> Entry? {
 
   done_at = case.hazard.closed_at() else panic("it isn't open")
   Entry { person: db.name_of(viewer, officer_id), deed, done_at }
+}
+
+fn job_acts(db: State, viewer: Viewer, number: Int) -> List<Entry> {
+  job = db.job(viewer, number) else return []
+  jobs.notes_of(db, viewer, job).map(note => Entry {
+    person: note.person,
+    deed: :acted(note.act, note.words),
+    done_at: note.made_at,
+  })
 }
 
 fn rewordings(db: State, viewer: Viewer, number: Int) -> List<Entry> {

@@ -1,10 +1,13 @@
 // Seeing an adopted remedy through until it works.
+import calls { Seen }
 import time
-import server/backend { User }
+import server/backend { Tx, User }
+import ../share/job_stage { JobStage }
 import ../share/roles { Role }
 import ./people
-import ./records { Assignment }
-import ./state { database, State, Viewer, overseer_for }
+import ./records { Act, Assignment, Remark }
+import ./state { database, State, Viewer, overseer_for, viewer_for }
+import ./tracking { Job, Move }
 
 pub data Candidate { key id: Text, name: Text, role: Role }
 
@@ -22,4 +25,80 @@ pub data Duty { person_id: Text, name: Text, due: time.Date }
 pub fn duty_of(db: State, viewer: Viewer, assignment: Assignment) -> Duty {
   Assignment { person_id, due } = assignment
   Duty { person_id, name: db.name_of(viewer, person_id), due }
+}
+
+// An entry in a job's record, with its author's name.
+pub data Note { person: Text, act: Act, words: Text, made_at: Moment }
+
+// The oldest comes first.
+pub fn notes_of(db: State, viewer: Viewer, job: Job) -> List<Note> {
+  job.entries.map(entry => Note {
+    person: db.name_of(viewer, entry.author_id),
+    act: entry.act,
+    words: entry.words,
+    made_at: entry.made_at,
+  })
+}
+
+// A job as someone read it. No act is ever erased, so the count changes just when there's a new
+// one.
+pub data Reading { hazard: Int, acts: Int }
+
+// `moves` has those that the reader may make.
+pub data JobSheet {
+  reading: Reading,
+  stage: JobStage,
+  duty: Duty?,
+  notes: List<Note>,
+  moves: List<Move>,
+}
+
+// There's none unless a remedy has been adopted.
+export query of_hazard(user: User, db: State, number: Int) -> JobSheet? {
+  viewer = viewer_for(user)
+  job = try db.job(viewer, number)
+  JobSheet {
+    reading: Reading { hazard: number, acts: job.entries.size },
+    stage: job.stage(),
+    duty: job.assignment().map(it => duty_of(db, viewer, it)),
+    notes: notes_of(db, viewer, job),
+    moves: Move.all.filter(move => viewer.may_move(job, move)),
+  }
+}
+
+export mutation report(
+  user: User,
+  edit db: State,
+  edit tx: Tx,
+  seen: Seen<Reading>,
+  words: Remark,
+) {
+  act_on(user, edit db, tx, seen, :reported, words)
+}
+
+export mutation not_finished(
+  user: User,
+  edit db: State,
+  edit tx: Tx,
+  seen: Seen<Reading>,
+  words: Remark,
+) {
+  act_on(user, edit db, tx, seen, :not_finished, words)
+}
+
+export mutation works(user: User, edit db: State, edit tx: Tx, seen: Seen<Reading>, words: Remark) {
+  act_on(user, edit db, tx, seen, :works, words)
+}
+
+fn act_on(user: User, edit db: State, tx: Tx, seen: Seen<Reading>, act: Act, words: Remark) {
+  hazard = seen.value.hazard
+  acts = db.job(viewer_for(user), hazard)?.entries.size else 0
+  db.act_on_job(tx, hazard, act, words)
+
+  // This comes second so that someone who can't act at all is told why. If it fails, the act isn't
+  // saved.
+  seen.check_unchanged(
+    Reading { hazard, acts },
+    message: "Someone has acted on this job since you looked. Read that, and then decide.",
+  )
 }

@@ -1,5 +1,5 @@
-import test_tabs { css }
-import server/scenarios { TestClient, anonymous, wait }
+import test_tabs { BrowserTab, css }
+import server/scenarios { TestClient, anonymous, kill, start, wait }
 import ./account { joined, signed_in }
 import ./helpers { Crew, add_remedy, adopting, cast, crew_with_hazard, is_open, job_for, march }
 import ./main { play }
@@ -83,5 +83,152 @@ test "a job can go to anyone on the crew who isn't disabled, and only officers g
 
     wait(72h)  // The date may be past.
     pat.send(adopting(pat, 1, 2, assignment: job_for(each("di", "admin", "pat"), day: 1)))
+  })
+}
+
+// ## Reporting and checking
+
+// Olga has adopted Wet saw, as a job for this person that's due on 5 March.
+pub fn site_with_job(login: Str = "wes") -> (Crew, TestClient) {
+  (crew, pat) = dusty_site()
+  crew.olga.send(adopting(crew.olga, 1, 2, assignment: job_for(login)))
+  (crew, pat)
+}
+
+pub fn sheet(reader: TestClient, number: Int = 1) -> JobSheet {
+  reader.send(Server.jobs.of_hazard(number)) else panic("a remedy has been adopted")
+}
+
+// The job as the reader's page would send it now.
+pub fn seen_job(reader: TestClient, number: Int = 1) -> Seen<Reading> {
+  Seen.of(sheet(reader, number).reading)
+}
+
+pub fn report_in_place(person: TestClient, words: Remark = "Saw delivered") {
+  person.send(Server.jobs.report(seen_job(person), words))
+}
+
+pub fn answer_not_finished(officer: TestClient) {
+  officer.send(Server.jobs.not_finished(seen_job(officer), "No water supply"))
+}
+
+pub fn answer_works(officer: TestClient) {
+  officer.send(Server.jobs.works(seen_job(officer), "No dust while cutting"))
+}
+
+// Presses one of the job's buttons, and sends its dialog.
+pub fn act_by_form(tab: BrowserTab, button: Str, words: Str) {
+  tab.click(button)
+  tab.type(css("dialog textarea"), words)
+  tab.click(css("dialog footer .primary"))
+}
+
+pub fn job_summary(tab: BrowserTab) -> List<Text> { tab.texts(css(".job .summary span")) }
+
+fn buttons(people: [TestClient]) -> List<Text> {
+  people.map(it => glance(it, "/hazards/1", ".moves button"))
+}
+
+// What someone reads in these elements. The tab is then closed, since an open one slows a wait.
+pub fn glance(reader: TestClient, address: Str, selector: Str) -> Text {
+  tab = reader.open_tab(address)
+  texts = tab.texts(css(selector))
+  tab.close()
+  texts.join(", ")
+}
+
+test "a job is reported, sent back, reported again and found to work" with scenarios, test_tabs {
+  play(() => {
+    (crew, pat) = site_with_job()
+    people = [crew.wes, crew.ann, crew.olga, pat]
+    expect buttons(people) == ["Report it in place", "", "", ""]
+    expect report_in_place(crew.ann) fails e and e.kind is :forbidden
+    expect answer_works(crew.olga) fails e and e.message.contains("still to do")
+
+    act_by_form(crew.wes.open_tab("/hazards/1"), "Report it in place", "Saw delivered")
+    expect buttons(people) == ["", "", "Not finished, Works", "Not finished, Works"]
+    expect answer_works(crew.ann) fails e and e.kind is :forbidden
+    office = crew.olga.open_tab("/hazards/1")
+    expect job_summary(office) == ["To check", "Wes, due Mar 5, 2027"]
+    act_by_form(office, "Not finished", "No water supply")
+    expect job_summary(office) == ["To do", "Wes, due Mar 5, 2027"]
+
+    wait(2m)
+    report_in_place(crew.wes, words: "Hose connected")
+    office.reload()
+    act_by_form(office, "Works", "No dust while cutting")
+    kill()
+    start([])
+    tab = crew.cy.open_tab("/hazards/1")
+    expect job_summary(tab) == ["Working", "Wes, due Mar 5, 2027"]
+    expect tab.texts(css(".history :is(p, small)"))[..12] == [
+      "Olga answered Works", "No dust while cutting", "Mar 1, 2027, 9:02 AM",
+      "Wes reported the remedy in place", "Hose connected", "Mar 1, 2027, 9:02 AM",
+      "Olga answered Not finished", "No water supply", "Mar 1, 2027, 9:00 AM",
+      "Wes reported the remedy in place", "Saw delivered", "Mar 1, 2027, 9:00 AM",
+    ]
+    expect tab.texts(css(".job li p")) == [
+      "Wes reported the remedy in place: Saw delivered",
+      "Olga answered Not finished: No water supply",
+      "Wes reported the remedy in place: Hose connected",
+      "Olga answered Works: No dust while cutting",
+    ]
+    expect add_remedy(crew.wes, 1, :remove, "Cut off site") fails e and e.message.contains("closed")
+  })
+}
+
+test "nobody can answer Works to their own report" with scenarios {
+  play(() => {
+    login = each("olga", "wes")
+    (_, pat) = site_with_job(login: login)
+    report_in_place(signed_in(login))
+    set_role("wes", :officer)
+    expect not sheet(signed_in(login)).moves.has(:works)
+    expect answer_works(signed_in(login)) fails e and e.message.contains("Another officer")
+    answer_works(pat)
+    expect sheet(pat).stage is :working
+  })
+}
+
+test "an answer to an earlier report is refused, and keeps what was typed"
+    with scenarios, test_tabs {
+  play(() => {
+    (crew, pat) = site_with_job()
+    report_in_place(crew.wes)
+    (tab, old_screen) = (pat.open_tab("/hazards/1"), seen_job(pat))
+    is_typing = each(true, false)
+    if is_typing { tab.click("Works") }
+    answer_not_finished(crew.olga)
+    wait(each(0s, 15s))
+    report_in_place(crew.wes, words: "Hose connected")
+    wait(each(0s, 15s))
+    expect pat.send(Server.jobs.works(old_screen, "No dust")) fails e
+      and e.message.contains("Someone has acted on this job")
+
+    if not is_typing { tab.click("Works") }
+    tab.type("What did you check?", "No dust")
+    tab.click("Answer Works")
+    expect tab.count(css(".form-error")) == 1 and sheet(pat).stage is :to_check
+    expect tab.value("What did you check?") == "No dust"
+    expect tab.texts(css(".latest p")) == ["Wes reported the remedy in place: Hose connected"]
+    tab.click("Answer Works")
+    expect sheet(pat).stage is :working
+  })
+}
+
+test "an act's words have the limits of a no's reason" with scenarios, test_tabs {
+  play(() => {
+    (crew, _) = site_with_job()
+    (tab, longest) = (crew.wes.open_tab("/hazards/1"), "é".repeat(500))
+    tab.click("Report it in place")
+    for words in ["", "-", "\u{3164}", "{longest}."] {
+      tab.type("What was done?", words)
+      tab.click("Send report")
+      expect tab.count(css(".field-error")) == 1 and tab.value("What was done?") == words
+    }
+
+    tab.type("What was done?", longest)
+    tab.click("Send report")
+    expect sheet(crew.wes).notes.map(it => it.words) == [longest]
   })
 }

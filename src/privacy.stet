@@ -8,9 +8,9 @@ import ../share/roles
 import ./board
 import ./hazards
 import ./history
-import ./jobs
+import ./jobs { Reading }
 import ./leaders
-import ./records { Assignment, Description, Details, Explanation, RemedyText, Verdict }
+import ./records { Assignment, Description, Details, Explanation, Remark, RemedyText, Verdict }
 import ./register
 import ./remedies { Stance, Subject }
 import ./report { Choice }
@@ -24,12 +24,16 @@ pub type Request =
   | roster
   | register
   | candidates
+  | job(number: Int)
   | post(Details)
   | reword(number: Int, change: Edit<Details>)
   | withdraw(Seen<Subject>, Explanation)
   | adopt(Seen<Choice>, List<Answer>, Description, Assignment)
   | propose(Seen<Subject>, Step, RemedyText)
   | vote(Seen<Stance>, Verdict)
+  | report_in_place(Seen<Reading>, Remark)
+  | not_finished(Seen<Reading>, Remark)
+  | works(Seen<Reading>, Remark)
 
 // Whatever is saved on two sites, a newcomer is refused on both, in the same words.
 pub fn newcomer_learns_nothing(
@@ -68,6 +72,7 @@ fn send(user: User, edit db: State, edit tx: Tx, request: Request) {
     :roster => _ = leaders.roster(user, db)
     :register => _ = register.closed_hazards(user, db)
     :candidates => _ = jobs.candidates(user)
+    :job(number) => _ = jobs.of_hazard(user, db, number)
     :post(details) => _ = hazards.post(edit db, edit tx, details)
     :reword(number, change) => _ = hazards.reword(user, edit db, edit tx, number, change)
     :withdraw(seen, why) => hazards.withdraw(user, edit db, edit tx, seen, why)
@@ -75,5 +80,8 @@ fn send(user: User, edit db: State, edit tx: Tx, request: Request) {
       hazards.adopt(user, edit db, edit tx, seen, answers, instructions, assignment)
     :propose(seen, step, text) => _ = remedies.propose(user, edit db, edit tx, seen, step, text)
     :vote(seen, verdict) => remedies.vote(user, edit db, edit tx, seen, verdict)
+    :report_in_place(seen, words) => jobs.report(user, edit db, edit tx, seen, words)
+    :not_finished(seen, words) => jobs.not_finished(user, edit db, edit tx, seen, words)
+    :works(seen, words) => jobs.works(user, edit db, edit tx, seen, words)
   }
 }

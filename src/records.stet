@@ -102,5 +102,12 @@ pub data Proposal {
   votes: List<Vote> = [],
 }
 
+pub type Remark = Text where is_wording(it, 500), "Put this in words, in up to 500 characters."
+
+pub type Act = reported | not_finished | works
+
+// One act on a job, with its author's words: what was done or checked, or else why.
+pub data JobEntry { act: Act, words: Remark, author_id: Text, made_at: Moment }
+
 // The record that someone became a crew leader, or stopped being one.
 pub data LeaderChange { person_id: Text, is_leader: Bool, manager_id: Text, made_at: Moment }

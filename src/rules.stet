@@ -8,7 +8,16 @@ pub State is saved_state.Stored {
   staff_role = Role.manager.rank  // The lowest rank for an export that takes `Staff`.
 
   fn rules(before: State, after: State, edit tx: Tx) {
-    State { names, hazards, proposals: _, rewordings: _, leaders, leader_changes: _ } = after
+    State {
+      names,
+      hazards,
+      proposals: _,
+      rewordings: _,
+      job_records: _,
+      leaders,
+      leader_changes: _,
+    } = after
+
     is_manager = tx.role >= Role.manager.rank
 
     only_own_name = names.all_changes(before.names, (id, _, _) => id == tx.user_id)
@@ -67,6 +76,18 @@ pub State is saved_state.Stored {
 
     kept_tracked = tx.keeps_rule("each adoption has a job", gives_each_a_job(before, after))
     proved require kept_tracked
+
+    kept_records = tx.keeps_rule(
+      "a job's record only grows, by an entry in its maker's name",
+      only_adds_own_entries(before, after, tx.user_id),
+    )
+    proved require kept_records
+
+    kept_turns = tx.keeps_rule(
+      "each act on a job is made in turn, by someone who may",
+      acts_in_turn(before, after, tx),
+    )
+    proved require kept_turns
 
     kept_final =
       tx.keeps_rule("a closed hazard never changes", leaves_closed_hazards(before, after))
@@ -221,6 +242,33 @@ fn gives_each_a_job(before: State, after: State) -> Bool {
   })
 }
 
+fn only_adds_own_entries(before: State, after: State, user_id: Str) -> Bool {
+  after.job_records.all_changes(before.job_records, (_, old_row, new_row) => {
+    entries = new_row else return false
+    kept = old_row?.size else 0
+    entries.size == kept + 1
+      and (old_row is not some(previous) or entries[..kept] == previous)
+      and entries[kept].author_id == user_id
+  })
+}
+
+// access.stet and tracking.stet have their own tests of this, so that one slip can't change both.
+fn acts_in_turn(before: State, after: State, tx: Tx) -> Bool {
+  role = roles.with_rank(tx.role)
+  after.job_records.all_changes(before.job_records, (number, _, entries) => {
+    entry = entries?.last() else return true
+    job = before.find_job(number) else return false
+    match entry.act {
+      :reported =>
+        job.stage() is :to_do and role != :waiting and job.assignment()?.person_id == tx.user_id
+      :not_finished => job.stage() is :to_check and role is :officer
+      :works => job.stage() is :to_check
+        and role is :officer
+        and job.entries.last()?.author_id != tx.user_id
+    }
+  })
+}
+
 fn leaves_closed_hazards(before: State, after: State) -> Bool {
   after.hazards.all_old_rows(before.hazards, hazard => hazard.outcome is :open)
     and after.proposals.all_changes(before.proposals, (key, _, _) => after.is_open(key.0))
@@ -310,6 +358,9 @@ fn dates_truly(before: State, after: State, now: Moment) -> Bool {
 
   hazards
     and proposals
+    and after.job_records.all_changes(before.job_records, (_, _, entries) => {
+      entries?.last() is not some(entry) or entry.made_at == now
+    })
     and after.leaders.all_new_values(before.leaders, since => since, since => since == now)
     and after.leader_changes.all_new_values(
       before.leader_changes,
@@ -339,6 +390,9 @@ fn adds_legible_words(before: State, after: State) -> Bool {
 
   hazards
     and proposals
+    and after.job_records.all_changes(before.job_records, (_, _, entries) => {
+      entries?.last() is not some(entry) or is_legible(entry.words)
+    })
     and after.names.all_new_values(before.names, it => copy it, it => is_legible(it))
 }
 

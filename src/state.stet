@@ -12,9 +12,11 @@ import ../share/ladder { Step }
 import ../share/roles { Role }
 import ../share/wording { is_legible, is_wording, wording_key }
 import ./records {
-  Assignment, Decision, Description, Details, Explanation, Hazard, LeaderChange, NewName, Outcome,
-  Proposal, Reason, RemedyText, Rewording, StepReason, UserName, Verdict, Vote, Withdrawal,
+  Act, Assignment, Decision, Description, Details, Explanation, Hazard, JobEntry, LeaderChange,
+  NewName, Outcome, Proposal, Reason, Remark, RemedyText, Rewording, StepReason, UserName, Verdict,
+  Vote, Withdrawal,
 }
+import ./tracking { Job, Move }
 import ./voting
 
 pub type State {
@@ -22,6 +24,9 @@ pub type State {
   hazards: store.Table<Int, Hazard> = store.Table(),               // by number, from 1
   proposals: store.Table<(Int, Int), Proposal> = store.Table(),    // by hazard, and its own number
   rewordings: store.Table<(Int, Int), Rewording> = store.Table(),  // likewise
+
+  // Each job's acts, oldest first, by hazard. A job that nobody has acted on has no row.
+  job_records: store.Table<Int, List<JobEntry>> = store.Table(),
 
   // Who has a vote, by account id, and since when. It follows the accounts' roles.
   leaders: store.Table<Text, Moment> = store.Table(),
@@ -62,6 +67,12 @@ fn State.proposals_for(self, hazard_number: Int) -> List<Proposal> {
 
 fn State.proposal(self, hazard_number: Int, number: Int) -> Proposal {
   @proposals.get((hazard_number, number)) else fail calls.not_found("There's no such remedy.")
+}
+
+// There's none unless a remedy has been adopted.
+fn State.find_job(self, number: Int) -> Job? {
+  :adopted(decision) = (try @hazards.get(number)).outcome else return none
+  Job { first: decision.assignment, entries: @job_records.get(number) else [] }
 }
 
 fn State.is_open(self, number: Int) -> Bool { @hazards.get(number)?.outcome is some(:open) }

@@ -428,6 +428,75 @@ test "a hazard counts the changes of leader before it opens and closes" {
   }
 }
 
+// ## Jobs
+
+fn entry(act: Act, author_id: Str) -> JobEntry {
+  JobEntry { act, words: "Done", author_id, made_at: Moment.epoch() }
+}
+
+// Hazard 1's job was given to Wes, and has these entries.
+fn site_with_job(entries: List<JobEntry>) -> State {
+  var site = site_with_votes("a+ b+", "a- c-")
+  force_adoption(edit site, 1)
+  if not entries.is_empty() { site.job_records.put(1, entries) }
+  site
+}
+
+fn add_entry(edit site: State, added: JobEntry) {
+  site.job_records.put(1, (site.job_records.get(1) else []) + [added])
+}
+
+test "a job's record only grows, by an entry in its maker's name" {
+  rule = "a job's record only grows, by an entry in its maker's name"
+  (report, check) = (entry(:reported, "wes"), entry(:works, "olga"))
+  (entries, broken) = each<(List<JobEntry>, Str)>(
+    ([report, check], ""),
+    ([], rule),
+    ([check], rule),
+    ([report, entry(:works, "pat")], rule),
+    ([JobEntry { ..report, words: "Begun" }, check], rule),
+    ([report, check, check], rule),
+  )
+
+  site = site_with_job([report])
+  expect broken_by(site, "olga", :officer, it => it.job_records.put(1, entries)) == broken
+  expect broken_by(site, "olga", :officer, it => it.job_records.remove(1)) == rule
+}
+
+const turns_rule = "each act on a job is made in turn, by someone who may"
+
+test "each act on a job is made in turn, by someone who may" {
+  (report, check) = (entry(:reported, "wes"), entry(:works, "olga"))
+  (earlier, act, id, role, broken) = each<(List<JobEntry>, Act, Str, Role, Str)>(
+    ([], :reported, "wes", :worker, ""),
+    ([], :reported, "wes", :waiting, turns_rule),
+    ([], :reported, "olga", :officer, turns_rule),
+    ([], :works, "olga", :officer, turns_rule),
+    ([], :not_finished, "olga", :officer, turns_rule),
+    ([report], :reported, "wes", :worker, turns_rule),
+    ([report], :works, "olga", :officer, ""),
+    ([report], :works, "wes", :officer, turns_rule),
+    ([report], :works, "max", :manager, turns_rule),
+    ([report], :not_finished, "wes", :officer, ""),
+    ([report], :not_finished, "a", :leader, turns_rule),
+    ([report, check], :not_finished, "olga", :officer, turns_rule),
+  )
+
+  expect broken_by(site_with_job(earlier), id, role, it => add_entry(edit it, entry(act, id)))
+    == broken
+  expect broken_by(sample_site(), id, role, it => add_entry(edit it, entry(act, id))) == turns_rule
+}
+
+test "an act on a job is dated as it's saved, and has words that can be seen" {
+  report = entry(:reported, "wes")
+  (added, rule) = each(
+    (JobEntry { ..report, made_at: Moment.epoch() - 1ms }, "everything is dated as it's saved"),
+    (JobEntry { ..report, words: "\u{3164}" }, "every name, title and reason can be seen"),
+  )
+
+  expect broken_by(site_with_job([]), "wes", :worker, it => add_entry(edit it, added)) == rule
+}
+
 // ## Rows that were saved by another release
 
 test "saved rows aren't valid if a proposal is missing or a decision lacks its votes" {

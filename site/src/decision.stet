@@ -81,7 +81,8 @@ view ReasonField(step: Step) {
   </div>
 }
 
-pub view DecisionRecord(adoption: Adoption, report: Report) {
+// Its children go between the remedy and the steps that it passed over.
+pub view DecisionRecord(adoption: Adoption, report: Report, children: view()) {
   live remedy = adoption.remedy
   live in_favor = @remedy.ballots.count(ballot => ballot.verdict is some(:workable))
 
@@ -100,6 +101,7 @@ pub view DecisionRecord(adoption: Adoption, report: Report) {
         <p class="typed instructions">{adoption.instructions}</p>
       }
     </div>
+    children()
     <PassedOver
       step={@remedy.step}
       remedies={report.remedies}

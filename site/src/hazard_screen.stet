@@ -2,10 +2,12 @@
 import icons { Icon }
 import locale
 import ../../src/history
+import ../../src/jobs
 import ../../src/report { Report }
 import ./decision { DecisionRecord }
 import ./hazard_forms { HazardButtons }
 import ./history_panel { HistoryPanel }
+import ./job_panel { JobPanel }
 import ./ladder { Ladder }
 import ./layout { Shell }
 import ./standing { Standing }
@@ -13,13 +15,16 @@ import ./standing { Standing }
 view HazardScreen(number: Int) at "/hazards/{number}" in Shell {
   live report = await Server.report.of_hazard(number)
   live history = await Server.history.of_hazard(number)
+  live job = await Server.jobs.of_hazard(number)
 
   <title>{@report.details.title}</title>
   <main class="flow">
     <Heading report={@report}/>
     match @report.stage {
       :open => <Standing report={@report}/>
-      :adopted(adoption) => <DecisionRecord adoption={adoption} report={@report}/>
+      :adopted(adoption) => <DecisionRecord adoption={adoption} report={@report}>
+        if @job is some(job) { <JobPanel job={job}/> }
+      </DecisionRecord>
       :withdrawn(explanation, officer) => <p class="alert typed">
         "{officer} withdrew this hazard: {explanation}"
       </p>

@@ -2,6 +2,7 @@
 import locale
 import ../../src/history { Deed, Entry, Mention }
 import ./assignment { describe_duty }
+import ./job_panel { describe_act }
 import ./tally { reason_for }
 
 const shown_at_first = 8
@@ -30,6 +31,7 @@ view EntryRow(entry: Entry) {
     if entry.deed is :adopted(_, some(duty)) {
       <p class="typed reason">"A job for {describe_duty(duty)}"</p>
     }
+    if entry.deed is :acted(_, words) { <p class="typed reason">{words}</p> }
     if entry.deed is :reworded(earlier) {
       <p class="typed reason">
         "It said: {earlier.title} · {earlier.place} · {earlier.risk.label}"
@@ -51,13 +53,14 @@ fn describe(deed: Deed) -> Text {
     :changed_leader(name, false) => "took {name} off the crew leaders"
     :adopted(remedy, _) => "adopted {named(remedy)}"
     :withdrew => "withdrew the hazard"
+    :acted(act, _) => describe_act(act)
   }
 }
 
 fn tone(deed: Deed) -> Literal {
   match deed {
-    :voted(_, :workable) | :adopted(_, _) => "yes"
-    :voted(_, :unworkable(_) | :wrong_step(_)) => "no"
+    :voted(_, :workable) | :adopted(_, _) | :acted(:works, _) => "yes"
+    :voted(_, :unworkable(_) | :wrong_step(_)) | :acted(:not_finished, _) => "no"
     :reworded(_) | :changed_leader(_, _) => "caution"
     else => "neutral"
   }

@@ -1,0 +1,114 @@
+// A decision's job, with its record and the reader's buttons.
+import calls { Seen }
+import locale
+import widgets/dialog
+import ../../src/jobs { JobSheet, Note, Reading }
+import ../../src/records { Act, Remark }
+import ../../src/tracking { Move }
+import ./assignment { describe_duty }
+
+// A dialog stays open if someone else acts meanwhile, so that what was typed isn't lost.
+pub view JobPanel(job: JobSheet) {
+  live reading = calls.deciding_on(job.reading)
+  var making: Move? = none
+
+  <div class="job" role="region" aria-label="Job" tabindex="-1">
+    <div class="row summary">
+      <h3>"The job"</h3>
+      <span class="badge {job.stage.tone}">{job.stage.label}</span>
+      if job.duty is some(duty) {
+        <span class="duty">{describe_duty(duty)}</span>
+      } else {
+        <span class="muted">"This was decided before the app followed remedies up."</span>
+      }
+    </div>
+    if not job.notes.is_empty() {
+      <ol>
+        for i, note in job.notes key i { <li><NoteText note={note}/></li> }
+      </ol>
+    }
+    if not job.moves.is_empty() {
+      <div class="row moves">
+        for move in job.moves {
+          <button class={wording_for(move).tone} on.click={@making = move}>{wording_for(move).button}</button>
+        }
+      </div>
+    }
+    if @making is some(move) {
+      <MoveDialog move={move} job={job} seen={@reading.seen} on.close={@making = none}/>
+    }
+  </div>
+}
+
+view NoteText(note: Note) {
+  <p class="typed"><b>{note.person}</b> " {describe_act(note.act)}: {note.words}"</p>
+  <small class="muted">{locale.date_time(note.made_at)}</small>
+}
+
+pub fn describe_act(act: Act) -> Text {
+  match act {
+    :reported => "reported the remedy in place"
+    :not_finished => "answered Not finished"
+    :works => "answered Works"
+  }
+}
+
+data Wording { button: Literal, tone: Literal, effect: Literal, question: Literal, submit: Literal }
+
+fn wording_for(move: Move) -> Wording {
+  match move {
+    :report => Wording {
+      button: "Report it in place",
+      tone: "primary",
+      effect: "A safety officer will then check that it works.",
+      question: "What was done?",
+      submit: "Send report",
+    }
+    :not_finished => Wording {
+      button: "Not finished",
+      tone: "neutral",
+      effect: "The job is then to do again, with the same person and date.",
+      question: "Why isn't it finished?",
+      submit: "Answer Not finished",
+    }
+    :works => Wording {
+      button: "Works",
+      tone: "primary",
+      effect: "This takes the job off the board.",
+      question: "What did you check?",
+      submit: "Answer Works",
+    }
+  }
+}
+
+view MoveDialog(move: Move, job: JobSheet, seen: Seen<Reading>, on.close) {
+  live wording = wording_for(move)
+
+  fn send(words: Remark) {
+    match move {
+      :report => await Server.jobs.report(seen, words)
+      :not_finished => await Server.jobs.not_finished(seen, words)
+      :works => await Server.jobs.works(seen, words)
+    }
+  }
+
+  <dialog.AlertDialog aria-label={@wording.button} on.close={on.close()}>
+    <form
+      key={move}
+      on.submit={
+        await send(form)
+        on.close()
+      }
+    >
+      <hgroup><h2>{@wording.button}</h2><p>{@wording.effect}</p></hgroup>
+      if job.notes.last() is some(note) { <div class="latest"><NoteText note={note}/></div> }
+      <div>
+        <label>{@wording.question} <textarea name="words" rows="3" required autofocus></textarea></label>
+      </div>
+      <footer>
+        <button type="button" on.click={on.close()}>"Cancel"</button>
+        <button class="primary">{@wording.submit}</button>
+      </footer>
+    </form>
+  </dialog.AlertDialog>
+}

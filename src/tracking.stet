@@ -1,0 +1,44 @@
+// How a job moves from stage to stage. All that's saved is its record, so the two can't disagree.
+import ../share/job_stage { JobStage }
+import ./records { Act, Assignment, JobEntry }
+
+// `first` is the decision's assignment, and the entries are in the order that they were saved.
+pub data Job { first: Assignment?, entries: List<JobEntry> }
+
+pub fn Job.stage(self) -> JobStage {
+  match @entries.last()?.act {
+    none => if @first is none { :not_tracked } else { :to_do }
+    some(:not_finished) => :to_do
+    some(:reported) => :to_check
+    some(:works) => :working
+  }
+}
+
+pub fn Job.assignment(self) -> Assignment? { @first }
+
+pub fn Job.is_given_to(self, id: Str) -> Bool { @assignment()?.person_id == id }
+
+// Whether the report that's waiting to be checked is this person's.
+pub fn Job.was_reported_by(self, id: Str) -> Bool {
+  @entries.last() is some(entry) and entry.act is :reported and entry.author_id == id
+}
+
+// The kinds of act, each of which has a button.
+pub type Move = report | not_finished | works
+
+pub table move_of(act: Act) -> Move {
+  :reported => :report
+  :not_finished => :not_finished
+  :works => :works
+}
+
+// Says why a move can't be made at this stage, or gives none if it can. The first row that matches
+// wins.
+pub table stage_refusal(stage: JobStage, move: Move) -> Str? {
+  :to_do | :report => none
+  :to_do | _ => "This job is still to do, so there's no report to answer."
+  :to_check | :not_finished or :works => none
+  :to_check | _ => "This remedy has been reported in place, and is waiting to be checked."
+  :working | _ => "This remedy has already been found to work."
+  :not_tracked | _ => "This decision was made before there were jobs, so it has none."
+}
