@@ -289,6 +289,7 @@ fn reason_against(step: Step, answers: [Answer]) -> StepReason {
 
 pub fn State.act_on_job(edit self, tx: Tx, number: Int, act: Act, words: Remark) {
   var job = @job_to_move(tx, number, tracking.move_of(act))
+  if act is :reassigned(assignment) { check_reassignment(tx, job, assignment) }
   check_legible(words, "words")
   job.entries.push(JobEntry { act, words, author_id: tx.user_id, made_at: tx.now })
   @job_records.put(number, job.entries)
@@ -303,6 +304,12 @@ fn State.job_to_move(self, tx: Tx, number: Int, move: Move) -> Job {
 
   if tracking.stage_refusal(job.stage(), move) is some(reason) { fail calls.invalid(reason) }
   job
+}
+
+// The date alone can be moved while the person is away, since nobody is then being chosen.
+fn check_reassignment(tx: Tx, job: Job, assignment: Assignment) {
+  if job.assignment() == assignment { fail calls.invalid("Change the person or the date.") }
+  if not job.is_given_to(assignment.person_id) { check_can_take_job(tx, assignment.person_id) }
 }
 
 fn check_can_take_job(tx: Tx, id: Str) {

@@ -1,8 +1,8 @@
 // Everything that has happened to a hazard, including the votes that no longer count.
 import server/backend { User }
 import ../share/roles
-import ./jobs { Duty, duty_of }
-import ./records { Act, Details, Proposal, Verdict }
+import ./jobs { Duty, JobDeed, duty_of }
+import ./records { Details, Proposal, Verdict }
 import ./state { Case, State, Viewer, is_counted, viewer_for }
 
 // Two remedies may read alike, so an entry names one by its number too.
@@ -20,7 +20,7 @@ pub type Deed =
   | changed_leader(name: Text, is_leader: Bool)
   | adopted(remedy: Mention, duty: Duty?)
   | withdrew
-  | acted(act: Act, words: Text)
+  | acted(deed: JobDeed, words: Text)
 
 pub data Entry { person: Text, deed: Deed, done_at: Moment }
 
@@ -83,7 +83,7 @@ fn job_acts(db: State, viewer: Viewer, number: Int) -> List<Entry> {
   job = db.job(viewer, number) else return []
   jobs.notes_of(db, viewer, job).map(note => Entry {
     person: note.person,
-    deed: :acted(note.act, note.words),
+    deed: :acted(note.deed, note.words),
     done_at: note.made_at,
   })
 }

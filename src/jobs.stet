@@ -27,17 +27,34 @@ pub fn duty_of(db: State, viewer: Viewer, assignment: Assignment) -> Duty {
   Duty { person_id, name: db.name_of(viewer, person_id), due }
 }
 
-// An entry in a job's record, with its author's name.
-pub data Note { person: Text, act: Act, words: Text, made_at: Moment }
+// An act as it's shown, with names in place of ids.
+pub type JobDeed = reassigned(from: Duty, to: Duty) | reported | not_finished | works
+
+pub data Note { person: Text, deed: JobDeed, words: Text, made_at: Moment }
 
 // The oldest comes first.
 pub fn notes_of(db: State, viewer: Viewer, job: Job) -> List<Note> {
-  job.entries.map(entry => Note {
+  List.filled_by(job.entries.size, i => note_on(db, viewer, job, i))
+}
+
+fn note_on(db: State, viewer: Viewer, job: Job, position: Int) -> Note {
+  entry = job.entries[position]
+  deed: JobDeed = match entry.act {
+    :reassigned(assignment) => {
+      earlier = job.assignment_after(position) else panic("only a tracked job is reassigned")
+      :reassigned(duty_of(db, viewer, earlier), duty_of(db, viewer, assignment))
+    }
+    :reported => :reported
+    :not_finished => :not_finished
+    :works => :works
+  }
+
+  Note {
     person: db.name_of(viewer, entry.author_id),
-    act: entry.act,
+    deed,
     words: entry.words,
     made_at: entry.made_at,
-  })
+  }
 }
 
 // A job as someone read it. No act is ever erased, so the count changes just when there's a new
@@ -64,6 +81,17 @@ export query of_hazard(user: User, db: State, number: Int) -> JobSheet? {
     notes: notes_of(db, viewer, job),
     moves: Move.all.filter(move => viewer.may_move(job, move)),
   }
+}
+
+export mutation reassign(
+  user: User,
+  edit db: State,
+  edit tx: Tx,
+  seen: Seen<Reading>,
+  assignment: Assignment,
+  words: Remark,
+) {
+  act_on(user, edit db, tx, seen, :reassigned(assignment), words)
 }
 
 export mutation report(

@@ -141,7 +141,8 @@ test "a job is reported, sent back, reported again and found to work" with scena
   play(() => {
     (crew, pat) = site_with_job()
     people = [crew.wes, crew.ann, crew.olga, pat]
-    expect buttons(people) == ["Report it in place", "", "", ""]
+    expect buttons(people)
+      == ["Report it in place", "", "Change person or date", "Change person or date"]
     expect report_in_place(crew.ann) fails e and e.kind is :forbidden
     expect answer_works(crew.olga) fails e and e.message.contains("still to do")
 
@@ -230,5 +231,91 @@ test "an act's words have the limits of a no's reason" with scenarios, test_tabs
     tab.type("What was done?", longest)
     tab.click("Send report")
     expect sheet(crew.wes).notes.map(it => it.words) == [longest]
+  })
+}
+
+// ## Changing the person or the date
+
+pub fn change_job(officer: TestClient, assignment: Assignment) {
+  officer.send(Server.jobs.reassign(seen_job(officer), assignment, "Plans have changed"))
+}
+
+test "an officer moves the date, with a reason, and the history shows both dates"
+    with scenarios, test_tabs {
+  play(() => {
+    (crew, _) = site_with_job()
+    if each(true, false) { set_disabled("wes", true) }
+    office = crew.olga.open_tab("/hazards/1")
+    act_by_form(office, "Change person or date", "No change")
+    expect office.texts(css(".form-error")) == ["Change the person or the date."]
+    office.type("Due date", "2027-03-12")
+    office.type("Why is it being changed?", "-")
+    office.click("Save change")
+    expect office.count(css(".field-error")) == 1 and sheet(crew.cy).duty?.due == march(5)
+
+    office.type("Why is it being changed?", "The supplier is late")
+    office.click("Save change")
+    expect office.texts(css(".job .duty")) == ["Wes, due Mar 12, 2027"]
+    expect office.texts(css(".history p"))[..2] == [
+      "Olga changed the job from Wes, due Mar 5, 2027, to Wes, due Mar 12, 2027",
+      "The supplier is late",
+    ]
+  })
+}
+
+test "only the person who has the job now can report it, and their report stands if they leave"
+    with scenarios, test_tabs {
+  play(() => {
+    (crew, _) = site_with_job()
+    set_disabled("wes", true)
+    office = crew.olga.open_tab("/hazards/1")
+    office.click("Change person or date")
+    office.type("Who's responsible?", "Bo (Crew leader)")
+    office.type("Why is it being changed?", "Wes has left")
+    office.click("Save change")
+    expect job_summary(office) == ["To do", "Bo, due Mar 5, 2027"]
+
+    set_disabled("wes", false)
+    expect report_in_place(signed_in("wes")) fails e and e.kind is :forbidden
+    report_in_place(crew.bo)
+    set_disabled("bo", true)
+    expect sheet(crew.olga).stage is :to_check
+    answer_works(crew.olga)
+  })
+}
+
+test "only an officer changes a job, while it's to do, and to someone who can take it"
+    with scenarios {
+  play(() => {
+    (crew, pat) = site_with_job()
+    other = each(crew.wes, crew.ann, signed_in("admin"))
+    expect change_job(other, job_for("bo")) fails e and e.kind is :forbidden
+    set_role("cy", :waiting)
+    expect change_job(pat, job_for("cy")) fails e and e.message.contains("Choose someone else")
+
+    change_job(pat, job_for("bo", day: 8))
+    report_in_place(crew.bo)
+    expect change_job(pat, job_for("ann")) fails e and e.message.contains("waiting to be checked")
+    answer_not_finished(pat)
+    change_job(pat, job_for("ann"))
+    expect sheet(pat).notes.last()?.deed is some(:reassigned(from, to))
+      and (from.name, from.due, to.name, to.due) == ("Bo", march(8), "Ann", march(5))
+  })
+}
+
+test "a change of date that's overtaken doesn't undo the other officer's change of person"
+    with scenarios, test_tabs {
+  play(() => {
+    (crew, pat) = site_with_job()
+    office = crew.olga.open_tab("/hazards/1")
+    office.click("Change person or date")
+    office.type("Due date", "2027-03-12")
+    office.type("Why is it being changed?", "The supplier is late")
+    change_job(pat, job_for("bo"))
+    wait(each(0s, 15s))
+    office.click("Save change")
+    expect office.count(css(".form-error")) == 1 and sheet(pat).notes.size == 1
+    office.click("Save change")
+    expect job_summary(office) == ["To do", "Bo, due Mar 12, 2027"]
   })
 }

@@ -104,7 +104,7 @@ pub data Proposal {
 
 pub type Remark = Text where is_wording(it, 500), "Put this in words, in up to 500 characters."
 
-pub type Act = reported | not_finished | works
+pub type Act = reassigned(Assignment) | reported | not_finished | works
 
 // One act on a job, with its author's words: what was done or checked, or else why.
 pub data JobEntry { act: Act, words: Remark, author_id: Text, made_at: Moment }

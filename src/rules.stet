@@ -259,6 +259,7 @@ fn acts_in_turn(before: State, after: State, tx: Tx) -> Bool {
     entry = entries?.last() else return true
     job = before.find_job(number) else return false
     match entry.act {
+      :reassigned(_) => job.stage() is :to_do and role is :officer
       :reported =>
         job.stage() is :to_do and role != :waiting and job.assignment()?.person_id == tx.user_id
       :not_finished => job.stage() is :to_check and role is :officer

@@ -463,6 +463,7 @@ test "a job's record only grows, by an entry in its maker's name" {
   expect broken_by(site, "olga", :officer, it => it.job_records.remove(1)) == rule
 }
 
+const for_pat = Assignment { person_id: "pat", due: march(5) }
 const turns_rule = "each act on a job is made in turn, by someone who may"
 
 test "each act on a job is made in turn, by someone who may" {
@@ -473,6 +474,10 @@ test "each act on a job is made in turn, by someone who may" {
     ([], :reported, "olga", :officer, turns_rule),
     ([], :works, "olga", :officer, turns_rule),
     ([], :not_finished, "olga", :officer, turns_rule),
+    ([], :reassigned(for_pat), "olga", :officer, ""),
+    ([], :reassigned(for_pat), "wes", :worker, turns_rule),
+    ([entry(:reassigned(for_pat), "olga")], :reported, "wes", :worker, turns_rule),
+    ([report], :reassigned(for_pat), "olga", :officer, turns_rule),
     ([report], :reported, "wes", :worker, turns_rule),
     ([report], :works, "olga", :officer, ""),
     ([report], :works, "wes", :officer, turns_rule),

@@ -8,13 +8,19 @@ pub data Job { first: Assignment?, entries: List<JobEntry> }
 pub fn Job.stage(self) -> JobStage {
   match @entries.last()?.act {
     none => if @first is none { :not_tracked } else { :to_do }
-    some(:not_finished) => :to_do
+    some(:reassigned(_) | :not_finished) => :to_do
     some(:reported) => :to_check
     some(:works) => :working
   }
 }
 
-pub fn Job.assignment(self) -> Assignment? { @first }
+pub fn Job.assignment(self) -> Assignment? { @assignment_after(@entries.size) }
+
+// Who had the job, and by when, once there had been this many acts.
+pub fn Job.assignment_after(self, acts: Int) -> Assignment? {
+  latest = @entries[..acts].last_where(it => it.act is :reassigned(_))
+  if latest?.act is some(:reassigned(assignment)) { assignment } else { @first }
+}
 
 pub fn Job.is_given_to(self, id: Str) -> Bool { @assignment()?.person_id == id }
 
@@ -24,9 +30,10 @@ pub fn Job.was_reported_by(self, id: Str) -> Bool {
 }
 
 // The kinds of act, each of which has a button.
-pub type Move = report | not_finished | works
+pub type Move = report | not_finished | works | reassign
 
 pub table move_of(act: Act) -> Move {
+  :reassigned(_) => :reassign
   :reported => :report
   :not_finished => :not_finished
   :works => :works
@@ -35,7 +42,7 @@ pub table move_of(act: Act) -> Move {
 // Says why a move can't be made at this stage, or gives none if it can. The first row that matches
 // wins.
 pub table stage_refusal(stage: JobStage, move: Move) -> Str? {
-  :to_do | :report => none
+  :to_do | :report or :reassign => none
   :to_do | _ => "This job is still to do, so there's no report to answer."
   :to_check | :not_finished or :works => none
   :to_check | _ => "This remedy has been reported in place, and is waiting to be checked."

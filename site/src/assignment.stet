@@ -5,13 +5,14 @@ import ./layout { Field }
 
 pub fn describe_duty(duty: Duty) -> Text { "{duty.name}, due {locale.date(duty.due)}" }
 
-data Choice { key id: Text, label: Text }
+data Person { key id: Text, label: Text }
 
-// The fields for an Assignment. Someone who has been chosen stays in the list if they're disabled
-// meanwhile, so that the field can't fall to another person unnoticed.
-pub view AssignmentFields() {
+// The fields for an Assignment. The current person and the chosen one stay in the list if they're
+// disabled, so that the field can't fall to someone else unnoticed.
+pub view AssignmentFields(current: Duty? = none) {
   live candidates = Server.jobs.candidates()
   var chosen: Candidate? = none
+  live people = if @candidates is some(candidates) { people_to_list(candidates, current, @chosen) } else { [] }
 
   <div class="columns">
     <div>
@@ -19,25 +20,26 @@ pub view AssignmentFields() {
         "Who's responsible?"
         <select
           name="person_id"
+          value={current?.person_id else ""}
           required
           on.change={@chosen = (@candidates else []).first_where(it => it.id == value)}
         >
           <option value="">"Choose someone"</option>
-          for choice in choices(@candidates else [], @chosen) {
-            <option value={choice.id}>{choice.label}</option>
-          }
+          for person in @people { <option value={person.id}>{person.label}</option> }
         </select>
       </label>
     </div>
-    <Field label="Due date" name="due" type="date" required/>
+    <Field label="Due date" name="due" type="date" value={current.map(it => "{it.due}") else ""} required/>
   </div>
 }
 
-fn choices(candidates: [Candidate], chosen: Candidate?) -> List<Choice> {
-  var listed = candidates.map(it => Choice { id: it.id, label: "{it.name} ({it.role.label})" })
-  if chosen is some(person) and not listed.any(it => it.id == person.id) {
-    listed.push(Choice { id: person.id, label: "{person.name} (not available)" })
-  }
+fn people_to_list(candidates: [Candidate], current: Duty?, chosen: Candidate?) -> List<Person> {
+  var people = candidates.map(it => Person { id: it.id, label: "{it.name} ({it.role.label})" })
+  if current is some(duty) { keep_listed(edit people, duty.person_id, duty.name) }
+  if chosen is some(candidate) { keep_listed(edit people, candidate.id, candidate.name) }
+  people
+}
 
-  listed
+fn keep_listed(edit people: List<Person>, id: Str, name: Str) {
+  if not people.any(it => it.id == id) { people.push(Person { id, label: "{name} (not available)" }) }
 }

@@ -61,7 +61,7 @@ fn tone(deed: Deed) -> Literal {
   match deed {
     :voted(_, :workable) | :adopted(_, _) | :acted(:works, _) => "yes"
     :voted(_, :unworkable(_) | :wrong_step(_)) | :acted(:not_finished, _) => "no"
-    :reworded(_) | :changed_leader(_, _) => "caution"
+    :reworded(_) | :changed_leader(_, _) | :acted(:reassigned(_, _), _) => "caution"
     else => "neutral"
   }
 }

@@ -2,10 +2,9 @@
 import calls { Seen }
 import locale
 import widgets/dialog
-import ../../src/jobs { JobSheet, Note, Reading }
-import ../../src/records { Act, Remark }
+import ../../src/jobs { JobDeed, JobSheet, Note, Reading }
 import ../../src/tracking { Move }
-import ./assignment { describe_duty }
+import ./assignment { AssignmentFields, describe_duty }
 
 // A dialog stays open if someone else acts meanwhile, so that what was typed isn't lost.
 pub view JobPanel(job: JobSheet) {
@@ -41,12 +40,13 @@ pub view JobPanel(job: JobSheet) {
 }
 
 view NoteText(note: Note) {
-  <p class="typed"><b>{note.person}</b> " {describe_act(note.act)}: {note.words}"</p>
+  <p class="typed"><b>{note.person}</b> " {describe_act(note.deed)}: {note.words}"</p>
   <small class="muted">{locale.date_time(note.made_at)}</small>
 }
 
-pub fn describe_act(act: Act) -> Text {
-  match act {
+pub fn describe_act(deed: JobDeed) -> Text {
+  match deed {
+    :reassigned(from, to) => "changed the job from {describe_duty(from)}, to {describe_duty(to)}"
     :reported => "reported the remedy in place"
     :not_finished => "answered Not finished"
     :works => "answered Works"
@@ -78,37 +78,47 @@ fn wording_for(move: Move) -> Wording {
       question: "What did you check?",
       submit: "Answer Works",
     }
+    :reassign => Wording {
+      button: "Change person or date",
+      tone: "neutral",
+      effect: "The earlier person and date stay on record.",
+      question: "Why is it being changed?",
+      submit: "Save change",
+    }
   }
 }
 
 view MoveDialog(move: Move, job: JobSheet, seen: Seen<Reading>, on.close) {
+  <dialog.AlertDialog aria-label={wording_for(move).button} on.close={on.close()}>
+    match move {
+      :report => <form on.submit={await Server.jobs.report(seen, form); on.close()}>
+        <MoveFields move={move} job={job} on.cancel={on.close()}/>
+      </form>
+      :not_finished => <form on.submit={await Server.jobs.not_finished(seen, form); on.close()}>
+        <MoveFields move={move} job={job} on.cancel={on.close()}/>
+      </form>
+      :works => <form on.submit={await Server.jobs.works(seen, form); on.close()}>
+        <MoveFields move={move} job={job} on.cancel={on.close()}/>
+      </form>
+      :reassign => <form on.submit={await Server.jobs.reassign(seen, form); on.close()}>
+        <MoveFields move={move} job={job} on.cancel={on.close()}/>
+      </form>
+    }
+  </dialog.AlertDialog>
+}
+
+// The dialog covers the record, so it repeats the latest act.
+view MoveFields(move: Move, job: JobSheet, on.cancel) {
   live wording = wording_for(move)
 
-  fn send(words: Remark) {
-    match move {
-      :report => await Server.jobs.report(seen, words)
-      :not_finished => await Server.jobs.not_finished(seen, words)
-      :works => await Server.jobs.works(seen, words)
-    }
-  }
-
-  <dialog.AlertDialog aria-label={@wording.button} on.close={on.close()}>
-    <form
-      key={move}
-      on.submit={
-        await send(form)
-        on.close()
-      }
-    >
-      <hgroup><h2>{@wording.button}</h2><p>{@wording.effect}</p></hgroup>
-      if job.notes.last() is some(note) { <div class="latest"><NoteText note={note}/></div> }
-      <div>
-        <label>{@wording.question} <textarea name="words" rows="3" required autofocus></textarea></label>
-      </div>
-      <footer>
-        <button type="button" on.click={on.close()}>"Cancel"</button>
-        <button class="primary">{@wording.submit}</button>
-      </footer>
-    </form>
-  </dialog.AlertDialog>
+  <hgroup><h2>{@wording.button}</h2><p>{@wording.effect}</p></hgroup>
+  if job.notes.last() is some(note) { <div class="latest"><NoteText note={note}/></div> }
+  if move is :reassign { <AssignmentFields current={job.duty}/> }
+  <div>
+    <label>{@wording.question} <textarea name="words" rows="3" required autofocus></textarea></label>
+  </div>
+  <footer>
+    <button type="button" on.click={on.cancel()}>"Cancel"</button>
+    <button class="primary">{@wording.submit}</button>
+  </footer>
 }
