@@ -100,6 +100,19 @@ pub fn State.case(self, _viewer: Viewer, number: Int) -> Case {
 
 pub fn State.job(self, _viewer: Viewer, hazard_number: Int) -> Job? { @find_job(hazard_number) }
 
+pub fn State.needs_someone(self, _viewer: Viewer, job: Job) -> Bool {
+  job.stage() is :to_do and job.assignment() is some(it) and @away.has(it.person_id)
+}
+
+pub fn State.adopted_remedy(
+  self,
+  _viewer: Viewer,
+  hazard_number: Int,
+  decision: Decision,
+) -> Proposal {
+  @proposals.get((hazard_number, decision.remedy)) else panic("proposals are never removed")
+}
+
 // The oldest comes first.
 pub fn State.rewordings_of(self, _viewer: Viewer, hazard_number: Int) -> List<Rewording> {
   @rewordings.all().under(hazard_number).values()

@@ -1,8 +1,10 @@
-// The hazards that still need a remedy.
+// The hazards that still need a remedy, and the remedies that aren't yet known to work.
 import server/backend { User }
+import ../share/job_stage { JobStage }
 import ../share/ladder { Step }
 import ../share/roles
-import ./records { Details }
+import ./jobs { Duty, duty_of }
+import ./records { Details, Hazard }
 import ./report { Remedy }
 import ./state { Case, State, Viewer, viewer_for }
 import ./voting
@@ -22,9 +24,25 @@ pub data OpenHazard {
   errand: Errand?,
 }
 
-pub data Board { hazards: List<OpenHazard>, may_post: Bool, may_manage: Bool }
+// What a job needs from the person who is looking.
+pub type JobErrand = report | check | find_someone
 
-// The worst risks come first, and among those the ones that have waited longest.
+pub data OpenJob {
+  key number: Int,  // its hazard's
+  details: Details,
+  step: Step,
+  remedy: Text,
+  instructions: Text,
+  duty: Duty,
+  stage: JobStage,
+  needs_someone: Bool,
+  errand: JobErrand?,
+}
+
+pub data Board { hazards: List<OpenHazard>, jobs: List<OpenJob>, may_post: Bool, may_manage: Bool }
+
+// The worst risks come first, and among those the ones that have waited longest. Jobs go by their
+// due dates before that.
 export query open_hazards(user: User, db: State) -> Board {
   claim succeeds == (roles.with_rank(user.role) != :waiting)
 
@@ -42,12 +60,49 @@ export query open_hazards(user: User, db: State) -> Board {
   }
 
   viewer = viewer_for(user)
-  open = db.all_hazards(viewer).filter(((_, hazard)) => hazard.outcome is :open)
+  all = db.all_hazards(viewer)
+  open = all.filter(((_, hazard)) => hazard.outcome is :open)
   hazards = open.map(((number, _)) => summarize(db, viewer, number))
   Board {
     hazards: hazards.sorted_by(hazard => Int(hazard.details.risk)),
+    jobs: open_jobs(db, viewer, all),
     may_post: viewer.may(:post),
     may_manage: viewer.is_manager(),
+  }
+}
+
+fn open_jobs(db: State, viewer: Viewer, hazards: [(Int, Hazard)]) -> List<OpenJob> {
+  cards = hazards.filter_map(((number, hazard)) => job_card(db, viewer, number, hazard))
+  cards.sorted_by(card => (card.duty.due, Int(card.details.risk), card.number))
+}
+
+fn job_card(db: State, viewer: Viewer, number: Int, hazard: Hazard) -> OpenJob? {
+  :adopted(decision) = hazard.outcome else return none
+  job = try db.job(viewer, number)
+  if job.stage() is not :to_do | :to_check { return none }
+
+  needs_someone = db.needs_someone(viewer, job)
+  errand: JobErrand? = if needs_someone and viewer.may_move(job, :reassign) {
+    :find_someone
+  } else if viewer.may_move(job, :report) {
+    :report
+  } else if viewer.may_move(job, :works) {
+    :check
+  } else {
+    none
+  }
+
+  remedy = db.adopted_remedy(viewer, number, decision)
+  OpenJob {
+    number,
+    details: hazard.details,
+    step: remedy.step,
+    remedy: remedy.text,
+    instructions: decision.instructions,
+    duty: duty_of(db, viewer, job.assignment() else panic("a tracked job has one")),
+    stage: job.stage(),
+    needs_someone,
+    errand,
   }
 }
 

@@ -1,8 +1,20 @@
-import test_tabs { css }
-import server/scenarios { TestClient }
+import test_tabs { css, open_blank_tab }
+import server/scenarios { TestClient, kill, start, wait }
+import ../share/risk { Risk }
+import ./account { sign_in_by_form, signed_in }
 import ./hazards { hazard }
-import ./helpers { add_remedy, cast, crew_ready_to_adopt, crew_with_hazard }
+import ./helpers {
+  Crew, add_remedy, adopting, cast, crew_ready_to_adopt, crew_with_hazard, job_for, new_crew,
+  type_assignment,
+}
+import ./jobs {
+  answer_not_finished, answer_works, change_job, dusty_site, glance, job_summary, report_in_place,
+  set_disabled, set_role, site_with_job,
+}
 import ./main { play }
+import ./people { seen_account }
+import ./reasons { type_reasons }
+import ./records { Title }
 import ./state { each_sample, when_flooded }
 
 test "the board has the open hazards, worst first and then oldest" with scenarios, test_tabs {
@@ -15,7 +27,8 @@ test "the board has the open hazards, worst first and then oldest" with scenario
     }
 
     crew.adopt(1)
-    expect crew.wes.open_tab("/").texts(css(".hazards h3")) == ["Edge", "Cable", "Trucks", "Noise"]
+    expect crew.wes.open_tab("/").texts(css(".card:not(.job) h3"))
+      == ["Edge", "Cable", "Trucks", "Noise"]
   })
 }
 
@@ -77,4 +90,130 @@ test "a card's work grows only with the proposals, whatever their steps and vote
   })
 
   expect steps == 5
+}
+
+// ## Jobs
+
+test "everyone's board has a job until it works, and it waits for whoever must act"
+    with scenarios, test_tabs {
+  play(() => {
+    (crew, pat) = dusty_site()
+    office = crew.olga.open_tab("/hazards/1")
+    office.click("Adopt: Wet saw")
+    type_reasons(office, [:substitute])
+    type_assignment(office)
+    office.type("Instructions for the crew (optional)", "Hire one for now")
+    office.click("Adopt")
+    people = [crew.wes, crew.ann, crew.olga, pat, signed_in("admin")]
+    for person in people {
+      expect glance(person, "/", ".job :is(h3, .front > .typed, .summary span)")
+        == "Dust, Wet saw, Hire one for now, To do, Wes, due Mar 5, 2027"
+    }
+
+    expect sections(people) == ["Waiting for you"] + List.filled(4, Text("Jobs under way"))
+    expect errands(people) == ["Do it, and report it in place", "", "", "", ""]
+    report_in_place(crew.wes)
+    expect errands(people) == ["", "", "Check that it works", "Check that it works", ""]
+    answer_not_finished(crew.olga)
+    expect errands(people) == ["Do it, and report it in place", "", "", "", ""]
+    report_in_place(crew.wes)
+    answer_works(crew.olga)
+    expect sections(people) == ["", "", "", "", ""]
+  })
+}
+
+fn sections(people: [TestClient]) -> List<Text> { people.map(it => glance(it, "/", "main > h2")) }
+
+test "an officer's own report waits for the other officers" with scenarios, test_tabs {
+  play(() => {
+    (crew, pat) = site_with_job(login: "olga")
+    report_in_place(crew.olga)
+    expect sections([crew.olga, pat]) == ["Jobs under way", "Waiting for you"]
+  })
+}
+
+test "a job that's to do needs someone while its person is disabled or off the crew"
+    with scenarios, test_tabs {
+  play(() => {
+    (crew, pat) = site_with_job()
+    is_disabled = each(true, false)
+    if is_disabled { set_disabled("wes", true) } else { set_role("wes", :waiting) }
+    kill()
+    start([])
+    expect errands([crew.ann, crew.olga, pat])
+      == ["", "Name someone to do it", "Name someone to do it"]
+    expect glance(crew.ann, "/", ".summary .badge") == "To do, Needs someone"
+    expect glance(crew.ann, "/hazards/1", ".summary .badge") == "To do, Needs someone"
+
+    if is_disabled { set_disabled("wes", false) } else { set_role("wes", :worker) }
+    expect errands([signed_in("wes"), pat]) == ["Do it, and report it in place", ""]
+    expect glance(crew.ann, "/", ".summary .badge") == "To do"
+
+    change_job(pat, job_for("bo"))
+    report_in_place(crew.bo)
+    set_disabled("bo", true)
+    expect glance(crew.ann, "/", ".summary .badge") == "To check"
+    answer_not_finished(pat)
+    expect glance(crew.ann, "/", ".summary .badge") == "To do, Needs someone"
+  })
+}
+
+test "a job needs someone once its person's invitation is withdrawn" with scenarios, test_tabs {
+  play(() => {
+    ((crew, _), manager) = (site_with_job(), signed_in("admin"))
+    manager.send(Server.people.invite("Di", "di@example.com", :worker))
+    change_job(crew.olga, job_for("di"))
+    manager.send(Server.people.withdraw(seen_account(manager, "di")))
+    expect glance(crew.ann, "/", ".summary span") == "To do, Needs someone, Di, due Mar 5, 2027"
+  })
+}
+
+// Posts a hazard, and adopts a remedy for it as a job for Bo.
+fn add_job(crew: Crew, title: Title, risk: Risk, day: Int) {
+  number = crew.olga.send(Server.hazards.post(hazard(title, risk: risk)))
+  remedy = add_remedy(crew.wes, number, :remove, "Do without it")
+  for leader in [crew.ann, crew.bo] { cast(leader, number, remedy, :workable) }
+  crew.olga.send(adopting(crew.olga, number, remedy, assignment: job_for("bo", day: day)))
+}
+
+test "jobs go by due date, then worst risk, then lowest number" with scenarios, test_tabs {
+  play(() => {
+    crew = new_crew()
+    add_job(crew, "Edge", :high, 10)
+    add_job(crew, "Noise", :low, 9)
+    add_job(crew, "Trucks", :medium, 9)
+    add_job(crew, "Cable", :medium, 9)
+    add_job(crew, "Mud", :low, 2)
+    expect glance(each(crew.cy, crew.bo), "/", ".job h3") == "Mud, Trucks, Cable, Noise, Edge"
+  })
+}
+
+test "a job that's to do is overdue once its date has ended where the reader is"
+    with scenarios, test_tabs {
+  play(() => {
+    (crew, _) = site_with_job()
+    add_job(crew, "Noise", :low, 8)
+
+    // The scene began at 09:00 UTC on 1 March, and this waits until 23:59 on the 5th in that zone.
+    (zone, offset) = each(("UTC", 0h), ("Asia/Kolkata", 330m), ("America/Los_Angeles", -8h))
+    wait(4 * 24h + 14h + 59m - offset)
+    tab = open_blank_tab()
+    tab.set_time_zone(zone)
+    tab.visit("/")
+    sign_in_by_form(tab, "cy", "a-password")
+    expect tab.texts(css(".job :is(h3, .summary .badge)")) == ["Dust", "To do", "Noise", "To do"]
+    wait(2m)
+    expect tab.texts(css(".job :is(h3, .summary .badge)"))
+      == ["Dust", "To do", "Overdue", "Noise", "To do"]
+
+    report_in_place(crew.wes)
+    wait(15s)
+    expect not tab.is_visible("Overdue")
+    answer_not_finished(crew.olga)
+    tab.visit("/hazards/1")
+    expect job_summary(tab) == ["To do", "Overdue", "Wes, due Mar 5, 2027"]
+    change_job(crew.olga, job_for("wes", day: 12))
+    tab.visit("/")
+    expect tab.texts(css(".job :is(h3, .summary .badge)")) == ["Noise", "To do", "Dust", "To do"]
+  })
 }

@@ -18,14 +18,16 @@ pub fn State.name_invitee(edit self, id: Str, name: NewName) {
 
 pub type AccountChange = give_role(Role) | disable | enable | withdraw_invitation
 
-// Changes an account, and gives its owner a vote or takes it away to match. A claim in main.stet
-// rules out any other way to make these changes.
+// Changes an account, and keeps the lists of leaders and of who's away in step. A claim in
+// main.stet rules out any other way to make these changes.
 pub fn State.change_account(edit self, edit tx: Tx, staff: Staff, id: Str, change: AccountChange) {
   claim if succeeds {
     @leaders.has(id) == (tx.members.get(id) is some(account) and has_a_vote(account))
   }
 
   claim @leaders.differs_only_at(old @leaders, id)
+  claim if succeeds { @is_away(id) != is_available(tx, id) }
+  claim @away.differs_only_at(old @away, id)
 
   permission = members.as_staff(staff)
   match change {
@@ -36,6 +38,11 @@ pub fn State.change_account(edit self, edit tx: Tx, staff: Staff, id: Str, chang
   }
 
   @update_leader(tx, id)
+  if tx.members.get(id) is some(account) and can_take_job(account) {
+    @away.remove(id)
+  } else if not @away.has(id) {
+    @away.insert(id, tx.now)
+  }
 }
 
 fn State.update_leader(edit self, tx: Tx, id: Str) {

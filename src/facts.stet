@@ -61,6 +61,8 @@ pub spec fn State.has_just(self, hazard_number: Int, proposals: [Proposal]) -> B
 
 pub spec fn State.has_leader(self, id: Str) -> Bool { @leaders.row(id) is not none }
 
+pub spec fn State.is_away(self, id: Str) -> Bool { @away.row(id) is not none }
+
 pub spec fn State.has_open_hazard(self, number: Int) -> Bool {
   @hazards.row(number)?.outcome is some(:open)
 }

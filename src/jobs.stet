@@ -66,6 +66,7 @@ pub data JobSheet {
   reading: Reading,
   stage: JobStage,
   duty: Duty?,
+  needs_someone: Bool,
   notes: List<Note>,
   moves: List<Move>,
 }
@@ -78,6 +79,7 @@ export query of_hazard(user: User, db: State, number: Int) -> JobSheet? {
     reading: Reading { hazard: number, acts: job.entries.size },
     stage: job.stage(),
     duty: job.assignment().map(it => duty_of(db, viewer, it)),
+    needs_someone: db.needs_someone(viewer, job),
     notes: notes_of(db, viewer, job),
     moves: Move.all.filter(move => viewer.may_move(job, move)),
   }

@@ -16,6 +16,7 @@ pub State is saved_state.Stored {
       job_records: _,
       leaders,
       leader_changes: _,
+      away,
     } = after
 
     is_manager = tx.role >= Role.manager.rank
@@ -96,6 +97,10 @@ pub State is saved_state.Stored {
     by_manager = leaders.all_changes(before.leaders, (_, _, _) => is_manager)
     kept_by_manager = tx.keeps_rule("only a manager can change the leaders", by_manager)
     proved require kept_by_manager
+
+    away_by_manager = away.all_changes(before.away, (_, _, _) => is_manager)
+    kept_away = tx.keeps_rule("only a manager can change who's away", away_by_manager)
+    proved require kept_away
 
     kept_on_record = tx.keeps_rule(
       "each change of leader is on record",

@@ -31,6 +31,11 @@ pub type State {
   // Who has a vote, by account id, and since when. It follows the accounts' roles.
   leaders: store.Table<Text, Moment> = store.Table(),
   leader_changes: store.Table<Int, LeaderChange> = store.Table(),  // by number, from 1
+
+  // Who has been disabled or taken off the crew, by account id, and since when. Queries go by this,
+  // as they can't read the accounts. It lacks those who were never let in, or who left under an
+  // older release, but they can't have been given a job.
+  away: store.Table<Text, Moment> = store.Table(),
 }
 
 pub State is store.Tables

@@ -103,6 +103,11 @@ test "only a manager can change the leaders" {
   expect broken_by(site, "olga", :officer, it => it.leaders.remove("a")) == rule
 }
 
+test "only a manager can change who's away" {
+  (role, broken) = each((Role.manager, ""), (Role.officer, "only a manager can change who's away"))
+  expect broken_by(sample_site(), "max", role, it => it.away.put("wes", Moment.epoch())) == broken
+}
+
 test "each change of leader is on record" {
   (site, rule) = (sample_site(), "each change of leader is on record")
   expect broken_by(site, "max", :manager, it => it.leaders.remove("a")) == rule

@@ -18,6 +18,7 @@ h3 a::after { content: ""; position: absolute; inset: 0 }
 .front { display: grid; gap: 0.25rem; align-content: center; min-width: 0 }
 .front .muted { font-size: 0.875rem }
 .words { display: -webkit-box; overflow: hidden; -webkit-box-orient: vertical; -webkit-line-clamp: 2; font-weight: 600 }
+.front .summary { --gap: 0.25rem 0.5rem; margin-block-start: 0.25rem }
 
 .small-ladder { display: grid; flex: none; gap: 2px; width: 2.25rem; padding: 2px; border-inline: 2px solid var(--input) }
 .small-ladder span { display: grid; place-items: center; min-height: 1.25rem; border-radius: 2px; background: var(--muted); color: var(--muted-foreground); font-size: 0.75rem; line-height: 1 }

@@ -1,8 +1,10 @@
-// The first screen, which lists the hazards that still need a remedy.
+// The first screen, which lists the hazards that still need a remedy, and the jobs under way.
 import icons { Icon }
 import widgets/relative_time { RelativeTime }
 import ../../share/ladder { Step }
-import ../../src/board { OpenHazard, StepState }
+import ../../src/board { JobErrand, OpenHazard, OpenJob, StepState }
+import ./assignment { describe_duty }
+import ./job_badges { JobBadges }
 import ./layout { Shell }
 import ./people_screen { ManagerReminders }
 import ./standing { awaited }
@@ -12,6 +14,8 @@ view BoardScreen() at "/" in Shell {
   live board = await Server.board.open_hazards()
   live mine = @board.hazards.filter(hazard => hazard.errand is not none)
   live others = @board.hazards.filter(hazard => hazard.errand is none)
+  live my_jobs = @board.jobs.filter(job => job.errand is not none)
+  live other_jobs = @board.jobs.filter(job => job.errand is none)
 
   <title>"Open hazards"</title>
   <main class="flow">
@@ -25,14 +29,17 @@ view BoardScreen() at "/" in Shell {
       }
     </header>
     if @board.may_manage { <ManagerReminders/> }
-    if @board.hazards.is_empty() {
+    if @board.hazards.is_empty() and @board.jobs.is_empty() {
       <div class="empty">
         <Icon name={icons.shield_check}/><p>"No hazard is waiting for a remedy."</p>
       </div>
+    } else if @board.hazards.is_empty() {
+      <p class="muted">"No hazard is waiting for a remedy."</p>
     }
-    if not @mine.is_empty() {
+    if not @mine.is_empty() or not @my_jobs.is_empty() {
       <h2>"Waiting for you"</h2>
       <ul class="hazards mine">
+        for job in @my_jobs { <JobCard job={job}/> }
         for hazard in @mine { <HazardCard hazard={hazard}/> }
       </ul>
       if not @others.is_empty() { <h2>"Also open"</h2> }
@@ -40,7 +47,46 @@ view BoardScreen() at "/" in Shell {
     <ul class="hazards others">
       for hazard in @others { <HazardCard hazard={hazard}/> }
     </ul>
+    if not @other_jobs.is_empty() {
+      <h2>"Jobs under way"</h2>
+      <ul class="hazards jobs">
+        for job in @other_jobs { <JobCard job={job}/> }
+      </ul>
+    }
   </main>
+}
+
+view JobCard(job: OpenJob) {
+  <li class="card job">
+    <div class="subject">
+      <h3 class="typed"><a href="/hazards/{job.number}">{job.details.title}</a></h3>
+      <p class="row facts">
+        <span class="badge {job.details.risk.tone}">{job.details.risk.label}</span>
+        <span><Icon name={icons.map_pin}/>{job.details.place}</span>
+        <span>"Hazard {job.number}"</span>
+      </p>
+      if job.errand is some(errand) {
+        <p class="errand">{describe_errand(errand)} <Icon name={icons.arrow_right}/></p>
+      }
+    </div>
+    <div class="progress">
+      <div class="front">
+        <p class="step-name step-{job.step.name}">"Adopted · {job.step.title}"</p>
+        <p class="typed words">{job.remedy}</p>
+        if not job.instructions.is_blank() { <p class="typed muted">{job.instructions}</p> }
+        <p class="row summary">
+          <JobBadges stage={job.stage} due={job.duty.due} needs_someone={job.needs_someone}/>
+          <span>{describe_duty(job.duty)}</span>
+        </p>
+      </div>
+    </div>
+  </li>
+}
+
+table describe_errand(errand: JobErrand) -> Str {
+  :report => "Do it, and report it in place"
+  :check => "Check that it works"
+  :find_someone => "Name someone to do it"
 }
 
 view HazardCard(hazard: OpenHazard) {

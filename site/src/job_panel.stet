@@ -5,6 +5,7 @@ import widgets/dialog
 import ../../src/jobs { JobDeed, JobSheet, Note, Reading }
 import ../../src/tracking { Move }
 import ./assignment { AssignmentFields, describe_duty }
+import ./job_badges { JobBadges }
 
 // A dialog stays open if someone else acts meanwhile, so that what was typed isn't lost.
 pub view JobPanel(job: JobSheet) {
@@ -14,7 +15,7 @@ pub view JobPanel(job: JobSheet) {
   <div class="job" role="region" aria-label="Job" tabindex="-1">
     <div class="row summary">
       <h3>"The job"</h3>
-      <span class="badge {job.stage.tone}">{job.stage.label}</span>
+      <JobBadges stage={job.stage} due={job.duty?.due} needs_someone={job.needs_someone}/>
       if job.duty is some(duty) {
         <span class="duty">{describe_duty(duty)}</span>
       } else {
