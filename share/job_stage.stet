@@ -3,5 +3,6 @@ pub table JobStage | label: Str | tone: Literal {
   to_do | "To do" | "warning"
   to_check | "To check" | "hue-1"
   working | "Working" | "success"
+  failed | "Failed" | "danger"
   not_tracked | "Not tracked" | "neutral"
 }

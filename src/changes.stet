@@ -59,12 +59,17 @@ fn State.update_leader(edit self, tx: Tx, id: Str) {
 pub fn State.post_hazard(edit self, tx: Tx, details: Details) -> Int {
   permit(tx.role, :post)
   check_details(details)
+  @add_hazard(tx, details, none)
+}
+
+fn State.add_hazard(edit self, tx: Tx, details: Details, follows: Int?) -> Int {
   number = @hazards.size() + 1
   hazard = Hazard {
     details,
     officer_id: tx.user_id,
     posted_at: tx.now,
     changes_at_posting: @leader_changes.size(),
+    follows,
   }
 
   @hazards.insert(number, hazard)
@@ -295,11 +300,44 @@ fn reason_against(step: Step, answers: [Answer]) -> StepReason {
 }
 
 pub fn State.act_on_job(edit self, tx: Tx, number: Int, act: Act, words: Remark) {
-  var job = @job_to_move(tx, number, tracking.move_of(act))
+  require act is not :failed(_)  // A failure needs its follow-up, which `declare_failed` posts.
+
+  job = @job_to_move(tx, number, tracking.move_of(act))
   if act is :reassigned(assignment) { check_reassignment(tx, job, assignment) }
+  @add_to_record(tx, number, job, act, words)
+}
+
+// Returns the follow-up's number.
+pub fn State.declare_failed(edit self, tx: Tx, number: Int, words: Remark) -> Int {
+  job = @job_to_move(tx, number, :declare_failed)
+  follow_up = @add_hazard(tx, @hazard(number).details, number)
+  @add_to_record(tx, number, job, :failed(follow_up), words)
+  @copy_proposals(tx, number, follow_up)
+  follow_up
+}
+
+fn State.add_to_record(edit self, tx: Tx, number: Int, job: Job, act: Act, words: Remark) {
   check_legible(words, "words")
-  job.entries.push(JobEntry { act, words, author_id: tx.user_id, made_at: tx.now })
-  @job_records.put(number, job.entries)
+  entry = JobEntry { act, words, author_id: tx.user_id, made_at: tx.now }
+  @job_records.put(number, job.entries + [entry])
+}
+
+// This doesn't go through `propose`, which would turn away an old remedy that nobody can see.
+fn State.copy_proposals(edit self, tx: Tx, from: Int, to: Int) {
+  if @proposals.count_under(to) > 0 { panic("a new hazard has no proposals") }
+  for number in 1..=@proposals.count_under(from) {
+    original = @proposals.get((from, number)) else panic("proposals are numbered in turn")
+    copied = Proposal {
+      number,
+      step: original.step,
+      text: original.text,
+      author_id: tx.user_id,
+      proposed_at: tx.now,
+      first_author_id: original.first_author_id else original.author_id,
+    }
+
+    @proposals.insert((to, number), copied)
+  }
 }
 
 fn State.job_to_move(self, tx: Tx, number: Int, move: Move) -> Job {

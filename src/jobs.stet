@@ -28,7 +28,12 @@ pub fn duty_of(db: State, viewer: Viewer, assignment: Assignment) -> Duty {
 }
 
 // An act as it's shown, with names in place of ids.
-pub type JobDeed = reassigned(from: Duty, to: Duty) | reported | not_finished | works
+pub type JobDeed =
+  | reassigned(from: Duty, to: Duty)
+  | reported
+  | not_finished
+  | works
+  | failed(follow_up: Int)
 
 pub data Note { person: Text, deed: JobDeed, words: Text, made_at: Moment }
 
@@ -47,6 +52,7 @@ fn note_on(db: State, viewer: Viewer, job: Job, position: Int) -> Note {
     :reported => :reported
     :not_finished => :not_finished
     :works => :works
+    :failed(follow_up) => :failed(follow_up)
   }
 
   Note {
@@ -120,15 +126,35 @@ export mutation works(user: User, edit db: State, edit tx: Tx, seen: Seen<Readin
   act_on(user, edit db, tx, seen, :works, words)
 }
 
-fn act_on(user: User, edit db: State, tx: Tx, seen: Seen<Reading>, act: Act, words: Remark) {
-  hazard = seen.value.hazard
-  acts = db.job(viewer_for(user), hazard)?.entries.size else 0
-  db.act_on_job(tx, hazard, act, words)
+// Returns the follow-up's number.
+export mutation declare_failed(
+  user: User,
+  edit db: State,
+  edit tx: Tx,
+  seen: Seen<Reading>,
+  words: Remark,
+) -> Int {
+  saved = reading_of(db, user, seen.value.hazard)
+  follow_up = db.declare_failed(tx, saved.hazard, words)
+  check_up_to_date(seen, saved)
+  follow_up
+}
 
-  // This comes second so that someone who can't act at all is told why. If it fails, the act isn't
-  // saved.
+fn act_on(user: User, edit db: State, tx: Tx, seen: Seen<Reading>, act: Act, words: Remark) {
+  saved = reading_of(db, user, seen.value.hazard)
+  db.act_on_job(tx, saved.hazard, act, words)
+  check_up_to_date(seen, saved)
+}
+
+fn reading_of(db: State, user: User, hazard: Int) -> Reading {
+  Reading { hazard, acts: db.job(viewer_for(user), hazard)?.entries.size else 0 }
+}
+
+// This comes after the act, so that someone who can't make it at all is told why. If it fails, the
+// act isn't saved.
+fn check_up_to_date(seen: Seen<Reading>, saved: Reading) {
   seen.check_unchanged(
-    Reading { hazard, acts },
+    saved,
     message: "Someone has acted on this job since you looked. Read that, and then decide.",
   )
 }

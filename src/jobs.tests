@@ -141,13 +141,14 @@ test "a job is reported, sent back, reported again and found to work" with scena
   play(() => {
     (crew, pat) = site_with_job()
     people = [crew.wes, crew.ann, crew.olga, pat]
-    expect buttons(people)
-      == ["Report it in place", "", "Change person or date", "Change person or date"]
+    (to_change, to_check) =
+      ("Change person or date, It has failed", "Not finished, Works, It has failed")
+    expect buttons(people) == ["Report it in place", "", to_change, to_change]
     expect report_in_place(crew.ann) fails e and e.kind is :forbidden
     expect answer_works(crew.olga) fails e and e.message.contains("still to do")
 
     act_by_form(crew.wes.open_tab("/hazards/1"), "Report it in place", "Saw delivered")
-    expect buttons(people) == ["", "", "Not finished, Works", "Not finished, Works"]
+    expect buttons(people) == ["", "", to_check, to_check]
     expect answer_works(crew.ann) fails e and e.kind is :forbidden
     office = crew.olga.open_tab("/hazards/1")
     expect job_summary(office) == ["To check", "Wes, due Mar 5, 2027"]

@@ -35,6 +35,7 @@ pub type Request =
   | report_in_place(Seen<Reading>, Remark)
   | not_finished(Seen<Reading>, Remark)
   | works(Seen<Reading>, Remark)
+  | declare_failed(Seen<Reading>, Remark)
 
 // Whatever is saved on two sites, a newcomer is refused on both, in the same words.
 pub fn newcomer_learns_nothing(
@@ -85,5 +86,6 @@ fn send(user: User, edit db: State, edit tx: Tx, request: Request) {
     :report_in_place(seen, words) => jobs.report(user, edit db, edit tx, seen, words)
     :not_finished(seen, words) => jobs.not_finished(user, edit db, edit tx, seen, words)
     :works(seen, words) => jobs.works(user, edit db, edit tx, seen, words)
+    :declare_failed(seen, words) => _ = jobs.declare_failed(user, edit db, edit tx, seen, words)
   }
 }

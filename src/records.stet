@@ -48,6 +48,7 @@ pub data Hazard {
   outcome: Outcome = :open,
   changes_at_posting: Int? = none,
   changes_at_closing: Int? = none,
+  follows: Int? = none,  // the hazard whose remedy failed, if this is its follow-up
 }
 
 pub fn Hazard.closed_at(self) -> Moment? {
@@ -100,11 +101,12 @@ pub data Proposal {
   author_id: Text,
   proposed_at: Moment,
   votes: List<Vote> = [],
+  first_author_id: Text? = none,  // only if it's one of the copies that a follow-up starts with
 }
 
 pub type Remark = Text where is_wording(it, 500), "Put this in words, in up to 500 characters."
 
-pub type Act = reassigned(Assignment) | reported | not_finished | works
+pub type Act = reassigned(Assignment) | reported | not_finished | works | failed(follow_up: Int)
 
 // One act on a job, with its author's words: what was done or checked, or else why.
 pub data JobEntry { act: Act, words: Remark, author_id: Text, made_at: Moment }

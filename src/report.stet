@@ -51,6 +51,7 @@ pub data Report {
   officer: Text,
   posted_at: Moment,
   last_rewording: (Text, Moment)?,  // by whom, and when
+  follows: Int?,
   remedies: List<Remedy>,
   front_runner: Remedy?,
   steps_to_explain: List<Step>,       // by an officer who adopts a weaker remedy
@@ -170,6 +171,7 @@ export query of_hazard(user: User, db: State, number: Int) -> Report {
     officer: db.name_of(viewer, case.hazard.officer_id),
     posted_at: case.hazard.posted_at,
     last_rewording: last_rewording(db, viewer, number),
+    follows: case.hazard.follows,
     remedies: remedies_of(db, viewer, case),
     front_runner: front_runner(db, viewer, case),
     steps_to_explain: voting.steps_to_explain(case.proposals, case.leaders),

@@ -90,6 +90,14 @@ pub State is saved_state.Stored {
     )
     proved require kept_turns
 
+    kept_follow_ups = tx.keeps_rule(
+      "a failure has one follow-up, with a copy of each proposal",
+      follows_each_failure(before, after)
+        and follows_only_failures(before, after)
+        and copies_truly(before, after),
+    )
+    proved require kept_follow_ups
+
     kept_final =
       tx.keeps_rule("a closed hazard never changes", leaves_closed_hazards(before, after))
     proved require kept_final
@@ -264,6 +272,7 @@ fn acts_in_turn(before: State, after: State, tx: Tx) -> Bool {
     entry = entries?.last() else return true
     job = before.find_job(number) else return false
     match entry.act {
+      :failed(_) => job.stage() is not :failed and role is :officer
       :reassigned(_) => job.stage() is :to_do and role is :officer
       :reported =>
         job.stage() is :to_do and role != :waiting and job.assignment()?.person_id == tx.user_id
@@ -272,6 +281,47 @@ fn acts_in_turn(before: State, after: State, tx: Tx) -> Bool {
         and role is :officer
         and job.entries.last()?.author_id != tx.user_id
     }
+  })
+}
+
+fn follows_each_failure(before: State, after: State) -> Bool {
+  after.job_records.all_changes(before.job_records, (number, _, entries) => {
+    if entries?.last()?.act is not some(:failed(follow_up)) { return true }
+    follow_up == before.hazards.size() + 1
+      and not before.hazards.has(follow_up)
+      and after.hazards.get(follow_up) is some(hazard)
+      and hazard.follows == number
+      and hazard.outcome is :open
+      and before.hazards.get(number)?.details == hazard.details
+      and before.proposals.count_under(follow_up) == 0
+      and after.proposals.count_under(follow_up) == before.proposals.count_under(number)
+  })
+}
+
+fn follows_only_failures(before: State, after: State) -> Bool {
+  after.hazards.all_changes(before.hazards, (number, old_row, new_row) => {
+    hazard = new_row else return true
+    if old_row is some(previous) { return hazard.follows == previous.follows }
+    failed = hazard.follows else return true
+    before.job_records.get(failed)?.last()?.act is not some(:failed(_))
+      and after.job_records.get(failed)?.last()?.act is some(:failed(follow_up))
+      and follow_up == number
+  })
+}
+
+// Each of a new follow-up's proposals is a copy of the one that had its number, and nothing else
+// passes for a copy. Another rule sees that it has no votes.
+fn copies_truly(before: State, after: State) -> Bool {
+  after.proposals.all_changes(before.proposals, (key, old_row, new_row) => {
+    (none, some(proposal)) = (old_row, new_row) else return true
+    if before.hazards.has(key.0) or after.hazards.get(key.0)?.follows is not some(failed) {
+      return proposal.first_author_id is none
+    }
+
+    before.proposals.get((failed, key.1)) is some(original)
+      and proposal.step == original.step
+      and proposal.text == original.text
+      and proposal.first_author_id == (original.first_author_id else original.author_id)
   })
 }
 
@@ -375,11 +425,14 @@ fn dates_truly(before: State, after: State, now: Moment) -> Bool {
     )
 }
 
+// A follow-up adds no words of its own, and has to copy even those that an older release allowed.
 fn adds_legible_words(before: State, after: State) -> Bool {
   hazards = after.hazards.all_changes(before.hazards, (_, old_row, new_row) => {
     hazard = new_row else return true
     details = hazard.details
-    (old_row?.details == details or (is_legible(details.title) and is_legible(details.place)))
+    (old_row?.details == details
+        or (old_row is none and hazard.follows is not none)
+        or (is_legible(details.title) and is_legible(details.place)))
       and (hazard.outcome is not :withdrawn(withdrawal) or is_legible(withdrawal.explanation))
       and (hazard.outcome is not :adopted(decision)
         or decision.reasons.all(it => is_legible(it.reason)))
@@ -387,7 +440,7 @@ fn adds_legible_words(before: State, after: State) -> Bool {
 
   proposals = after.proposals.all_changes(before.proposals, (_, old_row, new_row) => {
     proposal = new_row else return true
-    previous = old_row else return is_legible(proposal.text)
+    previous = old_row else return proposal.first_author_id is not none or is_legible(proposal.text)
     kept = previous.votes.size
     proposal.votes.size <= kept or proposal.votes[kept..].all(vote => {
       vote.verdict is not :unworkable(reason) or is_legible(reason)

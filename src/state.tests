@@ -490,6 +490,9 @@ test "each act on a job is made in turn, by someone who may" {
     ([report], :not_finished, "wes", :officer, ""),
     ([report], :not_finished, "a", :leader, turns_rule),
     ([report, check], :not_finished, "olga", :officer, turns_rule),
+    ([], :failed(2), "wes", :worker, turns_rule),
+    ([entry(:failed(2), "olga")], :failed(3), "olga", :officer, turns_rule),
+    ([entry(:failed(2), "olga")], :reported, "wes", :worker, turns_rule),
   )
 
   expect broken_by(site_with_job(earlier), id, role, it => add_entry(edit it, entry(act, id)))
@@ -505,6 +508,49 @@ test "an act on a job is dated as it's saved, and has words that can be seen" {
   )
 
   expect broken_by(site_with_job([]), "wes", :worker, it => add_entry(edit it, added)) == rule
+}
+
+fn fail_job(edit site: State) {
+  tx = saved_state.fake_tx("olga", Moment.epoch(), Role.officer.rank)
+  _ = site.declare_failed(tx, 1, "No good") catch e { panic("{e.message}") }
+}
+
+test "a failure has one follow-up, with a copy of each proposal" {
+  (site, rule) = (site_with_job([]), "a failure has one follow-up, with a copy of each proposal")
+  expect broken_by(site, "olga", :officer, it => fail_job(edit it)) == ""
+  expect broken_by(site, "olga", :officer, it => add_entry(edit it, entry(:failed(2), "olga")))
+    == rule
+
+  var failed = copy site
+  fail_job(edit failed)
+  (follow_up, copied) = (failed.hazard(2), failed.proposal(2, 2))
+  expect broken_by(failed, "olga", :officer, it => it.hazards.put(3, follow_up)) == rule
+  expect broken_by(failed, "olga", :officer, it => it.hazards.put(2, dust())) == rule
+  late = Proposal { ..copied, number: 3 }
+  expect broken_by(failed, "olga", :officer, it => it.proposals.put((2, 3), late)) == rule
+
+  match each(0..9) {
+    0 => failed.job_records.remove(1)
+    1 => failed.hazards.put(3, follow_up)
+    2 => failed.hazards.put(2, dust())
+    3 => failed.hazards.put(2, Hazard { ..follow_up, details: hazard("Dust", risk: :low) })
+    4 => failed.proposals.remove((2, 2))
+    5 => failed.proposals.put((2, 3), late)
+    6 => failed.proposals.put((2, 2), Proposal { ..copied, step: :protection })
+    7 => failed.proposals.put((2, 2), Proposal { ..copied, text: "Another idea" })
+    else => failed.proposals.put((2, 2), Proposal { ..copied, first_author_id: "olga" })
+  }
+
+  expect broken_by(site, "olga", :officer, it => { it = copy failed }) == rule
+}
+
+test "a follow-up copies even an old title and remedy that nobody can see" {
+  var site = site_with_job([])
+  site.hazards.put(1, Hazard { ..site.hazard(1), details: hazard("\u{3164}") })
+  site.proposals.put((1, 3), Proposal { ..voted(:protection, "", number: 3), text: "\u{3164}" })
+  expect broken_by(site, "olga", :officer, it => fail_job(edit it)) == ""
+  fail_job(edit site)
+  expect site.proposal(2, 3).text == "\u{3164}"
 }
 
 // ## Rows that were saved by another release

@@ -11,6 +11,7 @@ pub fn Job.stage(self) -> JobStage {
     some(:reassigned(_) | :not_finished) => :to_do
     some(:reported) => :to_check
     some(:works) => :working
+    some(:failed(_)) => :failed
   }
 }
 
@@ -30,18 +31,21 @@ pub fn Job.was_reported_by(self, id: Str) -> Bool {
 }
 
 // The kinds of act, each of which has a button.
-pub type Move = report | not_finished | works | reassign
+pub type Move = report | not_finished | works | reassign | declare_failed
 
 pub table move_of(act: Act) -> Move {
   :reassigned(_) => :reassign
   :reported => :report
   :not_finished => :not_finished
   :works => :works
+  :failed(_) => :declare_failed
 }
 
 // Says why a move can't be made at this stage, or gives none if it can. The first row that matches
 // wins.
 pub table stage_refusal(stage: JobStage, move: Move) -> Str? {
+  :failed | _ => "This remedy has been declared failed, so its job has ended."
+  _ | :declare_failed => none
   :to_do | :report or :reassign => none
   :to_do | _ => "This job is still to do, so there's no report to answer."
   :to_check | :not_finished or :works => none

@@ -5,10 +5,12 @@
 // - Olga adopted Masks.
 // - Max made Cy a leader again.
 // - Olga posted hazard 2, Wes proposed Ear plugs, and Ann and Bo voted yes.
+import calls { Seen }
 import test_tabs { css }
 import server/scenarios { move_clock, wait }
 import ./account { signed_in }
 import ./helpers { adopting, type_assignment }
+import ./jobs { Reading, act_by_form, job_summary }
 import ./main { play_with_files }
 import ./people { seen_account }
 import ./reasons { type_reasons }
@@ -92,5 +94,38 @@ test "the hazards of the last release without jobs still open" with scenarios, t
     expect tab.texts(css(".remedy .badge")) == ["Rejected", "Adopted", "Workable"]
     tab.visit("/hazards/3")
     expect tab.is_visible("Olga withdrew this hazard: Gone")
+  })
+}
+
+test "a decision from before there were jobs isn't tracked, but can be declared failed"
+    with scenarios, test_tabs {
+  play_on_untracked_site(() => {
+    office = signed_in("olga").open_tab("/hazards/1")
+    expect job_summary(office)[0] == "Not tracked"
+    expect office.texts(css(".moves button")) == ["It has failed"]
+    act_by_form(office, "It has failed", "It never came")
+    expect job_summary(office)[0] == "Failed"
+    office.click("hazard 4")
+    expect office.texts(css(".remedy h3")) == ["Precut blocks", "Wet saw", "Masks"]
+  })
+}
+
+test "a hazard that was left open gets a job, and only an adopted one can fail"
+    with scenarios, test_tabs {
+  play_on_untracked_site(() => {
+    olga = signed_in("olga")
+    for hazard in [2, 3, 4] {
+      expect olga.send(
+        Server.jobs.declare_failed(Seen.of(Reading { hazard, acts: 0 }), "No good")
+      ) fails e and e.message == "No remedy has been adopted for that hazard."
+    }
+
+    office = olga.open_tab("/hazards/2")
+    office.click("Adopt: Cut off site")
+    office.click("Adopt")
+    expect office.count(css(".field-error")) == 2
+    type_assignment(office)
+    office.click("Adopt")
+    expect job_summary(office) == ["To do", "Wes, due Mar 5, 2027"]
   })
 }

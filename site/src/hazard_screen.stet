@@ -49,6 +49,9 @@ view Heading(report: Report) {
     if not @details.description.is_blank() {
       <p class="typed description">{@details.description}</p>
     }
+    if report.follows is some(failed) {
+      <p class="follows">"This follows up " <a href="/hazards/{failed}">"hazard {failed}"</a> ", whose remedy failed."</p>
+    }
     <div class="row byline">
       <small class="muted">
         "Posted by {report.officer} · {locale.date_time(report.posted_at)}"

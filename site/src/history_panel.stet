@@ -60,7 +60,7 @@ fn describe(deed: Deed) -> Text {
 fn tone(deed: Deed) -> Literal {
   match deed {
     :voted(_, :workable) | :adopted(_, _) | :acted(:works, _) => "yes"
-    :voted(_, :unworkable(_) | :wrong_step(_)) | :acted(:not_finished, _) => "no"
+    :voted(_, :unworkable(_) | :wrong_step(_)) | :acted(:not_finished | :failed(_), _) => "no"
     :reworded(_) | :changed_leader(_, _) | :acted(:reassigned(_, _), _) => "caution"
     else => "neutral"
   }

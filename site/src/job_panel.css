@@ -2,7 +2,7 @@
 h3, p, ol, li { margin: 0 }
 h3 { font-size: 1rem }
 .summary { --gap: 0.375rem 0.75rem }
-.duty { font-weight: 600 }
+.duty, .follow-up { font-weight: 600 }
 ol { display: grid; gap: 0.5rem; padding: 0; list-style: none }
 li, .latest { padding-inline-start: 0.75rem; border-inline-start: 3px solid var(--border); break-inside: avoid }
 .moves button { min-height: 2.75rem }

@@ -27,6 +27,9 @@ pub view JobPanel(job: JobSheet) {
         for i, note in job.notes key i { <li><NoteText note={note}/></li> }
       </ol>
     }
+    if job.notes.last()?.deed is some(:failed(follow_up)) {
+      <p class="follow-up">"The follow-up is " <a href="/hazards/{follow_up}">"hazard {follow_up}"</a> "."</p>
+    }
     if not job.moves.is_empty() {
       <div class="row moves">
         for move in job.moves {
@@ -51,6 +54,7 @@ pub fn describe_act(deed: JobDeed) -> Text {
     :reported => "reported the remedy in place"
     :not_finished => "answered Not finished"
     :works => "answered Works"
+    :failed(_) => "declared that the remedy has failed"
   }
 }
 
@@ -86,6 +90,13 @@ fn wording_for(move: Move) -> Wording {
       question: "Why is it being changed?",
       submit: "Save change",
     }
+    :declare_failed => Wording {
+      button: "It has failed",
+      tone: "neutral",
+      effect: "This ends the job for good. It posts a follow-up hazard in your name, with a copy of every remedy and none of the votes.",
+      question: "Why has it failed?",
+      submit: "Declare it failed",
+    }
   }
 }
 
@@ -102,6 +113,9 @@ view MoveDialog(move: Move, job: JobSheet, seen: Seen<Reading>, on.close) {
         <MoveFields move={move} job={job} on.cancel={on.close()}/>
       </form>
       :reassign => <form on.submit={await Server.jobs.reassign(seen, form); on.close()}>
+        <MoveFields move={move} job={job} on.cancel={on.close()}/>
+      </form>
+      :declare_failed => <form on.submit={_ = await Server.jobs.declare_failed(seen, form); on.close()}>
         <MoveFields move={move} job={job} on.cancel={on.close()}/>
       </form>
     }

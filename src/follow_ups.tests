@@ -1,0 +1,139 @@
+// A remedy that has failed, and the hazard that follows it up.
+import calls { Seen }
+import sim
+import tasks
+import test_tabs { css }
+import server/scenarios { TestClient, wait }
+import ./account { signed_in }
+import ./board
+import ./hazards { hazard }
+import ./helpers { adopting, answers_for, cast, is_open, job_for }
+import ./jobs {
+  act_by_form, answer_not_finished, answer_works, change_job, glance, job_summary, report_in_place,
+  seen_job, sheet, site_with_job,
+}
+import ./main { play }
+import ./records { Remark }
+import ./remedies { Subject }
+import ./report
+
+const slurry = "Slurry makes the stairs slippery"
+
+// Returns the follow-up's number.
+pub fn fail_remedy(officer: TestClient, number: Int = 1, words: Remark = slurry) -> Int {
+  officer.send(Server.jobs.declare_failed(seen_job(officer, number: number), words))
+}
+
+fn open_numbers(reader: TestClient) -> List<Int> {
+  reader.send(Server.board.open_hazards()).hazards.map(it => it.number)
+}
+
+test "a failure posts a follow-up with every proposal and no votes, and each links to the other"
+    with scenarios, test_tabs {
+  play(() => {
+    (crew, pat) = site_with_job()
+    acts = each(0..3)
+    if acts >= 1 { report_in_place(crew.wes) }
+    if acts >= 2 { answer_works(crew.olga) }
+    for other in [crew.ann, crew.wes, signed_in("admin")] {
+      expect fail_remedy(other) fails e and e.kind is :forbidden
+    }
+
+    decided = crew.cy.send(Server.report.of_hazard(1))
+    wait(2m)
+    tab = pat.open_tab("/hazards/1")
+    act_by_form(tab, "It has failed", slurry)
+    expect job_summary(tab) == ["Failed", "Wes, due Mar 5, 2027"] and tab.count(css(".moves")) == 0
+    expect tab.texts(css(".history p"))[..2] == ["Pat declared that the remedy has failed", slurry]
+    expect crew.cy.send(Server.report.of_hazard(1)) == decided
+    expect glance(crew.wes, "/", ".job") == "" and open_numbers(crew.wes) == [2]
+
+    tab.click("hazard 2")
+    expect crew.cy.send(Server.report.of_hazard(2)).details == decided.details
+    expect tab.texts(css("h1, .byline small")) == ["Dust", "Posted by Pat · Mar 1, 2027, 9:02 AM"]
+    expect ["remove", "guard", "protection"].map(it => tab.texts(css(".step-{it} .top :is(h3, b)")))
+      == [["Precut blocks", "Remedy 1"], ["Wet saw", "Remedy 2"], ["Masks", "Remedy 3"]]
+    expect tab.texts(css(".remedy .tally small"))
+      == List.filled(3, Text("0 yes, 0 no · 2 of 3 decides"))
+    expect crew.cy.send(Server.report.of_hazard(2)).remedies.all(it => it.author == "Pat")
+
+    subject = Seen.of(Subject { number: 2, details: hazard("Dust") })
+    expect not tab.is_visible("Withdraw")
+    expect pat.send(Server.hazards.withdraw(subject, "Gone")) fails e
+      and e.message.contains("can't be")
+    tab.click("hazard 1")
+    expect tab.address() == "/hazards/1"
+  })
+}
+
+test "only the leaders rule the failed remedy out, and the next one can fail in turn"
+    with scenarios {
+  play(() => {
+    (crew, pat) = site_with_job()
+    expect fail_remedy(pat) == 2
+    for leader in [crew.ann, crew.bo] {
+      cast(leader, 2, 3, :workable)
+      cast(leader, 2, 1, :unworkable("Still six weeks"))
+    }
+
+    answers = answers_for([:substitute, :procedure])
+    expect crew.olga.send(adopting(crew.olga, 2, 3, answers: answers)) fails e
+      and e.message.contains("still standing: “Wet saw”")
+    for leader in [crew.ann, crew.bo] { cast(leader, 2, 2, :unworkable("It has failed")) }
+    crew.olga.send(adopting(crew.olga, 2, 3, answers: answers))
+    expect sheet(pat).stage is :failed and sheet(pat, number: 2).stage is :to_do
+
+    expect fail_remedy(crew.olga, number: 2, words: "They fog up") == 3
+    expect pat.send(Server.report.of_hazard(3)).remedies.map(it => it.text)
+      == ["Precut blocks", "Wet saw", "Masks"]
+  })
+}
+
+test "of two officers who declare a failure at once, one is refused, and the job has ended" (
+  _: sim.Seed,
+) with scenarios {
+  play(() => {
+    (crew, pat) = site_with_job()
+    report_in_place(crew.wes)
+    (officers, call) = ([crew.olga, pat], Server.jobs.declare_failed(seen_job(pat), slurry))
+    replies = simulate(only: [], () => tasks.map_index(2, i => officers[i].post_call(call)))
+    expect replies.map(it => it.status()).sorted() == [200, 400] and open_numbers(pat) == [2]
+
+    ended = "This remedy has been declared failed, so its job has ended."
+    expect report_in_place(crew.wes) fails e and e.message == ended
+    expect answer_works(pat) fails e and e.message == ended
+    expect answer_not_finished(pat) fails e and e.message == ended
+    expect change_job(pat, job_for("wes", day: 12)) fails e and e.message == ended
+    expect fail_remedy(pat) fails e and e.message == ended
+  })
+}
+
+test "a failure from an old screen saves nothing, and keeps what was typed"
+    with scenarios, test_tabs {
+  play(() => {
+    (crew, pat) = site_with_job()
+    tab = pat.open_tab("/hazards/1")
+    tab.click("It has failed")
+    tab.type("Why has it failed?", slurry)
+    tab.set_network(:late_request(2s))
+    tab.click("Declare it failed")
+    is_overtaken_by_failure = each(true, false)
+    if is_overtaken_by_failure { _ = fail_remedy(crew.olga) } else { report_in_place(crew.wes) }
+    wait(15s)
+    expect tab.count(css(".form-error")) == 1 and tab.value("Why has it failed?") == slurry
+    expect is_open(pat, 2) == is_overtaken_by_failure and not is_open(pat, 3)
+    expect sheet(pat).notes.size == 1
+  })
+}
+
+test "a failure has its one whole follow-up, even if the server crashes as it's declared"
+    with scenarios {
+  play(() => {
+    (_, pat) = site_with_job()
+    (same_call, failure) =
+      (pat.with_header("idempotency-key", "k1"), Server.jobs.declare_failed(seen_job(pat), slurry))
+    _ = simulate(() => same_call.post_call(failure))
+    expect same_call.send(failure) == 2 and open_numbers(pat) == [2]
+    expect pat.send(Server.report.of_hazard(2)).remedies.size == 3 and sheet(pat).notes.size == 1
+  })
+}
