@@ -98,6 +98,8 @@ pub fn State.case(self, _viewer: Viewer, number: Int) -> Case {
   Case { number, hazard, proposals: @proposals_for(number), leaders }
 }
 
+pub fn State.find_hazard(self, _viewer: Viewer, number: Int) -> Hazard? { @hazards.get(number) }
+
 pub fn State.job(self, _viewer: Viewer, hazard_number: Int) -> Job? { @find_job(hazard_number) }
 
 pub fn State.needs_someone(self, _viewer: Viewer, job: Job) -> Bool {

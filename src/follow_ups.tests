@@ -2,15 +2,15 @@
 import calls { Seen }
 import sim
 import tasks
-import test_tabs { css }
+import test_tabs { BrowserTab, css }
 import server/scenarios { TestClient, wait }
 import ./account { signed_in }
 import ./board
 import ./hazards { hazard }
-import ./helpers { adopting, answers_for, cast, is_open, job_for }
+import ./helpers { add_remedy, adopting, answers_for, cast, is_open, job_for }
 import ./jobs {
-  act_by_form, answer_not_finished, answer_works, change_job, glance, job_summary, report_in_place,
-  seen_job, sheet, site_with_job,
+  act_by_form, answer_not_finished, answer_works, change_job, dusty_site, glance, job_summary,
+  report_in_place, seen_job, set_role, sheet, site_with_job,
 }
 import ./main { play }
 import ./records { Remark }
@@ -66,8 +66,38 @@ test "a failure posts a follow-up with every proposal and no votes, and each lin
   })
 }
 
+fn past_of(tab: BrowserTab, remedy: Int) -> List<Text> {
+  tab.texts(css("#remedy-{remedy} .last-time :is(p, small, li)"))
+}
+
+test "a copy shows who first proposed it, and the votes that counted, apart from its new ones"
+    with scenarios, test_tabs {
+  play(() => {
+    (crew, pat) = dusty_site()
+    cast(crew.ann, 1, 3, :unworkable("They fog up"))
+    cast(crew.cy, 1, 3, :unworkable("They itch"))
+    set_role("cy", :worker)
+    crew.adopt(2)
+    set_role("bo", :worker)
+    set_role("cy", :leader)
+    _ = fail_remedy(pat)
+    cast(crew.cy, 2, 1, :workable)
+    _ = add_remedy(crew.bo, 2, :substitute, "Softer blocks")
+
+    tab = crew.wes.open_tab("/hazards/2")
+    votes = "The votes on hazard 1, which don't count here"
+    expect tab.has_text(css("#remedy-1 .top"), "First proposed by Wes · Copied by Pat")
+    expect past_of(tab, 1) == [votes, "Ann: Six week lead time", "Bo: Six week lead time"]
+    expect tab.texts(css("#remedy-1 > .votes li")) == ["Yes from Cy", "Not voted: Ann"]
+    expect past_of(tab, 2) == ["Failed on hazard 1. Pat: {slurry}", votes, "Yes from Ann and Bo"]
+    expect tab.has_text(css("#remedy-3 .top"), "First proposed by Ann")
+    expect past_of(tab, 3) == [votes, "Yes from Bo", "Ann: They fog up"]
+    expect tab.has_text(css("#remedy-4 .top"), "· Proposed by Bo") and past_of(tab, 4).is_empty()
+  })
+}
+
 test "only the leaders rule the failed remedy out, and the next one can fail in turn"
-    with scenarios {
+    with scenarios, test_tabs {
   play(() => {
     (crew, pat) = site_with_job()
     expect fail_remedy(pat) == 2
@@ -86,6 +116,15 @@ test "only the leaders rule the failed remedy out, and the next one can fail in 
     expect fail_remedy(crew.olga, number: 2, words: "They fog up") == 3
     expect pat.send(Server.report.of_hazard(3)).remedies.map(it => it.text)
       == ["Precut blocks", "Wet saw", "Masks"]
+
+    tab = crew.cy.open_tab("/hazards/3")
+    expect tab.has_text(css("#remedy-1 .top"), "First proposed by Wes · Copied by Olga")
+    votes = "The votes on hazard 2, which don't count here"
+    expect past_of(tab, 1)
+      == [votes, "Ann: Still six weeks", "Bo: Still six weeks", "Not voted: Cy"]
+    expect tab.texts(css("#remedy-2 .failure")) == ["Failed on hazard 1. Pat: {slurry}"]
+    expect past_of(tab, 3)
+      == ["Failed on hazard 2. Olga: They fog up", votes, "Yes from Ann and Bo", "Not voted: Cy"]
   })
 }
 

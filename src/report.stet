@@ -2,6 +2,7 @@
 import server/backend { User }
 import ../share/ladder { Step }
 import ../share/roles
+import ./follow_ups { Origin, origin_of }
 import ./leaders { Appointment, appointment_of, shows_change }
 import ./records { Details, Hazard, Proposal, StepReason, Verdict }
 import ./state { Case, State, Viewer, is_counted, viewer_for }
@@ -26,6 +27,7 @@ pub data Remedy {
   step: Step,
   text: Text,
   author: Text,
+  first_author: Text?,  // if it's a follow-up's copy
   proposed_at: Moment,
   status: Status,
   ballots: List<Ballot>,
@@ -51,7 +53,7 @@ pub data Report {
   officer: Text,
   posted_at: Moment,
   last_rewording: (Text, Moment)?,  // by whom, and when
-  follows: Int?,
+  origin: Origin?,                  // if it's a follow-up
   remedies: List<Remedy>,
   front_runner: Remedy?,
   steps_to_explain: List<Step>,       // by an officer who adopts a weaker remedy
@@ -171,7 +173,7 @@ export query of_hazard(user: User, db: State, number: Int) -> Report {
     officer: db.name_of(viewer, case.hazard.officer_id),
     posted_at: case.hazard.posted_at,
     last_rewording: last_rewording(db, viewer, number),
-    follows: case.hazard.follows,
+    origin: origin_of(db, viewer, case.hazard),
     remedies: remedies_of(db, viewer, case),
     front_runner: front_runner(db, viewer, case),
     steps_to_explain: voting.steps_to_explain(case.proposals, case.leaders),
@@ -208,7 +210,7 @@ fn contenders_on(step: Step, case: Case) -> Int {
 }
 
 // The rivals are counted once for each step, since a hazard may have any number of proposals.
-fn remedies_of(db: State, viewer: Viewer, case: Case) -> List<Remedy> {
+pub fn remedies_of(db: State, viewer: Viewer, case: Case) -> List<Remedy> {
   claim result
     == case.proposals.map(it => remedy_for(db, viewer, case, it, rivals_on(it.step, case)))
 
@@ -264,6 +266,7 @@ fn remedy_for(db: State, viewer: Viewer, case: Case, proposal: Proposal, rivals:
     step: proposal.step,
     text: proposal.text,
     author: db.name_of(viewer, proposal.author_id),
+    first_author: proposal.first_author_id.map(id => db.name_of(viewer, id)),
     proposed_at: proposal.proposed_at,
     status: voting.status_of(proposal, case.leaders),
     ballots: ballots.sorted_by(ballot => ballot.name.lower_ascii()),

@@ -49,7 +49,7 @@ view Heading(report: Report) {
     if not @details.description.is_blank() {
       <p class="typed description">{@details.description}</p>
     }
-    if report.follows is some(failed) {
+    if report.origin?.hazard is some(failed) {
       <p class="follows">"This follows up " <a href="/hazards/{failed}">"hazard {failed}"</a> ", whose remedy failed."</p>
     }
     <div class="row byline">

@@ -8,6 +8,8 @@
 .is-rejected h3 { color: var(--muted-foreground); text-decoration: line-through; text-decoration-thickness: 1px }
 .blocked { display: flex; gap: 0.5rem; font-size: 0.875rem }
 .blocked :global(svg) { flex: none; margin-block-start: 0.2em }
+.last-time { display: grid; gap: 0.375rem; padding: 0.625rem 0.75rem; border: 1px dashed var(--input); border-radius: var(--radius) }
+.last-time p { margin: 0 }
 
 /* The buttons are large, since they're pressed on a phone, outdoors. */
 .actions { display: flex; flex-wrap: wrap; gap: 0.5rem; align-items: center; padding-block-start: 0.75rem; border-block-start: 1px solid var(--border); outline: none }

@@ -3,6 +3,7 @@ import calls
 import icons { Icon }
 import widgets/relative_time { RelativeTime }
 import ../../share/ladder { Step }
+import ../../src/follow_ups { Origin }
 import ../../src/records { Reason }
 import ../../src/remedies { Stance }
 import ../../src/report { Remedy, Report }
@@ -16,7 +17,12 @@ pub view RemedyCard(remedy: Remedy, report: Report) {
         <h3 class="typed">{remedy.text}</h3>
         <p>
           <b>"Remedy {remedy.number}"</b>
-          " · Proposed by {remedy.author} · " <RelativeTime at={remedy.proposed_at} is_past={true}/>
+          if remedy.first_author is some(first) {
+            " · First proposed by {first} · Copied by {remedy.author} · "
+          } else {
+            " · Proposed by {remedy.author} · "
+          }
+          <RelativeTime at={remedy.proposed_at} is_past={true}/>
         </p>
       </hgroup>
       if report.stage is :adopted(adoption) and adoption.remedy.number == remedy.number {
@@ -26,7 +32,8 @@ pub view RemedyCard(remedy: Remedy, report: Report) {
       }
     </div>
     <Tally remedy={remedy}/>
-    <VoteList remedy={remedy}/>
+    <VoteList ballots={remedy.ballots}/>
+    if report.origin is some(origin) { <LastTime origin={origin} number={remedy.number}/> }
     if report.stage is :open and remedy.status is :workable and remedy.blockers > 0 {
       <p class="blocked warning">
         <Icon name={icons.lock}/>
@@ -38,6 +45,21 @@ pub view RemedyCard(remedy: Remedy, report: Report) {
     }
     if report.may_vote { <VoteButtons hazard={report.number} remedy={remedy}/> }
   </article>
+}
+
+// A remedy that was proposed on the follow-up itself has no past, so this draws nothing for it.
+view LastTime(origin: Origin, number: Int) {
+  if origin.ballots.get(number - 1) is some(ballots) {
+    <div class="last-time" role="group" aria-label="The past of remedy {number}">
+      for failure in origin.failures if failure.remedy == number {
+        <p class="typed failure">
+          <b class="danger">"Failed on hazard {failure.hazard}."</b> " {failure.officer}: {failure.reason}"
+        </p>
+      }
+      <small class="muted">"The votes on hazard {origin.hazard}, which don't count here"</small>
+      <VoteList ballots={ballots}/>
+    </div>
+  }
 }
 
 // The two kinds of no, each of which has a form.

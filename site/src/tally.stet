@@ -2,7 +2,7 @@
 import icons { Icon }
 import locale
 import ../../src/records { Verdict }
-import ../../src/report { Remedy }
+import ../../src/report { Ballot, Remedy }
 import ../../src/voting { Status }
 
 pub view StatusBadge(status: Status) {
@@ -33,9 +33,9 @@ pub view Tally(remedy: Remedy) {
   }
 }
 
-pub view VoteList(remedy: Remedy) {
-  live in_favor = remedy.ballots.filter(it => it.verdict is some(:workable)).map(it => it.name)
-  live silent = remedy.ballots.filter(it => it.verdict is none).map(it => it.name)
+pub view VoteList(ballots: [Ballot]) {
+  live in_favor = ballots.filter(it => it.verdict is some(:workable)).map(it => it.name)
+  live silent = ballots.filter(it => it.verdict is none).map(it => it.name)
 
   <ul class="votes">
     if not @in_favor.is_empty() {
@@ -43,7 +43,7 @@ pub view VoteList(remedy: Remedy) {
         <Icon name={icons.check} class="success"/><span>"Yes from {locale.list(@in_favor)}"</span>
       </li>
     }
-    <Objections remedy={remedy}/>
+    <Objections ballots={ballots}/>
     if not @silent.is_empty() {
       <li class="muted">
         <Icon name={icons.clock}/>
@@ -53,10 +53,10 @@ pub view VoteList(remedy: Remedy) {
   </ul>
 }
 
-pub view ObjectionList(remedy: Remedy) { <ul class="votes"><Objections remedy={remedy}/></ul> }
+pub view ObjectionList(remedy: Remedy) { <ul class="votes"><Objections ballots={remedy.ballots}/></ul> }
 
-view Objections(remedy: Remedy) {
-  for ballot in remedy.ballots {
+view Objections(ballots: [Ballot]) {
+  for ballot in ballots {
     if ballot.verdict is some(verdict) and reason_for(verdict) is some(reason) {
       <li>
         <Icon name={icons.x} class="danger"/>
