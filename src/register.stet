@@ -1,17 +1,19 @@
 // The hazards that have been closed.
 import fields
 import server/backend { User }
+import ../share/job_stage { JobStage }
 import ../share/ladder { Step }
 import ./records { Hazard }
 import ./state { State, Viewer, viewer_for }
 
-// A withdrawn hazard has no step, and its `outcome` is the officer's explanation.
+// A withdrawn hazard has no step or stage, and its `outcome` is the officer's explanation.
 pub data ClosedHazard {
   number: Int,
   title: Text,
   place: Text,
   step: Step?,
   outcome: Text,
+  stage: JobStage?,
   closed_at: Moment,
 }
 
@@ -39,6 +41,7 @@ fn summarize(db: State, viewer: Viewer, number: Int, hazard: Hazard) -> ClosedHa
     place: details.place,
     step,
     outcome,
+    stage: db.job(viewer, number).map(job => job.stage()),
     closed_at: hazard.closed_at() else panic("it isn't open"),
   }
 }

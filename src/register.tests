@@ -1,8 +1,10 @@
 import calls { Seen }
 import test_tabs { css }
 import server/scenarios { wait }
+import ./follow_ups { fail_remedy }
 import ./hazards { hazard }
-import ./helpers { add_remedy, crew_ready_to_adopt }
+import ./helpers { add_remedy, adopting, cast, crew_ready_to_adopt }
+import ./jobs { answer_works, glance, report_in_place, site_with_job }
 import ./main { play }
 import ./remedies { Subject }
 
@@ -27,8 +29,8 @@ test "the register has the closed hazards, newest first, and counts adoptions by
     tab.reload()
     expect tab.texts(css(".by-step dd")) == ["0", "0", "1", "0", "0"]
     expect tab.texts(css("tbody td, tbody th")) == [
-      "Noise Hazard 2 · Level 2", "Gone", "Withdrawn", "Mar 2, 2027",
-      "Dust Hazard 1 · Level 2", "Screens", "3. Guard it", "Mar 1, 2027",
+      "Noise Hazard 2 · Level 2", "Gone", "Withdrawn", "", "Mar 2, 2027",
+      "Dust Hazard 1 · Level 2", "Screens", "3. Guard it", "To do", "Mar 1, 2027",
     ]
 
     tab.type("Search", "screens")
@@ -36,5 +38,30 @@ test "the register has the closed hazards, newest first, and counts adoptions by
     expect tab.texts(css(".row-link")) == ["Dust"]
     tab.click("Dust")
     expect tab.is_visible("Why the stronger steps were passed over")
+  })
+}
+
+test "the register shows each job's stage, and can be filtered by it" with scenarios, test_tabs {
+  play(() => {
+    (crew, pat) = site_with_job()
+    report_in_place(crew.wes)
+    expect glance(crew.cy, "/decisions", "tbody .badge") == "To check"
+    answer_works(pat)
+    expect glance(crew.cy, "/decisions", "tbody .badge") == "Working"
+
+    follow_up = fail_remedy(pat)
+    for leader in [crew.ann, crew.bo] { cast(leader, follow_up, 1, :workable) }
+    wait(1m)
+    pat.send(adopting(pat, follow_up, 1))
+    tab = crew.cy.open_tab("/decisions")
+    expect tab.texts(css("tbody .badge")) == ["To do", "Failed"]
+    (stage, remedies) = each<(Str, List<Text>)>(
+      ("Failed", ["Wet saw"]),
+      ("To do", ["Precut blocks"]),
+      ("Working", []),
+    )
+    tab.click("Filter by Job")
+    tab.click(css("label", showing: stage))
+    expect tab.texts(css(".outcome")) == remedies
   })
 }

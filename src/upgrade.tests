@@ -100,7 +100,9 @@ test "the hazards of the last release without jobs still open" with scenarios, t
 test "a decision from before there were jobs isn't tracked, but can be declared failed"
     with scenarios, test_tabs {
   play_on_untracked_site(() => {
-    office = signed_in("olga").open_tab("/hazards/1")
+    office = signed_in("olga").open_tab("/decisions")
+    expect office.texts(css("tbody .badge")) == ["Withdrawn", "Not tracked"]
+    office.click("Dust")
     expect job_summary(office)[0] == "Not tracked"
     expect office.texts(css(".moves button")) == ["It has failed"]
     act_by_form(office, "It has failed", "It never came")

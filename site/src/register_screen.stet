@@ -1,6 +1,7 @@
 // Every decision that the site has made, to search and sort.
 import locale
 import extra/data_table { DataTable, FilterOption }
+import ../../share/job_stage { JobStage }
 import ../../share/ladder { Step }
 import ../../src/register { ClosedHazard }
 import ./layout { Shell }
@@ -8,10 +9,12 @@ import ./layout { Shell }
 view RegisterScreen() at "/decisions" in Shell {
   live closed = await Server.register.closed_hazards()
   live steps = Step.all.map(step => FilterOption { value: step.name, label: step.title })
+  live stages = JobStage.all.map(stage => FilterOption { value: stage.name, label: stage.label })
   live columns = [
     data_table.column("title", "Hazard", cell_class: "wrap", also_shows: ["place"]),
     data_table.column("outcome", "Remedy", sortable: false, cell_class: "wrap"),
     data_table.column("step", "Step", options: @steps),
+    data_table.column("stage", "Job", options: @stages),
     data_table.column("closed_at", "Decided"),
   ]
   live table =
@@ -54,6 +57,7 @@ view Cell(hazard: ClosedHazard, field: Text) {
     } else {
       <span class="badge">"Withdrawn"</span>
     }
+    "stage" => if hazard.stage is some(stage) { <span class="badge {stage.tone}">{stage.label}</span> }
     else => "{locale.moment_date(hazard.closed_at)}"
   }
 }
