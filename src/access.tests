@@ -5,9 +5,11 @@ import server/scenarios { TestClient, anonymous }
 import server/two_worlds
 import ./account { joined, signed_in }
 import ./hazards { hazard }
-import ./helpers { add_remedy, adopting, cast, job_for }
+import ./helpers { add_remedy, adopting, cast, job_for, march }
+import ./jobs { Reading, seen_job }
 import ./main { play }
 import ./people { invited, seen_account }
+import ./records { Assignment }
 import ./remedies { Subject }
 
 // The whole crew works on the same rows, so this tests the roles. It finds each export by itself.
@@ -21,10 +23,11 @@ test "each route refuses those who may not use it" with scenarios {
 test "only a manager can tell what a member's email address is" with scenarios {
   set_time_limit(5m)
   two_worlds.run(play, worlds => {
-    (admin, (bo, _)) = (signed_in("admin"), invited("bo"))
+    _ = set_up_with_decision("bo")
+    (admin, bo, olga) = (signed_in("admin"), signed_in("worker-bo"), signed_in("officer-bo"))
     _ = worlds.secretly_either(
       owner: admin,
-      outsiders: [bo, anonymous()],
+      outsiders: [bo, olga, anonymous()],
       () => admin.post_call(Server.people.invite("Ann", "ann@example.com", :worker)),
       () => admin.post_call(Server.people.invite("Ann", "amy@example.com", :worker)),
     )
@@ -34,13 +37,25 @@ test "only a manager can tell what a member's email address is" with scenarios {
 test "someone who hasn't been let in learns nothing about a hazard" with scenarios {
   set_time_limit(5m)
   two_worlds.run(play, worlds => {
-    (olga, _) = invited("olga", :officer)
+    ((olga, _), mal) = (invited("olga", :officer), joined("mal"))
     _ = worlds.secretly(
       owner: olga,
-      outsiders: [joined("mal"), anonymous()],
+      outsiders: [mal, anonymous()],
       () => olga.post_call(Server.hazards.post(hazard("Silica dust"))),
     )
+    try_every_act(mal)
   })
+}
+
+// `two_worlds` can't make up these arguments.
+fn try_every_act(outsider: TestClient) {
+  seen = Seen.of(Reading { hazard: 1, acts: 0 })
+  assignment = Assignment { person_id: "wes", due: march(5) }
+  _ = outsider.post_call(Server.jobs.reassign(seen, assignment, "Why not"))
+  _ = outsider.post_call(Server.jobs.report(seen, "Done"))
+  _ = outsider.post_call(Server.jobs.not_finished(seen, "Not done"))
+  _ = outsider.post_call(Server.jobs.works(seen, "Checked"))
+  _ = outsider.post_call(Server.jobs.declare_failed(seen, "No good"))
 }
 
 test "no request panics or breaks a rule" (seed: request_search.Seed) with scenarios {
@@ -113,8 +128,21 @@ fn set_up_with_decision(name: Str) -> Customer {
   rails = add_remedy(leader, number, :guard, "Rails by {name}")
   cast(leader, number, rails, :workable)
   cast(deputy, number, rails, :workable)
-  officer.send(adopting(officer, number, rails, assignment: job_for("worker-{name}")))
+  officer.send(adopting(officer, number, rails, assignment: job_for("leader-{name}")))
+  see_job_through(name, number)
   manager = signed_in("admin")
   manager.send(Server.people.set_role(seen_account(manager, "deputy-{name}"), :worker))
   customer
+}
+
+// Takes a job through every stage, and leaves its follow-up open.
+fn see_job_through(name: Str, number: Int) {
+  (officer, worker) = (signed_in("officer-{name}"), signed_in("worker-{name}"))
+  to_worker = job_for("worker-{name}")
+  officer.send(Server.jobs.reassign(seen_job(officer, number: number), to_worker, "Not {name}"))
+  worker.send(Server.jobs.report(seen_job(worker, number: number), "Begun by {name}"))
+  officer.send(Server.jobs.not_finished(seen_job(officer, number: number), "Loose, says {name}"))
+  worker.send(Server.jobs.report(seen_job(worker, number: number), "Done by {name}"))
+  officer.send(Server.jobs.works(seen_job(officer, number: number), "Checked by {name}"))
+  _ = officer.send(Server.jobs.declare_failed(seen_job(officer, number: number), "Bent by {name}"))
 }
