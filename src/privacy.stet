@@ -82,7 +82,8 @@ fn send(user: User, edit db: State, edit tx: Tx, request: Request) {
       hazards.adopt(user, edit db, edit tx, seen, answers, instructions, assignment)
     :propose(seen, step, text) => _ = remedies.propose(user, edit db, edit tx, seen, step, text)
     :vote(seen, verdict) => remedies.vote(user, edit db, edit tx, seen, verdict)
-    :reassign(seen, assignment, words) => jobs.reassign(user, edit db, edit tx, seen, assignment, words)
+    :reassign(seen, assignment, words) =>
+      jobs.reassign(user, edit db, edit tx, seen, assignment, words)
     :report_in_place(seen, words) => jobs.report(user, edit db, edit tx, seen, words)
     :not_finished(seen, words) => jobs.not_finished(user, edit db, edit tx, seen, words)
     :works(seen, words) => jobs.works(user, edit db, edit tx, seen, words)

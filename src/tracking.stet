@@ -35,21 +35,21 @@ pub type Move = report | not_finished | works | reassign | declare_failed
 
 pub table move_of(act: Act) -> Move {
   :reassigned(_) => :reassign
-  :reported => :report
-  :not_finished => :not_finished
-  :works => :works
-  :failed(_) => :declare_failed
+  :reported      => :report
+  :not_finished  => :not_finished
+  :works         => :works
+  :failed(_)     => :declare_failed
 }
 
 // Says why a move can't be made at this stage, or gives none if it can. The first row that matches
 // wins.
 pub table stage_refusal(stage: JobStage, move: Move) -> Str? {
-  :failed | _ => "This remedy has been declared failed, so its job has ended."
-  _ | :declare_failed => none
-  :to_do | :report or :reassign => none
-  :to_do | _ => "This job is still to do, so there's no report to answer."
-  :to_check | :not_finished or :works => none
-  :to_check | _ => "This remedy has been reported in place, and is waiting to be checked."
-  :working | _ => "This remedy has already been found to work."
-  :not_tracked | _ => "This decision was made before there were jobs, so it has none."
+  :failed      | _                       => "This remedy has been declared failed, so its job has ended."
+  _            | :declare_failed         => none
+  :to_do       | :report or :reassign    => none
+  :to_do       | _                       => "This job is still to do, so there's no report to answer."
+  :to_check    | :not_finished or :works => none
+  :to_check    | _                       => "This remedy has been reported in place, and is waiting to be checked."
+  :working     | _                       => "This remedy has already been found to work."
+  :not_tracked | _                       => "This decision was made before there were jobs, so it has none."
 }

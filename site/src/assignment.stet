@@ -12,7 +12,11 @@ data Person { key id: Text, label: Text }
 pub view AssignmentFields(current: Duty? = none) {
   live candidates = Server.jobs.candidates()
   var chosen: Candidate? = none
-  live people = if @candidates is some(candidates) { people_to_list(candidates, current, @chosen) } else { [] }
+  live people = if @candidates is some(candidates) {
+    people_to_list(candidates, current, @chosen)
+  } else {
+    []
+  }
 
   <div class="columns">
     <div>
@@ -29,7 +33,13 @@ pub view AssignmentFields(current: Duty? = none) {
         </select>
       </label>
     </div>
-    <Field label="Due date" name="due" type="date" value={current.map(it => "{it.due}") else ""} required/>
+    <Field
+      label="Due date"
+      name="due"
+      type="date"
+      value={current.map(it => "{it.due}") else ""}
+      required
+    />
   </div>
 }
 
@@ -41,5 +51,7 @@ fn people_to_list(candidates: [Candidate], current: Duty?, chosen: Candidate?) -
 }
 
 fn keep_listed(edit people: List<Person>, id: Str, name: Str) {
-  if not people.any(it => it.id == id) { people.push(Person { id, label: "{name} (not available)" }) }
+  if not people.any(it => it.id == id) {
+    people.push(Person { id, label: "{name} (not available)" })
+  }
 }

@@ -84,8 +84,8 @@ view JobCard(job: OpenJob) {
 }
 
 table describe_errand(errand: JobErrand) -> Str {
-  :report => "Do it, and report it in place"
-  :check => "Check that it works"
+  :report       => "Do it, and report it in place"
+  :check        => "Check that it works"
   :find_someone => "Name someone to do it"
 }
 

@@ -50,7 +50,11 @@ view Heading(report: Report) {
       <p class="typed description">{@details.description}</p>
     }
     if report.origin?.hazard is some(failed) {
-      <p class="follows">"This follows up " <a href="/hazards/{failed}">"hazard {failed}"</a> ", whose remedy failed."</p>
+      <p class="follows">
+        "This follows up "
+        <a href="/hazards/{failed}">"hazard {failed}"</a>
+        ", whose remedy failed."
+      </p>
     }
     <div class="row byline">
       <small class="muted">

@@ -5,7 +5,8 @@ import ../../share/job_stage { JobStage }
 
 var today = locale.local_date(Clock.now())
 
-// This looks as each minute begins, since a sleeping phone would miss a timer that's set for midnight.
+// This looks as each minute begins, since a sleeping phone would miss a timer that's set for
+// midnight.
 task follow_the_date {
   loop {
     await sleep(1m - Duration.from_ms(Clock.now().ms().floor_mod(60_000)))

@@ -28,12 +28,16 @@ pub view JobPanel(job: JobSheet) {
       </ol>
     }
     if job.notes.last()?.deed is some(:failed(follow_up)) {
-      <p class="follow-up">"The follow-up is " <a href="/hazards/{follow_up}">"hazard {follow_up}"</a> "."</p>
+      <p class="follow-up">
+        "The follow-up is " <a href="/hazards/{follow_up}">"hazard {follow_up}"</a> "."
+      </p>
     }
     if not job.moves.is_empty() {
       <div class="row moves">
         for move in job.moves {
-          <button class={wording_for(move).tone} on.click={@making = move}>{wording_for(move).button}</button>
+          <button class={wording_for(move).tone} on.click={@making = move}>
+            {wording_for(move).button}
+          </button>
         }
       </div>
     }
@@ -103,19 +107,44 @@ fn wording_for(move: Move) -> Wording {
 view MoveDialog(move: Move, job: JobSheet, seen: Seen<Reading>, on.close) {
   <dialog.AlertDialog aria-label={wording_for(move).button} on.close={on.close()}>
     match move {
-      :report => <form on.submit={await Server.jobs.report(seen, form); on.close()}>
+      :report => <form
+        on.submit={
+          await Server.jobs.report(seen, form)
+          on.close()
+        }
+      >
         <MoveFields move={move} job={job} on.cancel={on.close()}/>
       </form>
-      :not_finished => <form on.submit={await Server.jobs.not_finished(seen, form); on.close()}>
+      :not_finished => <form
+        on.submit={
+          await Server.jobs.not_finished(seen, form)
+          on.close()
+        }
+      >
         <MoveFields move={move} job={job} on.cancel={on.close()}/>
       </form>
-      :works => <form on.submit={await Server.jobs.works(seen, form); on.close()}>
+      :works => <form
+        on.submit={
+          await Server.jobs.works(seen, form)
+          on.close()
+        }
+      >
         <MoveFields move={move} job={job} on.cancel={on.close()}/>
       </form>
-      :reassign => <form on.submit={await Server.jobs.reassign(seen, form); on.close()}>
+      :reassign => <form
+        on.submit={
+          await Server.jobs.reassign(seen, form)
+          on.close()
+        }
+      >
         <MoveFields move={move} job={job} on.cancel={on.close()}/>
       </form>
-      :declare_failed => <form on.submit={_ = await Server.jobs.declare_failed(seen, form); on.close()}>
+      :declare_failed => <form
+        on.submit={
+          _ = await Server.jobs.declare_failed(seen, form)
+          on.close()
+        }
+      >
         <MoveFields move={move} job={job} on.cancel={on.close()}/>
       </form>
     }
@@ -130,7 +159,9 @@ view MoveFields(move: Move, job: JobSheet, on.cancel) {
   if job.notes.last() is some(note) { <div class="latest"><NoteText note={note}/></div> }
   if move is :reassign { <AssignmentFields current={job.duty}/> }
   <div>
-    <label>{@wording.question} <textarea name="words" rows="3" required autofocus></textarea></label>
+    <label>
+      {@wording.question} <textarea name="words" rows="3" required autofocus></textarea>
+    </label>
   </div>
   <footer>
     <button type="button" on.click={on.cancel()}>"Cancel"</button>

@@ -57,7 +57,9 @@ view Cell(hazard: ClosedHazard, field: Text) {
     } else {
       <span class="badge">"Withdrawn"</span>
     }
-    "stage" => if hazard.stage is some(stage) { <span class="badge {stage.tone}">{stage.label}</span> }
+    "stage" => if hazard.stage is some(stage) {
+      <span class="badge {stage.tone}">{stage.label}</span>
+    }
     else => "{locale.moment_date(hazard.closed_at)}"
   }
 }

@@ -53,7 +53,8 @@ view LastTime(origin: Origin, number: Int) {
     <div class="last-time" role="group" aria-label="The past of remedy {number}">
       for failure in origin.failures if failure.remedy == number {
         <p class="typed failure">
-          <b class="danger">"Failed on hazard {failure.hazard}."</b> " {failure.officer}: {failure.reason}"
+          <b class="danger">"Failed on hazard {failure.hazard}."</b>
+          " {failure.officer}: {failure.reason}"
         </p>
       }
       <small class="muted">"The votes on hazard {origin.hazard}, which don't count here"</small>

@@ -53,7 +53,9 @@ pub view VoteList(ballots: [Ballot]) {
   </ul>
 }
 
-pub view ObjectionList(remedy: Remedy) { <ul class="votes"><Objections ballots={remedy.ballots}/></ul> }
+pub view ObjectionList(remedy: Remedy) {
+  <ul class="votes"><Objections ballots={remedy.ballots}/></ul>
+}
 
 view Objections(ballots: [Ballot]) {
   for ballot in ballots {
