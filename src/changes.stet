@@ -324,8 +324,12 @@ fn State.add_to_record(edit self, tx: Tx, number: Int, job: Job, act: Act, words
 
 // This doesn't go through `propose`, which would turn away an old remedy that nobody can see.
 fn State.copy_proposals(edit self, tx: Tx, from: Int, to: Int) {
+  claim @has_only_copied(old self, from, to, (old self).proposal_count(from), tx)
+
   if @proposals.count_under(to) > 0 { panic("a new hazard has no proposals") }
   for number in 1..=@proposals.count_under(from) {
+    invariant @has_only_copied(old self, from, to, number - 1, tx)
+
     original = @proposals.get((from, number)) else panic("proposals are numbered in turn")
     copied = Proposal {
       number,
@@ -358,6 +362,8 @@ fn check_reassignment(tx: Tx, job: Job, assignment: Assignment) {
 }
 
 fn check_can_take_job(tx: Tx, id: Str) {
+  claim succeeds == is_available(tx, id)
+
   if tx.members.get(id) is some(account) and can_take_job(account) { return }
   fail calls.invalid(
     "That person is disabled or off the crew. Choose someone else.",

@@ -143,6 +143,36 @@ pub spec fn State.contenders(self, hazard_number: Int, number: Int) -> Int {
   @proposals_for(hazard_number).count(other => Int(other.step) <= Int(chosen.step))
 }
 
+// Whether this is that proposal, copied now in the caller's name, with no votes.
+pub spec fn is_copy(copied: Proposal?, source: Proposal?, number: Int, tx: Tx) -> Bool {
+  (some(proposal), some(original)) = (copied, source) else return false
+  proposal.number == number
+    and proposal.step == original.step
+    and proposal.text == original.text
+    and proposal.author_id == tx.user_id
+    and proposal.proposed_at == tx.now
+    and proposal.votes.is_empty()
+    and proposal.first_author_id == (original.first_author_id else original.author_id)
+}
+
+// Whether hazard `to`, which had no proposals, has gained a copy of the first `count` of `from`'s,
+// and no other proposal has changed.
+spec fn State.has_only_copied(self, before: State, from: Int, to: Int, count: Int, tx: Tx) -> Bool {
+  before.proposal_count(to) == 0
+    and @proposal_count(to) == count
+    and (every other: Int {
+      other == to or @proposal_count(other) == before.proposal_count(other)
+    })
+    and every key: (Int, Int) {
+      if key.0 == to and 1 <= key.1 <= count {
+        before.proposals.row(key) is none
+          and is_copy(@proposals.row(key), before.proposals.row((from, key.1)), key.1, tx)
+      } else {
+        @proposals.row(key) == before.proposals.row(key)
+      }
+    }
+}
+
 spec fn State.is_justified(self, number: Int) -> Bool {
   if @hazards.row(number)?.outcome is not some(:adopted(decision)) { return true }
   @votes_allow(number, decision.remedy, decision.leaders)
