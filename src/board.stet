@@ -2,7 +2,7 @@
 import server/backend { User }
 import ../share/job_stage { JobStage }
 import ../share/ladder { Step }
-import ../share/roles
+import ../share/roles { Role }
 import ./jobs { Duty, duty_of }
 import ./records { Details, Hazard }
 import ./report { Remedy }
@@ -59,10 +59,31 @@ export query open_hazards(user: User, db: State) -> Board {
     }
   }
 
+  claim if succeeds { has_just_open_jobs(result.jobs, db) }
+  claim if succeeds {
+    every card in result.jobs {
+      is_true_job_card(card, db, roles.with_rank(user.role), user.id)
+    }
+  }
+
+  // A remedy is never forgotten. Unless it has failed, it's here until two people have vouched for
+  // it.
+  claim if succeeds and db.has_sound_jobs() {
+    every number: Int {
+      if db.saved_job(number) is some(job) and job.first is not none {
+        result.jobs.any(it => it.number == number) or job.has_failed() or job.is_proven()
+      }
+    }
+  }
+
   viewer = viewer_for(user)
   all = db.all_hazards(viewer)
   open = all.filter(((_, hazard)) => hazard.outcome is :open)
   hazards = open.map(((number, _)) => summarize(db, viewer, number))
+  prove every number: Int {
+    db.has_open_hazard(number) == hazards.any(it => it.number == number)
+  }
+
   Board {
     hazards: hazards.sorted_by(hazard => Int(hazard.details.risk)),
     jobs: open_jobs(db, viewer, all),
@@ -179,4 +200,33 @@ spec fn is_true_card(card: OpenHazard, db: State, is_officer: Bool) -> Bool {
   (card.errand is some(:adopt)) == (is_officer and is_ready)
     and has_true_front
     and skips_only_rejected
+}
+
+spec fn has_just_open_jobs(cards: [OpenJob], db: State) -> Bool {
+  every number: Int {
+    cards.any(it => it.number == number)
+      == (db.saved_job(number) is some(job) and job.is_under_way())
+  }
+}
+
+// A card has its job's remedy, person and date, and asks the reader to act just when it's their
+// turn.
+spec fn is_true_job_card(card: OpenJob, db: State, role: Role, reader_id: Str) -> Bool {
+  (some(hazard), some(job)) =
+    (db.saved_hazard(card.number), db.saved_job(card.number)) else return false
+  (:adopted(decision), some(assignment)) = (hazard.outcome, job.assignment()) else return false
+  is_reported = job.entries.last()?.act is some(:reported)
+  is_my_turn = if is_reported {
+    role is :officer and job.entries.last()?.author_id != reader_id
+  } else {
+    assignment.person_id == reader_id or (role is :officer and db.is_away(assignment.person_id))
+  }
+
+  card.details == hazard.details
+    and db.saved_proposal(card.number, decision.remedy)?.text == card.remedy
+    and card.instructions == decision.instructions
+    and jobs.shows_duty(card.duty, assignment, db)
+    and card.stage == (if is_reported { JobStage.to_check } else { JobStage.to_do })
+    and card.needs_someone == (not is_reported and db.is_away(assignment.person_id))
+    and (card.errand is not none) == is_my_turn
 }

@@ -11,6 +11,11 @@ pub spec fn State.saved_rewording(self, hazard_number: Int, number: Int) -> Rewo
   @rewordings.row((hazard_number, number))
 }
 
+pub spec fn State.saved_job(self, number: Int) -> Job? {
+  if @hazards.row(number)?.outcome is not some(:adopted(decision)) { return none }
+  Job { first: decision.assignment, entries: @job_records.row(number) else [] }
+}
+
 pub spec fn State.saved_name(self, id: Str) -> Str { @names.row(id) else "" }
 
 pub spec fn State.saved_leaders(self) -> [Text] { @leaders.entries().map(entry => entry.0) }
@@ -191,4 +196,20 @@ pub spec fn State.is_valid(self) -> Bool {
   @is_numbered() and every number: Int { @is_justified(number) }
 }
 
-pub proof fn new_state_is_valid() { claim State {}.is_valid() }
+// A job that's to check was reported by its person, and one that's working has been proven.
+spec fn State.is_sound(self, number: Int) -> Bool {
+  entries = @job_records.row(number) else return true
+  job = @saved_job(number) else return false
+  match entries.last()?.act {
+    some(:reported) => job.assignment() is some(it) and entries.last()?.author_id == it.person_id
+    some(:works) => job.is_proven()
+    else => true
+  }
+}
+
+// `invariants` shows that this stays true too.
+pub spec fn State.has_sound_jobs(self) -> Bool {
+  every number: Int { @is_sound(number) }
+}
+
+pub proof fn new_state_is_valid() { claim State {}.is_valid() and State {}.has_sound_jobs() }

@@ -41,6 +41,8 @@ export query of_hazard(user: User, db: State, number: Int) -> List<Entry> {
   // It has the changes of leader that were saved while it was open, and no others.
   claim if succeeds { has_just_its_changes(result, db, number) }
 
+  claim if succeeds { has_every_act(result, db, number) }
+
   viewer = viewer_for(user)
   case = db.case(viewer, number)
   hazard = case.hazard
@@ -80,6 +82,9 @@ fn closing(db: State, viewer: Viewer, case: Case) -> Entry? {
 }
 
 fn job_acts(db: State, viewer: Viewer, number: Int) -> List<Entry> {
+  claim has_every_act(result, db, number)
+  claim every entry in result { entry.deed is not :changed_leader(_, _) }
+
   job = db.job(viewer, number) else return []
   jobs.notes_of(db, viewer, job).map(note => Entry {
     person: note.person,
@@ -135,6 +140,19 @@ spec fn has_every_vote(entries: [Entry], db: State, proposal: Proposal) -> Bool 
         and remedy.number == proposal.number
         and remedy.text == proposal.text
         and verdict == vote.verdict
+    }
+  }
+}
+
+spec fn has_every_act(entries: [Entry], db: State, number: Int) -> Bool {
+  job = db.saved_job(number) else return true
+  every saved in job.entries {
+    any entry in entries {
+      entry.person == db.saved_name(saved.author_id)
+        and entry.done_at == saved.made_at
+        and entry.deed is :acted(deed, words)
+        and jobs.shows_act(deed, saved.act, db)
+        and words == saved.words
     }
   }
 }

@@ -4,9 +4,12 @@ import time
 import server/backend { Tx, User }
 import ../share/job_stage { JobStage }
 import ../share/roles { Role }
+import ../share/wording { is_legible }
 import ./people
-import ./records { Act, Assignment, Remark }
-import ./state { database, State, Viewer, overseer_for, viewer_for }
+import ./records { Act, Assignment, JobEntry, Remark }
+import ./state {
+  database, State, Viewer, is_available, is_copy, is_on_crew, overseer_for, viewer_for,
+}
 import ./tracking { Job, Move }
 
 pub data Candidate { key id: Text, name: Text, role: Role }
@@ -39,10 +42,15 @@ pub data Note { person: Text, deed: JobDeed, words: Text, made_at: Moment }
 
 // The oldest comes first.
 pub fn notes_of(db: State, viewer: Viewer, job: Job) -> List<Note> {
+  claim result.size == job.entries.size
+  claim every i in 0..result.size { shows_entry(result[i], job.entries[i], db) }
+
   List.filled_by(job.entries.size, i => note_on(db, viewer, job, i))
 }
 
 fn note_on(db: State, viewer: Viewer, job: Job, position: Int) -> Note {
+  claim shows_entry(result, job.entries[position], db)
+
   entry = job.entries[position]
   deed: JobDeed = match entry.act {
     :reassigned(assignment) => {
@@ -79,6 +87,16 @@ pub data JobSheet {
 
 // There's none unless a remedy has been adopted.
 export query of_hazard(user: User, db: State, number: Int) -> JobSheet? {
+  claim succeeds == (roles.with_rank(user.role) != :waiting)
+  claim if succeeds { (result is none) == (db.saved_job(number) is none) }
+
+  // Its buttons are for just what the reader may do, and send what an act expects.
+  claim if succeeds and result is some(sheet) and db.saved_job(number) is some(job) {
+    sheet.reading.hazard == number and sheet.reading.acts == job.entries.size and every move: Move {
+      sheet.moves.has(move) == job.allows(move, roles.with_rank(user.role), user.id)
+    }
+  }
+
   viewer = viewer_for(user)
   job = try db.job(viewer, number)
   JobSheet {
@@ -99,6 +117,16 @@ export mutation reassign(
   assignment: Assignment,
   words: Remark,
 ) {
+  claim if is_on_crew(user, tx) {
+    succeeds
+      == (may_act(old db, tx, seen.value, :reassign, words)
+        and is_new_plan(old db, tx, seen.value.hazard, assignment))
+  }
+
+  claim if succeeds {
+    has_added(db, old db, tx, seen.value.hazard, :reassigned(assignment), words)
+  }
+
   act_on(user, edit db, tx, seen, :reassigned(assignment), words)
 }
 
@@ -109,6 +137,11 @@ export mutation report(
   seen: Seen<Reading>,
   words: Remark,
 ) {
+  claim if is_on_crew(user, tx) { succeeds == may_act(old db, tx, seen.value, :report, words) }
+  claim if succeeds {
+    has_added(db, old db, tx, seen.value.hazard, :reported, words)
+  }
+
   act_on(user, edit db, tx, seen, :reported, words)
 }
 
@@ -119,10 +152,21 @@ export mutation not_finished(
   seen: Seen<Reading>,
   words: Remark,
 ) {
+  claim if is_on_crew(user, tx) {
+    succeeds == may_act(old db, tx, seen.value, :not_finished, words)
+  }
+
+  claim if succeeds {
+    has_added(db, old db, tx, seen.value.hazard, :not_finished, words)
+  }
+
   act_on(user, edit db, tx, seen, :not_finished, words)
 }
 
 export mutation works(user: User, edit db: State, edit tx: Tx, seen: Seen<Reading>, words: Remark) {
+  claim if is_on_crew(user, tx) { succeeds == may_act(old db, tx, seen.value, :works, words) }
+  claim if succeeds { has_added(db, old db, tx, seen.value.hazard, :works, words) }
+
   act_on(user, edit db, tx, seen, :works, words)
 }
 
@@ -134,6 +178,29 @@ export mutation declare_failed(
   seen: Seen<Reading>,
   words: Remark,
 ) -> Int {
+  spec failed = seen.value.hazard
+  claim if is_on_crew(user, tx) {
+    succeeds == may_act(old db, tx, seen.value, :declare_failed, words)
+  }
+
+  claim if succeeds { has_added(db, old db, tx, failed, :failed(result), words) }
+
+  // No idea is lost, and no old vote decides the follow-up.
+  claim if succeeds and (old db).is_valid() {
+    db.has_open_hazard(result) and every number: Int {
+      if (old db).saved_proposal(failed, number) is none {
+        db.saved_proposal(result, number) is none
+      } else {
+        is_copy(
+          db.saved_proposal(result, number),
+          (old db).saved_proposal(failed, number),
+          number,
+          tx,
+        )
+      }
+    }
+  }
+
   saved = reading_of(db, user, seen.value.hazard)
   follow_up = db.declare_failed(tx, saved.hazard, words)
   check_up_to_date(seen, saved)
@@ -157,4 +224,55 @@ fn check_up_to_date(seen: Seen<Reading>, saved: Reading) {
     saved,
     message: "Someone has acted on this job since you looked. Read that, and then decide.",
   )
+}
+
+// ## What the claims compare this with
+
+// Whether the caller may make this move now, from an up-to-date screen, with words that can be
+// seen.
+spec fn may_act(db: State, tx: Tx, reading: Reading, move: Move, words: Str) -> Bool {
+  db.saved_job(reading.hazard) is some(job)
+    and job.allows(move, roles.with_rank(tx.role), tx.user_id)
+    and job.entries.size == reading.acts
+    and is_legible(words)
+}
+
+// Whether this changes just the date, or else names another person who can take the job.
+spec fn is_new_plan(db: State, tx: Tx, hazard: Int, wanted: Assignment) -> Bool {
+  job = db.saved_job(hazard) else return false
+  if job.assignment() is some(current) and current.person_id == wanted.person_id {
+    current.due != wanted.due
+  } else {
+    is_available(tx, wanted.person_id)
+  }
+}
+
+spec fn has_added(after: State, before: State, tx: Tx, hazard: Int, act: Act, words: Str) -> Bool {
+  (some(earlier), some(job)) = (before.saved_job(hazard), after.saved_job(hazard)) else return false
+  job.entries.size == earlier.entries.size + 1
+    and job.entries.last() is some(entry)
+    and entry.act == act
+    and entry.words == words
+    and entry.author_id == tx.user_id
+}
+
+pub spec fn shows_duty(duty: Duty, assignment: Assignment, db: State) -> Bool {
+  duty.name == db.saved_name(assignment.person_id) and duty.due == assignment.due
+}
+
+pub spec fn shows_act(deed: JobDeed, act: Act, db: State) -> Bool {
+  match act {
+    :reassigned(assignment) => deed is :reassigned(_, to) and shows_duty(to, assignment, db)
+    :reported => deed is :reported
+    :not_finished => deed is :not_finished
+    :works => deed is :works
+    :failed(follow_up) => deed is :failed(shown) and shown == follow_up
+  }
+}
+
+spec fn shows_entry(note: Note, entry: JobEntry, db: State) -> Bool {
+  note.person == db.saved_name(entry.author_id)
+    and note.words == entry.words
+    and note.made_at == entry.made_at
+    and shows_act(note.deed, entry.act, db)
 }

@@ -159,13 +159,20 @@ pub State is saved_state.Stored {
     tx.guard_rule("the leaders are just the enabled accounts with that role", follows_accounts)
   }
 
-  // The claims about reports rest on `is_valid`. Each change is proved to keep it, and a new
-  // release tests it on the rows that it finds saved, with an empty `before`.
+  // The claims about reports rest on `is_valid`, and one about the board on `has_sound_jobs`. Each
+  // change is proved to keep them, and a new release tests them on the rows that it finds saved,
+  // with an empty `before`.
   fn invariants(before: State, after: State, edit checks: saved_state.Checks) {
     starts_valid = before.hazards.size() > 0 or has_valid_rows(after)
     checks.guard_rule("proposals are numbered, and decisions have their votes", starts_valid)
     proved require if before.is_valid() and checks.have_passed() and starts_valid {
       after.is_valid()
+    }
+
+    starts_sound = before.hazards.size() > 0 or has_sound_records(after)
+    checks.guard_rule("a job is reported by its person, and checked by someone else", starts_sound)
+    proved require if before.has_sound_jobs() and checks.have_passed() and starts_sound {
+      after.has_sound_jobs()
     }
   }
 }
@@ -485,4 +492,26 @@ fn has_the_votes(state: State, number: Int) -> Bool {
   if state.hazards.get(number)?.outcome is not some(:adopted(decision)) { return true }
   state.proposals.get((number, decision.remedy)) is some(chosen)
     and voting.is_adoptable(chosen, state.proposals_for(number), decision.leaders)
+}
+
+fn has_sound_records(state: State) -> Bool {
+  claim result == state.has_sound_jobs()
+
+  state.job_records.all().keys().all(number => has_sound_record(state, number))
+}
+
+fn has_sound_record(state: State, number: Int) -> Bool {
+  claim result == state.is_sound(number)
+
+  if not state.job_records.has(number) { return true }
+  job = state.find_job(number) else return false
+  size = job.entries.size
+  match job.stage() {
+    :to_check => job.is_given_to(job.entries[size - 1].author_id)
+    :working => size >= 2
+      and job.entries[size - 2].act is :reported
+      and job.is_given_to(job.entries[size - 2].author_id)
+      and not job.is_given_to(job.entries[size - 1].author_id)
+    else => true
+  }
 }

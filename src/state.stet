@@ -76,6 +76,8 @@ fn State.proposal(self, hazard_number: Int, number: Int) -> Proposal {
 
 // There's none unless a remedy has been adopted.
 fn State.find_job(self, number: Int) -> Job? {
+  claim result == @saved_job(number)
+
   :adopted(decision) = (try @hazards.get(number)).outcome else return none
   Job { first: decision.assignment, entries: @job_records.get(number) else [] }
 }

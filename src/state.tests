@@ -572,6 +572,18 @@ test "saved rows aren't valid if a proposal is missing or a decision lacks its v
   expect not has_valid_rows(site)
 }
 
+test "saved rows aren't valid if a job was reported by another, or checked by its own person" {
+  (entries, is_sound) = each<(List<JobEntry>, Bool)>(
+    ([entry(:reported, "wes"), entry(:works, "olga")], true),
+    ([entry(:reported, "olga")], false),
+    ([entry(:works, "olga")], false),
+    ([entry(:reported, "pat"), entry(:works, "olga")], false),
+    ([entry(:reported, "wes"), entry(:works, "wes")], false),
+  )
+
+  expect has_sound_records(site_with_job(entries)) == is_sound
+}
+
 test "an old remedy that nobody can see isn't copied to another step, but can be rejected" {
   var site = sample_site(), tx = saved_state.fake_tx("a", Moment.epoch(), Role.leader.rank)
   site.proposals.put((1, 1), Proposal { ..voted(:guard, ""), text: "\u{3164}" })

@@ -1,5 +1,6 @@
 // How a job moves from stage to stage. All that's saved is its record, so the two can't disagree.
 import ../share/job_stage { JobStage }
+import ../share/roles { Role }
 import ./records { Act, Assignment, JobEntry }
 
 // `first` is the decision's assignment, and the entries are in the order that they were saved.
@@ -19,6 +20,15 @@ pub fn Job.assignment(self) -> Assignment? { @assignment_after(@entries.size) }
 
 // Who had the job, and by when, once there had been this many acts.
 pub fn Job.assignment_after(self, acts: Int) -> Assignment? {
+  require 0 <= acts <= @entries.size
+  claim if (every i in 0..acts { @entries[i].act is not :reassigned(_) }) { result == @first }
+  claim every i in 0..acts {
+    if @entries[i].act is :reassigned(assignment)
+        and (every j in i + 1..acts { @entries[j].act is not :reassigned(_) }) {
+      result == assignment
+    }
+  }
+
   latest = @entries[..acts].last_where(it => it.act is :reassigned(_))
   if latest?.act is some(:reassigned(assignment)) { assignment } else { @first }
 }
@@ -52,4 +62,52 @@ pub table stage_refusal(stage: JobStage, move: Move) -> Str? {
   :to_check    | _                       => "This remedy has been reported in place, and is waiting to be checked."
   :working     | _                       => "This remedy has already been found to work."
   :not_tracked | _                       => "This decision was made before there were jobs, so it has none."
+}
+
+// ## The rules, in the ticket's words
+// The claims compare the code with these, so they read the record for themselves.
+
+spec fn Job.is_to_do(self) -> Bool {
+  latest = @entries.last() else return @first is not none
+  latest.act is :reassigned(_) | :not_finished
+}
+
+pub spec fn Job.is_under_way(self) -> Bool {
+  @is_to_do() or @entries.last()?.act is some(:reported)
+}
+
+pub spec fn Job.has_failed(self) -> Bool { @entries.last()?.act is some(:failed(_)) }
+
+pub spec fn Job.allows(self, move: Move, role: Role, id: Str) -> Bool {
+  reporter = if @entries.last() is some(it) and it.act is :reported {
+    some(it.author_id)
+  } else {
+    none
+  }
+
+  match move {
+    :report => role != :waiting and @is_to_do() and @assignment()?.person_id == id
+    :reassign => role is :officer and @is_to_do()
+    :not_finished => role is :officer and reporter is not none
+    :works => role is :officer and reporter is some(other) and other != id
+    :declare_failed => role is :officer and not @has_failed()
+  }
+}
+
+// Whether the record ends with the report of the person responsible, and then someone else's Works.
+pub spec fn Job.is_proven(self) -> Bool {
+  size = @entries.size
+  size >= 2
+    and @entries[size - 1].act is :works
+    and @entries[size - 2].act is :reported
+    and @assignment()?.person_id == @entries[size - 2].author_id
+    and @entries[size - 1].author_id != @entries[size - 2].author_id
+}
+
+// ## What must never happen to the crew
+
+// No job is stranded on the board. Any officer who hasn't reported it can move it on.
+pub proof fn no_job_is_stranded(job: Job, officer_id: Str) {
+  require job.is_under_way() and not job.was_reported_by(officer_id)
+  claim job.allows(:reassign, :officer, officer_id) or job.allows(:works, :officer, officer_id)
 }
