@@ -2,10 +2,13 @@
 import test_tabs { browser_only, css }
 import server/scenarios
 import ./account { signed_in }
+import ./follow_ups { fail_remedy }
 import ./hazards { hazard }
-import ./helpers { add_remedy, cast, crew_ready_to_adopt }
+import ./helpers { add_remedy, cast, crew_ready_to_adopt, job_for }
+import ./jobs { change_job, report_in_place, site_with_job }
 import ./main { play }
 import ./people { invited }
+import ./records { Remark }
 
 // A test's tab can't tap outside a dialog, so this asks for the kind that ignores such a tap.
 test "a stray tap can't close a dialog, and lose what was typed in it" with scenarios, test_tabs {
@@ -53,5 +56,38 @@ test "the dialog for adopting is in the middle of the screen" with scenarios, te
     tab.click("Adopt: Masks")
     box = tab.bounding_box(css("dialog"))
     expect (box.x + box.width / 2.0 - 600.0).abs() < 10.0 and box.y > 0.0
+  })
+}
+
+test "long words in a job or its follow-up don't push a phone's screen sideways"
+    with scenarios, test_tabs {
+  browser_only()
+  play(() => {
+    ((_, pat), (di, _)) = (site_with_job(), invited("Di {"n".repeat(90)}"))
+    words = Remark.of("w".repeat(500)) else panic("that fits")
+    change_job(pat, job_for("di"))
+    tab = pat.open_tab("/")
+    tab.resize(390, 800)
+    expect not tab.overflows_horizontally(css("html"))
+    report_in_place(di, words: words)
+    _ = fail_remedy(pat, words: words)
+    for address in ["/hazards/1", "/hazards/2", "/decisions"] {
+      tab.visit(address)
+      expect (address, tab.overflows_horizontally(css("html"))) == (address, false)
+    }
+  })
+}
+
+test "a printed decision has its job and the job's record, but no buttons"
+    with scenarios, test_tabs {
+  browser_only()
+  play(() => {
+    (crew, pat) = site_with_job()
+    report_in_place(crew.wes)
+    tab = pat.open_tab("/hazards/1")
+    tab.set_printing(true)
+    expect tab.is_visible("To check") and tab.is_visible("Wes, due Mar 5, 2027")
+    expect tab.is_visible("Wes reported the remedy in place: Saw delivered")
+    expect not tab.is_visible("Works")
   })
 }
