@@ -110,7 +110,7 @@ Each account has one role.
   lowest number. A To do job is Overdue once its date has ended, by the reader's device.
 - A To do job waits for the person responsible. While they're disabled or off the crew, it says "Needs
   someone" and waits for the officers. A To check job waits for each officer who didn't report it,
-  whatever has become of the person who did.
+  whatever has become of the person who did. Under "Waiting for you", jobs come before hazards.
 - The list of decisions shows each job's stage, and can be filtered by it. A withdrawn hazard has none.
 - Open hazards are listed worst risk first, and then oldest first. A leader is asked to vote on each
   undecided remedy that they haven't voted on, unless a stronger one is already workable.

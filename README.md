@@ -6,6 +6,10 @@ procedure or wear protection. The crew leaders vote on whether each is workable 
 with a reason for every no. The officer can adopt a remedy only once the stronger ones are rejected,
 and has to explain each stronger step that the leaders didn't rule out. Everyone can then read why.
 
+Each adoption is a job for a named person, with a due date. It stays on the board until they report
+it in place and another person, an officer, finds that it works. If an officer declares that it has
+failed, the crew votes again on a follow-up hazard, which starts with all of the same proposals.
+
 The app can't tell a remedy's true step, so it relies on the leaders to vote Wrong step. Nor can it
 tell that a hazard was posted twice. Each posting has its own remedies and its own decision.
 
@@ -40,8 +44,16 @@ NOTES.md says who may do what, and lists the rules.
 - Only a site manager changes the list of leaders. Each change goes on record once, in their name,
   and nothing else does.
 - A hazard saves how many changes of leader were on record when it was posted, and when it closed.
+- Each adoption has a job. Only the person responsible reports it in place, and only an officer
+  changes it, answers a report or declares it failed, each at a stage that allows that. Nobody answers
+  Works to their own report, and nothing follows a failure.
+- Nothing on a job's record is changed or erased, and each entry names whoever made it.
+- A failure posts exactly one follow-up in the same save, with the next number and the same details.
+  It has a copy of each proposal and no other, with the same number, step and words. The copies are
+  in the officer's name, have no votes, and keep who first proposed them.
 - Each reason that a leader or an officer writes has a letter or a digit that can be seen, and so has
-  each name, title, place, remedy and withdrawal.
+  each name, title, place, remedy, withdrawal and act on a job. A follow-up's copies are left as they
+  were.
 - Everything on record has the time at which it was saved, by the server's clock.
 
 It shows that nobody is wrongly turned away, and that what's accepted is saved as it was sent.
@@ -53,8 +65,11 @@ It shows that nobody is wrongly turned away, and that what's accepted is saved a
   can't be seen, a Wrong step names the remedy's own step or has no visible words to copy, or it
   would change a vote that they've since cast from another screen.
 - An officer can adopt a remedy just when the first rule above allows it, their screen had every
-  proposal on its step or a stronger one, and they've given each reason that's needed, in up to 500
-  characters.
+  proposal on its step or a stronger one, they've given each reason that's needed, in up to 500
+  characters, and the person whom they name is on the crew and isn't disabled.
+- An act on a job is accepted just when the rule above allows it, nobody has acted on the job since
+  it was read, and its words can be seen. A change also has to move the date, or else name another
+  person who is on the crew and isn't disabled.
 
 It shows these of what the server sends to the page. Nobody on the crew is refused any of it.
 
@@ -68,8 +83,15 @@ It shows these of what the server sends to the page. Nobody on the crew is refus
   "Ready for the safety officer to adopt", just when the votes allow some remedy, and then they
   allow that one.
 - The board has just the open hazards, and asks an officer to adopt just when the votes allow it.
-- A hazard's history has every vote, with its remedy's number, and every rewording. The roster has
-  just the listed leaders, the size of their majority, and every change.
+- The board also has just the jobs that are To do or To check, each with its remedy, instructions,
+  person, date and stage. So a remedy that has a job is there unless it has failed, or the person
+  responsible has reported it and someone else has found that it works.
+- A job's card says "Needs someone" just when it's To do and its person is listed as away, and asks
+  the reader to act just when it's their turn. A hazard's page is offered just the acts that the
+  reader may make.
+- A hazard's history has every vote, with its remedy's number, every rewording, and every act on its
+  job, with who, when and their words. The roster has just the listed leaders, the size of their
+  majority, and every change.
 - A hazard's report and history have the changes of leader that were saved while it was open, and no
   others, whatever the clock said. That leaves out a hazard that an older release posted.
 - Someone who is waiting to be let in is refused each request about the site, in words that don't
@@ -80,15 +102,19 @@ It shows these of what the server sends to the page. Nobody on the crew is refus
 - **Accounts.** In the rules above, a leader is someone on the saved list. Only one function can give
   a role, or disable, enable or remove an account, and it's proved to leave that person's place on
   the list matching their account. The prover can't see inside Stet's accounts, so it isn't proved
-  that the whole list matches them all. That's checked at run time.
+  that the whole list matches them all. That's checked at run time. Being away, which
+  means disabled or off the crew, goes by a second list. The same function is proved to keep that
+  person's place on it right, and the rest is only tested.
 - **Before and after a call.** The proofs trust Stet's store, and its sign-in to say who is calling.
   They stop at the reply, apart from the page's choice of the words "Ready for the safety officer to
   adopt". A request can still fail on a full disk. Only a yes and an ordinary no are proved never to
   panic. A Wrong step could only do so in three of the store's own checks, as it proposes. For a
-  proposal, it's proved that its number is free.
-- **Older rows.** Some claims rest on proposals being numbered in turn, and on each decision having
-  its votes. Every change is proved to keep that, and it's checked of the saved rows when a new
-  release starts. The other rules say nothing of what another release saved.
+  proposal, it's proved that its number is free. One save can write 64 MiB, so a failure would be
+  refused on a hazard with some 30,000 proposals of the greatest length.
+- **Older rows.** Some claims rest on proposals being numbered in turn, on each decision having its
+  votes, and on each job having been reported and checked by the right people. Every change is proved
+  to keep that, and it's checked of the saved rows when a new release starts. The other rules say
+  nothing of what another release saved.
 
 ## What's checked at run time
 
@@ -100,6 +126,7 @@ It shows these of what the server sends to the page. Nobody on the crew is refus
 
 - Visitors learn nothing of the site, and only managers see email addresses. The compiler also stops
   a query outside src/people.stet from reading the accounts.
+- Only officers get the list of who can take a job, and it has just those people.
 - An officer can post, reword and withdraw, and a manager's changes to an account take effect.
 - A manager's change is only made to an account as they saw it, and a late vote never undoes a newer
   one. The proof about votes says when one is refused, by a count that it shares with the code.
@@ -108,33 +135,42 @@ It shows these of what the server sends to the page. Nobody on the crew is refus
 - A Wrong step makes one copy, and none if the words are there already. That's only proved of the
   function that makes the copy.
 - A refused adoption names the step that lacks a reason, and keeps what was typed.
-- The data of the release before this one still opens (src/upgrade.tests). The clock picks its
-  hazards' changes of leader.
+- A refused act on a job keeps what was typed.
+- The data of the two releases before this one still opens (src/upgrade.tests), and their decisions
+  read "Not tracked". The clock picks the changes of leader for the older one's hazards.
 - The work for a hazard's card and report grows only in step with its proposals, up to 10,000.
 - The order of each list. Among equal remedies the first in the list is proved to lead, but it's
   only tested that that's the earliest.
 - The register, the rest of the history, who last reworded a hazard, and the board's small ladder and
   requests for votes.
+- When a job is Overdue, the stage, person and date on a hazard's page, and the links between a failed
+  hazard and its follow-up.
+- What a copy's card shows of its past: who first proposed it, its earlier votes and why it failed.
 - How the page draws all of this, including whom a remedy is waiting for, the reasons in a decision,
   and the words "Belongs under" for a Wrong step.
 - Screens that are out of date, lost replies and crashes.
 - People acting at once. An adoption is raced against a stronger proposal, a changed vote and a
   change of leaders, each with 128 seeds in a thorough run. src/model.tests has the plain model that
-  judges most of those races, and generated runs of proposals, votes and changes of leader.
+  judges most of those races, and generated runs of proposals, votes and changes of leader. Acts on a
+  job are raced too, and src/job_model.tests compares those and generated runs with a model of a job.
 
 Run the tests with `stet test`. With `--scripts`, it also opens the built server's page in Chromium.
-Two tests of the layout only run with `stet test --browser src/layout.tests`.
+Four tests of the layout and of printing only run with `stet test --browser src/layout.tests`.
 
 ## Reading the code
 
-Start at src/voting.stet, which counts the votes. src/state.stet has the tables, which are private to
-it and its parts: access.stet for reading, changes.stet for editing, rules.stet, and facts.stet for
-claims. Most other files in src/ export what the screens in site/src/ call, and share/ has what both
+Start at src/voting.stet, which counts the votes, and src/tracking.stet, which has a job's stages.
+src/state.stet has the tables, which are private to it and its parts: access.stet for reading,
+changes.stet for editing, rules.stet, and facts.stet for claims.
+
+Most other files in src/ export what the screens in site/src/ call, and share/ has what both
 sides use. After changing a saved type, run `stet accept`. Commit what `stet prove` saves in proofs/.
 
 The page uses Stet's look, data table, dialogs, menus, toasts, icons, avatars and relative times. It
 leaves out the tabs, since each list has an address and the five steps have to be seen together. It
-has no uploads, since this toolchain lacks the packages that shrink a photo and strip its location.
+has no uploads, since this toolchain lacks the packages that shrink a photo and strip its location. The
+person responsible is picked from a plain select, and not the combobox, since a crew is short enough
+to scroll through, and that gets a phone's own picker.
 
 ## Putting it online
 Stet's pages are experimental, and `stet doc KNOWN.pages` lists their known bugs.
