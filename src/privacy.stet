@@ -53,9 +53,15 @@ pub fn newcomer_learns_nothing(
   proof_only(here is not none and identical(here, there))
 }
 
+const not_let_in = calls.forbidden("You've joined. A site manager now has to let you in.")
+
 type Refusal = by_app(CallError) | by_server(error.Error)
 
 fn refusal_of(user: User, edit db: State, edit tx: Tx, request: Request) -> Refusal? {
+  claim if user.role == (old tx).role and roles.with_rank(user.role) is :waiting {
+    result is some(:by_app(given)) and identical(given, not_let_in)
+  }
+
   send(user, edit db, edit tx, request) catch refusal {
     return match refusal {
       CallError(e) => Refusal.by_app(e)
