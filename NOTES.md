@@ -2,7 +2,14 @@
 
 ## Open questions about the spec
 
-There are none.
+- **What should become of a duplicate's stronger remedies?** The ticket on duplicates doesn't say, and
+  its cases have only Masks. If hazard 2 also had Wet saw, an officer could close it and adopt Masks on
+  hazard 1, before or after, though no leader had rejected Wet saw. SPEC.md forbids that, so such a
+  closing is refused for now (see Other rules). If the other hazard is open, the officer can propose
+  the same words there, and then close. Should closing copy them there instead?
+- **Should a hazard that has duplicates be withdrawn or reworded?** It can be while it has no proposal
+  of its own, since withdrawing is to work as before. Its duplicates stay closed, so an officer can
+  take a hazard off the board in two steps if each of its remedies is rejected or is Wear protection.
 
 ## Rules that must always hold
 
@@ -13,7 +20,7 @@ Each account has one role.
 | A visitor, or someone who has joined and is waiting to be let in | See nothing of the site |
 | Everyone on the crew | See every hazard, proposal, vote, decision and job, propose remedies, and report on a job of their own |
 | A crew leader | Also vote |
-| A safety officer | Also post hazards, adopt remedies, list who can take a job, change or check a job, and declare a remedy failed |
+| A safety officer | Also post hazards, close duplicates, adopt remedies, list who can take a job, change or check a job, and declare a remedy failed |
 | A site manager | Also let people in, invite and disable them, give roles, and see email addresses |
 
 - A remedy is adopted only if more than half of the crew leaders find it workable.
@@ -23,10 +30,13 @@ Each account has one role.
   the officer. Decisions from before this rule have none from the officer.
 - After a Wrong step vote, the remedy's words are on the step that was named.
 - Nobody can delete or change a proposal. A hazard that has one can't be withdrawn or reworded.
+- Closing a duplicate never gets rid of a stronger proposal that the leaders haven't rejected.
+- Only a safety officer closes a hazard as a duplicate, and the record says who, when and why.
+- Following the "Duplicate of" links never leads in a circle.
 - On an open hazard, a new proposal from the crew or a leader's vote is always accepted, unless it
   was made from a screen that's out of date, or is a Wrong step whose copy can't be made.
 - The crew sees every proposal, and the latest vote and reason of each leader who counts. A decided
-  hazard is counted by the leaders of its day.
+  hazard, or a duplicate, is counted by the leaders of the day that it closed.
 - Every no has a reason.
 - Only crew leaders vote, each in their own name, and each counts once. No vote is ever erased.
 - Only a safety officer posts a hazard or adopts a remedy.
@@ -86,6 +96,18 @@ Each account has one role.
 - Hazards are numbered from 1. Until one has a proposal, any officer may reword it, or withdraw it
   with a reason. A reworded one names both its poster and who last reworded it, and a withdrawn one
   stays on record.
+- An officer may close an open hazard as a duplicate of another, which they choose by its number,
+  title and place. The reason has the same limits as a no's. The other has to be open, or have an
+  adopted remedy that hasn't failed, as the closing is saved. It's refused once if the duplicate has
+  been reworded since they read it. A refusal says why, and keeps what was typed.
+- A closing is also refused while the duplicate has a remedy that isn't rejected, that the other lacks
+  on that step, and that's stronger than the other's adopted remedy. If the other is open, that's any
+  above Wear protection, since a remedy on that step could yet be adopted there.
+- A duplicate leaves the board for good, and takes no more proposals, votes or adoption. Its page and
+  its history say "Duplicate of hazard N", with a link, the officer, the time and the reason. Its
+  remedies and votes are shown as they stood, and none goes to the other hazard or to its follow-up.
+- A hazard's page links to its own duplicates, lowest number first, and not to theirs. While it's
+  open, it can be closed as a duplicate in its turn, and they still name it.
 - An adoption is refused once if a remedy has been proposed on its step or a stronger one since the
   officer looked, even one that doesn't block it.
 - To adopt, the officer names who's responsible and a due date, which may be past. That's anyone on
@@ -112,6 +134,7 @@ Each account has one role.
   someone" and waits for the officers. A To check job waits for each officer who didn't report it,
   whatever has become of the person who did. Under "Waiting for you", jobs come before hazards.
 - The list of decisions shows each job's stage, and can be filtered by it. A withdrawn hazard has none.
+  A duplicate reads "Duplicate of hazard N", with no step and no job.
 - Open hazards are listed worst risk first, and then oldest first. A leader is asked to vote on each
   undecided remedy that they haven't voted on, unless a stronger one is already workable.
 - A hazard's history is listed by the server's clock, so its entries can be out of order if that's
