@@ -131,3 +131,35 @@ test "a hazard that was left open gets a job, and only an adopted one can fail"
     expect job_summary(office) == ["To do", "Wes, due Mar 5, 2027"]
   })
 }
+
+// ## Before there were duplicates
+
+// The same crew, and Pat, left this folder on the release of saved/0004:
+// - Hazard 1 is Dust, whose remedy Pat declared failed.
+// - Hazard 2 is its follow-up, with copies of Precut blocks, Wet saw and Masks.
+// - Hazard 3 is Block dust, which is open. Ann has voted yes on its one remedy, Masks.
+const tracked_spare: [u8] = embed "tracked_site/state.0"
+const tracked_journal: [u8] = embed "tracked_site/state.1"
+const tracked_end: [u8] = embed "tracked_site/state.end"
+
+fn play_on_tracked_site(scene: fn()) {
+  files: [(Str, [u8])] = [
+    ("data/state.0", tracked_spare),
+    ("data/state.1", tracked_journal),
+    ("data/state.end", tracked_end),
+  ]
+  play_later(files, scene)
+}
+
+test "the hazards of the last release without duplicates still open" with scenarios, test_tabs {
+  play_on_tracked_site(() => {
+    tab = signed_in("wes").open_tab("/")
+    expect tab.texts(css("main h3")) == ["Dust", "Block dust"]
+    tab.visit("/hazards/1")
+    expect job_summary(tab)[0] == "Failed"
+    tab.click("hazard 2")
+    expect tab.texts(css(".remedy h3")) == ["Precut blocks", "Wet saw", "Masks"]
+    tab.visit("/hazards/3")
+    expect tab.is_visible("Yes from Ann")
+  })
+}
