@@ -94,7 +94,12 @@ pub fn State.case(self, _viewer: Viewer, number: Int) -> Case {
   }
 
   hazard = @hazard(number)
-  leaders = if hazard.outcome is :adopted(decision) { copy decision.leaders } else { @leader_ids() }
+  leaders = match hazard.outcome {
+    :adopted(decision) => copy decision.leaders
+    :duplicate(duplication) => copy duplication.leaders
+    :open | :withdrawn(_) => @leader_ids()
+  }
+
   Case { number, hazard, proposals: @proposals_for(number), leaders }
 }
 

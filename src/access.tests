@@ -11,6 +11,7 @@ import ./main { play }
 import ./people { invited, seen_account }
 import ./records { Assignment }
 import ./remedies { Subject }
+import ./duplicates
 
 // The whole crew works on the same rows, so this tests the roles. It finds each export by itself.
 test "each route refuses those who may not use it" with scenarios {
@@ -91,13 +92,16 @@ fn set_up_users(name: Str) -> Customer {
       (waiting, "/_calls/* except {for_anyone}"),
       (worker, "/_calls/* except {for_crew}"),
       (leader, "/_calls/* except {for_crew} /_calls/remedies/vote"),
-      (officer, "/_calls/* except {for_crew} /_calls/hazards/* /_calls/jobs/*"),
+      (
+        officer,
+        "/_calls/* except {for_crew} /_calls/duplicates/* /_calls/hazards/* /_calls/jobs/*",
+      ),
       (manager, "/_calls/* except {for_crew} /_calls/people/*"),
     ],
   }
 }
 
-// Leaves a hazard that has votes, one that's reworded, and one that's withdrawn.
+// Leaves a hazard that has votes, one that's reworded, one that's withdrawn, and a duplicate.
 fn set_up_hazards(name: Str, officer: TestClient, leader: TestClient, worker: TestClient) {
   number = officer.send(Server.hazards.post(hazard("Dust by {name}")))
   screens = add_remedy(worker, number, :guard, "Screens by {name}")
@@ -116,6 +120,8 @@ fn set_up_hazards(name: Str, officer: TestClient, leader: TestClient, worker: Te
   _ = officer.send(Server.hazards.reword(reworded, Edit.of(draft, details)))
   duplicate = Subject { number: officer.send(Server.hazards.post(details)), details }
   officer.send(Server.hazards.withdraw(Seen.of(duplicate), "Posted twice"))
+  repeat = Subject { number: officer.send(Server.hazards.post(details)), details }
+  officer.send(Server.duplicates.close(Seen.of(repeat), reworded, "Same as {name}'s"))
 }
 
 // A deputy makes up the majority, since the other set-up's leader counts too. The test of roles

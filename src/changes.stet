@@ -94,6 +94,32 @@ pub fn State.withdraw_hazard(edit self, tx: Tx, number: Int, explanation: Explan
   @close(number, @hazard_to_change(number), :withdrawn(withdrawal))
 }
 
+pub fn State.close_as_duplicate(
+  edit self,
+  tx: Tx,
+  number: Int,
+  original: Int,
+  explanation: Explanation,
+) {
+  permit(tx.role, :post)
+  hazard = @open_hazard(number)
+  if original == number {
+    fail calls.invalid("A hazard can't be a duplicate of itself.", field: "original")
+  }
+
+  if @original_refusal(original) is some(reason) { fail calls.invalid(reason, field: "original") }
+  check_legible(explanation, "explanation")
+  duplication = Duplication {
+    original,
+    explanation,
+    leaders: @leader_ids(),
+    officer_id: tx.user_id,
+    made_at: tx.now,
+  }
+
+  @close(number, hazard, :duplicate(duplication))
+}
+
 fn State.close(edit self, number: Int, hazard: Hazard, outcome: Outcome) {
   @hazards.put(number, Hazard { ..hazard, outcome, changes_at_closing: @leader_changes.size() })
 }
@@ -388,6 +414,8 @@ fn State.open_hazard(self, number: Int) -> Hazard {
     :open => hazard
     :adopted(_) => fail calls.invalid("A remedy has been adopted, so this hazard is closed.")
     :withdrawn(_) => fail calls.invalid("This hazard has been withdrawn.")
+    :duplicate(duplication) =>
+      fail calls.invalid("This has been closed as a duplicate of hazard {duplication.original}.")
   }
 }
 

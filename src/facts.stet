@@ -40,12 +40,13 @@ pub spec fn State.saved_changes_during(self, hazard: Hazard) -> [LeaderChange] {
     .map(entry => entry.1)
 }
 
-// Whose votes count on a hazard. Once a remedy is adopted, that's the leaders of that day.
+// Whose votes count on a hazard. Once it's decided or is a duplicate, that's the leaders of that
+// day.
 pub spec fn State.voters_on(self, number: Int) -> [Text] {
-  if @hazards.row(number)?.outcome is some(:adopted(decision)) {
-    decision.leaders
-  } else {
-    @saved_leaders()
+  match @hazards.row(number)?.outcome {
+    some(:adopted(decision)) => decision.leaders
+    some(:duplicate(duplication)) => duplication.leaders
+    else => @saved_leaders()
   }
 }
 

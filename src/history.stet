@@ -20,6 +20,7 @@ pub type Deed =
   | changed_leader(name: Text, is_leader: Bool)
   | adopted(remedy: Mention, duty: Duty?)
   | withdrew
+  | closed_as_duplicate(original: Int, explanation: Text)
   | acted(deed: JobDeed, words: Text)
 
 pub data Entry { person: Text, deed: Deed, done_at: Moment }
@@ -75,6 +76,7 @@ fn closing(db: State, viewer: Viewer, case: Case) -> Entry? {
       (decision.officer_id, Deed.adopted(mention_of(case.proposal(decision.remedy)), duty))
     }
     :withdrawn(withdrawal) => (withdrawal.officer_id, Deed.withdrew)
+    :duplicate(it) => (it.officer_id, Deed.closed_as_duplicate(it.original, it.explanation))
   }
 
   done_at = case.hazard.closed_at() else panic("it isn't open")

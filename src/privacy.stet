@@ -6,6 +6,7 @@ import server/backend { Tx, User }
 import ../share/ladder { Step }
 import ../share/roles
 import ./board
+import ./duplicates
 import ./hazards
 import ./history
 import ./jobs { Reading }
@@ -28,6 +29,7 @@ pub type Request =
   | post(Details)
   | reword(number: Int, change: Edit<Details>)
   | withdraw(Seen<Subject>, Explanation)
+  | close_as_duplicate(Seen<Subject>, original: Int, Explanation)
   | adopt(Seen<Choice>, List<Answer>, Description, Assignment)
   | propose(Seen<Subject>, Step, RemedyText)
   | vote(Seen<Stance>, Verdict)
@@ -84,6 +86,8 @@ fn send(user: User, edit db: State, edit tx: Tx, request: Request) {
     :post(details) => _ = hazards.post(edit db, edit tx, details)
     :reword(number, change) => _ = hazards.reword(user, edit db, edit tx, number, change)
     :withdraw(seen, why) => hazards.withdraw(user, edit db, edit tx, seen, why)
+    :close_as_duplicate(seen, original, why) =>
+      duplicates.close(user, edit db, edit tx, seen, original, why)
     :adopt(seen, answers, instructions, assignment) =>
       hazards.adopt(user, edit db, edit tx, seen, answers, instructions, assignment)
     :propose(seen, step, text) => _ = remedies.propose(user, edit db, edit tx, seen, step, text)

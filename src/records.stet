@@ -37,7 +37,16 @@ pub data Decision {
 pub type Explanation = Text where is_wording(it, 500), "Say why, in up to 500 characters."
 pub data Withdrawal { explanation: Explanation, officer_id: Text, made_at: Moment }
 
-pub type Outcome = open | adopted(Decision) | withdrawn(Withdrawal)
+// That a hazard repeats the one whose number is `original`. `leaders` is as in a Decision.
+pub data Duplication {
+  original: Int,
+  explanation: Explanation,
+  leaders: List<Text>,
+  officer_id: Text,
+  made_at: Moment,
+}
+
+pub type Outcome = open | adopted(Decision) | withdrawn(Withdrawal) | duplicate(Duplication)
 
 // The two counts say how many changes of leader were on record when it was posted and closed, since
 // a clock can be set back. Each is none if an older release did that.
@@ -56,6 +65,7 @@ pub fn Hazard.closed_at(self) -> Moment? {
     :open => none
     :adopted(decision) => decision.made_at
     :withdrawn(withdrawal) => withdrawal.made_at
+    :duplicate(duplication) => duplication.made_at
   }
 }
 

@@ -6,7 +6,8 @@ import ../share/ladder { Step }
 import ./records { Hazard }
 import ./state { State, Viewer, viewer_for }
 
-// A withdrawn hazard has no step or stage, and its `outcome` is the officer's explanation.
+// A withdrawn hazard has no step or stage, and its `outcome` is the officer's explanation. A
+// duplicate has neither too, and its `outcome` names the other hazard.
 pub data ClosedHazard {
   number: Int,
   title: Text,
@@ -14,6 +15,7 @@ pub data ClosedHazard {
   step: Step?,
   outcome: Text,
   stage: JobStage?,
+  is_withdrawn: Bool,
   closed_at: Moment,
 }
 
@@ -32,6 +34,7 @@ fn summarize(db: State, viewer: Viewer, number: Int, hazard: Hazard) -> ClosedHa
       (remedy.step, remedy.text)
     }
     :withdrawn(withdrawal) => (none, withdrawal.explanation)
+    :duplicate(duplication) => (none, "Duplicate of hazard {duplication.original}")
   }
 
   details = hazard.details
@@ -42,6 +45,7 @@ fn summarize(db: State, viewer: Viewer, number: Int, hazard: Hazard) -> ClosedHa
     step,
     outcome,
     stage: db.job(viewer, number).map(job => job.stage()),
+    is_withdrawn: hazard.outcome is :withdrawn(_),
     closed_at: hazard.closed_at() else panic("it isn't open"),
   }
 }

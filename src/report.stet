@@ -44,7 +44,13 @@ pub data Adoption {
   made_at: Moment,
 }
 
-pub type Stage = open | adopted(Adoption) | withdrawn(explanation: Text, officer: Text)
+pub data Repeat { original: Int, explanation: Text, officer: Text, made_at: Moment }
+
+pub type Stage =
+  | open
+  | adopted(Adoption)
+  | withdrawn(explanation: Text, officer: Text)
+  | duplicate(Repeat)
 
 // The remedies are in the order that they were proposed.
 pub data Report {
@@ -147,6 +153,11 @@ export query of_hazard(user: User, db: State, number: Int) -> Report {
         }
       some(:withdrawn(withdrawal)) =>
         result.stage == :withdrawn(withdrawal.explanation, db.saved_name(withdrawal.officer_id))
+      some(:duplicate(duplication)) => result.stage is :duplicate(repeat)
+        and repeat.original == duplication.original
+        and repeat.explanation == duplication.explanation
+        and repeat.officer == db.saved_name(duplication.officer_id)
+        and repeat.made_at == duplication.made_at
       else => result.stage is :open
     }
   }
@@ -246,6 +257,12 @@ fn stage_of(db: State, viewer: Viewer, case: Case) -> Stage {
     }
     :withdrawn(withdrawal) =>
       :withdrawn(withdrawal.explanation, db.name_of(viewer, withdrawal.officer_id))
+    :duplicate(duplication) => :duplicate(Repeat {
+      original: duplication.original,
+      explanation: duplication.explanation,
+      officer: db.name_of(viewer, duplication.officer_id),
+      made_at: duplication.made_at,
+    })
   }
 }
 

@@ -4,6 +4,7 @@ import server/http
 import ./account
 import ./account_mail
 import ./board
+import ./duplicates
 import ./hazards
 import ./history
 import ./jobs
@@ -26,6 +27,7 @@ pub fn config() -> http.Config {
 pub fn add(edit router: backend.Router) {
   account.add_routes(edit router)
   board.add_routes(edit router)
+  duplicates.add_routes(edit router)
   hazards.add_routes(edit router)
   history.add_routes(edit router)
   jobs.add_routes(edit router)

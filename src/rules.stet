@@ -371,6 +371,7 @@ fn names_the_officer(before: State, after: State, user_id: Str) -> Bool {
       :open => true
       :adopted(decision) => decision.officer_id == user_id
       :withdrawn(withdrawal) => withdrawal.officer_id == user_id
+      :duplicate(duplication) => duplication.officer_id == user_id
     }
   })
 }
@@ -441,6 +442,7 @@ fn adds_legible_words(before: State, after: State) -> Bool {
         or (old_row is none and hazard.follows is not none)
         or (is_legible(details.title) and is_legible(details.place)))
       and (hazard.outcome is not :withdrawn(withdrawal) or is_legible(withdrawal.explanation))
+      and (hazard.outcome is not :duplicate(duplication) or is_legible(duplication.explanation))
       and (hazard.outcome is not :adopted(decision)
         or decision.reasons.all(it => is_legible(it.reason)))
   })

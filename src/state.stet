@@ -12,7 +12,7 @@ import ../share/ladder { Step }
 import ../share/roles { Role }
 import ../share/wording { is_legible, is_wording, wording_key }
 import ./records {
-  Act, Assignment, Decision, Description, Details, Explanation, Hazard, JobEntry, LeaderChange,
+  Act, Assignment, Decision, Description, Details, Duplication, Explanation, Hazard, JobEntry, LeaderChange,
   NewName, Outcome, Proposal, Reason, Remark, RemedyText, Rewording, StepReason, UserName, Verdict,
   Vote, Withdrawal,
 }
@@ -83,6 +83,18 @@ fn State.find_job(self, number: Int) -> Job? {
 }
 
 fn State.is_open(self, number: Int) -> Bool { @hazards.get(number)?.outcome is some(:open) }
+
+// Says why no hazard can be closed as a duplicate of this one, or gives none if one can.
+fn State.original_refusal(self, number: Int) -> Str? {
+  hazard = @hazards.get(number) else return "There's no hazard with that number."
+  match hazard.outcome {
+    :withdrawn(_) => "That hazard has been withdrawn. Choose another."
+    :duplicate(_) => "That hazard has been closed as a duplicate itself. Choose another."
+    :adopted(_) if @find_job(number)?.stage() is some(:failed) =>
+      "That hazard's remedy has failed. Choose its follow-up, or another."
+    :open | :adopted(_) => none
+  }
+}
 
 fn State.leader_ids(self) -> List<Text> {
   claim every id: Text { result.has(id) == (@leaders.row(id) is not none) }

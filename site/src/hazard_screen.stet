@@ -5,6 +5,7 @@ import ../../src/history
 import ../../src/jobs
 import ../../src/report { Report }
 import ./decision { DecisionRecord }
+import ./duplicates { DuplicateNotice }
 import ./hazard_forms { HazardButtons }
 import ./history_panel { HistoryPanel }
 import ./job_panel { JobPanel }
@@ -28,6 +29,7 @@ view HazardScreen(number: Int) at "/hazards/{number}" in Shell {
       :withdrawn(explanation, officer) => <p class="alert typed">
         "{officer} withdrew this hazard: {explanation}"
       </p>
+      :duplicate(repeat) => <DuplicateNotice repeat={repeat}/>
     }
     <div class="body">
       if @report.stage is not :withdrawn(_, _) { <div><Ladder report={@report}/></div> }

@@ -2,6 +2,7 @@
 import locale
 import ../../src/history { Deed, Entry, Mention }
 import ./assignment { describe_duty }
+import ./duplicates { OriginalLink }
 import ./job_panel { describe_act }
 import ./tally { reason_for }
 
@@ -31,6 +32,9 @@ view EntryRow(entry: Entry) {
     if entry.deed is :adopted(_, some(duty)) {
       <p class="typed reason">"A job for {describe_duty(duty)}"</p>
     }
+    if entry.deed is :closed_as_duplicate(original, explanation) {
+      <p class="typed reason"><OriginalLink number={original}/> ": {explanation}"</p>
+    }
     if entry.deed is :acted(_, words) { <p class="typed reason">{words}</p> }
     if entry.deed is :reworded(earlier) {
       <p class="typed reason">
@@ -53,6 +57,7 @@ fn describe(deed: Deed) -> Text {
     :changed_leader(name, false) => "took {name} off the crew leaders"
     :adopted(remedy, _) => "adopted {named(remedy)}"
     :withdrew => "withdrew the hazard"
+    :closed_as_duplicate(_, _) => "closed the hazard"
     :acted(act, _) => describe_act(act)
   }
 }

@@ -54,7 +54,7 @@ view Cell(hazard: ClosedHazard, field: Text) {
     </span>
     "step" => if hazard.step is some(step) {
       <span class="step-name step-{step.name}">"{step.rung}. {step.title}"</span>
-    } else {
+    } else if hazard.is_withdrawn {
       <span class="badge">"Withdrawn"</span>
     }
     "stage" => if hazard.stage is some(stage) {

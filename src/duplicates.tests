@@ -1,0 +1,200 @@
+import calls { ExportCall }
+import test_tabs { css }
+import server/scenarios { TestClient, kill, start, wait }
+import ./account { signed_in }
+import ./board
+import ./follow_ups { fail_remedy }
+import ./hazards { hazard }
+import ./helpers { Crew, add_remedy, adopting, cast, crew_with_hazard, is_open }
+import ./jobs { answer_works, glance, report_in_place, set_role }
+import ./main { play }
+import ./people { invited }
+import ./records { Title }
+import ./report
+
+const same_saw = "Same saw, same stairwell"
+
+// Olga has posted hazard 1, Dust, and Pat has posted hazard 2, Block dust. Each has Wes's Masks.
+// Returns the crew, and Pat.
+pub fn site_with_twins() -> (Crew, TestClient) {
+  (crew, (pat, _)) = (crew_with_hazard(), invited("Pat", :officer))
+  _ = post(pat, "Block dust")
+  for number in [1, 2] { _ = add_remedy(crew.wes, number, :protection, "Masks") }
+  (crew, pat)
+}
+
+fn post(officer: TestClient, title: Title) -> Int {
+  officer.send(Server.hazards.post(hazard(title)))
+}
+
+fn seen_hazard(reader: TestClient, number: Int) -> Seen<Subject> {
+  Seen.of(Subject { number, details: reader.send(Server.report.of_hazard(number)).details })
+}
+
+pub fn closing(
+  reader: TestClient,
+  number: Int = 2,
+  original: Int = 1,
+  reason: Explanation = same_saw,
+) -> ExportCall<()> {
+  Server.duplicates.close(seen_hazard(reader, number), original, reason)
+}
+
+fn withdraw(officer: TestClient, number: Int) {
+  officer.send(Server.hazards.withdraw(seen_hazard(officer, number), "Gone"))
+}
+
+fn on_board(reader: TestClient) -> List<Int> {
+  reader.send(Server.board.open_hazards()).hazards.map(it => it.number)
+}
+
+test "a duplicate leaves the board for good, and the record says who, when and why"
+    with scenarios, test_tabs {
+  play(() => {
+    (crew, pat) = site_with_twins()
+    expect glance(crew.bo, "/", ".errand") == "Vote on 1 remedy, Vote on 1 remedy"
+    for leader in [crew.ann, crew.cy] { cast(leader, 2, 1, :workable) }
+    wait(1h)
+    pat.send(closing(pat))
+    if each(false, true) {
+      kill()
+      start([])
+    }
+
+    for reader in [signed_in("admin"), crew.olga, pat, crew.ann, crew.bo, crew.cy, crew.wes] {
+      expect on_board(reader) == [1]
+    }
+
+    expect glance(crew.bo, "/", ".errand") == "Vote on 1 remedy"
+    tab = crew.bo.open_tab("/decisions")
+    expect tab.texts(css(".by-step dd")) == ["0", "0", "0", "0", "0"]
+    expect tab.texts(css("tbody td, tbody th"))
+      == ["Block dust Hazard 2 · Level 2", "Duplicate of hazard 1", "", "", "Mar 1, 2027"]
+
+    tab.click("Block dust")
+    expect tab.texts(css(".duplicate > *"))[..3]
+      == ["Duplicate of hazard 1", same_saw, "Closed by Pat · Mar 1, 2027, 10:00 AM"]
+    expect tab.texts(css(".history li:first-child > *"))
+      == ["Pat closed the hazard", "Duplicate of hazard 1: {same_saw}", "Mar 1, 2027, 10:00 AM"]
+    expect tab.count(css("main button")) == 0 and glance(pat, "/hazards/2", "main button") == ""
+    expect tab.attribute(css(".history a"), "href") == "/hazards/1"
+    tab.click(css(".duplicate a"))
+    expect tab.texts(css("h1")) == ["Dust"]
+
+    closed = "This has been closed as a duplicate of hazard 1."
+    expect add_remedy(crew.wes, 2, :guard, "Screens") fails e and e.message == closed
+    expect cast(crew.bo, 2, 1, :workable) fails e and e.message == closed
+    expect pat.send(adopting(pat, 2, 1)) fails e and e.message == closed
+    expect pat.send(closing(pat)) fails e and e.message == closed
+  })
+}
+
+test "a duplicate's votes stay as they stood, and don't count on the other hazard"
+    with scenarios, test_tabs {
+  play(() => {
+    (crew, pat) = site_with_twins()
+    cast(crew.ann, 2, 1, :workable)
+    pat.send(closing(pat))
+    expect glance(crew.wes, "/hazards/1", ".remedy .tally small") == "0 yes, 0 no · 2 of 3 decides"
+
+    set_role("ann", :worker)
+    set_role("wes", :leader)
+    tab = crew.wes.open_tab("/hazards/2")
+    expect tab.texts(css(".remedy .tally small, .remedy .votes li"))
+      == ["1 yes, 0 no · 2 of 3 decides", "Yes from Ann", "Not voted: Bo and Cy"]
+    expect tab.count(css(".history .caution")) == 0
+  })
+}
+
+test "only an officer closes a duplicate, with a reason, and naming another hazard that stands"
+    with scenarios {
+  play(() => {
+    (crew, pat) = site_with_twins()
+    for other in [signed_in("admin"), crew.ann, crew.wes] {
+      expect other.send(closing(other)) fails e and e.kind is :forbidden
+    }
+
+    expect pat.send(closing(pat, reason: "\u{3164}")) fails e and e.message.contains("can be seen")
+    withdraw(crew.olga, post(crew.olga, "Dusty stairs"))
+    for (original, message) in [
+      (2, "A hazard can't be a duplicate of itself."),
+      (9, "There's no hazard with that number."),
+      (3, "That hazard has been withdrawn. Choose another."),
+    ] {
+      expect pat.send(closing(pat, original: original)) fails e and e.message == message
+    }
+
+    expect pat.send(closing(pat, number: 3)) fails e
+      and e.message == "This hazard has been withdrawn."
+    expect on_board(crew.wes) == [1, 2]
+  })
+}
+
+test "an officer has to have read a hazard as it's now worded" with scenarios {
+  play(() => {
+    (crew, pat) = site_with_twins()
+    unread = closing(pat, number: post(crew.olga, "Dusty stairs"))
+    _ = crew.olga.send(
+      Server.hazards.reword(3, calls.Edit.of(hazard("Dusty stairs"), hazard("Loose rail")))
+    )
+    expect pat.send(unread) fails e and e.code == "changed_elsewhere"
+    expect is_open(pat, 3)
+  })
+}
+
+test "the other hazard may have an adopted remedy, which is left as it was"
+    with scenarios, test_tabs {
+  play(() => {
+    (crew, pat) = site_with_twins()
+    crew.approve(1)
+    crew.adopt(1)
+    acts = each(0..3)
+    if acts >= 1 { report_in_place(crew.wes) }
+    if acts >= 2 { answer_works(pat) }
+    expect crew.olga.send(closing(crew.olga, number: 1, original: 2)) fails e
+      and e.message == "A remedy has been adopted, so this hazard is closed."
+
+    decision = glance(crew.wes, "/hazards/1", ".decision, .history")
+    jobs = crew.wes.send(Server.board.open_hazards()).jobs
+    pat.send(closing(pat))
+    expect decision.contains("Wes, due Mar 5, 2027") and on_board(crew.wes).is_empty()
+    expect glance(crew.wes, "/hazards/1", ".decision, .history") == decision
+    expect crew.wes.send(Server.board.open_hazards()).jobs == jobs
+  })
+}
+
+test "once the other hazard's remedy has failed, only its follow-up can be named" with scenarios {
+  play(() => {
+    (crew, pat) = site_with_twins()
+    crew.approve(1)
+    crew.adopt(1)
+    follow_up = fail_remedy(crew.olga)
+    for number in [2, follow_up] {
+      expect pat.send(closing(pat, number: number)) fails e
+        and e.message == "That hazard's remedy has failed. Choose its follow-up, or another."
+    }
+
+    pat.send(closing(pat, original: follow_up))
+    expect on_board(crew.wes) == [follow_up]
+  })
+}
+
+test "a hazard that has duplicates can be closed in its turn, and then takes no more"
+    with scenarios, test_tabs {
+  play(() => {
+    (crew, pat) = site_with_twins()
+    olga = crew.olga
+    olga.send(closing(olga, number: post(olga, "Dusty stairs"), original: 2))
+    pat.send(closing(pat))
+    expect glance(crew.wes, "/hazards/3", ".duplicate h2") == "Duplicate of hazard 2"
+
+    expect post(olga, "Saw dust") == 4
+    for (number, original) in [(4, 2), (1, 2), (1, 3)] {
+      expect olga.send(closing(olga, number: number, original: original)) fails e
+        and e.message == "That hazard has been closed as a duplicate itself. Choose another."
+    }
+
+    olga.send(closing(olga, number: 4))
+    expect on_board(crew.wes) == [1]
+  })
+}
