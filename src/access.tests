@@ -57,6 +57,8 @@ fn try_every_act(outsider: TestClient) {
   _ = outsider.post_call(Server.jobs.not_finished(seen, "Not done"))
   _ = outsider.post_call(Server.jobs.works(seen, "Checked"))
   _ = outsider.post_call(Server.jobs.declare_failed(seen, "No good"))
+  subject = Seen.of(Subject { number: 1, details: hazard("Silica dust") })
+  _ = outsider.post_call(Server.duplicates.close(subject, 1, "Same dust"))
 }
 
 test "no request panics or breaks a rule" (seed: request_search.Seed) with scenarios {

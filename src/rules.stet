@@ -98,6 +98,12 @@ pub State is saved_state.Stored {
     )
     proved require kept_follow_ups
 
+    kept_originals = tx.keeps_rule(
+      "a duplicate names another hazard that stands, and keeps the leaders of its day",
+      names_true_originals(before, after),
+    )
+    proved require kept_originals
+
     kept_final =
       tx.keeps_rule("a closed hazard never changes", leaves_closed_hazards(before, after))
     proved require kept_final
@@ -329,6 +335,20 @@ fn copies_truly(before: State, after: State) -> Bool {
       and proposal.step == original.step
       and proposal.text == original.text
       and proposal.first_author_id == (original.first_author_id else original.author_id)
+  })
+}
+
+// A link only ever goes to a hazard that has none of its own yet, so the links can't make a circle.
+// state.stet has its own test of this, so that one slip can't change both.
+fn names_true_originals(before: State, after: State) -> Bool {
+  after.hazards.all_changes(before.hazards, (_, _, hazard) => {
+    if hazard?.outcome is not some(:duplicate(duplication)) { return true }
+    original = duplication.original
+    duplication.leaders == after.leader_ids() and match after.hazards.get(original)?.outcome {
+      some(:open) => true
+      some(:adopted(_)) => after.job_records.get(original)?.last()?.act is not some(:failed(_))
+      else => false
+    }
   })
 }
 

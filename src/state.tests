@@ -553,6 +553,78 @@ test "a follow-up copies even an old title and remedy that nobody can see" {
   expect site.proposal(2, 3).text == "\u{3164}"
 }
 
+// ## Duplicates
+
+fn repeat_of(original: Int) -> Duplication {
+  Duplication {
+    original,
+    explanation: "Same saw",
+    leaders: ["a", "b", "c"],
+    officer_id: "olga",
+    made_at: Moment.epoch(),
+  }
+}
+
+fn force_duplicate(edit site: State, number: Int, duplication: Duplication) {
+  site.hazards.put(number, closed(:duplicate(duplication)))
+}
+
+const originals_rule =
+  "a duplicate names another hazard that stands, and keeps the leaders of its day"
+
+test "a duplicate names another hazard that stands" {
+  withdrawal = Withdrawal { explanation: "Gone", officer_id: "olga", made_at: Moment.epoch() }
+  var site = site_with_job([])
+  for number in [2, 3] { site.hazards.put(number, dust()) }
+  site.hazards.put(4, closed(:withdrawn(withdrawal)))
+  force_duplicate(edit site, 5, repeat_of(3))
+  has_failed = each(false, true)
+  if has_failed { add_entry(edit site, entry(:failed(2), "olga")) }
+  for original in 1..=6 {
+    stands = original == 2 or (original == 1 and not has_failed)
+    expect broken_by(site, "olga", :officer, it => force_duplicate(edit it, 3, repeat_of(original)))
+      == if stands { "" } else { originals_rule }
+  }
+
+  each_of_the_other = broken_by(site, "olga", :officer, it => {
+    force_duplicate(edit it, 2, repeat_of(3))
+    force_duplicate(edit it, 3, repeat_of(2))
+  })
+
+  expect each_of_the_other == originals_rule
+}
+
+test "only an officer closes a duplicate, and its record is true and never changes" {
+  var site = sample_site()
+  site.hazards.put(2, dust())
+  true_one = repeat_of(1)
+  (role, saved, broken) = each<(Role, Duplication, Str)>(
+    (:officer, true_one, ""),
+    (:manager, true_one, "only an officer can post or change a hazard"),
+    (:officer, Duplication { ..true_one, leaders: ["a", "b"] }, originals_rule),
+    (
+      :officer,
+      Duplication { ..true_one, officer_id: "pat" },
+      "the officer who is named is the one who acted",
+    ),
+    (
+      :officer,
+      Duplication { ..true_one, made_at: Moment.epoch() + 1h },
+      "everything is dated as it's saved",
+    ),
+    (
+      :officer,
+      Duplication { ..true_one, explanation: "\u{3164}" },
+      "every name, title and reason can be seen",
+    ),
+  )
+
+  expect broken_by(site, "olga", role, it => force_duplicate(edit it, 2, saved)) == broken
+  force_duplicate(edit site, 2, true_one)
+  expect broken_by(site, "olga", :officer, it => it.hazards.put(2, dust()))
+    == "a closed hazard never changes"
+}
+
 // ## Rows that were saved by another release
 
 test "saved rows aren't valid if a proposal is missing or a decision lacks its votes" {
