@@ -108,6 +108,7 @@ pub fn State.close_as_duplicate(
   }
 
   if @original_refusal(original) is some(reason) { fail calls.invalid(reason, field: "original") }
+  @check_nothing_stronger_is_lost(number, original)
   check_legible(explanation, "explanation")
   duplication = Duplication {
     original,
@@ -118,6 +119,32 @@ pub fn State.close_as_duplicate(
   }
 
   @close(number, hazard, :duplicate(duplication))
+}
+
+// An officer could otherwise be rid of a stronger proposal by closing its hazard, and have a weaker
+// remedy adopted for the other.
+fn State.check_nothing_stronger_is_lost(self, number: Int, original: Int) {
+  adopted_step: Step? = if @hazard(original).outcome is :adopted(decision) {
+    (@proposals.get((original, decision.remedy)) else panic("proposals are never removed")).step
+  } else {
+    none
+  }
+
+  (leaders, ideas) = (@leader_ids(), @ideas_on(original))
+  lost = @proposals_for(number).first_where(it => {
+    voting.blocks(it, adopted_step else :protection, leaders)
+      and not ideas.has((it.step, wording_key(it.text)))
+  }) else return
+
+  if adopted_step is none {
+    fail calls.invalid(
+      "“{lost.text}” is still standing, and hazard {original} could be decided without it. Propose it there first, under {lost.step.title}."
+    )
+  }
+
+  fail calls.invalid(
+    "“{lost.text}” is still standing, and is stronger than hazard {original}'s remedy. A majority of the crew leaders has to reject it first."
+  )
 }
 
 fn State.close(edit self, number: Int, hazard: Hazard, outcome: Outcome) {

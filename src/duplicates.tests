@@ -198,3 +198,70 @@ test "a hazard that has duplicates can be closed in its turn, and then takes no 
     expect on_board(crew.wes) == [1]
   })
 }
+
+// ## Stronger remedies
+
+fn reject_on_twin(crew: Crew, remedy: Int) {
+  for leader in [crew.ann, crew.bo] { cast(leader, 2, remedy, :unworkable("No water")) }
+}
+
+test "a stronger remedy has to be on the other hazard too, where it then blocks a weaker one"
+    with scenarios {
+  play(() => {
+    (crew, pat) = site_with_twins()
+    crew.approve(1)
+    ready = closing(pat)
+    _ = add_remedy(crew.wes, 2, :guard, "Wet saw")
+    lost = "“Wet saw” is still standing, and hazard 1 could be decided without it. Propose it there first, under Guard it."
+    expect pat.send(ready) fails e and e.message == lost
+
+    _ = add_remedy(pat, 1, :protection, "Wet saw")
+    expect pat.send(ready) fails e and e.message == lost
+    expect on_board(crew.wes) == [1, 2]
+
+    _ = add_remedy(pat, 1, :guard, "wet  SAW")
+    pat.send(ready)
+    expect crew.adopt(1) fails e and e.message.contains("A stronger remedy is still standing")
+  })
+}
+
+test "a remedy that's rejected, or on the weakest step, doesn't stop a closing" with scenarios {
+  play(() => {
+    (crew, pat) = site_with_twins()
+    _ = add_remedy(crew.wes, 2, :protection, "Hoods")
+    reject_on_twin(crew, add_remedy(crew.wes, 2, :guard, "Wet saw"))
+    pat.send(closing(pat))
+    expect crew.wes.send(Server.report.of_hazard(1)).remedies.map(it => it.text) == ["Masks"]
+  })
+}
+
+test "adopting the weaker remedy first is no way round a stronger one" with scenarios {
+  play(() => {
+    (crew, pat) = site_with_twins()
+    crew.reject(add_remedy(crew.wes, 1, :remove, "Precut"))
+    crew.approve(add_remedy(crew.wes, 1, :procedure, "Cut at night"))
+    crew.adopt(3)
+    _ = add_remedy(crew.wes, 2, :remove, "Precut")
+    _ = add_remedy(crew.wes, 2, :procedure, "Cut outside")
+    wet_saw = add_remedy(crew.wes, 2, :guard, "Wet saw")
+    expect pat.send(closing(pat)) fails e
+      and e.message
+        == "“Wet saw” is still standing, and is stronger than hazard 1's remedy. A majority of the crew leaders has to reject it first."
+
+    reject_on_twin(crew, wet_saw)
+    pat.send(closing(pat))
+  })
+}
+
+test "the other hazard can be withdrawn just while it has no proposal of its own"
+    with scenarios, test_tabs {
+  play(() => {
+    (crew, pat) = site_with_twins()
+    pat.send(closing(pat, number: post(pat, "Dusty stairs")))
+    expect withdraw(pat, 1) fails e and e.message.contains("A remedy has been proposed")
+
+    pat.send(closing(pat, original: post(pat, "Saw dust")))
+    withdraw(pat, 4)
+    expect glance(crew.wes, "/hazards/2", ".duplicate h2") == "Duplicate of hazard 4"
+  })
+}

@@ -104,6 +104,12 @@ pub State is saved_state.Stored {
     )
     proved require kept_originals
 
+    kept_stronger = tx.keeps_rule(
+      "closing a duplicate gets rid of no stronger proposal",
+      loses_nothing_stronger(before, after),
+    )
+    proved require kept_stronger
+
     kept_final =
       tx.keeps_rule("a closed hazard never changes", leaves_closed_hazards(before, after))
     proved require kept_final
@@ -349,6 +355,26 @@ fn names_true_originals(before: State, after: State) -> Bool {
       some(:adopted(_)) => after.job_records.get(original)?.last()?.act is not some(:failed(_))
       else => false
     }
+  })
+}
+
+// While the other hazard is open, a remedy on any step may yet be adopted for it.
+fn loses_nothing_stronger(before: State, after: State) -> Bool {
+  after.hazards.all_changes(before.hazards, (number, _, hazard) => {
+    if hazard?.outcome is not some(:duplicate(duplication)) { return true }
+    original = duplication.original
+    weakest: Step = if after.hazards.get(original)?.outcome is some(:adopted(decision)) {
+      after.proposals.get((original, decision.remedy))?.step else return false
+    } else {
+      :protection
+    }
+
+    ideas = after.ideas_on(original)
+    after.proposals_for(number).all(it => {
+      not it.step.is_stronger_than(weakest)
+        or voting.status_of(it, duplication.leaders) is :rejected
+        or ideas.has((it.step, wording_key(it.text)))
+    })
   })
 }
 

@@ -70,6 +70,11 @@ fn State.proposals_for(self, hazard_number: Int) -> List<Proposal> {
   @proposals.all().under(hazard_number).values()
 }
 
+// The step and the words of each of a hazard's proposals.
+fn State.ideas_on(self, hazard_number: Int) -> Set<(Step, Text)> {
+  Set.of(@proposals_for(hazard_number).map(it => (it.step, wording_key(it.text))))
+}
+
 fn State.proposal(self, hazard_number: Int, number: Int) -> Proposal {
   @proposals.get((hazard_number, number)) else fail calls.not_found("There's no such remedy.")
 }

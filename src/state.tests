@@ -625,6 +625,54 @@ test "only an officer closes a duplicate, and its record is true and never chang
     == "a closed hazard never changes"
 }
 
+test "closing a duplicate gets rid of no stronger proposal" {
+  rule = "closing a duplicate gets rid of no stronger proposal"
+
+  // Hazard 1 has the same words under Remove it and Guard it, and may have adopted the second.
+  (step, votes, text, if_open, if_adopted) = each<(Step, Str, RemedyText, Str, Str)>(
+    (:remove, "", "AN  IDEA", "", ""),
+    (:remove, "", "Another idea", rule, rule),
+    (:substitute, "", "An idea", rule, rule),
+    (:substitute, "a- wes-", "An idea", rule, rule),
+    (:substitute, "a- b-", "An idea", "", ""),
+    (:guard, "a+ b+", "Another idea", rule, ""),
+    (:procedure, "", "An idea", rule, ""),
+    (:protection, "a+ b+", "Another idea", "", ""),
+  )
+
+  var site = site_with_votes("a+ b+", "a- c-")
+  site.hazards.put(2, dust())
+  site.proposals.put((2, 1), Proposal { ..voted(step, votes), text })
+  close = repeat_of(1)
+  expect broken_by(site, "olga", :officer, it => force_duplicate(edit it, 2, close)) == if_open
+  force_adoption(edit site, 1)
+  expect broken_by(site, "olga", :officer, it => force_duplicate(edit it, 2, close)) == if_adopted
+}
+
+test "the work of closing a duplicate grows only with the two hazards' proposals" {
+  var site = sample_site()
+  site.hazards.put(2, dust())
+  for number in 1..=10_000 {
+    text = RemedyText.of("Idea {number}") else panic("that fits")
+    for hazard in [1, 2] {
+      site.proposals.put((hazard, number), Proposal { ..voted(:guard, "a-", number: number), text })
+    }
+  }
+
+  is_kept = tasks.isolated(limits: tasks.Limits { cpu: :total(500ms) }, () => {
+    var after = copy site
+    after.close_as_duplicate(
+      saved_state.fake_tx("olga", Moment.epoch(), Role.officer.rank),
+      2,
+      1,
+      "Same saw",
+    )
+    loses_nothing_stronger(site, after)
+  })
+
+  expect is_kept
+}
+
 // ## Rows that were saved by another release
 
 test "saved rows aren't valid if a proposal is missing or a decision lacks its votes" {
