@@ -105,6 +105,10 @@ pub fn State.case(self, _viewer: Viewer, number: Int) -> Case {
 
 pub fn State.find_hazard(self, _viewer: Viewer, number: Int) -> Hazard? { @hazards.get(number) }
 
+pub fn State.can_be_original(self, _viewer: Viewer, number: Int) -> Bool {
+  @original_refusal(number) is none
+}
+
 pub fn State.job(self, _viewer: Viewer, hazard_number: Int) -> Job? { @find_job(hazard_number) }
 
 pub fn State.needs_someone(self, _viewer: Viewer, job: Job) -> Bool {

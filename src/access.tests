@@ -71,7 +71,7 @@ const for_anyone = "/_calls/account/* /_calls/reset/* /_calls/session /_calls/si
 
 const for_readers = """
   {for_anyone} /_calls/board/* /_calls/history/* /_calls/leaders/* /_calls/register/*
-  /_calls/report/* /_calls/jobs/of_hazard
+  /_calls/report/* /_calls/jobs/of_hazard /_calls/duplicates/originals
   """
 const for_crew = "{for_readers} /_calls/remedies/propose /_calls/jobs/report"
 

@@ -1,5 +1,5 @@
 import calls { ExportCall }
-import test_tabs { css }
+import test_tabs { BrowserTab, css }
 import server/scenarios { TestClient, kill, start, wait }
 import ./account { signed_in }
 import ./board
@@ -9,7 +9,7 @@ import ./helpers { Crew, add_remedy, adopting, cast, crew_with_hazard, is_open }
 import ./jobs { answer_works, glance, report_in_place, set_role }
 import ./main { play }
 import ./people { invited }
-import ./records { Title }
+import ./records { Details, Title }
 import ./report
 
 const same_saw = "Same saw, same stairwell"
@@ -196,6 +196,110 @@ test "a hazard that has duplicates can be closed in its turn, and then takes no 
 
     olga.send(closing(olga, number: 4))
     expect on_board(crew.wes) == [1]
+  })
+}
+
+// ## The form
+
+const which = "Which hazard does it repeat?"
+const why = "Why is it a duplicate?"
+
+// Opens hazard 2's form, and picks the one hazard that these words find.
+fn start_closing(officer: TestClient, search: Str, reason: Str = same_saw) -> BrowserTab {
+  tab = officer.open_tab("/hazards/2")
+  tab.click("Close as duplicate")
+  tab.type(which, search)
+  tab.click(css("[role=option]"))
+  tab.type(why, reason)
+  tab
+}
+
+test "an officer closes a duplicate by its form, after each mistake is explained"
+    with scenarios, test_tabs {
+  play(() => {
+    (crew, pat) = site_with_twins()
+    for other in [signed_in("admin"), crew.ann, crew.wes] {
+      expect glance(other, "/hazards/2", ".byline button") == ""
+    }
+
+    tab = start_closing(pat, "dust")
+    for reason in [Text("-"), "x".repeat(501)] {
+      tab.type(why, reason)
+      tab.click("Close hazard")
+      expect tab.texts(css(".field-error")) == ["Say why, in up to 500 characters."]
+      expect tab.value(why) == reason and tab.value(which) == "Hazard 1 · Dust · Level 2"
+      expect is_open(pat, 2)
+    }
+
+    tab.type(why, "é".repeat(500))
+    tab.click("Close hazard")
+    expect tab.count(css("dialog")) == 0 and on_board(pat) == [1]
+    expect tab.texts(css(".duplicate h2, .duplicate p"))
+      == ["Duplicate of hazard 1", "é".repeat(500)]
+  })
+}
+
+test "the form offers just the hazards that can be named, by number, title and place"
+    with scenarios, test_tabs {
+  play(() => {
+    (crew, pat) = site_with_twins()
+    crew.approve(1)
+    crew.adopt(1)
+    follow_up = fail_remedy(pat)
+    for leader in [crew.ann, crew.bo] { cast(leader, follow_up, 1, :workable) }
+    pat.send(adopting(pat, follow_up, 1))
+    withdraw(pat, post(pat, "Noise"))
+    pat.send(closing(pat, number: post(pat, "Saw dust"), original: 2))
+    _ = pat.send(Server.hazards.post(Details { ..hazard("Edge"), place: "Roof" }))
+
+    tab = pat.open_tab("/hazards/2")
+    tab.click("Close as duplicate")
+    tab.press("down")
+    (edge, dust) = ("Hazard 6 · Edge · Roof", "Hazard 3 · Dust · Level 2")
+    expect tab.texts(css("[role=option]")) == [edge, dust]
+    for (search, found) in [("3", dust), ("DUST", dust), ("roof", edge)] {
+      tab.type(which, search)
+      expect tab.texts(css("[role=option]")) == [found]
+    }
+  })
+}
+
+test "if the chosen hazard is withdrawn meanwhile, the form says so and keeps the reason"
+    with scenarios, test_tabs {
+  play(() => {
+    (crew, pat) = site_with_twins()
+    _ = post(crew.olga, "Dusty stairs")
+    tab = start_closing(pat, "stairs")
+    withdraw(crew.olga, 3)
+    wait(each(0s, 15s))
+    tab.click("Close hazard")
+    expect tab.texts(css(".field-error")) == ["That hazard has been withdrawn. Choose another."]
+    expect tab.value(why) == same_saw and is_open(pat, 2)
+
+    tab.type(which, "hazard 1")
+    tab.click(css("[role=option]"))
+    tab.click("Close hazard")
+    expect on_board(pat) == [1]
+  })
+}
+
+test "the form keeps what was typed if this hazard is closed, or gains a stronger remedy"
+    with scenarios, test_tabs {
+  play(() => {
+    (crew, pat) = site_with_twins()
+    tab = start_closing(pat, "dust")
+    message = if each(true, false) {
+      crew.olga.send(closing(crew.olga, reason: "Posted twice"))
+      "This has been closed as a duplicate of hazard 1."
+    } else {
+      _ = add_remedy(crew.wes, 2, :guard, "Wet saw")
+      "“Wet saw” is still standing"
+    }
+
+    wait(each(0s, 15s))
+    tab.click("Close hazard")
+    expect tab.has_text(css("dialog .form-error"), message)
+    expect tab.value(why) == same_saw and tab.value(which) == "Hazard 1 · Dust · Level 2"
   })
 }
 

@@ -20,6 +20,7 @@ test "a stray tap can't close a dialog, and lose what was typed in it" with scen
       (crew.olga, "/hazards/1", "Adopt: Masks"),
       (crew.olga, "/hazards/2", "Reword"),
       (crew.olga, "/hazards/2", "Withdraw"),
+      (crew.olga, "/hazards/2", "Close as duplicate"),
       (signed_in("admin"), "/people", "Invite someone"),
     )
 

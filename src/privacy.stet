@@ -26,6 +26,7 @@ pub type Request =
   | register
   | candidates
   | job(number: Int)
+  | originals(number: Int)
   | post(Details)
   | reword(number: Int, change: Edit<Details>)
   | withdraw(Seen<Subject>, Explanation)
@@ -83,6 +84,7 @@ fn send(user: User, edit db: State, edit tx: Tx, request: Request) {
     :register => _ = register.closed_hazards(user, db)
     :candidates => _ = jobs.candidates(user)
     :job(number) => _ = jobs.of_hazard(user, db, number)
+    :originals(number) => _ = duplicates.originals(user, db, number)
     :post(details) => _ = hazards.post(edit db, edit tx, details)
     :reword(number, change) => _ = hazards.reword(user, edit db, edit tx, number, change)
     :withdraw(seen, why) => hazards.withdraw(user, edit db, edit tx, seen, why)

@@ -68,6 +68,7 @@ pub data Report {
   may_vote: Bool,
   may_adopt: Bool,
   may_change: Bool,
+  may_close: Bool,  // as a duplicate
 }
 
 export query of_hazard(user: User, db: State, number: Int) -> Report {
@@ -193,6 +194,7 @@ export query of_hazard(user: User, db: State, number: Int) -> Report {
     may_vote: is_open and db.may_vote(viewer),
     may_adopt: is_open and viewer.may(:adopt),
     may_change: is_open and viewer.may(:post) and case.proposals.is_empty(),
+    may_close: is_open and viewer.may(:post),
   }
 }
 

@@ -1,4 +1,4 @@
-// The forms on which an officer posts, rewords or withdraws a hazard.
+// The forms on which an officer posts, rewords or withdraws a hazard, and their buttons.
 import calls
 import editing { Draft }
 import icons { Icon }
@@ -9,6 +9,7 @@ import ../../src/hazards
 import ../../src/records { Details }
 import ../../src/remedies { Subject }
 import ../../src/report { Report }
+import ./duplicates { DuplicateDialog }
 import ./layout { Field, Shell }
 
 view NewHazardScreen() at "/hazards/new" in Shell {
@@ -44,6 +45,7 @@ pub view HazardButtons(report: Report) {
   live subject = calls.deciding_on(Subject { number: report.number, details: report.details })
   var is_rewording = false
   var is_withdrawing = false
+  var is_closing = false
 
   if report.may_change {
     <button class="small" on.click={@is_rewording = true}>
@@ -53,11 +55,19 @@ pub view HazardButtons(report: Report) {
       <Icon name={icons.archive}/>"Withdraw"
     </button>
   }
+  if report.may_close {
+    <button class="small" on.click={@is_closing = true}>
+      <Icon name={icons.copy_x}/>"Close as duplicate"
+    </button>
+  }
   if @is_rewording {
     <RewordDialog report={report} on.close={@is_rewording = false}/>
   }
   if @is_withdrawing {
     <WithdrawDialog subject={@subject.seen} on.close={@is_withdrawing = false}/>
+  }
+  if @is_closing {
+    <DuplicateDialog subject={@subject.seen} on.close={@is_closing = false}/>
   }
 }
 
