@@ -109,6 +109,11 @@ pub fn State.can_be_original(self, _viewer: Viewer, number: Int) -> Bool {
   @original_refusal(number) is none
 }
 
+// The lowest number comes first.
+pub fn State.duplicates_of(self, _viewer: Viewer, number: Int) -> List<(Int, Hazard)> {
+  @hazards.all_with_key(it => it.original, number).to_list()
+}
+
 pub fn State.job(self, _viewer: Viewer, hazard_number: Int) -> Job? { @find_job(hazard_number) }
 
 pub fn State.needs_someone(self, _viewer: Viewer, job: Job) -> Bool {

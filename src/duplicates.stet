@@ -8,7 +8,7 @@ import ./state { State, viewer_for }
 // A hazard, as another one names it.
 pub data Posting { key number: Int, title: Text, place: Text }
 
-fn posting_of(number: Int, hazard: Hazard) -> Posting {
+pub fn posting_of(number: Int, hazard: Hazard) -> Posting {
   Posting { number, title: hazard.details.title, place: hazard.details.place }
 }
 

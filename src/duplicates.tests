@@ -80,6 +80,9 @@ test "a duplicate leaves the board for good, and the record says who, when and w
     expect tab.attribute(css(".history a"), "href") == "/hazards/1"
     tab.click(css(".duplicate a"))
     expect tab.texts(css("h1")) == ["Dust"]
+    expect tab.texts(css(".repeated"))
+      == ["Also posted as hazard 2, “Block dust”, which was closed as a duplicate."]
+    expect tab.attribute(css(".repeated a"), "href") == "/hazards/2"
 
     closed = "This has been closed as a duplicate of hazard 1."
     expect add_remedy(crew.wes, 2, :guard, "Screens") fails e and e.message == closed
@@ -196,6 +199,8 @@ test "a hazard that has duplicates can be closed in its turn, and then takes no 
 
     olga.send(closing(olga, number: 4))
     expect on_board(crew.wes) == [1]
+    expect [1, 2, 3].map(it => glance(crew.wes, "/hazards/{it}", ".repeated a"))
+      == ["hazard 2, hazard 4", "hazard 3", ""]
   })
 }
 
@@ -367,5 +372,6 @@ test "the other hazard can be withdrawn just while it has no proposal of its own
     pat.send(closing(pat, original: post(pat, "Saw dust")))
     withdraw(pat, 4)
     expect glance(crew.wes, "/hazards/2", ".duplicate h2") == "Duplicate of hazard 4"
+    expect glance(crew.wes, "/hazards/4", ".repeated a") == "hazard 2"
   })
 }

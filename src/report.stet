@@ -2,6 +2,7 @@
 import server/backend { User }
 import ../share/ladder { Step }
 import ../share/roles
+import ./duplicates { Posting, posting_of }
 import ./follow_ups { Origin, origin_of }
 import ./leaders { Appointment, appointment_of, shows_change }
 import ./records { Details, Hazard, Proposal, StepReason, Verdict }
@@ -60,6 +61,7 @@ pub data Report {
   posted_at: Moment,
   last_rewording: (Text, Moment)?,  // by whom, and when
   origin: Origin?,                  // if it's a follow-up
+  duplicates: List<Posting>,
   remedies: List<Remedy>,
   front_runner: Remedy?,
   steps_to_explain: List<Step>,       // by an officer who adopts a weaker remedy
@@ -186,6 +188,7 @@ export query of_hazard(user: User, db: State, number: Int) -> Report {
     posted_at: case.hazard.posted_at,
     last_rewording: last_rewording(db, viewer, number),
     origin: origin_of(db, viewer, case.hazard),
+    duplicates: db.duplicates_of(viewer, number).map(it => posting_of(it.0, it.1)),
     remedies: remedies_of(db, viewer, case),
     front_runner: front_runner(db, viewer, case),
     steps_to_explain: voting.steps_to_explain(case.proposals, case.leaders),

@@ -21,7 +21,9 @@ import ./voting
 
 pub type State {
   names: store.Table<Text, UserName> = store.Table(),              // by account id
-  hazards: store.Table<Int, Hazard> = store.Table(),               // by number, from 1
+
+  // By number, from 1.
+  hazards: store.Table<Int, Hazard, store.InMemory, HazardIndexes> = store.Table(),
   proposals: store.Table<(Int, Int), Proposal> = store.Table(),    // by hazard, and its own number
   rewordings: store.Table<(Int, Int), Rewording> = store.Table(),  // likewise
 
@@ -39,6 +41,14 @@ pub type State {
 }
 
 pub State is store.Tables
+
+data HazardIndexes { original: store.Index<Int> }
+
+HazardIndexes is store.Indexes<Int, Hazard> {
+  fn add_keys(edit self, _number: Int, hazard: Hazard) {
+    if hazard.outcome is :duplicate(duplication) { @original.add(duplication.original) }
+  }
+}
 
 pub const database = saved_state.Database<State>.new()
 

@@ -9,6 +9,7 @@ import calls { Seen }
 import test_tabs { css }
 import server/scenarios { move_clock, wait }
 import ./account { signed_in }
+import ./duplicates { closing }
 import ./helpers { adopting, type_assignment }
 import ./jobs { Reading, act_by_form, job_summary }
 import ./main { play_with_files }
@@ -160,6 +161,19 @@ test "the hazards of the last release without duplicates still open" with scenar
     tab.click("hazard 2")
     expect tab.texts(css(".remedy h3")) == ["Precut blocks", "Wet saw", "Masks"]
     tab.visit("/hazards/3")
+    expect tab.is_visible("Yes from Ann")
+  })
+}
+
+test "a hazard that was left open can be closed as a duplicate of a follow-up, but not of a failure"
+    with scenarios, test_tabs {
+  play_on_tracked_site(() => {
+    pat = signed_in("pat")
+    expect pat.send(closing(pat, number: 3)) fails e and e.message.contains("remedy has failed")
+    pat.send(closing(pat, number: 3, original: 2))
+    tab = pat.open_tab("/hazards/2")
+    tab.click("hazard 3")
+    expect tab.texts(css(".duplicate h2")) == ["Duplicate of hazard 2"]
     expect tab.is_visible("Yes from Ann")
   })
 }

@@ -58,6 +58,13 @@ view Heading(report: Report) {
         ", whose remedy failed."
       </p>
     }
+    for posting in report.duplicates {
+      <p class="typed repeated">
+        "Also posted as "
+        <a href="/hazards/{posting.number}">"hazard {posting.number}"</a>
+        ", “{posting.title}”, which was closed as a duplicate."
+      </p>
+    }
     <div class="row byline">
       <small class="muted">
         "Posted by {report.officer} · {locale.date_time(report.posted_at)}"
