@@ -2,13 +2,14 @@
 import test_tabs { browser_only, css }
 import server/scenarios
 import ./account { signed_in }
+import ./duplicates { closing, site_with_twins }
 import ./follow_ups { fail_remedy }
 import ./hazards { hazard }
 import ./helpers { add_remedy, cast, crew_ready_to_adopt, job_for }
 import ./jobs { change_job, report_in_place, site_with_job }
 import ./main { play }
 import ./people { invited }
-import ./records { Remark }
+import ./records { Explanation, Remark, Title }
 
 // A test's tab can't tap outside a dialog, so this asks for the kind that ignores such a tap.
 test "a stray tap can't close a dialog, and lose what was typed in it" with scenarios, test_tabs {
@@ -90,5 +91,29 @@ test "a printed decision has its job and the job's record, but no buttons"
     expect tab.is_visible("To check") and tab.is_visible("Wes, due Mar 5, 2027")
     expect tab.is_visible("Wes reported the remedy in place: Saw delivered")
     expect not tab.is_visible("Works")
+  })
+}
+
+test "long words in a duplicate or its form don't push a phone's screen sideways"
+    with scenarios, test_tabs {
+  browser_only()
+  play(() => {
+    (_, pat) = site_with_twins()
+    long = Title.of("t".repeat(120)) else panic("that fits")
+    tab = pat.open_tab("/hazards/2")
+    tab.resize(390, 800)
+    _ = pat.send(Server.hazards.post(hazard(long)))
+    tab.click("Close as duplicate")
+    tab.type("Which hazard does it repeat?", "ttt")
+    option = tab.bounding_box(css("[role=option]"))
+    expect option.x + option.width <= 390.0
+      and not tab.overflows_horizontally(css("[role=listbox]"))
+
+    words = Explanation.of("w".repeat(500)) else panic("that fits")
+    pat.send(closing(pat, number: 3, reason: words))
+    for address in ["/hazards/1", "/hazards/3", "/decisions"] {
+      tab.visit(address)
+      expect (address, tab.overflows_horizontally(css("html"))) == (address, false)
+    }
   })
 }
