@@ -23,7 +23,7 @@ pub fn site_with_twins() -> (Crew, TestClient) {
   (crew, pat)
 }
 
-fn post(officer: TestClient, title: Title) -> Int {
+pub fn post(officer: TestClient, title: Title) -> Int {
   officer.send(Server.hazards.post(hazard(title)))
 }
 
@@ -40,11 +40,11 @@ pub fn closing(
   Server.duplicates.close(seen_hazard(reader, number), original, reason)
 }
 
-fn withdraw(officer: TestClient, number: Int) {
+pub fn withdraw(officer: TestClient, number: Int) {
   officer.send(Server.hazards.withdraw(seen_hazard(officer, number), "Gone"))
 }
 
-fn on_board(reader: TestClient) -> List<Int> {
+pub fn on_board(reader: TestClient) -> List<Int> {
   reader.send(Server.board.open_hazards()).hazards.map(it => it.number)
 }
 

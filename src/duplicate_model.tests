@@ -1,0 +1,182 @@
+// Compares the server with a plain model of several hazards that are closed as duplicates. The
+// model is written from NOTES.md, and shares none of the server's rules.
+import calls { ExportCall }
+import sim
+import tasks
+import server/scenarios { TestClient, kill, start }
+import ../share/ladder { Step }
+import ./duplicates { closing, on_board, post, site_with_twins, withdraw }
+import ./follow_ups { fail_remedy }
+import ./helpers { Crew, add_remedy, adopting, cast, proposing }
+import ./main { play }
+import ./report
+
+type Number = Int where 1 <= it <= 5
+
+// Every remedy is called Masks, so a step tells them apart.
+type Turn =
+  | close(Number, original: Number)
+  | propose(Number, Step)
+  | reject(Number, Step)
+  | adopt(Number)  // Two leaders back the strongest remedy standing, and Olga adopts it.
+  | declare_failed(Number)
+  | withdraw(Number)
+
+type Fate = open | adopted(Step) | failed | withdrawn | duplicate_of(Int)
+
+// `steps` has its remedies in turn.
+data Sheet { steps: List<Step> = [], rejected: List<Step> = [], fate: Fate = :open }
+
+fn Sheet.standing(self) -> List<Step> { @steps.filter(it => not @rejected.has(it)) }
+
+fn may_close(sheets: [Sheet], number: Int, original: Int) -> Bool {
+  (some(sheet), some(other)) = (sheets.get(number - 1), sheets.get(original - 1)) else return false
+  weakest = match other.fate {
+    :open => Step.protection
+    :adopted(step) => step
+    else => return false
+  }
+
+  number != original
+    and sheet.fate is :open
+    and sheet.standing().all(it => Int(it) >= Int(weakest) or other.steps.has(it))
+}
+
+// A broken rule or a panic would get 500.
+fn is_accepted<T: Owned>(client: TestClient, call: ExportCall<T>) -> Bool {
+  status = client.post_call(call).status()
+  expect status == 200 or 400 <= status < 500
+  status == 200
+}
+
+// Any closing is tried, and the other turns are skipped unless they're allowed.
+fn take_turn(crew: Crew, edit sheets: List<Sheet>, turn: Turn) {
+  (:close(number, _)
+    | :propose(number, _)
+    | :reject(number, _)
+    | :adopt(number)
+    | :declare_failed(number)
+    | :withdraw(number)) = turn
+  var sheet = sheets.get(number - 1) else return
+  is_open = sheet.fate is :open
+  match turn {
+    :close(_, original) => {
+      is_closed = is_accepted(crew.olga, closing(crew.olga, number: number, original: original))
+      expect is_closed == may_close(sheets, number, original)
+      if is_closed { sheet.fate = :duplicate_of(original) }
+    }
+    :propose(_, step) if is_open and not sheet.steps.has(step) => {
+      _ = add_remedy(crew.wes, number, step, "Masks")
+      sheet.steps.push(step)
+    }
+    :reject(_, step) if is_open and sheet.steps.find(step) is some(at) => {
+      for leader in [crew.ann, crew.bo] { cast(leader, number, at + 1, :unworkable("No room")) }
+      sheet.rejected.push(step)
+    }
+    :adopt(_) if is_open and sheet.standing().min_by(it => Int(it)) is some(step) => {
+      remedy = (sheet.steps.find(step) else panic("it's standing")) + 1
+      for leader in [crew.ann, crew.bo] { cast(leader, number, remedy, :workable) }
+      crew.olga.send(adopting(crew.olga, number, remedy))
+      sheet.fate = :adopted(step)
+    }
+    :declare_failed(_) if sheet.fate is :adopted(_) => {
+      _ = fail_remedy(crew.olga, number: number)
+      sheet.fate = :failed
+      sheets.push(Sheet { steps: sheet.steps })
+    }
+    :withdraw(_) if is_open and sheet.steps.is_empty() => {
+      withdraw(crew.olga, number)
+      sheet.fate = :withdrawn
+    }
+    else => {}
+  }
+
+  sheets[number - 1] = sheet
+}
+
+fn expect_same(sheets: [Sheet], reader: TestClient) {
+  numbers = List.filled_by(sheets.size, i => i + 1)
+  expect on_board(reader) == numbers.filter(it => sheets[it - 1].fate is :open)
+  for i, sheet in sheets {
+    shown = reader.send(Server.report.of_hazard(i + 1))
+    expect shown.remedies.map(it => it.step) == sheet.steps
+    expect shown.duplicates.map(it => it.number)
+      == numbers.filter(it => sheets[it - 1].fate == :duplicate_of(i + 1))
+  }
+}
+
+// This goes by what the crew reads, and not by the model. The links from each hazard come to an
+// end, and if a remedy is adopted there, the leaders have rejected each stronger one somewhere on
+// the way.
+fn expect_no_harm(count: Int, reader: TestClient) {
+  shown = List.filled_by(count, i => reader.send(Server.report.of_hazard(i + 1)))
+  for first in shown {
+    var path = List.filled(1, first.number)
+    while shown[path[path.size - 1] - 1].stage is :duplicate(repeat) {
+      expect not path.has(repeat.original)
+      path.push(repeat.original)
+    }
+
+    :adopted(adoption) = shown[path[path.size - 1] - 1].stage else continue
+    on_the_way = path.flat_map(it => shown[it - 1].remedies)
+    for remedy in first.remedies.filter(it => Int(it.step) < Int(adoption.remedy.step)) {
+      expect on_the_way.any(it => it.step == remedy.step and it.status is :rejected)
+    }
+  }
+}
+
+type Turns = List<Turn> where it.size <= 24
+
+test "closing duplicates agrees with a plain model, before and after a crash" (turns: Turns)
+    with scenarios {
+  play(() => {
+    (crew, pat) = site_with_twins()
+    masks = Sheet { steps: [:protection] }
+    var sheets: List<Sheet> = [masks, masks, Sheet {}, Sheet {}]
+    for _ in 0..2 { _ = post(pat, "Saw dust") }
+    for turn in [Turn.propose(2, :guard), :propose(3, :guard)] {
+      take_turn(crew, edit sheets, turn)
+    }
+
+    for turn in turns { take_turn(crew, edit sheets, turn) }
+    expect_same(sheets, crew.cy)
+
+    kill()
+    start([])
+    expect_same(sheets, crew.cy)
+    for number in 1..=5 { take_turn(crew, edit sheets, :adopt(number)) }
+    expect_no_harm(sheets.size, crew.cy)
+  })
+}
+
+// ## At the same moment
+
+// Returns which were accepted.
+fn race<A: Owned, B: Owned>(
+  first: (TestClient, ExportCall<A>),
+  second: (TestClient, ExportCall<B>),
+) -> List<Bool> {
+  simulate(only: [], () => tasks.map_index(2, i => {
+    if i == 0 { is_accepted(first.0, first.1) } else { is_accepted(second.0, second.1) }
+  }))
+}
+
+test "of two hazards that are closed as duplicates of each other at once, one is left" (_: sim.Seed)
+    with scenarios {
+  play(() => {
+    (crew, pat) = site_with_twins()
+    saved = race((pat, closing(pat)), (crew.olga, closing(crew.olga, number: 1, original: 2)))
+    expect saved[0] != saved[1] and on_board(crew.wes) == [if saved[0] { 1 } else { 2 }]
+    expect_no_harm(2, crew.wes)
+  })
+}
+
+test "of a closing and a stronger proposal that race, exactly one is saved" (_: sim.Seed)
+    with scenarios {
+  play(() => {
+    (crew, pat) = site_with_twins()
+    saved = race((pat, closing(pat)), (crew.wes, proposing(crew.wes, 2, :guard, "Wet saw")))
+    expect saved[0] != saved[1] and on_board(crew.wes).has(2) == saved[1]
+    expect crew.wes.send(Server.report.of_hazard(2)).remedies.size == if saved[1] { 2 } else { 1 }
+  })
+}
