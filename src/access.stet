@@ -111,6 +111,10 @@ pub fn State.can_be_original(self, _viewer: Viewer, number: Int) -> Bool {
 
 // The lowest number comes first.
 pub fn State.duplicates_of(self, _viewer: Viewer, number: Int) -> List<(Int, Hazard)> {
+  claim every other: Int {
+    result.any(it => it.0 == other) == (@original_of(other) == number)
+  }
+
   @hazards.all_with_key(it => it.original, number).to_list()
 }
 

@@ -124,6 +124,8 @@ pub fn State.close_as_duplicate(
 // An officer could otherwise be rid of a stronger proposal by closing its hazard, and have a weaker
 // remedy adopted for the other.
 fn State.check_nothing_stronger_is_lost(self, number: Int, original: Int) {
+  claim succeeds == (@saved_hazard(original) is not none and @is_covered_by(number, original))
+
   adopted_step: Step? = if @hazard(original).outcome is :adopted(decision) {
     (@proposals.get((original, decision.remedy)) else panic("proposals are never removed")).step
   } else {

@@ -1,9 +1,11 @@
 // Closing a hazard that was posted twice.
 import calls { Seen }
 import server/backend { Tx, User }
+import ../share/roles
+import ../share/wording { is_legible }
 import ./records { Explanation, Hazard }
 import ./remedies { Subject }
-import ./state { State, viewer_for }
+import ./state { State, is_on_crew, viewer_for }
 
 // A hazard, as another one names it.
 pub data Posting { key number: Int, title: Text, place: Text }
@@ -14,6 +16,21 @@ pub fn posting_of(number: Int, hazard: Hazard) -> Posting {
 
 // The hazards that this one can be a duplicate of, newest first.
 export query originals(user: User, db: State, number: Int) -> List<Posting> {
+  claim succeeds == (roles.with_rank(user.role) != :waiting)
+  claim if succeeds {
+    every other: Int {
+      result.any(it => it.number == other) == (other != number and db.stands(other))
+    }
+  }
+
+  claim if succeeds {
+    every posting in result {
+      db.saved_hazard(posting.number)?.details is some(details)
+        and posting.title == details.title
+        and posting.place == details.place
+    }
+  }
+
   viewer = viewer_for(user)
   others = db.all_hazards(viewer).filter(it => it.0 != number and db.can_be_original(viewer, it.0))
   others.map(it => posting_of(it.0, it.1)).reversed()
@@ -28,7 +45,56 @@ export mutation close(
   original: Int,
   explanation: Explanation,
 ) {
+  // An officer can close a hazard as it's now worded just when they give a reason, the other one
+  // stands, and no stronger remedy would be lost.
+  spec subject = seen.value
+  claim if is_on_crew(user, tx) {
+    succeeds
+      == (roles.with_rank(user.role) is :officer
+        and (old db).has_open_hazard(subject.number)
+        and (old db).saved_hazard(subject.number)?.details == subject.details
+        and is_legible(explanation)
+        and original != subject.number
+        and (old db).stands(original)
+        and (old db).is_covered_by(subject.number, original))
+  }
+
+  claim if succeeds {
+    db.saved_hazard(subject.number)?.outcome is some(:duplicate(made))
+      and made.original == original
+      and made.explanation == explanation
+      and made.leaders == (old db).saved_leaders()
+  }
+
+  // No vote goes to the other hazard, and its decision and job stay as they were.
+  claim every hazard: Int {
+    (hazard == subject.number or db.saved_hazard(hazard) == (old db).saved_hazard(hazard))
+      and db.saved_job(hazard) == (old db).saved_job(hazard)
+      and every key: Int {
+        db.saved_proposal(hazard, key) == (old db).saved_proposal(hazard, key)
+      }
+  }
+
+  // A safer idea that no leader has said a word against never drops out of the running. Whichever
+  // weaker remedy is proposed or adopted for the other hazard, the idea is there beside it.
+  claim if succeeds {
+    every key: Int { is_still_heard(db, subject.number, key, original) }
+  }
+
   number = seen.value.number
   seen.check_unchanged(remedies.subject_of(db, user, number))
   db.close_as_duplicate(tx, number, original, explanation)
+}
+
+spec fn is_still_heard(db: State, number: Int, key: Int, original: Int) -> Bool {
+  idea = db.saved_proposal(number, key) else return true
+  is_unopposed = every vote in idea.votes { vote.verdict is :workable }
+  every rival: Int {
+    if db.saved_proposal(original, rival) is some(weaker)
+        and idea.step.is_stronger_than(weaker.step)
+        and (db.saved_hazard(original)?.outcome is not some(:adopted(made)) or made.remedy == rival)
+        and is_unopposed {
+      db.has_idea(original, idea.step, idea.text)
+    }
+  }
 }

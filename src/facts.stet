@@ -179,6 +179,53 @@ spec fn State.has_only_copied(self, before: State, from: Int, to: Int, count: In
     }
 }
 
+// The hazard that this one was closed as a duplicate of.
+pub spec fn State.original_of(self, number: Int) -> Int? {
+  if @hazards.row(number)?.outcome is some(:duplicate(it)) { it.original } else { none }
+}
+
+// Whether a hazard is open, or has an adopted remedy that hasn't failed.
+pub spec fn State.stands(self, number: Int) -> Bool {
+  @has_open_hazard(number) or (@saved_job(number) is some(job) and not job.has_failed())
+}
+
+// Whether this hazard has adopted a remedy that's weaker than this step, or may yet.
+spec fn State.may_pass_over(self, number: Int, step: Step) -> Bool {
+  if @hazards.row(number)?.outcome is not some(:adopted(decision)) { return step != :protection }
+  @proposals.row((number, decision.remedy)) is some(chosen) and step.is_stronger_than(chosen.step)
+}
+
+// Whether each of a hazard's proposals that `original` may pass over is there too, or is rejected.
+pub spec fn State.is_covered_by(self, number: Int, original: Int) -> Bool {
+  every key: Int {
+    if @proposals.row((number, key)) is some(idea) and @may_pass_over(original, idea.step) {
+      voting.most_reject(idea, @saved_leaders()) or @has_idea(original, idea.step, idea.text)
+    }
+  }
+}
+
+// Whether the "Duplicate of" link on each of these hazards leads to one of them.
+spec fn State.has_circle(self, numbers: [Int]) -> Bool {
+  numbers.size > 0
+    and every number in numbers { @original_of(number) is some(next) and numbers.has(next) }
+}
+
+// Whether each link that's new leads to a hazard that has none. `rules` shows that of every change.
+spec fn links_only_to_ends(before: State, after: State) -> Bool {
+  every number: Int {
+    if after.original_of(number) is some(next) {
+      before.original_of(number) == next or after.original_of(next) is none
+    }
+  }
+}
+
+// A new server has no circle, and no change makes one.
+pub proof fn links_never_make_a_circle(before: State, after: State, numbers: [Int]) {
+  require links_only_to_ends(before, after)
+  claim not State {}.has_circle(numbers)
+  claim if after.has_circle(numbers) { before.has_circle(numbers) }
+}
+
 spec fn State.is_justified(self, number: Int) -> Bool {
   if @hazards.row(number)?.outcome is not some(:adopted(decision)) { return true }
   @votes_allow(number, decision.remedy, decision.leaders)

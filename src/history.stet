@@ -43,6 +43,7 @@ export query of_hazard(user: User, db: State, number: Int) -> List<Entry> {
   claim if succeeds { has_just_its_changes(result, db, number) }
 
   claim if succeeds { has_every_act(result, db, number) }
+  claim if succeeds { has_its_duplication(result, db, number) }
 
   viewer = viewer_for(user)
   case = db.case(viewer, number)
@@ -156,6 +157,17 @@ spec fn has_every_act(entries: [Entry], db: State, number: Int) -> Bool {
         and jobs.shows_act(deed, saved.act, db)
         and words == saved.words
     }
+  }
+}
+
+spec fn has_its_duplication(entries: [Entry], db: State, number: Int) -> Bool {
+  if db.saved_hazard(number)?.outcome is not some(:duplicate(saved)) { return true }
+  any entry in entries {
+    entry.person == db.saved_name(saved.officer_id)
+      and entry.done_at == saved.made_at
+      and entry.deed is :closed_as_duplicate(original, explanation)
+      and original == saved.original
+      and explanation == saved.explanation
   }
 }
 

@@ -83,6 +83,12 @@ export query of_hazard(user: User, db: State, number: Int) -> Report {
     lists_its_changes(result.leader_changes, hazard, db)
   }
 
+  claim if succeeds {
+    every other: Int {
+      result.duplicates.any(it => it.number == other) == (db.original_of(other) == number)
+    }
+  }
+
   // It has every saved proposal, with every reason that counts, and nothing else.
   claim if succeeds {
     result.remedies.size == db.proposal_count(number) and every key: Int {
@@ -113,6 +119,8 @@ export query of_hazard(user: User, db: State, number: Int) -> Report {
   claim if succeeds {
     result.may_vote == (db.has_open_hazard(number) and db.has_leader(user.id))
       and result.may_adopt
+        == (db.has_open_hazard(number) and roles.with_rank(user.role) is :officer)
+      and result.may_close
         == (db.has_open_hazard(number) and roles.with_rank(user.role) is :officer)
   }
 

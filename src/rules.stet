@@ -103,6 +103,9 @@ pub State is saved_state.Stored {
       names_true_originals(before, after),
     )
     proved require kept_originals
+    if not tx.skips_proof {
+      proved require links_only_to_ends(before, after)
+    }
 
     kept_stronger = tx.keeps_rule(
       "closing a duplicate gets rid of no stronger proposal",

@@ -20,7 +20,7 @@ import ./tracking { Job, Move }
 import ./voting
 
 pub type State {
-  names: store.Table<Text, UserName> = store.Table(),              // by account id
+  names: store.Table<Text, UserName> = store.Table(),  // by account id
 
   // By number, from 1.
   hazards: store.Table<Int, Hazard, store.InMemory, HazardIndexes> = store.Table(),
@@ -82,6 +82,12 @@ fn State.proposals_for(self, hazard_number: Int) -> List<Proposal> {
 
 // The step and the words of each of a hazard's proposals.
 fn State.ideas_on(self, hazard_number: Int) -> Set<(Step, Text)> {
+  claim every step: Step {
+    every text: Text {
+      result.has((step, wording_key(text))) == @has_idea(hazard_number, step, text)
+    }
+  }
+
   Set.of(@proposals_for(hazard_number).map(it => (it.step, wording_key(it.text))))
 }
 

@@ -39,7 +39,9 @@ pub view DuplicateDialog(subject: Seen<Subject>, on.close) {
     >
       <hgroup>
         <h2>"Close this as a duplicate?"</h2>
-        <p>"This is final. It leaves the board, and its remedies and votes don't go to the other hazard."</p>
+        <p>
+          "This is final. It leaves the board, and its remedies and votes don't go to the other hazard."
+        </p>
       </hgroup>
       <div>
         <label>
