@@ -139,8 +139,13 @@ test "closing duplicates agrees with a plain model, before and after a crash" (t
     }
 
     for turn in turns { take_turn(crew, edit sheets, turn) }
-    expect_same(sheets, crew.cy)
 
+    // A generated run has few closings, so it ends by trying them all.
+    for number in reverse 1..=5 {
+      for original in 1..=5 { take_turn(crew, edit sheets, :close(number, original)) }
+    }
+
+    expect_same(sheets, crew.cy)
     kill()
     start([])
     expect_same(sheets, crew.cy)
