@@ -11,7 +11,8 @@ it in place and another person, an officer, finds that it works. If an officer d
 failed, the crew votes again on a follow-up hazard, which starts with all of the same proposals.
 
 The app can't tell a remedy's true step, so it relies on the leaders to vote Wrong step. Nor can it
-tell that a hazard was posted twice. Each posting has its own remedies and its own decision.
+tell that a hazard was posted twice, so an officer closes one as a duplicate of the other. That's
+refused if it would get rid of a stronger remedy that the leaders haven't rejected.
 
 ## Starting it
 
@@ -38,8 +39,12 @@ NOTES.md says who may do what, and lists the rules.
 - Nobody deletes or changes a proposal, or withdraws or rewords a hazard that has one.
 - Only the crew proposes and only leaders vote, each in their own name. No vote is erased.
 - Only a safety officer posts, changes or closes a hazard. The officer who is named as having posted,
-  adopted or withdrawn is the one who did. Each rewording goes on record, with who made it and what
-  the hazard said before.
+  adopted, withdrawn or closed a duplicate is the one who did. Each rewording goes on record, with who
+  made it and what the hazard said before.
+- A duplicate names another hazard that's open as it's saved, or has an adopted remedy that hasn't
+  failed. Following the "Duplicate of" links never leads in a circle.
+- As a duplicate is closed, each of its remedies that's stronger than what has been or could be adopted
+  for the other hazard is on that hazard too, or has been rejected by most of the leaders.
 - A closed hazard, its proposals and its votes never change, and nor does anyone's name.
 - Only a site manager changes the list of leaders. Each change goes on record once, in their name,
   and nothing else does.
@@ -67,6 +72,9 @@ It shows that nobody is wrongly turned away, and that what's accepted is saved a
 - An officer can adopt a remedy just when the first rule above allows it, their screen had every
   proposal on its step or a stronger one, they've given each reason that's needed, in up to 500
   characters, and the person whom they name is on the crew and isn't disabled.
+- An officer can close an open hazard as a duplicate just when the two rules on that above allow it,
+  it hasn't been reworded since they read it, and their reason can be seen. That changes no other
+  hazard, and no proposal, vote or job.
 - An act on a job is accepted just when the rule above allows it, nobody has acted on the job since
   it was read, and its words can be seen. A change also has to move the date, or else name another
   person who is on the crew and isn't disabled.
@@ -76,6 +84,11 @@ It shows these of what the server sends to the page. Nobody on the crew is refus
 - A hazard's report has every proposal and no other, each with the latest vote and reason of every
   leader who counts, or a gap if they haven't voted. Once a remedy is adopted, those are the leaders
   of that day, and each stronger proposal is shown as rejected for good.
+- A duplicate's report is counted by the leaders of the day that it closed. That and its history have
+  the other hazard's number, the officer, the time and the reason. Each report lists just the numbers
+  of its hazard's own duplicates.
+- The hazards to choose from are just the others that are open or have a remedy that hasn't failed,
+  each with its number, title and place.
 - Each remedy in it carries its own number for the Adopt button to send, and marks just the reader's
   ballot as theirs. A decision has the instructions and the reasons that the officer gave.
 - The report on an open hazard lists just the steps that an adoption would need a reason for.
@@ -111,6 +124,10 @@ It shows these of what the server sends to the page. Nobody on the crew is refus
   panic. A Wrong step could only do so in three of the store's own checks, as it proposes. For a
   proposal, it's proved that its number is free. One save can write 64 MiB, so a failure would be
   refused on a hazard with some 30,000 proposals of the greatest length.
+- **Duplicates.** The rule on a duplicate's stronger remedies is proved of each closing. That none is
+  then passed over at the end of a chain of duplicates is only tested. A later follow-up has only the
+  failed hazard's own proposals. That the links make no circle is proved from a server with no
+  duplicates, as every older release's is, and isn't checked of the saved rows at a start.
 - **Older rows.** Some claims rest on proposals being numbered in turn, on each decision having its
   votes, and on each job having been reported and checked by the right people. Every change is proved
   to keep that, and it's checked of the saved rows when a new release starts. The other rules say
@@ -135,10 +152,11 @@ It shows these of what the server sends to the page. Nobody on the crew is refus
 - A Wrong step makes one copy, and none if the words are there already. That's only proved of the
   function that makes the copy.
 - A refused adoption names the step that lacks a reason, and keeps what was typed.
-- A refused act on a job keeps what was typed.
-- The data of the two releases before this one still opens (src/upgrade.tests), and their decisions
-  read "Not tracked". The clock picks the changes of leader for the older one's hazards.
-- The work for a hazard's card and report grows only in step with its proposals, up to 10,000.
+- A refused act on a job, or a refused closing of a duplicate, says why and keeps what was typed.
+- The data of the three releases before this one still opens (src/upgrade.tests), and the decisions of
+  the first two read "Not tracked". The clock picks the changes of leader for the oldest one's hazards.
+- The work for a hazard's card and report, and for closing it as a duplicate, grows only in step with
+  its proposals, up to 10,000.
 - The order of each list. Among equal remedies the first in the list is proved to lead, but it's
   only tested that that's the earliest.
 - The register, the rest of the history, who last reworded a hazard, and the board's small ladder and
@@ -153,9 +171,11 @@ It shows these of what the server sends to the page. Nobody on the crew is refus
   change of leaders, each with 128 seeds in a thorough run. src/model.tests has the plain model that
   judges most of those races, and generated runs of proposals, votes and changes of leader. Acts on a
   job are raced too, and src/job_model.tests compares those and generated runs with a model of a job.
+  src/duplicate_model.tests has a model of closing duplicates, and races a closing against the opposite
+  one and against a stronger proposal.
 
 Run the tests with `stet test`. With `--scripts`, it also opens the built server's page in Chromium.
-Four tests of the layout and of printing only run with `stet test --browser src/layout.tests`.
+Five tests of the layout and of printing only run with `stet test --browser src/layout.tests`.
 
 ## Reading the code
 
@@ -166,11 +186,11 @@ changes.stet for editing, rules.stet, and facts.stet for claims.
 Most other files in src/ export what the screens in site/src/ call, and share/ has what both
 sides use. After changing a saved type, run `stet accept`. Commit what `stet prove` saves in proofs/.
 
-The page uses Stet's look, data table, dialogs, menus, toasts, icons, avatars and relative times. It
-leaves out the tabs, since each list has an address and the five steps have to be seen together. It
-has no uploads, since this toolchain lacks the packages that shrink a photo and strip its location. The
-person responsible is picked from a plain select, and not the combobox, since a crew is short enough
-to scroll through, and that gets a phone's own picker.
+The page uses Stet's look, data table, dialogs, menus, combobox, toasts, icons, avatars and relative
+times. It leaves out the tabs, since each list has an address and the five steps have to be seen
+together. It has no uploads, since this toolchain lacks the packages that shrink a photo and strip
+its location. The person responsible is picked from a plain select, and not the combobox, since a
+crew is short enough to scroll through, and that gets a phone's own picker.
 
 ## Putting it online
 Stet's pages are experimental, and `stet doc KNOWN.pages` lists their known bugs.
