@@ -53,7 +53,10 @@ test "a duplicate leaves the board for good, and the record says who, when and w
   play(() => {
     (crew, pat) = site_with_twins()
     expect glance(crew.bo, "/", ".errand") == "Vote on 1 remedy, Vote on 1 remedy"
-    for leader in [crew.ann, crew.cy] { cast(leader, 2, 1, :workable) }
+    if each(false, true) {
+      for leader in [crew.ann, crew.cy] { cast(leader, 2, 1, :workable) }
+    }
+
     wait(1h)
     pat.send(closing(pat))
     if each(false, true) {
