@@ -30,7 +30,8 @@ Each account has one role.
   the officer. Decisions from before this rule have none from the officer.
 - After a Wrong step vote, the remedy's words are on the step that was named.
 - Nobody can delete or change a proposal. A hazard that has one can't be withdrawn or reworded.
-- Closing a duplicate never gets rid of a stronger proposal that the leaders haven't rejected.
+- Closing a duplicate never gets rid of a proposal that the leaders haven't rejected, if it's stronger
+  than what has been or could be adopted for the other hazard.
 - Only a safety officer closes a hazard as a duplicate, and the record says who, when and why.
 - Following the "Duplicate of" links never leads in a circle.
 - On an open hazard, a new proposal from the crew or a leader's vote is always accepted, unless it
