@@ -122,8 +122,9 @@ fn set_up_hazards(name: Str, officer: TestClient, leader: TestClient, worker: Te
   _ = officer.send(Server.hazards.reword(reworded, Edit.of(draft, details)))
   duplicate = Subject { number: officer.send(Server.hazards.post(details)), details }
   officer.send(Server.hazards.withdraw(Seen.of(duplicate), "Posted twice"))
-  repeat = Subject { number: officer.send(Server.hazards.post(details)), details }
-  officer.send(Server.duplicates.close(Seen.of(repeat), reworded, "Same as {name}'s"))
+  again = hazard("Block dust by {name}")
+  repeat = Subject { number: officer.send(Server.hazards.post(again)), details: again }
+  officer.send(Server.duplicates.close(Seen.of(repeat), number, "Same as {name}'s"))
 }
 
 // A deputy makes up the majority, since the other set-up's leader counts too. The test of roles
