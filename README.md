@@ -12,7 +12,7 @@ failed, the crew votes again on a follow-up hazard, which starts with all of the
 
 The app can't tell a remedy's true step, so it relies on the leaders to vote Wrong step. Nor can it
 tell that a hazard was posted twice, so an officer closes one as a duplicate of the other. That's
-refused if it would get rid of a stronger remedy that the leaders haven't rejected.
+refused while the duplicate has a stronger remedy standing that the other lacks.
 
 ## Starting it
 
@@ -27,111 +27,125 @@ NOTES.md says who may do what, and lists the rules.
 
 ## What's proved
 
-`stet prove` shows these of every change that the server can make. They're also checked as it's saved.
+`stet prove` shows that every change the server can make keeps these rules. They're also checked as
+it's saved. "Most" means more than half of all the crew leaders.
 
-- A remedy is adopted only if more than half of the crew leaders find it workable, and more than half
-  have rejected each proposal on a stronger step that has been saved by then. Each leader counts
-  once, by their latest vote, and nobody else counts. A Wrong step counts as a no.
-- Each stronger step then has reasons against it. Either most of the leaders have written why a
-  remedy on it won't work, or the decision has the officer's reason. It has one for just the stronger
-  steps that have no proposal, or where each has a Wrong step as some leader's latest vote.
+**Votes and adoption**
+
+- A remedy is adopted only if most leaders find it workable, and most have rejected each of that
+  hazard's stronger proposals, even one saved a moment before. Each leader counts once, by their
+  latest vote, and nobody else counts. A Wrong step counts as a no.
+- Each stronger step then has reasons against it. The officer gives one if the step has no proposal, or
+  if each of its proposals has a Wrong step vote that counts. On any other step, most leaders have
+  written why a remedy there won't work.
 - A Wrong step names another step, and once it's saved, the remedy's words are on that step.
-- Nobody deletes or changes a proposal, or withdraws or rewords a hazard that has one.
 - Only the crew proposes and only leaders vote, each in their own name. No vote is erased.
-- Only a safety officer posts, changes or closes a hazard. The officer who is named as having posted,
-  adopted, withdrawn or closed a duplicate is the one who did. Each rewording goes on record, with who
-  made it and what the hazard said before.
-- A duplicate names another hazard that's open as it's saved, or has an adopted remedy that hasn't
-  failed. Following the "Duplicate of" links never leads in a circle.
-- As a duplicate is closed, each of its remedies that's stronger than what has been or could be adopted
-  for the other hazard is on that hazard too, or has been rejected by most of the leaders.
-- A closed hazard, its proposals and its votes never change, and nor does anyone's name.
-- Only a site manager changes the list of leaders. Each change goes on record once, in their name,
-  and nothing else does.
-- A hazard saves how many changes of leader were on record when it was posted, and when it closed.
-- Each adoption has a job. Only the person responsible reports it in place, and only an officer
-  changes it, answers a report or declares it failed, each at a stage that allows that. Nobody answers
-  Works to their own report, and nothing follows a failure.
+- Nobody deletes or changes a proposal, or withdraws or rewords a hazard that has one. It can still be
+  closed as a duplicate.
+
+**Hazards and duplicates**
+
+- Only a safety officer posts, rewords or closes a hazard, and the record names the one who did. A
+  rewording keeps what the hazard said before.
+- A closed hazard, its proposals and its votes never change.
+- A hazard is closed as a duplicate only of another that's open, or whose adopted remedy hasn't failed.
+  Following the "Duplicate of" links never leads in a circle.
+- As a duplicate is closed, each of its stronger remedies has been rejected by most leaders, or is on
+  the same step of the other hazard. "Stronger" means above the other's adopted remedy, or above Wear
+  protection if the other is open. See below for what this leaves out.
+
+**Jobs**
+
+- Each adoption has a job. Only the person responsible reports it in place. Only an officer changes it,
+  answers a report or declares it failed. Each act needs the job to be at the right stage.
+- Nobody answers Works to their own report, and nothing is done to a job once it has failed.
 - Nothing on a job's record is changed or erased, and each entry names whoever made it.
 - A failure posts exactly one follow-up in the same save, with the next number and the same details.
-  It has a copy of each proposal and no other, with the same number, step and words. The copies are
+  Its proposals are just copies of the failed hazard's, with the same numbers, steps and words. They're
   in the officer's name, have no votes, and keep who first proposed them.
-- Each reason that a leader or an officer writes has a letter or a digit that can be seen, and so has
-  each name, title, place, remedy, withdrawal and act on a job. A follow-up's copies are left as they
-  were.
+
+**The record**
+
+- Only a site manager changes the list of leaders. The record of leaders has each change once, in that
+  manager's name, and nothing else.
+- Nobody's name ever changes.
+- Each new name, title, place, remedy and reason has a letter or a digit that can be seen, and so has
+  each act on a job. A follow-up copies old words as they were.
 - Everything on record has the time at which it was saved, by the server's clock.
 
-It shows that nobody is wrongly turned away, and that what's accepted is saved as it was sent.
+### Nobody is wrongly turned away
 
-- Anyone on the crew can propose a remedy on any step of an open hazard. It's refused only if it has
-  no letter or digit that can be seen, those words are on that step already, or the hazard has been
-  reworded since they read it.
-- A leader can cast any vote on any remedy for an open hazard. That's refused only if a no's reason
-  can't be seen, a Wrong step names the remedy's own step or has no visible words to copy, or it
-  would change a vote that they've since cast from another screen.
-- An officer can adopt a remedy just when the first rule above allows it, their screen had every
-  proposal on its step or a stronger one, they've given each reason that's needed, in up to 500
-  characters, and the person whom they name is on the crew and isn't disabled.
-- An officer can close an open hazard as a duplicate just when the two rules on that above allow it,
-  it hasn't been reworded since they read it, and their reason can be seen. That changes no other
-  hazard, and no proposal, vote or job.
-- An act on a job is accepted just when the rule above allows it, nobody has acted on the job since
-  it was read, and its words can be seen. A change also has to move the date, or else name another
+This is proved of the five requests below, as long as their text fits its limits. Each one that's
+accepted is saved as it was sent.
+
+- Anyone on the crew can propose a remedy on any step of an open hazard. It's refused only if its words
+  can't be seen or are on that step already, or if the hazard has been reworded since they read it.
+- A leader can cast any vote on any remedy for an open hazard. It's refused only if a no's reason can't
+  be seen, a Wrong step names the remedy's own step or has no visible words to copy, or it would change
+  a vote that they've since cast from another screen.
+- An officer can adopt a remedy for an open hazard just when the votes allow it, their screen had every
+  proposal on its step or a stronger one, they've given each reason that's needed, and the person whom
+  they name is on the crew and isn't disabled.
+- An officer can close an open hazard as a duplicate just when the rules above allow it, it hasn't been
+  reworded since they read it, and their reason can be seen. That changes no other hazard, and no
+  proposal, vote or job.
+- An act on a job is accepted just when the rules above allow it, nobody has acted on the job since it
+  was read, and its words can be seen. A change also has to move just the date, or else name another
   person who is on the crew and isn't disabled.
 
-It shows these of what the server sends to the page. Nobody on the crew is refused any of it.
+### What the server sends to the page
 
-- A hazard's report has every proposal and no other, each with the latest vote and reason of every
-  leader who counts, or a gap if they haven't voted. Once a remedy is adopted, those are the leaders
-  of that day, and each stronger proposal is shown as rejected for good.
-- A duplicate's report is counted by the leaders of the day that it closed. That and its history have
-  the other hazard's number, the officer, the time and the reason. Each report lists just the numbers
-  of its hazard's own duplicates.
-- The hazards to choose from are just the others that are open or have a remedy that hasn't failed,
-  each with its number, title and place.
-- Each remedy in it carries its own number for the Adopt button to send, and marks just the reader's
-  ballot as theirs. A decision has the instructions and the reasons that the officer gave.
-- The report on an open hazard lists just the steps that an adoption would need a reason for.
-- The strongest remedy standing isn't rejected, and all on stronger steps are. It's workable, and so
-  "Ready for the safety officer to adopt", just when the votes allow some remedy, and then they
-  allow that one.
+Nobody on the crew is refused any of this. A hazard's "report" is what its page is drawn from.
+
+- A report has all of the hazard's proposals and no others. Each has the latest vote and reason of every
+  leader who counts, or shows that they haven't voted. For a decision or a duplicate, those are the
+  leaders of the day that it closed.
+- A remedy's Adopt button is for that remedy alone, and only the reader's own vote is marked as theirs.
+  The officer is told just which stronger steps need a reason.
+- The strongest remedy standing isn't rejected, and all on stronger steps are. It's "Ready for the
+  safety officer to adopt" just when the votes allow some remedy, and then they allow that one.
+- A decision has the officer's instructions and reasons, and shows each stronger proposal as rejected.
+- A duplicate's report and history have the other hazard's number, the officer, the time and the
+  reason. Each report has just the numbers of that hazard's own duplicates.
+- An officer who closes a duplicate is offered just the other hazards that it may name, each with its
+  number, title and place.
 - The board has just the open hazards, and asks an officer to adopt just when the votes allow it.
 - The board also has just the jobs that are To do or To check, each with its remedy, instructions,
-  person, date and stage. So a remedy that has a job is there unless it has failed, or the person
-  responsible has reported it and someone else has found that it works.
-- A job's card says "Needs someone" just when it's To do and its person is listed as away, and asks
-  the reader to act just when it's their turn. A hazard's page is offered just the acts that the
-  reader may make.
-- A hazard's history has every vote, with its remedy's number, every rewording, and every act on its
-  job, with who, when and their words. The roster has just the listed leaders, the size of their
-  majority, and every change.
-- A hazard's report and history have the changes of leader that were saved while it was open, and no
-  others, whatever the clock said. That leaves out a hazard that an older release posted.
-- Someone who is waiting to be let in is refused each request about the site, in words that don't
-  depend on what's saved. That covers the requests that are listed in src/privacy.stet.
+  person, date and stage. So a job stays there until it has failed, or the person responsible has
+  reported it and someone else has found that it works.
+- A job's card says "Needs someone" just when it's To do and its person is disabled or off the crew. It
+  asks the reader to act just when it's their turn, and a hazard's page offers just the acts that they
+  may make.
+- A hazard's history has every vote, rewording and act on its job, with who, when and their words.
+- A hazard's report and history have just the changes of leader that were saved while it was open,
+  whatever the clock said.
+- The page of leaders has just today's leaders, the size of their majority, and every change.
+
+Someone who is waiting to be let in is refused each request about the site, in words that don't depend
+on what's saved. That's proved of the requests that are listed in src/privacy.stet.
 
 ### Where the proofs stop
 
-- **Accounts.** In the rules above, a leader is someone on the saved list. Only one function can give
-  a role, or disable, enable or remove an account, and it's proved to leave that person's place on
-  the list matching their account. The prover can't see inside Stet's accounts, so it isn't proved
-  that the whole list matches them all. That's checked at run time. Being away, which
-  means disabled or off the crew, goes by a second list. The same function is proved to keep that
-  person's place on it right, and the rest is only tested.
-- **Before and after a call.** The proofs trust Stet's store, and its sign-in to say who is calling.
-  They stop at the reply, apart from the page's choice of the words "Ready for the safety officer to
-  adopt". A request can still fail on a full disk. Only a yes and an ordinary no are proved never to
-  panic. A Wrong step could only do so in three of the store's own checks, as it proposes. For a
-  proposal, it's proved that its number is free. One save can write 64 MiB, so a failure would be
-  refused on a hazard with some 30,000 proposals of the greatest length.
-- **Duplicates.** The rule on a duplicate's stronger remedies is proved of each closing. That none is
-  then passed over at the end of a chain of duplicates is only tested. A later follow-up has only the
-  failed hazard's own proposals. That the links make no circle is proved from a server with no
-  duplicates, as every older release's is, and isn't checked of the saved rows at a start.
-- **Older rows.** Some claims rest on proposals being numbered in turn, on each decision having its
-  votes, and on each job having been reported and checked by the right people. Every change is proved
-  to keep that, and it's checked of the saved rows when a new release starts. The other rules say
-  nothing of what another release saved.
+- **Duplicates.** A stronger remedy is only protected at the moment of each closing. That it survives a
+  chain of duplicates is only tested. A weaker remedy can still be adopted over one that's standing on
+  a duplicate, in two ways. The same words may have been rejected on the other hazard. Or the other's
+  remedy may fail, and its follow-up gets none of the duplicate's proposals. Nothing checks that the
+  two hazards are really the same, and the other can still be reworded or withdrawn while it has no
+  proposal of its own.
+- **The page.** The proofs stop at the server's reply, apart from the words "Ready for the safety officer
+  to adopt". They don't show that the screen or a printout has all that was sent.
+- **Accounts.** The proofs trust Stet's sign-in to say who is calling. They go by two saved lists, of
+  the leaders and of who's disabled or off the crew. Changing someone's account is proved to put them
+  right on both. That the whole list of leaders matches the accounts is checked at run time, and that
+  the other list does is only tested.
+- **Faults.** The proofs trust Stet's store, and a request can still fail on a full disk. One save can
+  write 64 MiB, so an officer couldn't declare a failure on a hazard with some 30,000 proposals of the
+  greatest length. Only a yes and an ordinary no are proved never to panic. A Wrong step could only do
+  so inside the store, as it saves its copy.
+- **What an older release saved.** A new release checks that the saved proposals are numbered in turn,
+  that each decision has its votes, and that each job was reported and checked by the right people.
+  Every change is proved to keep that so. The other rules aren't checked of old data, even the one on
+  circles. For a hazard from the oldest releases, the clock picks the changes of leader.
 
 ## What's checked at run time
 
@@ -159,8 +173,8 @@ It shows these of what the server sends to the page. Nobody on the crew is refus
   its proposals, up to 10,000.
 - The order of each list. Among equal remedies the first in the list is proved to lead, but it's
   only tested that that's the earliest.
-- The register, the rest of the history, who last reworded a hazard, and the board's small ladder and
-  requests for votes.
+- The list of decisions, the rest of the history, and who last reworded a hazard. On the board, an open
+  hazard's title, place and risk, its small ladder, and its requests for votes.
 - When a job is Overdue, the stage, person and date on a hazard's page, and the links between a failed
   hazard and its follow-up.
 - What a copy's card shows of its past: who first proposed it, its earlier votes and why it failed.
