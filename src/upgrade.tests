@@ -9,9 +9,9 @@ import calls { Seen }
 import test_tabs { css }
 import server/scenarios { move_clock, wait }
 import ./account { signed_in }
-import ./duplicates { closing }
+import ./duplicates { closing, on_board }
 import ./helpers { adopting, type_assignment }
-import ./jobs { Reading, act_by_form, job_summary }
+import ./jobs { Reading, act_by_form, glance, job_summary }
 import ./main { play_with_files }
 import ./people { seen_account }
 import ./reasons { type_reasons }
@@ -175,5 +175,40 @@ test "a hazard that was left open can be closed as a duplicate of a follow-up, b
     tab.click("hazard 3")
     expect tab.texts(css(".duplicate h2")) == ["Duplicate of hazard 2"]
     expect tab.is_visible("Yes from Ann")
+  })
+}
+
+// ## Before a follow-up took its duplicates' remedies
+
+// The same crew, and Pat, left this folder on the release of saved/0005:
+// - Hazard 1 has Masks, Precut blocks, and Precut blocks again with a direction mark at the end.
+// - Hazard 2 has Masks and Wet saw, and is a duplicate of 1.
+// - Hazard 3 is the follow-up of 1, and is open. It has no Wet saw.
+// - Hazard 4 is open, with Screens rejected. Its duplicate, 5, has Screens with Cy's yes.
+// - Hazard 6 has Harness, and is a duplicate of 7, which is open and has no proposal.
+// - Hazard 8 has Harness, and is a duplicate of 9, which has been withdrawn.
+const twinned_journal: [u8] = embed "twinned_site/state.0"
+const twinned_spare: [u8] = embed "twinned_site/state.1"
+
+fn play_on_twinned_site(scene: fn()) {
+  play_later([("data/state.0", twinned_journal), ("data/state.1", twinned_spare)], scene)
+}
+
+test "the first release with duplicates left follow-ups and closings that open unchanged"
+    with scenarios, test_tabs {
+  play_on_twinned_site(() => {
+    wes = signed_in("wes")
+    expect on_board(wes) == [3, 4, 7]
+    for number in [1, 3] {
+      expect wes.send(Server.report.of_hazard(number)).remedies.map(it => it.text)
+        == ["Masks", "Precut blocks", "Precut blocks\u{200e}"]
+    }
+
+    for (number, original) in [(2, 1), (5, 4), (6, 7), (8, 9)] {
+      expect glance(wes, "/hazards/{number}", ".duplicate h2") == "Duplicate of hazard {original}"
+    }
+
+    expect wes.open_tab("/hazards/5").is_visible("Yes from Cy")
+    expect wes.open_tab("/hazards/9").is_visible("Pat withdrew this hazard: Gone")
   })
 }
