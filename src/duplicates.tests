@@ -313,8 +313,8 @@ test "the form keeps what was typed if this hazard is closed, or gains a stronge
 
 // ## Stronger remedies
 
-fn reject_on_twin(crew: Crew, remedy: Int) {
-  for leader in [crew.ann, crew.bo] { cast(leader, 2, remedy, :unworkable("No water")) }
+fn reject_on(crew: Crew, number: Int, remedy: Int) {
+  for leader in [crew.ann, crew.bo] { cast(leader, number, remedy, :unworkable("No water")) }
 }
 
 test "a stronger remedy has to be on the other hazard too, where it then blocks a weaker one"
@@ -341,7 +341,7 @@ test "a remedy that's rejected, or on the weakest step, doesn't stop a closing" 
   play(() => {
     (crew, pat) = site_with_twins()
     _ = add_remedy(crew.wes, 2, :protection, "Hoods")
-    reject_on_twin(crew, add_remedy(crew.wes, 2, :guard, "Wet saw"))
+    reject_on(crew, 2, add_remedy(crew.wes, 2, :guard, "Wet saw"))
     pat.send(closing(pat))
     expect crew.wes.send(Server.report.of_hazard(1)).remedies.map(it => it.text) == ["Masks"]
   })
@@ -360,7 +360,7 @@ test "adopting the weaker remedy first is no way round a stronger one" with scen
       and e.message
         == "“Wet saw” is still standing, and is stronger than hazard 1's remedy. A majority of the crew leaders has to reject it first."
 
-    reject_on_twin(crew, wet_saw)
+    reject_on(crew, 2, wet_saw)
     pat.send(closing(pat))
   })
 }
@@ -376,5 +376,70 @@ test "the other hazard can be withdrawn just while it has no proposal of its own
     withdraw(pat, 4)
     expect glance(crew.wes, "/hazards/2", ".duplicate h2") == "Duplicate of hazard 4"
     expect glance(crew.wes, "/hazards/4", ".repeated a") == "hazard 2"
+  })
+}
+
+// ## When the other hazard's remedy fails
+
+// Olga has adopted Precut blocks on hazard 1, and all three leaders back Wet saw on hazard 2.
+fn twins_with_decision() -> (Crew, TestClient) {
+  (crew, pat) = site_with_twins()
+  precut = add_remedy(crew.wes, 1, :remove, "Precut blocks")
+  wet_saw = add_remedy(crew.wes, 2, :guard, "Wet saw")
+  for leader in [crew.ann, crew.bo, crew.cy] { cast(leader, 2, wet_saw, :workable) }
+  crew.approve(precut)
+  crew.adopt(precut)
+  (crew, pat)
+}
+
+fn unvoted_remedies(reader: TestClient, number: Int) -> List<(Int, Text)> {
+  remedies = reader.send(Server.report.of_hazard(number)).remedies
+  expect remedies.all(remedy => remedy.ballots.all(it => it.votes_cast == 0))
+  remedies.map(it => (it.number, it.text))
+}
+
+test "a duplicate's remedy goes to the follow-up, and blocks a weaker one there"
+    with scenarios, test_tabs {
+  play(() => {
+    (crew, pat) = twins_with_decision()
+    pat.send(closing(pat))
+    expect fail_remedy(crew.olga) == 3
+    expect unvoted_remedies(crew.wes, 3) == [(1, "Masks"), (2, "Precut blocks"), (3, "Wet saw")]
+
+    tab = crew.cy.open_tab("/hazards/3")
+    expect tab.has_text(css("#remedy-3 .top"), "First proposed by Wes · Copied by Olga")
+    expect tab.count(css("#remedy-3 .last-time")) == 0 and tab.count(css(".remedy a")) == 1
+    tab.click(css("#remedy-3 a"))
+    expect tab.address() == "/hazards/2"
+
+    reject_on(crew, 3, 2)
+    for leader in [crew.ann, crew.bo] { cast(leader, 3, 1, :workable) }
+    if each(false, true) {
+      kill()
+      start([])
+    }
+
+    expect crew.olga.send(adopting(crew.olga, 3, 1)) fails e
+      and e.message.contains("still standing: “Wet saw”")
+    reject_on(crew, 3, 3)
+    crew.olga.send(adopting(crew.olga, 3, 1))
+  })
+}
+
+test "a follow-up takes its duplicates' remedies by number, even rejected ones, and each just once"
+    with scenarios, test_tabs {
+  play(() => {
+    (crew, pat) = twins_with_decision()
+    _ = add_remedy(crew.wes, post(crew.olga, "Saw dust"), :guard, "WET SAW")
+    reject_on(crew, 3, add_remedy(crew.wes, 3, :guard, "Screens"))
+    for number in [3, 2] { pat.send(closing(pat, number: number)) }
+    expect fail_remedy(crew.olga) == 4
+    expect unvoted_remedies(crew.wes, 4)
+      == [(1, "Masks"), (2, "Precut blocks"), (3, "Wet saw"), (4, "Screens")]
+
+    tab = crew.cy.open_tab("/hazards/4")
+    expect tab.count(css(".remedy a")) == 2
+    expect [3, 4].map(it => tab.attribute(css("#remedy-{it} a"), "href"))
+      == ["/hazards/2", "/hazards/3"]
   })
 }
