@@ -13,14 +13,14 @@ import ./report
 
 type Number = Int where 1 <= it <= 5
 
-// Every remedy is called Masks, so a step tells them apart.
+// What's done to one hazard. Every remedy is called Masks, so a step tells them apart.
 type Turn =
-  | close(Number, original: Number)
-  | propose(Number, Step)
-  | reject(Number, Step)
-  | adopt(Number)  // Two leaders back the strongest remedy standing, and Olga adopts it.
-  | declare_failed(Number)
-  | withdraw(Number)
+  | close(original: Number)
+  | propose(Step)
+  | reject(Step)
+  | adopt  // Two leaders back the strongest remedy standing, and Olga adopts it.
+  | declare_failed
+  | withdraw
 
 type Fate = open | adopted(Step) | failed | withdrawn | duplicate_of(Int)
 
@@ -42,6 +42,15 @@ fn may_close(sheets: [Sheet], number: Int, original: Int) -> Bool {
     and sheet.standing().all(it => Int(it) >= Int(weakest) or other.steps.has(it))
 }
 
+fn follow_up_of(sheets: [Sheet], failed: Int) -> Sheet {
+  var steps = copy sheets[failed - 1].steps
+  for step in sheets.filter(it => it.fate == :duplicate_of(failed)).flat_map(it => it.steps) {
+    if not steps.has(step) { steps.push(step) }
+  }
+
+  Sheet { steps }
+}
+
 // A broken rule or a panic would get 500.
 fn is_accepted<T: Owned>(client: TestClient, call: ExportCall<T>) -> Bool {
   status = client.post_call(call).status()
@@ -50,41 +59,35 @@ fn is_accepted<T: Owned>(client: TestClient, call: ExportCall<T>) -> Bool {
 }
 
 // Any closing is tried, and the other turns are skipped unless they're allowed.
-fn take_turn(crew: Crew, edit sheets: List<Sheet>, turn: Turn) {
-  (:close(number, _)
-    | :propose(number, _)
-    | :reject(number, _)
-    | :adopt(number)
-    | :declare_failed(number)
-    | :withdraw(number)) = turn
+fn take_turn(crew: Crew, edit sheets: List<Sheet>, number: Int, turn: Turn) {
   var sheet = sheets.get(number - 1) else return
   is_open = sheet.fate is :open
   match turn {
-    :close(_, original) => {
+    :close(original) => {
       is_closed = is_accepted(crew.olga, closing(crew.olga, number: number, original: original))
       expect is_closed == may_close(sheets, number, original)
       if is_closed { sheet.fate = :duplicate_of(original) }
     }
-    :propose(_, step) if is_open and not sheet.steps.has(step) => {
+    :propose(step) if is_open and not sheet.steps.has(step) => {
       _ = add_remedy(crew.wes, number, step, "Masks")
       sheet.steps.push(step)
     }
-    :reject(_, step) if is_open and sheet.steps.find(step) is some(at) => {
+    :reject(step) if is_open and sheet.steps.find(step) is some(at) => {
       for leader in [crew.ann, crew.bo] { cast(leader, number, at + 1, :unworkable("No room")) }
       sheet.rejected.push(step)
     }
-    :adopt(_) if is_open and sheet.standing().min_by(it => Int(it)) is some(step) => {
+    :adopt if is_open and sheet.standing().min_by(it => Int(it)) is some(step) => {
       remedy = (sheet.steps.find(step) else panic("it's standing")) + 1
       for leader in [crew.ann, crew.bo] { cast(leader, number, remedy, :workable) }
       crew.olga.send(adopting(crew.olga, number, remedy))
       sheet.fate = :adopted(step)
     }
-    :declare_failed(_) if sheet.fate is :adopted(_) => {
+    :declare_failed if sheet.fate is :adopted(_) => {
       _ = fail_remedy(crew.olga, number: number)
       sheet.fate = :failed
-      sheets.push(Sheet { steps: sheet.steps })
+      sheets.push(follow_up_of(sheets, number))
     }
-    :withdraw(_) if is_open and sheet.steps.is_empty() => {
+    :withdraw if is_open and sheet.steps.is_empty() => {
       withdraw(crew.olga, number)
       sheet.fate = :withdrawn
     }
@@ -105,52 +108,74 @@ fn expect_same(sheets: [Sheet], reader: TestClient) {
   }
 }
 
-// This goes by what the crew reads, and not by the model. The links from each hazard come to an
-// end, and if a remedy is adopted there, the leaders have rejected each stronger one somewhere on
-// the way.
+// This goes by what the crew reads, and not by the model. The way from each hazard, by its links
+// and follow-ups, comes to an end. Wherever a remedy is adopted on it, the leaders have by then
+// rejected each of the first hazard's that's stronger.
 fn expect_no_harm(count: Int, reader: TestClient) {
   shown = List.filled_by(count, i => reader.send(Server.report.of_hazard(i + 1)))
   for first in shown {
-    var path = List.filled(1, first.number)
-    while shown[path[path.size - 1] - 1].stage is :duplicate(repeat) {
-      expect not path.has(repeat.original)
-      path.push(repeat.original)
-    }
-
-    :adopted(adoption) = shown[path[path.size - 1] - 1].stage else continue
-    on_the_way = path.flat_map(it => shown[it - 1].remedies)
-    for remedy in first.remedies.filter(it => Int(it.step) < Int(adoption.remedy.step)) {
-      expect on_the_way.any(it => it.step == remedy.step and it.status is :rejected)
+    var path = List<Int>(), next = some(first.number)
+    while next is some(number) {
+      expect not path.has(number)
+      path.push(number)
+      next = shown.first_where(it => it.origin?.hazard == number)?.number
+      match shown[number - 1].stage {
+        :duplicate(repeat) => next = repeat.original
+        :adopted(adoption) => {
+          on_the_way = path.flat_map(it => shown[it - 1].remedies)
+          for remedy in first.remedies.filter(it => Int(it.step) < Int(adoption.remedy.step)) {
+            expect on_the_way.any(it => it.step == remedy.step and it.status is :rejected)
+          }
+        }
+        :open | :withdrawn(_, _) => {}
+      }
     }
   }
 }
 
-type Turns = List<Turn> where it.size <= 24
+// Each hazard gets a remedy, which fails. The leaders reject it on the follow-up, and another is
+// adopted.
+fn decide_twice(crew: Crew, edit sheets: List<Sheet>) {
+  for number in 1..=sheets.size {
+    take_turn(crew, edit sheets, number, :adopt)
+    :adopted(step) = sheets[number - 1].fate else continue
+    take_turn(crew, edit sheets, number, :declare_failed)
+    for turn in [Turn.reject(step), :adopt] { take_turn(crew, edit sheets, sheets.size, turn) }
+  }
+}
 
-test "closing duplicates agrees with a plain model, before and after a crash" (turns: Turns)
-    with scenarios {
+type Turns = List<(Number, Turn)> where it.size <= 24
+
+// Hazard 1 may begin with a remedy adopted on the step `decided`.
+test "closing duplicates agrees with a plain model, before and after a crash" (
+  decided: Step?,
+  turns: Turns,
+) with scenarios {
+  set_time_limit(2m)
   play(() => {
     (crew, pat) = site_with_twins()
     masks = Sheet { steps: [:protection] }
     var sheets: List<Sheet> = [masks, masks, Sheet {}, Sheet {}]
     for _ in 0..2 { _ = post(pat, "Saw dust") }
-    for turn in [Turn.propose(2, :guard), :propose(3, :guard)] {
-      take_turn(crew, edit sheets, turn)
+    for number in [2, 3] { take_turn(crew, edit sheets, number, :propose(:guard)) }
+    if decided is some(step) {
+      for turn in [Turn.propose(step), :adopt] { take_turn(crew, edit sheets, 1, turn) }
     }
 
-    for turn in turns { take_turn(crew, edit sheets, turn) }
+    for (number, turn) in turns { take_turn(crew, edit sheets, number, turn) }
 
     // A generated run has few closings, so it ends by trying them all.
     for number in reverse 1..=5 {
-      for original in 1..=5 { take_turn(crew, edit sheets, :close(number, original)) }
+      for original in 1..=5 { take_turn(crew, edit sheets, number, :close(original)) }
     }
 
     expect_same(sheets, crew.cy)
     kill()
     start([])
     expect_same(sheets, crew.cy)
-    for number in 1..=5 { take_turn(crew, edit sheets, :adopt(number)) }
+    decide_twice(crew, edit sheets)
     expect_no_harm(sheets.size, crew.cy)
+    expect_same(sheets, crew.cy)
   })
 }
 

@@ -98,6 +98,12 @@ pub State is saved_state.Stored {
     )
     proved require kept_follow_ups
 
+    kept_inherited = tx.keeps_rule(
+      "a follow-up has every idea from the failed hazard's duplicates",
+      inherits_every_idea(before, after),
+    )
+    proved require kept_inherited
+
     kept_originals = tx.keeps_rule(
       "a duplicate names another hazard that stands, and keeps the leaders of its day",
       names_true_originals(before, after),
@@ -344,6 +350,16 @@ fn copies_truly(before: State, after: State) -> Bool {
       and proposal.step == original.step
       and proposal.text == original.text
       and proposal.first_author_id == (original.first_author_id else original.author_id)
+  })
+}
+
+fn inherits_every_idea(before: State, after: State) -> Bool {
+  after.hazards.all_changes(before.hazards, (number, old_row, new_row) => {
+    (none, some(failed)) = (old_row, new_row?.follows) else return true
+    ideas = after.ideas_on(number)
+    before.duplicate_numbers(failed).all(duplicate => {
+      before.proposals_for(duplicate).all(it => ideas.has((it.step, wording_key(it.text))))
+    })
   })
 }
 

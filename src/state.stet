@@ -95,6 +95,13 @@ fn State.proposal(self, hazard_number: Int, number: Int) -> Proposal {
   @proposals.get((hazard_number, number)) else fail calls.not_found("There's no such remedy.")
 }
 
+// A hazard's own duplicates, lowest number first.
+fn State.duplicate_numbers(self, number: Int) -> List<Int> {
+  claim every other: Int { result.has(other) == (@original_of(other) == number) }
+
+  @hazards.all_with_key(it => it.original, number).keys()
+}
+
 // There's none unless a remedy has been adopted.
 fn State.find_job(self, number: Int) -> Job? {
   claim result == @saved_job(number)
