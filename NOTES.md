@@ -2,11 +2,6 @@
 
 ## Open questions about the spec
 
-- **What should become of a duplicate's stronger remedies?** The ticket on duplicates doesn't say, and
-  its cases have only Masks. If hazard 2 also had Wet saw, an officer could close it and adopt Masks on
-  hazard 1, before or after, though no leader had rejected Wet saw. SPEC.md forbids that, so such a
-  closing is refused for now (see Other rules). If the other hazard is open, the officer can propose
-  the same words there, and then close. Should closing copy them there instead?
 - **Should a hazard that has duplicates be withdrawn or reworded?** It can be while it has no proposal
   of its own, since withdrawing is to work as before. Its duplicates stay closed, so an officer can
   take a hazard off the board in two steps if each of its remedies is rejected or is Wear protection.
@@ -30,8 +25,8 @@ Each account has one role.
   the officer. Decisions from before this rule have none from the officer.
 - After a Wrong step vote, the remedy's words are on the step that was named.
 - Nobody can delete or change a proposal. A hazard that has one can't be withdrawn or reworded.
-- Closing a duplicate never gets rid of a proposal that the leaders haven't rejected, if it's stronger
-  than what has been or could be adopted for the other hazard.
+- Closing a duplicate never lets a weaker remedy be adopted over a stronger one that no majority has
+  rejected, even on a follow-up.
 - Only a safety officer closes a hazard as a duplicate, and the record says who, when and why.
 - Following the "Duplicate of" links never leads in a circle.
 - On an open hazard, a new proposal from the crew or a leader's vote is always accepted, unless it
@@ -46,8 +41,8 @@ Each account has one role.
 - Each adoption has a job, apart from those that were saved before there were jobs. It stays on the
   board until it's declared failed, or until the person responsible has reported it in place and a
   different person, an officer, has found that it works.
-- A failed decision has exactly one follow-up, which starts with all of its proposals and none of its
-  votes.
+- A failed decision has exactly one follow-up, which starts with all of its proposals, the words of
+  every proposal on its own duplicates, and no votes.
 - Nothing on a job's record is changed or erased, and each entry names whoever made it.
 - The crew leaders are just the accounts that have that role and aren't disabled.
 - Only a site manager changes who the crew leaders are. Each change is on record once, and that
@@ -106,7 +101,7 @@ Each account has one role.
   above Wear protection, since a remedy on that step could yet be adopted there.
 - A duplicate leaves the board for good, and takes no more proposals, votes or adoption. Its page and
   its history say "Duplicate of hazard N", with a link, the officer, the time and the reason. Its
-  remedies and votes are shown as they stood, and none goes to the other hazard or to its follow-up.
+  remedies and votes are shown as they stood, and the closing copies none to the other hazard.
 - A hazard's page links to its own duplicates, lowest number first, and not to theirs. While it's
   open, it can be closed as a duplicate in its turn, and they still name it.
 - An adoption is refused once if a remedy has been proposed on its step or a stronger one since the
@@ -126,9 +121,12 @@ Each account has one role.
 - A failure posts the follow-up in that officer's name, with the next number and the same details,
   and each links to the other. Its copies keep their numbers and steps, and are in the officer's name.
   Otherwise it's an ordinary hazard, so the leaders may reject the failed remedy or back it again.
-- A copy's card says who first proposed it, however many follow-ups ago, and gives the reason for
-  each time that it has failed. The earlier votes that it shows are those that counted in the
-  decision that has just failed.
+- After those copies come the proposals of the failed hazard's own duplicates, and not of theirs, by
+  hazard number and then remedy number. That's each one, rejected or not, whose words aren't on that
+  step yet. Its card says who first proposed it, and links to the duplicate, which has its past.
+- Any other copy's card says who first proposed it, however many follow-ups ago, and gives the reason
+  for each time that it has failed on the hazards that this one follows. The earlier votes that it
+  shows are those that counted in the decision that has just failed.
 - Jobs that are To do or To check are on the board: earliest due date first, then worst risk, then
   lowest number. A To do job is Overdue once its date has ended, by the reader's device.
 - A To do job waits for the person responsible. While they're disabled or off the crew, it says "Needs

@@ -367,7 +367,7 @@ pub fn State.declare_failed(edit self, tx: Tx, number: Int, words: Remark) -> In
   job = @job_to_move(tx, number, :declare_failed)
   follow_up = @add_hazard(tx, @hazard(number).details, number)
   @add_to_record(tx, number, job, :failed(follow_up), words)
-  @copy_proposals(tx, number, follow_up)
+  @add_copies(follow_up, @copies_for_follow_up(tx, number))
   follow_up
 }
 
@@ -377,25 +377,47 @@ fn State.add_to_record(edit self, tx: Tx, number: Int, job: Job, act: Act, words
   @job_records.put(number, job.entries + [entry])
 }
 
-// This doesn't go through `propose`, which would turn away an old remedy that nobody can see.
-fn State.copy_proposals(edit self, tx: Tx, from: Int, to: Int) {
-  claim @has_only_copied(old self, from, to, (old self).proposal_count(from), tx)
+// Each of the failed hazard's own proposals, and then whatever is new on each of its duplicates.
+fn State.copies_for_follow_up(self, tx: Tx, failed: Int) -> List<Proposal> {
+  var copies = List.filled_by(@proposals.count_under(failed), i => {
+    original = @proposals.get((failed, i + 1)) else panic("proposals are numbered in turn")
+    copy_of(original, i + 1, none, tx)
+  })
+
+  var ideas = @ideas_on(failed)
+  for hazard in @duplicate_numbers(failed) {
+    for (key, original) in @proposals.all().under(hazard).to_list() {
+      if ideas.add((original.step, wording_key(original.text))) {
+        copies.push(copy_of(original, copies.size + 1, Source { hazard, remedy: key.1 }, tx))
+      }
+    }
+  }
+
+  copies
+}
+
+fn copy_of(original: Proposal, number: Int, source: Source?, tx: Tx) -> Proposal {
+  Proposal {
+    number,
+    step: original.step,
+    text: original.text,
+    author_id: tx.user_id,
+    proposed_at: tx.now,
+    first_author_id: original.first_author_id else original.author_id,
+    source,
+  }
+}
+
+// This doesn't go through `propose`, which would turn away an old remedy that nobody can see, or
+// one of an old pair whose words now count as the same.
+fn State.add_copies(edit self, to: Int, copies: [Proposal]) {
+  claim @has_only_added(old self, to, copies)
 
   if @proposals.count_under(to) > 0 { panic("a new hazard has no proposals") }
-  for number in 1..=@proposals.count_under(from) {
-    invariant @has_only_copied(old self, from, to, number - 1, tx)
+  for i, copied in copies {
+    invariant @has_only_added(old self, to, copies[..i])
 
-    original = @proposals.get((from, number)) else panic("proposals are numbered in turn")
-    copied = Proposal {
-      number,
-      step: original.step,
-      text: original.text,
-      author_id: tx.user_id,
-      proposed_at: tx.now,
-      first_author_id: original.first_author_id else original.author_id,
-    }
-
-    @proposals.insert((to, number), copied)
+    @proposals.insert((to, i + 1), copied)
   }
 }
 

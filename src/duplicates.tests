@@ -443,3 +443,16 @@ test "a follow-up takes its duplicates' remedies by number, even rejected ones, 
       == ["/hazards/2", "/hazards/3"]
   })
 }
+
+test "a duplicate's remedy that came from an earlier failure keeps its first proposer"
+    with scenarios, test_tabs {
+  play(() => {
+    (crew, pat) = twins_with_decision()
+    crew.olga.send(adopting(crew.olga, 2, 2))
+    pat.send(closing(pat, number: fail_remedy(pat, number: 2)))
+    expect fail_remedy(crew.olga) == 4
+    tab = crew.cy.open_tab("/hazards/4")
+    expect tab.has_text(css("#remedy-3 .top"), "First proposed by Wes · Copied by Olga")
+    expect tab.attribute(css("#remedy-3 a"), "href") == "/hazards/3"
+  })
+}

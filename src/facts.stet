@@ -82,6 +82,10 @@ pub spec fn State.has_idea(self, hazard_number: Int, step: Step, text: Str) -> B
   }
 }
 
+pub spec fn is_same_idea(a: Proposal, b: Proposal) -> Bool {
+  a.step == b.step and wording_key(a.text) == wording_key(b.text)
+}
+
 // Whether a no says why. A Wrong step has to name another step, and have words to propose there.
 pub spec fn is_explained(verdict: Verdict, proposal: Proposal) -> Bool {
   match verdict {
@@ -161,22 +165,38 @@ pub spec fn is_copy(copied: Proposal?, source: Proposal?, number: Int, tx: Tx) -
     and proposal.first_author_id == (original.first_author_id else original.author_id)
 }
 
-// Whether hazard `to`, which had no proposals, has gained a copy of the first `count` of `from`'s,
-// and no other proposal has changed.
-spec fn State.has_only_copied(self, before: State, from: Int, to: Int, count: Int, tx: Tx) -> Bool {
+// Whether hazard `to`, which had no proposals, now has these, and no other proposal has changed.
+spec fn State.has_only_added(self, before: State, to: Int, added: [Proposal]) -> Bool {
   before.proposal_count(to) == 0
-    and @proposal_count(to) == count
+    and @proposal_count(to) == added.size
     and (every other: Int {
       other == to or @proposal_count(other) == before.proposal_count(other)
     })
     and every key: (Int, Int) {
-      if key.0 == to and 1 <= key.1 <= count {
-        before.proposals.row(key) is none
-          and is_copy(@proposals.row(key), before.proposals.row((from, key.1)), key.1, tx)
+      if key.0 == to and 1 <= key.1 <= added.size {
+        before.proposals.row(key) is none and @proposals.row(key) == added[key.1 - 1]
       } else {
         @proposals.row(key) == before.proposals.row(key)
       }
     }
+}
+
+// Whether this is a follow-up's proposal with this number. It's a copy of the one that had that
+// number on the failed hazard, or else of the one that it names, on a duplicate of that hazard.
+pub spec fn State.is_carried_over(
+  self,
+  copied: Proposal,
+  failed: Int,
+  number: Int,
+  tx: Tx,
+) -> Bool {
+  if number <= @proposal_count(failed) {
+    return copied.source is none and is_copy(copied, @proposals.row((failed, number)), number, tx)
+  }
+
+  copied.source is some(source)
+    and @original_of(source.hazard) == failed
+    and is_copy(copied, @proposals.row((source.hazard, source.remedy)), number, tx)
 }
 
 // The hazard that this one was closed as a duplicate of.

@@ -8,7 +8,7 @@ import ../share/wording { is_legible }
 import ./people
 import ./records { Act, Assignment, JobEntry, Remark }
 import ./state {
-  database, State, Viewer, is_available, is_copy, is_on_crew, overseer_for, viewer_for,
+  database, State, Viewer, is_available, is_copy, is_on_crew, is_same_idea, overseer_for, viewer_for,
 }
 import ./tracking { Job, Move }
 
@@ -185,18 +185,32 @@ export mutation declare_failed(
 
   claim if succeeds { has_added(db, old db, tx, failed, :failed(result), words) }
 
-  // No idea is lost, and no old vote decides the follow-up.
+  // No idea is lost, even from a duplicate, and no old vote decides the follow-up.
   claim if succeeds and (old db).is_valid() {
     db.has_open_hazard(result) and every number: Int {
-      if (old db).saved_proposal(failed, number) is none {
-        db.saved_proposal(result, number) is none
-      } else {
-        is_copy(
-          db.saved_proposal(result, number),
-          (old db).saved_proposal(failed, number),
-          number,
-          tx,
-        )
+      if (old db).saved_proposal(failed, number) is some(original) {
+        is_copy(db.saved_proposal(result, number), original, number, tx)
+      }
+    }
+  }
+
+  claim if succeeds {
+    every key: (Int, Int) {
+      if (old db).original_of(key.0) == failed
+          and (old db).saved_proposal(key.0, key.1) is some(idea) {
+        db.has_idea(result, idea.step, idea.text)
+      }
+    }
+  }
+
+  // It has nothing else, and a duplicate adds no words that are on that step already.
+  claim if succeeds {
+    every number: Int {
+      if db.saved_proposal(result, number) is some(copied) {
+        (old db).is_carried_over(copied, failed, number, tx)
+          and (copied.source is none or every earlier in 1..number {
+            db.saved_proposal(result, earlier) is some(other) and not is_same_idea(other, copied)
+          })
       }
     }
   }

@@ -29,6 +29,7 @@ pub data Remedy {
   text: Text,
   author: Text,
   first_author: Text?,  // if it's a follow-up's copy
+  from_duplicate: Int?,  // if that's from a duplicate of the failed hazard
   proposed_at: Moment,
   status: Status,
   ballots: List<Ballot>,
@@ -297,6 +298,7 @@ fn remedy_for(db: State, viewer: Viewer, case: Case, proposal: Proposal, rivals:
     text: proposal.text,
     author: db.name_of(viewer, proposal.author_id),
     first_author: proposal.first_author_id.map(id => db.name_of(viewer, id)),
+    from_duplicate: proposal.source?.hazard,
     proposed_at: proposal.proposed_at,
     status: voting.status_of(proposal, case.leaders),
     ballots: ballots.sorted_by(ballot => ballot.name.lower_ascii()),

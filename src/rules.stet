@@ -322,7 +322,7 @@ fn follows_each_failure(before: State, after: State) -> Bool {
       and hazard.outcome is :open
       and before.hazards.get(number)?.details == hazard.details
       and before.proposals.count_under(follow_up) == 0
-      and after.proposals.count_under(follow_up) == before.proposals.count_under(number)
+      and after.proposals.count_under(follow_up) >= before.proposals.count_under(number)
   })
 }
 
@@ -337,20 +337,30 @@ fn follows_only_failures(before: State, after: State) -> Bool {
   })
 }
 
-// Each of a new follow-up's proposals is a copy of the one that had its number, and nothing else
-// passes for a copy. Another rule sees that it has no votes.
+// A new follow-up's proposals are numbered in turn. Each is a copy of the one that had its number,
+// or after those, of one on a duplicate of the failed hazard. Nothing else passes for a copy, and
+// another rule sees that it has no votes.
 fn copies_truly(before: State, after: State) -> Bool {
   after.proposals.all_changes(before.proposals, (key, old_row, new_row) => {
     (none, some(proposal)) = (old_row, new_row) else return true
     if before.hazards.has(key.0) or after.hazards.get(key.0)?.follows is not some(failed) {
-      return proposal.first_author_id is none
+      return proposal.first_author_id is none and proposal.source is none
     }
 
-    before.proposals.get((failed, key.1)) is some(original)
+    is_own = key.1 <= before.proposals.count_under(failed)
+    source = proposal.source else Source { hazard: failed, remedy: key.1 }
+    1 <= key.1 <= after.proposals.count_under(key.0)
+      and (proposal.source is none) == is_own
+      and (is_own or is_duplicate_of(before, source.hazard, failed))
+      and before.proposals.get((source.hazard, source.remedy)) is some(original)
       and proposal.step == original.step
       and proposal.text == original.text
       and proposal.first_author_id == (original.first_author_id else original.author_id)
   })
+}
+
+fn is_duplicate_of(state: State, number: Int, original: Int) -> Bool {
+  state.hazards.get(number)?.outcome is some(:duplicate(it)) and it.original == original
 }
 
 fn inherits_every_idea(before: State, after: State) -> Bool {

@@ -544,6 +544,63 @@ test "a failure has one follow-up, with a copy of each proposal" {
   expect broken_by(site, "olga", :officer, it => { it = copy failed }) == rule
 }
 
+// Hazard 2 is a duplicate of 1, and hazard 3 is a duplicate of 2. Each has one new idea.
+fn site_with_duplicates() -> State {
+  var site = site_with_job([])
+  for (number, step) in [(2, Step.procedure), (3, Step.protection)] {
+    force_duplicate(edit site, number, repeat_of(number - 1))
+    site.proposals.put((number, 1), voted(step, "a+"))
+  }
+
+  site
+}
+
+test "a follow-up has every idea from the failed hazard's duplicates, as true copies" {
+  site = site_with_duplicates()
+  expect broken_by(site, "olga", :officer, it => fail_job(edit it)) == ""
+
+  var failed = copy site
+  fail_job(edit failed)
+  expect failed.proposals_for(4).map(it => it.step) == [:guard, :remove, :procedure]
+  (own, copied) = (failed.proposal(4, 2), failed.proposal(4, 3))
+  without_it = broken_by(site, "olga", :officer, it => {
+    fail_job(edit it)
+    it.proposals.remove((4, 3))
+  })
+
+  expect without_it == "a follow-up has every idea from the failed hazard's duplicates"
+
+  forged = each(
+    Proposal { ..copied, source: none },
+    Proposal { ..copied, source: Source { hazard: 2, remedy: 2 } },
+    Proposal { ..copied, first_author_id: "olga" },
+    Proposal { ..copied, number: 2 },
+    Proposal { ..copied, number: 5 },
+    Proposal { ..copied, number: 4, step: :protection, source: Source { hazard: 3, remedy: 1 } },
+    Proposal { ..own, source: Source { hazard: 2, remedy: 1 } },
+  )
+
+  failed.proposals.put((4, forged.number), forged)
+  expect broken_by(site, "olga", :officer, it => { it = copy failed })
+    == "a failure has one follow-up, with a copy of each proposal"
+}
+
+test "the work of a failure grows only with the proposals that it copies" {
+  var site = site_with_duplicates()
+  for number in 2..=10_000 {
+    text = RemedyText.of("Idea {number}") else panic("that fits")
+    site.proposals.put((2, number), Proposal { ..voted(:guard, "a-", number: number), text })
+  }
+
+  is_kept = tasks.isolated(limits: tasks.Limits { cpu: :total(500ms) }, () => {
+    var after = copy site
+    fail_job(edit after)
+    copies_truly(site, after) and inherits_every_idea(site, after)
+  })
+
+  expect is_kept
+}
+
 test "a follow-up copies even an old title and remedy that nobody can see" {
   var site = site_with_job([])
   site.hazards.put(1, Hazard { ..site.hazard(1), details: hazard("\u{3164}") })

@@ -97,7 +97,7 @@ fn wording_for(move: Move) -> Wording {
     :declare_failed => Wording {
       button: "It has failed",
       tone: "neutral",
-      effect: "This ends the job for good. It posts a follow-up hazard in your name, with a copy of every remedy and none of the votes.",
+      effect: "This ends the job for good. It posts a follow-up hazard in your name, with a copy of every remedy from this hazard and its duplicates, and none of the votes.",
       question: "Why has it failed?",
       submit: "Declare it failed",
     }

@@ -24,6 +24,13 @@ pub view RemedyCard(remedy: Remedy, report: Report) {
           }
           <RelativeTime at={remedy.proposed_at} is_past={true}/>
         </p>
+        if remedy.from_duplicate is some(duplicate) {
+          <p>
+            "From "
+            <a href="/hazards/{duplicate}">"hazard {duplicate}"</a>
+            ", which was closed as a duplicate."
+          </p>
+        }
       </hgroup>
       if report.stage is :adopted(adoption) and adoption.remedy.number == remedy.number {
         <span class="badge success"><Icon name={icons.shield_check}/>"Adopted"</span>
@@ -47,7 +54,7 @@ pub view RemedyCard(remedy: Remedy, report: Report) {
   </article>
 }
 
-// A remedy that was proposed on the follow-up itself has no past, so this draws nothing for it.
+// This draws nothing for a remedy that wasn't on the failed hazard.
 view LastTime(origin: Origin, number: Int) {
   if origin.ballots.get(number - 1) is some(ballots) {
     <div class="last-time" role="group" aria-label="The past of remedy {number}">
