@@ -365,6 +365,70 @@ test "adopting the weaker remedy first is no way round a stronger one" with scen
   })
 }
 
+// Wet saw is remedy 2 on both hazards, and Ann and Bo have rejected it on hazard 1.
+fn twins_with_rejection() -> (Crew, TestClient) {
+  (crew, pat) = site_with_twins()
+  for number in [1, 2] { _ = add_remedy(crew.wes, number, :guard, "Wet saw") }
+  crew.reject(2)
+  (crew, pat)
+}
+
+test "a remedy that has a yes has to be standing on the other hazard" with scenarios, test_tabs {
+  play(() => {
+    (crew, pat) = twins_with_rejection()
+    cast(crew.ann, 2, 2, :workable)
+    tab = start_closing(pat, "dust")
+    tab.click("Close hazard")
+    expect tab.texts(css("dialog .form-error")) == [
+      "“Wet saw” has a yes here, but is rejected on hazard 1. The crew leaders can change their votes there so that it's standing, or a majority can reject it here.",
+    ]
+    expect tab.value(why) == same_saw and is_open(pat, 2)
+
+    cast(crew.ann, 1, 2, :workable)
+    tab.click("Close hazard")
+    expect on_board(pat) == [1]
+  })
+}
+
+test "with no yes that counts, it's enough that the other hazard has rejected it" with scenarios {
+  play(() => {
+    (crew, pat) = twins_with_rejection()
+    votes = each(0..3)
+    if votes >= 1 {
+      cast(crew.cy, 2, 2, :workable)
+      if votes == 1 {
+        cast(crew.cy, 2, 2, :unworkable("No water"))
+      } else {
+        set_role("cy", :worker)
+      }
+    }
+
+    pat.send(closing(pat))
+    expect on_board(pat) == [1]
+  })
+}
+
+test "if the other hazard has passed over a remedy that has a yes, it has to be rejected again"
+    with test_tabs, scenarios {
+  play(() => {
+    (crew, pat) = twins_with_rejection()
+    crew.approve(1)
+    crew.adopt(1)
+    for leader in [crew.ann, crew.bo, crew.cy] { cast(leader, 2, 2, :workable) }
+
+    // Wet saw stays rejected on hazard 1, though its two noes are no longer a majority.
+    newcomers = List.filled_by(each(0..2), _ => invited("Di", :leader).0)
+    expect pat.send(closing(pat)) fails e
+      and e.message
+        == "“Wet saw” has a yes here, but was rejected on hazard 1 for a weaker remedy. A majority of the crew leaders has to reject it here too."
+
+    reject_on(crew, 2, 2)
+    for leader in newcomers { cast(leader, 2, 2, :unworkable("No water")) }
+    pat.send(closing(pat))
+    expect glance(pat, "/hazards/2", "#remedy-2 .votes li").starts_with("Yes from Cy")
+  })
+}
+
 test "the other hazard can be withdrawn just while it has no proposal of its own"
     with scenarios, test_tabs {
   play(() => {
