@@ -94,13 +94,7 @@ pub fn State.case(self, _viewer: Viewer, number: Int) -> Case {
   }
 
   hazard = @hazard(number)
-  leaders = match hazard.outcome {
-    :adopted(decision) => copy decision.leaders
-    :duplicate(duplication) => copy duplication.leaders
-    :open | :withdrawn(_) => @leader_ids()
-  }
-
-  Case { number, hazard, proposals: @proposals_for(number), leaders }
+  Case { number, hazard, proposals: @proposals_for(number), leaders: @voter_ids(number) }
 }
 
 pub fn State.find_hazard(self, _viewer: Viewer, number: Int) -> Hazard? { @hazards.get(number) }

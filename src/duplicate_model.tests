@@ -17,15 +17,21 @@ type Number = Int where 1 <= it <= 5
 type Turn =
   | close(original: Number)
   | propose(Step)
-  | reject(Step)
-  | adopt  // Two leaders back the strongest remedy standing, and Olga adopts it.
+  | reject(Step)  // Ann and Bo vote no.
+  | back(Step)    // Cy votes yes.
+  | adopt         // Two leaders back the strongest remedy standing, and Olga adopts it.
   | declare_failed
   | withdraw
 
 type Fate = open | adopted(Step) | failed | withdrawn | duplicate_of(Int)
 
 // `steps` has its remedies in turn.
-data Sheet { steps: List<Step> = [], rejected: List<Step> = [], fate: Fate = :open }
+data Sheet {
+  steps: List<Step> = [],
+  rejected: List<Step> = [],
+  backed: List<Step> = [],
+  fate: Fate = :open,
+}
 
 fn Sheet.standing(self) -> List<Step> { @steps.filter(it => not @rejected.has(it)) }
 
@@ -39,7 +45,9 @@ fn may_close(sheets: [Sheet], number: Int, original: Int) -> Bool {
 
   number != original
     and sheet.fate is :open
-    and sheet.standing().all(it => Int(it) >= Int(weakest) or other.steps.has(it))
+    and sheet.standing().filter(it => Int(it) < Int(weakest)).all(step => {
+      if sheet.backed.has(step) { other.standing().has(step) } else { other.steps.has(step) }
+    })
 }
 
 fn follow_up_of(sheets: [Sheet], failed: Int) -> Sheet {
@@ -65,6 +73,7 @@ fn take_turn(crew: Crew, edit sheets: List<Sheet>, number: Int, turn: Turn) {
   match turn {
     :close(original) => {
       is_closed = is_accepted(crew.olga, closing(crew.olga, number: number, original: original))
+      if is_closed { expect_no_yes_is_silenced(number, original, crew.cy) }
       expect is_closed == may_close(sheets, number, original)
       if is_closed { sheet.fate = :duplicate_of(original) }
     }
@@ -75,6 +84,10 @@ fn take_turn(crew: Crew, edit sheets: List<Sheet>, number: Int, turn: Turn) {
     :reject(step) if is_open and sheet.steps.find(step) is some(at) => {
       for leader in [crew.ann, crew.bo] { cast(leader, number, at + 1, :unworkable("No room")) }
       sheet.rejected.push(step)
+    }
+    :back(step) if is_open and sheet.steps.find(step) is some(at) => {
+      cast(crew.cy, number, at + 1, :workable)
+      sheet.backed.push(step)
     }
     :adopt if is_open and sheet.standing().min_by(it => Int(it)) is some(step) => {
       remedy = (sheet.steps.find(step) else panic("it's standing")) + 1
@@ -133,6 +146,18 @@ fn expect_no_harm(count: Int, reader: TestClient) {
   }
 }
 
+// Just after a closing, a remedy that's standing with a yes still holds back each weaker one that's
+// adopted or proposed on the other hazard.
+fn expect_no_yes_is_silenced(number: Int, original: Int, reader: TestClient) {
+  other = reader.send(Server.report.of_hazard(original))
+  rivals = if other.stage is :adopted(it) { List.filled(1, it.remedy) } else { copy other.remedies }
+  for remedy in reader.send(Server.report.of_hazard(number)).remedies {
+    if remedy.status is not :rejected and remedy.ballots.any(it => it.verdict is some(:workable)) {
+      expect rivals.all(it => Int(it.step) <= Int(remedy.step) or it.blockers > 0)
+    }
+  }
+}
+
 // Each hazard gets a remedy, which fails. The leaders reject it on the follow-up, and another is
 // adopted.
 fn decide_twice(crew: Crew, edit sheets: List<Sheet>) {
@@ -146,8 +171,13 @@ fn decide_twice(crew: Crew, edit sheets: List<Sheet>) {
 
 type Turns = List<(Number, Turn)> where it.size <= 24
 
-// Hazard 1 may begin with a remedy adopted on the step `decided`.
+// The first votes on a remedy under Guard it. Hazards 2 and 3 begin with one, and so does hazard 1
+// if it's rejected there.
+data Opening { is_rejected: Bool, is_backed: Bool }
+
+// Hazard 1 may then have a remedy proposed on the step `decided`, and one adopted.
 test "closing duplicates agrees with a plain model, before and after a crash" (
+  openings: [Opening; 3],
   decided: Step?,
   turns: Turns,
 ) with scenarios {
@@ -157,7 +187,12 @@ test "closing duplicates agrees with a plain model, before and after a crash" (
     masks = Sheet { steps: [:protection] }
     var sheets: List<Sheet> = [masks, masks, Sheet {}, Sheet {}]
     for _ in 0..2 { _ = post(pat, "Saw dust") }
-    for number in [2, 3] { take_turn(crew, edit sheets, number, :propose(:guard)) }
+    for i, opening in openings {
+      if i > 0 or opening.is_rejected { take_turn(crew, edit sheets, i + 1, :propose(:guard)) }
+      if opening.is_rejected { take_turn(crew, edit sheets, i + 1, :reject(:guard)) }
+      if opening.is_backed { take_turn(crew, edit sheets, i + 1, :back(:guard)) }
+    }
+
     if decided is some(step) {
       for turn in [Turn.propose(step), :adopt] { take_turn(crew, edit sheets, 1, turn) }
     }

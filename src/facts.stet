@@ -82,6 +82,16 @@ pub spec fn State.has_idea(self, hazard_number: Int, step: Step, text: Str) -> B
   }
 }
 
+// Whether they're there on a remedy that isn't rejected, by the leaders who count on that hazard.
+pub spec fn State.has_standing_idea(self, hazard_number: Int, step: Step, text: Str) -> Bool {
+  any number: Int {
+    @proposals.row((hazard_number, number)) is some(saved)
+      and saved.step == step
+      and wording_key(saved.text) == wording_key(text)
+      and not voting.most_reject(saved, @voters_on(hazard_number))
+  }
+}
+
 pub spec fn is_same_idea(a: Proposal, b: Proposal) -> Bool {
   a.step == b.step and wording_key(a.text) == wording_key(b.text)
 }

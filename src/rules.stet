@@ -398,11 +398,13 @@ fn loses_nothing_stronger(before: State, after: State) -> Bool {
       :protection
     }
 
-    ideas = after.ideas_on(original)
+    (ideas, standing) = (after.ideas_on(original), after.ideas_standing_on(original))
     after.proposals_for(number).all(it => {
+      idea = (it.step, wording_key(it.text))
       not it.step.is_stronger_than(weakest)
         or voting.status_of(it, duplication.leaders) is :rejected
-        or ideas.has((it.step, wording_key(it.text)))
+        or standing.has(idea)
+        or (ideas.has(idea) and not voting.is_backed(it, duplication.leaders))
     })
   })
 }

@@ -91,6 +91,20 @@ fn State.ideas_on(self, hazard_number: Int) -> Set<(Step, Text)> {
   Set.of(@proposals_for(hazard_number).map(it => (it.step, wording_key(it.text))))
 }
 
+// Likewise, for those that aren't rejected.
+fn State.ideas_standing_on(self, hazard_number: Int) -> Set<(Step, Text)> {
+  claim every step: Step {
+    every text: Text {
+      result.has((step, wording_key(text))) == @has_standing_idea(hazard_number, step, text)
+    }
+  }
+
+  leaders = @voter_ids(hazard_number)
+  standing =
+    @proposals_for(hazard_number).filter(it => voting.status_of(it, leaders) is not :rejected)
+  Set.of(standing.map(it => (it.step, wording_key(it.text))))
+}
+
 fn State.proposal(self, hazard_number: Int, number: Int) -> Proposal {
   @proposals.get((hazard_number, number)) else fail calls.not_found("There's no such remedy.")
 }
@@ -130,4 +144,15 @@ fn State.leader_ids(self) -> List<Text> {
   claim result == @saved_leaders()
 
   @leaders.all().keys()
+}
+
+// The leaders whose votes count on a hazard.
+fn State.voter_ids(self, number: Int) -> List<Text> {
+  claim result == @voters_on(number)
+
+  match @hazards.get(number)?.outcome {
+    some(:adopted(decision)) => copy decision.leaders
+    some(:duplicate(duplication)) => copy duplication.leaders
+    some(:open | :withdrawn(_)) | none => @leader_ids()
+  }
 }

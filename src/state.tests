@@ -685,9 +685,14 @@ test "only an officer closes a duplicate, and its record is true and never chang
 test "closing a duplicate gets rid of no stronger proposal" {
   rule = "closing a duplicate gets rid of no stronger proposal"
 
-  // Hazard 1 has the same words under Remove it and Guard it, and may have adopted the second.
+  // Hazard 1 has the same words under Remove it and Guard it. It has rejected the first, and may
+  // have adopted the second.
   (step, votes, text, if_open, if_adopted) = each<(Step, Str, RemedyText, Str, Str)>(
     (:remove, "", "AN  IDEA", "", ""),
+    (:remove, "a+", "An idea", rule, rule),
+    (:remove, "a+ a- wes+", "An idea", "", ""),
+    (:remove, "a+ b- c-", "An idea", "", ""),
+    (:guard, "a+", "An idea", "", ""),
     (:remove, "", "Another idea", rule, rule),
     (:substitute, "", "An idea", rule, rule),
     (:substitute, "a- wes-", "An idea", rule, rule),

@@ -50,6 +50,11 @@ pub fn status_of(proposal: Proposal, leaders: [Text]) -> Status {
   if yes > 0 and yes + no == leaders.size { :tied } else { :voting }
 }
 
+// Whether it has a yes that counts.
+pub fn is_backed(proposal: Proposal, leaders: [Text]) -> Bool {
+  leaders.any(id => verdict_of(proposal, id) is some(:workable))
+}
+
 // Whether `other` has to be rejected before a remedy on this step can be adopted, and hasn't been.
 pub fn blocks(other: Proposal, step: Step, leaders: [Text]) -> Bool {
   other.step.is_stronger_than(step) and status_of(other, leaders) is not :rejected
