@@ -98,7 +98,9 @@ Each account has one role.
   been reworded since they read it. A refusal says why, and keeps what was typed.
 - A closing is also refused while the duplicate has a remedy that isn't rejected, that the other lacks
   on that step, and that's stronger than the other's adopted remedy. If the other is open, that's any
-  above Wear protection, since a remedy on that step could yet be adopted there.
+  above Wear protection, since a remedy on that step could yet be adopted there. If the remedy has a
+  yes that counts, the other also lacks it when it's only there as a rejected one, by the leaders who
+  count on that hazard. The refusal names the remedy, and says what can be done.
 - A duplicate leaves the board for good, and takes no more proposals, votes or adoption. Its page and
   its history say "Duplicate of hazard N", with a link, the officer, the time and the reason. Its
   remedies and votes are shown as they stood, and the closing copies none to the other hazard.

@@ -132,11 +132,24 @@ fn State.check_nothing_stronger_is_lost(self, number: Int, original: Int) {
     none
   }
 
-  (leaders, ideas) = (@leader_ids(), @ideas_on(original))
+  (leaders, ideas, standing) = (@leader_ids(), @ideas_on(original), @ideas_standing_on(original))
   lost = @proposals_for(number).first_where(it => {
-    voting.blocks(it, adopted_step else :protection, leaders)
-      and not ideas.has((it.step, wording_key(it.text)))
+    if not voting.blocks(it, adopted_step else :protection, leaders) { return false }
+    idea = (it.step, wording_key(it.text))
+    if voting.is_backed(it, leaders) { not standing.has(idea) } else { not ideas.has(idea) }
   }) else return
+
+  if ideas.has((lost.step, wording_key(lost.text))) {
+    if adopted_step is none {
+      fail calls.invalid(
+        "“{lost.text}” has a yes here, but is rejected on hazard {original}. The crew leaders can change their votes there so that it's standing, or a majority can reject it here."
+      )
+    }
+
+    fail calls.invalid(
+      "“{lost.text}” has a yes here, but was rejected on hazard {original} for a weaker remedy. A majority of the crew leaders has to reject it here too."
+    )
+  }
 
   if adopted_step is none {
     fail calls.invalid(

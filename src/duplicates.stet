@@ -6,6 +6,7 @@ import ../share/wording { is_legible }
 import ./records { Explanation, Hazard }
 import ./remedies { Subject }
 import ./state { State, is_on_crew, viewer_for }
+import ./voting
 
 // A hazard, as another one names it.
 pub data Posting { key number: Int, title: Text, place: Text }
@@ -81,6 +82,11 @@ export mutation close(
     every key: Int { is_still_heard(db, subject.number, key, original) }
   }
 
+  // Nor does a no on the other hazard overrule what most of the leaders back on this one.
+  claim if succeeds and (old db).is_valid() {
+    every key: Int { still_blocks(db, subject.number, key, original) }
+  }
+
   number = seen.value.number
   seen.check_unchanged(remedies.subject_of(db, user, number))
   db.close_as_duplicate(tx, number, original, explanation)
@@ -95,6 +101,23 @@ spec fn is_still_heard(db: State, number: Int, key: Int, original: Int) -> Bool 
         and (db.saved_hazard(original)?.outcome is not some(:adopted(made)) or made.remedy == rival)
         and is_unopposed {
       db.has_idea(original, idea.step, idea.text)
+    }
+  }
+}
+
+// If most of the leaders back this idea, no weaker remedy has been adopted for the other hazard, or
+// can be as the votes stand.
+spec fn still_blocks(db: State, number: Int, key: Int, original: Int) -> Bool {
+  idea = db.saved_proposal(number, key) else return true
+  every rival: Int {
+    if db.saved_proposal(original, rival) is some(weaker)
+        and idea.step.is_stronger_than(weaker.step)
+        and voting.most_approve(idea, db.voters_on(number)) {
+      if db.saved_hazard(original)?.outcome is some(:adopted(made)) {
+        made.remedy != rival
+      } else {
+        not db.votes_allow(original, rival, db.saved_leaders())
+      }
     }
   }
 }

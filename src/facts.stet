@@ -225,11 +225,15 @@ spec fn State.may_pass_over(self, number: Int, step: Step) -> Bool {
   @proposals.row((number, decision.remedy)) is some(chosen) and step.is_stronger_than(chosen.step)
 }
 
-// Whether each of a hazard's proposals that `original` may pass over is there too, or is rejected.
+// Whether each of a hazard's proposals that `original` may pass over is rejected, or is there too.
+// If it has a yes that counts, it has to be standing there.
 pub spec fn State.is_covered_by(self, number: Int, original: Int) -> Bool {
   every key: Int {
     if @proposals.row((number, key)) is some(idea) and @may_pass_over(original, idea.step) {
-      voting.most_reject(idea, @saved_leaders()) or @has_idea(original, idea.step, idea.text)
+      voting.most_reject(idea, @saved_leaders())
+        or @has_standing_idea(original, idea.step, idea.text)
+        or (@has_idea(original, idea.step, idea.text)
+          and every id in @saved_leaders() { voting.verdict_of(idea, id) is not some(:workable) })
     }
   }
 }
