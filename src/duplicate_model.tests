@@ -5,8 +5,9 @@ import sim
 import tasks
 import server/scenarios { TestClient, kill, start }
 import ../share/ladder { Step }
-import ./duplicates { closing, on_board, post, site_with_twins, withdraw }
+import ./duplicates { closing, on_board, post, reword, site_with_twins, withdraw, withdrawing }
 import ./follow_ups { fail_remedy }
+import ./hazards { hazard }
 import ./helpers { Crew, add_remedy, adopting, cast, proposing }
 import ./main { play }
 import ./report
@@ -243,5 +244,15 @@ test "of a closing and a stronger proposal that race, exactly one is saved" (_: 
     saved = race((pat, closing(pat)), (crew.wes, proposing(crew.wes, 2, :guard, "Wet saw")))
     expect saved[0] != saved[1] and on_board(crew.wes).has(2) == saved[1]
     expect crew.wes.send(Server.report.of_hazard(2)).remedies.size == if saved[1] { 2 } else { 1 }
+  })
+}
+
+test "of a closing and the other hazard's withdrawal that race, exactly one is saved" (_: sim.Seed)
+    with scenarios {
+  play(() => {
+    (crew, pat) = site_with_twins()
+    reword(crew.olga, post(crew.olga, "Dusty stairs"), hazard("Loose scaffold"))
+    saved = race((pat, closing(pat, original: 3)), (crew.olga, withdrawing(crew.olga, 3)))
+    expect saved[0] != saved[1] and on_board(crew.wes) == [1, if saved[0] { 3 } else { 2 }]
   })
 }

@@ -40,8 +40,15 @@ pub fn closing(
   Server.duplicates.close(seen_hazard(reader, number), original, reason)
 }
 
-pub fn withdraw(officer: TestClient, number: Int) {
-  officer.send(Server.hazards.withdraw(seen_hazard(officer, number), "Gone"))
+pub fn withdrawing(reader: TestClient, number: Int) -> ExportCall<()> {
+  Server.hazards.withdraw(seen_hazard(reader, number), "Gone")
+}
+
+pub fn withdraw(officer: TestClient, number: Int) { officer.send(withdrawing(officer, number)) }
+
+pub fn reword(officer: TestClient, number: Int, details: Details) {
+  saved = seen_hazard(officer, number).value.details
+  _ = officer.send(Server.hazards.reword(number, calls.Edit.of(saved, details)))
 }
 
 pub fn on_board(reader: TestClient) -> List<Int> {
@@ -140,9 +147,7 @@ test "an officer has to have read a hazard as it's now worded" with scenarios {
   play(() => {
     (crew, pat) = site_with_twins()
     unread = closing(pat, number: post(crew.olga, "Dusty stairs"))
-    _ = crew.olga.send(
-      Server.hazards.reword(3, calls.Edit.of(hazard("Dusty stairs"), hazard("Loose rail")))
-    )
+    reword(crew.olga, 3, hazard("Loose rail"))
     expect pat.send(unread) fails e and e.code == "changed_elsewhere"
     expect is_open(pat, 3)
   })
@@ -429,17 +434,63 @@ test "if the other hazard has passed over a remedy that has a yes, it has to be 
   })
 }
 
-test "the other hazard can be withdrawn just while it has no proposal of its own"
+// ## Rewording or withdrawing the other hazard
+
+test "a hazard isn't withdrawn or reworded once a duplicate has a proposal, even through others"
     with scenarios, test_tabs {
   play(() => {
     (crew, pat) = site_with_twins()
-    pat.send(closing(pat, number: post(pat, "Dusty stairs")))
-    expect withdraw(pat, 1) fails e and e.message.contains("A remedy has been proposed")
+    olga = crew.olga
+    for _ in 3..=6 { _ = post(olga, "Dusty stairs") }
+    too_late = "A remedy has been proposed on hazard 2, which repeats this one, so this hazard can't be reworded or withdrawn."
+    for original in [3, 4] {
+      pat.send(closing(pat, number: original - 1, original: original))
+      expect withdraw(olga, original) fails e and e.message == too_late
+      expect reword(olga, original, hazard("Loose scaffold")) fails e and e.message == too_late
+      expect glance(olga, "/hazards/{original}", ".byline button") == "Close as duplicate"
+    }
 
-    pat.send(closing(pat, original: post(pat, "Saw dust")))
-    withdraw(pat, 4)
-    expect glance(crew.wes, "/hazards/2", ".duplicate h2") == "Duplicate of hazard 4"
-    expect glance(crew.wes, "/hazards/4", ".repeated a") == "hazard 2"
+    pat.send(closing(pat, number: 5, original: 6))
+    expect glance(olga, "/hazards/6", ".byline button") == "Reword, Withdraw, Close as duplicate"
+    reword(olga, 6, hazard("Loose scaffold"))
+    withdraw(olga, 6)
+    expect on_board(crew.wes) == [1, 4]
+    expect glance(crew.wes, "/hazards/5", ".duplicate h2") == "Duplicate of hazard 6"
+    expect glance(crew.wes, "/hazards/6", ".repeated a") == "hazard 5"
+  })
+}
+
+test "a proposal of its own still protects a hazard whose duplicate has none" with scenarios {
+  play(() => {
+    (_, pat) = site_with_twins()
+    pat.send(closing(pat, number: post(pat, "Dusty stairs")))
+    expect withdraw(pat, 1) fails e and e.message.contains("A remedy has been proposed, so")
+  })
+}
+
+const reworded_meanwhile =
+  "That hazard has been reworded since you chose it. Read it again, and then decide."
+
+test "if the chosen hazard is reworded meanwhile, the form says so once, and shows its new title"
+    with scenarios, test_tabs {
+  play(() => {
+    (crew, pat) = site_with_twins()
+    _ = post(crew.olga, "Dusty stairs")
+    tab = start_closing(pat, "stairs")
+    details = each(hazard("Loose scaffold"), Details {
+      ..hazard("Dusty stairs"),
+      description: "It's only sawdust.",
+    })
+
+    reword(crew.olga, 3, details)
+    wait(each(0s, 15s))
+    tab.click("Close hazard")
+    expect tab.texts(css("dialog :is(.field-error, .form-error)")) == [reworded_meanwhile]
+    expect tab.value(why) == same_saw and is_open(pat, 2)
+    expect tab.value(which) == "Hazard 3 · {details.title} · Level 2"
+
+    tab.click("Close hazard")
+    expect on_board(pat) == [1, 3]
   })
 }
 

@@ -9,7 +9,7 @@ import calls { Seen }
 import test_tabs { css }
 import server/scenarios { move_clock, wait }
 import ./account { signed_in }
-import ./duplicates { closing, on_board }
+import ./duplicates { closing, on_board, withdraw }
 import ./helpers { adopting, type_assignment }
 import ./jobs { Reading, act_by_form, glance, job_summary }
 import ./main { play_with_files }
@@ -210,5 +210,11 @@ test "the first release with duplicates left follow-ups and closings that open u
 
     expect wes.open_tab("/hazards/5").is_visible("Yes from Cy")
     expect wes.open_tab("/hazards/9").is_visible("Pat withdrew this hazard: Gone")
+  })
+}
+
+test "a proposal on a duplicate that was closed back then stops a withdrawal" with scenarios {
+  play_on_twinned_site(() => {
+    expect withdraw(signed_in("pat"), 7) fails e and e.message.contains("proposed on hazard 6")
   })
 }
