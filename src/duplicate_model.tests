@@ -5,10 +5,10 @@ import sim
 import tasks
 import server/scenarios { TestClient, kill, start }
 import ../share/ladder { Step }
-import ./duplicates { closing, on_board, post, reword, site_with_twins, withdraw, withdrawing }
+import ./duplicates { closing, on_board, post, reword, rewording, site_with_twins, withdrawing }
 import ./follow_ups { fail_remedy }
 import ./hazards { hazard }
-import ./helpers { Crew, add_remedy, adopting, cast, proposing }
+import ./helpers { Crew, add_remedy, adopting, cast, new_crew, proposing }
 import ./main { play }
 import ./report
 
@@ -23,6 +23,8 @@ type Turn =
   | adopt         // Two leaders back the strongest remedy standing, and Olga adopts it.
   | declare_failed
   | withdraw
+  | reword
+  | close_unread(original: Number)  // The other is reworded, if it can be, after it's chosen.
 
 type Fate = open | adopted(Step) | failed | withdrawn | duplicate_of(Int)
 
@@ -51,6 +53,19 @@ fn may_close(sheets: [Sheet], number: Int, original: Int) -> Bool {
     })
 }
 
+// Whether neither it nor any duplicate of it, however distant, has a remedy.
+fn is_bare(sheets: [Sheet], number: Int) -> Bool {
+  for i, sheet in sheets {
+    if sheet.fate == :duplicate_of(number) and not is_bare(sheets, i + 1) { return false }
+  }
+
+  sheets[number - 1].steps.is_empty()
+}
+
+fn may_change(sheets: [Sheet], number: Int) -> Bool {
+  sheets[number - 1].fate is :open and is_bare(sheets, number)
+}
+
 fn follow_up_of(sheets: [Sheet], failed: Int) -> Sheet {
   var steps = copy sheets[failed - 1].steps
   for step in sheets.filter(it => it.fate == :duplicate_of(failed)).flat_map(it => it.steps) {
@@ -67,7 +82,15 @@ fn is_accepted<T: Owned>(client: TestClient, call: ExportCall<T>) -> Bool {
   status == 200
 }
 
-// Any closing is tried, and the other turns are skipped unless they're allowed.
+// This leaves the title and the place as they were.
+fn is_reworded(officer: TestClient, number: Int) -> Bool {
+  var details = copy officer.send(Server.report.of_hazard(number)).details
+  details.description += "!"
+  is_accepted(officer, rewording(officer, number, details))
+}
+
+// Any closing, withdrawal or rewording is tried, and the other turns are skipped unless they're
+// allowed.
 fn take_turn(crew: Crew, edit sheets: List<Sheet>, number: Int, turn: Turn) {
   var sheet = sheets.get(number - 1) else return
   is_open = sheet.fate is :open
@@ -101,9 +124,17 @@ fn take_turn(crew: Crew, edit sheets: List<Sheet>, number: Int, turn: Turn) {
       sheet.fate = :failed
       sheets.push(follow_up_of(sheets, number))
     }
-    :withdraw if is_open and sheet.steps.is_empty() => {
-      withdraw(crew.olga, number)
-      sheet.fate = :withdrawn
+    :withdraw => {
+      is_withdrawn = is_accepted(crew.olga, withdrawing(crew.olga, number))
+      expect is_withdrawn == may_change(sheets, number)
+      if is_withdrawn { sheet.fate = :withdrawn }
+    }
+    :reword => {
+      expect is_reworded(crew.olga, number) == may_change(sheets, number)
+    }
+    :close_unread(original) if original <= sheets.size => {
+      unread = closing(crew.olga, number: number, original: original)
+      if is_reworded(crew.olga, original) { expect not is_accepted(crew.olga, unread) }
     }
     else => {}
   }
@@ -124,7 +155,8 @@ fn expect_same(sheets: [Sheet], reader: TestClient) {
 
 // This goes by what the crew reads, and not by the model. The way from each hazard, by its links
 // and follow-ups, comes to an end. Wherever a remedy is adopted on it, the leaders have by then
-// rejected each of the first hazard's that's stronger.
+// rejected each of the first hazard's that's stronger. If it has any, the way ends in no
+// withdrawal.
 fn expect_no_harm(count: Int, reader: TestClient) {
   shown = List.filled_by(count, i => reader.send(Server.report.of_hazard(i + 1)))
   for first in shown {
@@ -141,7 +173,8 @@ fn expect_no_harm(count: Int, reader: TestClient) {
             expect on_the_way.any(it => it.step == remedy.step and it.status is :rejected)
           }
         }
-        :open | :withdrawn(_, _) => {}
+        :withdrawn(_, _) => { expect first.remedies.is_empty() }
+        :open => {}
       }
     }
   }
@@ -212,6 +245,35 @@ test "closing duplicates agrees with a plain model, before and after a crash" (
     decide_twice(crew, edit sheets)
     expect_no_harm(sheets.size, crew.cy)
     expect_same(sheets, crew.cy)
+  })
+}
+
+type Links = List<(Number, Number)> where it.size <= 12
+
+// The runs above have few long chains, and few hazards with no remedy.
+test "a hazard can be changed just while nothing is proposed on it or its duplicates" (
+  with_masks: Number,
+  links: Links,
+) with scenarios {
+  set_time_limit(2m)
+  play(() => {
+    crew = new_crew()
+    var sheets = List.filled(5, Sheet {})
+    for _ in sheets { _ = post(crew.olga, "Dust") }
+    take_turn(crew, edit sheets, with_masks, :propose(:protection))
+    for (number, original) in links {
+      for turn in [Turn.close_unread(original), :close(original)] {
+        take_turn(crew, edit sheets, number, turn)
+      }
+    }
+
+    for number in 1..=5 {
+      expect crew.olga.send(Server.report.of_hazard(number)).may_change
+        == may_change(sheets, number)
+      for turn in [Turn.reword, :withdraw] { take_turn(crew, edit sheets, number, turn) }
+    }
+
+    expect_no_harm(5, crew.cy)
   })
 }
 

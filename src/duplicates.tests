@@ -46,9 +46,12 @@ pub fn withdrawing(reader: TestClient, number: Int) -> ExportCall<()> {
 
 pub fn withdraw(officer: TestClient, number: Int) { officer.send(withdrawing(officer, number)) }
 
+pub fn rewording(reader: TestClient, number: Int, details: Details) -> ExportCall<Details> {
+  Server.hazards.reword(number, calls.Edit.of(seen_hazard(reader, number).value.details, details))
+}
+
 pub fn reword(officer: TestClient, number: Int, details: Details) {
-  saved = seen_hazard(officer, number).value.details
-  _ = officer.send(Server.hazards.reword(number, calls.Edit.of(saved, details)))
+  _ = officer.send(rewording(officer, number, details))
 }
 
 pub fn on_board(reader: TestClient) -> List<Int> {

@@ -46,7 +46,7 @@ pub State is saved_state.Stored {
     proved require kept_proposals
 
     kept_hazards = tx.keeps_rule(
-      "a hazard that has a proposal isn't withdrawn or reworded",
+      "a hazard isn't withdrawn or reworded if it or a duplicate has a proposal",
       keeps_hazards(before, after),
     )
     proved require kept_hazards
@@ -219,8 +219,9 @@ fn keeps_hazards(before: State, after: State) -> Bool {
   after.hazards.all_changes(before.hazards, (number, old_row, new_row) => {
     previous = old_row else return true
     hazard = new_row else return false
-    after.proposals.count_under(number) == 0
-      or (hazard.details == previous.details and hazard.outcome is not :withdrawn(_))
+    if hazard.details == previous.details and hazard.outcome is not :withdrawn(_) { return true }
+    previous.outcome is :open
+      and before.family_of(number).all(it => after.proposals.count_under(it) == 0)
   })
 }
 

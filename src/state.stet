@@ -116,6 +116,22 @@ fn State.duplicate_numbers(self, number: Int) -> List<Int> {
   @hazards.all_with_key(it => it.original, number).keys()
 }
 
+// An open hazard, its duplicates, theirs, and so on. It has no link of its own and each of the
+// others has just one, so none comes up twice.
+fn State.family_of(self, number: Int) -> List<Int> {
+  claim result.has(number) and every other: Int {
+    if @original_of(other) is some(next) and result.has(next) { result.has(other) }
+  }
+
+  var family = List.filled(1, number), done = 0
+  while done < family.size {
+    family.append(@duplicate_numbers(family[done]))
+    done += 1
+  }
+
+  family
+}
+
 // There's none unless a remedy has been adopted.
 fn State.find_job(self, number: Int) -> Job? {
   claim result == @saved_job(number)

@@ -310,13 +310,18 @@ test "each rewording is on record, and nothing else is" {
   expect broken_by(site, "omar", :officer, it => { it = copy reworded }) == rule
 }
 
-test "a hazard that has a proposal isn't withdrawn or reworded" {
+test "a hazard isn't withdrawn or reworded if it or a duplicate has a proposal" {
   var site = sample_site()
-  site.hazards.put(2, dust())
-  rule = "a hazard that has a proposal isn't withdrawn or reworded"
+  for number in 2..=7 { site.hazards.put(number, dust()) }
+  site.proposals.put((5, 1), voted(:protection, ""))
+  for (number, original) in [(5, 4), (4, 3), (7, 6)] {
+    force_duplicate(edit site, number, repeat_of(original))
+  }
+
+  rule = "a hazard isn't withdrawn or reworded if it or a duplicate has a proposal"
   withdrawal = Withdrawal { explanation: "Gone", officer_id: "olga", made_at: Moment.epoch() }
   withdrawn = closed(:withdrawn(withdrawal))
-  (number, broken) = each((2, ""), (1, rule))
+  (number, broken) = each((2, ""), (1, rule), (3, rule), (6, ""))
   expect broken_by(site, "olga", :officer, it => reword(edit it, number, "olga")) == broken
   expect broken_by(site, "olga", :officer, it => it.hazards.put(number, withdrawn)) == broken
   expect broken_by(site, "olga", :officer, it => it.hazards.remove(1)) == rule
