@@ -2,9 +2,7 @@
 
 ## Open questions about the spec
 
-- **Should a hazard that has duplicates be withdrawn or reworded?** It can be while it has no proposal
-  of its own, since withdrawing is to work as before. Its duplicates stay closed, so an officer can
-  take a hazard off the board in two steps if each of its remedies is rejected or is Wear protection.
+None.
 
 ## Rules that must always hold
 
@@ -24,7 +22,8 @@ Each account has one role.
 - No remedy is adopted without reasons against every stronger step, from the leaders or else from
   the officer. Decisions from before this rule have none from the officer.
 - After a Wrong step vote, the remedy's words are on the step that was named.
-- Nobody can delete or change a proposal. A hazard that has one can't be withdrawn or reworded.
+- Nobody can delete or change a proposal. A hazard that has one is never withdrawn or reworded, by
+  itself or through its "Duplicate of" links.
 - Closing a duplicate never lets a weaker remedy be adopted over a stronger one that no majority has
   rejected, even on a follow-up.
 - Only a safety officer closes a hazard as a duplicate, and the record says who, when and why.
@@ -89,13 +88,15 @@ Each account has one role.
   spacing.
 - A hazard's remedies are numbered from 1, in the order that they were saved. The number is on the
   card, and in each entry of the history that names the remedy.
-- Hazards are numbered from 1. Until one has a proposal, any officer may reword it, or withdraw it
-  with a reason. A reworded one names both its poster and who last reworded it, and a withdrawn one
-  stays on record.
+- Hazards are numbered from 1. Until one has a proposal, or any duplicate of it has, directly or
+  through others, any officer may reword it, or withdraw it with a reason. After that its page has
+  neither button, and a form that was open says why. A reworded one names both its poster and who
+  last reworded it, and a withdrawn one stays on record.
 - An officer may close an open hazard as a duplicate of another, which they choose by its number,
   title and place. The reason has the same limits as a no's. The other has to be open, or have an
   adopted remedy that hasn't failed, as the closing is saved. It's refused once if the duplicate has
-  been reworded since they read it. A refusal says why, and keeps what was typed.
+  been reworded since they read it, or if the other has been since they chose it, even back to its old
+  words. The form then shows the other's new title. A refusal says why, and keeps what was typed.
 - A closing is also refused while the duplicate has a remedy that isn't rejected, that the other lacks
   on that step, and that's stronger than the other's adopted remedy. If the other is open, that's any
   above Wear protection, since a remedy on that step could yet be adopted there. If the remedy has a

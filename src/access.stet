@@ -103,6 +103,11 @@ pub fn State.can_be_original(self, _viewer: Viewer, number: Int) -> Bool {
   @original_refusal(number) is none
 }
 
+// Whether it can be reworded or withdrawn.
+pub fn State.can_be_changed(self, _viewer: Viewer, number: Int) -> Bool {
+  @is_open(number) and @first_with_proposal(number) is none
+}
+
 // The lowest number comes first.
 pub fn State.duplicates_of(self, _viewer: Viewer, number: Int) -> List<(Int, Hazard)> {
   claim every other: Int {
@@ -130,6 +135,11 @@ pub fn State.adopted_remedy(
 // The oldest comes first.
 pub fn State.rewordings_of(self, _viewer: Viewer, hazard_number: Int) -> List<Rewording> {
   @rewordings.all().under(hazard_number).values()
+}
+
+// None is ever erased, so this changes at each rewording, even one that puts the old words back.
+pub fn State.times_reworded(self, _viewer: Viewer, hazard_number: Int) -> Int {
+  @rewordings.count_under(hazard_number)
 }
 
 // Returns their latest verdict on a remedy, and how many votes they've cast on it.

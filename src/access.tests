@@ -11,7 +11,7 @@ import ./main { play }
 import ./people { invited, seen_account }
 import ./records { Assignment }
 import ./remedies { Subject }
-import ./duplicates
+import ./duplicates { Original }
 
 // The whole crew works on the same rows, so this tests the roles. It finds each export by itself.
 test "each route refuses those who may not use it" with scenarios {
@@ -58,7 +58,9 @@ fn try_every_act(outsider: TestClient) {
   _ = outsider.post_call(Server.jobs.works(seen, "Checked"))
   _ = outsider.post_call(Server.jobs.declare_failed(seen, "No good"))
   subject = Seen.of(Subject { number: 1, details: hazard("Silica dust") })
-  _ = outsider.post_call(Server.duplicates.close(subject, 1, "Same dust"))
+  _ = outsider.post_call(
+    Server.duplicates.close(subject, Original { number: 1, rewordings: 0 }, "Same dust")
+  )
 }
 
 test "no request panics or breaks a rule" (seed: request_search.Seed) with scenarios {
@@ -124,7 +126,8 @@ fn set_up_hazards(name: Str, officer: TestClient, leader: TestClient, worker: Te
   officer.send(Server.hazards.withdraw(Seen.of(duplicate), "Posted twice"))
   again = hazard("Block dust by {name}")
   repeat = Subject { number: officer.send(Server.hazards.post(again)), details: again }
-  officer.send(Server.duplicates.close(Seen.of(repeat), number, "Same as {name}'s"))
+  original = Original { number, rewordings: 0 }
+  officer.send(Server.duplicates.close(Seen.of(repeat), original, "Same as {name}'s"))
 }
 
 // A deputy makes up the majority, since the other set-up's leader counts too. The test of roles

@@ -490,5 +490,11 @@ fn State.hazard_to_change(self, number: Int) -> Hazard {
     fail calls.invalid("A remedy has been proposed, so this hazard can't be reworded or withdrawn.")
   }
 
+  if @first_with_proposal(number) is some(duplicate) {
+    fail calls.invalid(
+      "A remedy has been proposed on hazard {duplicate}, which repeats this one, so this hazard can't be reworded or withdrawn."
+    )
+  }
+
   hazard
 }

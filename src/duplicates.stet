@@ -5,7 +5,7 @@ import ../share/roles
 import ../share/wording { is_legible }
 import ./records { Explanation, Hazard }
 import ./remedies { Subject }
-import ./state { State, is_on_crew, viewer_for }
+import ./state { State, Viewer, is_on_crew, viewer_for }
 import ./voting
 
 // A hazard, as another one names it.
@@ -15,40 +15,51 @@ pub fn posting_of(number: Int, hazard: Hazard) -> Posting {
   Posting { number, title: hazard.details.title, place: hazard.details.place }
 }
 
+// The hazard that another repeats, and how often it had been reworded when the officer chose it.
+pub data Original { number: Int, rewordings: Int }
+
+pub data Offer { posting: Posting, rewordings: Int }
+
 // The hazards that this one can be a duplicate of, newest first.
-export query originals(user: User, db: State, number: Int) -> List<Posting> {
+export query originals(user: User, db: State, number: Int) -> List<Offer> {
   claim succeeds == (roles.with_rank(user.role) != :waiting)
   claim if succeeds {
     every other: Int {
-      result.any(it => it.number == other) == (other != number and db.stands(other))
+      result.any(it => it.posting.number == other) == (other != number and db.stands(other))
     }
   }
 
   claim if succeeds {
-    every posting in result {
-      db.saved_hazard(posting.number)?.details is some(details)
-        and posting.title == details.title
-        and posting.place == details.place
+    every offer in result {
+      db.saved_hazard(offer.posting.number)?.details is some(details)
+        and offer.posting.title == details.title
+        and offer.posting.place == details.place
+        and offer.rewordings == db.rewording_count(offer.posting.number)
     }
   }
 
   viewer = viewer_for(user)
   others = db.all_hazards(viewer).filter(it => it.0 != number and db.can_be_original(viewer, it.0))
-  others.map(it => posting_of(it.0, it.1)).reversed()
+  offers = others.map(it => Offer {
+    posting: posting_of(it.0, it.1),
+    rewordings: db.times_reworded(viewer, it.0),
+  })
+
+  offers.reversed()
 }
 
-// `original` is the number of the hazard that this one repeats.
 export mutation close(
   user: User,
   edit db: State,
   edit tx: Tx,
   seen: Seen<Subject>,
-  original: Int,
+  chosen: Original,
   explanation: Explanation,
 ) {
   // An officer can close a hazard as it's now worded just when they give a reason, the other one
-  // stands, and no stronger remedy would be lost.
+  // stands and is worded as when they chose it, and no stronger remedy would be lost.
   spec subject = seen.value
+  spec original = chosen.number
   claim if is_on_crew(user, tx) {
     succeeds
       == (roles.with_rank(user.role) is :officer
@@ -57,6 +68,7 @@ export mutation close(
         and is_legible(explanation)
         and original != subject.number
         and (old db).stands(original)
+        and (old db).rewording_count(original) == chosen.rewordings
         and (old db).is_covered_by(subject.number, original))
   }
 
@@ -89,7 +101,18 @@ export mutation close(
 
   number = seen.value.number
   seen.check_unchanged(remedies.subject_of(db, user, number))
-  db.close_as_duplicate(tx, number, original, explanation)
+  check_not_reworded(db, viewer_for(user), chosen)
+  db.close_as_duplicate(tx, number, chosen.number, explanation)
+}
+
+// If it can't be named at all any more, the closing itself says why.
+fn check_not_reworded(db: State, viewer: Viewer, chosen: Original) {
+  if db.can_be_original(viewer, chosen.number)
+      and db.times_reworded(viewer, chosen.number) != chosen.rewordings {
+    fail calls.invalid(
+      "That hazard has been reworded since you chose it. Read it again, and then decide."
+    ).with_code("original_reworded")
+  }
 }
 
 spec fn is_still_heard(db: State, number: Int, key: Int, original: Int) -> Bool {

@@ -37,7 +37,10 @@ pub fn closing(
   original: Int = 1,
   reason: Explanation = same_saw,
 ) -> ExportCall<()> {
-  Server.duplicates.close(seen_hazard(reader, number), original, reason)
+  offer = reader.send(Server.duplicates.originals(number))
+    .first_where(it => it.posting.number == original)
+  chosen = Original { number: original, rewordings: offer?.rewordings else 0 }
+  Server.duplicates.close(seen_hazard(reader, number), chosen, reason)
 }
 
 pub fn withdrawing(reader: TestClient, number: Int) -> ExportCall<()> {
@@ -153,6 +156,19 @@ test "an officer has to have read a hazard as it's now worded" with scenarios {
     reword(crew.olga, 3, hazard("Loose rail"))
     expect pat.send(unread) fails e and e.code == "changed_elsewhere"
     expect is_open(pat, 3)
+  })
+}
+
+test "so has the other hazard, even if its old words were put back" with scenarios {
+  play(() => {
+    (crew, pat) = site_with_twins()
+    unread = closing(pat, original: post(crew.olga, "Dusty stairs"))
+    reword(crew.olga, 3, hazard("Loose rail"))
+    reword(crew.olga, 3, hazard("Dusty stairs"))
+    expect pat.send(unread) fails e and e.message == reworded_meanwhile
+    withdraw(crew.olga, 3)
+    expect pat.send(unread) fails e
+      and e.message == "That hazard has been withdrawn. Choose another."
   })
 }
 
@@ -480,6 +496,14 @@ test "if the chosen hazard is reworded meanwhile, the form says so once, and sho
     (crew, pat) = site_with_twins()
     _ = post(crew.olga, "Dusty stairs")
     tab = start_closing(pat, "stairs")
+    if each(false, true) {
+      // A hazard can also be chosen by typing the whole of its label.
+      tab.reload()
+      tab.click("Close as duplicate")
+      for words in ["", "Hazard 3 · Dusty stairs · Level 2"] { tab.type(which, words) }
+      tab.type(why, same_saw)
+    }
+
     details = each(hazard("Loose scaffold"), Details {
       ..hazard("Dusty stairs"),
       description: "It's only sawdust.",
@@ -494,6 +518,26 @@ test "if the chosen hazard is reworded meanwhile, the form says so once, and sho
 
     tab.click("Close hazard")
     expect on_board(pat) == [1, 3]
+  })
+}
+
+test "each rewording of the chosen hazard stops a closing, and another can be chosen instead"
+    with scenarios, test_tabs {
+  play(() => {
+    (crew, pat) = site_with_twins()
+    _ = post(crew.olga, "Dusty stairs")
+    tab = start_closing(pat, "stairs")
+    for title in [Title("Loose scaffold"), "Loose rail"] {
+      reword(crew.olga, 3, hazard(title))
+      wait(15s)
+      tab.click("Close hazard")
+      expect is_open(pat, 2) and tab.value(which) == "Hazard 3 · {title} · Level 2"
+    }
+
+    tab.type(which, "hazard 1")
+    tab.click(css("[role=option]"))
+    tab.click("Close hazard")
+    expect tab.texts(css(".duplicate h2")) == ["Duplicate of hazard 1"]
   })
 }
 

@@ -11,6 +11,10 @@ pub spec fn State.saved_rewording(self, hazard_number: Int, number: Int) -> Rewo
   @rewordings.row((hazard_number, number))
 }
 
+pub spec fn State.rewording_count(self, hazard_number: Int) -> Int {
+  @rewordings.count_in(:under(hazard_number))
+}
+
 pub spec fn State.saved_job(self, number: Int) -> Job? {
   if @hazards.row(number)?.outcome is not some(:adopted(decision)) { return none }
   Job { first: decision.assignment, entries: @job_records.row(number) else [] }

@@ -205,7 +205,7 @@ export query of_hazard(user: User, db: State, number: Int) -> Report {
     stage: stage_of(db, viewer, case),
     may_vote: is_open and db.may_vote(viewer),
     may_adopt: is_open and viewer.may(:adopt),
-    may_change: is_open and viewer.may(:post) and case.proposals.is_empty(),
+    may_change: viewer.may(:post) and db.can_be_changed(viewer, number),
     may_close: is_open and viewer.may(:post),
   }
 }

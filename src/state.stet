@@ -132,6 +132,11 @@ fn State.family_of(self, number: Int) -> List<Int> {
   family
 }
 
+// The nearest of that family that has a proposal.
+fn State.first_with_proposal(self, number: Int) -> Int? {
+  @family_of(number).first_where(it => @proposals.count_under(it) > 0)
+}
+
 // There's none unless a remedy has been adopted.
 fn State.find_job(self, number: Int) -> Job? {
   claim result == @saved_job(number)

@@ -740,6 +740,17 @@ test "the work of closing a duplicate grows only with the two hazards' proposals
   expect is_kept
 }
 
+test "the work of looking for a duplicate's proposal grows only with the duplicates" {
+  var site = State {}
+  site.hazards.put(1, dust())
+  for number in 2..=10_000 { force_duplicate(edit site, number, repeat_of(number - 1)) }
+  site.proposals.put((10_000, 1), voted(:protection, ""))
+  expect tasks.isolated(
+    limits: tasks.Limits { cpu: :total(100ms) },
+    () => site.first_with_proposal(1),
+  ) == 10_000
+}
+
 // ## Rows that were saved by another release
 
 test "saved rows aren't valid if a proposal is missing or a decision lacks its votes" {

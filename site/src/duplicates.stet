@@ -4,7 +4,8 @@ import locale
 import text_search
 import widgets/combobox { Option, SearchableSelect }
 import widgets/dialog
-import ../../src/duplicates { Posting }
+import ../../src/duplicates { Offer, Original, Posting }
+import ../../src/records { Explanation }
 import ../../src/remedies { Subject }
 import ../../src/report { Repeat }
 
@@ -26,17 +27,45 @@ pub view DuplicateNotice(repeat: Repeat) {
 pub view DuplicateDialog(subject: Seen<Subject>, on.close) {
   live originals = Server.duplicates.originals(subject.value.number)
   var search = ""
-  live options = @originals.map(all => {
-    all.map(option_for).filter(it => text_search.contains(it.label, @search))
-  })
+  live offered = @originals.map(all => all.map(option_for))
+
+  // Typing a whole label chooses that option too, so it's kept as it was then.
+  var typed: Option? = none
+  live options = if @typed is some(option) {
+    some(List.filled(1, option))
+  } else {
+    @offered.map(all => all.filter(it => text_search.contains(it.label, @search)))
+  }
+
+  fn search_for(words: Str) {
+    @search = words
+    @typed = @offered?.first_where(it => it.label == words)
+  }
+
+  // The chosen hazard as it's now worded, once the officer has been told that it has changed.
+  var renewed: Option? = none
+
+  action close(original: Text, explanation: Explanation) {
+    skip if running
+
+    chosen = original_in(original) else panic("the field only gives an option's value")
+    await Server.duplicates.close(subject, chosen, explanation) catch e {
+      if e.code == "original_reworded" {
+        offers = await Server.duplicates.originals(subject.value.number)
+        if offers.first_where(it => it.posting.number == chosen.number) is some(offer) {
+          @renewed = option_for(offer)
+          search_for("")
+        }
+      }
+
+      fail e
+    }
+
+    await on.close()
+  }
 
   <dialog.AlertDialog aria-label="Close this as a duplicate?" on.close={on.close()}>
-    <form
-      on.submit={
-        await Server.duplicates.close(subject, form)
-        on.close()
-      }
-    >
+    <form on.submit={close(form)}>
       <hgroup>
         <h2>"Close this as a duplicate?"</h2>
         <p>
@@ -48,12 +77,14 @@ pub view DuplicateDialog(subject: Seen<Subject>, on.close) {
           "Which hazard does it repeat?"
           <SearchableSelect
             name="original"
+            key={@renewed?.value else ""}
             options={@options}
+            initial={@renewed}
             no_options="No hazard that it can repeat matches."
             placeholder="Its number, title or place"
             required
             autofocus
-            on.search={@search = value}
+            on.search={search_for(value)}
           />
         </label>
       </div>
@@ -70,7 +101,13 @@ pub view DuplicateDialog(subject: Seen<Subject>, on.close) {
   </dialog.AlertDialog>
 }
 
-fn option_for(posting: Posting) -> Option {
-  Posting { number, title, place } = posting
-  Option { value: "{number}", label: "Hazard {number} · {title} · {place}" }
+// The field keeps the value that was picked, so that says how the hazard was worded then.
+fn option_for(offer: Offer) -> Option {
+  Posting { number, title, place } = offer.posting
+  Option { value: "{number}/{offer.rewordings}", label: "Hazard {number} · {title} · {place}" }
+}
+
+fn original_in(value: Str) -> Original? {
+  (number, some(rewordings)) = value.cut('/') else return none
+  Original { number: try number.to_int(), rewordings: try rewordings.to_int() }
 }
