@@ -3,10 +3,12 @@ import test_tabs { BrowserTab, css }
 import server/scenarios { TestClient, move_clock, wait }
 import ../share/ladder { Step }
 import ./account { signed_in }
+import ./duplicates { site_with_twins }
 import ./hazards { hazard }
 import ./helpers {
   add_remedy, adopting, cast, crew_ready_to_adopt, crew_with_hazard, new_crew, type_assignment,
 }
+import ./jobs { report_in_place }
 import ./main { play }
 import ./people { invited, seen_account }
 import ./reasons { type_reasons }
@@ -216,5 +218,37 @@ test "each entry about a remedy leads to that remedy's card, and to no other" (i
       people = naming.map(entry => entry.cut(' ').0).join(" ")
       expect people == if i + 1 == adopted { "Olga Bo Ann Wes" } else { "Bo Ann Wes" }
     }
+  })
+}
+
+// ## On paper
+
+test "a printed decision has the start of its history, which the screen leaves out at first"
+    with scenarios, test_tabs {
+  play(() => {
+    (crew, pat) = site_with_twins()
+    leaders = [crew.ann, crew.bo, crew.cy]
+    wet_saw = add_remedy(crew.wes, 1, :guard, "Wet saw")
+    crew.approve(wet_saw)
+    for leader in leaders { cast(leader, 1, wet_saw, :unworkable("No water")) }
+    for leader in leaders { cast(leader, 1, 1, :workable) }
+    crew.adopt(1)
+    report_in_place(crew.wes)
+
+    tab = pat.open_tab("/hazards/1")
+    expect tab.count(css(".history li")) == 8 and tab.is_visible("Show 5 earlier")
+    tab.set_printing(true)
+    printed = tab.texts(css(".history li > :first-child"))
+    expect printed.size == 13
+      and printed[8..] == [
+        "Bo voted yes on remedy 2, “Wet saw”",
+        "Ann voted yes on remedy 2, “Wet saw”",
+        "Wes proposed remedy 2, “Wet saw”",
+        "Wes proposed remedy 1, “Masks”",
+        "Olga posted the hazard",
+      ]
+
+    tab.set_printing(false)
+    expect tab.count(css(".history li")) == 8 and tab.is_visible("Show 5 earlier")
   })
 }
