@@ -3,10 +3,11 @@ import test_tabs { BrowserTab, css }
 import server/scenarios { TestClient, move_clock, wait }
 import ../share/ladder { Step }
 import ./account { signed_in }
-import ./duplicates { site_with_twins }
+import ./duplicates { post, reword, site_with_twins, withdraw }
 import ./hazards { hazard }
 import ./helpers {
-  add_remedy, adopting, cast, crew_ready_to_adopt, crew_with_hazard, new_crew, type_assignment,
+  Crew, add_remedy, adopting, cast, crew_ready_to_adopt, crew_with_hazard, new_crew,
+  type_assignment,
 }
 import ./jobs { report_in_place }
 import ./main { play }
@@ -250,5 +251,53 @@ test "a printed decision has the start of its history, which the screen leaves o
 
     tab.set_printing(false)
     expect tab.count(css(".history li")) == 8 and tab.is_visible("Show 5 earlier")
+  })
+}
+
+type Fate = open | adopted | withdrawn | duplicate
+
+// Posts a hazard whose history has this many entries. Returns its number.
+fn hazard_with_history(crew: Crew, fate: Fate, entries: Int) -> Int {
+  number = post(crew.olga, "Dust")
+  closing_entries = match fate {
+    :open => 0
+    :withdrawn | :duplicate => 1
+    :adopted => 4
+  }
+
+  for i in 1..entries - closing_entries {
+    reword(crew.olga, number, Details { ..hazard("Dust"), description: "Draft {i}" })
+  }
+
+  match fate {
+    :open => {}
+    :withdrawn => withdraw(crew.olga, number)
+    :duplicate => crew.olga.send(duplicates.closing(crew.olga, number: number))
+    :adopted => {
+      masks = add_remedy(crew.wes, number, :protection, "Masks")
+      for leader in [crew.ann, crew.bo] { cast(leader, number, masks, :workable) }
+      crew.olga.send(adopting(crew.olga, number, masks))
+    }
+  }
+
+  number
+}
+
+test "any hazard's printout has every entry that its screen can show" with scenarios, test_tabs {
+  set_time_limit(3m)
+  play(() => {
+    crew = crew_with_hazard()
+    tab = crew.wes.open_tab("/")
+    for fate in Fate.all {
+      for entries in [8, 9, 30] {
+        tab.visit("/hazards/{hazard_with_history(crew, fate, entries)}")
+        tab.set_printing(true)
+        printed = tab.texts(css(".history li"))
+        expect (fate, printed.size) == (fate, entries)
+        tab.set_printing(false)
+        show_whole_history(tab)
+        expect printed == tab.texts(css(".history li"))
+      }
+    }
   })
 }
