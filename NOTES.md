@@ -51,6 +51,7 @@ Each account has one role.
 - The officer who is named on a hazard, an adoption or a withdrawal is the one who made it.
 - Each rewording of a hazard is on record, with who made it and what the hazard said before.
 - A person's name never changes, so neither does whom the record names.
+- A printout has every entry of the hazard's history.
 - Everything on record has the time at which it was saved.
 
 ## Other rules
@@ -139,6 +140,7 @@ Each account has one role.
   A duplicate reads "Duplicate of hazard N", with no step and no job.
 - Open hazards are listed worst risk first, and then oldest first. A leader is asked to vote on each
   undecided remedy that they haven't voted on, unless a stronger one is already workable.
+- The screen starts with the latest 8 entries of a hazard's history.
 - A hazard's history is listed by the server's clock, so its entries can be out of order if that's
   set back. The clock also decides which changes of leader came after a posting, or before a
   closing, that was saved before the app counted them.

@@ -237,7 +237,7 @@ test "a printed decision has the start of its history, which the screen leaves o
     report_in_place(crew.wes)
 
     tab = pat.open_tab("/hazards/1")
-    expect tab.count(css(".history li")) == 8 and tab.is_visible("Show 5 earlier")
+    expect tab.texts(css(".history li")).size == 8 and tab.is_visible("Show 5 earlier")
     tab.set_printing(true)
     printed = tab.texts(css(".history li > :first-child"))
     expect printed.size == 13
@@ -250,7 +250,7 @@ test "a printed decision has the start of its history, which the screen leaves o
       ]
 
     tab.set_printing(false)
-    expect tab.count(css(".history li")) == 8 and tab.is_visible("Show 5 earlier")
+    expect tab.texts(css(".history li")).size == 8 and tab.is_visible("Show 5 earlier")
   })
 }
 

@@ -11,4 +11,5 @@ li:not(:last-child)::after { content: ""; position: absolute; inset-block: 1.375
 .reason { font-style: italic }
 small { color: var(--muted-foreground); font-size: 0.8125rem }
 
+@media screen { .only-printed, li:has(+ .only-printed)::after { display: none } }
 @media print { button { display: none } }

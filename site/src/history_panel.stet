@@ -6,6 +6,7 @@ import ./duplicates { OriginalLink }
 import ./job_panel { describe_act }
 import ./tally { reason_for }
 
+// On the screen. Every entry is in the page, so a printout has them all, however it's asked for.
 const shown_at_first = 8
 
 pub view HistoryPanel(entries: [Entry]) {
@@ -15,7 +16,9 @@ pub view HistoryPanel(entries: [Entry]) {
   <aside class="history" aria-label="History" tabindex="-1">
     <h2>"History"</h2>
     <ol>
-      for i, entry in reverse entries if i >= @first_shown key i { <EntryRow entry={entry}/> }
+      for i, entry in reverse entries key i {
+        <EntryRow entry={entry} is_only_printed={i < @first_shown}/>
+      }
     </ol>
     if @first_shown > 0 {
       <button class="small" on.click={@shows_all = true}>"Show {@first_shown} earlier"</button>
@@ -23,8 +26,8 @@ pub view HistoryPanel(entries: [Entry]) {
   </aside>
 }
 
-view EntryRow(entry: Entry) {
-  <li class={tone(entry.deed)}>
+view EntryRow(entry: Entry, is_only_printed: Bool) {
+  <li class={tone(entry.deed)} class.only-printed={is_only_printed}>
     <p class="typed"><b>{entry.person}</b> " {describe(entry.deed)}"</p>
     if entry.deed is :voted(_, verdict) and reason_for(verdict) is some(reason) {
       <p class="typed reason">{reason}</p>
