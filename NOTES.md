@@ -85,8 +85,9 @@ Each account has one role.
   any workable one on that step.
 - A name, a title, a place, a remedy or a reason needs at least one letter or digit that can be
   seen. A follow-up still copies an old title, place or remedy that has none.
-- The same words can't be proposed twice on one step of a hazard, whatever their capitals or
-  spacing.
+- The same words can't be proposed twice on one step of a hazard. README.md says which words count
+  as the same, here and wherever remedies are compared. An old pair that now counts as the same stays
+  as two remedies, even on their own hazard's follow-up.
 - A hazard's remedies are numbered from 1, in the order that they were saved. The number is on the
   card, and in each entry of the history that names the remedy.
 - Hazards are numbered from 1. Until one has a proposal, or any duplicate of it has, directly or

@@ -14,6 +14,11 @@ The app can't tell a remedy's true step, so it relies on the leaders to vote Wro
 tell that a hazard was posted twice, so an officer closes one as a duplicate of the other. That's
 refused while the duplicate has a stronger remedy standing that the other lacks.
 
+Two remedies have the same words if they differ only in capitals, spacing, how an accent was typed,
+characters that aren't drawn, or curly apostrophes and quotation marks for straight ones. Any other
+punctuation makes a difference, so "Wet saw" and "Wet saw." are two remedies. So do letters that
+only look alike. Words are saved as they were typed.
+
 ## Starting it
 
     ADMIN_NAME="Max Reid" ADMIN_EMAIL=max@example.com ADMIN_PASSWORD=… stet run --watch

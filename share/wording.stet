@@ -21,5 +21,29 @@ pub fn is_legible(text: Str) -> Bool {
 expect is_legible(each("No room", "太重", "3", "\u{3164}좁다"))
 expect not is_legible(each("", "-", "\u{200e}", "\u{115f}\u{1160}", "\u{3164}", "\u{ffa0} ."))
 
-// Two texts have the same key if they differ only in capitals, spacing or how an accent was typed.
-pub fn wording_key(text: Str) -> Text { unicode.name_key(unicode.words(text).join(" ")) }
+// Two texts have the same key if they differ only in capitals, spacing, how an accent was typed,
+// characters that aren't drawn, or whether apostrophes and quotation marks are curly.
+pub fn wording_key(text: Str) -> Text {
+  var plain = ""
+  for c in text.chars {
+    if as_read(c) is some(read_as) { plain.push_char(read_as) }
+  }
+
+  unicode.name_key(unicode.words(plain).join(" "))
+}
+
+// Gives none for a character that isn't drawn.
+fn as_read(c: Char) -> Char? {
+  match c {
+    '\u{2018}'..='\u{201b}' | '\u{2bc}' => '\''
+    '\u{201c}'..='\u{201f}' => '"'
+    ' '..='~' => c
+    '\u{2800}' => ' '                // Braille's blank
+    '\u{fff9}'..='\u{fffc}' => none  // left by a pasted annotation or picture
+    _ if unicode.is_default_ignorable(c) => none
+    _ if unicode.category(c) is :control and not c.is_space() => none
+    else => c
+  }
+}
+
+expect wording_key(each("Wet\tsaw", "Wet\r\nsaw", "Wet\u{a0}saw")) == "wet saw"

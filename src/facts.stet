@@ -77,7 +77,7 @@ pub spec fn State.has_open_hazard(self, number: Int) -> Bool {
   @hazards.row(number)?.outcome is some(:open)
 }
 
-// Whether these words have been proposed on this step already, give or take capitals and spaces.
+// Whether these words have been proposed on this step already, or others that read the same.
 pub spec fn State.has_idea(self, hazard_number: Int, step: Step, text: Str) -> Bool {
   any number: Int {
     @proposals.row((hazard_number, number)) is some(saved)

@@ -9,8 +9,9 @@ import calls { Seen }
 import test_tabs { css }
 import server/scenarios { move_clock, wait }
 import ./account { signed_in }
-import ./duplicates { closing, on_board, withdraw }
-import ./helpers { adopting, type_assignment }
+import ./duplicates { closing, on_board, post, withdraw }
+import ./follow_ups { fail_remedy }
+import ./helpers { add_remedy, adopting, cast, type_assignment }
 import ./jobs { Reading, act_by_form, glance, job_summary }
 import ./main { play_with_files }
 import ./people { seen_account }
@@ -216,5 +217,35 @@ test "the first release with duplicates left follow-ups and closings that open u
 test "a proposal on a duplicate that was closed back then stops a withdrawal" with scenarios {
   play_on_twinned_site(() => {
     expect withdraw(signed_in("pat"), 7) fails e and e.message.contains("proposed on hazard 6")
+  })
+}
+
+test "a follow-up keeps both of an old pair of remedies that now count as the same" with scenarios {
+  play_on_twinned_site(() => {
+    olga = signed_in("olga")
+    for login in ["ann", "bo"] { cast(signed_in(login), 3, 3, :workable) }
+    olga.send(adopting(olga, 3, 3))
+    expect olga.send(Server.report.of_hazard(fail_remedy(olga, number: 3))).remedies
+        .map(it => it.text)
+      == ["Masks", "Precut blocks", "Precut blocks\u{200e}"]
+  })
+}
+
+test "such a pair stands while either does, and goes from a duplicate to a follow-up just once"
+    with scenarios {
+  play_on_twinned_site(() => {
+    (pat, leaders) = (signed_in("pat"), [signed_in("ann"), signed_in("bo")])
+    rejected = each(2, 3)
+    for leader in leaders { cast(leader, 3, rejected, :unworkable("Too dear")) }
+    cast(leaders[0], 10, add_remedy(pat, post(pat, "Dust"), :remove, "Precut blocks"), :workable)
+    pat.send(closing(pat, number: 10, original: 3))
+
+    cordless = add_remedy(pat, 7, :remove, "Cordless")
+    for leader in leaders { cast(leader, 7, cordless, :workable) }
+    pat.send(adopting(pat, 7, cordless))
+    pat.send(closing(pat, number: 3, original: 7))
+    expect pat.send(Server.report.of_hazard(fail_remedy(pat, number: 7))).remedies
+        .map(it => it.text)
+      == ["Cordless", "Masks", "Precut blocks", "Harness"]
   })
 }
