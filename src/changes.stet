@@ -377,6 +377,9 @@ pub fn State.act_on_job(edit self, tx: Tx, number: Int, act: Act, words: Remark)
 
 // Returns the follow-up's number.
 pub fn State.declare_failed(edit self, tx: Tx, number: Int, words: Remark) -> Int {
+  claim if succeeds and (old self).is_numbered() { @is_numbered() }
+  claim if succeeds and (old self).is_valid() { @is_valid() }
+
   job = @job_to_move(tx, number, :declare_failed)
   follow_up = @add_hazard(tx, @hazard(number).details, number)
   @add_to_record(tx, number, job, :failed(follow_up), words)
@@ -392,17 +395,39 @@ fn State.add_to_record(edit self, tx: Tx, number: Int, job: Job, act: Act, words
 
 // Each of the failed hazard's own proposals, and then whatever is new on each of its duplicates.
 fn State.copies_for_follow_up(self, tx: Tx, failed: Int) -> List<Proposal> {
+  spec own = @proposal_count(failed)
+  claim result.size >= own
+  claim every i in 0..result.size { @is_carried_over(result[i], failed, i + 1, tx) }
+  claim repeats_nothing_after(result, own)
+  claim every key: (Int, Int) {
+    if @original_of(key.0) == failed and @proposals.row(key) is some(original) {
+      any copied in result { is_same_idea(copied, original) }
+    }
+  }
+
   var copies = List.filled_by(@proposals.count_under(failed), i => {
     original = @proposals.get((failed, i + 1)) else panic("proposals are numbered in turn")
     copy_of(original, i + 1, none, tx)
   })
 
-  var ideas = @ideas_on(failed)
-  for hazard in @duplicate_numbers(failed) {
-    for (key, original) in @proposals.all().under(hazard).to_list() {
-      if ideas.add((original.step, wording_key(original.text))) {
-        copies.push(copy_of(original, copies.size + 1, Source { hazard, remedy: key.1 }, tx))
+  var ideas = Set.of(copies.map(it => (it.step, wording_key(it.text))))
+  offered = @proposals_on_duplicates(failed)
+  for done, ((hazard, remedy), original) in offered {
+    invariant copies.size >= own and repeats_nothing_after(copies, own)
+    invariant every i in 0..copies.size { @is_carried_over(copies[i], failed, i + 1, tx) }
+    invariant every step: Step {
+      every words: Text {
+        ideas.has((step, words))
+          == any copied in copies { copied.step == step and wording_key(copied.text) == words }
       }
+    }
+
+    invariant every row in offered[..done] {
+      any copied in copies { is_same_idea(copied, row.1) }
+    }
+
+    if ideas.add((original.step, wording_key(original.text))) {
+      copies.push(copy_of(original, copies.size + 1, Source { hazard, remedy }, tx))
     }
   }
 

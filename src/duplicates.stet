@@ -79,6 +79,8 @@ export mutation close(
       and made.leaders == (old db).saved_leaders()
   }
 
+  claim db.saved_leaders() == (old db).saved_leaders()
+
   // No vote goes to the other hazard, and its decision and job stay as they were.
   claim every hazard: Int {
     (hazard == subject.number or db.saved_hazard(hazard) == (old db).saved_hazard(hazard))

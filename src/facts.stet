@@ -100,6 +100,13 @@ pub spec fn is_same_idea(a: Proposal, b: Proposal) -> Bool {
   a.step == b.step and wording_key(a.text) == wording_key(b.text)
 }
 
+// Whether none but the first `count` of these has the step and the words of an earlier one.
+spec fn repeats_nothing_after(proposals: [Proposal], count: Int) -> Bool {
+  every i in 0..proposals.size {
+    every j in 0..i { i < count or not is_same_idea(proposals[j], proposals[i]) }
+  }
+}
+
 // Whether a no says why. A Wrong step has to name another step, and have words to propose there.
 pub spec fn is_explained(verdict: Verdict, proposal: Proposal) -> Bool {
   match verdict {
@@ -213,9 +220,48 @@ pub spec fn State.is_carried_over(
     and is_copy(copied, @proposals.row((source.hazard, source.remedy)), number, tx)
 }
 
+// Whether a follow-up has the words of each proposal that was on a duplicate of the failed hazard.
+pub spec fn State.has_inherited(self, follow_up: Int, before: State, failed: Int) -> Bool {
+  every key: (Int, Int) {
+    if before.original_of(key.0) == failed and before.proposals.row(key) is some(idea) {
+      @has_idea(follow_up, idea.step, idea.text)
+    }
+  }
+}
+
 // The hazard that this one was closed as a duplicate of.
 pub spec fn State.original_of(self, number: Int) -> Int? {
   if @hazards.row(number)?.outcome is some(:duplicate(it)) { it.original } else { none }
+}
+
+// Whether `from` is `to`, or leads to it by at most this many "Duplicate of" links.
+spec fn State.leads_to(self, from: Int, to: Int, links: Int) -> Bool {
+  from == to or (links > 0 and @original_of(from) is some(next) and @leads_to(next, to, links - 1))
+}
+
+// Whether there's no proposal on this hazard, or on any whose links lead to it.
+pub spec fn State.has_nothing_proposed(self, number: Int) -> Bool {
+  every other: Int {
+    every links: Int {
+      if @leads_to(other, number, links) { @proposal_count(other) == 0 }
+    }
+  }
+}
+
+// Whether each duplicate of one of these is one of these.
+spec fn State.has_all_duplicates(self, numbers: [Int]) -> Bool {
+  every other: Int {
+    if @original_of(other) is some(next) and numbers.has(next) { numbers.has(other) }
+  }
+}
+
+proof fn no_link_leads_in(state: State, numbers: [Int], from: Int, to: Int, links: Int) {
+  require state.has_all_duplicates(numbers) and numbers.has(to)
+  claim if state.leads_to(from, to, links) { numbers.has(from) }
+
+  if links > 0 and state.original_of(from) is some(next) {
+    no_link_leads_in(state, numbers, next, to, links - 1)
+  }
 }
 
 // Whether a hazard is open, or has an adopted remedy that hasn't failed.

@@ -20,6 +20,9 @@ export mutation reword(
   number: Int,
   change: Edit<Details>,
 ) -> Details {
+  // No remedy is left as the answer to another question, even one that's on a duplicate.
+  claim if succeeds { (old db).has_nothing_proposed(number) }
+
   details = change.over(db.case(viewer_for(user), number).hazard.details)
   db.reword_hazard(tx, number, details)
   details
@@ -32,6 +35,9 @@ export mutation withdraw(
   seen: Seen<Subject>,
   explanation: Explanation,
 ) {
+  // No remedy leaves the board undecided, even one that's on a duplicate.
+  claim if succeeds { (old db).has_nothing_proposed(seen.value.number) }
+
   number = seen.value.number
   seen.check_unchanged(remedies.subject_of(db, user, number))
   db.withdraw_hazard(tx, number, explanation)

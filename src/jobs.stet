@@ -8,7 +8,8 @@ import ../share/wording { is_legible }
 import ./people
 import ./records { Act, Assignment, JobEntry, Remark }
 import ./state {
-  database, State, Viewer, is_available, is_copy, is_on_crew, is_same_idea, overseer_for, viewer_for,
+  database, State, Viewer, is_available, is_copy, is_on_crew, is_same_idea, overseer_for,
+  viewer_for,
 }
 import ./tracking { Job, Move }
 
@@ -185,6 +186,12 @@ export mutation declare_failed(
 
   claim if succeeds { has_added(db, old db, tx, failed, :failed(result), words) }
 
+  claim if succeeds {
+    db.saved_hazard(result)?.follows == failed and every other: Int {
+      other == result or db.saved_hazard(other) == (old db).saved_hazard(other)
+    }
+  }
+
   // No idea is lost, even from a duplicate, and no old vote decides the follow-up.
   claim if succeeds and (old db).is_valid() {
     db.has_open_hazard(result) and every number: Int {
@@ -194,14 +201,7 @@ export mutation declare_failed(
     }
   }
 
-  claim if succeeds {
-    every key: (Int, Int) {
-      if (old db).original_of(key.0) == failed
-          and (old db).saved_proposal(key.0, key.1) is some(idea) {
-        db.has_idea(result, idea.step, idea.text)
-      }
-    }
-  }
+  claim if succeeds { db.has_inherited(result, old db, failed) }
 
   // It has nothing else, and a duplicate adds no words that are on that step already.
   claim if succeeds {

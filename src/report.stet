@@ -28,7 +28,7 @@ pub data Remedy {
   step: Step,
   text: Text,
   author: Text,
-  first_author: Text?,  // if it's a follow-up's copy
+  first_author: Text?,   // if it's a follow-up's copy
   from_duplicate: Int?,  // if that's from a duplicate of the failed hazard
   proposed_at: Moment,
   status: Status,

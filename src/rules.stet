@@ -367,11 +367,16 @@ fn is_duplicate_of(state: State, number: Int, original: Int) -> Bool {
 fn inherits_every_idea(before: State, after: State) -> Bool {
   after.hazards.all_changes(before.hazards, (number, old_row, new_row) => {
     (none, some(failed)) = (old_row, new_row?.follows) else return true
-    ideas = after.ideas_on(number)
-    before.duplicate_numbers(failed).all(duplicate => {
-      before.proposals_for(duplicate).all(it => ideas.has((it.step, wording_key(it.text))))
-    })
+    has_duplicates_ideas(before, failed, after, number)
   })
+}
+
+fn has_duplicates_ideas(before: State, failed: Int, after: State, follow_up: Int) -> Bool {
+  claim result == after.has_inherited(follow_up, before, failed)
+
+  ideas = after.ideas_on(follow_up)
+  before.proposals_on_duplicates(failed)
+    .all(row => ideas.has((row.1.step, wording_key(row.1.text))))
 }
 
 // A link only ever goes to a hazard that has none of its own yet, so the links can't make a circle.

@@ -116,17 +116,65 @@ fn State.duplicate_numbers(self, number: Int) -> List<Int> {
   @hazards.all_with_key(it => it.original, number).keys()
 }
 
+// The proposals on those duplicates, each with its key, and in that order.
+fn State.proposals_on_duplicates(self, number: Int) -> List<((Int, Int), Proposal)> {
+  claim every row in result {
+    @original_of(row.0.0) == number and @proposals.row(row.0) == row.1
+  }
+
+  claim every key: (Int, Int) {
+    if @original_of(key.0) == number and @proposals.row(key) is some(proposal) {
+      result.has((key, proposal))
+    }
+  }
+
+  var rows = List<((Int, Int), Proposal)>()
+  duplicates = @duplicate_numbers(number)
+  for done, duplicate in duplicates {
+    invariant every row in rows {
+      @original_of(row.0.0) == number and @proposals.row(row.0) == row.1
+    }
+
+    invariant every key: (Int, Int) {
+      if duplicates[..done].has(key.0) and @proposals.row(key) is some(proposal) {
+        rows.has((key, proposal))
+      }
+    }
+
+    rows.append(@proposals.all().under(duplicate).to_list())
+  }
+
+  rows
+}
+
 // An open hazard, its duplicates, theirs, and so on. It has no link of its own and each of the
 // others has just one, so none comes up twice.
 fn State.family_of(self, number: Int) -> List<Int> {
-  claim result.has(number) and every other: Int {
-    if @original_of(other) is some(next) and result.has(next) { result.has(other) }
+  claim every other: Int {
+    every links: Int {
+      if @leads_to(other, number, links) { result.has(other) }
+    }
   }
 
   var family = List.filled(1, number), done = 0
   while done < family.size {
+    invariant 0 <= done <= family.size and family.has(number)
+    invariant every i in 0..done {
+      every other: Int {
+        if @original_of(other) == family[i] { family.has(other) }
+      }
+    }
+
     family.append(@duplicate_numbers(family[done]))
     done += 1
+  }
+
+  prove every other: Int {
+    every links: Int {
+      if @leads_to(other, number, links) { family.has(other) }
+    }
+  } by {
+    no_link_leads_in(self, family, other, number, links)
   }
 
   family
