@@ -2,7 +2,13 @@
 
 ## Open questions about the spec
 
-None.
+- **Should a yes count through a chain of duplicates?** Say Wet saw is rejected on hazard 1, and backed
+  on hazard 2. An officer can propose it on hazard 3, close 2 as a duplicate of 3, and then close 3 as a
+  duplicate of 1 before anyone votes there. That's allowed, since the ticket says that a hazard with
+  no yes closes as before, and a majority did reject it on hazard 1.
+- **Should what's already saved be mended?** The ticket keeps it unchanged. So an old follow-up still
+  lacks its duplicates' remedies, as do the follow-ups after it, and a weaker remedy can be adopted
+  there. Anyone can propose them again while it's open. Old closings and withdrawals stand too.
 
 ## Rules that must always hold
 
@@ -25,7 +31,7 @@ Each account has one role.
 - Nobody can delete or change a proposal. A hazard that has one is never withdrawn or reworded, by
   itself or through its "Duplicate of" links.
 - Closing a duplicate never lets a weaker remedy be adopted over a stronger one that no majority has
-  rejected, even on a follow-up.
+  rejected, even on a follow-up. For older follow-ups, see above.
 - Only a safety officer closes a hazard as a duplicate, and the record says who, when and why.
 - Following the "Duplicate of" links never leads in a circle.
 - On an open hazard, a new proposal from the crew or a leader's vote is always accepted, unless it

@@ -8,11 +8,13 @@ and has to explain each stronger step that the leaders didn't rule out. Everyone
 
 Each adoption is a job for a named person, with a due date. It stays on the board until they report
 it in place and another person, an officer, finds that it works. If an officer declares that it has
-failed, the crew votes again on a follow-up hazard, which starts with all of the same proposals.
+failed, the crew votes again on a follow-up hazard, which starts with all of the same proposals and
+those of its duplicates.
 
 The app can't tell a remedy's true step, so it relies on the leaders to vote Wrong step. Nor can it
 tell that a hazard was posted twice, so an officer closes one as a duplicate of the other. That's
-refused while the duplicate has a stronger remedy standing that the other lacks.
+refused while the duplicate has a stronger remedy standing that the other lacks, or one with a yes
+that the other has rejected.
 
 Two remedies have the same words if they differ only in capitals, spacing, how an accent was typed,
 characters that aren't drawn, or curly apostrophes and quotation marks for straight ones. Any other
@@ -46,7 +48,7 @@ it's saved. "Most" means more than half of all the crew leaders.
 - A Wrong step names another step, and once it's saved, the remedy's words are on that step.
 - Only the crew proposes and only leaders vote, each in their own name. No vote is erased.
 - Nobody deletes or changes a proposal, or withdraws or rewords a hazard that has one. It can still be
-  closed as a duplicate.
+  closed as a duplicate, and then no hazard that its links lead to is withdrawn or reworded either.
 
 **Hazards and duplicates**
 
@@ -56,8 +58,9 @@ it's saved. "Most" means more than half of all the crew leaders.
 - A hazard is closed as a duplicate only of another that's open, or whose adopted remedy hasn't failed.
   Following the "Duplicate of" links never leads in a circle.
 - As a duplicate is closed, each of its stronger remedies has been rejected by most leaders, or is on
-  the same step of the other hazard. "Stronger" means above the other's adopted remedy, or above Wear
-  protection if the other is open. See below for what this leaves out.
+  the same step of the other hazard. If it has a yes that counts, it isn't rejected there. "Stronger"
+  means above the other's adopted remedy, or above Wear protection if the other is open. See below for
+  what this leaves out.
 
 **Jobs**
 
@@ -66,8 +69,10 @@ it's saved. "Most" means more than half of all the crew leaders.
 - Nobody answers Works to their own report, and nothing is done to a job once it has failed.
 - Nothing on a job's record is changed or erased, and each entry names whoever made it.
 - A failure posts exactly one follow-up in the same save, with the next number and the same details.
-  Its proposals are just copies of the failed hazard's, with the same numbers, steps and words. They're
-  in the officer's name, have no votes, and keep who first proposed them.
+  It has a copy of each of the failed hazard's proposals, with the same number, step and words.
+- After those, it has just copies from the failed hazard's own duplicates. The words of each of their
+  proposals end up on its step, and none is added where they're there already.
+- Every copy is in the officer's name, has no votes, and keeps who first proposed it.
 
 **The record**
 
@@ -91,9 +96,9 @@ accepted is saved as it was sent.
 - An officer can adopt a remedy for an open hazard just when the votes allow it, their screen had every
   proposal on its step or a stronger one, they've given each reason that's needed, and the person whom
   they name is on the crew and isn't disabled.
-- An officer can close an open hazard as a duplicate just when the rules above allow it, it hasn't been
-  reworded since they read it, and their reason can be seen. That changes no other hazard, and no
-  proposal, vote or job.
+- An officer can close an open hazard as a duplicate just when the rules above allow it, it's worded as
+  they read it, the other hasn't been reworded since they chose it, and their reason can be seen. That
+  changes no other hazard, and no proposal, vote or job.
 - An act on a job is accepted just when the rules above allow it, nobody has acted on the job since it
   was read, and its words can be seen. A change also has to move just the date, or else name another
   person who is on the crew and isn't disabled.
@@ -131,12 +136,11 @@ on what's saved. That's proved of the requests that are listed in src/privacy.st
 
 ### Where the proofs stop
 
-- **Duplicates.** A stronger remedy is only protected at the moment of each closing. That it survives a
-  chain of duplicates is only tested. A weaker remedy can still be adopted over one that's standing on
-  a duplicate, in two ways. The same words may have been rejected on the other hazard. Or the other's
-  remedy may fail, and its follow-up gets none of the duplicate's proposals. Nothing checks that the
-  two hazards are really the same, and the other can still be reworded or withdrawn while it has no
-  proposal of its own.
+- **Duplicates.** A stronger remedy is proved to be kept at each closing and each failure, one at a time.
+  That no weaker one is adopted over it after a chain of those, until a majority has rejected it
+  somewhere on the way, is only tested. A yes only counts as its own hazard is closed, and older
+  follow-ups lack their duplicates' remedies, as NOTES.md explains. Nothing checks that the two hazards
+  are really the same.
 - **The page.** The proofs stop at the server's reply, apart from the words "Ready for the safety officer
   to adopt". They don't show that the screen or a printout has all that was sent.
 - **Accounts.** The proofs trust Stet's sign-in to say who is calling. They go by two saved lists, of
@@ -144,9 +148,9 @@ on what's saved. That's proved of the requests that are listed in src/privacy.st
   right on both. That the whole list of leaders matches the accounts is checked at run time, and that
   the other list does is only tested.
 - **Faults.** The proofs trust Stet's store, and a request can still fail on a full disk. One save can
-  write 64 MiB, so an officer couldn't declare a failure on a hazard with some 30,000 proposals of the
-  greatest length. Only a yes and an ordinary no are proved never to panic. A Wrong step could only do
-  so inside the store, as it saves its copy.
+  write 64 MiB, so an officer couldn't declare a failure if a hazard and its duplicates had some 30,000
+  proposals of the greatest length. Only a yes and an ordinary no are proved never to panic. A Wrong
+  step could only do so inside the store, as it saves its copy.
 - **What an older release saved.** A new release checks that the saved proposals are numbered in turn,
   that each decision has its votes, and that each job was reported and checked by the right people.
   Every change is proved to keep that so. The other rules aren't checked of old data, even the one on
@@ -163,7 +167,8 @@ on what's saved. That's proved of the requests that are listed in src/privacy.st
 - Visitors learn nothing of the site, and only managers see email addresses. The compiler also stops
   a query outside src/people.stet from reading the accounts.
 - Only officers get the list of who can take a job, and it has just those people.
-- An officer can post, reword and withdraw, and a manager's changes to an account take effect.
+- An officer can post, reword and withdraw, and is offered the last two just when they're allowed. A
+  manager's changes to an account take effect.
 - A manager's change is only made to an account as they saw it, and a late vote never undoes a newer
   one. The proof about votes says when one is refused, by a count that it shares with the code.
 - Which characters can be seen, and which words count as the same. The proofs use the code's own
@@ -171,18 +176,21 @@ on what's saved. That's proved of the requests that are listed in src/privacy.st
 - A Wrong step makes one copy, and none if the words are there already. That's only proved of the
   function that makes the copy.
 - A refused adoption names the step that lacks a reason, and keeps what was typed.
-- A refused act on a job, or a refused closing of a duplicate, says why and keeps what was typed.
-- The data of the three releases before this one still opens (src/upgrade.tests), and the decisions of
+- A refused act on a job, or a refused closing of a duplicate, says why and keeps what was typed. The
+  form for closing sends the other hazard as it was when it was chosen, and then shows its new title.
+- A printout has every entry of the hazard's history. Those tests run in Chromium.
+- The data of the four releases before this one still opens (src/upgrade.tests), and the decisions of
   the first two read "Not tracked". The clock picks the changes of leader for the oldest one's hazards.
-- The work for a hazard's card and report, and for closing it as a duplicate, grows only in step with
-  its proposals, up to 10,000.
+- The work for a hazard's card and report, for closing it as a duplicate, and for a failure, grows
+  only in step with the proposals, up to 10,000. So does a withdrawal's with the duplicates.
 - The order of each list. Among equal remedies the first in the list is proved to lead, but it's
   only tested that that's the earliest.
 - The list of decisions, the rest of the history, and who last reworded a hazard. On the board, an open
   hazard's title, place and risk, its small ladder, and its requests for votes.
 - When a job is Overdue, the stage, person and date on a hazard's page, and the links between a failed
   hazard and its follow-up.
-- What a copy's card shows of its past: who first proposed it, its earlier votes and why it failed.
+- What a copy's card shows of its past: who first proposed it, its earlier votes, why it failed, and
+  its link to a duplicate. The order of the copies from duplicates.
 - How the page draws all of this, including whom a remedy is waiting for, the reasons in a decision,
   and the words "Belongs under" for a Wrong step.
 - Screens that are out of date, lost replies and crashes.
@@ -190,10 +198,11 @@ on what's saved. That's proved of the requests that are listed in src/privacy.st
   change of leaders, each with 128 seeds in a thorough run. src/model.tests has the plain model that
   judges most of those races, and generated runs of proposals, votes and changes of leader. Acts on a
   job are raced too, and src/job_model.tests compares those and generated runs with a model of a job.
-  src/duplicate_model.tests has a model of closing duplicates, and races a closing against the opposite
-  one and against a stronger proposal.
+  src/duplicate_model.tests has a model of closing duplicates, with their follow-ups and withdrawals.
+  It races a closing against the opposite one, a stronger proposal and the other hazard's withdrawal.
 
-Run the tests with `stet test`. With `--scripts`, it also opens the built server's page in Chromium.
+Run the tests with `stet test`, which needs Chromium. With `--scripts`, it also opens the built
+server's page there.
 Five tests of the layout and of printing only run with `stet test --browser src/layout.tests`.
 
 ## Reading the code
