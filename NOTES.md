@@ -147,7 +147,8 @@ Each account has one role.
   A duplicate reads "Duplicate of hazard N", with no step and no job.
 - Open hazards are listed worst risk first, and then oldest first. A leader is asked to vote on each
   undecided remedy that they haven't voted on, unless a stronger one is already workable.
-- The screen starts with the latest 8 entries of a hazard's history.
+- The screen starts with the latest 8 entries of a hazard's history. While a dialog is open, the
+  browser prints that in place of the hazard.
 - A hazard's history is listed by the server's clock, so its entries can be out of order if that's
   set back. The clock also decides which changes of leader came after a posting, or before a
   closing, that was saved before the app counted them.
