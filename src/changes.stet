@@ -2,59 +2,6 @@
 // rule in rules.stet.
 part of state
 
-// For an account that has just been added.
-pub fn State.add_name(edit self, id: Str, name: NewName) { @names.insert(id, name) }
-
-// Saves the name of someone who has just been invited, which may not be for the first time.
-pub fn State.name_invitee(edit self, id: Str, name: NewName) {
-  earlier = @names.get(id) else return @add_name(id, name)
-  if earlier != name {
-    fail calls.invalid(
-      "That address was invited as {earlier}. To change the name, withdraw that invitation first.",
-      field: "name",
-    )
-  }
-}
-
-pub type AccountChange = give_role(Role) | disable | enable | withdraw_invitation
-
-// Changes an account, and keeps the lists of leaders and of who's away in step. A claim in
-// main.stet rules out any other way to make these changes.
-pub fn State.change_account(edit self, edit tx: Tx, staff: Staff, id: Str, change: AccountChange) {
-  claim if succeeds {
-    @leaders.has(id) == (tx.members.get(id) is some(account) and has_a_vote(account))
-  }
-
-  claim @leaders.differs_only_at(old @leaders, id)
-  claim if succeeds { @is_away(id) != is_available(tx, id) }
-  claim @away.differs_only_at(old @away, id)
-
-  permission = members.as_staff(staff)
-  match change {
-    :give_role(role) => members.set_role(edit tx, id, role.rank, permission, database)
-    :disable => members.disable(edit tx, id, permission, database)
-    :enable => members.enable(edit tx, id, permission, database)
-    :withdraw_invitation => members.withdraw_invitation(edit tx, id, permission, database)
-  }
-
-  @update_leader(tx, id)
-  if tx.members.get(id) is some(account) and can_take_job(account) {
-    @away.remove(id)
-  } else if not @away.has(id) {
-    @away.insert(id, tx.now)
-  }
-}
-
-fn State.update_leader(edit self, tx: Tx, id: Str) {
-  is_leader =
-    tx.members.get(id) is some(member) and member.role == Role.leader.rank and not member.disabled
-  if is_leader == @leaders.has(id) { return }
-
-  if is_leader { @leaders.insert(id, tx.now) } else { @leaders.remove(id) }
-  change = LeaderChange { person_id: id, is_leader, manager_id: tx.user_id, made_at: tx.now }
-  @leader_changes.insert(@leader_changes.size() + 1, change)
-}
-
 // Returns the hazard's number.
 pub fn State.post_hazard(edit self, tx: Tx, details: Details) -> Int {
   permit(tx.role, :post)

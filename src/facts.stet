@@ -20,30 +20,6 @@ pub spec fn State.saved_job(self, number: Int) -> Job? {
   Job { first: decision.assignment, entries: @job_records.row(number) else [] }
 }
 
-pub spec fn State.saved_name(self, id: Str) -> Str { @names.row(id) else "" }
-
-pub spec fn State.saved_leaders(self) -> [Text] { @leaders.entries().map(entry => entry.0) }
-
-pub spec fn State.saved_leader_change(self, number: Int) -> LeaderChange? {
-  @leader_changes.row(number)
-}
-
-// Whether a hazard has its counts of the changes of leader, as all do but an older release's.
-pub spec fn is_counted(hazard: Hazard) -> Bool {
-  hazard.changes_at_posting is not none
-    and (hazard.outcome is :open or hazard.changes_at_closing is not none)
-}
-
-// The changes of leader that weren't on record when a hazard was posted, and were when it closed.
-pub spec fn State.saved_changes_during(self, hazard: Hazard) -> [LeaderChange] {
-  @leader_changes.entries()
-    .filter(entry => {
-      entry.0 > (hazard.changes_at_posting else 0)
-        and (hazard.outcome is :open or entry.0 <= (hazard.changes_at_closing else 0))
-    })
-    .map(entry => entry.1)
-}
-
 // Whose votes count on a hazard. Once it's decided or is a duplicate, that's the leaders of that
 // day.
 pub spec fn State.voters_on(self, number: Int) -> [Text] {
@@ -68,10 +44,6 @@ pub spec fn State.has_just(self, hazard_number: Int, proposals: [Proposal]) -> B
       any key: (Int, Int) { key.0 == hazard_number and @proposals.row(key) == proposal }
     }
 }
-
-pub spec fn State.has_leader(self, id: Str) -> Bool { @leaders.row(id) is not none }
-
-pub spec fn State.is_away(self, id: Str) -> Bool { @away.row(id) is not none }
 
 pub spec fn State.has_open_hazard(self, number: Int) -> Bool {
   @hazards.row(number)?.outcome is some(:open)
@@ -119,13 +91,6 @@ pub spec fn is_explained(verdict: Verdict, proposal: Proposal) -> Bool {
 // A mutation's `user` and `tx` are always the same person's, but a proof doesn't know that.
 pub spec fn is_on_crew(user: User, tx: Tx) -> Bool {
   user.id == tx.user_id and user.role == tx.role and roles.with_rank(user.role) != :waiting
-}
-
-// Whether this is someone on the crew who isn't disabled.
-pub spec fn is_available(tx: Tx, id: Str) -> Bool {
-  tx.members.get(id) is some(account)
-    and roles.with_rank(account.role) != :waiting
-    and not account.disabled
 }
 
 // Whether these leaders' votes allow this remedy to be adopted.

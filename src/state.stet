@@ -1,7 +1,7 @@
 // What the server saves. The tables are private to this module, so the rest of the server reads
 // them through access.stet and edits them through changes.stet. rules.stet checks every change,
 // and claims read the tables through facts.stet.
-part access, changes, facts, rules
+part changes, facts, state/access, state/accounts, state/rules
 
 import calls
 import server/backend { Staff, User }
@@ -205,14 +205,6 @@ fn State.original_refusal(self, number: Int) -> Str? {
       "That hazard's remedy has failed. Choose its follow-up, or another."
     :open | :adopted(_) => none
   }
-}
-
-fn State.leader_ids(self) -> List<Text> {
-  claim every id: Text { result.has(id) == (@leaders.row(id) is not none) }
-  claim result.size == @leaders.size()
-  claim result == @saved_leaders()
-
-  @leaders.all().keys()
 }
 
 // The leaders whose votes count on a hazard.

@@ -72,11 +72,6 @@ pub fn Viewer.may_move(self, job: Job, move: Move) -> Bool {
   move_refusal(@role, @id, job, move) is none and tracking.stage_refusal(job.stage(), move) is none
 }
 
-// This is all that someone may see while they wait to be let in.
-pub fn State.own_name(self, user: User) -> Text { @names.get(user.id) else "" }
-
-pub fn State.name_of(self, _viewer: Viewer, id: Str) -> Text { @names.get(id) else "" }
-
 // A hazard with all that its decision rests on. `leaders` has the ids of those whose votes count.
 pub data Case { number: Int, hazard: Hazard, proposals: List<Proposal>, leaders: List<Text> }
 
@@ -155,22 +150,4 @@ pub fn State.all_hazards(self, _viewer: Viewer) -> List<(Int, Hazard)> {
   }
 
   @hazards.all().to_list()
-}
-
-pub fn State.current_leaders(self, _viewer: Viewer) -> List<(Text, Moment)> {
-  @leaders.all().to_list()
-}
-
-// The oldest comes first.
-pub fn State.all_leader_changes(self, _viewer: Viewer) -> List<LeaderChange> {
-  @leader_changes.all().values()
-}
-
-// The changes that were saved while this hazard was open, and so could have tipped a vote. They're
-// in the order that they were saved.
-pub fn State.leader_changes_during(self, _viewer: Viewer, hazard: Hazard) -> List<LeaderChange> {
-  claim if is_counted(hazard) { result == @saved_changes_during(hazard) }
-
-  during = @leader_changes.all().to_list().filter(it => hazard.was_open_for(it.0, it.1))
-  during.map(it => it.1)
 }

@@ -9,27 +9,17 @@ pub State is saved_state.Stored {
 
   fn rules(before: State, after: State, edit tx: Tx) {
     State {
-      names,
+      names: _,
       hazards,
       proposals: _,
       rewordings: _,
       job_records: _,
-      leaders,
+      leaders: _,
       leader_changes: _,
-      away,
+      away: _,
     } = after
 
-    is_manager = tx.role >= Role.manager.rank
-
-    only_own_name = names.all_changes(before.names, (id, _, _) => id == tx.user_id)
-    kept_names =
-      tx.keeps_rule("only a manager can set someone else's name", only_own_name or is_manager)
-    proved require kept_names
-
-    // The record has people's ids, so a new name would change whom it's shown to be about.
-    kept_same_names =
-      tx.keeps_rule("a name never changes", names.all_old_rows(before.names, _ => false))
-    proved require kept_same_names
+    keep_account_rules(before, after, edit tx)
 
     by_officer = hazards.all_changes(before.hazards, (_, _, _) => tx.role == Role.officer.rank)
     kept_by_officer = tx.keeps_rule("only an officer can post or change a hazard", by_officer)
@@ -123,26 +113,6 @@ pub State is saved_state.Stored {
       tx.keeps_rule("a closed hazard never changes", leaves_closed_hazards(before, after))
     proved require kept_final
 
-    by_manager = leaders.all_changes(before.leaders, (_, _, _) => is_manager)
-    kept_by_manager = tx.keeps_rule("only a manager can change the leaders", by_manager)
-    proved require kept_by_manager
-
-    away_by_manager = away.all_changes(before.away, (_, _, _) => is_manager)
-    kept_away = tx.keeps_rule("only a manager can change who's away", away_by_manager)
-    proved require kept_away
-
-    kept_on_record = tx.keeps_rule(
-      "each change of leader is on record",
-      records_leader_changes(before, after, tx.user_id),
-    )
-    proved require kept_on_record
-
-    kept_real = tx.keeps_rule(
-      "the record of leaders has only real changes",
-      records_only_real_changes(before, after),
-    )
-    proved require kept_real
-
     kept_officers = tx.keeps_rule(
       "the officer who is named is the one who acted",
       names_the_officer(before, after, tx.user_id),
@@ -169,15 +139,7 @@ pub State is saved_state.Stored {
       tx.keeps_rule("every name, title and reason can be seen", adds_legible_words(before, after))
     proved require kept_legible
 
-    // A proof can't follow the library's edits to an account, so these two are only checked.
-    may_give_roles = is_manager or tx.members.new_roles().is_empty()
-    tx.guard_rule("only a manager gives a role", may_give_roles)
-
-    // Anyone can add an account, so only a manager's change pays to read them all. Nobody else can
-    // make a leader, by a role or by enabling one.
-    follows_accounts = lists_only_leaders(after, tx.members)
-      and (not is_manager or lists_every_leader(after, tx.members))
-    tx.guard_rule("the leaders are just the enabled accounts with that role", follows_accounts)
+    guard_roles(after, edit tx)
   }
 
   // The claims about reports rest on `is_valid`, and one about the board on `has_sound_jobs`. Each
@@ -420,27 +382,6 @@ fn leaves_closed_hazards(before: State, after: State) -> Bool {
     and after.proposals.all_changes(before.proposals, (key, _, _) => after.is_open(key.0))
 }
 
-fn records_leader_changes(before: State, after: State, user_id: Str) -> Bool {
-  newest = after.leader_changes.get(before.leader_changes.size() + 1)
-  after.leader_changes.all_old_rows(before.leader_changes, _ => false)
-    and after.leaders.all_changes(before.leaders, (id, _, since) => {
-      newest is some(change)
-        and change.person_id == id
-        and change.is_leader == (since is not none)
-        and change.manager_id == user_id
-    })
-}
-
-// A change adds one entry at most, at the end, and only for someone who has gained or lost a vote.
-fn records_only_real_changes(before: State, after: State) -> Bool {
-  after.leader_changes.all_changes(before.leader_changes, (number, _, entry) => {
-    change = entry else return true
-    number == before.leader_changes.size() + 1
-      and before.leaders.has(change.person_id) != change.is_leader
-      and after.leaders.has(change.person_id) == change.is_leader
-  })
-}
-
 fn names_the_officer(before: State, after: State, user_id: Str) -> Bool {
   after.hazards.all_changes(before.hazards, (_, old_row, new_row) => {
     hazard = new_row else return true
@@ -545,19 +486,6 @@ fn adds_legible_words(before: State, after: State) -> Bool {
       entries?.last() is not some(entry) or is_legible(entry.words)
     })
     and after.names.all_new_values(before.names, it => copy it, it => is_legible(it))
-}
-
-fn lists_only_leaders(state: State, accounts: Members) -> Bool {
-  state.leader_ids().all(id => accounts.get(id) is some(account) and has_a_vote(account))
-}
-
-fn lists_every_leader(state: State, accounts: Members) -> Bool {
-  accounts.list().items.all(account => not has_a_vote(account) or state.leaders.has(account.id))
-}
-
-// changes.stet has its own test of this, so that one slip can't change both.
-fn has_a_vote(account: Member) -> Bool {
-  roles.with_rank(account.role) is :leader and not account.disabled
 }
 
 fn has_valid_rows(state: State) -> Bool {
