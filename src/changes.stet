@@ -2,45 +2,6 @@
 // rule in rules.stet.
 part of state
 
-// Returns the hazard's number.
-pub fn State.post_hazard(edit self, tx: Tx, details: Details) -> Int {
-  permit(tx.role, :post)
-  check_details(details)
-  @add_hazard(tx, details, none)
-}
-
-fn State.add_hazard(edit self, tx: Tx, details: Details, follows: Int?) -> Int {
-  number = @hazards.size() + 1
-  hazard = Hazard {
-    details,
-    officer_id: tx.user_id,
-    posted_at: tx.now,
-    changes_at_posting: @leader_changes.size(),
-    follows,
-  }
-
-  @hazards.insert(number, hazard)
-  number
-}
-
-pub fn State.reword_hazard(edit self, tx: Tx, number: Int, details: Details) {
-  permit(tx.role, :post)
-  check_details(details)
-  hazard = @hazard_to_change(number)
-  if details == hazard.details { return }
-
-  rewording = Rewording { earlier: hazard.details, officer_id: tx.user_id, made_at: tx.now }
-  @rewordings.insert((number, @rewordings.count_under(number) + 1), rewording)
-  @hazards.put(number, Hazard { ..hazard, details })
-}
-
-pub fn State.withdraw_hazard(edit self, tx: Tx, number: Int, explanation: Explanation) {
-  permit(tx.role, :post)
-  check_legible(explanation, "explanation")
-  withdrawal = Withdrawal { explanation, officer_id: tx.user_id, made_at: tx.now }
-  @close(number, @hazard_to_change(number), :withdrawn(withdrawal))
-}
-
 pub fn State.close_as_duplicate(
   edit self,
   tx: Tx,
@@ -107,10 +68,6 @@ fn State.check_nothing_stronger_is_lost(self, number: Int, original: Int) {
   fail calls.invalid(
     "“{lost.text}” is still standing, and is stronger than hazard {original}'s remedy. A majority of the crew leaders has to reject it first."
   )
-}
-
-fn State.close(edit self, number: Int, hazard: Hazard, outcome: Outcome) {
-  @hazards.put(number, Hazard { ..hazard, outcome, changes_at_closing: @leader_changes.size() })
 }
 
 // Returns the proposal's number.
@@ -433,40 +390,8 @@ fn check_can_take_job(tx: Tx, id: Str) {
   )
 }
 
-fn check_details(details: Details) {
-  check_legible(details.title, "title")
-  check_legible(details.place, "place")
-}
-
 fn check_legible(text: Str, field: Str) {
   if not is_legible(text) {
     fail calls.invalid("Use at least one letter or digit that can be seen.", field: field)
   }
-}
-
-fn State.open_hazard(self, number: Int) -> Hazard {
-  hazard = @hazard(number)
-  match hazard.outcome {
-    :open => hazard
-    :adopted(_) => fail calls.invalid("A remedy has been adopted, so this hazard is closed.")
-    :withdrawn(_) => fail calls.invalid("This hazard has been withdrawn.")
-    :duplicate(duplication) =>
-      fail calls.invalid("This has been closed as a duplicate of hazard {duplication.original}.")
-  }
-}
-
-// An officer could otherwise be rid of a stronger proposal by changing what it's a remedy for.
-fn State.hazard_to_change(self, number: Int) -> Hazard {
-  hazard = @open_hazard(number)
-  if @proposals.count_under(number) > 0 {
-    fail calls.invalid("A remedy has been proposed, so this hazard can't be reworded or withdrawn.")
-  }
-
-  if @first_with_proposal(number) is some(duplicate) {
-    fail calls.invalid(
-      "A remedy has been proposed on hazard {duplicate}, which repeats this one, so this hazard can't be reworded or withdrawn."
-    )
-  }
-
-  hazard
 }

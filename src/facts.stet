@@ -1,18 +1,8 @@
 // What's saved, as claims read it. No code can call these, so they're no way round a `Viewer`.
 part of state
 
-pub spec fn State.saved_hazard(self, number: Int) -> Hazard? { @hazards.row(number) }
-
 pub spec fn State.saved_proposal(self, hazard_number: Int, number: Int) -> Proposal? {
   @proposals.row((hazard_number, number))
-}
-
-pub spec fn State.saved_rewording(self, hazard_number: Int, number: Int) -> Rewording? {
-  @rewordings.row((hazard_number, number))
-}
-
-pub spec fn State.rewording_count(self, hazard_number: Int) -> Int {
-  @rewordings.count_in(:under(hazard_number))
 }
 
 pub spec fn State.saved_job(self, number: Int) -> Job? {
@@ -43,10 +33,6 @@ pub spec fn State.has_just(self, hazard_number: Int, proposals: [Proposal]) -> B
     and every proposal in proposals {
       any key: (Int, Int) { key.0 == hazard_number and @proposals.row(key) == proposal }
     }
-}
-
-pub spec fn State.has_open_hazard(self, number: Int) -> Bool {
-  @hazards.row(number)?.outcome is some(:open)
 }
 
 // Whether these words have been proposed on this step already, or others that read the same.

@@ -1,7 +1,7 @@
 // What the server saves. The tables are private to this module, so the rest of the server reads
 // them through access.stet and edits them through changes.stet. rules.stet checks every change,
 // and claims read the tables through facts.stet.
-part changes, facts, state/access, state/accounts, state/rules
+part changes, facts, state/access, state/accounts, state/hazards, state/rules
 
 import calls
 import server/backend { Staff, User }
@@ -59,10 +59,6 @@ pub const store_options: saved_state.Options = saved_state.Options {
     names: :confirmed_emails,
     top_role: Role.manager.rank,  // so that a manager who leaves can be removed by another
   },
-}
-
-fn State.hazard(self, number: Int) -> Hazard {
-  @hazards.get(number) else fail calls.not_found("There's no hazard with that number.")
 }
 
 fn State.proposals_for(self, hazard_number: Int) -> List<Proposal> {
@@ -192,8 +188,6 @@ fn State.find_job(self, number: Int) -> Job? {
   :adopted(decision) = (try @hazards.get(number)).outcome else return none
   Job { first: decision.assignment, entries: @job_records.get(number) else [] }
 }
-
-fn State.is_open(self, number: Int) -> Bool { @hazards.get(number)?.outcome is some(:open) }
 
 // Says why no hazard can be closed as a duplicate of this one, or gives none if one can.
 fn State.original_refusal(self, number: Int) -> Str? {

@@ -72,35 +72,8 @@ pub fn Viewer.may_move(self, job: Job, move: Move) -> Bool {
   move_refusal(@role, @id, job, move) is none and tracking.stage_refusal(job.stage(), move) is none
 }
 
-// A hazard with all that its decision rests on. `leaders` has the ids of those whose votes count.
-pub data Case { number: Int, hazard: Hazard, proposals: List<Proposal>, leaders: List<Text> }
-
-pub fn Case.proposal(self, number: Int) -> Proposal {
-  @proposals.first_where(it => it.number == number) else panic("proposals are never removed")
-}
-
-pub fn State.case(self, _viewer: Viewer, number: Int) -> Case {
-  claim succeeds == (@saved_hazard(number) is not none)
-  claim if succeeds {
-    result.number == number
-      and result.hazard == @saved_hazard(number)
-      and result.leaders == @voters_on(number)
-      and @has_just(number, result.proposals)
-  }
-
-  hazard = @hazard(number)
-  Case { number, hazard, proposals: @proposals_for(number), leaders: @voter_ids(number) }
-}
-
-pub fn State.find_hazard(self, _viewer: Viewer, number: Int) -> Hazard? { @hazards.get(number) }
-
 pub fn State.can_be_original(self, _viewer: Viewer, number: Int) -> Bool {
   @original_refusal(number) is none
-}
-
-// Whether it can be reworded or withdrawn.
-pub fn State.can_be_changed(self, _viewer: Viewer, number: Int) -> Bool {
-  @is_open(number) and @first_with_proposal(number) is none
 }
 
 // The lowest number comes first.
@@ -127,27 +100,8 @@ pub fn State.adopted_remedy(
   @proposals.get((hazard_number, decision.remedy)) else panic("proposals are never removed")
 }
 
-// The oldest comes first.
-pub fn State.rewordings_of(self, _viewer: Viewer, hazard_number: Int) -> List<Rewording> {
-  @rewordings.all().under(hazard_number).values()
-}
-
-// None is ever erased, so this changes at each rewording, even one that puts the old words back.
-pub fn State.times_reworded(self, _viewer: Viewer, hazard_number: Int) -> Int {
-  @rewordings.count_under(hazard_number)
-}
-
 // Returns their latest verdict on a remedy, and how many votes they've cast on it.
 pub fn State.own_votes(self, viewer: Viewer, hazard_number: Int, number: Int) -> (Verdict?, Int) {
   proposal = @proposal(hazard_number, number)
   (voting.verdict_of(proposal, viewer.id), voting.votes_cast(proposal, viewer.id))
-}
-
-pub fn State.all_hazards(self, _viewer: Viewer) -> List<(Int, Hazard)> {
-  claim every (number, hazard) in result { @saved_hazard(number) == hazard }
-  claim every number: Int {
-    if @saved_hazard(number) is some(hazard) { result.has((number, hazard)) }
-  }
-
-  @hazards.all().to_list()
 }

@@ -10,7 +10,7 @@ pub State is saved_state.Stored {
   fn rules(before: State, after: State, edit tx: Tx) {
     State {
       names: _,
-      hazards,
+      hazards: _,
       proposals: _,
       rewordings: _,
       job_records: _,
@@ -20,10 +20,7 @@ pub State is saved_state.Stored {
     } = after
 
     keep_account_rules(before, after, edit tx)
-
-    by_officer = hazards.all_changes(before.hazards, (_, _, _) => tx.role == Role.officer.rank)
-    kept_by_officer = tx.keeps_rule("only an officer can post or change a hazard", by_officer)
-    proved require kept_by_officer
+    keep_hazard_rules(before, after, edit tx)
 
     kept_authors = tx.keeps_rule(
       "only the crew proposes, each in their own name",
@@ -34,12 +31,6 @@ pub State is saved_state.Stored {
     kept_proposals =
       tx.keeps_rule("nobody can delete or change a proposal", keeps_proposals(before, after))
     proved require kept_proposals
-
-    kept_hazards = tx.keeps_rule(
-      "a hazard isn't withdrawn or reworded if it or a duplicate has a proposal",
-      keeps_hazards(before, after),
-    )
-    proved require kept_hazards
 
     kept_votes = tx.keeps_rule(
       "only a leader votes, in their own name, and no vote is erased",
@@ -109,31 +100,9 @@ pub State is saved_state.Stored {
     )
     proved require kept_stronger
 
-    kept_final =
-      tx.keeps_rule("a closed hazard never changes", leaves_closed_hazards(before, after))
-    proved require kept_final
-
-    kept_officers = tx.keeps_rule(
-      "the officer who is named is the one who acted",
-      names_the_officer(before, after, tx.user_id),
-    )
-    proved require kept_officers
-
-    kept_wordings = tx.keeps_rule(
-      "each rewording is on record, and nothing else is",
-      records_rewordings(before, after, tx),
-    )
-    proved require kept_wordings
-
     kept_times =
       tx.keeps_rule("everything is dated as it's saved", dates_truly(before, after, tx.now))
     proved require kept_times
-
-    kept_counts = tx.keeps_rule(
-      "a hazard counts the changes of leader before it opens and closes",
-      counts_leader_changes(before, after),
-    )
-    proved require kept_counts
 
     kept_legible =
       tx.keeps_rule("every name, title and reason can be seen", adds_legible_words(before, after))
@@ -174,16 +143,6 @@ fn keeps_proposals(before: State, after: State) -> Bool {
   after.proposals.all_changes(before.proposals, (_, old_row, new_row) => {
     previous = old_row else return true
     new_row is some(proposal) and proposal == Proposal { ..previous, votes: proposal.votes }
-  })
-}
-
-fn keeps_hazards(before: State, after: State) -> Bool {
-  after.hazards.all_changes(before.hazards, (number, old_row, new_row) => {
-    previous = old_row else return true
-    hazard = new_row else return false
-    if hazard.details == previous.details and hazard.outcome is not :withdrawn(_) { return true }
-    previous.outcome is :open
-      and before.family_of(number).all(it => after.proposals.count_under(it) == 0)
   })
 }
 
@@ -374,58 +333,6 @@ fn loses_nothing_stronger(before: State, after: State) -> Bool {
         or standing.has(idea)
         or (ideas.has(idea) and not voting.is_backed(it, duplication.leaders))
     })
-  })
-}
-
-fn leaves_closed_hazards(before: State, after: State) -> Bool {
-  after.hazards.all_old_rows(before.hazards, hazard => hazard.outcome is :open)
-    and after.proposals.all_changes(before.proposals, (key, _, _) => after.is_open(key.0))
-}
-
-fn names_the_officer(before: State, after: State, user_id: Str) -> Bool {
-  after.hazards.all_changes(before.hazards, (_, old_row, new_row) => {
-    hazard = new_row else return true
-    names_the_poster = if old_row is some(previous) {
-      hazard.officer_id == previous.officer_id
-    } else {
-      hazard.officer_id == user_id
-    }
-
-    names_the_poster and match hazard.outcome {
-      :open => true
-      :adopted(decision) => decision.officer_id == user_id
-      :withdrawn(withdrawal) => withdrawal.officer_id == user_id
-      :duplicate(duplication) => duplication.officer_id == user_id
-    }
-  })
-}
-
-fn records_rewordings(before: State, after: State, tx: Tx) -> Bool {
-  has_each = after.hazards.all_changes(before.hazards, (number, old_row, new_row) => {
-    (some(previous), some(hazard)) = (old_row, new_row) else return true
-    next = (number, before.rewordings.count_under(number) + 1)
-    hazard.details == previous.details
-      or (after.rewordings.has(next) and not before.rewordings.has(next))
-  })
-
-  has_each and after.rewordings.all_changes(before.rewordings, (key, old_row, new_row) => {
-    (none, some(entry)) = (old_row, new_row) else return false
-    key.1 == before.rewordings.count_under(key.0) + 1
-      and before.hazards.get(key.0)?.details == entry.earlier
-      and after.hazards.get(key.0)?.details != entry.earlier
-      and entry.officer_id == tx.user_id
-      and entry.made_at == tx.now
-  })
-}
-
-// The changes are numbered in turn, so these counts say which were saved while a hazard was open.
-fn counts_leader_changes(before: State, after: State) -> Bool {
-  so_far = before.leader_changes.size()
-  after.hazards.all_changes(before.hazards, (_, old_row, new_row) => {
-    hazard = new_row else return true
-    at_posting = if old_row is some(previous) { previous.changes_at_posting } else { some(so_far) }
-    hazard.changes_at_posting == at_posting
-      and (hazard.outcome is :open or hazard.changes_at_closing == so_far)
   })
 }
 
