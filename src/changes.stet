@@ -70,106 +70,6 @@ fn State.check_nothing_stronger_is_lost(self, number: Int, original: Int) {
   )
 }
 
-// Returns the proposal's number.
-pub fn State.propose(edit self, tx: Tx, hazard_number: Int, step: Step, text: RemedyText) -> Int {
-  // Turning a stronger proposal away would let a weaker remedy through, and break no rule.
-  claim succeeds
-    == (roles.with_rank(tx.role) != :waiting
-      and (old self).has_open_hazard(hazard_number)
-      and is_legible(text)
-      and not (old self).has_idea(hazard_number, step, text))
-  claim if succeeds {
-    @proposals.row((hazard_number, result)) is some(saved)
-      and saved.step == step
-      and saved.text == text
-  }
-
-  permit(tx.role, :propose)
-  _ = @open_hazard(hazard_number)
-  check_legible(text, "text")
-  @add_if_new(tx, hazard_number, step, text)
-    else fail calls.invalid("That has already been proposed on this step.", field: "text")
-}
-
-// Returns the proposal's number, or none if those words are on that step already.
-fn State.add_if_new(edit self, tx: Tx, hazard_number: Int, step: Step, text: RemedyText) -> Int? {
-  claim (result is none) == (old self).has_idea(hazard_number, step, text)
-  claim @has_idea(hazard_number, step, text)
-  claim if (old self).is_numbered() { @is_numbered() }
-
-  earlier = @proposals_for(hazard_number)
-  words = wording_key(text)
-  if earlier.any(it => it.step == step and wording_key(it.text) == words) { return none }
-
-  number = earlier.size + 1
-  proposal = Proposal { number, step, text, author_id: tx.user_id, proposed_at: tx.now }
-
-  // `insert` panics if the number is taken, which would turn the proposal away with no refusal.
-  prove if @is_valid() { @proposals.row((hazard_number, number)) is none }
-  @proposals.insert((hazard_number, number), proposal)
-  number
-}
-
-pub fn State.cast_vote(edit self, tx: Tx, hazard_number: Int, number: Int, verdict: Verdict) {
-  // These are the store's own checks, which only a Wrong step's proposal reaches.
-  claim never panics except [
-    store.panic_key_is_taken,
-    store.panic_too_many_rows,
-    store.panic_missing_row,
-  ]
-  claim succeeds
-    == ((old self).has_leader(tx.user_id)
-      and (old self).has_open_hazard(hazard_number)
-      and (old self).saved_proposal(hazard_number, number) is some(subject)
-      and is_explained(verdict, subject)
-      and (verdict is not :wrong_step(_) or roles.with_rank(tx.role) != :waiting))
-  claim if succeeds {
-    @proposals.row((hazard_number, number)) is some(saved)
-      and voting.verdict_of(saved, tx.user_id) == verdict
-  }
-
-  claim if succeeds and (old self).is_numbered() { @is_numbered() }
-
-  @permit_vote(tx.user_id)
-  _ = @open_hazard(hazard_number)
-  var proposal = @proposal(hazard_number, number)
-  if verdict is :unworkable(reason) { check_legible(reason, "reason") }
-  if voting.verdict_of(proposal, tx.user_id) != verdict {
-    proposal.votes.push(Vote { leader_id: tx.user_id, verdict, cast_at: tx.now })
-    @proposals.put((hazard_number, number), proposal)
-  }
-
-  if verdict is :wrong_step(step) { @copy_to_step(tx, hazard_number, proposal, step) }
-}
-
-// So that a remedy isn't lost by being on the wrong step.
-fn State.copy_to_step(edit self, tx: Tx, hazard_number: Int, proposal: Proposal, step: Step) {
-  claim if succeeds and (old self).has_idea(hazard_number, step, proposal.text) {
-    identical(@proposals, old @proposals)
-  }
-
-  claim if succeeds and not (old self).has_idea(hazard_number, step, proposal.text) {
-    any number: Int {
-      @proposals.differs_only_at(old @proposals, (hazard_number, number))
-        and @proposals.row((hazard_number, number)) is some(added)
-        and added.step == step
-        and added.text == proposal.text
-    }
-  }
-
-  permit(tx.role, :propose)
-  if step == proposal.step {
-    fail calls.invalid("It's under {step.title} already. Choose another step.", field: "step")
-  }
-
-  // Only the first release could save such a remedy.
-  if not is_legible(proposal.text) {
-    fail calls.invalid("This remedy has no words to propose on another step. Vote no instead.")
-  }
-
-  _ = @add_if_new(tx, hazard_number, step, proposal.text)
-}
-
 // What the officer typed about a step. It's any text, since only the saved rows can tell whether
 // the step needs a reason.
 pub data Answer { step: Step, text: Text }

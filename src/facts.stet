@@ -1,76 +1,15 @@
 // What's saved, as claims read it. No code can call these, so they're no way round a `Viewer`.
 part of state
 
-pub spec fn State.saved_proposal(self, hazard_number: Int, number: Int) -> Proposal? {
-  @proposals.row((hazard_number, number))
-}
-
 pub spec fn State.saved_job(self, number: Int) -> Job? {
   if @hazards.row(number)?.outcome is not some(:adopted(decision)) { return none }
   Job { first: decision.assignment, entries: @job_records.row(number) else [] }
-}
-
-// Whose votes count on a hazard. Once it's decided or is a duplicate, that's the leaders of that
-// day.
-pub spec fn State.voters_on(self, number: Int) -> [Text] {
-  match @hazards.row(number)?.outcome {
-    some(:adopted(decision)) => decision.leaders
-    some(:duplicate(duplication)) => duplication.leaders
-    else => @saved_leaders()
-  }
-}
-
-pub spec fn State.proposal_count(self, hazard_number: Int) -> Int {
-  @proposals.count_in(:under(hazard_number))
-}
-
-// Whether these are all of a hazard's proposals, and no others.
-pub spec fn State.has_just(self, hazard_number: Int, proposals: [Proposal]) -> Bool {
-  proposals.size == @proposal_count(hazard_number)
-    and (every number: Int {
-      if @proposals.row((hazard_number, number)) is some(saved) { proposals.has(saved) }
-    })
-    and every proposal in proposals {
-      any key: (Int, Int) { key.0 == hazard_number and @proposals.row(key) == proposal }
-    }
-}
-
-// Whether these words have been proposed on this step already, or others that read the same.
-pub spec fn State.has_idea(self, hazard_number: Int, step: Step, text: Str) -> Bool {
-  any number: Int {
-    @proposals.row((hazard_number, number)) is some(saved)
-      and saved.step == step
-      and wording_key(saved.text) == wording_key(text)
-  }
-}
-
-// Whether they're there on a remedy that isn't rejected, by the leaders who count on that hazard.
-pub spec fn State.has_standing_idea(self, hazard_number: Int, step: Step, text: Str) -> Bool {
-  any number: Int {
-    @proposals.row((hazard_number, number)) is some(saved)
-      and saved.step == step
-      and wording_key(saved.text) == wording_key(text)
-      and not voting.most_reject(saved, @voters_on(hazard_number))
-  }
-}
-
-pub spec fn is_same_idea(a: Proposal, b: Proposal) -> Bool {
-  a.step == b.step and wording_key(a.text) == wording_key(b.text)
 }
 
 // Whether none but the first `count` of these has the step and the words of an earlier one.
 spec fn repeats_nothing_after(proposals: [Proposal], count: Int) -> Bool {
   every i in 0..proposals.size {
     every j in 0..i { i < count or not is_same_idea(proposals[j], proposals[i]) }
-  }
-}
-
-// Whether a no says why. A Wrong step has to name another step, and have words to propose there.
-pub spec fn is_explained(verdict: Verdict, proposal: Proposal) -> Bool {
-  match verdict {
-    :workable => true
-    :unworkable(reason) => is_legible(reason)
-    :wrong_step(step) => step != proposal.step and is_legible(proposal.text)
   }
 }
 
@@ -264,14 +203,6 @@ pub proof fn links_never_make_a_circle(before: State, after: State, numbers: [In
 spec fn State.is_justified(self, number: Int) -> Bool {
   if @hazards.row(number)?.outcome is not some(:adopted(decision)) { return true }
   @votes_allow(number, decision.remedy, decision.leaders)
-}
-
-spec fn State.is_numbered(self) -> Bool {
-  every key: (Int, Int) {
-    if @proposals.row(key) is some(proposal) {
-      proposal.number == key.1 and 1 <= key.1 <= @proposals.count_in(:under(key.0))
-    }
-  }
 }
 
 // This is true of a new server, and `invariants` shows that it stays true.

@@ -1,7 +1,14 @@
 // What the server saves. The tables are private to this module, so the rest of the server reads
 // them through access.stet and edits them through changes.stet. rules.stet checks every change,
 // and claims read the tables through facts.stet.
-part changes, facts, state/access, state/accounts, state/hazards, state/rules
+part changes
+part facts
+part state/access
+part state/accounts
+part state/hazards
+part state/proposals
+part state/votes
+part state/rules
 
 import calls
 import server/backend { Staff, User }
@@ -59,50 +66,6 @@ pub const store_options: saved_state.Options = saved_state.Options {
     names: :confirmed_emails,
     top_role: Role.manager.rank,  // so that a manager who leaves can be removed by another
   },
-}
-
-fn State.proposals_for(self, hazard_number: Int) -> List<Proposal> {
-  // The adoption and its rule both use this, so only these claims would notice a wrong row.
-  claim every number: Int {
-    if @proposals.row((hazard_number, number)) is some(proposal) { result.has(proposal) }
-  }
-
-  claim every proposal in result {
-    any key: (Int, Int) { key.0 == hazard_number and @proposals.row(key) == proposal }
-  }
-
-  claim result.size == @proposals.count_under(hazard_number)
-
-  @proposals.all().under(hazard_number).values()
-}
-
-// The step and the words of each of a hazard's proposals.
-fn State.ideas_on(self, hazard_number: Int) -> Set<(Step, Text)> {
-  claim every step: Step {
-    every text: Text {
-      result.has((step, wording_key(text))) == @has_idea(hazard_number, step, text)
-    }
-  }
-
-  Set.of(@proposals_for(hazard_number).map(it => (it.step, wording_key(it.text))))
-}
-
-// Likewise, for those that aren't rejected.
-fn State.ideas_standing_on(self, hazard_number: Int) -> Set<(Step, Text)> {
-  claim every step: Step {
-    every text: Text {
-      result.has((step, wording_key(text))) == @has_standing_idea(hazard_number, step, text)
-    }
-  }
-
-  leaders = @voter_ids(hazard_number)
-  standing =
-    @proposals_for(hazard_number).filter(it => voting.status_of(it, leaders) is not :rejected)
-  Set.of(standing.map(it => (it.step, wording_key(it.text))))
-}
-
-fn State.proposal(self, hazard_number: Int, number: Int) -> Proposal {
-  @proposals.get((hazard_number, number)) else fail calls.not_found("There's no such remedy.")
 }
 
 // A hazard's own duplicates, lowest number first.
@@ -198,16 +161,5 @@ fn State.original_refusal(self, number: Int) -> Str? {
     :adopted(_) if @find_job(number)?.stage() is some(:failed) =>
       "That hazard's remedy has failed. Choose its follow-up, or another."
     :open | :adopted(_) => none
-  }
-}
-
-// The leaders whose votes count on a hazard.
-fn State.voter_ids(self, number: Int) -> List<Text> {
-  claim result == @voters_on(number)
-
-  match @hazards.get(number)?.outcome {
-    some(:adopted(decision)) => copy decision.leaders
-    some(:duplicate(duplication)) => copy duplication.leaders
-    some(:open | :withdrawn(_)) | none => @leader_ids()
   }
 }

@@ -71,63 +71,6 @@ fn record(edit site: State, id: Str, is_leader: Bool, manager_id: Str = "max") {
   site.leader_changes.put(site.leader_changes.size() + 1, change)
 }
 
-test "only the crew proposes, each in their own name" {
-  (site, rule) = (sample_site(), "only the crew proposes, each in their own name")
-  by_wes = voted(:remove, "", number: 2)
-  expect broken_by(site, "wes", :worker, it => it.proposals.put((1, 2), by_wes)) == ""
-  expect broken_by(site, "wes", :waiting, it => it.proposals.put((1, 2), by_wes)) == rule
-  expect broken_by(site, "olga", :officer, it => it.proposals.put((1, 2), by_wes)) == rule
-  with_votes = voted(:remove, "a+ b+", number: 2)
-  expect broken_by(site, "wes", :worker, it => it.proposals.put((1, 2), with_votes)) == rule
-}
-
-test "nobody can delete or change a proposal" {
-  (site, rule) = (sample_site(), "nobody can delete or change a proposal")
-  (id, role) = each(("olga", Role.officer), ("wes", Role.worker), ("max", Role.manager))
-  expect broken_by(site, id, role, it => it.proposals.remove((1, 1))) == rule
-  changed = each(voted(:protection, ""), Proposal { ..voted(:guard, ""), text: "Another idea" })
-  expect broken_by(site, id, role, it => it.proposals.put((1, 1), changed)) == rule
-}
-
-test "only a leader votes, in their own name, and no vote is erased" {
-  var site = sample_site()
-  site.proposals.put((1, 1), voted(:guard, "a-"))
-  for (id, votes, is_allowed) in [
-    ("b", "a- b+", true),
-    ("a", "a- a+", true),
-    ("b", "a- c+", false),
-    ("b", "a- c+ b+", false),
-    ("wes", "a- wes+", false),
-    ("a", "a+", false),
-    ("a", "", false),
-  ] {
-    rule = broken_by(site, id, :leader, it => it.proposals.put((1, 1), voted(:guard, votes)))
-    expect rule
-      == if is_allowed {
-        ""
-      } else {
-        "only a leader votes, in their own name, and no vote is erased"
-      }
-  }
-}
-
-test "a Wrong step names another step, which then has the remedy's words" {
-  rule = "a Wrong step names another step, which then has the remedy's words"
-  (filed_on, other, broken) = each(
-    (Step.guard, voted(:procedure, "", number: 2), ""),
-    (Step.guard, Proposal { ..voted(:procedure, "", number: 2), text: "AN  IDEA" }, ""),
-    (Step.guard, Proposal { ..voted(:procedure, "", number: 2), text: "Another idea" }, rule),
-    (Step.guard, voted(:protection, "", number: 2), rule),
-    (Step.procedure, voted(:procedure, "", number: 2), rule),
-  )
-
-  var site = sample_site()
-  site.proposals.put((1, 1), voted(filed_on, ""))
-  site.proposals.put((1, 2), other)
-  expect broken_by(site, "a", :leader, it => it.proposals.put((1, 1), voted(filed_on, "a>")))
-    == broken
-}
-
 // The proposal to guard hazard 1 has the first votes, and a stronger one has the second.
 fn site_with_votes(guard: Str, remove: Str) -> State {
   var site = sample_site()
@@ -621,14 +564,6 @@ test "saved rows aren't valid if a job was reported by another, or checked by it
   )
 
   expect has_sound_records(site_with_job(entries)) == is_sound
-}
-
-test "an old remedy that nobody can see isn't copied to another step, but can be rejected" {
-  var site = sample_site(), tx = saved_state.fake_tx("a", Moment.epoch(), Role.leader.rank)
-  site.proposals.put((1, 1), Proposal { ..voted(:guard, ""), text: "\u{3164}" })
-  expect site.cast_vote(tx, 1, 1, :wrong_step(:remove)) fails e and e.message.contains("Vote no")
-  site.cast_vote(tx, 1, 1, :unworkable("It says nothing"))
-  expect site.proposals.size() == 1
 }
 
 test "the rows are all checked when there were no hazards before, as at a start" {

@@ -99,9 +99,3 @@ pub fn State.adopted_remedy(
 ) -> Proposal {
   @proposals.get((hazard_number, decision.remedy)) else panic("proposals are never removed")
 }
-
-// Returns their latest verdict on a remedy, and how many votes they've cast on it.
-pub fn State.own_votes(self, viewer: Viewer, hazard_number: Int, number: Int) -> (Verdict?, Int) {
-  proposal = @proposal(hazard_number, number)
-  (voting.verdict_of(proposal, viewer.id), voting.votes_cast(proposal, viewer.id))
-}

@@ -21,28 +21,8 @@ pub State is saved_state.Stored {
 
     keep_account_rules(before, after, edit tx)
     keep_hazard_rules(before, after, edit tx)
-
-    kept_authors = tx.keeps_rule(
-      "only the crew proposes, each in their own name",
-      only_adds_own_proposals(before, after, tx),
-    )
-    proved require kept_authors
-
-    kept_proposals =
-      tx.keeps_rule("nobody can delete or change a proposal", keeps_proposals(before, after))
-    proved require kept_proposals
-
-    kept_votes = tx.keeps_rule(
-      "only a leader votes, in their own name, and no vote is erased",
-      only_adds_own_votes(before, after, tx.user_id),
-    )
-    proved require kept_votes
-
-    kept_ideas = tx.keeps_rule(
-      "a Wrong step names another step, which then has the remedy's words",
-      keeps_misfiled_ideas(before, after),
-    )
-    proved require kept_ideas
+    keep_proposal_rules(before, after, edit tx)
+    keep_vote_rules(before, after, edit tx)
 
     kept_ladder = tx.keeps_rule(
       "an adoption needs a majority, and every stronger proposal rejected",
@@ -127,56 +107,6 @@ pub State is saved_state.Stored {
       after.has_sound_jobs()
     }
   }
-}
-
-fn only_adds_own_proposals(before: State, after: State, tx: Tx) -> Bool {
-  after.proposals.all_changes(before.proposals, (key, old_row, new_row) => {
-    (none, some(proposal)) = (old_row, new_row) else return true
-    roles.with_rank(tx.role) != :waiting
-      and proposal.author_id == tx.user_id
-      and proposal.number == key.1
-      and proposal.votes.is_empty()
-  })
-}
-
-fn keeps_proposals(before: State, after: State) -> Bool {
-  after.proposals.all_changes(before.proposals, (_, old_row, new_row) => {
-    previous = old_row else return true
-    new_row is some(proposal) and proposal == Proposal { ..previous, votes: proposal.votes }
-  })
-}
-
-fn only_adds_own_votes(before: State, after: State, user_id: Str) -> Bool {
-  after.proposals.all_changes(before.proposals, (_, old_row, new_row) => {
-    (some(previous), some(proposal)) = (old_row, new_row) else return true
-    kept = previous.votes.size
-    proposal.votes.size >= kept
-      and proposal.votes[..kept] == previous.votes
-      and proposal.votes[kept..].all(
-        vote => vote.leader_id == user_id and before.leaders.has(user_id)
-      )
-  })
-}
-
-fn keeps_misfiled_ideas(before: State, after: State) -> Bool {
-  after.proposals.all_changes(before.proposals, (key, old_row, new_row) => {
-    (some(previous), some(proposal)) = (old_row, new_row) else return true
-    kept = previous.votes.size
-    proposal.votes.size <= kept or proposal.votes[kept..].all(vote => {
-      vote.verdict is not :wrong_step(step)
-        or (step != proposal.step and has_words(after, key.0, step, proposal.text))
-    })
-  })
-}
-
-// This starts from the newest, which is usually the copy.
-fn has_words(state: State, hazard_number: Int, step: Step, text: Str) -> Bool {
-  claim result == state.has_idea(hazard_number, step, text)
-
-  words = wording_key(text)
-  state.proposals_for(hazard_number)
-      .find_last_where(it => it.step == step and wording_key(it.text) == words)
-    is not none
 }
 
 // This judges by the rows as they are when the adoption is saved, so it sees every earlier
@@ -400,10 +330,6 @@ fn has_valid_rows(state: State) -> Bool {
 
   state.proposals.all().keys().all(key => is_in_sequence(state, key))
     and state.hazards.all().keys().all(number => has_the_votes(state, number))
-}
-
-fn is_in_sequence(state: State, key: (Int, Int)) -> Bool {
-  state.proposals.get(key)?.number == key.1 and 1 <= key.1 <= state.proposals.count_under(key.0)
 }
 
 fn has_the_votes(state: State, number: Int) -> Bool {
