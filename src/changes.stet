@@ -70,115 +70,6 @@ fn State.check_nothing_stronger_is_lost(self, number: Int, original: Int) {
   )
 }
 
-// What the officer typed about a step. It's any text, since only the saved rows can tell whether
-// the step needs a reason.
-pub data Answer { step: Step, text: Text }
-
-pub fn State.adopt(
-  edit self,
-  tx: Tx,
-  hazard_number: Int,
-  number: Int,
-  answers: [Answer],
-  instructions: Description,
-  assignment: Assignment,
-) {
-  // The rules would all hold if every adoption were refused, so this says exactly when one is made.
-  claim succeeds
-    == (tx.role == Role.officer.rank
-      and is_available(tx, assignment.person_id)
-      and (old self).is_open(hazard_number)
-      and (old @proposals).row((hazard_number, number)) is some(wanted)
-      and voting.brief_allows(
-        wanted,
-        (old self).proposals_for(hazard_number),
-        (old self).leader_ids(),
-      )
-      and every step: Step {
-        if (old self).needs_reason(hazard_number, number, step) { is_answered(step, answers) }
-      })
-
-  claim if succeeds {
-    @hazards.row(hazard_number)?.outcome is some(:adopted(made))
-      and made.remedy == number
-      and made.assignment == assignment
-      and (old self).has_just_reasons(hazard_number, made, answers)
-  }
-
-  claim identical(@proposals, old @proposals)
-
-  permit(tx.role, :adopt)
-  hazard = @open_hazard(hazard_number)
-  leaders = @leader_ids()
-  (chosen, proposals) = (@proposal(hazard_number, number), @proposals_for(hazard_number))
-  check_adoptable(chosen, proposals, leaders)
-  steps = voting.steps_to_explain(proposals, leaders).filter(it => it.is_stronger_than(chosen.step))
-  prove every step: Step {
-    steps.has(step) == @needs_reason(hazard_number, number, step)
-  }
-
-  decision = Decision {
-    remedy: number,
-    leaders,
-    instructions,
-    officer_id: tx.user_id,
-    made_at: tx.now,
-    reasons: reasons_against(steps, answers),
-    assignment,
-  }
-
-  check_can_take_job(tx, assignment.person_id)
-  @close(hazard_number, hazard, :adopted(decision))
-}
-
-fn check_adoptable(chosen: Proposal, proposals: [Proposal], leaders: [Text]) {
-  claim succeeds == voting.is_adoptable(chosen, proposals, leaders)
-
-  if proposals.first_where(it => voting.blocks(it, chosen.step, leaders)) is some(stronger) {
-    fail calls.invalid(
-      "A stronger remedy is still standing: “{stronger.text}”. A majority of the crew leaders has to reject it first."
-    )
-  }
-
-  if voting.status_of(chosen, leaders) is not :workable {
-    fail calls.invalid("A majority of the crew leaders has to find this remedy workable first.")
-  }
-}
-
-fn reasons_against(steps: [Step], answers: [Answer]) -> List<StepReason> {
-  claim succeeds == (every step in steps { is_answered(step, answers) })
-  claim if succeeds { result.map(it => it.step) == steps }
-  claim if succeeds {
-    (every step: Step { result.any(it => it.step == step) == steps.has(step) })
-      and every given in result { given.reason == answer_about(given.step, answers) }
-  }
-
-  steps.map(step => reason_against(step, answers))
-}
-
-fn reason_against(step: Step, answers: [Answer]) -> StepReason {
-  claim succeeds == is_answered(step, answers)
-  claim if succeeds {
-    result.step == step and result.reason == answer_about(step, answers)
-  }
-
-  message = "Give a reason for passing over “{step.title}”, in up to 500 characters."
-  row = answers.find_where(it => it.step == step) else fail calls.invalid(message)
-  if Reason.of(answers[row].text) is some(reason) and is_legible(reason) {
-    return StepReason { step, reason }
-  }
-
-  fail calls.invalid(message, field: "answers[{row}].text")
-}
-
-pub fn State.act_on_job(edit self, tx: Tx, number: Int, act: Act, words: Remark) {
-  require act is not :failed(_)  // A failure needs its follow-up, which `declare_failed` posts.
-
-  job = @job_to_move(tx, number, tracking.move_of(act))
-  if act is :reassigned(assignment) { check_reassignment(tx, job, assignment) }
-  @add_to_record(tx, number, job, act, words)
-}
-
 // Returns the follow-up's number.
 pub fn State.declare_failed(edit self, tx: Tx, number: Int, words: Remark) -> Int {
   claim if succeeds and (old self).is_numbered() { @is_numbered() }
@@ -189,12 +80,6 @@ pub fn State.declare_failed(edit self, tx: Tx, number: Int, words: Remark) -> In
   @add_to_record(tx, number, job, :failed(follow_up), words)
   @add_copies(follow_up, @copies_for_follow_up(tx, number))
   follow_up
-}
-
-fn State.add_to_record(edit self, tx: Tx, number: Int, job: Job, act: Act, words: Remark) {
-  check_legible(words, "words")
-  entry = JobEntry { act, words, author_id: tx.user_id, made_at: tx.now }
-  @job_records.put(number, job.entries + [entry])
 }
 
 // Each of the failed hazard's own proposals, and then whatever is new on each of its duplicates.
@@ -261,33 +146,6 @@ fn State.add_copies(edit self, to: Int, copies: [Proposal]) {
 
     @proposals.insert((to, i + 1), copied)
   }
-}
-
-fn State.job_to_move(self, tx: Tx, number: Int, move: Move) -> Job {
-  permit(tx.role, needed_for(move))
-  job = @find_job(number) else fail calls.invalid("No remedy has been adopted for that hazard.")
-  if move_refusal(roles.with_rank(tx.role), tx.user_id, job, move) is some(reason) {
-    fail calls.forbidden(reason)
-  }
-
-  if tracking.stage_refusal(job.stage(), move) is some(reason) { fail calls.invalid(reason) }
-  job
-}
-
-// The date alone can be moved while the person is away, since nobody is then being chosen.
-fn check_reassignment(tx: Tx, job: Job, assignment: Assignment) {
-  if job.assignment() == assignment { fail calls.invalid("Change the person or the date.") }
-  if not job.is_given_to(assignment.person_id) { check_can_take_job(tx, assignment.person_id) }
-}
-
-fn check_can_take_job(tx: Tx, id: Str) {
-  claim succeeds == is_available(tx, id)
-
-  if tx.members.get(id) is some(account) and can_take_job(account) { return }
-  fail calls.invalid(
-    "That person is disabled or off the crew. Choose someone else.",
-    field: "person_id",
-  )
 }
 
 fn check_legible(text: Str, field: Str) {

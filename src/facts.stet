@@ -1,11 +1,6 @@
 // What's saved, as claims read it. No code can call these, so they're no way round a `Viewer`.
 part of state
 
-pub spec fn State.saved_job(self, number: Int) -> Job? {
-  if @hazards.row(number)?.outcome is not some(:adopted(decision)) { return none }
-  Job { first: decision.assignment, entries: @job_records.row(number) else [] }
-}
-
 // Whether none but the first `count` of these has the step and the words of an earlier one.
 spec fn repeats_nothing_after(proposals: [Proposal], count: Int) -> Bool {
   every i in 0..proposals.size {
@@ -16,52 +11,6 @@ spec fn repeats_nothing_after(proposals: [Proposal], count: Int) -> Bool {
 // A mutation's `user` and `tx` are always the same person's, but a proof doesn't know that.
 pub spec fn is_on_crew(user: User, tx: Tx) -> Bool {
   user.id == tx.user_id and user.role == tx.role and roles.with_rank(user.role) != :waiting
-}
-
-// Whether these leaders' votes allow this remedy to be adopted.
-pub spec fn State.votes_allow(self, hazard_number: Int, number: Int, leaders: [Text]) -> Bool {
-  chosen = @proposals.row((hazard_number, number)) else return false
-  voting.most_approve(chosen, leaders) and every other_number: Int {
-    if @proposals.row((hazard_number, other_number)) is some(other)
-        and other.step.is_stronger_than(chosen.step) {
-      voting.most_reject(other, leaders)
-    }
-  }
-}
-
-// Whether an officer who adopts this remedy now has to give a reason against this step.
-pub spec fn State.needs_reason(self, hazard_number: Int, number: Int, step: Step) -> Bool {
-  @proposals.row((hazard_number, number)) is some(chosen)
-    and step.is_stronger_than(chosen.step)
-    and voting.is_left_to_officer(step, @proposals_for(hazard_number), @saved_leaders())
-}
-
-spec fn answer_about(step: Step, answers: [Answer]) -> Str {
-  answers.first_where(it => it.step == step)?.text else ""
-}
-
-// Whether the officer's words about a step would do as the reason for a no.
-pub spec fn is_answered(step: Step, answers: [Answer]) -> Bool {
-  is_wording(answer_about(step, answers), 500) and is_legible(answer_about(step, answers))
-}
-
-// Whether a decision has the officer's words about each step that needs a reason, and no others.
-pub spec fn State.has_just_reasons(
-  self,
-  hazard_number: Int,
-  decision: Decision,
-  answers: [Answer],
-) -> Bool {
-  (every step: Step {
-    decision.reasons.any(it => it.step == step)
-      == @needs_reason(hazard_number, decision.remedy, step)
-  }) and every given in decision.reasons { given.reason == answer_about(given.step, answers) }
-}
-
-// How many proposals are on this one's step, or a stronger one.
-pub spec fn State.contenders(self, hazard_number: Int, number: Int) -> Int {
-  chosen = @proposals.row((hazard_number, number)) else return 0
-  @proposals_for(hazard_number).count(other => Int(other.step) <= Int(chosen.step))
 }
 
 // Whether this is that proposal, copied now in the caller's name, with no votes.
@@ -200,30 +149,9 @@ pub proof fn links_never_make_a_circle(before: State, after: State, numbers: [In
   claim if after.has_circle(numbers) { before.has_circle(numbers) }
 }
 
-spec fn State.is_justified(self, number: Int) -> Bool {
-  if @hazards.row(number)?.outcome is not some(:adopted(decision)) { return true }
-  @votes_allow(number, decision.remedy, decision.leaders)
-}
-
 // This is true of a new server, and `invariants` shows that it stays true.
 pub spec fn State.is_valid(self) -> Bool {
   @is_numbered() and every number: Int { @is_justified(number) }
-}
-
-// A job that's to check was reported by its person, and one that's working has been proven.
-spec fn State.is_sound(self, number: Int) -> Bool {
-  entries = @job_records.row(number) else return true
-  job = @saved_job(number) else return false
-  match entries.last()?.act {
-    some(:reported) => job.assignment() is some(it) and entries.last()?.author_id == it.person_id
-    some(:works) => job.is_proven()
-    else => true
-  }
-}
-
-// `invariants` shows that this stays true too.
-pub spec fn State.has_sound_jobs(self) -> Bool {
-  every number: Int { @is_sound(number) }
 }
 
 pub proof fn new_state_is_valid() { claim State {}.is_valid() and State {}.has_sound_jobs() }

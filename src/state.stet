@@ -8,6 +8,8 @@ part state/accounts
 part state/hazards
 part state/proposals
 part state/votes
+part state/adoptions
+part state/jobs
 part state/rules
 
 import calls
@@ -142,14 +144,6 @@ fn State.family_of(self, number: Int) -> List<Int> {
 // The nearest of that family that has a proposal.
 fn State.first_with_proposal(self, number: Int) -> Int? {
   @family_of(number).first_where(it => @proposals.count_under(it) > 0)
-}
-
-// There's none unless a remedy has been adopted.
-fn State.find_job(self, number: Int) -> Job? {
-  claim result == @saved_job(number)
-
-  :adopted(decision) = (try @hazards.get(number)).outcome else return none
-  Job { first: decision.assignment, entries: @job_records.get(number) else [] }
 }
 
 // Says why no hazard can be closed as a duplicate of this one, or gives none if one can.

@@ -84,18 +84,3 @@ pub fn State.duplicates_of(self, _viewer: Viewer, number: Int) -> List<(Int, Haz
 
   @hazards.all_with_key(it => it.original, number).to_list()
 }
-
-pub fn State.job(self, _viewer: Viewer, hazard_number: Int) -> Job? { @find_job(hazard_number) }
-
-pub fn State.needs_someone(self, _viewer: Viewer, job: Job) -> Bool {
-  job.stage() is :to_do and job.assignment() is some(it) and @away.has(it.person_id)
-}
-
-pub fn State.adopted_remedy(
-  self,
-  _viewer: Viewer,
-  hazard_number: Int,
-  decision: Decision,
-) -> Proposal {
-  @proposals.get((hazard_number, decision.remedy)) else panic("proposals are never removed")
-}

@@ -23,33 +23,8 @@ pub State is saved_state.Stored {
     keep_hazard_rules(before, after, edit tx)
     keep_proposal_rules(before, after, edit tx)
     keep_vote_rules(before, after, edit tx)
-
-    kept_ladder = tx.keeps_rule(
-      "an adoption needs a majority, and every stronger proposal rejected",
-      adopts_by_the_ladder(before, after),
-    )
-    proved require kept_ladder
-
-    kept_explained = tx.keeps_rule(
-      "the officer explains just the stronger steps that the leaders didn't rule out",
-      explains_stronger_steps(before, after),
-    )
-    proved require kept_explained
-
-    kept_tracked = tx.keeps_rule("each adoption has a job", gives_each_a_job(before, after))
-    proved require kept_tracked
-
-    kept_records = tx.keeps_rule(
-      "a job's record only grows, by an entry in its maker's name",
-      only_adds_own_entries(before, after, tx.user_id),
-    )
-    proved require kept_records
-
-    kept_turns = tx.keeps_rule(
-      "each act on a job is made in turn, by someone who may",
-      acts_in_turn(before, after, tx),
-    )
-    proved require kept_turns
+    keep_adoption_rules(before, after, edit tx)
+    keep_job_rules(before, after, edit tx)
 
     kept_follow_ups = tx.keeps_rule(
       "a failure has one follow-up, with a copy of each proposal",
@@ -107,61 +82,6 @@ pub State is saved_state.Stored {
       after.has_sound_jobs()
     }
   }
-}
-
-// This judges by the rows as they are when the adoption is saved, so it sees every earlier
-// proposal.
-fn adopts_by_the_ladder(before: State, after: State) -> Bool {
-  after.hazards.all_changes(before.hazards, (number, _, hazard) => {
-    if hazard?.outcome is not some(:adopted(decision)) { return true }
-    decision.leaders == after.leader_ids()
-      and after.proposals.get((number, decision.remedy)) is some(chosen)
-      and voting.is_adoptable(chosen, after.proposals_for(number), decision.leaders)
-  })
-}
-
-fn explains_stronger_steps(before: State, after: State) -> Bool {
-  after.hazards.all_changes(before.hazards, (number, _, hazard) => {
-    if hazard?.outcome is not some(:adopted(decision)) { return true }
-    chosen = after.proposals.get((number, decision.remedy)) else return false
-    steps = voting.steps_to_explain(after.proposals_for(number), decision.leaders)
-    decision.reasons.map(it => it.step) == steps.filter(it => it.is_stronger_than(chosen.step))
-  })
-}
-
-fn gives_each_a_job(before: State, after: State) -> Bool {
-  after.hazards.all_changes(before.hazards, (_, _, hazard) => {
-    hazard?.outcome is not some(:adopted(decision)) or decision.assignment is not none
-  })
-}
-
-fn only_adds_own_entries(before: State, after: State, user_id: Str) -> Bool {
-  after.job_records.all_changes(before.job_records, (_, old_row, new_row) => {
-    entries = new_row else return false
-    kept = old_row?.size else 0
-    entries.size == kept + 1
-      and (old_row is not some(previous) or entries[..kept] == previous)
-      and entries[kept].author_id == user_id
-  })
-}
-
-// access.stet and tracking.stet have their own tests of this, so that one slip can't change both.
-fn acts_in_turn(before: State, after: State, tx: Tx) -> Bool {
-  role = roles.with_rank(tx.role)
-  after.job_records.all_changes(before.job_records, (number, _, entries) => {
-    entry = entries?.last() else return true
-    job = before.find_job(number) else return false
-    match entry.act {
-      :failed(_) => job.stage() is not :failed and role is :officer
-      :reassigned(_) => job.stage() is :to_do and role is :officer
-      :reported =>
-        job.stage() is :to_do and role != :waiting and job.assignment()?.person_id == tx.user_id
-      :not_finished => job.stage() is :to_check and role is :officer
-      :works => job.stage() is :to_check
-        and role is :officer
-        and job.entries.last()?.author_id != tx.user_id
-    }
-  })
 }
 
 fn follows_each_failure(before: State, after: State) -> Bool {
@@ -330,34 +250,4 @@ fn has_valid_rows(state: State) -> Bool {
 
   state.proposals.all().keys().all(key => is_in_sequence(state, key))
     and state.hazards.all().keys().all(number => has_the_votes(state, number))
-}
-
-fn has_the_votes(state: State, number: Int) -> Bool {
-  claim result == state.is_justified(number)
-
-  if state.hazards.get(number)?.outcome is not some(:adopted(decision)) { return true }
-  state.proposals.get((number, decision.remedy)) is some(chosen)
-    and voting.is_adoptable(chosen, state.proposals_for(number), decision.leaders)
-}
-
-fn has_sound_records(state: State) -> Bool {
-  claim result == state.has_sound_jobs()
-
-  state.job_records.all().keys().all(number => has_sound_record(state, number))
-}
-
-fn has_sound_record(state: State, number: Int) -> Bool {
-  claim result == state.is_sound(number)
-
-  if not state.job_records.has(number) { return true }
-  job = state.find_job(number) else return false
-  size = job.entries.size
-  match job.stage() {
-    :to_check => job.is_given_to(job.entries[size - 1].author_id)
-    :working => size >= 2
-      and job.entries[size - 2].act is :reported
-      and job.is_given_to(job.entries[size - 2].author_id)
-      and not job.is_given_to(job.entries[size - 1].author_id)
-    else => true
-  }
 }
