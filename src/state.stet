@@ -10,6 +10,8 @@ part state/proposals
 part state/votes
 part state/adoptions
 part state/jobs
+part state/follow_ups
+part state/duplicates
 part state/rules
 
 import calls
@@ -68,92 +70,4 @@ pub const store_options: saved_state.Options = saved_state.Options {
     names: :confirmed_emails,
     top_role: Role.manager.rank,  // so that a manager who leaves can be removed by another
   },
-}
-
-// A hazard's own duplicates, lowest number first.
-fn State.duplicate_numbers(self, number: Int) -> List<Int> {
-  claim every other: Int { result.has(other) == (@original_of(other) == number) }
-
-  @hazards.all_with_key(it => it.original, number).keys()
-}
-
-// The proposals on those duplicates, each with its key, and in that order.
-fn State.proposals_on_duplicates(self, number: Int) -> List<((Int, Int), Proposal)> {
-  claim every row in result {
-    @original_of(row.0.0) == number and @proposals.row(row.0) == row.1
-  }
-
-  claim every key: (Int, Int) {
-    if @original_of(key.0) == number and @proposals.row(key) is some(proposal) {
-      result.has((key, proposal))
-    }
-  }
-
-  var rows = List<((Int, Int), Proposal)>()
-  duplicates = @duplicate_numbers(number)
-  for done, duplicate in duplicates {
-    invariant every row in rows {
-      @original_of(row.0.0) == number and @proposals.row(row.0) == row.1
-    }
-
-    invariant every key: (Int, Int) {
-      if duplicates[..done].has(key.0) and @proposals.row(key) is some(proposal) {
-        rows.has((key, proposal))
-      }
-    }
-
-    rows.append(@proposals.all().under(duplicate).to_list())
-  }
-
-  rows
-}
-
-// An open hazard, its duplicates, theirs, and so on. It has no link of its own and each of the
-// others has just one, so none comes up twice.
-fn State.family_of(self, number: Int) -> List<Int> {
-  claim every other: Int {
-    every links: Int {
-      if @leads_to(other, number, links) { result.has(other) }
-    }
-  }
-
-  var family = List.filled(1, number), done = 0
-  while done < family.size {
-    invariant 0 <= done <= family.size and family.has(number)
-    invariant every i in 0..done {
-      every other: Int {
-        if @original_of(other) == family[i] { family.has(other) }
-      }
-    }
-
-    family.append(@duplicate_numbers(family[done]))
-    done += 1
-  }
-
-  prove every other: Int {
-    every links: Int {
-      if @leads_to(other, number, links) { family.has(other) }
-    }
-  } by {
-    no_link_leads_in(self, family, other, number, links)
-  }
-
-  family
-}
-
-// The nearest of that family that has a proposal.
-fn State.first_with_proposal(self, number: Int) -> Int? {
-  @family_of(number).first_where(it => @proposals.count_under(it) > 0)
-}
-
-// Says why no hazard can be closed as a duplicate of this one, or gives none if one can.
-fn State.original_refusal(self, number: Int) -> Str? {
-  hazard = @hazards.get(number) else return "There's no hazard with that number."
-  match hazard.outcome {
-    :withdrawn(_) => "That hazard has been withdrawn. Choose another."
-    :duplicate(_) => "That hazard has been closed as a duplicate itself. Choose another."
-    :adopted(_) if @find_job(number)?.stage() is some(:failed) =>
-      "That hazard's remedy has failed. Choose its follow-up, or another."
-    :open | :adopted(_) => none
-  }
 }

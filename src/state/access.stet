@@ -71,16 +71,3 @@ fn needed_for(move: Move) -> Action {
 pub fn Viewer.may_move(self, job: Job, move: Move) -> Bool {
   move_refusal(@role, @id, job, move) is none and tracking.stage_refusal(job.stage(), move) is none
 }
-
-pub fn State.can_be_original(self, _viewer: Viewer, number: Int) -> Bool {
-  @original_refusal(number) is none
-}
-
-// The lowest number comes first.
-pub fn State.duplicates_of(self, _viewer: Viewer, number: Int) -> List<(Int, Hazard)> {
-  claim every other: Int {
-    result.any(it => it.0 == other) == (@original_of(other) == number)
-  }
-
-  @hazards.all_with_key(it => it.original, number).to_list()
-}

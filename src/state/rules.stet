@@ -25,35 +25,8 @@ pub State is saved_state.Stored {
     keep_vote_rules(before, after, edit tx)
     keep_adoption_rules(before, after, edit tx)
     keep_job_rules(before, after, edit tx)
-
-    kept_follow_ups = tx.keeps_rule(
-      "a failure has one follow-up, with a copy of each proposal",
-      follows_each_failure(before, after)
-        and follows_only_failures(before, after)
-        and copies_truly(before, after),
-    )
-    proved require kept_follow_ups
-
-    kept_inherited = tx.keeps_rule(
-      "a follow-up has every idea from the failed hazard's duplicates",
-      inherits_every_idea(before, after),
-    )
-    proved require kept_inherited
-
-    kept_originals = tx.keeps_rule(
-      "a duplicate names another hazard that stands, and keeps the leaders of its day",
-      names_true_originals(before, after),
-    )
-    proved require kept_originals
-    if not tx.skips_proof {
-      proved require links_only_to_ends(before, after)
-    }
-
-    kept_stronger = tx.keeps_rule(
-      "closing a duplicate gets rid of no stronger proposal",
-      loses_nothing_stronger(before, after),
-    )
-    proved require kept_stronger
+    keep_follow_up_rules(before, after, edit tx)
+    keep_duplicate_rules(before, after, edit tx)
 
     kept_times =
       tx.keeps_rule("everything is dated as it's saved", dates_truly(before, after, tx.now))
@@ -82,108 +55,6 @@ pub State is saved_state.Stored {
       after.has_sound_jobs()
     }
   }
-}
-
-fn follows_each_failure(before: State, after: State) -> Bool {
-  after.job_records.all_changes(before.job_records, (number, _, entries) => {
-    if entries?.last()?.act is not some(:failed(follow_up)) { return true }
-    follow_up == before.hazards.size() + 1
-      and not before.hazards.has(follow_up)
-      and after.hazards.get(follow_up) is some(hazard)
-      and hazard.follows == number
-      and hazard.outcome is :open
-      and before.hazards.get(number)?.details == hazard.details
-      and before.proposals.count_under(follow_up) == 0
-      and after.proposals.count_under(follow_up) >= before.proposals.count_under(number)
-  })
-}
-
-fn follows_only_failures(before: State, after: State) -> Bool {
-  after.hazards.all_changes(before.hazards, (number, old_row, new_row) => {
-    hazard = new_row else return true
-    if old_row is some(previous) { return hazard.follows == previous.follows }
-    failed = hazard.follows else return true
-    before.job_records.get(failed)?.last()?.act is not some(:failed(_))
-      and after.job_records.get(failed)?.last()?.act is some(:failed(follow_up))
-      and follow_up == number
-  })
-}
-
-// A new follow-up's proposals are numbered in turn. Each is a copy of the one that had its number,
-// or after those, of one on a duplicate of the failed hazard. Nothing else passes for a copy, and
-// another rule sees that it has no votes.
-fn copies_truly(before: State, after: State) -> Bool {
-  after.proposals.all_changes(before.proposals, (key, old_row, new_row) => {
-    (none, some(proposal)) = (old_row, new_row) else return true
-    if before.hazards.has(key.0) or after.hazards.get(key.0)?.follows is not some(failed) {
-      return proposal.first_author_id is none and proposal.source is none
-    }
-
-    is_own = key.1 <= before.proposals.count_under(failed)
-    source = proposal.source else Source { hazard: failed, remedy: key.1 }
-    1 <= key.1 <= after.proposals.count_under(key.0)
-      and (proposal.source is none) == is_own
-      and (is_own or is_duplicate_of(before, source.hazard, failed))
-      and before.proposals.get((source.hazard, source.remedy)) is some(original)
-      and proposal.step == original.step
-      and proposal.text == original.text
-      and proposal.first_author_id == (original.first_author_id else original.author_id)
-  })
-}
-
-fn is_duplicate_of(state: State, number: Int, original: Int) -> Bool {
-  state.hazards.get(number)?.outcome is some(:duplicate(it)) and it.original == original
-}
-
-fn inherits_every_idea(before: State, after: State) -> Bool {
-  after.hazards.all_changes(before.hazards, (number, old_row, new_row) => {
-    (none, some(failed)) = (old_row, new_row?.follows) else return true
-    has_duplicates_ideas(before, failed, after, number)
-  })
-}
-
-fn has_duplicates_ideas(before: State, failed: Int, after: State, follow_up: Int) -> Bool {
-  claim result == after.has_inherited(follow_up, before, failed)
-
-  ideas = after.ideas_on(follow_up)
-  before.proposals_on_duplicates(failed)
-    .all(row => ideas.has((row.1.step, wording_key(row.1.text))))
-}
-
-// A link only ever goes to a hazard that has none of its own yet, so the links can't make a circle.
-// state.stet has its own test of this, so that one slip can't change both.
-fn names_true_originals(before: State, after: State) -> Bool {
-  after.hazards.all_changes(before.hazards, (_, _, hazard) => {
-    if hazard?.outcome is not some(:duplicate(duplication)) { return true }
-    original = duplication.original
-    duplication.leaders == after.leader_ids() and match after.hazards.get(original)?.outcome {
-      some(:open) => true
-      some(:adopted(_)) => after.job_records.get(original)?.last()?.act is not some(:failed(_))
-      else => false
-    }
-  })
-}
-
-// While the other hazard is open, a remedy on any step may yet be adopted for it.
-fn loses_nothing_stronger(before: State, after: State) -> Bool {
-  after.hazards.all_changes(before.hazards, (number, _, hazard) => {
-    if hazard?.outcome is not some(:duplicate(duplication)) { return true }
-    original = duplication.original
-    weakest: Step = if after.hazards.get(original)?.outcome is some(:adopted(decision)) {
-      after.proposals.get((original, decision.remedy))?.step else return false
-    } else {
-      :protection
-    }
-
-    (ideas, standing) = (after.ideas_on(original), after.ideas_standing_on(original))
-    after.proposals_for(number).all(it => {
-      idea = (it.step, wording_key(it.text))
-      not it.step.is_stronger_than(weakest)
-        or voting.status_of(it, duplication.leaders) is :rejected
-        or standing.has(idea)
-        or (ideas.has(idea) and not voting.is_backed(it, duplication.leaders))
-    })
-  })
 }
 
 // A hazard's history is listed by these times. A false one could make a stronger proposal look as
