@@ -208,8 +208,8 @@ Five tests of the layout and of printing only run with `stet test --browser src/
 ## Reading the code
 
 Start at src/voting.stet, which counts the votes, and src/tracking.stet, which has a job's stages.
-src/state.stet has the tables, which are private to it and its parts: access.stet for reading,
-changes.stet for editing, rules.stet, and facts.stet for claims.
+src/state.stet has the tables, which are private to it and its parts in src/state/, one for each
+feature.
 
 Most other files in src/ export what the screens in site/src/ call, and share/ has what both
 sides use. After changing a saved type, run `stet accept`. Commit what `stet prove` saves in proofs/.

@@ -9,7 +9,7 @@ limits src/main.stet
   may edit ($DATA or data) including $MORE_DATA
   // The accounts have the email addresses, so a query can read them only in the manager's file.
   only src/people, src/routes, deps/server may use saved_state.Database.members
-  // It would let a route off the proofs in src/rules.stet.
+  // It would let a route off the proofs in src/state/rules.stet.
   nobody may use saved_state.Tx.skip_proof
 
 // The sites that the page may load from or send to. It checks each address against this as it runs (stet doc NEEDS, Pages).

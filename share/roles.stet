@@ -1,5 +1,5 @@
 // Each account has one role, which is saved as its rank (`user.role`). A higher role doesn't
-// include a lower one: src/access.stet says what each may do.
+// include a lower one: src/state/access.stet says what each may do.
 
 // Whoever joins starts at rank 0. The gaps are for later roles, since a saved rank can't change its
 // meaning.

@@ -1,8 +1,13 @@
-// What the server saves. The tables are private to this module, so the rest of the server reads
-// them through access.stet and edits them through changes.stet. rules.stet checks every change,
-// and claims read the tables through facts.stet.
-part changes
-part facts
+// What the server saves. The tables are private to this module, whose parts are in state/.
+//
+// access.stet says who may do what, and rules.stet runs the rules after every change. Each of the
+// other parts has one feature, in up to four sections:
+// - Reading. A function that other modules can call takes a `Viewer`, as proof of who's asking.
+// - Changing. Each edit refuses, in a user's words, whatever would break a rule.
+// - Rules. These judge a change by the rows before and after it. They make their own tests, and
+//   don't call the edits' checks, so that one slip can't change both.
+// - Facts. These spec functions are how claims read the tables. No code can call them, so they're
+//   no way round a `Viewer`.
 part state/access
 part state/accounts
 part state/hazards
@@ -12,6 +17,7 @@ part state/adoptions
 part state/jobs
 part state/follow_ups
 part state/duplicates
+part state/words
 part state/rules
 
 import calls

@@ -1,4 +1,5 @@
-// Who may see and do what. Queries and mutations don't test the caller themselves.
+// Who may see and do what. Queries and mutations don't test the caller themselves. The tests of
+// this go through the routes, and are in src/access.tests.
 part of state
 
 pub type Action = see | propose | post | adopt | oversee
@@ -20,8 +21,8 @@ fn permit(rank: Int, action: Action) {
   if refusal(roles.with_rank(rank), action) is some(reason) { fail calls.forbidden(reason) }
 }
 
-// Someone on the crew. Each function that reads the site's rows takes one, and only `viewer_for`
-// makes one, so a query can't skip the check.
+// Someone on the crew. Each public function that reads the site's rows takes one, and only
+// `viewer_for` makes one, so a query can't skip the check.
 pub check Viewer { pub readonly id: Text, role: Role }
 
 pub fn viewer_for(user: User) -> Viewer {
@@ -70,4 +71,9 @@ fn needed_for(move: Move) -> Action {
 
 pub fn Viewer.may_move(self, job: Job, move: Move) -> Bool {
   move_refusal(@role, @id, job, move) is none and tracking.stage_refusal(job.stage(), move) is none
+}
+
+// A mutation's `user` and `tx` are always the same person's, but a proof doesn't know that.
+pub spec fn is_on_crew(user: User, tx: Tx) -> Bool {
+  user.id == tx.user_id and user.role == tx.role and roles.with_rank(user.role) != :waiting
 }

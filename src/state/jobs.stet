@@ -95,7 +95,7 @@ fn only_adds_own_entries(before: State, after: State, user_id: Str) -> Bool {
   })
 }
 
-// access.stet and tracking.stet have their own tests of this, so that one slip can't change both.
+// access.stet and src/tracking.stet have their own tests of this, so one slip can't change both.
 fn acts_in_turn(before: State, after: State, tx: Tx) -> Bool {
   role = roles.with_rank(tx.role)
   after.job_records.all_changes(before.job_records, (number, _, entries) => {

@@ -1,5 +1,6 @@
 // The rules that every change has to keep, whichever mutation made it. One that breaks a rule saves
-// nothing. Each `proved require` has `stet prove` show that no mutation even tries.
+// nothing. Each `proved require` has `stet prove` show that no mutation even tries. A feature's own
+// rules are in its part, and this file has those that span them all.
 part of state
 
 pub State is saved_state.Stored {
@@ -8,6 +9,7 @@ pub State is saved_state.Stored {
   staff_role = Role.manager.rank  // The lowest rank for an export that takes `Staff`.
 
   fn rules(before: State, after: State, edit tx: Tx) {
+    // A new table won't compile until it's listed here, as a reminder to give it rules.
     State {
       names: _,
       hazards: _,
@@ -27,15 +29,13 @@ pub State is saved_state.Stored {
     keep_job_rules(before, after, edit tx)
     keep_follow_up_rules(before, after, edit tx)
     keep_duplicate_rules(before, after, edit tx)
+    keep_word_rules(before, after, edit tx)
 
     kept_times =
       tx.keeps_rule("everything is dated as it's saved", dates_truly(before, after, tx.now))
     proved require kept_times
 
-    kept_legible =
-      tx.keeps_rule("every name, title and reason can be seen", adds_legible_words(before, after))
-    proved require kept_legible
-
+    // This comes last, since the tests of the other rules have leaders with no accounts.
     guard_roles(after, edit tx)
   }
 
@@ -85,40 +85,16 @@ fn dates_truly(before: State, after: State, now: Moment) -> Bool {
     )
 }
 
-// A follow-up adds no words of its own, and has to copy even those that an older release allowed.
-fn adds_legible_words(before: State, after: State) -> Bool {
-  hazards = after.hazards.all_changes(before.hazards, (_, old_row, new_row) => {
-    hazard = new_row else return true
-    details = hazard.details
-    (old_row?.details == details
-        or (old_row is none and hazard.follows is not none)
-        or (is_legible(details.title) and is_legible(details.place)))
-      and (hazard.outcome is not :withdrawn(withdrawal) or is_legible(withdrawal.explanation))
-      and (hazard.outcome is not :duplicate(duplication) or is_legible(duplication.explanation))
-      and (hazard.outcome is not :adopted(decision)
-        or decision.reasons.all(it => is_legible(it.reason)))
-  })
-
-  proposals = after.proposals.all_changes(before.proposals, (_, old_row, new_row) => {
-    proposal = new_row else return true
-    previous = old_row else return proposal.first_author_id is not none or is_legible(proposal.text)
-    kept = previous.votes.size
-    proposal.votes.size <= kept or proposal.votes[kept..].all(vote => {
-      vote.verdict is not :unworkable(reason) or is_legible(reason)
-    })
-  })
-
-  hazards
-    and proposals
-    and after.job_records.all_changes(before.job_records, (_, _, entries) => {
-      entries?.last() is not some(entry) or is_legible(entry.words)
-    })
-    and after.names.all_new_values(before.names, it => copy it, it => is_legible(it))
-}
-
 fn has_valid_rows(state: State) -> Bool {
   claim result == state.is_valid()
 
   state.proposals.all().keys().all(key => is_in_sequence(state, key))
     and state.hazards.all().keys().all(number => has_the_votes(state, number))
 }
+
+// This is true of a new server, and `invariants` shows that it stays true.
+pub spec fn State.is_valid(self) -> Bool {
+  @is_numbered() and every number: Int { @is_justified(number) }
+}
+
+pub proof fn new_state_is_valid() { claim State {}.is_valid() and State {}.has_sound_jobs() }
