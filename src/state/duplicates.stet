@@ -10,13 +10,13 @@ fn State.duplicate_numbers(self, number: Int) -> List<Int> {
   @hazards.all_with_key(it => it.original, number).keys()
 }
 
-// The lowest number comes first.
+// The same, each with its row.
 pub fn State.duplicates_of(self, _viewer: Viewer, number: Int) -> List<(Int, Hazard)> {
   claim every other: Int {
     result.any(it => it.0 == other) == (@original_of(other) == number)
   }
 
-  @hazards.all_with_key(it => it.original, number).to_list()
+  @duplicate_numbers(number).map(it => (it, @hazards.get(it) else panic("it's in the index")))
 }
 
 // The proposals on those duplicates, each with its key, and in that order.
