@@ -147,11 +147,11 @@ fn State.check_nothing_stronger_is_lost(self, number: Int, original: Int) {
   (leaders, ideas, standing) = (@leader_ids(), @ideas_on(original), @ideas_standing_on(original))
   lost = @proposals_for(number).first_where(it => {
     if not voting.blocks(it, adopted_step else :protection, leaders) { return false }
-    idea = (it.step, wording_key(it.text))
+    idea = idea_of(it)
     if voting.is_backed(it, leaders) { not standing.has(idea) } else { not ideas.has(idea) }
   }) else return
 
-  if ideas.has((lost.step, wording_key(lost.text))) {
+  if ideas.has(idea_of(lost)) {
     if adopted_step is none {
       fail calls.invalid(
         "“{lost.text}” has a yes here, but is rejected on hazard {original}. The crew leaders can change their votes there so that it's standing, or a majority can reject it here."
@@ -220,7 +220,7 @@ fn loses_nothing_stronger(before: State, after: State) -> Bool {
 
     (ideas, standing) = (after.ideas_on(original), after.ideas_standing_on(original))
     after.proposals_for(number).all(it => {
-      idea = (it.step, wording_key(it.text))
+      idea = idea_of(it)
       not it.step.is_stronger_than(weakest)
         or voting.status_of(it, duplication.leaders) is :rejected
         or standing.has(idea)

@@ -32,23 +32,20 @@ fn State.copies_for_follow_up(self, tx: Tx, failed: Int) -> List<Proposal> {
     copy_of(original, i + 1, none, tx)
   })
 
-  var ideas = Set.of(copies.map(it => (it.step, wording_key(it.text))))
+  var ideas = Set.of(copies.map(idea_of))
   offered = @proposals_on_duplicates(failed)
   for done, ((hazard, remedy), original) in offered {
     invariant copies.size >= own and repeats_nothing_after(copies, own)
     invariant every i in 0..copies.size { @is_carried_over(copies[i], failed, i + 1, tx) }
-    invariant every step: Step {
-      every words: Text {
-        ideas.has((step, words))
-          == any copied in copies { copied.step == step and wording_key(copied.text) == words }
-      }
+    invariant every idea: Idea {
+      ideas.has(idea) == any copied in copies { idea_of(copied) == idea }
     }
 
     invariant every row in offered[..done] {
       any copied in copies { is_same_idea(copied, row.1) }
     }
 
-    if ideas.add((original.step, wording_key(original.text))) {
+    if ideas.add(idea_of(original)) {
       copies.push(copy_of(original, copies.size + 1, Source { hazard, remedy }, tx))
     }
   }
@@ -161,8 +158,7 @@ fn has_duplicates_ideas(before: State, failed: Int, after: State, follow_up: Int
   claim result == after.has_inherited(follow_up, before, failed)
 
   ideas = after.ideas_on(follow_up)
-  before.proposals_on_duplicates(failed)
-    .all(row => ideas.has((row.1.step, wording_key(row.1.text))))
+  before.proposals_on_duplicates(failed).all(row => ideas.has(idea_of(row.1)))
 }
 
 // ## Facts, for claims

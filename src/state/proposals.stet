@@ -1,6 +1,19 @@
 // The remedies that the crew has proposed, and which of them are the same.
 part of state
 
+// What makes two remedies the same: their step, and their words as they read. `words` is a
+// `wording_key`, and is never shown.
+data Idea { step: Step, words: Text }
+
+fn Idea.new(step: Step, text: Str) -> Idea { Idea { step, words: wording_key(text) } }
+
+fn idea_of(proposal: Proposal) -> Idea { Idea(proposal.step, proposal.text) }
+
+// This tries the step first, since it takes far longer to work out a proposal's words.
+fn Idea.matches(self, proposal: Proposal) -> Bool {
+  proposal.step == @step and idea_of(proposal) == self
+}
+
 // ## Reading
 
 fn State.proposal(self, hazard_number: Int, number: Int) -> Proposal {
@@ -22,29 +35,28 @@ fn State.proposals_for(self, hazard_number: Int) -> List<Proposal> {
   @proposals.all().under(hazard_number).values()
 }
 
-// The step and the words of each of a hazard's proposals.
-fn State.ideas_on(self, hazard_number: Int) -> Set<(Step, Text)> {
+fn State.ideas_on(self, hazard_number: Int) -> Set<Idea> {
   claim every step: Step {
     every text: Text {
-      result.has((step, wording_key(text))) == @has_idea(hazard_number, step, text)
+      result.has(Idea(step, text)) == @has_idea(hazard_number, step, text)
     }
   }
 
-  Set.of(@proposals_for(hazard_number).map(it => (it.step, wording_key(it.text))))
+  Set.of(@proposals_for(hazard_number).map(idea_of))
 }
 
-// Likewise, for those that aren't rejected.
-fn State.ideas_standing_on(self, hazard_number: Int) -> Set<(Step, Text)> {
+// Those of the proposals that aren't rejected.
+fn State.ideas_standing_on(self, hazard_number: Int) -> Set<Idea> {
   claim every step: Step {
     every text: Text {
-      result.has((step, wording_key(text))) == @has_standing_idea(hazard_number, step, text)
+      result.has(Idea(step, text)) == @has_standing_idea(hazard_number, step, text)
     }
   }
 
   leaders = @voter_ids(hazard_number)
   standing =
     @proposals_for(hazard_number).filter(it => voting.status_of(it, leaders) is not :rejected)
-  Set.of(standing.map(it => (it.step, wording_key(it.text))))
+  Set.of(standing.map(idea_of))
 }
 
 // ## Changing
@@ -76,9 +88,8 @@ fn State.add_if_new(edit self, tx: Tx, hazard_number: Int, step: Step, text: Rem
   claim @has_idea(hazard_number, step, text)
   claim if (old self).is_numbered() { @is_numbered() }
 
-  earlier = @proposals_for(hazard_number)
-  words = wording_key(text)
-  if earlier.any(it => it.step == step and wording_key(it.text) == words) { return none }
+  (earlier, idea) = (@proposals_for(hazard_number), Idea(step, text))
+  if earlier.any(it => idea.matches(it)) { return none }
 
   number = earlier.size + 1
   proposal = Proposal { number, step, text, author_id: tx.user_id, proposed_at: tx.now }
@@ -153,7 +164,8 @@ spec fn State.is_numbered(self) -> Bool {
   }
 }
 
-// Whether these words have been proposed on this step already, or others that read the same.
+// Whether these words have been proposed on this step already, or others that read the same. This
+// and the next two check `Idea`, so they mustn't use it.
 pub spec fn State.has_idea(self, hazard_number: Int, step: Step, text: Str) -> Bool {
   any number: Int {
     @proposals.row((hazard_number, number)) is some(saved)
