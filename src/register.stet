@@ -30,7 +30,7 @@ fn summarize(db: State, viewer: Viewer, number: Int, hazard: Hazard) -> ClosedHa
   (step, outcome): (Step?, Text) = match hazard.outcome {
     :open => return none
     :adopted(decision) => {
-      remedy = db.case(viewer, number).proposal(decision.remedy)
+      remedy = db.adopted_remedy(viewer, number, decision)
       (remedy.step, remedy.text)
     }
     :withdrawn(withdrawal) => (none, withdrawal.explanation)

@@ -3,13 +3,17 @@ part of state
 
 // ## Reading
 
+fn State.adopted_proposal(self, hazard_number: Int, decision: Decision) -> Proposal {
+  @proposals.get((hazard_number, decision.remedy)) else panic("proposals are never removed")
+}
+
 pub fn State.adopted_remedy(
   self,
   _viewer: Viewer,
   hazard_number: Int,
   decision: Decision,
 ) -> Proposal {
-  @proposals.get((hazard_number, decision.remedy)) else panic("proposals are never removed")
+  @adopted_proposal(hazard_number, decision)
 }
 
 // ## Changing

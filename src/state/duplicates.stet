@@ -139,39 +139,41 @@ fn State.check_nothing_stronger_is_lost(self, number: Int, original: Int) {
   claim succeeds == (@saved_hazard(original) is not none and @is_covered_by(number, original))
 
   adopted_step: Step? = if @hazard(original).outcome is :adopted(decision) {
-    (@proposals.get((original, decision.remedy)) else panic("proposals are never removed")).step
+    @adopted_proposal(original, decision).step
   } else {
     none
   }
 
   (leaders, ideas, standing) = (@leader_ids(), @ideas_on(original), @ideas_standing_on(original))
-  lost = @proposals_for(number).first_where(it => {
-    if not voting.blocks(it, adopted_step else :protection, leaders) { return false }
-    idea = idea_of(it)
-    if voting.is_backed(it, leaders) { not standing.has(idea) } else { not ideas.has(idea) }
-  }) else return
-
-  if ideas.has(idea_of(lost)) {
-    if adopted_step is none {
-      fail calls.invalid(
-        "“{lost.text}” has a yes here, but is rejected on hazard {original}. The crew leaders can change their votes there so that it's standing, or a majority can reject it here."
-      )
+  for proposal in @proposals_for(number) {
+    if not voting.blocks(proposal, adopted_step else :protection, leaders) { continue }
+    idea = idea_of(proposal)
+    if not ideas.has(idea) {
+      fail calls.invalid(missing_there(proposal, original, is_open: adopted_step is none))
     }
 
-    fail calls.invalid(
-      "“{lost.text}” has a yes here, but was rejected on hazard {original} for a weaker remedy. A majority of the crew leaders has to reject it here too."
-    )
+    if voting.is_backed(proposal, leaders) and not standing.has(idea) {
+      fail calls.invalid(rejected_there(proposal, original, is_open: adopted_step is none))
+    }
   }
+}
 
-  if adopted_step is none {
-    fail calls.invalid(
-      "“{lost.text}” is still standing, and hazard {original} could be decided without it. Propose it there first, under {lost.step.title}."
-    )
-  }
-
-  fail calls.invalid(
+// These two say why a remedy would be lost. What can be done depends on whether the original is
+// still open.
+fn missing_there(lost: Proposal, original: Int, is_open: Bool) -> Text {
+  if is_open {
+    "“{lost.text}” is still standing, and hazard {original} could be decided without it. Propose it there first, under {lost.step.title}."
+  } else {
     "“{lost.text}” is still standing, and is stronger than hazard {original}'s remedy. A majority of the crew leaders has to reject it first."
-  )
+  }
+}
+
+fn rejected_there(lost: Proposal, original: Int, is_open: Bool) -> Text {
+  if is_open {
+    "“{lost.text}” has a yes here, but is rejected on hazard {original}. The crew leaders can change their votes there so that it's standing, or a majority can reject it here."
+  } else {
+    "“{lost.text}” has a yes here, but was rejected on hazard {original} for a weaker remedy. A majority of the crew leaders has to reject it here too."
+  }
 }
 
 // ## Rules
