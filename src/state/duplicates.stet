@@ -83,8 +83,10 @@ fn State.family_of(self, number: Int) -> List<Int> {
   family
 }
 
-// The nearest of that family that has a proposal.
+// The nearest of that family that has a proposal. That's usually the hazard itself, and then the
+// rest needn't be gathered.
 fn State.first_with_proposal(self, number: Int) -> Int? {
+  if @proposals.count_under(number) > 0 { return number }
   @family_of(number).first_where(it => @proposals.count_under(it) > 0)
 }
 

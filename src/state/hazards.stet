@@ -114,17 +114,12 @@ fn State.open_hazard(self, number: Int) -> Hazard {
 // An officer could otherwise be rid of a stronger proposal by changing what it's a remedy for.
 fn State.hazard_to_change(self, number: Int) -> Hazard {
   hazard = @open_hazard(number)
-  if @proposals.count_under(number) > 0 {
-    fail calls.invalid("A remedy has been proposed, so this hazard can't be reworded or withdrawn.")
-  }
-
-  if @first_with_proposal(number) is some(duplicate) {
-    fail calls.invalid(
-      "A remedy has been proposed on hazard {duplicate}, which repeats this one, so this hazard can't be reworded or withdrawn."
-    )
-  }
-
-  hazard
+  nearest = @first_with_proposal(number) else return hazard
+  fail calls.invalid(if nearest == number {
+    "A remedy has been proposed, so this hazard can't be reworded or withdrawn."
+  } else {
+    "A remedy has been proposed on hazard {nearest}, which repeats this one, so this hazard can't be reworded or withdrawn."
+  })
 }
 
 fn check_details(details: Details) {
