@@ -224,7 +224,7 @@ fn loses_nothing_stronger(before: State, after: State) -> Bool {
 
     (ideas, standing) = (after.ideas_on(original), after.ideas_standing_on(original))
     after.proposals_for(number).all(it => {
-      idea = idea_of(it)
+      idea = Idea { step: it.step, words: wording_key(it.text) }
       not it.step.is_stronger_than(weakest)
         or voting.status_of(it, duplication.leaders) is :rejected
         or standing.has(idea)

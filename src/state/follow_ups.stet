@@ -158,7 +158,8 @@ fn has_duplicates_ideas(before: State, failed: Int, after: State, follow_up: Int
   claim result == after.has_inherited(follow_up, before, failed)
 
   ideas = after.ideas_on(follow_up)
-  before.proposals_on_duplicates(failed).all(row => ideas.has(idea_of(row.1)))
+  before.proposals_on_duplicates(failed)
+    .all(row => ideas.has(Idea { step: row.1.step, words: wording_key(row.1.text) }))
 }
 
 // ## Facts, for claims

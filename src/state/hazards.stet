@@ -115,11 +115,13 @@ fn State.open_hazard(self, number: Int) -> Hazard {
 fn State.hazard_to_change(self, number: Int) -> Hazard {
   hazard = @open_hazard(number)
   nearest = @first_with_proposal(number) else return hazard
-  fail calls.invalid(if nearest == number {
-    "A remedy has been proposed, so this hazard can't be reworded or withdrawn."
-  } else {
-    "A remedy has been proposed on hazard {nearest}, which repeats this one, so this hazard can't be reworded or withdrawn."
-  })
+  fail calls.invalid(
+    if nearest == number {
+      "A remedy has been proposed, so this hazard can't be reworded or withdrawn."
+    } else {
+      "A remedy has been proposed on hazard {nearest}, which repeats this one, so this hazard can't be reworded or withdrawn."
+    }
+  )
 }
 
 fn check_details(details: Details) {

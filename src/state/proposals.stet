@@ -2,7 +2,8 @@
 part of state
 
 // What makes two remedies the same: their step, and their words as they read. `words` is a
-// `wording_key`, and is never shown.
+// `wording_key`, and is never shown. The rules spell an Idea out for themselves, and the facts
+// compare by hand, so that one slip in these functions can't change them too.
 data Idea { step: Step, words: Text }
 
 fn Idea.new(step: Step, text: Str) -> Idea { Idea { step, words: wording_key(text) } }
@@ -164,8 +165,7 @@ spec fn State.is_numbered(self) -> Bool {
   }
 }
 
-// Whether these words have been proposed on this step already, or others that read the same. This
-// and the next two check `Idea`, so they mustn't use it.
+// Whether these words have been proposed on this step already, or others that read the same.
 pub spec fn State.has_idea(self, hazard_number: Int, step: Step, text: Str) -> Bool {
   any number: Int {
     @proposals.row((hazard_number, number)) is some(saved)

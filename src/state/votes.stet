@@ -121,7 +121,7 @@ fn keeps_misfiled_ideas(before: State, after: State) -> Bool {
   })
 }
 
-// This starts from the newest, which is usually the copy. It doesn't use `Idea`, as the vote does.
+// This starts from the newest, which is usually the copy.
 fn has_words(state: State, hazard_number: Int, step: Step, text: Str) -> Bool {
   claim result == state.has_idea(hazard_number, step, text)
 
