@@ -4,14 +4,14 @@ import server/request_search
 import server/scenarios { TestClient, anonymous }
 import server/two_worlds
 import ./account { joined, signed_in }
-import ./hazards { hazard }
-import ./helpers { add_remedy, adopting, cast, job_for, march }
-import ./jobs { Reading, seen_job }
+import ./duplicates { Original }
+import ./hazards
+import ./helpers { add_remedy, adopting, cast, hazard, job_for, march, seen_job }
+import ./jobs { Reading }
 import ./main { play }
 import ./people { invited, seen_account }
 import ./records { Assignment }
 import ./remedies { Subject }
-import ./duplicates { Original }
 
 // The whole crew works on the same rows, so this tests the roles. It finds each export by itself.
 test "each route refuses those who may not use it" with scenarios {

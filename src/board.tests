@@ -2,18 +2,14 @@ import test_tabs { css, open_blank_tab }
 import server/scenarios { TestClient, kill, start, wait }
 import ../share/risk { Risk }
 import ./account { sign_in_by_form, signed_in }
-import ./hazards { hazard }
+import ./hazards
 import ./helpers {
-  Crew, add_remedy, adopting, cast, crew_ready_to_adopt, crew_with_hazard, job_for, new_crew,
-  type_assignment,
-}
-import ./jobs {
-  answer_not_finished, answer_works, change_job, dusty_site, glance, job_summary, report_in_place,
-  set_disabled, set_role, site_with_job,
+  Crew, add_remedy, adopting, answer_not_finished, answer_works, cast, change_job,
+  crew_ready_to_adopt, crew_with_hazard, dusty_site, glance, hazard, job_for, job_summary, new_crew,
+  report_in_place, set_disabled, set_role, site_with_job, type_assignment, type_reasons,
 }
 import ./main { play }
 import ./people { seen_account }
-import ./reasons { type_reasons }
 import ./records { Title }
 import ./state { each_sample, when_flooded }
 

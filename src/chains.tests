@@ -1,10 +1,10 @@
 // What becomes of a remedy over several closings, failures and votes in a row.
 import test_tabs { css }
 import server/scenarios { TestClient }
-import ./duplicates { closing, on_board, post, site_with_twins, withdraw }
-import ./follow_ups { fail_remedy }
-import ./helpers { add_remedy, adopting, cast }
-import ./jobs { glance }
+import ./helpers {
+  add_remedy, adopting, cast, closing, fail_remedy, glance, on_board, post, site_with_twins,
+  withdraw,
+}
 import ./main { play }
 import ./report
 

@@ -5,10 +5,10 @@ import sim
 import tasks
 import server/scenarios { TestClient, kill, start }
 import ../share/ladder { Step }
-import ./duplicates { closing, on_board, post, reword, rewording, site_with_twins, withdrawing }
-import ./follow_ups { fail_remedy }
-import ./hazards { hazard }
-import ./helpers { Crew, add_remedy, adopting, cast, new_crew, proposing }
+import ./helpers {
+  Crew, add_remedy, adopting, cast, closing, fail_remedy, hazard, new_crew, on_board, post,
+  proposing, reword, rewording, site_with_twins, withdrawing,
+}
 import ./main { play }
 import ./report
 

@@ -1,65 +1,17 @@
-import calls { ExportCall }
+import calls
 import test_tabs { BrowserTab, css }
 import server/scenarios { TestClient, kill, start, wait }
 import ./account { signed_in }
 import ./board
-import ./follow_ups { fail_remedy }
-import ./hazards { hazard }
-import ./helpers { Crew, add_remedy, adopting, cast, crew_with_hazard, is_open }
-import ./jobs { answer_works, glance, report_in_place, set_role }
+import ./hazards
+import ./helpers {
+  Crew, add_remedy, adopting, answer_works, cast, closing, fail_remedy, glance, hazard, is_open,
+  on_board, post, report_in_place, reword, same_saw, set_role, site_with_twins, withdraw,
+}
 import ./main { play }
 import ./people { invited }
 import ./records { Details, Title }
 import ./report
-
-const same_saw = "Same saw, same stairwell"
-
-// Olga has posted hazard 1, Dust, and Pat has posted hazard 2, Block dust. Each has Wes's Masks.
-// Returns the crew, and Pat.
-pub fn site_with_twins() -> (Crew, TestClient) {
-  (crew, (pat, _)) = (crew_with_hazard(), invited("Pat", :officer))
-  _ = post(pat, "Block dust")
-  for number in [1, 2] { _ = add_remedy(crew.wes, number, :protection, "Masks") }
-  (crew, pat)
-}
-
-pub fn post(officer: TestClient, title: Title) -> Int {
-  officer.send(Server.hazards.post(hazard(title)))
-}
-
-fn seen_hazard(reader: TestClient, number: Int) -> Seen<Subject> {
-  Seen.of(Subject { number, details: reader.send(Server.report.of_hazard(number)).details })
-}
-
-pub fn closing(
-  reader: TestClient,
-  number: Int = 2,
-  original: Int = 1,
-  reason: Explanation = same_saw,
-) -> ExportCall<()> {
-  offer = reader.send(Server.duplicates.originals(number))
-    .first_where(it => it.posting.number == original)
-  chosen = Original { number: original, rewordings: offer?.rewordings else 0 }
-  Server.duplicates.close(seen_hazard(reader, number), chosen, reason)
-}
-
-pub fn withdrawing(reader: TestClient, number: Int) -> ExportCall<()> {
-  Server.hazards.withdraw(seen_hazard(reader, number), "Gone")
-}
-
-pub fn withdraw(officer: TestClient, number: Int) { officer.send(withdrawing(officer, number)) }
-
-pub fn rewording(reader: TestClient, number: Int, details: Details) -> ExportCall<Details> {
-  Server.hazards.reword(number, calls.Edit.of(seen_hazard(reader, number).value.details, details))
-}
-
-pub fn reword(officer: TestClient, number: Int, details: Details) {
-  _ = officer.send(rewording(officer, number, details))
-}
-
-pub fn on_board(reader: TestClient) -> List<Int> {
-  reader.send(Server.board.open_hazards()).hazards.map(it => it.number)
-}
 
 test "a duplicate leaves the board for good, and the record says who, when and why"
     with scenarios, test_tabs {

@@ -6,23 +6,16 @@ import test_tabs { BrowserTab, css }
 import server/scenarios { TestClient, wait }
 import ./account { signed_in }
 import ./board
-import ./hazards { hazard }
-import ./helpers { add_remedy, adopting, answers_for, cast, is_open, job_for }
-import ./jobs {
-  act_by_form, answer_not_finished, answer_works, change_job, dusty_site, glance, job_summary,
-  report_in_place, seen_job, set_role, sheet, site_with_job,
+import ./hazards
+import ./helpers {
+  act_by_form, add_remedy, adopting, answer_not_finished, answer_works, answers_for, cast,
+  change_job, dusty_site, fail_remedy, glance, hazard, is_open, job_for, job_summary,
+  report_in_place, seen_job, set_role, sheet, site_with_job, slurry,
 }
+import ./jobs
 import ./main { play }
-import ./records { Remark }
 import ./remedies { Subject }
 import ./report
-
-const slurry = "Slurry makes the stairs slippery"
-
-// Returns the follow-up's number.
-pub fn fail_remedy(officer: TestClient, number: Int = 1, words: Remark = slurry) -> Int {
-  officer.send(Server.jobs.declare_failed(seen_job(officer, number: number), words))
-}
 
 fn open_numbers(reader: TestClient) -> List<Int> {
   reader.send(Server.board.open_hazards()).hazards.map(it => it.number)

@@ -3,19 +3,13 @@ import tasks
 import test_tabs { css }
 import server/scenarios { anonymous, kill, move_clock, start, wait }
 import ../share/ladder { Step }
-import ../share/risk { Risk }
 import ../share/roles { Role }
 import ./account { signed_in }
 import ./helpers {
-  add_remedy, adopting, cast, crew_ready_to_adopt, crew_with_hazard, is_open, proposing,
+  add_remedy, adopting, cast, crew_ready_to_adopt, crew_with_hazard, hazard, is_open, proposing,
 }
 import ./main { play }
 import ./people { invited, seen_account }
-import ./records { Title }
-
-pub fn hazard(title: Title, risk: Risk = :high) -> Details {
-  Details { title, place: "Level 2", risk, description: "" }
-}
 
 test "an officer posts a hazard, after a mistake is explained" with scenarios, test_tabs {
   play(() => {

@@ -3,16 +3,13 @@ import test_tabs { BrowserTab, css }
 import server/scenarios { TestClient, move_clock, wait }
 import ../share/ladder { Step }
 import ./account { signed_in }
-import ./duplicates { post, reword, site_with_twins, withdraw }
-import ./hazards { hazard }
+import ./hazards
 import ./helpers {
-  Crew, add_remedy, adopting, cast, crew_ready_to_adopt, crew_with_hazard, new_crew,
-  type_assignment,
+  Crew, add_remedy, adopting, cast, crew_ready_to_adopt, crew_with_hazard, hazard, new_crew, post,
+  report_in_place, reword, site_with_twins, type_assignment, type_reasons, withdraw,
 }
-import ./jobs { report_in_place }
 import ./main { play }
 import ./people { invited, seen_account }
-import ./reasons { type_reasons }
 import ./records { RemedyText }
 import ./remedies { Subject }
 import ./report
@@ -272,7 +269,7 @@ fn hazard_with_history(crew: Crew, fate: Fate, entries: Int) -> Int {
   match fate {
     :open => {}
     :withdrawn => withdraw(crew.olga, number)
-    :duplicate => crew.olga.send(duplicates.closing(crew.olga, number: number))
+    :duplicate => crew.olga.send(helpers.closing(crew.olga, number: number))
     :adopted => {
       masks = add_remedy(crew.wes, number, :protection, "Masks")
       for leader in [crew.ann, crew.bo] { cast(leader, number, masks, :workable) }

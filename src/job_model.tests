@@ -8,8 +8,10 @@ import ../share/job_stage { JobStage }
 import ../share/roles { Role }
 import ./account { signed_in }
 import ./board
-import ./helpers { job_for, march }
-import ./jobs { Reading, report_in_place, seen_job, set_disabled, set_role, sheet, site_with_job }
+import ./helpers {
+  job_for, march, report_in_place, seen_job, set_disabled, set_role, sheet, site_with_job,
+}
+import ./jobs { Reading }
 import ./main { play }
 
 type Member = olga | pat | wes

@@ -1,30 +1,13 @@
-import test_tabs { BrowserTab, css }
+import test_tabs { css }
 import server/scenarios { TestClient, anonymous, kill, start, wait }
 import ./account { joined, signed_in }
-import ./helpers { Crew, add_remedy, adopting, cast, crew_with_hazard, is_open, job_for, march }
+import ./helpers {
+  Crew, act_by_form, add_remedy, adopting, answer_not_finished, answer_works, change_job,
+  dusty_site, glance, is_open, job_for, job_summary, march, question, report_in_place, seen_job,
+  set_disabled, set_role, sheet, site_with_job,
+}
 import ./main { play }
-import ./people { invited, seen_account }
-import ./reasons { question }
-
-// Hazard 1 is ready for remedy 2 to be adopted. Returns the crew, and Pat, a second officer.
-pub fn dusty_site() -> (Crew, TestClient) {
-  crew = crew_with_hazard()
-  precut = add_remedy(crew.wes, 1, :remove, "Precut blocks")
-  for leader in [crew.ann, crew.bo] { cast(leader, 1, precut, :unworkable("Six week lead time")) }
-  crew.approve(add_remedy(crew.wes, 1, :guard, "Wet saw"))
-  crew.approve(add_remedy(crew.ann, 1, :protection, "Masks"))
-  (crew, invited("Pat", :officer).0)
-}
-
-pub fn set_disabled(login: Str, is_disabled: Bool) {
-  manager = signed_in("admin")
-  manager.send(Server.people.set_disabled(seen_account(manager, login), is_disabled))
-}
-
-pub fn set_role(login: Str, role: Role) {
-  manager = signed_in("admin")
-  manager.send(Server.people.set_role(seen_account(manager, login), role))
-}
+import ./people
 
 // ## Adopting
 
@@ -88,53 +71,8 @@ test "a job can go to anyone on the crew who isn't disabled, and only officers g
 
 // ## Reporting and checking
 
-// Olga has adopted Wet saw, as a job for this person that's due on 5 March.
-pub fn site_with_job(login: Str = "wes") -> (Crew, TestClient) {
-  (crew, pat) = dusty_site()
-  crew.olga.send(adopting(crew.olga, 1, 2, assignment: job_for(login)))
-  (crew, pat)
-}
-
-pub fn sheet(reader: TestClient, number: Int = 1) -> JobSheet {
-  reader.send(Server.jobs.of_hazard(number)) else panic("a remedy has been adopted")
-}
-
-// The job as the reader's page would send it now.
-pub fn seen_job(reader: TestClient, number: Int = 1) -> Seen<Reading> {
-  Seen.of(sheet(reader, number).reading)
-}
-
-pub fn report_in_place(person: TestClient, words: Remark = "Saw delivered") {
-  person.send(Server.jobs.report(seen_job(person), words))
-}
-
-pub fn answer_not_finished(officer: TestClient) {
-  officer.send(Server.jobs.not_finished(seen_job(officer), "No water supply"))
-}
-
-pub fn answer_works(officer: TestClient) {
-  officer.send(Server.jobs.works(seen_job(officer), "No dust while cutting"))
-}
-
-// Presses one of the job's buttons, and sends its dialog.
-pub fn act_by_form(tab: BrowserTab, button: Str, words: Str) {
-  tab.click(button)
-  tab.type(css("dialog textarea"), words)
-  tab.click(css("dialog footer .primary"))
-}
-
-pub fn job_summary(tab: BrowserTab) -> List<Text> { tab.texts(css(".job .summary span")) }
-
 fn buttons(people: [TestClient]) -> List<Text> {
   people.map(it => glance(it, "/hazards/1", ".moves button"))
-}
-
-// What someone reads in these elements. The tab is then closed, since an open one slows a wait.
-pub fn glance(reader: TestClient, address: Str, selector: Str) -> Text {
-  tab = reader.open_tab(address)
-  texts = tab.texts(css(selector))
-  tab.close()
-  texts.join(", ")
 }
 
 test "a job is reported, sent back, reported again and found to work" with scenarios, test_tabs {
@@ -236,10 +174,6 @@ test "an act's words have the limits of a no's reason" with scenarios, test_tabs
 }
 
 // ## Changing the person or the date
-
-pub fn change_job(officer: TestClient, assignment: Assignment) {
-  officer.send(Server.jobs.reassign(seen_job(officer), assignment, "Plans have changed"))
-}
 
 test "an officer moves the date, with a reason, and the history shows both dates"
     with scenarios, test_tabs {

@@ -2,11 +2,11 @@
 import test_tabs { browser_only, css }
 import server/scenarios
 import ./account { signed_in }
-import ./duplicates { closing, site_with_twins }
-import ./follow_ups { fail_remedy }
-import ./hazards { hazard }
-import ./helpers { add_remedy, cast, crew_ready_to_adopt, job_for }
-import ./jobs { change_job, report_in_place, site_with_job }
+import ./hazards
+import ./helpers {
+  add_remedy, cast, change_job, closing, crew_ready_to_adopt, fail_remedy, hazard, job_for,
+  report_in_place, site_with_job, site_with_twins,
+}
 import ./main { play }
 import ./people { invited }
 import ./records { Explanation, Remark, Title }

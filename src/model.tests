@@ -5,14 +5,14 @@ import server/scenarios { TestClient, kill, start }
 import ../share/ladder { Step }
 import ../share/roles { Role }
 import ./account { signed_in }
+import ./hazards
 import ./helpers { Crew, answers_for, crew_ready_to_adopt, job_for, proposing }
+import ./leaders
 import ./main { play }
 import ./people { seen_account }
 import ./records { RemedyText, Verdict }
 import ./remedies { Stance }
-import ./report { Choice, Remedy }
-import ./leaders
-import ./hazards
+import ./report { Choice }
 
 pub type Member = ann | bo | cy | wes
 pub type RemedyNumber = Int where 1 <= it <= 3

@@ -5,7 +5,7 @@ import tasks
 import server/scenarios
 import ./helpers { crew_ready_to_adopt }
 import ./main { play }
-import ./model { Deed, Model, Sight, request_for, sight_of, take_turns }
+import ./model { Deed, Sight, request_for, sight_of, take_turns }
 
 // Masks can be adopted, with no vote to spare either for it or against the stronger remedy 2.
 const set_up: List<Deed> = [:propose(:guard), :vote(:ann, 2, false), :vote(:cy, 2, false)]

@@ -1,23 +1,17 @@
 // The officer explains each stronger step that the leaders didn't rule out.
-import calls { Seen }
+import calls
 import test_tabs { BrowserTab, css }
 import server/scenarios { kill, start, wait }
 import ../share/ladder { Step }
 import ./account { signed_in }
 import ./helpers {
-  add_remedy, adopting, answers_for, cast, crew_ready_to_adopt, crew_with_hazard, is_open,
-  type_assignment,
+  add_remedy, adopting, answers_for, cast, crew_ready_to_adopt, crew_with_hazard, is_open, question,
+  type_assignment, type_reasons,
 }
 import ./main { play }
 import ./people { seen_account }
 import ./report
 import ./state { Answer }
-
-pub fn question(step: Step) -> Text { "Why are you passing over “{step.title}”?" }
-
-pub fn type_reasons(tab: BrowserTab, steps: [Step]) {
-  for step in steps { tab.type(question(step), "Not step {step.rung}") }
-}
 
 fn asked_about(tab: BrowserTab) -> List<Step> {
   Step.all.filter(it => tab.is_visible(question(it)))

@@ -1,10 +1,11 @@
 import calls { Seen }
 import test_tabs { css }
 import server/scenarios { wait }
-import ./follow_ups { fail_remedy }
-import ./hazards { hazard }
-import ./helpers { add_remedy, adopting, cast, crew_ready_to_adopt }
-import ./jobs { answer_works, glance, report_in_place, site_with_job }
+import ./hazards
+import ./helpers {
+  add_remedy, adopting, answer_works, cast, crew_ready_to_adopt, fail_remedy, glance, hazard,
+  report_in_place, site_with_job,
+}
 import ./main { play }
 import ./remedies { Subject }
 

@@ -3,11 +3,10 @@ import test_tabs { BrowserTab, css }
 import server/scenarios { wait }
 import ./account { signed_in }
 import ./helpers {
-  add_remedy, cast, crew_ready_to_adopt, crew_with_hazard, is_open, type_assignment,
+  add_remedy, cast, crew_ready_to_adopt, crew_with_hazard, is_open, type_assignment, type_reasons,
 }
 import ./main { play }
 import ./people { invited, seen_account }
-import ./reasons { type_reasons }
 import ./state { each_sample, when_flooded }
 
 // The front-runner's words, what it's waiting for, and its count, once the page has caught up.

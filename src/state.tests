@@ -1,9 +1,7 @@
 // What the tests in state/ share. Those break each rule on purpose. The mutations never do, so
 // nothing else would notice if a rule were weakened or removed.
 import tasks
-import ./hazards { hazard }
-import ./helpers { march }
-import ./voting { voted }
+import ./helpers { hazard, march, voted }
 
 // ## Trying a change on the rules
 

@@ -9,13 +9,13 @@ import calls { Seen }
 import test_tabs { css }
 import server/scenarios { move_clock, wait }
 import ./account { signed_in }
-import ./duplicates { closing, on_board, post, withdraw }
-import ./follow_ups { fail_remedy }
-import ./helpers { add_remedy, adopting, cast, type_assignment }
-import ./jobs { Reading, act_by_form, glance, job_summary }
+import ./helpers {
+  act_by_form, add_remedy, adopting, cast, closing, fail_remedy, glance, job_summary, on_board,
+  post, type_assignment, type_reasons, withdraw,
+}
+import ./jobs { Reading }
 import ./main { play_with_files }
 import ./people { seen_account }
-import ./reasons { type_reasons }
 import ./report
 
 const journal: [u8] = embed "old_site/state.0"

@@ -1,32 +1,8 @@
 import ../share/ladder { Step }
-import ./records { Vote }
+import ./helpers { voted }
 
 const three: List<Text> = ["a", "b", "c"]
 const four: List<Text> = ["a", "b", "c", "d"]
-
-// Reads votes such as "a+ b- c>", in which leader a says yes, b says no, and then c says that it
-// belongs under Change the procedure.
-pub fn voted(step: Step, votes: Str, number: Int = 1) -> Proposal {
-  var proposal = Proposal {
-    number,
-    step,
-    text: "An idea",
-    author_id: "wes",
-    proposed_at: Moment.epoch(),
-  }
-
-  for word in votes.words() {
-    verdict: Verdict = match word[word.size - 1] {
-      '+' => :workable
-      '>' => :wrong_step(:procedure)
-      else => :unworkable("No room")
-    }
-
-    proposal.votes.push(Vote { leader_id: word[..word.size - 1], verdict, cast_at: Moment.epoch() })
-  }
-
-  proposal
-}
 
 test "a majority is of all the leaders, and not of those who have voted" {
   expect status_of(voted(:guard, each("", "a+", "a-", "a+ b-")), three) is :voting

@@ -5,15 +5,14 @@ import unicode
 import server/scenarios
 import ../share/wording { wording_key }
 import ./account { signed_in }
-import ./duplicates { closing, site_with_twins }
-import ./follow_ups { fail_remedy }
-import ./hazards { hazard }
-import ./helpers { add_remedy, cast, crew_with_hazard }
-import ./jobs { glance }
+import ./hazards
+import ./helpers {
+  add_remedy, cast, closing, crew_with_hazard, fail_remedy, glance, hazard, site_with_twins,
+}
 import ./main { play }
-import ./remedies { Subject }
-import ./records { RemedyText }
 import ./people
+import ./records { RemedyText }
+import ./remedies { Subject }
 import ./report
 
 // Unicode calls this a letter, but it's drawn as a space.

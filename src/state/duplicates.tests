@@ -1,5 +1,5 @@
 import tasks
-import ../voting { voted }
+import ../helpers { voted }
 
 const originals_rule =
   "a duplicate names another hazard that stands, and keeps the leaders of its day"

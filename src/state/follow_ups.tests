@@ -1,6 +1,5 @@
 import tasks
-import ../hazards { hazard }
-import ../voting { voted }
+import ../helpers { hazard, voted }
 
 fn fail_job(edit site: State) {
   tx = saved_state.fake_tx("olga", Moment.epoch(), Role.officer.rank)

@@ -1,5 +1,4 @@
-import ../hazards { hazard }
-import ../voting { voted }
+import ../helpers { hazard, voted }
 
 test "only an officer can post or change a hazard" {
   site = sample_site()

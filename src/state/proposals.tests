@@ -1,4 +1,4 @@
-import ../voting { voted }
+import ../helpers { voted }
 
 test "only the crew proposes, each in their own name" {
   (site, rule) = (sample_site(), "only the crew proposes, each in their own name")

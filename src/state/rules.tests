@@ -1,4 +1,4 @@
-import ../voting { voted }
+import ../helpers { voted }
 
 test "everything is dated as it's saved" {
   var site = site_with_votes("a+ b+", "a- c-")

@@ -1,4 +1,4 @@
-import ../voting { voted }
+import ../helpers { voted }
 
 test "only a leader votes, in their own name, and no vote is erased" {
   var site = sample_site()

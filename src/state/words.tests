@@ -1,5 +1,4 @@
-import ../hazards { hazard }
-import ../voting { voted }
+import ../helpers { hazard, voted }
 
 test "every name, title and reason can be seen" {
   var site = sample_site()
