@@ -168,7 +168,7 @@ test "a job needs someone once its person's invitation is withdrawn" with scenar
 fn add_job(crew: Crew, title: Title, risk: Risk, day: Int) {
   number = crew.olga.send(Server.hazards.post(hazard(title, risk: risk)))
   remedy = add_remedy(crew.wes, number, :remove, "Do without it")
-  for leader in [crew.ann, crew.bo] { cast(leader, number, remedy, :workable) }
+  crew.approve(remedy, on: number)
   crew.olga.send(adopting(crew.olga, number, remedy, assignment: job_for("bo", day: day)))
 }
 

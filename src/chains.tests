@@ -2,8 +2,7 @@
 import test_tabs { css }
 import server/scenarios { TestClient }
 import ./helpers {
-  add_remedy, adopting, cast, closing, fail_remedy, glance, on_board, post, site_with_twins,
-  withdraw,
+  add_remedy, cast, closing, fail_remedy, glance, on_board, post, site_with_twins, withdraw,
 }
 import ./main { play }
 import ./report
@@ -27,9 +26,9 @@ test "only the first follow-up links to the duplicate, and the next shows each f
     expect tab.texts(css("#remedy-3 h3")) == ["Wet saw"]
     expect tab.attribute(css("#remedy-3 a"), "href") == "/hazards/2"
 
-    for leader in [crew.ann, crew.bo] { cast(leader, 3, 2, :unworkable("No room")) }
-    for leader in [crew.ann, crew.bo] { cast(leader, 3, 3, :workable) }
-    crew.olga.send(adopting(crew.olga, 3, 3))
+    crew.reject(2, on: 3)
+    crew.approve(3, on: 3)
+    crew.adopt(3, on: 3)
     expect fail_remedy(crew.olga, number: 3, words: "It froze") == 4
     expect copies_on(crew.cy, 4)
       == [(1, "Masks", "Wes", none), (2, "Precut blocks", "Wes", none), (3, "Wet saw", "Wes", none)]

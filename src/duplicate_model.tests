@@ -6,8 +6,8 @@ import tasks
 import server/scenarios { TestClient, kill, start }
 import ../share/ladder { Step }
 import ./helpers {
-  Crew, add_remedy, adopting, cast, closing, fail_remedy, hazard, new_crew, on_board, post,
-  proposing, reword, rewording, site_with_twins, withdrawing,
+  Crew, add_remedy, cast, closing, fail_remedy, hazard, new_crew, on_board, post, proposing, reword,
+  rewording, site_with_twins, withdrawing,
 }
 import ./main { play }
 import ./report
@@ -106,7 +106,7 @@ fn take_turn(crew: Crew, edit sheets: List<Sheet>, number: Int, turn: Turn) {
       sheet.steps.push(step)
     }
     :reject(step) if is_open and sheet.steps.find(step) is some(at) => {
-      for leader in [crew.ann, crew.bo] { cast(leader, number, at + 1, :unworkable("No room")) }
+      crew.reject(at + 1, on: number)
       sheet.rejected.push(step)
     }
     :back(step) if is_open and sheet.steps.find(step) is some(at) => {
@@ -115,8 +115,8 @@ fn take_turn(crew: Crew, edit sheets: List<Sheet>, number: Int, turn: Turn) {
     }
     :adopt if is_open and sheet.standing().min_by(it => Int(it)) is some(step) => {
       remedy = (sheet.steps.find(step) else panic("it's standing")) + 1
-      for leader in [crew.ann, crew.bo] { cast(leader, number, remedy, :workable) }
-      crew.olga.send(adopting(crew.olga, number, remedy))
+      crew.approve(remedy, on: number)
+      crew.adopt(remedy, on: number)
       sheet.fate = :adopted(step)
     }
     :declare_failed if sheet.fate is :adopted(_) => {

@@ -230,7 +230,7 @@ test "the form offers just the hazards that can be named, by number, title and p
     crew.approve(1)
     crew.adopt(1)
     follow_up = fail_remedy(pat)
-    for leader in [crew.ann, crew.bo] { cast(leader, follow_up, 1, :workable) }
+    crew.approve(1, on: follow_up)
     pat.send(adopting(pat, follow_up, 1))
     withdraw(pat, post(pat, "Noise"))
     pat.send(closing(pat, number: post(pat, "Saw dust"), original: 2))
@@ -289,10 +289,6 @@ test "the form keeps what was typed if this hazard is closed, or gains a stronge
 
 // ## Stronger remedies
 
-fn reject_on(crew: Crew, number: Int, remedy: Int) {
-  for leader in [crew.ann, crew.bo] { cast(leader, number, remedy, :unworkable("No water")) }
-}
-
 test "a stronger remedy has to be on the other hazard too, where it then blocks a weaker one"
     with scenarios {
   play(() => {
@@ -317,7 +313,7 @@ test "a remedy that's rejected, or on the weakest step, doesn't stop a closing" 
   play(() => {
     (crew, pat) = site_with_twins()
     _ = add_remedy(crew.wes, 2, :protection, "Hoods")
-    reject_on(crew, 2, add_remedy(crew.wes, 2, :guard, "Wet saw"))
+    crew.reject(add_remedy(crew.wes, 2, :guard, "Wet saw"), on: 2)
     pat.send(closing(pat))
     expect crew.wes.send(Server.report.of_hazard(1)).remedies.map(it => it.text) == ["Masks"]
   })
@@ -336,7 +332,7 @@ test "adopting the weaker remedy first is no way round a stronger one" with scen
       and e.message
         == "“Wet saw” is still standing, and is stronger than hazard 1's remedy. A majority of the crew leaders has to reject it first."
 
-    reject_on(crew, 2, wet_saw)
+    crew.reject(wet_saw, on: 2)
     pat.send(closing(pat))
   })
 }
@@ -398,7 +394,7 @@ test "if the other hazard has passed over a remedy that has a yes, it has to be 
       and e.message
         == "“Wet saw” has a yes here, but was rejected on hazard 1 for a weaker remedy. A majority of the crew leaders has to reject it here too."
 
-    reject_on(crew, 2, 2)
+    crew.reject(2, on: 2)
     for leader in newcomers { cast(leader, 2, 2, :unworkable("No water")) }
     pat.send(closing(pat))
     expect glance(pat, "/hazards/2", "#remedy-2 .votes li").starts_with("Yes from Cy")
@@ -526,17 +522,16 @@ test "a duplicate's remedy goes to the follow-up, and blocks a weaker one there"
     tab.click(css("#remedy-3 a"))
     expect tab.address() == "/hazards/2"
 
-    reject_on(crew, 3, 2)
-    for leader in [crew.ann, crew.bo] { cast(leader, 3, 1, :workable) }
+    crew.reject(2, on: 3)
+    crew.approve(1, on: 3)
     if each(false, true) {
       kill()
       start([])
     }
 
-    expect crew.olga.send(adopting(crew.olga, 3, 1)) fails e
-      and e.message.contains("still standing: “Wet saw”")
-    reject_on(crew, 3, 3)
-    crew.olga.send(adopting(crew.olga, 3, 1))
+    expect crew.adopt(1, on: 3) fails e and e.message.contains("still standing: “Wet saw”")
+    crew.reject(3, on: 3)
+    crew.adopt(1, on: 3)
   })
 }
 
@@ -545,7 +540,7 @@ test "a follow-up takes its duplicates' remedies by number, even rejected ones, 
   play(() => {
     (crew, pat) = twins_with_decision()
     _ = add_remedy(crew.wes, post(crew.olga, "Saw dust"), :guard, "WET SAW")
-    reject_on(crew, 3, add_remedy(crew.wes, 3, :guard, "Screens"))
+    crew.reject(add_remedy(crew.wes, 3, :guard, "Screens"), on: 3)
     for number in [3, 2] { pat.send(closing(pat, number: number)) }
     expect fail_remedy(crew.olga) == 4
     expect unvoted_remedies(crew.wes, 4)
@@ -562,7 +557,7 @@ test "a duplicate's remedy that came from an earlier failure keeps its first pro
     with scenarios, test_tabs {
   play(() => {
     (crew, pat) = twins_with_decision()
-    crew.olga.send(adopting(crew.olga, 2, 2))
+    crew.adopt(2, on: 2)
     pat.send(closing(pat, number: fail_remedy(pat, number: 2)))
     expect fail_remedy(crew.olga) == 4
     tab = crew.cy.open_tab("/hazards/4")

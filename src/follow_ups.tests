@@ -94,15 +94,12 @@ test "only the leaders rule the failed remedy out, and the next one can fail in 
   play(() => {
     (crew, pat) = site_with_job()
     expect fail_remedy(pat) == 2
-    for leader in [crew.ann, crew.bo] {
-      cast(leader, 2, 3, :workable)
-      cast(leader, 2, 1, :unworkable("Still six weeks"))
-    }
-
+    crew.approve(3, on: 2)
+    crew.vote(1, :unworkable("Still six weeks"), on: 2)
     answers = answers_for([:substitute, :procedure])
     expect crew.olga.send(adopting(crew.olga, 2, 3, answers: answers)) fails e
       and e.message.contains("still standing: “Wet saw”")
-    for leader in [crew.ann, crew.bo] { cast(leader, 2, 2, :unworkable("It has failed")) }
+    crew.vote(2, :unworkable("It has failed"), on: 2)
     crew.olga.send(adopting(crew.olga, 2, 3, answers: answers))
     expect sheet(pat).stage is :failed and sheet(pat, number: 2).stage is :to_do
 

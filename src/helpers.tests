@@ -155,15 +155,16 @@ pub fn cast(leader: TestClient, number: Int, remedy: Int, verdict: Verdict) {
   leader.send(casting(leader, number, remedy, verdict))
 }
 
-// Ann and Bo are a majority. These two have them decide on one of hazard 1's remedies.
-pub fn Crew.approve(self, remedy: Int) {
-  cast(@ann, 1, remedy, :workable)
-  cast(@bo, 1, remedy, :workable)
+// Ann and Bo are a majority. These three have them decide on a remedy, on the hazard that's given.
+pub fn Crew.vote(self, remedy: Int, verdict: Verdict, on: Int = 1) {
+  for leader in [@ann, @bo] { cast(leader, on, remedy, verdict) }
 }
 
-pub fn Crew.reject(self, remedy: Int) {
-  cast(@ann, 1, remedy, :unworkable("No room"))
-  cast(@bo, 1, remedy, :unworkable("Too heavy"))
+pub fn Crew.approve(self, remedy: Int, on: Int = 1) { @vote(remedy, :workable, on: on) }
+
+pub fn Crew.reject(self, remedy: Int, on: Int = 1) {
+  cast(@ann, on, remedy, :unworkable("No room"))
+  cast(@bo, on, remedy, :unworkable("Too heavy"))
 }
 
 pub fn adopting(
@@ -177,7 +178,7 @@ pub fn adopting(
   Server.hazards.adopt(Seen.of(choice), answers, "", assignment else job_for("wes"))
 }
 
-pub fn Crew.adopt(self, remedy: Int) { @olga.send(adopting(@olga, 1, remedy)) }
+pub fn Crew.adopt(self, remedy: Int, on: Int = 1) { @olga.send(adopting(@olga, on, remedy)) }
 
 // ## Jobs
 
@@ -268,7 +269,7 @@ pub fn crew_ready_to_adopt() -> Crew {
 pub fn dusty_site() -> (Crew, TestClient) {
   crew = crew_with_hazard()
   precut = add_remedy(crew.wes, 1, :remove, "Precut blocks")
-  for leader in [crew.ann, crew.bo] { cast(leader, 1, precut, :unworkable("Six week lead time")) }
+  crew.vote(precut, :unworkable("Six week lead time"))
   crew.approve(add_remedy(crew.wes, 1, :guard, "Wet saw"))
   crew.approve(add_remedy(crew.ann, 1, :protection, "Masks"))
   (crew, invited("Pat", :officer).0)

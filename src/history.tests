@@ -5,7 +5,7 @@ import ../share/ladder { Step }
 import ./account { signed_in }
 import ./hazards
 import ./helpers {
-  Crew, add_remedy, adopting, cast, crew_ready_to_adopt, crew_with_hazard, hazard, new_crew, post,
+  Crew, add_remedy, cast, crew_ready_to_adopt, crew_with_hazard, hazard, new_crew, post,
   report_in_place, reword, site_with_twins, type_assignment, type_reasons, withdraw,
 }
 import ./main { play }
@@ -133,7 +133,7 @@ test "a hazard has just the changes of leader that were saved while it was open"
           number = open.remove(0)
           precut = add_remedy(crew.wes, number, :remove, "Precut")
           for leader in [crew.ann, crew.bo, crew.cy] { cast(leader, number, precut, :workable) }
-          crew.olga.send(adopting(crew.olga, number, precut))
+          crew.adopt(precut, on: number)
         }
         :withdraw_newest if open.pop() is some(number) => {
           subject = Subject { number, details: hazard("Dust") }
@@ -272,8 +272,8 @@ fn hazard_with_history(crew: Crew, fate: Fate, entries: Int) -> Int {
     :duplicate => crew.olga.send(helpers.closing(crew.olga, number: number))
     :adopted => {
       masks = add_remedy(crew.wes, number, :protection, "Masks")
-      for leader in [crew.ann, crew.bo] { cast(leader, number, masks, :workable) }
-      crew.olga.send(adopting(crew.olga, number, masks))
+      crew.approve(masks, on: number)
+      crew.adopt(masks, on: number)
     }
   }
 

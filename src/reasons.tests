@@ -109,7 +109,7 @@ test "a step that has only misfiled remedies needs a reason" with scenarios, tes
     crew = crew_with_hazard()
     crew.approve(add_remedy(crew.wes, 1, :guard, "Screens"))
     masks = add_remedy(crew.olga, 1, :remove, "Masks")
-    for leader in [crew.ann, crew.bo] { cast(leader, 1, masks, :wrong_step(:protection)) }
+    crew.vote(masks, :wrong_step(:protection))
     (given, missing) = each((Step.remove, Step.substitute), (Step.substitute, Step.remove))
     expect crew.olga.send(adopting(crew.olga, 1, 1, answers: answers_for([given]))) fails e
       and e.message.contains("“{missing.title}”")

@@ -3,7 +3,7 @@ import test_tabs { css }
 import server/scenarios { wait }
 import ./hazards
 import ./helpers {
-  add_remedy, adopting, answer_works, cast, crew_ready_to_adopt, fail_remedy, glance, hazard,
+  add_remedy, adopting, answer_works, crew_ready_to_adopt, fail_remedy, glance, hazard,
   report_in_place, site_with_job,
 }
 import ./main { play }
@@ -51,7 +51,7 @@ test "the register shows each job's stage, and can be filtered by it" with scena
     expect glance(crew.cy, "/decisions", "tbody .badge") == "Working"
 
     follow_up = fail_remedy(pat)
-    for leader in [crew.ann, crew.bo] { cast(leader, follow_up, 1, :workable) }
+    crew.approve(1, on: follow_up)
     wait(1m)
     pat.send(adopting(pat, follow_up, 1))
     tab = crew.cy.open_tab("/decisions")

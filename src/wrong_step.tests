@@ -73,7 +73,7 @@ test "a remedy that's copied to a stronger step blocks there, and stays if the v
       and e.message == "It's under Guard it already. Choose another step."
     expect remedies(crew.wes) == before
 
-    for leader in [crew.ann, crew.bo] { cast(leader, 1, blocks, :wrong_step(:remove)) }
+    crew.vote(blocks, :wrong_step(:remove))
     expect crew.adopt(masks) fails e and e.message.contains("still standing: “Order blocks")
     cast(crew.ann, 1, blocks, :workable)
     expect remedies(crew.wes)[2..] == [("Order blocks cut to size", :remove, "Ann", 0)]
