@@ -6,8 +6,8 @@ import tasks
 import server/scenarios { TestClient, kill, start }
 import ../share/ladder { Step }
 import ./helpers {
-  Crew, add_remedy, cast, closing, fail_remedy, hazard, new_crew, on_board, post, proposing, reword,
-  rewording, site_with_twins, withdrawing,
+  is_accepted, Crew, add_remedy, cast, closing, fail_remedy, hazard, new_crew, on_board, post,
+  proposing, reword, rewording, site_with_twins, withdrawing,
 }
 import ./main { play }
 import ./report
@@ -73,13 +73,6 @@ fn follow_up_of(sheets: [Sheet], failed: Int) -> Sheet {
   }
 
   Sheet { steps }
-}
-
-// A broken rule or a panic would get 500.
-fn is_accepted<T: Owned>(client: TestClient, call: ExportCall<T>) -> Bool {
-  status = client.post_call(call).status()
-  expect status == 200 or 400 <= status < 500
-  status == 200
 }
 
 // This leaves the title and the place as they were.

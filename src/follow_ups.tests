@@ -3,12 +3,11 @@ import calls { Seen }
 import sim
 import tasks
 import test_tabs { BrowserTab, css }
-import server/scenarios { TestClient, wait }
+import server/scenarios { wait }
 import ./account { signed_in }
-import ./board
 import ./hazards
 import ./helpers {
-  act_by_form, add_remedy, adopting, answer_not_finished, answer_works, answers_for, cast,
+  on_board, act_by_form, add_remedy, adopting, answer_not_finished, answer_works, answers_for, cast,
   change_job, dusty_site, fail_remedy, glance, hazard, is_open, job_for, job_summary,
   report_in_place, seen_job, set_role, sheet, site_with_job, slurry,
 }
@@ -16,10 +15,6 @@ import ./jobs
 import ./main { play }
 import ./remedies { Subject }
 import ./report
-
-fn open_numbers(reader: TestClient) -> List<Int> {
-  reader.send(Server.board.open_hazards()).hazards.map(it => it.number)
-}
 
 test "a failure posts a follow-up with every proposal and no votes, and each links to the other"
     with scenarios, test_tabs {
@@ -39,7 +34,7 @@ test "a failure posts a follow-up with every proposal and no votes, and each lin
     expect job_summary(tab) == ["Failed", "Wes, due Mar 5, 2027"] and tab.count(css(".moves")) == 0
     expect tab.texts(css(".history p"))[..2] == ["Pat declared that the remedy has failed", slurry]
     expect crew.cy.send(Server.report.of_hazard(1)) == decided
-    expect glance(crew.wes, "/", ".job") == "" and open_numbers(crew.wes) == [2]
+    expect glance(crew.wes, "/", ".job") == "" and on_board(crew.wes) == [2]
 
     tab.click("hazard 2")
     expect crew.cy.send(Server.report.of_hazard(2)).details == decided.details
@@ -126,7 +121,7 @@ test "of two officers who declare a failure at once, one is refused, and the job
     report_in_place(crew.wes)
     (officers, call) = ([crew.olga, pat], Server.jobs.declare_failed(seen_job(pat), slurry))
     replies = simulate(only: [], () => tasks.map_index(2, i => officers[i].post_call(call)))
-    expect replies.map(it => it.status()).sorted() == [200, 400] and open_numbers(pat) == [2]
+    expect replies.map(it => it.status()).sorted() == [200, 400] and on_board(pat) == [2]
 
     ended = "This remedy has been declared failed, so its job has ended."
     expect report_in_place(crew.wes) fails e and e.message == ended
@@ -162,7 +157,7 @@ test "a failure has its one whole follow-up, even if the server crashes as it's 
     (same_call, failure) =
       (pat.with_header("idempotency-key", "k1"), Server.jobs.declare_failed(seen_job(pat), slurry))
     _ = simulate(() => same_call.post_call(failure))
-    expect same_call.send(failure) == 2 and open_numbers(pat) == [2]
+    expect same_call.send(failure) == 2 and on_board(pat) == [2]
     expect pat.send(Server.report.of_hazard(2)).remedies.size == 3 and sheet(pat).notes.size == 1
   })
 }

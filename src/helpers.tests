@@ -63,6 +63,16 @@ pub fn answers_for(steps: [Step]) -> List<Answer> {
 
 const every_answer = answers_for(Step.all)
 
+// ## Calls
+
+// Sends a call that may be refused. It must never get 500, as it would for a broken rule or a
+// panic.
+pub fn is_accepted<T: Owned>(client: TestClient, call: ExportCall<T>) -> Bool {
+  status = client.post_call(call).status()
+  expect status == 200 or 400 <= status < 500
+  status == 200
+}
+
 // ## People
 
 // Olga is the officer, Ann, Bo and Cy are the leaders, and Wes is a worker.
@@ -98,9 +108,7 @@ pub fn on_board(reader: TestClient) -> List<Int> {
   reader.send(Server.board.open_hazards()).hazards.map(it => it.number)
 }
 
-pub fn is_open(reader: TestClient, number: Int) -> Bool {
-  reader.send(Server.board.open_hazards()).hazards.any(it => it.number == number)
-}
+pub fn is_open(reader: TestClient, number: Int) -> Bool { on_board(reader).has(number) }
 
 fn seen_hazard(reader: TestClient, number: Int) -> Seen<Subject> {
   Seen.of(Subject { number, details: reader.send(Server.report.of_hazard(number)).details })

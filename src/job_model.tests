@@ -3,13 +3,14 @@
 import calls { Seen }
 import sim
 import tasks
-import server/scenarios { Reply, TestClient, kill, move_clock, start }
+import server/scenarios { TestClient, kill, move_clock, start }
 import ../share/job_stage { JobStage }
 import ../share/roles { Role }
 import ./account { signed_in }
 import ./board
 import ./helpers {
-  job_for, march, report_in_place, seen_job, set_disabled, set_role, sheet, site_with_job,
+  is_accepted, job_for, march, report_in_place, seen_job, set_disabled, set_role, sheet,
+  site_with_job,
 }
 import ./jobs { Reading }
 import ./main { play }
@@ -74,21 +75,18 @@ fn Model.waits_for(self, member: Member) -> Bool {
   }
 }
 
+// Returns whether the server accepted it.
 fn send(client: TestClient, seen: Seen<Reading>, attempt: Attempt) -> Bool {
-  reply: Reply = match attempt {
-    :report => client.post_call(Server.jobs.report(seen, "Done"))
-    :not_finished => client.post_call(Server.jobs.not_finished(seen, "Not done"))
-    :works => client.post_call(Server.jobs.works(seen, "Checked"))
+  match attempt {
+    :report => is_accepted(client, Server.jobs.report(seen, "Done"))
+    :not_finished => is_accepted(client, Server.jobs.not_finished(seen, "Not done"))
+    :works => is_accepted(client, Server.jobs.works(seen, "Checked"))
     :give_to(person, is_later) => {
       assignment = job_for(person.name, day: day_for(is_later))
-      client.post_call(Server.jobs.reassign(seen, assignment, "New plan"))
+      is_accepted(client, Server.jobs.reassign(seen, assignment, "New plan"))
     }
-    :declare_failed => client.post_call(Server.jobs.declare_failed(seen, "No good"))
+    :declare_failed => is_accepted(client, Server.jobs.declare_failed(seen, "No good"))
   }
-
-  // A broken rule or a panic would get 500.
-  expect reply.status() == 200 or 400 <= reply.status() < 500
-  reply.status() == 200
 }
 
 // `sessions` has the latest of each member, and `reader` is someone whom no turn affects.

@@ -6,7 +6,7 @@ import ../share/ladder { Step }
 import ../share/roles { Role }
 import ./account { signed_in }
 import ./hazards
-import ./helpers { Crew, answers_for, crew_ready_to_adopt, job_for, proposing }
+import ./helpers { is_accepted, Crew, answers_for, crew_ready_to_adopt, job_for, proposing }
 import ./leaders
 import ./main { play }
 import ./people { seen_account }
@@ -216,23 +216,20 @@ fn verdict_for(is_yes: Bool) -> Verdict {
   if is_yes { :workable } else { :unworkable("No room") }
 }
 
-// Returns whether the server accepted it. A broken rule or a panic would get 500.
+// Returns whether the server accepted it.
 pub fn Request.send(self) -> Bool {
-  reply = match self {
-    :plain(client, call) => client.post_call(call)
-    :proposal(client, call) => client.post_call(call)
+  match self {
+    :plain(client, call) => is_accepted(client, call)
+    :proposal(client, call) => is_accepted(client, call)
   }
-
-  expect reply.status() == 200 or 400 <= reply.status() < 500
-  reply.status() == 200
 }
 
 // Returns the model as these deeds leave it, having checked the server after each.
 pub fn take_turns(crew: Crew, deeds: [Deed]) -> Model {
   var model = Model {}
   for deed in deeds {
-    is_accepted = request_for(crew, model, deed).send()
-    expect is_accepted == model.apply(deed)
+    was_saved = request_for(crew, model, deed).send()
+    expect was_saved == model.apply(deed)
     expect sight_of(crew.olga) == model.sight()
   }
 
