@@ -4,7 +4,7 @@ import server/request_search
 import server/scenarios { TestClient, anonymous }
 import server/two_worlds
 import ./account { joined, signed_in }
-import ./duplicates { Original }
+import ./duplicates { ChosenOriginal }
 import ./hazards
 import ./helpers { add_remedy, adopting, cast, hazard, job_for, march, seen_job }
 import ./jobs { Reading }
@@ -59,7 +59,7 @@ fn try_every_act(outsider: TestClient) {
   _ = outsider.post_call(Server.jobs.declare_failed(seen, "No good"))
   subject = Seen.of(Subject { number: 1, details: hazard("Silica dust") })
   _ = outsider.post_call(
-    Server.duplicates.close(subject, Original { number: 1, rewordings: 0 }, "Same dust")
+    Server.duplicates.close(subject, ChosenOriginal { number: 1, rewordings: 0 }, "Same dust")
   )
 }
 
@@ -122,12 +122,12 @@ fn set_up_hazards(name: Str, officer: TestClient, leader: TestClient, worker: Te
   draft = hazard("Hum by {name}")
   reworded = officer.send(Server.hazards.post(draft))
   _ = officer.send(Server.hazards.reword(reworded, Edit.of(draft, details)))
-  duplicate = Subject { number: officer.send(Server.hazards.post(details)), details }
-  officer.send(Server.hazards.withdraw(Seen.of(duplicate), "Posted twice"))
+  withdrawn = Subject { number: officer.send(Server.hazards.post(details)), details }
+  officer.send(Server.hazards.withdraw(Seen.of(withdrawn), "Posted twice"))
   again = hazard("Block dust by {name}")
-  repeat = Subject { number: officer.send(Server.hazards.post(again)), details: again }
-  original = Original { number, rewordings: 0 }
-  officer.send(Server.duplicates.close(Seen.of(repeat), original, "Same as {name}'s"))
+  duplicate = Subject { number: officer.send(Server.hazards.post(again)), details: again }
+  original = ChosenOriginal { number, rewordings: 0 }
+  officer.send(Server.duplicates.close(Seen.of(duplicate), original, "Same as {name}'s"))
 }
 
 // A deputy makes up the majority, since the other set-up's leader counts too. The test of roles

@@ -157,9 +157,9 @@ fn expect_no_harm(count: Int, reader: TestClient) {
     while next is some(number) {
       expect not path.has(number)
       path.push(number)
-      next = shown.first_where(it => it.origin?.hazard == number)?.number
-      match shown[number - 1].stage {
-        :duplicate(repeat) => next = repeat.original
+      next = shown.first_where(it => it.failed_hazard?.hazard == number)?.number
+      match shown[number - 1].outcome {
+        :duplicate(duplication) => next = duplication.original
         :adopted(adoption) => {
           on_the_way = path.flat_map(it => shown[it - 1].remedies)
           for remedy in first.remedies.filter(it => Int(it.step) < Int(adoption.remedy.step)) {
@@ -177,7 +177,12 @@ fn expect_no_harm(count: Int, reader: TestClient) {
 // adopted or proposed on the other hazard.
 fn expect_no_yes_is_silenced(number: Int, original: Int, reader: TestClient) {
   other = reader.send(Server.report.of_hazard(original))
-  rivals = if other.stage is :adopted(it) { List.filled(1, it.remedy) } else { copy other.remedies }
+  rivals = if other.outcome is :adopted(it) {
+    List.filled(1, it.remedy)
+  } else {
+    copy other.remedies
+  }
+
   for remedy in reader.send(Server.report.of_hazard(number)).remedies {
     if remedy.status is not :rejected and remedy.ballots.any(it => it.verdict is some(:workable)) {
       expect rivals.all(it => Int(it.step) <= Int(remedy.step) or it.blockers > 0)

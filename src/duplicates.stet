@@ -1,4 +1,4 @@
-// Closing a hazard that was posted twice.
+// Closing a hazard that was posted twice. The hazard that a duplicate repeats is its original.
 import calls { Seen }
 import server/backend { Tx, User }
 import ../share/roles
@@ -15,13 +15,14 @@ pub fn posting_of(number: Int, hazard: Hazard) -> Posting {
   Posting { number, title: hazard.details.title, place: hazard.details.place }
 }
 
-// The hazard that another repeats, and how often it had been reworded when the officer chose it.
-pub data Original { number: Int, rewordings: Int }
+// The officer's choice, and how often that hazard had been reworded when they made it.
+pub data ChosenOriginal { number: Int, rewordings: Int }
 
-pub data Offer { posting: Posting, rewordings: Int }
+// A hazard that the officer may choose, and how often it has been reworded so far.
+pub data PossibleOriginal { posting: Posting, rewordings: Int }
 
 // The hazards that this one can be a duplicate of, newest first.
-export query originals(user: User, db: State, number: Int) -> List<Offer> {
+export query originals(user: User, db: State, number: Int) -> List<PossibleOriginal> {
   claim succeeds == (roles.with_rank(user.role) != :waiting)
   claim if succeeds {
     every other: Int {
@@ -30,22 +31,22 @@ export query originals(user: User, db: State, number: Int) -> List<Offer> {
   }
 
   claim if succeeds {
-    every offer in result {
-      db.saved_hazard(offer.posting.number)?.details is some(details)
-        and offer.posting.title == details.title
-        and offer.posting.place == details.place
-        and offer.rewordings == db.rewording_count(offer.posting.number)
+    every possible in result {
+      db.saved_hazard(possible.posting.number)?.details is some(details)
+        and possible.posting.title == details.title
+        and possible.posting.place == details.place
+        and possible.rewordings == db.rewording_count(possible.posting.number)
     }
   }
 
   viewer = viewer_for(user)
   others = db.all_hazards(viewer).filter(it => it.0 != number and db.can_be_original(viewer, it.0))
-  offers = others.map(it => Offer {
+  oldest_first = others.map(it => PossibleOriginal {
     posting: posting_of(it.0, it.1),
     rewordings: db.times_reworded(viewer, it.0),
   })
 
-  offers.reversed()
+  oldest_first.reversed()
 }
 
 export mutation close(
@@ -53,7 +54,7 @@ export mutation close(
   edit db: State,
   edit tx: Tx,
   seen: Seen<Subject>,
-  chosen: Original,
+  chosen: ChosenOriginal,
   explanation: Explanation,
 ) {
   // An officer can close a hazard as it's now worded just when they give a reason, the other one
@@ -108,7 +109,7 @@ export mutation close(
 }
 
 // If it can't be named at all any more, the closing itself says why.
-fn check_not_reworded(db: State, viewer: Viewer, chosen: Original) {
+fn check_not_reworded(db: State, viewer: Viewer, chosen: ChosenOriginal) {
   if db.can_be_original(viewer, chosen.number)
       and db.times_reworded(viewer, chosen.number) != chosen.rewordings {
     fail calls.invalid(

@@ -7,16 +7,17 @@ import ./state { State, Viewer }
 // A copy keeps its number, so `remedy` is the same in each follow-up.
 pub data Failure { key hazard: Int, remedy: Int, officer: Text, reason: Text }
 
-pub data Origin {
+// The hazard that a follow-up follows.
+pub data FailedHazard {
   hazard: Int,
   ballots: List<List<Ballot>>,  // that counted in its decision, for each remedy in turn
   failures: List<Failure>,      // its own, and then those of the hazards before it
 }
 
-pub fn origin_of(db: State, viewer: Viewer, hazard: Hazard) -> Origin? {
+pub fn failed_hazard_of(db: State, viewer: Viewer, hazard: Hazard) -> FailedHazard? {
   failed = try hazard.follows
   case = db.case(viewer, failed) catch _ { panic("hazards are never removed") }
-  Origin {
+  FailedHazard {
     hazard: failed,
     ballots: report.remedies_of(db, viewer, case).map(remedy => remedy.ballots),
     failures: failures_from(db, viewer, failed),

@@ -12,7 +12,7 @@ import ../share/risk { Risk }
 import ../share/roles { Role }
 import ./account { signed_in }
 import ./board
-import ./duplicates { Original }
+import ./duplicates { ChosenOriginal }
 import ./hazards
 import ./jobs { JobSheet, Reading }
 import ./people { invited, seen_account }
@@ -136,9 +136,9 @@ pub fn closing(
   original: Int = 1,
   reason: Explanation = same_saw,
 ) -> ExportCall<()> {
-  offer = reader.send(Server.duplicates.originals(number))
+  listed = reader.send(Server.duplicates.originals(number))
     .first_where(it => it.posting.number == original)
-  chosen = Original { number: original, rewordings: offer?.rewordings else 0 }
+  chosen = ChosenOriginal { number: original, rewordings: listed?.rewordings else 0 }
   Server.duplicates.close(seen_hazard(reader, number), chosen, reason)
 }
 

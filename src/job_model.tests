@@ -1,4 +1,4 @@
-// Compares the server with a plain model of one job. The model is written from the ticket, and
+// Compares the server with a plain model of one job. The model is written from NOTES.md, and
 // shares none of the server's rules.
 import calls { Seen }
 import sim

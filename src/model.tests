@@ -140,8 +140,8 @@ pub fn sight_of(reader: TestClient) -> Sight {
       remedy.ballots.map(it => (it.name.lower_ascii(), it.verdict.map(opinion_of)))
     }),
     front_runner: shown.front_runner?.number,
-    adopted: if shown.stage is :adopted(adoption) { adoption.remedy.number } else { none },
-    explained: if shown.stage is :adopted(adoption) {
+    adopted: if shown.outcome is :adopted(adoption) { adoption.remedy.number } else { none },
+    explained: if shown.outcome is :adopted(adoption) {
       adoption.reasons.map(it => it.step)
     } else {
       []

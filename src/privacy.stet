@@ -6,7 +6,7 @@ import server/backend { Tx, User }
 import ../share/ladder { Step }
 import ../share/roles
 import ./board
-import ./duplicates { Original }
+import ./duplicates { ChosenOriginal }
 import ./hazards
 import ./history
 import ./jobs { Reading }
@@ -30,7 +30,7 @@ pub type Request =
   | post(Details)
   | reword(number: Int, change: Edit<Details>)
   | withdraw(Seen<Subject>, Explanation)
-  | close_as_duplicate(Seen<Subject>, Original, Explanation)
+  | close_as_duplicate(Seen<Subject>, ChosenOriginal, Explanation)
   | adopt(Seen<Choice>, List<Answer>, Description, Assignment)
   | propose(Seen<Subject>, Step, RemedyText)
   | vote(Seen<Stance>, Verdict)

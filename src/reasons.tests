@@ -163,7 +163,7 @@ test "a reason has the limits of a no's, but one that isn't needed is just dropp
     answers =
       Step.all.map(step => Answer { step, text: if step is :substitute { longest } else { spare } })
     crew.olga.send(adopting(crew.olga, 1, 1, answers: answers))
-    expect crew.wes.send(Server.report.of_hazard(1)).stage is :adopted(adoption)
+    expect crew.wes.send(Server.report.of_hazard(1)).outcome is :adopted(adoption)
       and adoption.reasons.map(it => (it.step, it.reason)) == [(:substitute, longest)]
   })
 }

@@ -1,9 +1,10 @@
 // All that the page shows about one hazard.
+import json { Json }
 import server/backend { User }
 import ../share/ladder { Step }
 import ../share/roles
 import ./duplicates { Posting, posting_of }
-import ./follow_ups { Origin, origin_of }
+import ./follow_ups { FailedHazard, failed_hazard_of }
 import ./leaders { Appointment, appointment_of, shows_change }
 import ./records { Details, Hazard, Proposal, StepReason, Verdict }
 import ./state { Case, State, Viewer, is_counted, viewer_for }
@@ -38,6 +39,7 @@ pub data Remedy {
   choice: Choice,
 }
 
+// This and the next two show a saved Decision, Duplication and Outcome, with names in place of ids.
 pub data Adoption {
   remedy: Remedy,
   reasons: List<StepReason>,
@@ -46,13 +48,13 @@ pub data Adoption {
   made_at: Moment,
 }
 
-pub data Repeat { original: Int, explanation: Text, officer: Text, made_at: Moment }
+pub data ShownDuplication { original: Int, explanation: Text, officer: Text, made_at: Moment }
 
-pub type Stage =
+pub type ShownOutcome =
   | open
   | adopted(Adoption)
   | withdrawn(explanation: Text, officer: Text)
-  | duplicate(Repeat)
+  | duplicate(ShownDuplication)
 
 // The remedies are in the order that they were proposed.
 pub data Report {
@@ -61,17 +63,23 @@ pub data Report {
   officer: Text,
   posted_at: Moment,
   last_rewording: (Text, Moment)?,  // by whom, and when
-  origin: Origin?,                  // if it's a follow-up
+  failed_hazard: FailedHazard?,     // if it's a follow-up
   duplicates: List<Posting>,
   remedies: List<Remedy>,
   front_runner: Remedy?,
   steps_to_explain: List<Step>,       // by an officer who adopts a weaker remedy
   leader_changes: List<Appointment>,  // while it was open, in the order that they were saved
-  stage: Stage,
+  outcome: ShownOutcome,
   may_vote: Bool,
   may_adopt: Bool,
   may_change: Bool,
   may_close: Bool,  // as a duplicate
+}
+
+// These fields are sent under their first names, which a page that's already open still expects.
+pub Report is Json {
+  outcome as "stage"
+  failed_hazard as "origin"
 }
 
 export query of_hazard(user: User, db: State, number: Int) -> Report {
@@ -153,7 +161,7 @@ export query of_hazard(user: User, db: State, number: Int) -> Report {
   // A decision names its remedy and its officer, and all that it passed over is shown as rejected.
   claim if succeeds and db.is_valid() {
     match db.saved_hazard(number)?.outcome {
-      some(:adopted(decision)) => result.stage is :adopted(adoption)
+      some(:adopted(decision)) => result.outcome is :adopted(adoption)
         and adoption.remedy.number == decision.remedy
         and result.remedies.has(adoption.remedy)
         and adoption.officer == db.saved_name(decision.officer_id)
@@ -164,13 +172,13 @@ export query of_hazard(user: User, db: State, number: Int) -> Report {
           if other.step.is_stronger_than(adoption.remedy.step) { other.status is :rejected }
         }
       some(:withdrawn(withdrawal)) =>
-        result.stage == :withdrawn(withdrawal.explanation, db.saved_name(withdrawal.officer_id))
-      some(:duplicate(duplication)) => result.stage is :duplicate(repeat)
-        and repeat.original == duplication.original
-        and repeat.explanation == duplication.explanation
-        and repeat.officer == db.saved_name(duplication.officer_id)
-        and repeat.made_at == duplication.made_at
-      else => result.stage is :open
+        result.outcome == :withdrawn(withdrawal.explanation, db.saved_name(withdrawal.officer_id))
+      some(:duplicate(duplication)) => result.outcome is :duplicate(shown)
+        and shown.original == duplication.original
+        and shown.explanation == duplication.explanation
+        and shown.officer == db.saved_name(duplication.officer_id)
+        and shown.made_at == duplication.made_at
+      else => result.outcome is :open
     }
   }
 
@@ -196,13 +204,13 @@ export query of_hazard(user: User, db: State, number: Int) -> Report {
     officer: db.name_of(viewer, case.hazard.officer_id),
     posted_at: case.hazard.posted_at,
     last_rewording: last_rewording(db, viewer, number),
-    origin: origin_of(db, viewer, case.hazard),
+    failed_hazard: failed_hazard_of(db, viewer, case.hazard),
     duplicates: db.duplicates_of(viewer, number).map(it => posting_of(it.0, it.1)),
     remedies: remedies_of(db, viewer, case),
     front_runner: front_runner(db, viewer, case),
     steps_to_explain: voting.steps_to_explain(case.proposals, case.leaders),
     leader_changes: leader_changes(db, viewer, case.hazard),
-    stage: stage_of(db, viewer, case),
+    outcome: outcome_of(db, viewer, case),
     may_vote: is_open and db.may_vote(viewer),
     may_adopt: is_open and viewer.may(:adopt),
     may_change: viewer.may(:post) and db.can_be_changed(viewer, number),
@@ -256,7 +264,7 @@ pub fn front_runner(db: State, viewer: Viewer, case: Case) -> Remedy? {
   remedy_for(db, viewer, case, proposal, rivals_on(proposal.step, case))
 }
 
-fn stage_of(db: State, viewer: Viewer, case: Case) -> Stage {
+fn outcome_of(db: State, viewer: Viewer, case: Case) -> ShownOutcome {
   match case.hazard.outcome {
     :open => :open
     :adopted(decision) => {
@@ -271,7 +279,7 @@ fn stage_of(db: State, viewer: Viewer, case: Case) -> Stage {
     }
     :withdrawn(withdrawal) =>
       :withdrawn(withdrawal.explanation, db.name_of(viewer, withdrawal.officer_id))
-    :duplicate(duplication) => :duplicate(Repeat {
+    :duplicate(duplication) => :duplicate(ShownDuplication {
       original: duplication.original,
       explanation: duplication.explanation,
       officer: db.name_of(viewer, duplication.officer_id),

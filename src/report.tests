@@ -3,7 +3,8 @@ import test_tabs { BrowserTab, css }
 import server/scenarios { wait }
 import ./account { signed_in }
 import ./helpers {
-  add_remedy, cast, crew_ready_to_adopt, crew_with_hazard, is_open, type_assignment, type_reasons,
+  add_remedy, cast, crew_ready_to_adopt, crew_with_hazard, fail_remedy, is_open, site_with_job,
+  type_assignment, type_reasons,
 }
 import ./main { play }
 import ./people { invited, seen_account }
@@ -150,4 +151,12 @@ test "a report's work grows only with the proposals, whatever their steps and vo
   })
 
   expect shown == 10_000
+}
+
+test "a report is sent with the names that an older page expects" with scenarios {
+  play(() => {
+    (_, pat) = site_with_job()
+    reply = pat.post_call(Server.report.of_hazard(fail_remedy(pat)))
+    expect reply.contains(`"stage":"open"`) and reply.contains(`"origin":{"hazard":1,`)
+  })
 }

@@ -64,7 +64,7 @@ pub table stage_refusal(stage: JobStage, move: Move) -> Str? {
   :not_tracked | _                       => "This decision was made before there were jobs, so it has none."
 }
 
-// ## The rules, in the ticket's words
+// ## The rules for a job, as NOTES.md gives them
 // The claims compare the code with these, so they read the record for themselves.
 
 spec fn Job.is_to_do(self) -> Bool {

@@ -112,7 +112,7 @@ pub fn front_runner(proposals: [Proposal], leaders: [Text]) -> Proposal? {
   standing.min_by(it => (it.step.rung, status_of(it, leaders) is not :workable))
 }
 
-// ## The brief's rule, in its own words
+// ## SPEC.md's rule, in its own words
 // The claims compare the code with these, so they mustn't share its counting.
 
 pub spec fn most_approve(proposal: Proposal, leaders: [Text]) -> Bool {

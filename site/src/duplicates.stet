@@ -4,22 +4,24 @@ import locale
 import text_search
 import widgets/combobox { Option, SearchableSelect }
 import widgets/dialog
-import ../../src/duplicates { Offer, Original, Posting }
+import ../../src/duplicates { ChosenOriginal, PossibleOriginal, Posting }
 import ../../src/records { Explanation }
 import ../../src/remedies { Subject }
-import ../../src/report { Repeat }
+import ../../src/report { ShownDuplication }
 
 pub view OriginalLink(number: Int) {
   <a href="/hazards/{number}">"Duplicate of hazard {number}"</a>
 }
 
-pub view DuplicateNotice(repeat: Repeat) {
+pub view DuplicateNotice(duplication: ShownDuplication) {
   <div class="card duplicate" role="region" aria-label="Duplicate">
-    <h2><OriginalLink number={repeat.original}/></h2>
-    <p class="typed">{repeat.explanation}</p>
-    <small class="muted">"Closed by {repeat.officer} · {locale.date_time(repeat.made_at)}"</small>
+    <h2><OriginalLink number={duplication.original}/></h2>
+    <p class="typed">{duplication.explanation}</p>
     <small class="muted">
-      "The remedies and votes below are as they stood then, and don't count on hazard {repeat.original}."
+      "Closed by {duplication.officer} · {locale.date_time(duplication.made_at)}"
+    </small>
+    <small class="muted">
+      "The remedies and votes below are as they stood then, and don't count on hazard {duplication.original}."
     </small>
   </div>
 }
@@ -102,12 +104,12 @@ pub view DuplicateDialog(subject: Seen<Subject>, on.close) {
 }
 
 // The field keeps the value that was picked, so that says how the hazard was worded then.
-fn option_for(offer: Offer) -> Option {
+fn option_for(offer: PossibleOriginal) -> Option {
   Posting { number, title, place } = offer.posting
   Option { value: "{number}/{offer.rewordings}", label: "Hazard {number} · {title} · {place}" }
 }
 
-fn original_in(value: Str) -> Original? {
+fn original_in(value: Str) -> ChosenOriginal? {
   (number, some(rewordings)) = value.cut('/') else return none
-  Original { number: try number.to_int(), rewordings: try rewordings.to_int() }
+  ChosenOriginal { number: try number.to_int(), rewordings: try rewordings.to_int() }
 }

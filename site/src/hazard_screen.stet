@@ -21,7 +21,7 @@ view HazardScreen(number: Int) at "/hazards/{number}" in Shell {
   <title>{@report.details.title}</title>
   <main class="flow">
     <Heading report={@report}/>
-    match @report.stage {
+    match @report.outcome {
       :open => <Standing report={@report}/>
       :adopted(adoption) => <DecisionRecord adoption={adoption} report={@report}>
         if @job is some(job) { <JobPanel job={job}/> }
@@ -29,10 +29,10 @@ view HazardScreen(number: Int) at "/hazards/{number}" in Shell {
       :withdrawn(explanation, officer) => <p class="alert typed">
         "{officer} withdrew this hazard: {explanation}"
       </p>
-      :duplicate(repeat) => <DuplicateNotice repeat={repeat}/>
+      :duplicate(duplication) => <DuplicateNotice duplication={duplication}/>
     }
     <div class="body">
-      if @report.stage is not :withdrawn(_, _) { <div><Ladder report={@report}/></div> }
+      if @report.outcome is not :withdrawn(_, _) { <div><Ladder report={@report}/></div> }
       <HistoryPanel entries={@history}/>
     </div>
   </main>
@@ -51,7 +51,7 @@ view Heading(report: Report) {
     if not @details.description.is_blank() {
       <p class="typed description">{@details.description}</p>
     }
-    if report.origin?.hazard is some(failed) {
+    if report.failed_hazard?.hazard is some(failed) {
       <p class="follows">
         "This follows up "
         <a href="/hazards/{failed}">"hazard {failed}"</a>
@@ -73,7 +73,7 @@ view Heading(report: Report) {
         }
       </small>
       <HazardButtons report={report}/>
-      if report.stage is :adopted(_) {
+      if report.outcome is :adopted(_) {
         <button class="small" on.click={Window.print()}><Icon name={icons.printer}/>"Print"</button>
       }
     </div>

@@ -28,7 +28,7 @@ view Rung(step: Step, report: Report, on.propose) {
     <span class="marker" aria-hidden="true">{step.rung}</span>
     <div class="title">
       <hgroup><h2>{step.title}</h2><p>{step.hint}</p></hgroup>
-      if report.stage is :open {
+      if report.outcome is :open {
         <button class="small" aria-label="Propose: {step.title}" on.click={on.propose()}>
           <Icon name={icons.plus}/>"Propose"
         </button>

@@ -3,7 +3,7 @@ import calls
 import icons { Icon }
 import widgets/relative_time { RelativeTime }
 import ../../share/ladder { Step }
-import ../../src/follow_ups { Origin }
+import ../../src/follow_ups { FailedHazard }
 import ../../src/records { Reason }
 import ../../src/remedies { Stance }
 import ../../src/report { Remedy, Report }
@@ -32,7 +32,7 @@ pub view RemedyCard(remedy: Remedy, report: Report) {
           </p>
         }
       </hgroup>
-      if report.stage is :adopted(adoption) and adoption.remedy.number == remedy.number {
+      if report.outcome is :adopted(adoption) and adoption.remedy.number == remedy.number {
         <span class="badge success"><Icon name={icons.shield_check}/>"Adopted"</span>
       } else {
         <StatusBadge status={remedy.status}/>
@@ -40,8 +40,8 @@ pub view RemedyCard(remedy: Remedy, report: Report) {
     </div>
     <Tally remedy={remedy}/>
     <VoteList ballots={remedy.ballots}/>
-    if report.origin is some(origin) { <LastTime origin={origin} number={remedy.number}/> }
-    if report.stage is :open and remedy.status is :workable and remedy.blockers > 0 {
+    if report.failed_hazard is some(failed) { <LastTime failed={failed} number={remedy.number}/> }
+    if report.outcome is :open and remedy.status is :workable and remedy.blockers > 0 {
       <p class="blocked warning">
         <Icon name={icons.lock}/>
         "Can't be adopted while {remedy.blockers.with_noun("stronger remedy is", "stronger remedies are")} still standing."
@@ -55,16 +55,16 @@ pub view RemedyCard(remedy: Remedy, report: Report) {
 }
 
 // This draws nothing for a remedy that wasn't on the failed hazard.
-view LastTime(origin: Origin, number: Int) {
-  if origin.ballots.get(number - 1) is some(ballots) {
+view LastTime(failed: FailedHazard, number: Int) {
+  if failed.ballots.get(number - 1) is some(ballots) {
     <div class="last-time" role="group" aria-label="The past of remedy {number}">
-      for failure in origin.failures if failure.remedy == number {
+      for failure in failed.failures if failure.remedy == number {
         <p class="typed failure">
           <b class="danger">"Failed on hazard {failure.hazard}."</b>
           " {failure.officer}: {failure.reason}"
         </p>
       }
-      <small class="muted">"The votes on hazard {origin.hazard}, which don't count here"</small>
+      <small class="muted">"The votes on hazard {failed.hazard}, which don't count here"</small>
       <VoteList ballots={ballots}/>
     </div>
   }
