@@ -195,8 +195,8 @@ export mutation declare_failed(
   // No idea is lost, even from a duplicate, and no old vote decides the follow-up.
   claim if succeeds and (old db).is_valid() {
     db.has_open_hazard(result) and every number: Int {
-      if (old db).saved_proposal(failed, number) is some(original) {
-        is_copy(db.saved_proposal(result, number), original, number, tx)
+      if (old db).saved_proposal(failed, number) is some(proposal) {
+        is_copy(db.saved_proposal(result, number), proposal, number, tx)
       }
     }
   }

@@ -102,7 +102,8 @@ pub type Verdict = workable | unworkable(Reason) | wrong_step(Step)
 
 pub data Vote { leader_id: Text, verdict: Verdict, cast_at: Moment }
 
-pub data Source { hazard: Int, remedy: Int }
+// The proposal that a follow-up's copy was made from.
+pub data CopiedFrom { hazard: Int, remedy: Int }
 
 // A hazard's proposals are numbered from 1. `votes` has every vote that was cast, oldest first, so
 // it has several from a leader who changed their mind.
@@ -114,7 +115,7 @@ pub data Proposal {
   proposed_at: Moment,
   votes: List<Vote> = [],
   first_author_id: Text? = none,  // only if it's one of the copies that a follow-up starts with
-  source: Source? = none,         // only if that copy is from a duplicate of the failed hazard
+  source: CopiedFrom? = none,     // only if that copy is from a duplicate of the failed hazard
 }
 
 pub type Remark = Text where is_wording(it, 500), "Put this in words, in up to 500 characters."

@@ -29,8 +29,8 @@ import ../share/ladder { Step }
 import ../share/roles { Role }
 import ../share/wording { is_legible, is_wording, wording_key }
 import ./records {
-  Act, Assignment, Decision, Description, Details, Duplication, Explanation, Hazard, JobEntry,
-  LeaderChange, NewName, Outcome, Proposal, Reason, Remark, RemedyText, Rewording, Source,
+  Act, Assignment, CopiedFrom, Decision, Description, Details, Duplication, Explanation, Hazard,
+  JobEntry, LeaderChange, NewName, Outcome, Proposal, Reason, Remark, RemedyText, Rewording,
   StepReason, UserName, Verdict, Vote, Withdrawal,
 }
 import ./tracking { Job, Move }

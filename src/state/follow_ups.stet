@@ -22,45 +22,45 @@ fn State.copies_for_follow_up(self, tx: Tx, failed: Int) -> List<Proposal> {
   claim every i in 0..result.size { @is_carried_over(result[i], failed, i + 1, tx) }
   claim repeats_nothing_after(result, own)
   claim every key: (Int, Int) {
-    if @original_of(key.0) == failed and @proposals.row(key) is some(original) {
-      any copied in result { is_same_idea(copied, original) }
+    if @original_of(key.0) == failed and @proposals.row(key) is some(earlier) {
+      any copied in result { is_same_idea(copied, earlier) }
     }
   }
 
   var copies = List.filled_by(@proposals.count_under(failed), i => {
-    original = @proposals.get((failed, i + 1)) else panic("proposals are numbered in turn")
-    copy_of(original, i + 1, none, tx)
+    earlier = @proposals.get((failed, i + 1)) else panic("proposals are numbered in turn")
+    copy_of(earlier, i + 1, none, tx)
   })
 
   var ideas = Set.of(copies.map(idea_of))
-  offered = @proposals_on_duplicates(failed)
-  for done, ((hazard, remedy), original) in offered {
+  on_duplicates = @proposals_on_duplicates(failed)
+  for done, ((hazard, remedy), earlier) in on_duplicates {
     invariant copies.size >= own and repeats_nothing_after(copies, own)
     invariant every i in 0..copies.size { @is_carried_over(copies[i], failed, i + 1, tx) }
     invariant every idea: Idea {
       ideas.has(idea) == any copied in copies { idea_of(copied) == idea }
     }
 
-    invariant every row in offered[..done] {
+    invariant every row in on_duplicates[..done] {
       any copied in copies { is_same_idea(copied, row.1) }
     }
 
-    if ideas.add(idea_of(original)) {
-      copies.push(copy_of(original, copies.size + 1, Source { hazard, remedy }, tx))
+    if ideas.add(idea_of(earlier)) {
+      copies.push(copy_of(earlier, copies.size + 1, CopiedFrom { hazard, remedy }, tx))
     }
   }
 
   copies
 }
 
-fn copy_of(original: Proposal, number: Int, source: Source?, tx: Tx) -> Proposal {
+fn copy_of(earlier: Proposal, number: Int, source: CopiedFrom?, tx: Tx) -> Proposal {
   Proposal {
     number,
-    step: original.step,
-    text: original.text,
+    step: earlier.step,
+    text: earlier.text,
     author_id: tx.user_id,
     proposed_at: tx.now,
-    first_author_id: original.first_author_id else original.author_id,
+    first_author_id: earlier.first_author_id else earlier.author_id,
     source,
   }
 }
@@ -132,14 +132,14 @@ fn copies_truly(before: State, after: State) -> Bool {
     }
 
     is_own = key.1 <= before.proposals.count_under(failed)
-    source = proposal.source else Source { hazard: failed, remedy: key.1 }
+    source = proposal.source else CopiedFrom { hazard: failed, remedy: key.1 }
     1 <= key.1 <= after.proposals.count_under(key.0)
       and (proposal.source is none) == is_own
       and (is_own or is_duplicate_of(before, source.hazard, failed))
-      and before.proposals.get((source.hazard, source.remedy)) is some(original)
-      and proposal.step == original.step
-      and proposal.text == original.text
-      and proposal.first_author_id == (original.first_author_id else original.author_id)
+      and before.proposals.get((source.hazard, source.remedy)) is some(earlier)
+      and proposal.step == earlier.step
+      and proposal.text == earlier.text
+      and proposal.first_author_id == (earlier.first_author_id else earlier.author_id)
   })
 }
 
@@ -165,15 +165,15 @@ fn has_duplicates_ideas(before: State, failed: Int, after: State, follow_up: Int
 // ## Facts, for claims
 
 // Whether this is that proposal, copied now in the caller's name, with no votes.
-pub spec fn is_copy(copied: Proposal?, source: Proposal?, number: Int, tx: Tx) -> Bool {
-  (some(proposal), some(original)) = (copied, source) else return false
+pub spec fn is_copy(copied: Proposal?, copied_from: Proposal?, number: Int, tx: Tx) -> Bool {
+  (some(proposal), some(earlier)) = (copied, copied_from) else return false
   proposal.number == number
-    and proposal.step == original.step
-    and proposal.text == original.text
+    and proposal.step == earlier.step
+    and proposal.text == earlier.text
     and proposal.author_id == tx.user_id
     and proposal.proposed_at == tx.now
     and proposal.votes.is_empty()
-    and proposal.first_author_id == (original.first_author_id else original.author_id)
+    and proposal.first_author_id == (earlier.first_author_id else earlier.author_id)
 }
 
 // Whether this is a follow-up's proposal with this number. It's a copy of the one that had that
@@ -197,8 +197,8 @@ pub spec fn State.is_carried_over(
 // Whether a follow-up has the words of each proposal that was on a duplicate of the failed hazard.
 pub spec fn State.has_inherited(self, follow_up: Int, before: State, failed: Int) -> Bool {
   every key: (Int, Int) {
-    if before.original_of(key.0) == failed and before.proposals.row(key) is some(idea) {
-      @has_idea(follow_up, idea.step, idea.text)
+    if before.original_of(key.0) == failed and before.proposals.row(key) is some(earlier) {
+      @has_idea(follow_up, earlier.step, earlier.text)
     }
   }
 }

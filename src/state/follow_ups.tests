@@ -63,12 +63,17 @@ test "a follow-up has every idea from the failed hazard's duplicates, as true co
 
   forged = each(
     Proposal { ..copied, source: none },
-    Proposal { ..copied, source: Source { hazard: 2, remedy: 2 } },
+    Proposal { ..copied, source: CopiedFrom { hazard: 2, remedy: 2 } },
     Proposal { ..copied, first_author_id: "olga" },
     Proposal { ..copied, number: 2 },
     Proposal { ..copied, number: 5 },
-    Proposal { ..copied, number: 4, step: :protection, source: Source { hazard: 3, remedy: 1 } },
-    Proposal { ..own, source: Source { hazard: 2, remedy: 1 } },
+    Proposal {
+      ..copied,
+      number: 4,
+      step: :protection,
+      source: CopiedFrom { hazard: 3, remedy: 1 },
+    },
+    Proposal { ..own, source: CopiedFrom { hazard: 2, remedy: 1 } },
   )
 
   failed.proposals.put((4, forged.number), forged)
