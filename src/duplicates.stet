@@ -1,5 +1,6 @@
 // Closing a hazard that was posted twice. The hazard that a duplicate repeats is its original.
 import calls { Seen }
+import json { Json }
 import server/backend { Tx, User }
 import ../share/roles
 import ../share/wording { is_legible }
@@ -17,6 +18,8 @@ pub fn posting_of(number: Int, hazard: Hazard) -> Posting {
 
 // The officer's choice, and how often that hazard had been reworded when they made it.
 pub data ChosenOriginal { number: Int, rewordings: Int }
+
+pub ChosenOriginal is Json
 
 // A hazard that the officer may choose, and how often it has been reworded so far.
 pub data PossibleOriginal { posting: Posting, rewordings: Int }

@@ -223,6 +223,19 @@ test "an officer closes a duplicate by its form, after each mistake is explained
   })
 }
 
+test "the form isn't sent until a hazard has been chosen" with scenarios, test_tabs {
+  play(() => {
+    tab = site_with_twins().1.open_tab("/hazards/2")
+    tab.click("Close as duplicate")
+    tab.type(why, same_saw)
+    (words, message) = each(("", "This is required."), ("Scaffold", "Choose one of the options."))
+    tab.type(which, words)
+    tab.press("tab")
+    tab.click("Close hazard")
+    expect tab.texts(css("dialog :is(.field-error, .form-error)")) == [message]
+  })
+}
+
 test "the form offers just the hazards that can be named, by number, title and place"
     with scenarios, test_tabs {
   play(() => {

@@ -173,6 +173,19 @@ test "an act's words have the limits of a no's reason" with scenarios, test_tabs
   })
 }
 
+test "blank words get their own message, and a blank person or date is required"
+    with scenarios, test_tabs {
+  play(() => {
+    tab = site_with_job().1.open_tab("/hazards/1")
+    tab.click("Change person or date")
+    tab.type("Who's responsible?", "Choose someone")
+    tab.type("Due date", "")
+    tab.click("Save change")
+    expect tab.texts(css(".field-error"))
+      == ["This is required.", "This is required.", "Put this in words, in up to 500 characters."]
+  })
+}
+
 // ## Changing the person or the date
 
 test "an officer moves the date, with a reason, and the history shows both dates"

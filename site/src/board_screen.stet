@@ -2,7 +2,8 @@
 import icons { Icon }
 import widgets/relative_time { RelativeTime }
 import ../../share/ladder { Step }
-import ../../src/board { JobErrand, OpenHazard, OpenJob, StepState }
+import ../../src/board { Errand, JobErrand, OpenHazard, OpenJob, StepState }
+import ../../src/records { Details }
 import ./assignment { describe_duty }
 import ./job_badges { JobBadges }
 import ./layout { Shell }
@@ -56,19 +57,32 @@ view BoardScreen() at "/" in Shell {
   </main>
 }
 
+// `errand` says what the hazard, or its job, needs from the reader.
+view CardHeading(number: Int, details: Details, errand: Str?, posted_at: Moment? = none) {
+  <div class="subject">
+    <h3 class="typed"><a href="/hazards/{number}">{details.title}</a></h3>
+    <p class="row facts">
+      <span class="badge {details.risk.tone}">{details.risk.label}</span>
+      <span><Icon name={icons.map_pin}/>{details.place}</span>
+      if posted_at is some(at) {
+        <span>"Hazard {number} ·" <RelativeTime at={at} is_past={true}/></span>
+      } else {
+        <span>"Hazard {number}"</span>
+      }
+    </p>
+    if errand is some(words) {
+      <p class="errand">{words} <Icon name={icons.arrow_right}/></p>
+    }
+  </div>
+}
+
 view JobCard(job: OpenJob) {
   <li class="card job">
-    <div class="subject">
-      <h3 class="typed"><a href="/hazards/{job.number}">{job.details.title}</a></h3>
-      <p class="row facts">
-        <span class="badge {job.details.risk.tone}">{job.details.risk.label}</span>
-        <span><Icon name={icons.map_pin}/>{job.details.place}</span>
-        <span>"Hazard {job.number}"</span>
-      </p>
-      if job.errand is some(errand) {
-        <p class="errand">{describe_errand(errand)} <Icon name={icons.arrow_right}/></p>
-      }
-    </div>
+    <CardHeading
+      number={job.number}
+      details={job.details}
+      errand={job.errand.map(describe_job_errand)}
+    />
     <div class="progress">
       <div class="front">
         <p class="step-name step-{job.step.name}">"Adopted · {job.step.title}"</p>
@@ -83,36 +97,32 @@ view JobCard(job: OpenJob) {
   </li>
 }
 
-table describe_errand(errand: JobErrand) -> Str {
+table describe_job_errand(errand: JobErrand) -> Str {
   :report       => "Do it, and report it in place"
   :check        => "Check that it works"
   :find_someone => "Name someone to do it"
 }
 
 view HazardCard(hazard: OpenHazard) {
-  live details = hazard.details
-
   <li class="card">
-    <div class="subject">
-      <h3 class="typed"><a href="/hazards/{hazard.number}">{@details.title}</a></h3>
-      <p class="row facts">
-        <span class="badge {@details.risk.tone}">{@details.risk.label}</span>
-        <span><Icon name={icons.map_pin}/>{@details.place}</span>
-        <span>"Hazard {hazard.number} ·" <RelativeTime at={hazard.posted_at} is_past={true}/></span>
-      </p>
-      match hazard.errand {
-        some(:vote(count)) => <p class="errand">
-          "Vote on {count.with_noun("remedy", "remedies")}" <Icon name={icons.arrow_right}/>
-        </p>
-        some(:adopt) => <p class="errand">"Review and adopt" <Icon name={icons.arrow_right}/></p>
-        none => {}
-      }
-    </div>
+    <CardHeading
+      number={hazard.number}
+      details={hazard.details}
+      errand={hazard.errand.map(describe_errand)}
+      posted_at={hazard.posted_at}
+    />
     <div class="progress">
       <SmallLadder steps={hazard.steps} front={hazard.front_runner?.step}/>
       <Progress hazard={hazard}/>
     </div>
   </li>
+}
+
+fn describe_errand(errand: Errand) -> Text {
+  match errand {
+    :vote(count) => "Vote on {count.with_noun("remedy", "remedies")}"
+    :adopt => "Review and adopt"
+  }
 }
 
 view Progress(hazard: OpenHazard) {

@@ -1,5 +1,6 @@
 // A hazard that was posted twice.
 import calls { Seen }
+import json
 import locale
 import text_search
 import widgets/combobox { Option, SearchableSelect }
@@ -27,36 +28,21 @@ pub view DuplicateNotice(duplication: ShownDuplication) {
 }
 
 pub view DuplicateDialog(subject: Seen<Subject>, on.close) {
-  live originals = Server.duplicates.originals(subject.value.number)
-  var search = ""
-  live offered = @originals.map(all => all.map(option_for))
+  live possible = Server.duplicates.originals(subject.value.number)
 
-  // Typing a whole label chooses that option too, so it's kept as it was then.
-  var typed: Option? = none
-  live options = if @typed is some(option) {
-    some(List.filled(1, option))
-  } else {
-    @offered.map(all => all.filter(it => text_search.contains(it.label, @search)))
-  }
-
-  fn search_for(words: Str) {
-    @search = words
-    @typed = @offered?.first_where(it => it.label == words)
-  }
-
-  // The chosen hazard as it's now worded, once the officer has been told that it has changed.
-  var renewed: Option? = none
+  // Set when the server says that the chosen hazard has been reworded. The field then starts over
+  // with that hazard as it's now worded, so that the officer can read it and press again.
+  var reworded: Option? = none
 
   action close(original: Text, explanation: Explanation) {
     skip if running
 
-    chosen = original_in(original) else panic("the field only gives an option's value")
+    chosen = json.try_decode<ChosenOriginal>(original) else panic("it's an option's value")
     await Server.duplicates.close(subject, chosen, explanation) catch e {
       if e.code == "original_reworded" {
-        offers = await Server.duplicates.originals(subject.value.number)
-        if offers.first_where(it => it.posting.number == chosen.number) is some(offer) {
-          @renewed = option_for(offer)
-          search_for("")
+        latest = await Server.duplicates.originals(subject.value.number)
+        if latest.first_where(it => it.posting.number == chosen.number) is some(hazard) {
+          @reworded = option_for(hazard)
         }
       }
 
@@ -74,22 +60,11 @@ pub view DuplicateDialog(subject: Seen<Subject>, on.close) {
           "This is final. It leaves the board, and its remedies and votes don't go to the other hazard."
         </p>
       </hgroup>
-      <div>
-        <label>
-          "Which hazard does it repeat?"
-          <SearchableSelect
-            name="original"
-            key={@renewed?.value else ""}
-            options={@options}
-            initial={@renewed}
-            no_options="No hazard that it can repeat matches."
-            placeholder="Its number, title or place"
-            required
-            autofocus
-            on.search={search_for(value)}
-          />
-        </label>
-      </div>
+      <OriginalField
+        key={@reworded?.value else ""}
+        options={@possible.map(all => all.map(option_for))}
+        initial={@reworded}
+      />
       <div>
         <label>
           "Why is it a duplicate?" <textarea name="explanation" rows="2" required></textarea>
@@ -103,13 +78,47 @@ pub view DuplicateDialog(subject: Seen<Subject>, on.close) {
   </dialog.AlertDialog>
 }
 
-// The field keeps the value that was picked, so that says how the hazard was worded then.
-fn option_for(offer: PossibleOriginal) -> Option {
-  Posting { number, title, place } = offer.posting
-  Option { value: "{number}/{offer.rewordings}", label: "Hazard {number} · {title} · {place}" }
+// The select holds the officer's choice, and gives it to the form as `original`. The vars here only
+// decide what's listed under it.
+view OriginalField(options: [Option]?, initial: Option?) {
+  var search = ""
+
+  // The select remembers an option that was clicked, but looks up a label that was typed in full as
+  // the form is sent. So that one stays listed as it was, or a rewording could pass unnoticed.
+  var typed_in_full: Option? = none
+  live listed = if @typed_in_full is some(option) {
+    some(List.filled(1, option))
+  } else {
+    options.map(all => all.filter(it => text_search.contains(it.label, @search)))
+  }
+
+  <div>
+    <label>
+      "Which hazard does it repeat?"
+      <SearchableSelect
+        name="original"
+        options={@listed}
+        initial={initial}
+        no_options="No hazard that it can repeat matches."
+        placeholder="Its number, title or place"
+        required
+        autofocus
+        on.search={
+          @search = value
+          @typed_in_full = options?.first_where(it => it.label == value)
+        }
+      />
+    </label>
+  </div>
 }
 
-fn original_in(value: Str) -> ChosenOriginal? {
-  (number, some(rewordings)) = value.cut('/') else return none
-  ChosenOriginal { number: try number.to_int(), rewordings: try rewordings.to_int() }
+// The choice has to say how often the hazard had been reworded when it was made, and a select can
+// only hold text. So an option's value is a ChosenOriginal in JSON. `form-json` could read that
+// back, but would show an error for each of its fields while nothing is chosen.
+fn option_for(hazard: PossibleOriginal) -> Option {
+  Posting { number, title, place } = hazard.posting
+  Option {
+    value: json.encode(ChosenOriginal { number, rewordings: hazard.rewordings }),
+    label: "Hazard {number} · {title} · {place}",
+  }
 }

@@ -1,8 +1,10 @@
 // A decision's job, with its record and the reader's buttons.
 import calls { Seen }
 import locale
+import time
 import widgets/dialog
 import ../../src/jobs { JobDeed, JobSheet, Note, Reading }
+import ../../src/records { Assignment, Remark }
 import ../../src/tracking { Move }
 import ./assignment { AssignmentFields, describe_duty }
 import ./job_badges { JobBadges }
@@ -104,67 +106,43 @@ fn wording_for(move: Move) -> Wording {
   }
 }
 
-view MoveDialog(move: Move, job: JobSheet, seen: Seen<Reading>, on.close) {
-  <dialog.AlertDialog aria-label={wording_for(move).button} on.close={on.close()}>
-    match move {
-      :report => <form
-        on.submit={
-          await Server.jobs.report(seen, form)
-          on.close()
-        }
-      >
-        <MoveFields move={move} job={job} on.cancel={on.close()}/>
-      </form>
-      :not_finished => <form
-        on.submit={
-          await Server.jobs.not_finished(seen, form)
-          on.close()
-        }
-      >
-        <MoveFields move={move} job={job} on.cancel={on.close()}/>
-      </form>
-      :works => <form
-        on.submit={
-          await Server.jobs.works(seen, form)
-          on.close()
-        }
-      >
-        <MoveFields move={move} job={job} on.cancel={on.close()}/>
-      </form>
-      :reassign => <form
-        on.submit={
-          await Server.jobs.reassign(seen, form)
-          on.close()
-        }
-      >
-        <MoveFields move={move} job={job} on.cancel={on.close()}/>
-      </form>
-      :declare_failed => <form
-        on.submit={
-          _ = await Server.jobs.declare_failed(seen, form)
-          on.close()
-        }
-      >
-        <MoveFields move={move} job={job} on.cancel={on.close()}/>
-      </form>
-    }
-  </dialog.AlertDialog>
-}
-
 // The dialog covers the record, so it repeats the latest act.
-view MoveFields(move: Move, job: JobSheet, on.cancel) {
+view MoveDialog(move: Move, job: JobSheet, seen: Seen<Reading>, on.close) {
   live wording = wording_for(move)
 
-  <hgroup><h2>{@wording.button}</h2><p>{@wording.effect}</p></hgroup>
-  if job.notes.last() is some(note) { <div class="latest"><NoteText note={note}/></div> }
-  if move is :reassign { <AssignmentFields current={job.duty}/> }
-  <div>
-    <label>
-      {@wording.question} <textarea name="words" rows="3" required autofocus></textarea>
-    </label>
-  </div>
-  <footer>
-    <button type="button" on.click={on.cancel()}>"Cancel"</button>
-    <button class="primary">{@wording.submit}</button>
-  </footer>
+  // Only a change of plan has the last two fields. If each arm read `form` for itself, blank words
+  // would get the browser's "This is required." in place of their own message.
+  action send(words: Remark, person_id: Text?, due: time.Date?) {
+    skip if running
+
+    match move {
+      :report => await Server.jobs.report(seen, words)
+      :not_finished => await Server.jobs.not_finished(seen, words)
+      :works => await Server.jobs.works(seen, words)
+      :reassign => {
+        (some(person), some(day)) = (person_id, due) else panic("both fields are required")
+        await Server.jobs.reassign(seen, Assignment { person_id: person, due: day }, words)
+      }
+      :declare_failed => _ = await Server.jobs.declare_failed(seen, words)
+    }
+
+    await on.close()
+  }
+
+  <dialog.AlertDialog aria-label={@wording.button} on.close={on.close()}>
+    <form on.submit={send(form)}>
+      <hgroup><h2>{@wording.button}</h2><p>{@wording.effect}</p></hgroup>
+      if job.notes.last() is some(note) { <div class="latest"><NoteText note={note}/></div> }
+      if move is :reassign { <AssignmentFields current={job.duty}/> }
+      <div>
+        <label>
+          {@wording.question} <textarea name="words" rows="3" required autofocus></textarea>
+        </label>
+      </div>
+      <footer>
+        <button type="button" on.click={on.close()}>"Cancel"</button>
+        <button class="primary">{@wording.submit}</button>
+      </footer>
+    </form>
+  </dialog.AlertDialog>
 }
