@@ -1,45 +1,52 @@
-// old_site/ is the data folder that a scene left on the release of saved/0002, so don't make it
-// again with a later one. The crew is that of helpers.tests, and these were a minute apart:
-// - Olga posted hazard 1, Wes proposed Masks, and Ann and Bo voted yes.
-// - Max made Cy a worker.
-// - Olga adopted Masks.
-// - Max made Cy a leader again.
-// - Olga posted hazard 2, Wes proposed Ear plugs, and Ann and Bo voted yes.
+// The data that earlier releases saved still opens. Release N is the one whose types are recorded
+// in saved/000N, and old_data/release_N is the data folder that a scene left on it, with the crew
+// of helpers.tests. Never make one again with a later release.
 import calls { Seen }
 import test_tabs { css }
 import server/scenarios { move_clock, wait }
 import ./account { signed_in }
 import ./helpers {
-  act_by_form, add_remedy, adopting, cast, closing, fail_remedy, glance, job_summary, on_board,
-  post, type_assignment, type_reasons, withdraw,
+  Crew, act_by_form, add_remedy, adopting, cast, closing, fail_remedy, glance, job_summary,
+  on_board, post, type_assignment, type_reasons, withdraw,
 }
 import ./jobs { Reading }
 import ./main { play_with_files }
 import ./people { seen_account }
 import ./report
 
-const journal: [u8] = embed "old_site/state.0"
-const spare_journal: [u8] = embed "old_site/state.1"
-const journal_end: [u8] = embed "old_site/state.end"
-
-fn play_on_old_site(scene: fn()) {
-  files: [(Str, [u8])] = [
-    ("data/state.0", journal),
-    ("data/state.1", spare_journal),
-    ("data/state.end", journal_end),
-  ]
-  play_later(files, scene)
-}
-
-fn play_later(files: [(Str, [u8])], scene: fn()) {
+// The files keep their own names. The store writes to state.0 and state.1 by turns, so either may
+// be the one with the rows.
+fn play_on(folder: [(Str, [u8])], scene: fn()) {
+  paths = folder.map(it => Text("data/{it.0}"))
+  files = List.filled_by(folder.size, i => (paths[i][..], folder[i].1))
   play_with_files(files, () => {
     wait(48h)  // Each scene uses the same idempotency keys, and the server keeps those for a day.
     scene()
   })
 }
 
-test "a decision that an older release saved still opens" with scenarios, test_tabs {
-  play_on_old_site(() => {
+fn saved_crew() -> Crew {
+  Crew {
+    olga: signed_in("olga"),
+    ann: signed_in("ann"),
+    bo: signed_in("bo"),
+    cy: signed_in("cy"),
+    wes: signed_in("wes"),
+  }
+}
+
+// ## Release 2, before the officer gave reasons
+
+// These were a minute apart:
+// - Olga posted hazard 1, Wes proposed Masks, and Ann and Bo voted yes.
+// - Max made Cy a worker.
+// - Olga adopted Masks.
+// - Max made Cy a leader again.
+// - Olga posted hazard 2, Wes proposed Ear plugs, and Ann and Bo voted yes.
+const release_2 = embed "old_data/release_2/"
+
+test "a decision from release 2 still opens" with scenarios, test_tabs {
+  play_on(release_2, () => {
     tab = signed_in("wes").open_tab("/hazards/1")
     expect tab.texts(css(".decision h2")) == ["Masks"]
     expect tab.texts(css(".passed .reasons")) == List.filled(4, Text("Nothing was proposed."))
@@ -48,9 +55,8 @@ test "a decision that an older release saved still opens" with scenarios, test_t
   })
 }
 
-test "a hazard that an older release left open needs the officer's reasons"
-    with scenarios, test_tabs {
-  play_on_old_site(() => {
+test "a hazard that release 2 left open needs the officer's reasons" with scenarios, test_tabs {
+  play_on(release_2, () => {
     office = signed_in("olga").open_tab("/hazards/2")
     office.click("Adopt: Ear plugs")
     type_assignment(office)
@@ -62,9 +68,9 @@ test "a hazard that an older release left open needs the officer's reasons"
   })
 }
 
-test "once such a hazard is decided, setting the clock back can't add to its changes of leader"
+test "once a hazard from release 2 is decided, setting the clock back adds no changes of leader"
     with scenarios {
-  play_on_old_site(() => {
+  play_on(release_2, () => {
     (olga, manager) = (signed_in("olga"), signed_in("admin"))
     manager.send(Server.people.set_role(seen_account(manager, "cy"), :worker))
     olga.send(adopting(olga, 2, 1))
@@ -74,21 +80,15 @@ test "once such a hazard is decided, setting the clock back can't add to its cha
   })
 }
 
-// ## Before there were jobs
+// ## Release 3, before there were jobs
 
-// The same crew left this folder on the release of saved/0003, the last that had no jobs:
 // - Hazard 1 is Dust, with Precut blocks rejected, Masks workable, and Wet saw adopted.
 // - Hazard 2 is Noise, which is open, and whose one remedy, Cut off site, is workable.
 // - Hazard 3 is Edge, which Olga withdrew.
-const untracked_journal: [u8] = embed "untracked_site/state.0"
-const untracked_spare: [u8] = embed "untracked_site/state.1"
+const release_3 = embed "old_data/release_3/"
 
-fn play_on_untracked_site(scene: fn()) {
-  play_later([("data/state.0", untracked_journal), ("data/state.1", untracked_spare)], scene)
-}
-
-test "the hazards of the last release without jobs still open" with scenarios, test_tabs {
-  play_on_untracked_site(() => {
+test "the hazards of release 3 still open" with scenarios, test_tabs {
+  play_on(release_3, () => {
     tab = signed_in("wes").open_tab("/")
     expect tab.texts(css("main h3")) == ["Noise"]
     tab.visit("/hazards/1")
@@ -99,9 +99,9 @@ test "the hazards of the last release without jobs still open" with scenarios, t
   })
 }
 
-test "a decision from before there were jobs isn't tracked, but can be declared failed"
+test "a decision from release 3 isn't tracked, but can be declared failed"
     with scenarios, test_tabs {
-  play_on_untracked_site(() => {
+  play_on(release_3, () => {
     office = signed_in("olga").open_tab("/decisions")
     expect office.texts(css("tbody .badge")) == ["Withdrawn", "Not tracked"]
     office.click("Dust")
@@ -114,9 +114,9 @@ test "a decision from before there were jobs isn't tracked, but can be declared 
   })
 }
 
-test "a hazard that was left open gets a job, and only an adopted one can fail"
+test "a hazard that release 3 left open gets a job, and only an adopted one can fail"
     with scenarios, test_tabs {
-  play_on_untracked_site(() => {
+  play_on(release_3, () => {
     olga = signed_in("olga")
     for hazard in [2, 3, 4] {
       expect olga.send(
@@ -134,27 +134,16 @@ test "a hazard that was left open gets a job, and only an adopted one can fail"
   })
 }
 
-// ## Before there were duplicates
+// ## Release 4, before there were duplicates
 
-// The same crew, and Pat, left this folder on the release of saved/0004:
+// From here on, the crew also has Pat, a second officer.
 // - Hazard 1 is Dust, whose remedy Pat declared failed.
 // - Hazard 2 is its follow-up, with copies of Precut blocks, Wet saw and Masks.
 // - Hazard 3 is Block dust, which is open. Ann has voted yes on its one remedy, Masks.
-const tracked_spare: [u8] = embed "tracked_site/state.0"
-const tracked_journal: [u8] = embed "tracked_site/state.1"
-const tracked_end: [u8] = embed "tracked_site/state.end"
+const release_4 = embed "old_data/release_4/"
 
-fn play_on_tracked_site(scene: fn()) {
-  files: [(Str, [u8])] = [
-    ("data/state.0", tracked_spare),
-    ("data/state.1", tracked_journal),
-    ("data/state.end", tracked_end),
-  ]
-  play_later(files, scene)
-}
-
-test "the hazards of the last release without duplicates still open" with scenarios, test_tabs {
-  play_on_tracked_site(() => {
+test "the hazards of release 4 still open" with scenarios, test_tabs {
+  play_on(release_4, () => {
     tab = signed_in("wes").open_tab("/")
     expect tab.texts(css("main h3")) == ["Dust", "Block dust"]
     tab.visit("/hazards/1")
@@ -166,9 +155,9 @@ test "the hazards of the last release without duplicates still open" with scenar
   })
 }
 
-test "a hazard that was left open can be closed as a duplicate of a follow-up, but not of a failure"
+test "a hazard that release 4 left open can be a duplicate of a follow-up, but not of a failure"
     with scenarios, test_tabs {
-  play_on_tracked_site(() => {
+  play_on(release_4, () => {
     pat = signed_in("pat")
     expect pat.send(closing(pat, number: 3)) fails e and e.message.contains("remedy has failed")
     pat.send(closing(pat, number: 3, original: 2))
@@ -179,25 +168,18 @@ test "a hazard that was left open can be closed as a duplicate of a follow-up, b
   })
 }
 
-// ## Before a follow-up took its duplicates' remedies
+// ## Release 5, before a follow-up took its duplicates' remedies
 
-// The same crew, and Pat, left this folder on the release of saved/0005:
 // - Hazard 1 has Masks, Precut blocks, and Precut blocks again with a direction mark at the end.
 // - Hazard 2 has Masks and Wet saw, and is a duplicate of 1.
 // - Hazard 3 is the follow-up of 1, and is open. It has no Wet saw.
 // - Hazard 4 is open, with Screens rejected. Its duplicate, 5, has Screens with Cy's yes.
 // - Hazard 6 has Harness, and is a duplicate of 7, which is open and has no proposal.
 // - Hazard 8 has Harness, and is a duplicate of 9, which has been withdrawn.
-const twinned_journal: [u8] = embed "twinned_site/state.0"
-const twinned_spare: [u8] = embed "twinned_site/state.1"
+const release_5 = embed "old_data/release_5/"
 
-fn play_on_twinned_site(scene: fn()) {
-  play_later([("data/state.0", twinned_journal), ("data/state.1", twinned_spare)], scene)
-}
-
-test "the first release with duplicates left follow-ups and closings that open unchanged"
-    with scenarios, test_tabs {
-  play_on_twinned_site(() => {
+test "the follow-ups and closings of release 5 open unchanged" with scenarios, test_tabs {
+  play_on(release_5, () => {
     wes = signed_in("wes")
     expect on_board(wes) == [3, 4, 7]
     for number in [1, 3] {
@@ -214,18 +196,19 @@ test "the first release with duplicates left follow-ups and closings that open u
   })
 }
 
-test "a proposal on a duplicate that was closed back then stops a withdrawal" with scenarios {
-  play_on_twinned_site(() => {
+test "a proposal on a duplicate from release 5 stops a withdrawal" with scenarios {
+  play_on(release_5, () => {
     expect withdraw(signed_in("pat"), 7) fails e and e.message.contains("proposed on hazard 6")
   })
 }
 
-test "a follow-up keeps both of an old pair of remedies that now count as the same" with scenarios {
-  play_on_twinned_site(() => {
-    olga = signed_in("olga")
-    for login in ["ann", "bo"] { cast(signed_in(login), 3, 3, :workable) }
-    olga.send(adopting(olga, 3, 3))
-    expect olga.send(Server.report.of_hazard(fail_remedy(olga, number: 3))).remedies
+test "a follow-up keeps both of a pair of remedies from release 5 that now count as the same"
+    with scenarios {
+  play_on(release_5, () => {
+    crew = saved_crew()
+    crew.approve(3, on: 3)
+    crew.adopt(3, on: 3)
+    expect crew.olga.send(Server.report.of_hazard(fail_remedy(crew.olga, number: 3))).remedies
         .map(it => it.text)
       == ["Masks", "Precut blocks", "Precut blocks\u{200e}"]
   })
@@ -233,15 +216,14 @@ test "a follow-up keeps both of an old pair of remedies that now count as the sa
 
 test "such a pair stands while either does, and goes from a duplicate to a follow-up just once"
     with scenarios {
-  play_on_twinned_site(() => {
-    (pat, leaders) = (signed_in("pat"), [signed_in("ann"), signed_in("bo")])
-    rejected = each(2, 3)
-    for leader in leaders { cast(leader, 3, rejected, :unworkable("Too dear")) }
-    cast(leaders[0], 10, add_remedy(pat, post(pat, "Dust"), :remove, "Precut blocks"), :workable)
+  play_on(release_5, () => {
+    (crew, pat) = (saved_crew(), signed_in("pat"))
+    crew.reject(each(2, 3), on: 3)
+    cast(crew.ann, 10, add_remedy(pat, post(pat, "Dust"), :remove, "Precut blocks"), :workable)
     pat.send(closing(pat, number: 10, original: 3))
 
     cordless = add_remedy(pat, 7, :remove, "Cordless")
-    for leader in leaders { cast(leader, 7, cordless, :workable) }
+    crew.approve(cordless, on: 7)
     pat.send(adopting(pat, 7, cordless))
     pat.send(closing(pat, number: 3, original: 7))
     expect pat.send(Server.report.of_hazard(fail_remedy(pat, number: 7))).remedies
