@@ -231,3 +231,18 @@ test "such a pair stands while either does, and goes from a duplicate to a follo
       == ["Cordless", "Masks", "Precut blocks", "Harness"]
   })
 }
+
+// ## Release 6, in which CopiedFrom had another name
+
+// - Hazard 1 has Masks and Precut blocks, which was adopted and has failed.
+// - Hazard 2 has Masks and Wet saw, and is a duplicate of 1.
+// - Hazard 3 is the follow-up of 1, and is open.
+const release_6 = embed "old_data/release_6/"
+
+test "a copy that release 6 took from a duplicate still links to it" with scenarios {
+  play_on(release_6, () => {
+    remedies = signed_in("wes").send(Server.report.of_hazard(3)).remedies
+    expect remedies.map(it => (it.text, it.from_duplicate))
+      == [("Masks", none), ("Precut blocks", none), ("Wet saw", 2)]
+  })
+}
