@@ -139,6 +139,9 @@ fn State.original_refusal(self, number: Int) -> Str? {
 // remedy adopted for the other.
 fn State.check_nothing_stronger_is_lost(self, number: Int, original: Int) {
   claim succeeds == (@saved_hazard(original) is not none and @is_covered_by(number, original))
+  claim if succeeds and @saved_hazard(original)?.outcome is some(:adopted(decision)) {
+    @saved_proposal(original, decision.remedy) is not none
+  }
 
   adopted_step: Step? = if @hazard(original).outcome is :adopted(decision) {
     @adopted_proposal(original, decision).step
@@ -147,7 +150,10 @@ fn State.check_nothing_stronger_is_lost(self, number: Int, original: Int) {
   }
 
   (leaders, ideas, standing) = (@leader_ids(), @ideas_on(original), @ideas_standing_on(original))
-  for proposal in @proposals_for(number) {
+  proposals = @proposals_for(number)
+  for done, proposal in proposals {
+    invariant every earlier in proposals[..done] { @is_covered(earlier, original) }
+
     if not voting.blocks(proposal, adopted_step else :protection, leaders) { continue }
     idea = idea_of(proposal)
     if not ideas.has(idea) {
@@ -251,16 +257,20 @@ spec fn State.may_pass_over(self, number: Int, step: Step) -> Bool {
   @proposals.row((number, decision.remedy)) is some(chosen) and step.is_stronger_than(chosen.step)
 }
 
-// Whether each of a hazard's proposals that `original` may pass over is rejected, or is there too.
-// If it has a yes that counts, it has to be standing there.
+// Whether this proposal is rejected or is on `original` too, if that may pass it over. If it has a
+// yes that counts, it has to be standing there.
+spec fn State.is_covered(self, proposal: Proposal, original: Int) -> Bool {
+  not @may_pass_over(original, proposal.step)
+    or voting.most_reject(proposal, @saved_leaders())
+    or @has_standing_idea(original, proposal.step, proposal.text)
+    or (@has_idea(original, proposal.step, proposal.text)
+      and every id in @saved_leaders() { voting.verdict_of(proposal, id) is not some(:workable) })
+}
+
+// Whether each of a hazard's proposals is.
 pub spec fn State.is_covered_by(self, number: Int, original: Int) -> Bool {
   every key: Int {
-    if @proposals.row((number, key)) is some(idea) and @may_pass_over(original, idea.step) {
-      voting.most_reject(idea, @saved_leaders())
-        or @has_standing_idea(original, idea.step, idea.text)
-        or (@has_idea(original, idea.step, idea.text)
-          and every id in @saved_leaders() { voting.verdict_of(idea, id) is not some(:workable) })
-    }
+    if @proposals.row((number, key)) is some(proposal) { @is_covered(proposal, original) }
   }
 }
 

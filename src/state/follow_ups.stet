@@ -38,7 +38,9 @@ fn State.copies_for_follow_up(self, tx: Tx, failed: Int) -> List<Proposal> {
     invariant copies.size >= own and repeats_nothing_after(copies, own)
     invariant every i in 0..copies.size { @is_carried_over(copies[i], failed, i + 1, tx) }
     invariant every idea: Idea {
-      ideas.has(idea) == any copied in copies { idea_of(copied) == idea }
+      ideas.has(idea) == any copied in copies {
+        copied.step == idea.step and wording_key(copied.text) == idea.words
+      }
     }
 
     invariant every row in on_duplicates[..done] {

@@ -8,7 +8,11 @@ data Idea { step: Step, words: Text }
 
 fn Idea.new(step: Step, text: Str) -> Idea { Idea { step, words: wording_key(text) } }
 
-fn idea_of(proposal: Proposal) -> Idea { Idea(proposal.step, proposal.text) }
+fn idea_of(proposal: Proposal) -> Idea {
+  claim result.step == proposal.step and result.words == wording_key(proposal.text)
+
+  Idea(proposal.step, proposal.text)
+}
 
 // This tries the step first, since it takes far longer to work out a proposal's words.
 fn Idea.matches(self, proposal: Proposal) -> Bool {
@@ -39,7 +43,7 @@ fn State.proposals_for(self, hazard_number: Int) -> List<Proposal> {
 fn State.ideas_on(self, hazard_number: Int) -> Set<Idea> {
   claim every step: Step {
     every text: Text {
-      result.has(Idea(step, text)) == @has_idea(hazard_number, step, text)
+      result.has(Idea { step, words: wording_key(text) }) == @has_idea(hazard_number, step, text)
     }
   }
 
@@ -50,7 +54,8 @@ fn State.ideas_on(self, hazard_number: Int) -> Set<Idea> {
 fn State.ideas_standing_on(self, hazard_number: Int) -> Set<Idea> {
   claim every step: Step {
     every text: Text {
-      result.has(Idea(step, text)) == @has_standing_idea(hazard_number, step, text)
+      result.has(Idea { step, words: wording_key(text) })
+        == @has_standing_idea(hazard_number, step, text)
     }
   }
 
