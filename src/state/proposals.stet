@@ -2,8 +2,8 @@
 part of state
 
 // What makes two remedies the same: their step, and their words as they read. `words` is a
-// `wording_key`, and is never shown. The rules spell an Idea out for themselves, and the facts
-// compare by hand, so that one slip in these functions can't change them too.
+// `wording_key`, and is never shown. The rules and the claims spell an Idea out for themselves, or
+// compare by hand, so that they'd notice a slip in these functions.
 data Idea { step: Step, words: Text }
 
 fn Idea.new(step: Step, text: Str) -> Idea { Idea { step, words: wording_key(text) } }
