@@ -145,10 +145,10 @@ Each account has one role.
   other hazard lacks. "Stronger" means above the other's adopted remedy, or above Wear protection if
   the other is open. If the remedy has a yes that counts, it also mustn't be rejected on the other
   hazard. The refusal names the earliest such remedy, and says what can be done.
-- A duplicate leaves the board for good. Its remedies and votes are shown as they stood, and the closing
-  copies none. Its page and its history say "Duplicate of hazard N", with a link. The other hazard's
-  page links back to its own duplicates, lowest number first, and not to theirs. They still name it if
-  it's closed as a duplicate in its turn.
+- A duplicate leaves the board for good, and takes no more proposals, votes or adoption. Its remedies
+  and votes are shown as they stood, and the closing copies none. Its page and its history say
+  "Duplicate of hazard N", with a link. The other hazard's page links back to its own duplicates, lowest
+  number first, and not to theirs. They still name it if it's closed as a duplicate in its turn.
 
 **Follow-ups**
 

@@ -41,8 +41,8 @@ terminal in place of sending it. In this example Ann is the only crew leader, so
 The page now shows Wet saw as the adopted remedy, with Ann's job and the reasons against both stronger
 steps. On a real site, workers are invited too, or create an account and wait for a manager to let them in.
 
-To see your edits as you make them, use `stet run --watch`, which serves the page on port 8081. Give it
-these two settings as well, or an invitation's link will open a blank page on port 8080:
+To see your edits as you make them, stop the server and start it like this. It keeps its data, and serves
+the page on port 8081. Without these two settings, an invitation's link would open a blank page on 8080.
 
     SMTP=log SITE_URL=http://127.0.0.1:8081 stet run --watch
 
@@ -91,6 +91,7 @@ that role, only a manager gives a role, and a request's text fits its limits.
   proofs take its word for that.
 - Visitors learn nothing of the site, only managers see email addresses, and only officers get the list
   of who can take a job.
+- A late vote never undoes a newer one, and a late change of role is refused.
 - An officer is able to post, reword and withdraw, and a manager's changes take effect. The list of who's
   disabled or off the crew matches the accounts.
 - Each list is in the right order. The list of decisions, a job's Overdue badge, a copy's past, and the
